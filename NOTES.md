@@ -1,0 +1,27 @@
+# Notes
+
+## Open questions
+- **Must the short trace fail at the same request?** SPEC.md asks for "the same reason", and also
+  that removing any one lifetime makes the failure disappear. Now and then the two pull apart:
+  without some lifetime, an earlier request is refused from scattered space. The program keeps the
+  original request for as long as anything else can be cut, and only then moves to the earlier one.
+  The report says when it has.
+- **May the region shrink while lifetimes are still being dropped?** SPEC.md reduces it last. But
+  a 64 MB region can't fail with a few small blocks, so in a fixed region the dropping would stop at
+  many thousands. A candidate therefore counts if it fails in the given region or in a smaller one.
+  The result is a small example of the same kind of failure, made from the trace's own blocks. Its
+  holes needn't be ones that the original heap had.
+- **What about a request that's refused because the heap is really full?** It's passed over, as if
+  malloc had returned NULL, and so is its free. The report counts those.
+
+## Rules that must always hold
+1. The failure that I'm shown is the first request in my trace that the heap refuses although it has
+   enough free bytes in total.
+2. No candidate, and so no result, frees a block that it hasn't allocated, or frees one twice.
+3. When I replay the short trace, it fails from scattered space, with enough free bytes in total.
+4. Unless I'm told that the budget ran out, removing any one lifetime from the short trace makes the
+   failure disappear.
+5. The short trace is made of my own events, in their order. No size has grown, and nor has the
+   region.
+6. A replay from a checkpoint ends just as a replay from the start would.
+7. The search never does more work than the budget that I gave it.
