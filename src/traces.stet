@@ -1,0 +1,76 @@
+// Allocation traces, and the text that they're read from.
+
+// Blocks are numbered from 0, in the order of their allocation. A name can be used again once it's
+// freed, but a number stands for one lifetime.
+pub type Block = Size
+
+pub type Action = alloc(size: u64) | free
+pub data Event { block: Block, action: Action }
+
+// Where a block came from in the trace's text.
+pub data Origin { name: Str, size: u64, alloc_line: Size, free_line: Size? = none }
+
+pub type Trace { pub readonly events: List<Event>, pub readonly origins: List<Origin> }
+
+pub table Problem | message: Str {
+  unknown_event   | "expected 'alloc NAME SIZE' or 'free NAME'"
+  bad_name        | "a name has to be printable ASCII"
+  bad_size        | "a size has to be a decimal number of bytes that fits in 64 bits"
+  still_allocated | "this name's block hasn't been freed yet"
+  not_allocated   | "no allocated block has this name"
+}
+
+pub data BadLine { line: Size, problem: Problem }
+
+// One line of the text.
+type Entry { name: Str, action: Action }
+
+const name_bytes = ascii_set_where(byte => byte is '!'..='~')
+
+pub fn parse(text: [u8]) -> Trace {
+  var events = List<Event>(), origins = List<Origin>(), allocated = Map<Str, Block>(), line = 0
+  for bytes in text.split('\n') {
+    line += 1
+    parsed = parse_line(bytes) catch problem { fail BadLine { line, problem } }
+    entry = parsed else continue
+    match entry.action {
+      :alloc(size) => {
+        block = origins.size
+        if allocated.get_or_insert(entry.name, block) != block {
+          fail BadLine { line, problem: :still_allocated }
+        }
+
+        origins.push(Origin { name: entry.name, size, alloc_line: line })
+        events.push(Event { block, action: :alloc(size) })
+      }
+      :free => {
+        block = allocated.swap_remove(entry.name)
+          else fail BadLine { line, problem: :not_allocated }
+
+        origins[block].free_line = line
+        events.push(Event { block, action: :free })
+      }
+    }
+  }
+
+  Trace { events, origins }
+}
+
+// Returns none for a line that's blank or only a comment.
+fn parse_line(line: [u8]) -> Entry? {
+  var words = line[..line.find_or_end('#')].words()
+  verb = try words.next()
+  name = words.next() else fail Problem.unknown_event
+  action: Action = if verb == "alloc" {
+    digits = words.next() else fail Problem.unknown_event
+    :alloc(digits.to_u64() else fail Problem.bad_size)
+  } else if verb == "free" {
+    :free
+  } else {
+    fail Problem.unknown_event
+  }
+
+  if words.next() is not none { fail Problem.unknown_event }
+  if name.skip(0, name_bytes) < name.size { fail Problem.bad_name }
+  Entry { name: name.utf8() else fail Problem.bad_name, action }
+}
