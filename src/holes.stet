@@ -5,6 +5,8 @@ pub data Span { start: Size, size: Size }
 
 pub fn Span.end(self) -> Size { @start + @size }
 
+pub fn Span.joined_to(self, next: Span) -> Span { Span { start: @start, size: @size + next.size } }
+
 // The position of a hole, or of the gap before it. It's good until the next insert or remove.
 pub type Place { page: Size, slot: Size }
 

@@ -1,0 +1,51 @@
+// A slow and obvious heap for the tests to compare with. It shares only types with the real one.
+import random
+import ./free_list { Answer, Fit, Policy }
+import ./holes { Span }
+
+pub type PlainHeap { policy: Policy, region: Size, blocks: List<Span> = [] }
+
+pub fn PlainHeap.new(policy: Policy, region: Size) -> PlainHeap { PlainHeap { policy, region } }
+
+pub fn PlainHeap.allocate(edit self, size: Size) -> Answer {
+  need = max(size + @policy.header, 1).round_up(@policy.alignment)
+  fitting = @holes().filter(hole => hole.size >= need)
+  chosen = match @policy.fit {
+    :first => fitting.min_by(hole => hole.start)
+    :best => fitting.min_by(hole => (hole.size, hole.start))
+    :worst => fitting.min_by(hole => (-hole.size, hole.start))
+  }
+
+  top = @blocks.map(block => block.start + block.size).max() else 0
+  start = chosen?.start else top
+  if start + need > @region {
+    return if @region - @blocks.sum(block => block.size) >= need { :scattered } else { :full }
+  }
+
+  @blocks.push(Span { start, size: need })
+  @blocks.sort_by(block => block.start)
+  :served(Span { start, size: need })
+}
+
+pub fn PlainHeap.free(edit self, block: Span) {
+  @blocks.remove(@blocks.find(block) else panic("freed a block that isn't allocated"))
+}
+
+pub fn PlainHeap.holes(self) -> List<Span> {
+  var holes = List<Span>(), end = 0
+  for block in @blocks {
+    if block.start > end { holes.push(Span { start: end, size: block.start - end }) }
+    end = block.start + block.size
+  }
+
+  holes
+}
+
+// Draws from every fit, with and without padding and headers.
+pub fn policy_from(edit rng: random.Rng) -> Policy {
+  Policy {
+    fit: Fit.all[rng.below(3)],
+    alignment: [1, 2, 8, 16][rng.below(4)],
+    header: [0, 0, 3, 16][rng.below(4)],
+  }
+}
