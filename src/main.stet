@@ -1,16 +1,43 @@
-// shrink-trace [FILE]
+// shrink-trace --region SIZE [FILE]
 //
-// Reads an allocation trace, and counts its events.
+// Replays an allocation trace on a free-list heap, and finds the first request that's refused from
+// scattered space.
 import cli
 import io
+import settings
 import system
+import ./failures
+import ./free_list { Alignment, Fit, Policy }
+import ./report
 import ./traces
 
-// Reads an allocation trace.
-data Options { file: cli.FileOrDash? }
+// Finds where a trace first fails from scattered space. Each line of the trace is `alloc NAME SIZE`
+// or `free NAME`.
+data Options {
+  file: cli.FileOrDash?,  // the trace, if it isn't on standard input
+  region: RegionSize,     // the heap's size in bytes, such as 4096 or 64M
+  fit: Fit = :first,      // which hole a request takes
+  align: Alignment = 8,   // round each block up to a multiple of N bytes
+  header: Size = 0,       // add N bytes to each block
+}
 
-Options is cli.Cli { file as "FILE" }
+Options is cli.Cli { file as "FILE", region as "--region SIZE", fit as "--fit" }
 
+type RegionSize { bytes: Size }
+
+RegionSize is Shown {
+  fn text(self) -> Text { "{@bytes}" }
+}
+
+RegionSize is FromText {
+  misfit = "must be a size such as 4096 or 64M, up to 64P"
+
+  fn read(text: Str) -> RegionSize? {
+    RegionSize { bytes: try Size.of(try settings.SizeBase.binary.parse_size(text)) }
+  }
+}
+
+const exit_no_failure: u8 = 1
 const exit_bad_input: u8 = 2
 const exit_lost_output: u8 = 3
 
@@ -24,7 +51,11 @@ fn main() -> u8 {
     return complain(exit_bad_input, "line {bad.line}: {bad.problem.message}")
   }
 
-  io.with_stdout(add => add("{trace.events.size} events\n")) catch e {
+  policy = Policy { fit: options.fit, alignment: options.align, header: options.header }
+  scan = failures.scan(trace.events, policy, options.region.bytes)
+  failure = scan.failure else return complain(exit_no_failure, report.no_failure(scan))
+
+  io.with_stdout(add => add(report.original(trace, failure, scan))) catch e {
     return complain(exit_lost_output, "the output is incomplete: {e}")
   }
 

@@ -2,6 +2,7 @@
 import random
 import ./free_list { Answer, Fit, Policy }
 import ./holes { Span }
+import ./traces { Block, Event }
 
 pub type PlainHeap { policy: Policy, region: Size, blocks: List<Span> = [] }
 
@@ -48,4 +49,40 @@ pub fn policy_from(edit rng: random.Rng) -> Policy {
     alignment: [1, 2, 8, 16][rng.below(4)],
     header: [0, 0, 3, 16][rng.below(4)],
   }
+}
+
+// Returns the position of the first request that's refused from scattered space. It panics at a
+// free of a block that isn't allocated.
+pub fn first_scattered(events: [Event], policy: Policy, region: Size) -> Size? {
+  var heap = PlainHeap(policy, region), answers = Map<Block, Answer>()
+  for at, event in events {
+    match event.action {
+      :alloc(size) => {
+        answer = heap.allocate(Size(size))
+        if answer == :scattered { return at }
+        answers[event.block] = answer
+      }
+      :free => {
+        answer = answers.swap_remove(event.block) else panic("block {event.block} isn't allocated")
+        if answer is :served(span) { heap.free(span) }
+      }
+    }
+  }
+
+  none
+}
+
+pub fn random_events(edit rng: random.Rng, count: Size, max_size: Size) -> List<Event> {
+  var events = List<Event>(), allocated = List<Block>(), next_block = 0
+  for _ in 0..count {
+    if allocated.size > 0 and rng.below(5) < 2 {
+      events.push(Event { block: allocated.swap_remove(rng.below(allocated.size)), action: :free })
+    } else {
+      events.push(Event { block: next_block, action: :alloc(u64(rng.below(max_size + 1))) })
+      allocated.push(next_block)
+      next_block += 1
+    }
+  }
+
+  events
 }

@@ -74,3 +74,10 @@ fn parse_line(line: [u8]) -> Entry? {
   if name.skip(0, name_bytes) < name.size { fail Problem.bad_name }
   Entry { name: name.utf8() else fail Problem.bad_name, action }
 }
+
+// Returns the size of a table that has a place for each of these events' blocks.
+pub fn block_count(events: [Event]) -> Size {
+  var count = 0
+  for event in events { count = max(count, event.block + 1) }
+  count
+}

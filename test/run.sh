@@ -3,5 +3,5 @@
 set -e
 
 printf 'alloc a 100\nalloc b 50\nfree a\nalloc c 120\n' > pinned
-"$PROGRAM" pinned > out
-grep -qx '4 events' out
+"$PROGRAM" pinned --region 200 > out
+grep -q "^# Line 4 is the first request refused" out

@@ -1,0 +1,39 @@
+// Finds the first request that a heap refuses although it has enough free bytes.
+import ./free_list { FreeList, Policy }
+import ./holes { Span }
+import ./traces { Event, block_count }
+
+// A heap with these settings serves all of these events but the last, which it refuses from
+// scattered space.
+pub data Failure { policy: Policy, region: Size, events: List<Event> }
+
+pub fn Failure.request(self) -> Event { @events[@events.size - 1] }
+
+pub data Scan {
+  failure: Failure?,
+  heap: FreeList,    // The heap at the failure, or else at the end of the trace.
+  full_count: Size,  // How many requests were refused until then for lack of free bytes.
+}
+
+// A request that finds the heap full leaves it as it was, so its lifetime is left out of the
+// failure.
+pub fn scan(events: [Event], policy: Policy, region: Size) -> Scan {
+  var heap = FreeList(policy), full_count = 0
+  var spans = List<Span?>.filled(block_count(events), none)
+  for at, event in events {
+    match event.action {
+      :free => if spans[event.block] is some(span) { heap.free(span) }
+      :alloc(size) => match heap.allocate(size, region) {
+        :served(span) => spans[event.block] = span
+        :full => full_count += 1
+        :scattered => {
+          served = events[..at].filter(earlier => spans[earlier.block] is not none)
+          failure = Failure { policy, region, events: served + [event] }
+          return Scan { failure, heap, full_count }
+        }
+      }
+    }
+  }
+
+  Scan { failure: none, heap, full_count }
+}

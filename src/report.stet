@@ -1,0 +1,43 @@
+// The text that the command prints. All that isn't an event is a comment, so a report is a trace.
+import ./failures { Failure, Scan }
+import ./free_list { FreeList }
+import ./traces { Trace }
+
+// Describes the failure in the trace as it was given.
+pub fn original(trace: Trace, failure: Failure, scan: Scan) -> Text {
+  origin = trace.origins[failure.request().block]
+  var text = "# Line {origin.alloc_line} is the first request refused from scattered space: "
+  text.add("alloc {origin.name} {origin.size}\n")
+  text.add(refusal(scan.heap, origin.size, failure.region))
+  if scan.full_count > 0 {
+    text.add("# Passed over before it: {full_requests(scan.full_count)}.\n")
+  }
+
+  text
+}
+
+pub fn no_failure(scan: Scan) -> Text {
+  var text = "no request is refused from scattered space. The heap reaches {bytes(scan.heap.peak)}"
+  if scan.full_count > 0 { text.add(", with {full_requests(scan.full_count)}") }
+  text
+}
+
+// Shows that there were enough free bytes, and that no piece of them was large enough.
+fn refusal(heap: FreeList, size: u64, region: Size) -> Text {
+  need = heap.policy.footprint(size) else panic("a scattered request fits in the region")
+  above_top = region - heap.top
+  pieces = counted(heap.holes.count + Int(above_top > 0), "piece")
+  largest = max(heap.holes.largest(), above_top)
+  "# It needs {bytes(need)}. The heap has {(region - heap.used).with_commas()} free, "
+    + "but in {pieces}, and the largest is {largest.with_commas()}.\n"
+}
+
+fn full_requests(count: Size) -> Text {
+  "{counted(count, "request")} refused for lack of free bytes"
+}
+
+fn bytes(count: Size) -> Text { counted(count, "byte") }
+
+fn counted(count: Size, noun: Str) -> Text {
+  "{count.with_commas()} {noun}{if count == 1 { "" } else { "s" }}"
+}
