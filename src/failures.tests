@@ -1,5 +1,5 @@
 import random
-import ./model { first_scattered, policy_from, random_events }
+import ./model { fails_as_stated, first_scattered, policy_from, random_events }
 import ./traces
 
 const bytewise = Policy { fit: :first, alignment: 1, header: 0 }
@@ -29,7 +29,5 @@ test "finds the request that the plain heap finds" (seed: u64) {
 
   failure = scan(events, policy, region).failure
   expect failure?.request() == first_scattered(events, policy, region).map(at => events[at])
-  if failure is some(found) {
-    expect first_scattered(found.events, policy, region) == found.events.size - 1
-  }
+  if failure is some(found) { expect fails_as_stated(found) }
 }

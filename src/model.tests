@@ -1,5 +1,6 @@
 // A slow and obvious heap for the tests to compare with. It shares only types with the real one.
 import random
+import ./failures { Failure }
 import ./free_list { Answer, Fit, Policy }
 import ./holes { Span }
 import ./traces { Block, Event }
@@ -51,15 +52,16 @@ pub fn policy_from(edit rng: random.Rng) -> Policy {
   }
 }
 
-// Returns the position of the first request that's refused from scattered space. It panics at a
-// free of a block that isn't allocated.
-pub fn first_scattered(events: [Event], policy: Policy, region: Size) -> Size? {
+// Returns the position and the answer of each request that's refused. It panics at a free of a
+// block that isn't allocated.
+pub fn refusals(events: [Event], policy: Policy, region: Size) -> List<(Size, Answer)> {
   var heap = PlainHeap(policy, region), answers = Map<Block, Answer>()
+  var refused = List<(Size, Answer)>()
   for at, event in events {
     match event.action {
       :alloc(size) => {
         answer = heap.allocate(Size(size))
-        if answer == :scattered { return at }
+        if answer is not :served(_) { refused.push((at, answer)) }
         answers[event.block] = answer
       }
       :free => {
@@ -69,7 +71,17 @@ pub fn first_scattered(events: [Event], policy: Policy, region: Size) -> Size? {
     }
   }
 
-  none
+  refused
+}
+
+pub fn first_scattered(events: [Event], policy: Policy, region: Size) -> Size? {
+  refusals(events, policy, region).first_where(((_, answer)) => answer == :scattered)?.0
+}
+
+// Checks that only the last event is refused, and from scattered space.
+pub fn fails_as_stated(failure: Failure) -> Bool {
+  refusals(failure.events, failure.policy, failure.region)
+    == [(failure.events.size - 1, Answer.scattered)]
 }
 
 pub fn random_events(edit rng: random.Rng, count: Size, max_size: Size) -> List<Event> {
@@ -85,4 +97,17 @@ pub fn random_events(edit rng: random.Rng, count: Size, max_size: Size) -> List<
   }
 
   events
+}
+
+// Draws traces and settings until the plain heap refuses a request from scattered space, and no
+// request before it.
+pub fn random_failure(edit rng: random.Rng, count: Size, max_size: Size) -> Failure {
+  loop {
+    policy = policy_from(edit rng)
+    events = random_events(edit rng, count, max_size)
+    region = rng.below(count * (max_size + 32) / 8)
+    if refusals(events, policy, region) is [(at, :scattered), ..] {
+      return Failure { policy, region, events: events[..at + 1] }
+    }
+  }
 }

@@ -1,0 +1,37 @@
+// The smaller traces that the search tries.
+import ./traces { Block, Event }
+
+// A changed copy of some events. The part before the change isn't copied, so a candidate costs as
+// little to make as it does to replay from a checkpoint.
+pub type Candidate {
+  pub readonly kept: Size,  // How many events at the start are the same as before.
+  pub readonly rest: List<Event>,
+}
+
+// The blocks from first to last, of which the first is allocated by the event at start.
+pub data Portion { start: Size, first: Block, last: Block }
+
+// Divides the blocks that these events allocate into portions of at most this many, oldest first.
+pub fn portions(events: [Event], blocks_each: Size) -> List<Portion> {
+  require blocks_each > 0
+
+  var found = List<Portion>(), room = 0
+  for at, event in events {
+    if event.action is :free { continue }
+    if room == 0 {
+      found.push(Portion { start: at, first: event.block, last: event.block })
+      room = blocks_each
+    }
+
+    found[found.size - 1].last = event.block
+    room -= 1
+  }
+
+  found
+}
+
+// Drops the whole lifetime of each of a portion's blocks.
+pub fn without(events: [Event], portion: Portion) -> Candidate {
+  rest = events[portion.start..].filter(event => not portion.first <= event.block <= portion.last)
+  Candidate { kept: portion.start, rest }
+}
