@@ -1,3 +1,3 @@
 # shrink-trace
 Cuts a long trace of allocations and frees down to a few that fragment a heap in the same way.
-So far, it only finds the failure.
+So far, it only drops lifetimes.

@@ -9,6 +9,12 @@ pub data Failure { policy: Policy, region: Size, events: List<Event> }
 
 pub fn Failure.request(self) -> Event { @events[@events.size - 1] }
 
+pub fn Failure.earlier_events(self) -> [Event] { @events[..@events.size - 1] }
+
+pub fn Failure.earlier_lifetimes(self) -> Size {
+  @earlier_events().count(event => event.action is :alloc(_))
+}
+
 pub data Scan {
   failure: Failure?,
   heap: FreeList,    // The heap at the failure, or else at the end of the trace.

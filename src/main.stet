@@ -1,7 +1,7 @@
 // shrink-trace --region SIZE [FILE]
 //
-// Replays an allocation trace on a free-list heap, and finds the first request that's refused from
-// scattered space.
+// Replays an allocation trace on a free-list heap, finds the first request that's refused from
+// scattered space, and prints a short trace that fails in the same way.
 import cli
 import io
 import settings
@@ -9,16 +9,18 @@ import system
 import ./failures
 import ./free_list { Alignment, Fit, Policy }
 import ./report
+import ./shrink { shrink }
 import ./traces
 
-// Finds where a trace first fails from scattered space. Each line of the trace is `alloc NAME SIZE`
+// Shrinks a trace that fails from scattered space. Each line of the trace is `alloc NAME SIZE`
 // or `free NAME`.
 data Options {
-  file: cli.FileOrDash?,  // the trace, if it isn't on standard input
-  region: RegionSize,     // the heap's size in bytes, such as 4096 or 64M
-  fit: Fit = :first,      // which hole a request takes
-  align: Alignment = 8,   // round each block up to a multiple of N bytes
-  header: Size = 0,       // add N bytes to each block
+  file: cli.FileOrDash?,       // the trace, if it isn't on standard input
+  region: RegionSize,          // the heap's size in bytes, such as 4096 or 64M
+  fit: Fit = :first,           // which hole a request takes
+  align: Alignment = 8,        // round each block up to a multiple of N bytes
+  header: Size = 0,            // add N bytes to each block
+  budget: Size = 500_000_000,  // replay at most N events while shrinking
 }
 
 Options is cli.Cli { file as "FILE", region as "--region SIZE", fit as "--fit" }
@@ -54,8 +56,10 @@ fn main() -> u8 {
   policy = Policy { fit: options.fit, alignment: options.align, header: options.header }
   scan = failures.scan(trace.events, policy, options.region.bytes)
   failure = scan.failure else return complain(exit_no_failure, report.no_failure(scan))
+  shrunk = shrink(failure, options.budget)
 
-  io.with_stdout(add => add(report.original(trace, failure, scan))) catch e {
+  output = report.original(trace, failure, scan) + report.short_trace(trace, shrunk)
+  io.with_stdout(add => add(output)) catch e {
     return complain(exit_lost_output, "the output is incomplete: {e}")
   }
 

@@ -7,15 +7,32 @@ fn with_tool(scene: fn()) {
   scenarios.run(main, autostart: false, files: [("pinned", pinned)], scene)
 }
 
-test "describes the first failure in a file or on standard input" with scenarios {
+test "shrinks the first failure in a file or on standard input" with scenarios {
   stdout = """
     # Line 4 is the first request refused from scattered space: alloc c 120
     # It needs 120 bytes. The heap has 144 free, but in 2 pieces, and the largest is 104.
+    #
+    # Cut from 4 events to 4, by 2 replays of 5 events in all.
+    # Without any one of these lifetimes, the failure disappears.
+    # Settings: --region 200 --fit first --align 8 --header 0
+    #
+    alloc a 100
+    alloc b 50
+    free a
+    alloc c 120
 
     """
   with_tool(() => {
     expect run_command("pinned --region 200") == CommandResult { stdout }
     expect run_command("--region 200", input: pinned) == CommandResult { stdout }
+  })
+}
+
+test "says when the budget ran out" with scenarios {
+  with_tool(() => {
+    stopped = run_command("pinned --region 200 --budget 0")
+    expect stopped.exit_code == 0 and stopped.stdout.contains("# The budget ran out")
+    expect not stopped.stdout.contains("the failure disappears")
   })
 }
 

@@ -1,7 +1,8 @@
 // The text that the command prints. All that isn't an event is a comment, so a report is a trace.
 import ./failures { Failure, Scan }
 import ./free_list { FreeList }
-import ./traces { Trace }
+import ./shrink { Shrunk }
+import ./traces { Event, Origin, Trace }
 
 // Describes the failure in the trace as it was given.
 pub fn original(trace: Trace, failure: Failure, scan: Scan) -> Text {
@@ -16,10 +17,43 @@ pub fn original(trace: Trace, failure: Failure, scan: Scan) -> Text {
   text
 }
 
+// Describes the search, and lists the short trace.
+pub fn short_trace(trace: Trace, shrunk: Shrunk) -> Text {
+  failure = shrunk.failure
+  var text = "#\n# Cut from {trace.events.size.with_commas()} events to "
+  text.add("{failure.events.size.with_commas()}, by {counted(shrunk.work.replays, "replay")} ")
+  text.add("of {counted(shrunk.work.spent, "event")} in all.\n")
+  text.add(
+    if shrunk.is_minimal {
+      "# Without any one of these lifetimes, the failure disappears.\n"
+    } else {
+      "# The budget ran out, so this may not be minimal. A larger --budget goes further.\n"
+    }
+  )
+  text.add("# Settings: {settings(failure)}\n#\n")
+  for event in failure.events {
+    text.add("{event_text(event, trace.origins[event.block])}\n")
+  }
+
+  text
+}
+
 pub fn no_failure(scan: Scan) -> Text {
   var text = "no request is refused from scattered space. The heap reaches {bytes(scan.heap.peak)}"
   if scan.full_count > 0 { text.add(", with {full_requests(scan.full_count)}") }
   text
+}
+
+fn settings(failure: Failure) -> Text {
+  "--region {failure.region} --fit {failure.policy.fit.name} "
+    + "--align {failure.policy.alignment} --header {failure.policy.header}"
+}
+
+fn event_text(event: Event, origin: Origin) -> Text {
+  match event.action {
+    :alloc(size) => "alloc {origin.name} {size}"
+    :free => "free {origin.name}"
+  }
 }
 
 // Shows that there were enough free bytes, and that no piece of them was large enough.
