@@ -35,3 +35,17 @@ pub fn without(events: [Event], portion: Portion) -> Candidate {
   rest = events[portion.start..].filter(event => not portion.first <= event.block <= portion.last)
   Candidate { kept: portion.start, rest }
 }
+
+// Changes the size that the allocation at this position asks for.
+pub fn resized(events: [Event], at: Size, size: u64) -> Candidate {
+  require events[at].action is :alloc(_)
+
+  var rest = copy events[at..]
+  rest[0].action = :alloc(size)
+  Candidate { kept: at, rest }
+}
+
+// Changes nothing, to find how small a region the events need.
+pub fn unchanged(events: [Event]) -> Candidate {
+  Candidate { kept: events.size - 1, rest: copy events[events.size - 1..] }
+}

@@ -32,24 +32,39 @@ pub fn shrink(take failure: Failure, budget: Size) -> Shrunk {
   }
 
   var is_minimal = true
-  search.drop_lifetimes() catch _ { is_minimal = false }
+  search.run() catch _ { is_minimal = false }
   Shrunk { failure: search.replayer.failure, is_minimal, work: search.work }
 }
 
 type Search { given_region: Size, replayer: Replayer, work: Work }
 
-// Drops portions of the lifetimes until no single one can go. The portions only get finer after a
-// pass that dropped nothing, since a pass costs the trace's length times their number.
-fn Search.drop_lifetimes(edit self) {
-  var portion_count = 2
+fn Search.run(edit self) {
+  _ = @drop_lifetimes()
+
+  // Smaller sizes can let more lifetimes go, and the reverse.
+  loop {
+    cut_deeply = @reduce_sizes()
+    dropped_any = @drop_lifetimes()
+    if not cut_deeply and not dropped_any { break }
+  }
+
+  @reduce_region()
+}
+
+// Drops portions of the lifetimes until no single one can go, and returns true if any went. The
+// portions only get finer after a pass that dropped nothing, since a pass costs the trace's length
+// times their number.
+fn Search.drop_lifetimes(edit self) -> Bool {
+  var portion_count = 2, dropped_any = false
   loop {
     blocks_each = @replayer.failure.earlier_lifetimes().ceil_div(portion_count)
     if @drop_portions(blocks_each) {
+      dropped_any = true
       portion_count = max(portion_count / 2, 2)
     } else if blocks_each > 1 {
       portion_count *= 2
     } else {
-      return
+      return dropped_any
     }
   }
 }
@@ -64,6 +79,38 @@ fn Search.drop_portions(edit self, blocks_each: Size) -> Bool {
   }
 
   dropped_any
+}
+
+// Returns true if some size fell by more than an eighth. Less than that isn't worth another pass:
+// two huge sizes that have to stay close would take turns to lose a few bytes, for all the budget.
+fn Search.reduce_sizes(edit self) -> Bool {
+  var cut_deeply = false
+  for at in reverse 0..@replayer.failure.events.size {
+    :alloc(size) = @replayer.failure.events[at].action else continue
+    if @reduce_size(at, size) < size - size / 8 { cut_deeply = true }
+  }
+
+  cut_deeply
+}
+
+// Tries one byte first, and then ever smaller cuts. Returns the size that's left.
+fn Search.reduce_size(edit self, at: Size, first_size: u64) -> u64 {
+  if first_size == 0 { return 0 }
+  var size = first_size, cut = first_size - 1
+  while cut > 0 {
+    if cut < size and @attempt(candidates.resized(@replayer.failure.events, at, size - cut)) {
+      size -= cut
+    } else {
+      cut /= 2
+    }
+  }
+
+  size
+}
+
+// An adopted candidate comes with its smallest region, so this matters only if there was none.
+fn Search.reduce_region(edit self) {
+  if not @attempt(candidates.unchanged(@replayer.failure.events)) { panic("the failure is gone") }
 }
 
 // Adopts a candidate if the same request is still the first to be refused, from scattered space, in

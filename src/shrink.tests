@@ -36,10 +36,50 @@ test "a checkerboard comes down to one hole and the block that pins it" {
   expect shrunk.failure.events.size == 4 and shrunk.failure.request().block == 2000
 }
 
-// The part has each of its blocks' events up to its own request, in their order.
+test "sizes and the region come down to the least that the padding allows" {
+  trace = traces.parse("alloc a 5000\nalloc b 3000\nfree a\nalloc c 6000")
+  (alignment, header, request, region) = each((1, 0, 2, 3), (8, 0, 9, 24), (16, 8, 9, 48))
+  policy = Policy { fit: :first, alignment, header }
+  shrunk = shrink(Failure { policy, region: 10_000, events: trace.events }, ample).failure
+  expect shrunk.events == traces.parse("alloc a 1\nalloc b 1\nfree a\nalloc c {request}").events
+  expect shrunk.region == region
+}
+
+test "the region comes down even if no size can" {
+  trace = traces.parse("alloc a 0\nalloc b 1\nfree a\nalloc c 2")
+  policy = Policy { fit: :first, alignment: 8, header: 7 }
+  expect shrink(Failure { policy, region: 31, events: trace.events }, ample).failure
+    == Failure { policy, region: 24, events: trace.events }
+}
+
+test "huge sizes that have to stay close don't use up the budget" {
+  trace = traces.parse("""
+    alloc a 110972514051
+    alloc b 407600266361
+    alloc c 365442618175
+    alloc pin 1
+    free b
+    free c
+    free a
+    alloc nearly_all 884015398618
+    alloc last 1
+    """)
+  policy = Policy { fit: :worst, alignment: 1, header: 16 }
+  expect shrink(Failure { policy, region: 884015398668, events: trace.events }, 10_000).is_minimal
+}
+
+// The part has each of its blocks' events, in their order, and none asks for more than it did.
 fn expect_part_of(part: Failure, whole: Failure) {
   expect part.policy == whole.policy and part.region <= whole.region
-  expect part.request() == whole.request()
+  expect part.request().block == whole.request().block
   blocks = Set.of(part.events.map(event => event.block))
-  expect part.events == whole.events.filter(event => blocks.has(event.block))
+  originals = whole.events.filter(event => blocks.has(event.block))
+  expect part.events.size == originals.size
+  for at, event in part.events {
+    expect event.block == originals[at].block
+    match originals[at].action {
+      :alloc(limit) => expect event.action is :alloc(size) and size <= limit
+      :free => expect event.action == :free
+    }
+  }
 }
