@@ -58,7 +58,7 @@ fn main() -> u8 {
   failure = scan.failure else return complain(exit_no_failure, report.no_failure(scan))
   shrunk = shrink(failure, options.budget)
 
-  output = report.original(trace, failure, scan) + report.short_trace(trace, shrunk)
+  output = report.first_failure(trace, failure, scan) + report.short_trace(trace, failure, shrunk)
   io.with_stdout(add => add(output)) catch e {
     return complain(exit_lost_output, "the output is incomplete: {e}")
   }

@@ -12,7 +12,7 @@ test "shrinks the first failure in a file or on standard input" with scenarios {
     # Line 4 is the first request refused from scattered space: alloc c 120
     # It needs 120 bytes. The heap has 144 free, but in 2 pieces, and the largest is 104.
     #
-    # Cut from 4 events to 4, by 37 replays of 136 events in all.
+    # Cut from 4 events to 4, by 39 replays of 141 events in all.
     # Without any one of these lifetimes, the failure disappears.
     # Settings: --region 24 --fit first --align 8 --header 0
     #

@@ -5,7 +5,7 @@ import ./shrink { Shrunk }
 import ./traces { Event, Origin, Trace }
 
 // Describes the failure in the trace as it was given.
-pub fn original(trace: Trace, failure: Failure, scan: Scan) -> Text {
+pub fn first_failure(trace: Trace, failure: Failure, scan: Scan) -> Text {
   origin = trace.origins[failure.request().block]
   var text = "# Line {origin.alloc_line} is the first request refused from scattered space: "
   text.add("alloc {origin.name} {origin.size}\n")
@@ -18,7 +18,7 @@ pub fn original(trace: Trace, failure: Failure, scan: Scan) -> Text {
 }
 
 // Describes the search, and lists the short trace.
-pub fn short_trace(trace: Trace, shrunk: Shrunk) -> Text {
+pub fn short_trace(trace: Trace, original: Failure, shrunk: Shrunk) -> Text {
   failure = shrunk.failure
   var text = "#\n# Cut from {trace.events.size.with_commas()} events to "
   text.add("{failure.events.size.with_commas()}, by {counted(shrunk.work.replays, "replay")} ")
@@ -30,6 +30,11 @@ pub fn short_trace(trace: Trace, shrunk: Shrunk) -> Text {
       "# The budget ran out, so this may not be minimal. A larger --budget goes further.\n"
     }
   )
+  if failure.request().block != original.request().block {
+    line = trace.origins[failure.request().block].alloc_line
+    text.add("# It now fails at an earlier request, from line {line}, which let more be cut.\n")
+  }
+
   text.add("# Settings: {settings(failure)}\n#\n")
   for event in failure.events {
     text.add("{event_text(event, trace.origins[event.block])}\n")

@@ -39,6 +39,14 @@ pub fn shrink(take failure: Failure, budget: Size) -> Shrunk {
 type Search { given_region: Size, replayer: Replayer, work: Work }
 
 fn Search.run(edit self) {
+  loop {
+    @shrink_for_request()
+    if not @move_to_earlier_request() { return }
+  }
+}
+
+// Cuts all that it can while the same request is refused.
+fn Search.shrink_for_request(edit self) {
   _ = @drop_lifetimes()
 
   // Smaller sizes can let more lifetimes go, and the reverse.
@@ -111,6 +119,21 @@ fn Search.reduce_size(edit self, at: Size, first_size: u64) -> u64 {
 // An adopted candidate comes with its smallest region, so this matters only if there was none.
 fn Search.reduce_region(edit self) {
   if not @attempt(candidates.unchanged(@replayer.failure.events)) { panic("the failure is gone") }
+}
+
+// Looks for a lifetime without which the final region still refuses some request from scattered
+// space, and adopts that failure. If there's none, the trace is minimal. The request's own lifetime
+// needn't be tried, since all that comes before it is served.
+fn Search.move_to_earlier_request(edit self) -> Bool {
+  lifetimes = candidates.portions(@replayer.failure.earlier_events(), 1)
+  for _, lifetime in reverse lifetimes {
+    candidate = candidates.without(@replayer.failure.events, lifetime)
+    refusal = @replay(candidate, @replayer.failure.region) else continue
+    @replayer.adopt(candidate, refusal)
+    return true
+  }
+
+  false
 }
 
 // Adopts a candidate if the same request is still the first to be refused, from scattered space, in

@@ -1,6 +1,6 @@
 import random
 import ./free_list { Policy }
-import ./model { fails_as_stated, random_failure }
+import ./model { fails_as_stated, first_scattered, random_failure }
 import ./traces { Event }
 
 const ample = 1_000_000_000
@@ -12,6 +12,32 @@ test "the result still fails, and is made of the trace's own lifetimes" (seed: u
   shrunk = shrink(failure, ample)
   expect shrunk.is_minimal and fails_as_stated(shrunk.failure)
   expect_part_of(shrunk.failure, failure)
+}
+
+test "without any one of the result's lifetimes, nothing is refused from scattered space" (
+  seed: u64,
+) {
+  var rng = random.new(seed)
+  max_size = [5, 20, 4000, 1 << 40][rng.below(4)]
+  expect_minimal(shrink(random_failure(edit rng, count: 80, max_size), ample).failure)
+}
+
+// Without c, the sliver that's too small for `last` is gone, but d is refused in its place.
+test "moves to an earlier request if that's the only way to be minimal" {
+  trace = traces.parse("""
+    alloc a 7
+    alloc b 16
+    free a
+    alloc c 8
+    alloc pin 4
+    free b
+    alloc d 18
+    alloc last 2
+    """)
+  policy = Policy { ..bytewise, fit: :worst }
+  shrunk = shrink(Failure { policy, region: 32, events: trace.events }, ample)
+  expect trace.origins[shrunk.failure.request().block].name == "d"
+  expect_minimal(shrunk.failure)
 }
 
 test "a search that runs out of budget stays within it, and its result still fails" (seed: u64) {
@@ -68,12 +94,22 @@ test "huge sizes that have to stay close don't use up the budget" {
   expect shrink(Failure { policy, region: 884015398668, events: trace.events }, 10_000).is_minimal
 }
 
-// The part has each of its blocks' events, in their order, and none asks for more than it did.
+fn expect_minimal(failure: Failure) {
+  expect fails_as_stated(failure)
+  for removed in failure.events {
+    others = failure.events.filter(event => event.block != removed.block)
+    expect first_scattered(others, failure.policy, failure.region) is none
+  }
+}
+
+// The part has each of its blocks' events up to its own request, in their order, and none asks for
+// more than it did.
 fn expect_part_of(part: Failure, whole: Failure) {
   expect part.policy == whole.policy and part.region <= whole.region
-  expect part.request().block == whole.request().block
+  end = whole.events.find_where(event => event.block == part.request().block)
+    else panic("no request")
   blocks = Set.of(part.events.map(event => event.block))
-  originals = whole.events.filter(event => blocks.has(event.block))
+  originals = whole.events[..end + 1].filter(event => blocks.has(event.block))
   expect part.events.size == originals.size
   for at, event in part.events {
     expect event.block == originals[at].block
