@@ -9,16 +9,33 @@ pub data Failure { policy: Policy, region: Size, events: List<Event> }
 
 pub fn Failure.request(self) -> Event { @events[@events.size - 1] }
 
+// Returns the bytes that the refused request would take up.
+pub fn Failure.need(self) -> Size {
+  :alloc(size) = @request().action else panic("a failure ends with a request")
+  @policy.footprint(size) else panic("a scattered request is no larger than the region")
+}
+
 pub fn Failure.earlier_events(self) -> [Event] { @events[..@events.size - 1] }
 
 pub fn Failure.earlier_lifetimes(self) -> Size {
   @earlier_events().count(event => event.action is :alloc(_))
 }
 
+// Replays the failure from its start, with no checkpoints, and panics unless it fails as it says.
+pub fn Failure.confirm(self) -> Scan {
+  replayed = scan(@events, @policy, @region)
+  if replayed.failure != self {
+    panic("the trace doesn't fail from scattered space at its end")
+  }
+
+  replayed
+}
+
 pub data Scan {
   failure: Failure?,
-  heap: FreeList,    // The heap at the failure, or else at the end of the trace.
-  full_count: Size,  // How many requests were refused until then for lack of free bytes.
+  heap: FreeList,      // The heap at the failure, or else at the end of the trace.
+  spans: List<Span?>,  // Where each block was put, if it was served.
+  full_count: Size,    // How many requests were refused until then for lack of free bytes.
 }
 
 // A request that finds the heap full leaves it as it was, so its lifetime is left out of the
@@ -35,11 +52,11 @@ pub fn scan(events: [Event], policy: Policy, region: Size) -> Scan {
         :scattered => {
           served = events[..at].filter(earlier => spans[earlier.block] is not none)
           failure = Failure { policy, region, events: served + [event] }
-          return Scan { failure, heap, full_count }
+          return Scan { failure, heap, spans, full_count }
         }
       }
     }
   }
 
-  Scan { failure: none, heap, full_count }
+  Scan { failure: none, heap, spans, full_count }
 }

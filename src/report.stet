@@ -1,46 +1,38 @@
 // The text that the command prints. All that isn't an event is a comment, so a report is a trace.
+import ./diagrams { NamedSpan, Scale }
 import ./failures { Failure, Scan }
 import ./free_list { FreeList }
+import ./holes { Span }
 import ./shrink { Shrunk }
-import ./traces { Event, Origin, Trace }
+import ./traces { Block, Event, Origin, Trace }
+
+// A longer result, as when the budget ran out, gets an overview in place of a row for each event.
+const most_events_drawn = 40
 
 // Describes the failure in the trace as it was given.
 pub fn first_failure(trace: Trace, failure: Failure, scan: Scan) -> Text {
   origin = trace.origins[failure.request().block]
   var text = "# Line {origin.alloc_line} is the first request refused from scattered space: "
   text.add("alloc {origin.name} {origin.size}\n")
-  text.add(refusal(scan.heap, origin.size, failure.region))
+  text.add(refusal(failure, scan.heap))
   if scan.full_count > 0 {
     text.add("# Passed over before it: {full_requests(scan.full_count)}.\n")
   }
 
-  text
+  text + overview(failure, scan.heap)
 }
 
 // Describes the search, and lists the short trace.
 pub fn short_trace(trace: Trace, original: Failure, shrunk: Shrunk) -> Text {
   failure = shrunk.failure
-  var text = "#\n# Cut from {trace.events.size.with_commas()} events to "
-  text.add("{failure.events.size.with_commas()}, by {counted(shrunk.work.replays, "replay")} ")
-  text.add("of {counted(shrunk.work.spent, "event")} in all.\n")
-  text.add(
-    if shrunk.is_minimal {
-      "# Without any one of these lifetimes, the failure disappears.\n"
-    } else {
-      "# The budget ran out, so this may not be minimal. A larger --budget goes further.\n"
-    }
-  )
-  if failure.request().block != original.request().block {
-    line = trace.origins[failure.request().block].alloc_line
-    text.add("# It now fails at an earlier request, from line {line}, which let more be cut.\n")
+  scan = failure.confirm()
+  listing = if failure.events.size <= most_events_drawn {
+    drawn_events(trace, failure, scan)
+  } else {
+    listed_events(trace, failure) + overview(failure, scan.heap)
   }
 
-  text.add("# Settings: {settings(failure)}\n#\n")
-  for event in failure.events {
-    text.add("{event_text(event, trace.origins[event.block])}\n")
-  }
-
-  text
+  "#\n{search_summary(trace, original, shrunk)}#\n{listing}#\n{refusal(failure, scan.heap)}"
 }
 
 pub fn no_failure(scan: Scan) -> Text {
@@ -49,9 +41,58 @@ pub fn no_failure(scan: Scan) -> Text {
   text
 }
 
-fn settings(failure: Failure) -> Text {
-  "--region {failure.region} --fit {failure.policy.fit.name} "
-    + "--align {failure.policy.alignment} --header {failure.policy.header}"
+fn search_summary(trace: Trace, original: Failure, shrunk: Shrunk) -> Text {
+  failure = shrunk.failure
+  var text = "# Cut from {trace.events.size.with_commas()} events to "
+  text.add("{failure.events.size.with_commas()}, by {counted(shrunk.work.replays, "replay")} ")
+  text.add("of {counted(shrunk.work.spent, "event")} in all.\n")
+  if shrunk.is_minimal {
+    text.add("# Without any one of these lifetimes, the failure disappears.\n")
+  } else {
+    text.add("# The budget ran out, so this may not be minimal. A larger --budget goes further.\n")
+  }
+
+  if failure.request().block != original.request().block {
+    line = trace.origins[failure.request().block].alloc_line
+    text.add("# It now fails at an earlier request, from line {line}, which let more be cut.\n")
+  }
+
+  text.add("# Settings: --region {failure.region} --fit {failure.policy.fit.name} ")
+  text + "--align {failure.policy.alignment} --header {failure.policy.header}\n"
+}
+
+// Lists each event beside a picture of the heap after it.
+fn drawn_events(trace: Trace, failure: Failure, scan: Scan) -> Text {
+  scale = Scale(failure.events.filter_map(event => scan.spans[event.block]), failure.region)
+  lines = failure.events.map(event => event_text(event, trace.origins[event.block]))
+  margin = (lines.map(line => line.size).max() else panic("a failure has a request")) + 2
+  blank = "#".pad_end(margin + 2)
+
+  var text = "{blank}{scale.ruler()}\n", allocated = Map<Block, NamedSpan>()
+  for at, event in failure.events {
+    origin = trace.origins[event.block]
+    if event.action is :free {
+      _ = allocated.swap_remove(event.block)
+    } else if scan.spans[event.block] is some(span) {
+      allocated[event.block] = NamedSpan { name: origin.name, span }
+    }
+
+    row = scale.row(allocated.values())
+    text.add("{lines[at].pad_end(margin)}# {row}  {source(event, origin)}\n")
+  }
+
+  name = trace.origins[failure.request().block].name
+  text + "{blank}{scale.unplaced(name, failure.need())} fits nowhere\n"
+}
+
+fn listed_events(trace: Trace, failure: Failure) -> Text {
+  var text = ""
+  for event in failure.events {
+    origin = trace.origins[event.block]
+    text.add("{event_text(event, origin)}  # {source(event, origin)}\n")
+  }
+
+  text
 }
 
 fn event_text(event: Event, origin: Origin) -> Text {
@@ -61,14 +102,35 @@ fn event_text(event: Event, origin: Origin) -> Text {
   }
 }
 
+// Says where an event is in the given trace.
+fn source(event: Event, origin: Origin) -> Text {
+  match event.action {
+    :alloc(size) if size == origin.size => "line {origin.alloc_line}"
+    :alloc(_) => "line {origin.alloc_line}, was {origin.size}"
+    :free => "line {origin.free_line else panic("a free comes from the trace")}"
+  }
+}
+
 // Shows that there were enough free bytes, and that no piece of them was large enough.
-fn refusal(heap: FreeList, size: u64, region: Size) -> Text {
-  need = heap.policy.footprint(size) else panic("a scattered request fits in the region")
-  above_top = region - heap.top
-  pieces = counted(heap.holes.count + Int(above_top > 0), "piece")
-  largest = max(heap.holes.largest(), above_top)
-  "# It needs {bytes(need)}. The heap has {(region - heap.used).with_commas()} free, "
-    + "but in {pieces}, and the largest is {largest.with_commas()}.\n"
+fn refusal(failure: Failure, heap: FreeList) -> Text {
+  pieces = free_pieces(heap, failure.region)
+  largest = pieces.map(piece => piece.size).max() else panic("scattered space has pieces")
+  "# It needs {bytes(failure.need())}. The heap has {(failure.region - heap.used).with_commas()} "
+    + "free, but in {counted(pieces.size, "piece")}, and the largest is {largest.with_commas()}.\n"
+}
+
+fn overview(failure: Failure, heap: FreeList) -> Text {
+  picture = diagrams.overview(free_pieces(heap, failure.region), failure.region)
+  "#\n#   0 |{picture}| {failure.region.with_commas()}\n#     ({diagrams.overview_key})\n"
+}
+
+fn free_pieces(heap: FreeList, region: Size) -> List<Span> {
+  var pieces = heap.holes.list()
+  if heap.top < region {
+    pieces.push(Span { start: heap.top, size: region - heap.top })
+  }
+
+  pieces
 }
 
 fn full_requests(count: Size) -> Text {
