@@ -11,6 +11,8 @@ pub type Candidate {
 // The blocks from first to last, of which the first is allocated by the event at start.
 pub data Portion { start: Size, first: Block, last: Block }
 
+fn Portion.has(self, block: Block) -> Bool { @first <= block <= @last }
+
 // Divides the blocks that these events allocate into portions of at most this many, oldest first.
 pub fn portions(events: [Event], blocks_each: Size) -> List<Portion> {
   require blocks_each > 0
@@ -32,8 +34,15 @@ pub fn portions(events: [Event], blocks_each: Size) -> List<Portion> {
 
 // Drops the whole lifetime of each of a portion's blocks.
 pub fn without(events: [Event], portion: Portion) -> Candidate {
-  rest = events[portion.start..].filter(event => not portion.first <= event.block <= portion.last)
+  rest = events[portion.start..].filter(event => not portion.has(event.block))
   Candidate { kept: portion.start, rest }
+}
+
+// Drops every lifetime but the portion's and the last event's.
+pub fn only(events: [Event], portion: Portion) -> Candidate {
+  request = events[events.size - 1].block
+  rest = events.filter(event => portion.has(event.block) or event.block == request)
+  Candidate { kept: 0, rest }
 }
 
 // Changes the size that the allocation at this position asks for.

@@ -9,6 +9,12 @@ test "the last portion has the blocks that are left over" {
   expect portions([], 2) == []
 }
 
+test "keeping only a portion keeps its frees and the last request too" {
+  trace = traces.parse("alloc a 1\nalloc b 1\nfree a\nalloc c 1\nfree b\nalloc d 1")
+  candidate = only(trace.events, portions(trace.events, 1)[1])
+  expect candidate.kept == 0 and candidate.rest == [1, 4, 5].map(at => trace.events[at])
+}
+
 test "dropping a portion removes its lifetimes whole, and nothing else" (seed: u64) {
   var rng = random.new(seed)
   events = random_events(edit rng, count: 40, max_size: 9)

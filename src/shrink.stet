@@ -1,5 +1,5 @@
 // Delta debugging: the search for a smaller trace that still fails.
-import ./candidates { Candidate }
+import ./candidates { Candidate, Portion }
 import ./failures { Failure }
 import ./replay { Refusal, Replayer }
 
@@ -66,7 +66,11 @@ fn Search.drop_lifetimes(edit self) -> Bool {
   var portion_count = 2, dropped_any = false
   loop {
     blocks_each = @replayer.failure.earlier_lifetimes().ceil_div(portion_count)
-    if @drop_portions(blocks_each) {
+    portions = candidates.portions(@replayer.failure.earlier_events(), blocks_each)
+    if portions.size > 2 and @keep_one_portion(portions) {
+      dropped_any = true
+      portion_count = 2
+    } else if @drop_portions(portions) {
       dropped_any = true
       portion_count = max(portion_count / 2, 2)
     } else if blocks_each > 1 {
@@ -77,10 +81,20 @@ fn Search.drop_lifetimes(edit self) -> Bool {
   }
 }
 
+// Looks for a portion that fails by itself. Trying them all replays each event just once. It helps
+// most with a heap in a steady state, where a trace that's nearly whole seldom fails in the same
+// place again.
+fn Search.keep_one_portion(edit self, portions: [Portion]) -> Bool {
+  for _, portion in reverse portions {
+    if @attempt(candidates.only(@replayer.failure.events, portion)) { return true }
+  }
+
+  false
+}
+
 // Returns true if any were dropped. This goes from the newest to the oldest, so that the
 // checkpoints and the portions that are still to come lie before each change, and stay good.
-fn Search.drop_portions(edit self, blocks_each: Size) -> Bool {
-  portions = candidates.portions(@replayer.failure.earlier_events(), blocks_each)
+fn Search.drop_portions(edit self, portions: [Portion]) -> Bool {
   var dropped_any = false
   for _, portion in reverse portions {
     if @attempt(candidates.without(@replayer.failure.events, portion)) { dropped_any = true }
