@@ -14,6 +14,7 @@ pub type PageLimit = Size where it >= 1
 
 pub type Holes {
   pages: List<List<Span>>,  // None is empty.
+  starts: List<Size>,  // Where each page's first hole starts, packed together for a quick search.
   page_limit: PageLimit,
   // A binary tree, whose root is at 1 and whose second half has a leaf for each page. Each node is
   // the size of the largest hole below it.
@@ -22,7 +23,7 @@ pub type Holes {
 }
 
 pub fn Holes.new(page_limit: PageLimit = 64) -> Holes {
-  Holes { pages: [], page_limit, tree: [0, 0], count: 0 }
+  Holes { pages: [], starts: [], page_limit, tree: [0, 0], count: 0 }
 }
 
 pub fn Holes.at(self, place: Place) -> Span { @pages[place.page][place.slot] }
@@ -46,7 +47,7 @@ pub fn Holes.first_with(self, size: Size) -> Place? {
 
 // Returns the gap that has all the holes below this address before it, and the others after it.
 pub fn Holes.gap_at(self, address: Size) -> Place {
-  pages_below = @pages.partition_point(page => page[0].start < address)
+  pages_below = @starts.partition_point(start => start < address)
   if pages_below == 0 { return Place { page: 0, slot: 0 } }
   page = pages_below - 1
   Place { page, slot: @pages[page].partition_point(hole => hole.start < address) }
@@ -67,12 +68,18 @@ pub fn Holes.hole_after(self, gap: Place) -> Place? {
 pub fn Holes.replace(edit self, place: Place, hole: Span) {
   old_size = @at(place).size
   @pages[place.page][place.slot] = hole
+  if place.slot == 0 { @starts[place.page] = hole.start }
   @note_resize(place.page, old_size, hole.size)
 }
 
 pub fn Holes.insert(edit self, gap: Place, hole: Span) {
-  if @pages.is_empty() { @pages.push([]) }
+  if @pages.is_empty() {
+    @pages.push([])
+    @starts.push(hole.start)
+  }
+
   @pages[gap.page].insert(gap.slot, hole)
+  if gap.slot == 0 { @starts[gap.page] = hole.start }
   @count += 1
   @note_resize(gap.page, 0, hole.size)
   if @pages[gap.page].size > @page_limit { @split_page(gap.page) }
@@ -82,7 +89,10 @@ pub fn Holes.remove(edit self, place: Place) {
   hole = @pages[place.page].remove(place.slot)
   @count -= 1
   @note_resize(place.page, hole.size, 0)
-  if @pages[place.page].is_empty() { @remove_page(place.page) }
+  match @pages[place.page].first() {
+    some(first) => @starts[place.page] = first.start
+    none => @remove_page(place.page)
+  }
 }
 
 fn Holes.first_leaf(self) -> Size { @tree.size / 2 }
@@ -111,6 +121,7 @@ fn Holes.split_page(edit self, page: Size) {
   upper = @pages[page].split_off(@pages[page].size / 2)
   leaves[page] = largest_of(@pages[page])
   leaves.insert(page + 1, largest_of(upper))
+  @starts.insert(page + 1, upper[0].start)
   @pages.insert(page + 1, upper)
   @tree = tree_of(leaves)
 }
@@ -119,6 +130,7 @@ fn Holes.remove_page(edit self, page: Size) {
   var leaves = @leaves()
   leaves.remove(page)
   @pages.remove(page)
+  @starts.remove(page)
   @tree = tree_of(leaves)
 }
 
