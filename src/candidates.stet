@@ -1,4 +1,5 @@
 // The smaller traces that the search tries.
+import ./lifetimes { dropping_is_safe, frees_only_allocated, resizing_is_safe }
 import ./traces { Block, Event }
 
 // A changed copy of some events. The part before the change isn't copied, so a candidate costs as
@@ -8,10 +9,14 @@ pub type Candidate {
   pub readonly rest: List<Event>,
 }
 
+pub spec fn Candidate.frees_only_allocated(self, events: [Event]) -> Bool {
+  @kept <= events.size and frees_only_allocated(events[..@kept] + @rest)
+}
+
 // The blocks from first to last, of which the first is allocated by the event at start.
 pub data Portion { start: Size, first: Block, last: Block }
 
-fn Portion.has(self, block: Block) -> Bool { @first <= block <= @last }
+fn Portion.has(self, block: Int) -> Bool { @first <= block <= @last }
 
 // Divides the blocks that these events allocate into portions of at most this many, oldest first.
 pub fn portions(events: [Event], blocks_each: Size) -> List<Portion> {
@@ -34,27 +39,44 @@ pub fn portions(events: [Event], blocks_each: Size) -> List<Portion> {
 
 // Drops the whole lifetime of each of a portion's blocks.
 pub fn without(events: [Event], portion: Portion) -> Candidate {
+  proved require frees_only_allocated(events)
+  claim result.frees_only_allocated(events)
+
   rest = events[portion.start..].filter(event => not portion.has(event.block))
+  proof dropping_is_safe(events, portion.start, block => not portion.has(block))
   Candidate { kept: portion.start, rest }
 }
 
 // Drops every lifetime but the portion's and the last event's.
 pub fn only(events: [Event], portion: Portion) -> Candidate {
+  proved require frees_only_allocated(events)
+  claim result.frees_only_allocated(events)
+
   request = events[events.size - 1].block
   rest = events.filter(event => portion.has(event.block) or event.block == request)
+  proof dropping_is_safe(events, 0, block => portion.has(block) or block == request)
   Candidate { kept: 0, rest }
 }
 
 // Changes the size that the allocation at this position asks for.
 pub fn resized(events: [Event], at: Size, size: u64) -> Candidate {
   require events[at].action is :alloc(_)
+  proved require frees_only_allocated(events)
+  claim result.frees_only_allocated(events)
 
   var rest = copy events[at..]
   rest[0].action = :alloc(size)
+  proof resizing_is_safe(events, at, rest[0])
+  prove events[..at] + rest == events[..at] + [rest[0]] + events[at + 1..]
   Candidate { kept: at, rest }
 }
 
 // Changes nothing, to find how small a region the events need.
 pub fn unchanged(events: [Event]) -> Candidate {
+  require events.size > 0
+  proved require frees_only_allocated(events)
+  claim result.frees_only_allocated(events)
+
+  prove events[..events.size - 1] + events[events.size - 1..] == events
   Candidate { kept: events.size - 1, rest: copy events[events.size - 1..] }
 }

@@ -1,6 +1,7 @@
 // Finds the first request that a heap refuses although it has enough free bytes.
 import ./free_list { FreeList, Policy }
 import ./holes { Span }
+import ./lifetimes { cutting_is_safe, dropping_is_safe, frees_only_allocated }
 import ./traces { Event, block_count }
 
 // A heap with these settings serves all of these events but the last, which it refuses from
@@ -41,6 +42,10 @@ pub data Scan {
 // A request that finds the heap full leaves it as it was, so its lifetime is left out of the
 // failure.
 pub fn scan(events: [Event], policy: Policy, region: Size) -> Scan {
+  claim if frees_only_allocated(events) and result.failure is some(found) {
+    frees_only_allocated(found.events)
+  }
+
   var heap = FreeList(policy), full_count = 0
   var spans = List<Span?>.filled(block_count(events), none)
   for at, event in events {
@@ -50,8 +55,12 @@ pub fn scan(events: [Event], policy: Policy, region: Size) -> Scan {
         :served(span) => spans[event.block] = span
         :full => full_count += 1
         :scattered => {
-          served = events[..at].filter(earlier => spans[earlier.block] is not none)
-          failure = Failure { policy, region, events: served + [event] }
+          prove if frees_only_allocated(events) { frees_only_allocated(events[..at + 1]) } by {
+            cutting_is_safe(events, at + 1)
+          }
+
+          kept = keep_served(events[..at + 1], spans)
+          failure = Failure { policy, region, events: kept }
           return Scan { failure, heap, spans, full_count }
         }
       }
@@ -60,3 +69,18 @@ pub fn scan(events: [Event], policy: Policy, region: Size) -> Scan {
 
   Scan { failure: none, heap, spans, full_count }
 }
+
+// Leaves out the lifetime of each request that was refused, apart from the last event.
+fn keep_served(events: [Event], spans: [Span?]) -> List<Event> {
+  claim if frees_only_allocated(events) { frees_only_allocated(result) }
+
+  request = events[events.size - 1].block
+  kept = events.filter(event => is_served(spans, event.block) or event.block == request)
+  prove if frees_only_allocated(events) { frees_only_allocated(kept) } by {
+    dropping_is_safe(events, 0, block => is_served(spans, block) or block == request)
+  }
+
+  kept
+}
+
+fn is_served(spans: [Span?], block: Int) -> Bool { spans.get(block) is some(some(_)) }

@@ -3,6 +3,7 @@ import ./candidates { Candidate }
 import ./failures { Failure }
 import ./free_list { FreeList }
 import ./holes { Span }
+import ./lifetimes { cutting_is_safe, frees_only_allocated }
 import ./traces { Event, block_count }
 
 // The heap as it is after the failure's first `at` events.
@@ -20,8 +21,11 @@ pub type Replayer {
   spans: List<Span>,
   min_spacing: Size,
 }
+  claim frees_only_allocated(@failure.events)
 
 pub fn Replayer.new(take failure: Failure, min_spacing: Size = 64) -> Replayer {
+  proved require frees_only_allocated(failure.events)
+
   checkpoints: List<Checkpoint> = [Checkpoint { at: 0, heap: FreeList(failure.policy) }]
   spans = List.filled(block_count(failure.events), Span { start: 0, size: 0 })
   Replayer { failure, checkpoints, spans, min_spacing }
@@ -37,6 +41,7 @@ pub fn Replayer.cost(self, candidate: Candidate) -> Size {
 // event. Returns none unless this region or a smaller one refuses that from scattered space.
 pub fn Replayer.run(edit self, candidate: Candidate, region: Size) -> Refusal? {
   require region >= @failure.region, candidate.kept < @failure.events.size
+  proved require candidate.frees_only_allocated(@failure.events)
 
   var heap = @heap_after(candidate.kept, region)
   for i, event in candidate.rest {
@@ -52,10 +57,15 @@ pub fn Replayer.run(edit self, candidate: Candidate, region: Size) -> Refusal? {
 
 // Makes a candidate the failure, as far as the refusal that running it returned.
 pub fn Replayer.adopt(edit self, candidate: Candidate, refusal: Refusal) {
+  proved require candidate.frees_only_allocated(@failure.events)
+
+  spec whole = @failure.events[..candidate.kept] + candidate.rest
   @checkpoints.truncate(@checkpoints_up_to(candidate.kept))
   @failure.events.truncate(candidate.kept)
   @failure.events.extend(candidate.rest[..refusal.at + 1 - candidate.kept])
   @failure.region = refusal.region
+  prove @failure.events == whole[..refusal.at + 1]
+  proof cutting_is_safe(whole, refusal.at + 1)
 }
 
 fn Replayer.checkpoints_up_to(self, at: Size) -> Size {

@@ -1,6 +1,7 @@
 // Delta debugging: the search for a smaller trace that still fails.
 import ./candidates { Candidate, Portion }
 import ./failures { Failure }
+import ./lifetimes { frees_only_allocated }
 import ./replay { Refusal, Replayer }
 
 // Work is counted in replayed events and not in time, so that a run can be repeated exactly.
@@ -25,6 +26,9 @@ pub data Shrunk {
 }
 
 pub fn shrink(take failure: Failure, budget: Size) -> Shrunk {
+  proved require frees_only_allocated(failure.events)
+  claim frees_only_allocated(result.failure.events)
+
   var search = Search {
     given_region: failure.region,
     replayer: Replayer(failure),
@@ -153,6 +157,8 @@ fn Search.move_to_earlier_request(edit self) -> Bool {
 // Adopts a candidate if the same request is still the first to be refused, from scattered space, in
 // the given region or a smaller one.
 fn Search.attempt(edit self, candidate: Candidate) -> Bool {
+  proved require candidate.frees_only_allocated(@replayer.failure.events)
+
   refusal = @replay(candidate, @given_region) else return false
   if refusal.at < candidate.kept + candidate.rest.size - 1 { return false }
   @replayer.adopt(candidate, refusal)
@@ -160,6 +166,8 @@ fn Search.attempt(edit self, candidate: Candidate) -> Bool {
 }
 
 fn Search.replay(edit self, candidate: Candidate, region: Size) -> Refusal? {
+  proved require candidate.frees_only_allocated(@replayer.failure.events)
+
   @work.pay_for_replay(@replayer.cost(candidate))
   @replayer.run(candidate, region)
 }

@@ -1,4 +1,5 @@
 // Allocation traces, and the text that they're read from.
+import ./lifetimes { frees_only_allocated, history, history_of_join }
 
 // Blocks are numbered from 0, in the order of their allocation. A name can be used again once it's
 // freed, but a number stands for one lifetime.
@@ -11,6 +12,7 @@ pub data Event { block: Block, action: Action }
 pub data Origin { name: Str, size: u64, alloc_line: Size, free_line: Size? = none }
 
 pub type Trace { pub readonly events: List<Event>, pub readonly origins: List<Origin> }
+  claim frees_only_allocated(@events)
 
 pub table Problem | message: Str {
   unknown_event   | "expected 'alloc NAME SIZE' or 'free NAME'"
@@ -30,6 +32,12 @@ const name_bytes = ascii_set_where(byte => byte is '!'..='~')
 pub fn parse(text: [u8]) -> Trace {
   var events = List<Event>(), origins = List<Origin>(), allocated = Map<Str, Block>(), line = 0
   for bytes in text.split('\n') {
+    invariant frees_only_allocated(events)
+    invariant every unused: Int { unused < origins.size or history(events, unused).size == 0 }
+    invariant every name, held in allocated {
+      held < origins.size and origins[held].name == name and history(events, held).size == 1
+    }
+
     line += 1
     parsed = parse_line(bytes) catch problem { fail BadLine { line, problem } }
     entry = parsed else continue
