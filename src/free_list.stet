@@ -12,6 +12,11 @@ pub data Policy { fit: Fit, alignment: Alignment, header: Size }
 
 // Returns the bytes that a request takes up, or none if that's more than any region has.
 pub fn Policy.footprint(self, size: u64) -> Size? {
+  claim if result is some(need) {
+    least = max(size + @header, 1)
+    least <= need < least + @alignment and need % @alignment == 0
+  }
+
   unpadded = max(try Size.of(size) + @header, 1)
   Size.of((unpadded + @alignment - 1) & ~(@alignment - 1))
 }
@@ -37,6 +42,12 @@ pub fn FreeList.new(policy: Policy) -> FreeList {
 
 pub fn FreeList.allocate(edit self, size: u64, region: Size) -> Answer {
   require @peak <= region
+
+  // A refusal is put down to scattered space only if there are enough free bytes, and to a full
+  // heap only if there aren't.
+  claim (result is not :full)
+    == (@policy.footprint(size) is some(need) and need <= region - old @used)
+  claim if result is not :served(_) { identical(self, old self) }
 
   need = @policy.footprint(size) else return :full
   if need > region - @used { return :full }

@@ -10,10 +10,14 @@ pub type Work {
   pub readonly spent: Size = 0,
   pub readonly replays: Size = 0,
 }
+  claim @spent <= @budget
 
 type OutOfBudget {}
 
 fn Work.pay_for_replay(edit self, cost: Size) {
+  claim fails == (old @spent + cost > @budget)
+  claim @spent == if succeeds { old @spent + cost } else { old @spent }
+
   if cost > @budget - @spent { fail OutOfBudget {} }
   @spent += cost
   @replays += 1
@@ -28,6 +32,7 @@ pub data Shrunk {
 pub fn shrink(take failure: Failure, budget: Size) -> Shrunk {
   proved require frees_only_allocated(failure.events)
   claim frees_only_allocated(result.failure.events)
+  claim result.work.spent <= budget
 
   var search = Search {
     given_region: failure.region,
