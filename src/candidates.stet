@@ -1,5 +1,5 @@
 // The smaller traces that the search tries.
-import ./lifetimes { dropping_is_safe, frees_only_allocated, resizing_is_safe }
+import ./lifetimes { dropping_is_safe, frees_only_allocated }
 import ./traces { Block, Event }
 
 // A changed copy of some events. The part before the change isn't copied, so a candidate costs as
@@ -66,8 +66,6 @@ pub fn resized(events: [Event], at: Size, size: u64) -> Candidate {
 
   var rest = copy events[at..]
   rest[0].action = :alloc(size)
-  proof resizing_is_safe(events, at, rest[0])
-  prove events[..at] + rest == events[..at] + [rest[0]] + events[at + 1..]
   Candidate { kept: at, rest }
 }
 
@@ -77,6 +75,5 @@ pub fn unchanged(events: [Event]) -> Candidate {
   proved require frees_only_allocated(events)
   claim result.frees_only_allocated(events)
 
-  prove events[..events.size - 1] + events[events.size - 1..] == events
   Candidate { kept: events.size - 1, rest: copy events[events.size - 1..] }
 }

@@ -1,7 +1,7 @@
 // Finds the first request that a heap refuses although it has enough free bytes.
 import ./free_list { FreeList, Policy }
 import ./holes { Span }
-import ./lifetimes { cutting_is_safe, dropping_is_safe, frees_only_allocated }
+import ./lifetimes { dropping_is_safe, frees_only_allocated }
 import ./traces { Event, block_count }
 
 // A heap with these settings serves all of these events but the last, which it refuses from
@@ -55,9 +55,7 @@ pub fn scan(events: [Event], policy: Policy, region: Size) -> Scan {
         :served(span) => spans[event.block] = span
         :full => full_count += 1
         :scattered => {
-          prove if frees_only_allocated(events) { frees_only_allocated(events[..at + 1]) } by {
-            cutting_is_safe(events, at + 1)
-          }
+          prove if frees_only_allocated(events) { frees_only_allocated(events[..at + 1]) }
 
           kept = keep_served(events[..at + 1], spans)
           failure = Failure { policy, region, events: kept }

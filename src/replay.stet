@@ -3,7 +3,7 @@ import ./candidates { Candidate }
 import ./failures { Failure }
 import ./free_list { FreeList }
 import ./holes { Span }
-import ./lifetimes { cutting_is_safe, frees_only_allocated }
+import ./lifetimes { frees_only_allocated }
 import ./traces { Event, block_count }
 
 // The heap as it is after the failure's first `at` events.
@@ -59,13 +59,10 @@ pub fn Replayer.run(edit self, candidate: Candidate, region: Size) -> Refusal? {
 pub fn Replayer.adopt(edit self, candidate: Candidate, refusal: Refusal) {
   proved require candidate.frees_only_allocated(@failure.events)
 
-  spec whole = @failure.events[..candidate.kept] + candidate.rest
   @checkpoints.truncate(@checkpoints_up_to(candidate.kept))
   @failure.events.truncate(candidate.kept)
   @failure.events.extend(candidate.rest[..refusal.at + 1 - candidate.kept])
   @failure.region = refusal.region
-  prove @failure.events == whole[..refusal.at + 1]
-  proof cutting_is_safe(whole, refusal.at + 1)
 }
 
 fn Replayer.checkpoints_up_to(self, at: Size) -> Size {

@@ -1,5 +1,5 @@
 // Allocation traces, and the text that they're read from.
-import ./lifetimes { frees_only_allocated, history, history_of_join }
+import ./lifetimes { frees_only_allocated, history }
 
 // Blocks are numbered from 0, in the order of their allocation. A name can be used again once it's
 // freed, but a number stands for one lifetime.
