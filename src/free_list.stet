@@ -15,6 +15,8 @@ pub fn Policy.footprint(self, size: u64) -> Size? {
   claim if result is some(need) {
     least = max(size + @header, 1)
     least <= need < least + @alignment and need % @alignment == 0
+  } else {
+    size + @header + @alignment > 1 << 56
   }
 
   unpadded = max(try Size.of(size) + @header, 1)
