@@ -25,3 +25,13 @@
    region.
 6. A replay from a checkpoint ends just as a replay from the start would.
 7. The search never does more work than the budget that I gave it.
+
+## Other rules
+- The whole trace is read first, so a bad line is an error even if it comes after the failure. A free
+  of a name that isn't allocated is a bad line, and so is an alloc of one that still is.
+- A request for 0 bytes still takes up a block. No other size is reduced below 1.
+- Of holes that suit equally well, best and worst fit take the lowest.
+- Sizes are cut for as long as that gains much, so they aren't always the least possible. The region
+  of a search that finished is the least in which its last request fails.
+- The budget doesn't count finding the failure, or the last check of the result.
+- The same trace and settings always give the same report.
