@@ -1,0 +1,302 @@
+// The quick heap for first fit: a B-tree of holes in address order, whose nodes are rows of 16
+// numbers, so that vector instructions search and edit each without a branch.
+import hint
+import ./placing { Extent, Placing, Slot, Units }
+import ./rows { Row, first_at_least, has, lanes, unused, unused_if, with_lane, with_value, without }
+
+// The space on top is kept as one last hole, which ends here and so fits any request.
+const endless: Units = unused - 1
+
+// Some holes' starts and ends. Each row is sorted, and has an unused lane between calls.
+type Page { starts: Row, ends: Row }
+
+// A page has the holes that end after `low` and no later than `high`. A block that was cut from one
+// of them, and lies strictly between `low` and `reach`, touches no other page's hole.
+type Bounds { low: Units, reach: Units, high: Units, link: Link }
+
+// A lane of a branch, as 16 times the branch's index plus the lane's.
+type Link = u32
+
+// For each child, the size of the largest hole below it and the `low` of its first page. The
+// padding makes a branch's size a power of two, which is quicker to index by.
+type Branch { largest: Row, children: Row, lows: Row, _padding: Row = [0; lanes] }
+
+// `page` is the one that it was cut from, which saves most frees a search.
+type Held { start: Units, size: Units, page: u32 }
+
+pub type FirstFit {
+  held: List<Held>,  // By slot. An empty one has size 0.
+  pages: List<Page>,
+  bounds: List<Bounds>,  // By page.
+  branches: List<Branch>,
+  links: List<Link>,  // Where each branch is in its parent.
+  root: u32 = 0,
+  depth: Size = 1,  // The levels of branches.
+  holes: Int = 0,
+}
+
+pub fn FirstFit.new() -> FirstFit {
+  FirstFit {
+    held: [],
+    pages: [
+      Page { starts: rows.starting_with(0, unused), ends: rows.starting_with(endless, unused) },
+    ],
+    bounds: [Bounds { low: 0, reach: endless, high: endless, link: 0 }],
+    branches: [
+      Branch {
+        largest: rows.starting_with(endless, 0),
+        children: [0; lanes],
+        lows: rows.starting_with(0, unused),
+      },
+    ],
+    links: [0],
+  }
+}
+
+pub FirstFit is Placing {
+  fn add_slots(edit self, count: Size) { @held.grow_to(count, Held { start: 0, size: 0, page: 0 }) }
+
+  inline fn allocate(edit self, slot: Slot, need: Units, region: Units) -> Units? {
+    if need > region { return none }
+    var node = @root
+    for _ in 0..@depth {
+      branch = @branches[node]
+      node = branch.children[first_at_least(branch.largest, need)]
+    }
+
+    page = @pages[node]
+    room = sizes(page)
+    lane = first_at_least(room, need)
+    start = @pages[node].starts[lane]
+    end = start + need
+    if end > region { return none }
+
+    var left = copy room
+    for k in 0..lanes {
+      left[k] = room[k] -% if u32(k) == u32(lane) { need } else { 0 }
+    }
+
+    is_exact = end == @pages[node].ends[lane]
+    gone = unused_if(not is_exact, end)
+    starts = with_lane(page.starts, u32(lane), end)
+    @pages[node] = Page { starts: without(starts, gone), ends: without(page.ends, gone) }
+    @set_largest(node, rows.largest(left))
+    @holes -= Int(is_exact)
+    @held[slot] = Held { start, size: need, page: node }
+    end
+  }
+
+  inline fn free(edit self, slot: Slot) -> Units {
+    Held { start, size, page } = @held[slot]
+    @held[slot].size = 0
+    end = start + size
+    if (start <= @bounds[page].low) | (end >= @bounds[page].reach) {
+      @free_by_search(start, end)
+    } else {
+      @join(page, start, end)
+    }
+
+    size
+  }
+
+  inline fn holds(self, slot: Slot) -> Bool { @held[slot].size > 0 }
+
+  fn extent(self, slot: Slot) -> Extent {
+    Extent { start: @held[slot].start, size: @held[slot].size }
+  }
+
+  inline fn hole_count(self) -> Int { @holes }
+  inline fn prefetch(self, slot: Slot) { @held.prefetch(slot) }
+
+  inline fn prefetch_neighbors(self, slot: Slot) {
+    @pages.prefetch(@held[slot].page)
+    @bounds.prefetch(@held[slot].page)
+  }
+}
+
+// Adds free space to a page, joined to those of the page's holes that it touches.
+inline fn FirstFit.join(edit self, index: u32, start: Units, end: Units) {
+  page = @pages[index]
+  has_below = has(page.ends, start)
+  has_above = has(page.starts, end)
+  starts =
+    with_value(without(page.starts, unused_if(not has_above, end)), unused_if(has_below, start))
+  ends = with_value(without(page.ends, unused_if(not has_below, start)), unused_if(has_above, end))
+  @pages[index] = Page { starts, ends }
+  @raise_largest(index, rows.largest(sizes(Page { starts, ends })))
+  @holes += 1 - Int(has_below) - Int(has_above)
+  if ends[lanes - 1] != unused { @split_page(index) }
+}
+
+// Frees a block whose neighbors may be in other pages.
+simd fn FirstFit.free_by_search(edit self, block_start: Units, end: Units) {
+  hint.no_inline()
+  var start = block_start, first = @page_of(block_start)
+  below = @pages[first]
+  if has(below.ends, block_start) {
+    start = below.starts[first_at_least(below.ends, block_start)]
+    @pages[first] = Page {
+      starts: without(below.starts, start),
+      ends: without(below.ends, block_start),
+    }
+
+    @set_largest(first, rows.largest(sizes(@pages[first])))
+    @holes -= 1
+  }
+
+  var index = if end <= @bounds[first].high { first } else { @page_of(end) }
+  if @pages[index].ends[first_at_least(@pages[index].ends, end)] == unused {
+    next = @next_page_with_holes(index)
+    above = @pages[next].starts[0]
+    @bounds[index].reach = min(above, @bounds[index].high)
+    if above == end { index = next }
+  }
+
+  // The block below this hole may be in an earlier page, which has to learn of it.
+  if start <= @bounds[index].low and start > 0 {
+    if start <= @bounds[first].low { first = @page_of(start) }
+    @bounds[first].reach = start
+  }
+
+  @join(index, start, end)
+}
+
+// Returns the page for a hole that ends at this address.
+inline fn FirstFit.page_of(self, end: Units) -> u32 {
+  var node = @root
+  for _ in 0..@depth {
+    branch = @branches[node]
+    node = branch.children[first_at_least(branch.lows, max(end, 1)) - 1]
+  }
+
+  node
+}
+
+// There always is one, unless this page has the top.
+inline fn FirstFit.next_page_with_holes(self, page: u32) -> u32 {
+  var link = @bounds[page].link, climbed = 0
+  loop {
+    branch = @branches[link / lanes]
+    later = Int(rows.at_least(branch.largest, 1)) >> (link % lanes + 1)
+    if later != 0 {
+      var node = branch.children[link % lanes + 1 + later.trailing_zeros()]
+      for _ in 0..climbed {
+        node = @branches[node].children[first_at_least(@branches[node].largest, 1)]
+      }
+
+      return node
+    }
+
+    link = @links[link / lanes]
+    climbed += 1
+  }
+}
+
+// Tells the branches above a page the size of its largest hole.
+inline fn FirstFit.set_largest(edit self, page: u32, size: Units) {
+  var largest = size, link = @bounds[page].link
+  for _ in 1..@depth {
+    // Leaving out the changed lane lets every level's work overlap.
+    row = @branches[link / lanes].largest
+    others = rows.largest(with_lane(row, link % lanes, 0))
+    @branches[link / lanes].largest = with_lane(row, link % lanes, largest)
+    largest = max(largest, others)
+    link = @links[link / lanes]
+  }
+
+  @branches[link / lanes].largest =
+    with_lane(@branches[link / lanes].largest, link % lanes, largest)
+}
+
+// The same, for a size that's no smaller than before.
+inline fn FirstFit.raise_largest(edit self, page: u32, size: Units) {
+  var link = @bounds[page].link
+  for _ in 0..@depth {
+    var row = with_lane([0; lanes], link % lanes, size)
+    for k in 0..lanes { row[k] = max(row[k], @branches[link / lanes].largest[k]) }
+    @branches[link / lanes].largest = row
+    link = @links[link / lanes]
+  }
+}
+
+fn FirstFit.split_page(edit self, index: u32) {
+  hint.no_inline()
+  edit lower = @pages[index]
+  upper = Page {
+    starts: rows.split(edit lower.starts, unused),
+    ends: rows.split(edit lower.ends, unused),
+  }
+
+  boundary = lower.ends[lanes / 2 - 1]
+  halves = Halves { lower: rows.largest(sizes(lower)), upper: rows.largest(sizes(upper)), boundary }
+  @pages.push(upper)
+  @bounds.push(Bounds { ..@bounds[index], low: boundary })
+  @bounds[index].reach = boundary
+  @bounds[index].high = boundary
+  @add_child(@bounds[index].link, u32(@pages.size - 1), halves, 0)
+}
+
+// The largest hole in each half of a page or a branch that was split, and the upper half's `low`.
+type Halves { lower: Units, upper: Units, boundary: Units }
+
+// Adds the upper half of the child at this link. A page's level is 0, and its parent's is 1.
+fn FirstFit.add_child(edit self, link: Link, child: u32, halves: Halves, level: Size) {
+  index = link / lanes
+  lane = Int(link % lanes)
+  edit branch = @branches[index]
+  branch.largest[lane] = halves.lower
+  rows.insert(edit branch.largest, lane + 1, halves.upper)
+  rows.insert(edit branch.children, lane + 1, child)
+  rows.insert(edit branch.lows, lane + 1, halves.boundary)
+  is_full = branch.lows[lanes - 1] != unused
+  @link_children(index, level)
+  if is_full { @split_branch(index, level + 1) }
+}
+
+fn FirstFit.split_branch(edit self, index: u32, level: Size) {
+  if index == @root {
+    @root = u32(@branches.size)
+    @depth += 1
+    @branches.push(Branch {
+      largest: [0; lanes],
+      children: rows.starting_with(index, 0),
+      lows: rows.starting_with(0, unused),
+    })
+
+    @links.push(0)
+    @links[index] = @root * lanes
+  }
+
+  edit lower = @branches[index]
+  upper = Branch {
+    largest: rows.split(edit lower.largest, 0),
+    children: rows.split(edit lower.children, 0),
+    lows: rows.split(edit lower.lows, unused),
+  }
+
+  halves = Halves {
+    lower: rows.largest(lower.largest),
+    upper: rows.largest(upper.largest),
+    boundary: upper.lows[0],
+  }
+
+  added = u32(@branches.size)
+  @branches.push(upper)
+  @links.push(0)
+  @link_children(added, level - 1)
+  @add_child(@links[index], added, halves, level)
+}
+
+fn FirstFit.link_children(edit self, index: u32, child_level: Size) {
+  for lane in 0..first_at_least(@branches[index].lows, unused) {
+    child = @branches[index].children[lane]
+    link = index * lanes + u32(lane)
+    if child_level == 0 { @bounds[child].link = link } else { @links[child] = link }
+  }
+}
+
+inline fn sizes(page: Page) -> Row {
+  var row = page.ends
+  for k in 0..lanes { row[k] = row[k] -% page.starts[k] }
+  row
+}
