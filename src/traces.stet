@@ -25,7 +25,7 @@ pub table Problem | message: Str {
 pub data BadLine { line: Size, problem: Problem }
 
 // One line of the text.
-type Entry { name: Str, action: Action }
+pub data Entry { name: Str, action: Action }
 
 const name_bytes = ascii_set_where(byte => byte is '!'..='~')
 
@@ -65,7 +65,7 @@ pub fn parse(text: [u8]) -> Trace {
 }
 
 // Returns none for a line that's blank or only a comment.
-fn parse_line(line: [u8]) -> Entry? {
+pub fn parse_line(line: [u8]) -> Entry? {
   var words = line[..line.find_or_end('#')].words()
   verb = try words.next()
   name = words.next() else fail Problem.unknown_event

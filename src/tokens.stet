@@ -1,0 +1,153 @@
+// Reads a piece of a long trace into tokens, each of which stands for one event's line.
+import masks
+import ./free_list { Policy }
+import ./placing { Units, most_units }
+import ./traces { Problem }
+
+// A name of up to 16 bytes, padded with zeros. For a longer one, `high` is `long_name`, which isn't
+// ASCII, and `low` is its place in the piece's list.
+pub data Name { low: u64, high: u64 }
+
+pub const long_name = u64.max_value()
+const most_name_bytes = 16
+
+// `need` is 0 for a free, and `too_large` for a request that no quick heap has room for.
+pub data Token { name: Name, hash: u32, need: Units }
+
+const too_large = most_units + 1
+
+// Enough to tell whether a piece has changed since it was first read.
+pub data Summary { lines: Size = 0, events: Size = 0, digest: u64 = 0 }
+
+// The reading stops at a line with a problem, and that's then the last line that's counted.
+pub data Tokens {
+  list: List<Token> = [],
+  long_names: List<Text> = [],
+  summary: Summary = Summary {},
+  problem: Problem? = none,
+}
+
+// A line that's read by the quick path fits in this many bytes.
+const window = 32
+
+pub fn read(text: [u8], policy: Policy) -> Tokens {
+  var tokens = Tokens {}, at = 0
+  tokens.list.reserve(text.size / 16)
+  while at < text.size and tokens.problem is none {
+    at = tokens.add_usual_lines(text, at, policy)
+    if at == text.size { break }
+    line = text[at..][..text[at..].find_or_end('\n')]
+    tokens.add_any_line(line, policy)
+    at += line.size + 1
+  }
+
+  tokens.summary.events = tokens.list.size
+  tokens
+}
+
+fn Tokens.add_any_line(edit self, line: [u8], policy: Policy) {
+  @summary.lines += 1
+  parsed = traces.parse_line(line) catch problem {
+    @problem = problem
+    return
+  }
+
+  entry = parsed else return
+  bytes = entry.name.bytes
+  var name = Name { low: u64(@long_names.size), high: long_name }
+  if bytes.size > most_name_bytes {
+    @long_names.push(entry.name)
+  } else {
+    name = Name {
+      low: bytes.load_le64_padded(),
+      high: bytes[min(bytes.size, 8)..].load_le64_padded(),
+    }
+  }
+
+  size = if entry.action is :alloc(requested) { requested } else { 0 }
+  need = if entry.action is :free { 0 } else { need_of(size, policy) }
+  @list.push(Token { name, hash: hash(name), need })
+  @summary.digest = mixed(@summary.digest, hash(name), size)
+}
+
+fn need_of(size: u64, policy: Policy) -> Units {
+  bytes = policy.footprint(size) else return too_large
+  Units(min(bytes / policy.alignment, too_large))
+}
+
+const alloc_word = "alloc ".bytes.load_le64_padded()
+const free_word = "free ".bytes.load_le64_padded()
+
+// For each length of a name, the bits of 16 bytes that are part of it.
+const name_masks =
+  List.filled_by(window + 1, size => Name { low: ones(size), high: ones(size - 8) })
+
+fn ones(bytes: Int) -> u64 {
+  if bytes >= 8 { u64.max_value() } else { (1 << (8 * max(bytes, 0))) - 1 }
+}
+
+// Reads lines that have single spaces, a short name, at most 8 digits and no comment. It returns
+// where the first other line starts, or one that's near the end. Allocs and frees come in no order
+// that a processor could predict, so both go the same way through the loop.
+simd fn Tokens.add_usual_lines(edit self, text: [u8], from: Size, policy: Policy) -> Size {
+  var at = from, digest = @summary.digest
+  first = @list.size
+  shift = policy.alignment.trailing_zeros()
+  while at + 2 * window <= text.size {
+    line = text[at..at + 2 * window]
+    newlines = masks.bitmask_x32(k => line[k] == '\n')
+    breaks = masks.bitmask_x32(k => (line[k] -% '!' > '~' - '!') | (line[k] == '#'))
+    length = newlines.trailing_zeros()
+    end = length - Int(line[max(length - 1, 0)] == '\r')
+
+    verb = line.load_le64(0)
+    is_alloc = verb & ones(6) == alloc_word
+    name_start = 5 + Int(is_alloc)
+    name_size = (breaks >> name_start).trailing_zeros()
+    name_end = name_start + name_size
+
+    // A free's size comes out as 0.
+    digit_count = end - name_end - 1
+    digits =
+      (line.load_le64(name_end + 1) ^ 0x3030_3030_3030_3030) <<% ((64 - 8 * digit_count) & 63)
+    kept = digits & u64.wrap(-Int(is_alloc))
+    has_size = (line[name_end] == ' ') & (u64.wrap(digit_count - 1) < 8) & are_digits(kept)
+    is_free = (verb & ones(5) == free_word) & (name_end == end)
+    has_name = u64.wrap(name_size - 1) < most_name_bytes
+    if not (((is_alloc & has_size) | is_free) & has_name & (newlines != 0)) { break }
+
+    name = Name {
+      low: line.load_le64(name_start) & name_masks[name_size].low,
+      high: line.load_le64(name_start + 8) & name_masks[name_size].high,
+    }
+
+    size = number_of(kept)
+    units = min(((max(size + policy.header, 1) - 1) >> shift) + 1, too_large)
+    @list.push(Token { name, hash: hash(name), need: Units(units) & u32.wrap(-Int(is_alloc)) })
+    digest = mixed(digest, hash(name), u64(size))
+    at += length + 1
+  }
+
+  @summary.lines += @list.size - first
+  @summary.digest = digest
+  at
+}
+
+// Tests that each byte is less than 10.
+inline fn are_digits(bytes: u64) -> Bool {
+  ((bytes +% 0x7676_7676_7676_7676) | bytes) & 0x8080_8080_8080_8080 == 0
+}
+
+// Joins 8 decimal digits, of which the lowest byte has the first.
+inline fn number_of(digits: u64) -> Int {
+  pairs = ((digits *% (10 * 256 + 1)) >> 8) & 0x00ff_00ff_00ff_00ff
+  fours = ((pairs *% (100 * 65_536 + 1)) >> 16) & 0x0000_ffff_0000_ffff
+  Int((fours *% (10_000 * 4_294_967_296 + 1)) >> 32)
+}
+
+pub inline fn hash(name: Name) -> u32 {
+  (a, b) = (name.low ^ 0xa076_1d64_78bd_642f, name.high ^ 0xe703_7ed1_a0b4_28db)
+  u32((((a *% b) ^ a.mul_high(b)) *% 0x9e37_79b9_7f4a_7c15) >> 32)
+}
+
+inline fn mixed(digest: u64, hash: u32, size: u64) -> u64 { digest *% 9 +% u64(hash) +% size }
