@@ -1,0 +1,129 @@
+// Gives each allocated name a slot, and so turns tokens into events.
+import hint
+import ./placing { Slot, slot_bits }
+import ./segments { Segment, Step }
+import ./tokens { Name, Token, Tokens, long_name }
+import ./traces { Problem }
+
+// The token at this position names a block that it mustn't.
+pub data BadName { at: Size, problem: Problem }
+
+// More blocks may be allocated at once than a slot can number.
+pub data TooManyBlocks {}
+
+// `next` is the next slot in its bucket, or for a spare slot, the next of those. 0 ends a list.
+type Entry { name: Name, hash: u32, next: Slot }
+
+pub type Names {
+  buckets: List<Slot>,    // Their number is a power of two, and most are empty.
+  entries: List<Entry>,   // By slot.
+  spare: Slot = 0,        // The latest to be freed comes first, since it's likely to be in a cache.
+  long: Map<Text, Slot>,  // The names that are too long for an entry.
+}
+
+const no_entry = Entry { name: Name { low: 0, high: 0 }, hash: 0, next: 0 }
+
+pub fn Names.new() -> Names {
+  Names { buckets: List.filled(64, 0), entries: [no_entry], long: Map() }
+}
+
+// Every slot so far is below this.
+pub fn Names.slot_count(self) -> Size { @entries.size }
+
+pub fn Names.resolve(edit self, tokens: Tokens) -> Segment {
+  list = tokens.list
+  slot_limit = @entries.size + list.size
+  if slot_limit >= 1 << slot_bits { fail TooManyBlocks {} }
+  while @buckets.size < 2 * slot_limit { @double_buckets() }
+
+  var segment = Segment(list.size, slot_limit)
+  for at, token in list {
+    if at + 24 < list.size {
+      @buckets.prefetch(@bucket(list[at + 24].hash))
+      @entries.prefetch(@buckets[@bucket(list[at + 8].hash)])
+    }
+
+    found = if token.name.high == long_name {
+      @resolve_long(tokens.long_names[Int(token.name.low)], is_free: token.need == 0)
+    } else {
+      @resolve_short(token)
+    }
+
+    slot = found else fail BadName {
+      at,
+      problem: if token.need == 0 { :not_allocated } else { :still_allocated },
+    }
+
+    segment.push(Step { slot, need: token.need })
+  }
+
+  segment
+}
+
+// Returns none for a free of a name that isn't allocated, or an alloc of one that is.
+inline fn Names.resolve_short(edit self, token: Token) -> Slot? {
+  bucket = @bucket(token.hash)
+  first = @buckets[bucket]
+  var slot = first, earlier: Slot = 0
+  if token.need > 0 {
+    while slot != 0 {
+      if @entries[slot].name == token.name { return none }
+      slot = @entries[slot].next
+    }
+
+    slot = @take_slot()
+    @entries[slot] = Entry { name: token.name, hash: token.hash, next: first }
+    @buckets[bucket] = slot
+    return slot
+  }
+
+  while @entries[slot].name != token.name {
+    if slot == 0 { return none }
+    (earlier, slot) = (slot, @entries[slot].next)
+  }
+
+  next = @entries[slot].next
+  if earlier == 0 { @buckets[bucket] = next } else { @entries[earlier].next = next }
+  @release(slot)
+  slot
+}
+
+fn Names.resolve_long(edit self, name: Str, is_free: Bool) -> Slot? {
+  hint.no_inline()
+  if is_free {
+    slot = try @long.swap_remove(name)
+    @release(slot)
+    return slot
+  }
+
+  if @long.has(name) { return none }
+  slot = @take_slot()
+  @long[name] = slot
+  slot
+}
+
+inline fn Names.bucket(self, hash: u32) -> Int { hash & (@buckets.size - 1) }
+
+inline fn Names.take_slot(edit self) -> Slot {
+  slot = @spare
+  if slot == 0 {
+    @entries.push(no_entry)
+    return Slot(@entries.size - 1)
+  }
+
+  @spare = @entries[slot].next
+  slot
+}
+
+inline fn Names.release(edit self, slot: Slot) {
+  @entries[slot] = Entry { ..no_entry, next: @spare }
+  @spare = slot
+}
+
+fn Names.double_buckets(edit self) {
+  @buckets = List.filled(2 * @buckets.size, 0)
+  for slot in 1..@entries.size {
+    if @entries[slot].name == no_entry.name { continue }
+    @entries[slot].next = replace(edit @buckets[@bucket(@entries[slot].hash)], Slot(slot))
+  }
+}
