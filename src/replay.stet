@@ -23,7 +23,15 @@ pub type Replayer {
 }
   claim frees_only_allocated(@failure.events)
 
-pub fn Replayer.new(take failure: Failure, min_spacing: Size = 64) -> Replayer {
+pub const usual_spacing = 64
+
+// A checkpoint's size is its holes. Spacing them by that keeps the time and memory that they take
+// in proportion to the trace.
+pub inline fn is_checkpoint_due(events_since: Int, min_spacing: Size, hole_count: Int) -> Bool {
+  events_since > max(min_spacing, hole_count)
+}
+
+pub fn Replayer.new(take failure: Failure, min_spacing: Size = usual_spacing) -> Replayer {
   proved require frees_only_allocated(failure.events)
 
   checkpoints: List<Checkpoint> = [Checkpoint { at: 0, heap: FreeList(failure.policy) }]
@@ -75,9 +83,7 @@ fn Replayer.heap_after(edit self, count: Size, region: Size) -> FreeList {
   var saved_at = @checkpoints[@checkpoints.size - 1].at
   var heap = copy @checkpoints[@checkpoints.size - 1].heap
   for at in saved_at..count {
-    // A checkpoint's size is its holes. Spacing them by that keeps the time and memory that they
-    // take in proportion to the trace.
-    if at - saved_at > max(@min_spacing, heap.holes.count) {
+    if is_checkpoint_due(at - saved_at, @min_spacing, heap.holes.count) {
       @checkpoints.push(Checkpoint { at, heap })
       saved_at = at
     }
