@@ -4,6 +4,7 @@ import ./free_list { Policy }
 import ./placing { Slot, Units, most_units }
 import ./playbacks { Playback, Stretch }
 import ./segments { Segment }
+import ./selections { Run, Selection }
 
 // A segment's slots are below `slot_count`. Only requests that were served count as blocks.
 pub data Part { segment: Segment, slot_count: Size, first_event: Size, first_block: Size }
@@ -15,6 +16,26 @@ pub data Log {
   parts: List<Part>,
   block_count: Size,
   survivors: List<Survivor>,  // In order.
+}
+
+pub fn Log.slot_count(self) -> Size { @parts.last()?.slot_count else 0 }
+
+pub fn Log.part_with(self, block: Size) -> Size {
+  @parts.partition_point(part => part.first_block <= block) - 1
+}
+
+pub fn Log.survivors_in(self, run: Run) -> [Survivor] {
+  start = @survivors.partition_point(survivor => survivor.block < run.start)
+  @survivors[start..@survivors.partition_point(survivor => survivor.block < run.end)]
+}
+
+pub fn Log.survivor_count(self, blocks: Selection) -> Size {
+  blocks.runs.sum(run => @survivors_in(run).size)
+}
+
+// Counts these blocks' allocations and frees.
+pub fn Log.event_count(self, blocks: Selection) -> Size {
+  2 * blocks.count - @survivor_count(blocks)
 }
 
 // The refused request, which isn't in the log, and its place among the trace's events.

@@ -1,7 +1,10 @@
 // Helpers that put a plain trace through the quick path.
+import random
+import ./failures { Failure }
 import ./free_list { Policy }
-import ./logs { Recorder }
+import ./logs { Found, Recorder }
 import ./names { Names }
+import ./selections { Selection }
 import ./tokens
 import ./traces { Event }
 
@@ -20,4 +23,28 @@ pub fn record(events: [Event], policy: Policy, region: Size, segment_size: Size)
   }
 
   recorder
+}
+
+pub fn found_in(failure: Failure, segment_size: Size) -> Found {
+  recorder = record(failure.events, failure.policy, failure.region, segment_size) catch _ {
+    panic("the failure suits the quick path")
+  }
+
+  recorder.finish() else panic("the failure is found again")
+}
+
+pub fn random_selection(edit rng: random.Rng, count: Size) -> Selection {
+  var blocks = Selection.all(count)
+  for _ in 0..rng.below(5) {
+    from = rng.below(blocks.count)
+    fewer = blocks.without(from, from + 1 + rng.below(blocks.count / 2 + 1))
+    if fewer.count > 0 { blocks = fewer }
+  }
+
+  blocks
+}
+
+// Tests whether a selection has the block of an event from `random_events`.
+pub fn is_selected(blocks: Selection, event: Event) -> Bool {
+  blocks.runs.any(run => run.start <= event.block < run.end)
 }
