@@ -12,9 +12,11 @@ pub type Work {
 }
   claim @spent <= @budget
 
-type OutOfBudget {}
+pub fn Work.new(budget: Size) -> Work { Work { budget } }
 
-fn Work.pay_for_replay(edit self, cost: Size) {
+pub type OutOfBudget {}
+
+pub fn Work.pay_for_replay(edit self, cost: Size) {
   claim fails == (old @spent + cost > @budget)
   claim @spent == if succeeds { old @spent + cost } else { old @spent }
 
@@ -34,34 +36,44 @@ pub fn shrink(take failure: Failure, budget: Size) -> Shrunk {
   claim frees_only_allocated(result.failure.events)
   claim result.work.spent <= budget
 
+  given_region = failure.region
+  resume(failure, Begun { given_region, portion_count: 2, work: Work(budget) })
+}
+
+// A search that has been dropping lifetimes, and is about to start a pass.
+pub data Begun { given_region: Size, portion_count: Size, work: Work }
+
+pub fn resume(take failure: Failure, begun: Begun) -> Shrunk {
+  proved require frees_only_allocated(failure.events)
+  claim frees_only_allocated(result.failure.events)
+  claim result.work.spent <= begun.work.budget
+
   var search = Search {
-    given_region: failure.region,
+    given_region: begun.given_region,
     replayer: Replayer(failure),
-    work: Work { budget },
+    work: begun.work,
   }
 
   var is_minimal = true
-  search.run() catch _ { is_minimal = false }
+  search.run(begun.portion_count) catch _ { is_minimal = false }
   Shrunk { failure: search.replayer.failure, is_minimal, work: search.work }
 }
 
 type Search { given_region: Size, replayer: Replayer, work: Work }
 
-fn Search.run(edit self) {
-  loop {
-    @shrink_for_request()
-    if not @move_to_earlier_request() { return }
-  }
+fn Search.run(edit self, portion_count: Size) {
+  @shrink_for_request(portion_count)
+  while @move_to_earlier_request() { @shrink_for_request(2) }
 }
 
 // Cuts all that it can while the same request is refused.
-fn Search.shrink_for_request(edit self) {
-  _ = @drop_lifetimes()
+fn Search.shrink_for_request(edit self, portion_count: Size) {
+  _ = @drop_lifetimes(portion_count)
 
   // Smaller sizes can let more lifetimes go, and the reverse.
   loop {
     cut_deeply = @reduce_sizes()
-    dropped_any = @drop_lifetimes()
+    dropped_any = @drop_lifetimes(2)
     if not cut_deeply and not dropped_any { break }
   }
 
@@ -70,9 +82,9 @@ fn Search.shrink_for_request(edit self) {
 
 // Drops portions of the lifetimes until no single one can go, and returns true if any went. The
 // portions only get finer after a pass that dropped nothing, since a pass costs the trace's length
-// times their number.
-fn Search.drop_lifetimes(edit self) -> Bool {
-  var portion_count = 2, dropped_any = false
+// times their number. passes.stet has the same order for a long trace, so change the two together.
+fn Search.drop_lifetimes(edit self, first_portion_count: Size) -> Bool {
+  var portion_count = first_portion_count, dropped_any = false
   loop {
     blocks_each = @replayer.failure.earlier_lifetimes().ceil_div(portion_count)
     portions = candidates.portions(@replayer.failure.earlier_events(), blocks_each)

@@ -1,0 +1,112 @@
+// Drops lifetimes from a long trace, until it's short enough for the plain search to go on with.
+// It tries the candidates that the plain search would, and counts the same work for them.
+import ./compaction { compact }
+import ./endings { Ending }
+import ./free_list { Policy }
+import ./judges { Judge, Pace, Question }
+import ./logs { Found, Log, region_units }
+import ./passes { Pass }
+import ./selections { Selection }
+import ./shrink { Begun, Work }
+
+// A trace of this many blocks, or fewer, goes to the plain search.
+pub const usual_few_blocks = 128
+
+pub data Thinned {
+  events: List<Size>,  // Each one's place among the trace's events. The last is the request.
+  region: Size,        // They fail in this region.
+  begun: Begun,
+  is_out_of_budget: Bool,
+  replayed: Size,  // How many events were really replayed, which is at most the work's count.
+}
+
+pub data Settings { policy: Policy, region: Size, budget: Size, few_blocks: Size, pace: Pace }
+
+type Thinning {
+  log: Log,
+  sources: List<Size>? = none,  // Once the log is compacted, each event's place in the trace.
+  pass: Pass,
+  ending: Frozen<Ending>,
+  has_adopted: Bool = false,
+  judge: Judge,
+  work: Work,
+}
+
+pub fn thin(take found: Found, settings: Settings) -> Thinned {
+  Found { log, request, ending } = take found
+  policy = settings.policy
+  units = region_units(policy, settings.region)
+  pass = Pass(Selection.all(log.block_count))
+  judge = Judge(Question { fit: policy.fit, region: units, need: request.need }, settings.pace)
+  var thinning = Thinning {
+    log,
+    pass,
+    ending: Frozen.of(ending),
+    judge,
+    work: Work(settings.budget),
+  }
+
+  var is_out_of_budget = false
+  thinning.run(settings.few_blocks) catch _ { is_out_of_budget = true }
+
+  var region = settings.region
+  if thinning.has_adopted {
+    smallest = thinning.ending.smallest_failing_region(request.need) else panic("it still fails")
+    region = smallest * policy.alignment
+  }
+
+  portion_count = thinning.pass.portion_count
+  Thinned {
+    events: thinning.traced(compact(thinning.log, thinning.pass.blocks).sources) + [request.event],
+    region,
+    begun: Begun { given_region: settings.region, portion_count, work: thinning.work },
+    is_out_of_budget,
+    replayed: thinning.judge.replayed,
+  }
+}
+
+fn Thinning.run(edit self, few_blocks: Size) {
+  loop {
+    if @pass.is_starting() {
+      if @is_sparse() or @is_too_fine() { @compact() }
+      if @pass.blocks.count <= few_blocks or @is_too_fine() { return }
+    }
+
+    @work.pay_for_replay(@cost())
+    verdict = @judge.decide(@log, @pass, @ending.value)
+    if verdict is :still_fails(ending) { (@ending, @has_adopted) = (ending, true) }
+    @pass = @pass.after(verdict is :still_fails(_))
+  }
+}
+
+// Returns what a Replayer would count for the next candidate, with its last request.
+fn Thinning.cost(self) -> Size {
+  checkpoint = @ending.mark_before(@pass.saved_portions() * @pass.blocks_each)
+  @log.event_count(@pass.candidate()) + 1 - checkpoint.events
+}
+
+// A pass has a checkpoint for each portion, and each of those has every slot. When that's out of
+// proportion to the trace, the plain search's are cheaper. It also makes the last pass.
+fn Thinning.is_too_fine(self) -> Bool {
+  slots = @pass.portions * @log.slot_count()
+  @pass.blocks_each == 1 or @pass.portions > 256 or slots > max(16 * @pass.blocks.count, 1 << 20)
+}
+
+fn Thinning.is_sparse(self) -> Bool {
+  blocks = @pass.blocks
+  max(blocks.end() - blocks.start(), @log.slot_count()) > 16 * blocks.count
+}
+
+fn Thinning.compact(edit self) {
+  compacted = compact(@log, @pass.blocks)
+  @sources = @traced(compacted.sources)
+  @log = take compacted.log
+  @pass = Pass(Selection.all(@log.block_count), @pass.portion_count)
+  @judge.forget()
+}
+
+// Turns places in the log into places in the trace.
+fn Thinning.traced(self, places: [Size]) -> List<Size> {
+  sources = @sources else return places
+  places.map(at => sources[at])
+}
