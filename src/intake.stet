@@ -1,0 +1,101 @@
+// Reads a long trace and finds its first failure, with a core for each stage: two turn pieces of
+// the text into tokens, one resolves their names, and one replays the events.
+import cores
+import queue { Queue }
+import ./contents { Changed, Contents, pick }
+import ./free_list { Policy }
+import ./logs { Found, Recorder }
+import ./names { BadName, Names }
+import ./placing { Units }
+import ./segments { Segment }
+import ./sources { Source }
+import ./tokens { Summary, Tokens }
+import ./traces { BadLine }
+
+pub data Intake { contents: Contents, found: Found?, peak: Units, full_count: Size }
+
+type Resolved { segment: Segment, slot_count: Size, summary: Summary }
+
+locked port EvenPieces = Queue<Tokens> { handle }
+locked port OddPieces = Queue<Tokens> { handle }
+locked port Segments = Queue<Resolved> { handle }
+locked port Results = Queue<Intake> { handle }
+
+fn pieces(parity: Int, take request: queue.Request<Tokens>) -> queue.Response<Tokens> {
+  if parity == 0 { EvenPieces.handle(request) } else { OddPieces.handle(request) }
+}
+
+fn segments(take request: queue.Request<Resolved>) -> queue.Response<Resolved> {
+  Segments.handle(request)
+}
+
+fn results(take request: queue.Request<Intake>) -> queue.Response<Intake> {
+  Results.handle(request)
+}
+
+const queued_pieces = 4
+const queued_segments = 32
+
+pub fn read(source: Source, piece_size: Size, policy: Policy, region: Size) -> Intake {
+  with EvenPieces = Queue<Tokens>.new(queued_pieces),
+      OddPieces = Queue<Tokens>.new(queued_pieces),
+      Segments = Queue<Resolved>.new(queued_segments),
+      Results = Queue<Intake>.new(1) {
+    cores.each(4, stage => match stage {
+      0 => record(piece_size, policy, region)
+      1 => resolve(source, piece_size, policy)
+      else => tokenize(source, piece_size, policy, parity: stage - 2)
+    })
+
+    :ok(intake) = take queue.try_pop(results) else panic("the stages end early only if one fails")
+    intake
+  }
+}
+
+fn tokenize(source: Source, piece_size: Size, policy: Policy, parity: Int) {
+  var buffer = List<u8>()
+  for from in parity * piece_size..source.size() by 2 * piece_size {
+    piece = source.with_lines(from, piece_size, edit buffer, text => tokens.read(text, policy))
+    if not queue.put(request => pieces(parity, request), piece) { return }
+  }
+}
+
+fn resolve(source: Source, piece_size: Size, policy: Policy) {
+  var table = Names(), lines = 0
+  for number in 0..source.size().ceil_div(piece_size) {
+    :ok(piece) = take queue.pop<Tokens>(request => pieces(number % 2, request)) else return
+    segment = table.resolve(piece) catch BadName { at, problem } {
+      var buffer = List<u8>()
+      bad = source.with_lines(number * piece_size, piece_size, edit buffer, text => {
+        pick(text, policy, piece.summary, [at])
+      }) else fail Changed {}
+
+      fail BadLine { line: lines + bad.line_numbers[0], problem }
+    }
+
+    lines += piece.summary.lines
+    if piece.problem is some(problem) { fail BadLine { line: lines, problem } }
+    resolved = Resolved { segment, slot_count: table.slot_count(), summary: piece.summary }
+    if not queue.put(segments, resolved) { return }
+  }
+
+  queue.close(segments)
+}
+
+fn record(piece_size: Size, policy: Policy, region: Size) {
+  var recorder = Recorder(policy, region), summaries = List<Summary>()
+  while recorder.request is none and take queue.pop_many(segments, queued_segments) is :ok(batch) {
+    for resolved in take batch {
+      summaries.push(resolved.summary)
+      if recorder.request is none { recorder.add(take resolved.segment, resolved.slot_count) }
+    }
+  }
+
+  (peak, full_count) = (recorder.peak(), recorder.full_count)
+  found = recorder.finish()
+
+  // The rest of the trace is only counted, and checked.
+  while queue.pop(segments) is :ok(resolved) { summaries.push(resolved.summary) }
+  index = Contents { piece_size, policy, summaries }
+  _ = queue.try_put(results, Intake { contents: index, found, peak, full_count })
+}

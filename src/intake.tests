@@ -1,0 +1,59 @@
+import random
+import sim
+import ./failures
+import ./model { policy_from, random_events }
+import ./recording { lines_of }
+
+const bytewise = Policy { fit: :first, alignment: 1, header: 0 }
+
+test "finds what the plain parser and scan find, and the same bad line" (seed: u64) {
+  var rng = random.new(seed)
+  policy = policy_from(edit rng)
+  region = rng.below(1500)
+  var lines = lines_of(random_events(edit rng, count: 200, max_size: 60))
+  for _ in 0..rng.below(9) {
+    extra = ["", " # note", "\r", "", "#", "", "free b3", "alloc b5 1", "free"][rng.below(9)]
+    lines.insert(rng.below(lines.size), extra)
+  }
+
+  text = lines.join("\n")
+  source: Source = :memory(copy text.bytes)
+  piece_size = 1 + rng.below(400)
+  trace = traces.parse(text) catch bad {
+    expect read(source, piece_size, policy, region) fails BadLine(other) and other == bad
+    return
+  }
+
+  intake = read(source, piece_size, policy, region)
+  scan = failures.scan(trace.events, policy, region)
+  expect intake.contents.event_count() == trace.events.size
+  expect intake.peak * policy.alignment == scan.heap.peak and intake.full_count == scan.full_count
+  expect intake.found.map(found => trace.events[found.request.event]) == scan.failure?.request()
+
+  places = List<Size>.filled_by(trace.events.size, at => at).filter(_ => rng.below(9) == 0)
+  numbers = places.map(at => line_of(trace, at))
+  excerpt = intake.contents.excerpt(source, places)
+  expect excerpt.line_numbers == numbers
+  expect excerpt.text == numbers.map(number => "{lines[number - 1]}\n").join("").bytes
+}
+
+fn line_of(trace: traces.Trace, at: Size) -> Size {
+  origin = trace.origins[trace.events[at].block]
+  if trace.events[at].action is :alloc(_) { return origin.alloc_line }
+  origin.free_line else panic("a free has a line")
+}
+
+test "the stages agree however they take turns" {
+  source: Source =
+    :memory(copy "alloc a 4\nalloc b 4\nfree a\n{"alloc c 5\nfree c\n".repeat(9)}".bytes)
+  simulate(() => {
+    intake = read(source, 11, bytewise, 10)
+    expect intake.found?.request.event == 3 and intake.contents.event_count() == 21
+  })
+}
+
+test "a line that has changed since it was read is noticed" {
+  intake = read(:memory(copy "alloc a 40\nalloc b 4\n".bytes), 100, bytewise, 100)
+  changed = each("alloc a 41\nalloc b 4\n", "alloc c 40\nalloc b 4\n", "\nalloc a 40\nalloc b 4")
+  expect intake.contents.excerpt(:memory(copy changed.bytes), [1]) fails Changed {}
+}
