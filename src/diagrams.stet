@@ -5,7 +5,8 @@ const width = 48
 
 pub const overview_key = "# all used, + half or more, - less than half, . all free"
 
-// Draws a region of any size on one line, by how much of each stretch is in use.
+// Draws a region of any size on one line, by how much of each stretch is in use. The free
+// pieces have to be in address order.
 pub fn overview(free: [Span], region: Size) -> Text {
   require region > 0
 
@@ -14,7 +15,9 @@ pub fn overview(free: [Span], region: Size) -> Text {
   for column in 0..columns {
     start = region * column / columns
     end = region * (column + 1) / columns
-    free_bytes = free.sum(piece => max(min(piece.end(), end) - max(piece.start, start), 0))
+    first = free.partition_point(piece => piece.end() <= start)
+    pieces = free[first..free.partition_point(piece => piece.start < end)]
+    free_bytes = pieces.sum(piece => min(piece.end(), end) - max(piece.start, start))
     text.add(shade(free_bytes, end - start))
   }
 

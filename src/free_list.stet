@@ -104,6 +104,13 @@ pub fn FreeList.smallest_failing_region(self, size: u64) -> Size? {
   if @holes.largest() < need and region - @top < need { region } else { none }
 }
 
+// Lists the holes, and then the space on top.
+pub fn FreeList.free_pieces(self, region: Size) -> List<Span> {
+  var pieces = @holes.list()
+  if @top < region { pieces.push(Span { start: @top, size: region - @top }) }
+  pieces
+}
+
 // Of holes that suit equally well, each fit takes the lowest.
 fn FreeList.choose_hole(self, need: Size) -> Place? {
   match @policy.fit {

@@ -1,7 +1,6 @@
 import random
 import ./failures
 import ./free_list { Fit }
-import ./holes { Span }
 import ./model { policy_from, random_events }
 import ./recording { record }
 import ./traces
@@ -23,10 +22,7 @@ test "finds the request and the heap that the plain scan finds" (seed: u64) {
   expect found.log.block_count == failure.earlier_lifetimes()
   expect 2 * found.log.block_count - found.log.survivors.size == failure.events.size - 1
 
-  var pieces = plain.heap.holes.list()
-  top = plain.heap.top
-  if top < region { pieces.push(Span { start: top, size: region - top }) }
-  expect found.ending.free_pieces(policy.alignment, region) == pieces
+  expect found.ending.free_pieces(policy.alignment, region) == plain.heap.free_pieces(region)
 
   :alloc(size) = failure.request().action else panic("a failure ends with a request")
   smallest = found.ending.smallest_failing_region(found.request.need)

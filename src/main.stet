@@ -6,11 +6,11 @@ import cli
 import io
 import settings
 import system
-import ./failures
+import ./contents { Changed }
 import ./free_list { Alignment, Fit, Policy }
-import ./report
-import ./shrink { shrink }
-import ./traces
+import ./jobs { Job }
+import ./sources
+import ./traces { BadLine }
 
 // Shrinks a trace that fails from scattered space. Each line of the trace is `alloc NAME SIZE`
 // or `free NAME`.
@@ -45,20 +45,21 @@ const exit_lost_output: u8 = 3
 
 fn main() -> u8 {
   options = cli.read<Options>("shrink-trace") catch e { return cli.report(e) }
-  text = io.reader_or_stdin(options.file?.path()).read_all() catch e {
-    return complain(exit_bad_input, "{e}")
-  }
-
-  trace = traces.parse(text) catch bad {
-    return complain(exit_bad_input, "line {bad.line}: {bad.problem.message}")
-  }
-
   policy = Policy { fit: options.fit, alignment: options.align, header: options.header }
-  scan = failures.scan(trace.events, policy, options.region.bytes)
-  failure = scan.failure else return complain(exit_no_failure, report.no_failure(scan))
-  shrunk = shrink(failure, options.budget)
+  job = Job { policy, region: options.region.bytes, budget: options.budget }
+  answer = job.answer(sources.open(options.file?.path())) catch e {
+    return complain(exit_bad_input, match e {
+      io.Error(unread) => "{unread}"
+      BadLine(bad) => "line {bad.line}: {bad.problem.message}"
+      Changed(_) => "the trace changed while it was being shrunk"
+    })
+  }
 
-  output = report.first_failure(trace, failure, scan) + report.short_trace(trace, failure, shrunk)
+  output = match answer {
+    :report(text) => text
+    :no_failure(message) => return complain(exit_no_failure, message)
+  }
+
   io.with_stdout(add => add(output)) catch e {
     return complain(exit_lost_output, "the output is incomplete: {e}")
   }

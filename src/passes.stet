@@ -33,7 +33,7 @@ pub fn Pass.candidate(self) -> Selection {
 }
 
 // Goes on to the next candidate, once it's known whether this one still fails.
-pub fn Pass.after(self, still_fails: Bool) -> Pass {
+pub fn Pass.after(take self, still_fails: Bool) -> Pass {
   if @stage is :keeping {
     if still_fails { return Pass(@candidate()) }
     if @portion > 0 { return Pass { ..self, portion: @portion - 1 } }

@@ -1,7 +1,6 @@
 // The text that the command prints. All that isn't an event is a comment, so a report is a trace.
 import ./diagrams { NamedSpan, Scale }
 import ./failures { Failure, Scan }
-import ./free_list { FreeList }
 import ./holes { Span }
 import ./shrink { Shrunk }
 import ./traces { Block, Event, Origin, Trace }
@@ -9,41 +8,56 @@ import ./traces { Block, Event, Origin, Trace }
 // A longer result, as when the budget ran out, gets an overview in place of a row for each event.
 const most_events_drawn = 40
 
-// Describes the failure in the trace as it was given.
-pub fn first_failure(trace: Trace, failure: Failure, scan: Scan) -> Text {
-  origin = trace.origins[failure.request().block]
+// The failure in the trace as it was given.
+pub data Original {
+  event_count: Size,
+  request: Block,
+  need: Size,
+  region: Size,
+  free_pieces: List<Span>,
+  full_count: Size,  // How many requests were refused before it for lack of free bytes.
+}
+
+// The trace needs only the original request and the blocks of the result.
+pub fn whole(trace: Trace, original: Original, shrunk: Shrunk) -> Text {
+  first_failure(trace, original) + short_trace(trace, original, shrunk)
+}
+
+fn first_failure(trace: Trace, original: Original) -> Text {
+  origin = trace.origins[original.request]
   var text = "# Line {origin.alloc_line} is the first request refused from scattered space: "
   text.add("alloc {origin.name} {origin.size}\n")
-  text.add(refusal(failure, scan.heap))
-  if scan.full_count > 0 {
-    text.add("# Passed over before it: {full_requests(scan.full_count)}.\n")
+  text.add(refusal(original.need, original.free_pieces))
+  if original.full_count > 0 {
+    text.add("# Passed over before it: {full_requests(original.full_count)}.\n")
   }
 
-  text + overview(failure, scan.heap)
+  text + overview(original.free_pieces, original.region)
 }
 
 // Describes the search, and lists the short trace.
-pub fn short_trace(trace: Trace, original: Failure, shrunk: Shrunk) -> Text {
+fn short_trace(trace: Trace, original: Original, shrunk: Shrunk) -> Text {
   failure = shrunk.failure
   scan = failure.confirm()
+  pieces = scan.heap.free_pieces(failure.region)
   listing = if failure.events.size <= most_events_drawn {
     drawn_events(trace, failure, scan)
   } else {
-    listed_events(trace, failure) + overview(failure, scan.heap)
+    listed_events(trace, failure) + overview(pieces, failure.region)
   }
 
-  "#\n{search_summary(trace, original, shrunk)}#\n{listing}#\n{refusal(failure, scan.heap)}"
+  "#\n{search_summary(trace, original, shrunk)}#\n{listing}#\n{refusal(failure.need(), pieces)}"
 }
 
-pub fn no_failure(scan: Scan) -> Text {
-  var text = "no request is refused from scattered space. The heap reaches {bytes(scan.heap.peak)}"
-  if scan.full_count > 0 { text.add(", with {full_requests(scan.full_count)}") }
+pub fn no_failure(peak: Size, full_count: Size) -> Text {
+  var text = "no request is refused from scattered space. The heap reaches {bytes(peak)}"
+  if full_count > 0 { text.add(", with {full_requests(full_count)}") }
   text
 }
 
-fn search_summary(trace: Trace, original: Failure, shrunk: Shrunk) -> Text {
+fn search_summary(trace: Trace, original: Original, shrunk: Shrunk) -> Text {
   failure = shrunk.failure
-  var text = "# Cut from {trace.events.size.with_commas()} events to "
+  var text = "# Cut from {original.event_count.with_commas()} events to "
   text.add("{failure.events.size.with_commas()}, by {counted(shrunk.work.replays, "replay")} ")
   text.add("of {counted(shrunk.work.spent, "event")} in all.\n")
   if shrunk.is_minimal {
@@ -52,7 +66,7 @@ fn search_summary(trace: Trace, original: Failure, shrunk: Shrunk) -> Text {
     text.add("# The budget ran out, so this may not be minimal. A larger --budget goes further.\n")
   }
 
-  if failure.request().block != original.request().block {
+  if failure.request().block != original.request {
     line = trace.origins[failure.request().block].alloc_line
     text.add("# It now fails at an earlier request, from line {line}, which let more be cut.\n")
   }
@@ -112,25 +126,15 @@ fn source(event: Event, origin: Origin) -> Text {
 }
 
 // Shows that there were enough free bytes, and that no piece of them was large enough.
-fn refusal(failure: Failure, heap: FreeList) -> Text {
-  pieces = free_pieces(heap, failure.region)
+fn refusal(need: Size, pieces: [Span]) -> Text {
   largest = pieces.map(piece => piece.size).max() else panic("scattered space has pieces")
-  "# It needs {bytes(failure.need())}. The heap has {(failure.region - heap.used).with_commas()} "
+  "# It needs {bytes(need)}. The heap has {pieces.sum(piece => piece.size).with_commas()} "
     + "free, but in {counted(pieces.size, "piece")}, and the largest is {largest.with_commas()}.\n"
 }
 
-fn overview(failure: Failure, heap: FreeList) -> Text {
-  picture = diagrams.overview(free_pieces(heap, failure.region), failure.region)
-  "#\n#   0 |{picture}| {failure.region.with_commas()}\n#     ({diagrams.overview_key})\n"
-}
-
-fn free_pieces(heap: FreeList, region: Size) -> List<Span> {
-  var pieces = heap.holes.list()
-  if heap.top < region {
-    pieces.push(Span { start: heap.top, size: region - heap.top })
-  }
-
-  pieces
+fn overview(pieces: [Span], region: Size) -> Text {
+  picture = diagrams.overview(pieces, region)
+  "#\n#   0 |{picture}| {region.with_commas()}\n#     ({diagrams.overview_key})\n"
 }
 
 fn full_requests(count: Size) -> Text {

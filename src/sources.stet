@@ -26,7 +26,7 @@ pub fn Source.size(self) -> Size {
   }
 }
 
-pub fn Source.with_all<T: Owned>(self, f: fn([u8]) -> T) -> T {
+pub fn Source.with_all<T: Owned, E>(self, f: fn([u8]) -> T fails E) -> T {
   match self {
     :file(file, _) => f(file.read_all())
     :memory(bytes) => f(bytes)

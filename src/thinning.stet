@@ -9,9 +9,6 @@ import ./passes { Pass }
 import ./selections { Selection }
 import ./shrink { Begun, Work }
 
-// A trace of this many blocks, or fewer, goes to the plain search.
-pub const usual_few_blocks = 128
-
 pub data Thinned {
   events: List<Size>,  // Each one's place among the trace's events. The last is the request.
   region: Size,        // They fail in this region.
@@ -20,6 +17,7 @@ pub data Thinned {
   replayed: Size,  // How many events were really replayed, which is at most the work's count.
 }
 
+// A trace of `few_blocks` or fewer goes to the plain search.
 pub data Settings { policy: Policy, region: Size, budget: Size, few_blocks: Size, pace: Pace }
 
 type Thinning {

@@ -64,6 +64,14 @@ pub fn parse(text: [u8]) -> Trace {
   Trace { events, origins }
 }
 
+// For a trace that was read from an excerpt, this gives each line the number that it has in full.
+pub fn Trace.renumber_lines(edit self, line_numbers: [Size]) {
+  for edit origin in @origins {
+    origin.alloc_line = line_numbers[origin.alloc_line - 1]
+    origin.free_line = origin.free_line.map(line => line_numbers[line - 1])
+  }
+}
+
 // Returns none for a line that's blank or only a comment.
 pub fn parse_line(line: [u8]) -> Entry? {
   var words = line[..line.find_or_end('#')].words()

@@ -1,0 +1,88 @@
+// The command's whole job, from a trace's text to the report.
+//
+// The plain path can do any job. The quick path gives the very same answer for a long trace, unless
+// its heap is too large, and leaves the last of the search to the plain one.
+import ./failures { Failure }
+import ./free_list { Policy }
+import ./intake
+import ./judges { Pace }
+import ./logs { HeapTooLarge }
+import ./names { TooManyBlocks }
+import ./report { Original }
+import ./shrink { Shrunk, resume, shrink }
+import ./sources { Source }
+import ./thinning { Settings, thin }
+import ./traces
+
+pub data Job { policy: Policy, region: Size, budget: Size }
+
+pub type Answer = report(Text) | no_failure(Text)
+
+// These change how long a job takes, and never its answer.
+pub data Tuning {
+  piece_size: Size = 1 << 17,  // A text that's no longer than this takes the plain path.
+  few_blocks: Size = 128,      // A search is left to the plain path from this many blocks down.
+  pace: Pace = Pace {},
+}
+
+pub fn Job.answer(self, source: Source, tuning: Tuning = Tuning {}) -> Answer {
+  if source.size() > tuning.piece_size and @try_quickly(source, tuning) is some(answer) {
+    return answer
+  }
+
+  source.with_all(text => @answer_plainly(text))
+}
+
+fn Job.answer_plainly(self, text: [u8]) -> Answer {
+  trace = traces.parse(text)
+  scan = failures.scan(trace.events, @policy, @region)
+  failure = scan.failure else return :no_failure(report.no_failure(scan.heap.peak, scan.full_count))
+  original = Original {
+    event_count: trace.events.size,
+    request: failure.request().block,
+    need: failure.need(),
+    region: @region,
+    free_pieces: scan.heap.free_pieces(@region),
+    full_count: scan.full_count,
+  }
+
+  :report(report.whole(trace, original, shrink(failure, @budget)))
+}
+
+fn Job.try_quickly(self, source: Source, tuning: Tuning) -> Answer? {
+  taken = (intake.read(source, tuning.piece_size, @policy, @region) catch HeapTooLarge(_) {
+    return none
+  }) catch TooManyBlocks(_) {
+    return none
+  }
+
+  intake.Intake { contents, found, peak, full_count } = take taken
+  first =
+    take found else return :no_failure(report.no_failure(peak * @policy.alignment, full_count))
+  need = first.request.need * @policy.alignment
+  free_pieces = first.ending.free_pieces(@policy.alignment, @region)
+  settings = Settings {
+    policy: @policy,
+    region: @region,
+    budget: @budget,
+    few_blocks: tuning.few_blocks,
+    pace: tuning.pace,
+  }
+
+  thinned = thin(first, settings)
+  excerpt = contents.excerpt(source, thinned.events)
+  var trace = traces.parse(excerpt.text) catch _ { panic("whole lifetimes make a trace") }
+  trace.renumber_lines(excerpt.line_numbers)
+
+  failure = Failure { policy: @policy, region: thinned.region, events: trace.events }
+  request = failure.request().block
+  shrunk = if thinned.is_out_of_budget {
+    Shrunk { failure, is_minimal: false, work: thinned.begun.work }
+  } else {
+    resume(failure, thinned.begun)
+  }
+
+  event_count = contents.event_count()
+  original = Original { event_count, request, need, region: @region, free_pieces, full_count }
+  :report(report.whole(trace, original, shrunk))
+}

@@ -1,0 +1,32 @@
+import random
+import ./model { policy_from, random_events }
+import ./recording { lines_of }
+
+test "the quick path's answer is the plain path's" (seed: u64) {
+  var rng = random.new(seed)
+  max_size = [4, 60, 9000][rng.below(3)]
+  var lines = lines_of(random_events(edit rng, count: 400, max_size))
+  for extra in ["", "# note", "alloc huge {1 << 60}", "alloc a_name_of_more_than_16_bytes 5"] {
+    lines.insert(rng.below(lines.size), extra)
+  }
+
+  text = lines.join("\n")
+  budget = [rng.below(3000), 1_000_000][rng.below(2)]
+  job = Job { policy: policy_from(edit rng), region: rng.below(50 * (max_size + 16)), budget }
+  tuning = Tuning { piece_size: 1 + rng.below(500), few_blocks: rng.below(20) }
+  expect job.try_quickly(:memory(copy text.bytes), tuning) == job.answer_plainly(text)
+}
+
+test "a heap that's too large for the quick path takes the plain one" {
+  text = "alloc a {1 << 40}\nalloc b 1\nfree a\nalloc c {1 << 41}"
+  source: Source = :memory(copy text.bytes)
+  job = Job {
+    policy: Policy { fit: :first, alignment: 8, header: 0 },
+    region: 5 << 39,
+    budget: 999,
+  }
+
+  tuning = Tuning { piece_size: 9 }
+  expect job.try_quickly(source, tuning) is none
+  expect job.answer(source, tuning) is :report(report) and report.contains("--region 24 ")
+}
