@@ -30,14 +30,15 @@ pub fn Names.new() -> Names {
 // Every slot so far is below this.
 pub fn Names.slot_count(self) -> Size { @entries.size }
 
-pub fn Names.resolve(edit self, tokens: Tokens) -> Segment {
+pub simd fn Names.resolve(edit self, tokens: Tokens) -> Segment {
   list = tokens.list
   slot_limit = @entries.size + list.size
   if slot_limit >= 1 << slot_bits { fail TooManyBlocks {} }
-  while @buckets.size < 2 * slot_limit { @double_buckets() }
+  while @buckets.size < 4 * slot_limit { @double_buckets() }
 
   var segment = Segment(list.size, slot_limit)
   for at, token in list {
+    list.prefetch(at + 128)  // Another core wrote it.
     if at + 24 < list.size {
       @buckets.prefetch(@bucket(list[at + 24].hash))
       @entries.prefetch(@buckets[@bucket(list[at + 8].hash)])

@@ -134,6 +134,7 @@ simd fn pass_over_on<H: Placing>(
 }
 
 inline fn prefetch<H: Placing>(heap: H, segment: Segment, at: Size) {
+  segment.prefetch(at + 256)
   if at + 16 >= segment.size() { return }
   heap.prefetch(segment.slot(at + 16))
   heap.prefetch_neighbors(segment.slot(at + 6))

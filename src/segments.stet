@@ -43,6 +43,8 @@ pub inline fn Segment.need(self, at: Size) -> Units {
   if need == @escape() { @large_need(at) } else { need }
 }
 
+pub inline fn Segment.prefetch(self, at: Size) { @codes.prefetch(at) }
+
 // Turns a request into an event that does nothing.
 pub fn Segment.cancel(edit self, at: Size) { @codes[at] = @slot(at) }
 

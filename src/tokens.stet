@@ -32,7 +32,7 @@ const window = 32
 
 pub fn read(text: [u8], policy: Policy) -> Tokens {
   var tokens = Tokens {}, at = 0
-  tokens.list.reserve(text.size / 16)
+  tokens.list.reserve(text.size / 14)
   while at < text.size and tokens.problem is none {
     at = tokens.add_usual_lines(text, at, policy)
     if at == text.size { break }
@@ -75,8 +75,8 @@ fn need_of(size: u64, policy: Policy) -> Units {
   Units(min(bytes / policy.alignment, too_large))
 }
 
-const alloc_word = "alloc ".bytes.load_le64_padded()
-const free_word = "free ".bytes.load_le64_padded()
+const verbs = ["free ".bytes.load_le64_padded(), "alloc ".bytes.load_le64_padded()]
+const zeros = "00000000".bytes.load_le64_padded()
 
 // For each length of a name, the bits of 16 bytes that are part of it.
 const name_masks =
@@ -91,51 +91,53 @@ fn ones(bytes: Int) -> u64 {
 // that a processor could predict, so both go the same way through the loop.
 simd fn Tokens.add_usual_lines(edit self, text: [u8], from: Size, policy: Policy) -> Size {
   var at = from, digest = @summary.digest
-  first = @list.size
+  var list = replace(edit @list, [])  // As a local, it stays in registers.
+  first = list.size
   shift = policy.alignment.trailing_zeros()
   while at + 2 * window <= text.size {
     line = text[at..at + 2 * window]
     newlines = masks.bitmask_x32(k => line[k] == '\n')
     breaks = masks.bitmask_x32(k => (line[k] -% '!' > '~' - '!') | (line[k] == '#'))
     length = newlines.trailing_zeros()
-    end = length - Int(line[max(length - 1, 0)] == '\r')
+    end = length - Int(line[(length - 1) & (window - 1)] == '\r')
 
+    // One bit tells 'a' from 'f'.
     verb = line.load_le64(0)
-    is_alloc = verb & ones(6) == alloc_word
-    name_start = 5 + Int(is_alloc)
+    is_alloc = Int(~verb & 4) >> 2
+    if_alloc = u64.wrap(-is_alloc)
+    name_start = 5 + is_alloc
     name_size = (breaks >> name_start).trailing_zeros()
     name_end = name_start + name_size
+    after_name = end - name_end
+    digits = (line.load_le64(name_end + 1) ^ zeros) <<% ((72 - 8 * after_name) & 63)
 
-    // A free's size comes out as 0.
-    digit_count = end - name_end - 1
-    digits =
-      (line.load_le64(name_end + 1) ^ 0x3030_3030_3030_3030) <<% ((64 - 8 * digit_count) & 63)
-    kept = digits & u64.wrap(-Int(is_alloc))
-    has_size = (line[name_end] == ' ') & (u64.wrap(digit_count - 1) < 8) & are_digits(kept)
-    is_free = (verb & ones(5) == free_word) & (name_end == end)
-    has_name = u64.wrap(name_size - 1) < most_name_bytes
-    if not (((is_alloc & has_size) | is_free) & has_name & (newlines != 0)) { break }
+    // Each of these is 0 if the line is as it should be.
+    size_flaws = u64(line[name_end] ^ ' ') | (u64.wrap(after_name - 2) >> 3) | non_digits(digits)
+    end_flaws = (size_flaws & if_alloc) | (u64.wrap(after_name) & ~if_alloc)
+    verb_flaws = (verb ^ verbs[is_alloc]) <<% (24 - 8 * is_alloc)
+    if end_flaws | verb_flaws | (u64.wrap(name_size - 1) >> 4) | u64(length >> 5) != 0 { break }
 
     name = Name {
       low: line.load_le64(name_start) & name_masks[name_size].low,
       high: line.load_le64(name_start + 8) & name_masks[name_size].high,
     }
 
-    size = number_of(kept)
-    units = min(((max(size + policy.header, 1) - 1) >> shift) + 1, too_large)
-    @list.push(Token { name, hash: hash(name), need: Units(units) & u32.wrap(-Int(is_alloc)) })
+    size = number_of(digits & if_alloc)
+    units = min((max(size + policy.header - 1, 0) >> shift) + 1, too_large)
+    list.push(Token { name, hash: hash(name), need: Units(units) & u32.wrap(if_alloc) })
     digest = mixed(digest, hash(name), u64(size))
     at += length + 1
   }
 
-  @summary.lines += @list.size - first
+  @summary.lines += list.size - first
+  @list = list
   @summary.digest = digest
   at
 }
 
-// Tests that each byte is less than 10.
-inline fn are_digits(bytes: u64) -> Bool {
-  ((bytes +% 0x7676_7676_7676_7676) | bytes) & 0x8080_8080_8080_8080 == 0
+// Returns 0 if each byte is less than 10.
+inline fn non_digits(bytes: u64) -> u64 {
+  ((bytes +% 0x7676_7676_7676_7676) | bytes) & 0x8080_8080_8080_8080
 }
 
 // Joins 8 decimal digits, of which the lowest byte has the first.
