@@ -1,4 +1,5 @@
-// Finds out whether a long trace's candidates still fail.
+// Finds out whether a long trace's candidates still fail. While one core replays the candidate
+// that the search is waiting for, the others replay those that it's likeliest to try next.
 import ./endings { Ending }
 import ./free_list { Fit }
 import ./logs { Log }
@@ -12,8 +13,11 @@ pub data Question { fit: Fit, region: Units, need: Units }
 
 pub type Verdict = still_fails(Frozen<Ending>) | gone
 
-// Trials go this many events at a time.
-pub data Pace { slice: Size = 1 << 18 }
+pub data Pace {
+  cores: Size = 1,
+  slice: Size = 1 << 18,                // The guesses are chosen again after this many events.
+  least_shared_blocks: Size = 1 << 13,  // A shorter trace isn't worth another core.
+}
 
 pub type Judge {
   question: Question,
@@ -31,31 +35,106 @@ pub fn Judge.forget(edit self) {
   @verdicts.clear()
 }
 
-// `ending` is that of the pass's shortest trace so far.
-pub fn Judge.decide(edit self, log: Log, pass: Pass, ending: Ending) -> Verdict {
-  if @without_replay(log, pass, ending) is some(verdict) { return verdict }
-  candidate = pass.candidate()
-  courses = courses_of(pass)
-  @trials.retain((course, _) => courses.has(course))
+// `ending` is that of the pass's shortest trace so far, and `paid` is all the work that the search
+// has counted, with this candidate's.
+pub fn Judge.decide(
+  edit self,
+  log: Log,
+  pass: Pass,
+  ending: Frozen<Ending>,
+  paid: Size,
+) -> Verdict {
   loop {
-    if @verdicts.swap_remove(candidate) is some(verdict) { return verdict }
-    var job = @next_job(log, courses, @pace.slice)
-    job.trial = @trials.swap_remove(job.course)
-    @run(log, edit job)
-    @finish(job)
+    if @known(log, pass, ending) is some(verdict) { return verdict }
+    outlook = @look_ahead(log, pass, ending)
+    var jobs = @choose_jobs(log, outlook, paid)
+    for edit job in jobs { job.trial = @trials.swap_remove(job.course) }
+    jobs.parallel_each((_, edit job) => @run(log, edit job))
+    for job in take jobs { @finish(job) }
   }
 }
 
-fn Judge.without_replay(self, log: Log, pass: Pass, ending: Ending) -> Verdict? {
-  // If every block is freed, the free space is in one piece.
+// Returns the verdict on the pass's candidate, unless that needs more replaying.
+fn Judge.known(edit self, log: Log, pass: Pass, ending: Frozen<Ending>?) -> Verdict? {
   candidate = pass.candidate()
+  if @verdicts.get(candidate) is some(verdict) { return verdict }
+
+  // If every block is freed, the free space is in one piece.
   if log.survivor_count(candidate) == 0 { return :gone }
-  if candidate != pass.blocks.only(0, candidate.count) { return none }
+  if not pass.keeps_only_the_oldest() { return none }
 
   // A higher peak could only make the failure go away.
-  prefix = ending.of_first(candidate.count)
+  prefix = (try ending).of_first(candidate.count)
   verdict = @question.verdict(prefix.ending)
-  if verdict is :gone or prefix.is_peak_known { verdict } else { none }
+  if verdict is :still_fails(_) and not prefix.is_peak_known { return none }
+  @verdicts[candidate] = verdict
+  verdict
+}
+
+// A point that the search may come to. Its ending is none if a verdict on the way is still open.
+type Guess { pass: Pass, ending: Frozen<Ending>?, chance: F64 }
+
+const most_guesses = 48
+
+// Lists the courses that each open verdict needs, with the likeliest to be asked for first. It
+// drops the trials and verdicts that the search has left behind.
+fn Judge.look_ahead(edit self, log: Log, pass: Pass, ending: Frozen<Ending>) -> List<List<Course>> {
+  var guesses: List<Guess> = [Guess { pass, ending, chance: 1.0 }]
+  var outlook = List<List<Course>>(), candidates = Set<Selection>()
+  is_shared = @pace.cores > 1 and pass.blocks.count >= @pace.least_shared_blocks
+  for _ in 0..(if is_shared { most_guesses } else { 1 }) {
+    guess = guesses.swap_remove(guesses.find_max_by(guess => guess.chance) else break)
+    if outlook.size > 0 and guess.pass.blocks_each == 1 { continue }
+    _ = candidates.add(guess.pass.candidate())
+    match @known(log, guess.pass, guess.ending) {
+      some(:gone) => guesses.push(guess.if_gone(1.0))
+      some(:still_fails(next)) => guesses.push(guess.if_still_failing(next, 1.0))
+      none => {
+        is_waiting = guess.ending is none and guess.pass.keeps_only_the_oldest()
+        if not is_waiting { outlook.push(courses_of(guess.pass)) }
+        chance = guess.pass.chance_of_failing()
+        guesses.push(guess.if_gone(1.0 - chance))
+        guesses.push(guess.if_still_failing(none, chance))
+      }
+    }
+  }
+
+  wanted = Set.of(outlook.flatten())
+  @trials.retain((course, _) => wanted.has(course))
+  @verdicts.retain((candidate, _) => candidates.has(candidate))
+  outlook
+}
+
+fn Guess.if_gone(self, chance: F64) -> Guess {
+  Guess { pass: @pass.after(still_fails: false), ending: @ending, chance: @chance * chance }
+}
+
+fn Guess.if_still_failing(self, take ending: Frozen<Ending>?, chance: F64) -> Guess {
+  Guess { pass: @pass.after(still_fails: true), ending, chance: @chance * chance }
+}
+
+// The first job is for the verdict that's wanted now. The others may turn out to be wasted, so they
+// only get work that the search has counted and then been spared. That keeps it within its budget.
+fn Judge.choose_jobs(self, log: Log, outlook: [List<Course>], paid: Size) -> List<Job> {
+  first = @next_job(log, outlook[0], @pace.slice)
+  done = (@trials.get(first.course) else @trials.get(first.checkpoint else first.course))?.events()
+    else 0
+  owed = log.event_count(outlook[0][outlook[0].size - 1].blocks) - done
+  var spare = paid - @replayed - owed
+
+  // All the jobs wait for the longest, so none should be much longer than the first.
+  slice =
+    min(max(log.event_count(first.course.blocks) - done, @pace.slice.ceil_div(8)), @pace.slice)
+  var jobs: List<Job> = [first]
+  for courses in outlook[1..] {
+    if jobs.size == @pace.cores or spare < slice { break }
+    job = @next_job(log, courses, slice)
+    if jobs.any(other => other.clashes_with(job)) { continue }
+    jobs.push(job)
+    spare -= slice
+  }
+
+  jobs
 }
 
 fn Question.verdict(self, take ending: Ending) -> Verdict {
@@ -86,6 +165,11 @@ type Job {
   trial: Trial? = none,
   replayed: Size = 0,
   verdict: Verdict? = none,
+}
+
+// A job has its trial to itself while it runs.
+fn Job.clashes_with(self, other: Job) -> Bool {
+  @course == other.course or @course == other.checkpoint or @checkpoint == other.course
 }
 
 fn Judge.next_job(self, log: Log, courses: [Course], most_events: Size) -> Job {

@@ -3,12 +3,14 @@
 // Replays an allocation trace on a free-list heap, finds the first request that's refused from
 // scattered space, and prints a short trace that fails in the same way.
 import cli
+import cores
 import io
 import settings
 import system
 import ./contents { Changed }
 import ./free_list { Alignment, Fit, Policy }
-import ./jobs { Job }
+import ./jobs { Job, Tuning }
+import ./judges { Pace }
 import ./sources
 import ./traces { BadLine }
 
@@ -47,7 +49,8 @@ fn main() -> u8 {
   options = cli.read<Options>("shrink-trace") catch e { return cli.report(e) }
   policy = Policy { fit: options.fit, alignment: options.align, header: options.header }
   job = Job { policy, region: options.region.bytes, budget: options.budget }
-  answer = job.answer(sources.open(options.file?.path())) catch e {
+  tuning = Tuning { pace: Pace { cores: cores.count() } }
+  answer = job.answer(sources.open(options.file?.path()), tuning) catch e {
     return complain(exit_bad_input, match e {
       io.Error(unread) => "{unread}"
       BadLine(bad) => "line {bad.line}: {bad.problem.message}"

@@ -53,6 +53,22 @@ pub fn Pass.is_starting(self) -> Bool {
   @portion == @portions - 1 and (@stage is :keeping or @portions <= 2)
 }
 
+pub fn Pass.keeps_only_the_oldest(self) -> Bool {
+  candidate = @candidate()
+  candidate == @blocks.only(0, candidate.count)
+}
+
+// This is only a rough guide to what's worth replaying early. The blocks that pin the holes are
+// mostly recent, so the newest portion often fails by itself, and other candidates seldom do.
+pub fn Pass.chance_of_failing(self) -> F64 {
+  is_newest_alone = match @stage {
+    :keeping => @portion == @portions - 1
+    :dropping => @portions == 2 and @portion == 0
+  }
+
+  if is_newest_alone { 0.6 } else { 0.1 }
+}
+
 // Counts the portions at the start that the candidate leaves as they are.
 pub fn Pass.unchanged_portions(self) -> Size {
   if @stage is :dropping { @portion } else { 0 }

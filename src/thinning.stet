@@ -71,7 +71,7 @@ fn Thinning.run(edit self, few_blocks: Size) {
     }
 
     @work.pay_for_replay(@cost())
-    verdict = @judge.decide(@log, @pass, @ending.value)
+    verdict = @judge.decide(@log, @pass, @ending, @work.spent)
     if verdict is :still_fails(ending) { (@ending, @has_adopted) = (ending, true) }
     @pass = @pass.after(verdict is :still_fails(_))
   }

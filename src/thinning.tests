@@ -9,7 +9,7 @@ test "thinning and then resuming ends just as the plain search does" (seed: u64)
   failure = random_failure(edit rng, count: 500, max_size: [4, 60, 9000][rng.below(3)])
   needed = shrink(failure, 1_000_000_000).work.spent
   for budget in [needed, rng.below(needed), rng.below(8 * failure.events.size)] {
-    pace = Pace { slice: 1 + rng.below(100) }
+    pace = Pace { cores: 1 + rng.below(6), slice: 1 + rng.below(100), least_shared_blocks: 0 }
     few_blocks = rng.below(9)
     settings = Settings { policy: failure.policy, region: failure.region, budget, few_blocks, pace }
     thinned = thin(found_in(failure, segment_size: 1 + rng.below(60)), settings)
