@@ -17,10 +17,6 @@ type Bounds { low: Units, reach: Units, high: Units, link: Link }
 // A lane of a branch, as 16 times the branch's index plus the lane's.
 type Link = u32
 
-// For each child, the size of the largest hole below it and the `low` of its first page. The
-// padding makes a branch's size a power of two, which is quicker to index by.
-type Branch { largest: Row, children: Row, lows: Row, _padding: Row = [0; lanes] }
-
 // `page` is the one that it was cut from, which saves most frees a search.
 type Held { start: Units, size: Units, page: u32 }
 
@@ -28,8 +24,12 @@ pub type FirstFit {
   held: List<Held>,  // By slot. An empty one has size 0.
   pages: List<Page>,
   bounds: List<Bounds>,  // By page.
-  branches: List<Branch>,
-  links: List<Link>,  // Where each branch is in its parent.
+  // These are by branch. The rows have, for each child, the size of the largest hole below it, its
+  // index and the `low` of its first page.
+  largest: List<Row>,
+  children: List<Row>,
+  lows: List<Row>,
+  links: List<Link>,  // Where the branch is in its parent.
   root: u32 = 0,
   depth: Size = 1,  // The levels of branches.
   holes: Int = 0,
@@ -42,13 +42,9 @@ pub fn FirstFit.new() -> FirstFit {
       Page { starts: rows.starting_with(0, unused), ends: rows.starting_with(endless, unused) },
     ],
     bounds: [Bounds { low: 0, reach: endless, high: endless, link: 0 }],
-    branches: [
-      Branch {
-        largest: rows.starting_with(endless, 0),
-        children: [0; lanes],
-        lows: rows.starting_with(0, unused),
-      },
-    ],
+    largest: [rows.starting_with(endless, 0)],
+    children: [[0; lanes]],
+    lows: [rows.starting_with(0, unused)],
     links: [0],
   }
 }
@@ -59,10 +55,7 @@ pub FirstFit is Placing {
   inline fn allocate(edit self, slot: Slot, need: Units, region: Units) -> Units? {
     if need > region { return none }
     var node = @root
-    for _ in 0..@depth {
-      branch = @branches[node]
-      node = branch.children[first_at_least(branch.largest, need)]
-    }
+    for _ in 0..@depth { node = @children[node][first_at_least(@largest[node], need)] }
 
     page = @pages[node]
     room = sizes(page)
@@ -165,8 +158,7 @@ simd fn FirstFit.free_by_search(edit self, block_start: Units, end: Units) {
 inline fn FirstFit.page_of(self, end: Units) -> u32 {
   var node = @root
   for _ in 0..@depth {
-    branch = @branches[node]
-    node = branch.children[first_at_least(branch.lows, max(end, 1)) - 1]
+    node = @children[node][first_at_least(@lows[node], max(end, 1)) - 1]
   }
 
   node
@@ -176,13 +168,10 @@ inline fn FirstFit.page_of(self, end: Units) -> u32 {
 inline fn FirstFit.next_page_with_holes(self, page: u32) -> u32 {
   var link = @bounds[page].link, climbed = 0
   loop {
-    branch = @branches[link / lanes]
-    later = Int(rows.at_least(branch.largest, 1)) >> (link % lanes + 1)
+    later = Int(rows.at_least(@largest[link / lanes], 1)) >> (link % lanes + 1)
     if later != 0 {
-      var node = branch.children[link % lanes + 1 + later.trailing_zeros()]
-      for _ in 0..climbed {
-        node = @branches[node].children[first_at_least(@branches[node].largest, 1)]
-      }
+      var node = @children[link / lanes][link % lanes + 1 + later.trailing_zeros()]
+      for _ in 0..climbed { node = @children[node][first_at_least(@largest[node], 1)] }
 
       return node
     }
@@ -197,24 +186,24 @@ inline fn FirstFit.set_largest(edit self, page: u32, size: Units) {
   var largest = size, link = @bounds[page].link
   for _ in 1..@depth {
     // Leaving out the changed lane lets every level's work overlap.
-    row = @branches[link / lanes].largest
+    row = @largest[link / lanes]
     others = rows.largest(with_lane(row, link % lanes, 0))
-    @branches[link / lanes].largest = with_lane(row, link % lanes, largest)
+    @largest[link / lanes] = with_lane(row, link % lanes, largest)
     largest = max(largest, others)
     link = @links[link / lanes]
   }
 
-  @branches[link / lanes].largest =
-    with_lane(@branches[link / lanes].largest, link % lanes, largest)
+  @largest[link / lanes] = with_lane(@largest[link / lanes], link % lanes, largest)
 }
 
 // The same, for a size that's no smaller than before.
 inline fn FirstFit.raise_largest(edit self, page: u32, size: Units) {
   var link = @bounds[page].link
   for _ in 0..@depth {
-    var row = with_lane([0; lanes], link % lanes, size)
-    for k in 0..lanes { row[k] = max(row[k], @branches[link / lanes].largest[k]) }
-    @branches[link / lanes].largest = row
+    row = @largest[link / lanes]
+    var raised = with_lane([0; lanes], link % lanes, size)
+    for k in 0..lanes { raised[k] = max(raised[k], row[k]) }
+    @largest[link / lanes] = raised
     link = @links[link / lanes]
   }
 }
@@ -243,53 +232,46 @@ type Halves { lower: Units, upper: Units, boundary: Units }
 fn FirstFit.add_child(edit self, link: Link, child: u32, halves: Halves, level: Size) {
   index = link / lanes
   lane = Int(link % lanes)
-  edit branch = @branches[index]
-  branch.largest[lane] = halves.lower
-  rows.insert(edit branch.largest, lane + 1, halves.upper)
-  rows.insert(edit branch.children, lane + 1, child)
-  rows.insert(edit branch.lows, lane + 1, halves.boundary)
-  is_full = branch.lows[lanes - 1] != unused
+  @largest[index][lane] = halves.lower
+  rows.insert(edit @largest[index], lane + 1, halves.upper)
+  rows.insert(edit @children[index], lane + 1, child)
+  rows.insert(edit @lows[index], lane + 1, halves.boundary)
   @link_children(index, level)
-  if is_full { @split_branch(index, level + 1) }
+  if @lows[index][lanes - 1] != unused { @split_branch(index, level + 1) }
 }
 
 fn FirstFit.split_branch(edit self, index: u32, level: Size) {
   if index == @root {
-    @root = u32(@branches.size)
-    @depth += 1
-    @branches.push(Branch {
-      largest: [0; lanes],
-      children: rows.starting_with(index, 0),
-      lows: rows.starting_with(0, unused),
-    })
-
-    @links.push(0)
+    @root = @add_branch([0; lanes], rows.starting_with(index, 0), rows.starting_with(0, unused))
     @links[index] = @root * lanes
+    @depth += 1
   }
 
-  edit lower = @branches[index]
-  upper = Branch {
-    largest: rows.split(edit lower.largest, 0),
-    children: rows.split(edit lower.children, 0),
-    lows: rows.split(edit lower.lows, unused),
-  }
-
+  largest = rows.split(edit @largest[index], 0)
+  children = rows.split(edit @children[index], 0)
+  lows = rows.split(edit @lows[index], unused)
+  upper = @add_branch(largest, children, lows)
+  @link_children(upper, level - 1)
   halves = Halves {
-    lower: rows.largest(lower.largest),
-    upper: rows.largest(upper.largest),
-    boundary: upper.lows[0],
+    lower: rows.largest(@largest[index]),
+    upper: rows.largest(largest),
+    boundary: lows[0],
   }
 
-  added = u32(@branches.size)
-  @branches.push(upper)
+  @add_child(@links[index], upper, halves, level)
+}
+
+fn FirstFit.add_branch(edit self, largest: Row, children: Row, lows: Row) -> u32 {
+  @largest.push(largest)
+  @children.push(children)
+  @lows.push(lows)
   @links.push(0)
-  @link_children(added, level - 1)
-  @add_child(@links[index], added, halves, level)
+  u32(@links.size - 1)
 }
 
 fn FirstFit.link_children(edit self, index: u32, child_level: Size) {
-  for lane in 0..first_at_least(@branches[index].lows, unused) {
-    child = @branches[index].children[lane]
+  for lane in 0..first_at_least(@lows[index], unused) {
+    child = @children[index][lane]
     link = index * lanes + u32(lane)
     if child_level == 0 { @bounds[child].link = link } else { @links[child] = link }
   }

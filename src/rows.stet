@@ -63,8 +63,8 @@ pub inline fn without(row: Row, value: u32) -> Row {
 
 // Puts a value in a sorted row whose last lane is unused. `unused` changes nothing.
 pub inline fn with_value(row: Row, value: u32) -> Row {
-  var earlier = [u32(0); lanes], all = row
-  for k in 1..lanes { earlier[k] = row[k - 1] }
-  for k in 0..lanes { all[k] = max(earlier[k], min(row[k], value)) }
+  var earlier = row, all = row
+  for k in 0..lanes { earlier[k] = row[(k + lanes - 1) % lanes] }
+  for k in 0..lanes { all[k] = max(earlier[k] +% u32(k == 0), min(row[k], value)) }
   all
 }
