@@ -152,7 +152,8 @@ fn courses_of(pass: Pass) -> List<Course> {
   }
 
   candidate = pass.candidate()
-  courses.push(Course { blocks: candidate, until: candidate.end() })
+  until = max(candidate.end(), courses.last()?.until else 0)
+  courses.push(Course { blocks: candidate, until })
   courses
 }
 

@@ -26,7 +26,7 @@ pub fn Trial.events(self) -> Size { @playback.progress.now.events }
 pub fn Trial.has_finished(self, log: Log, course: Course) -> Bool {
   if @is_refused or @part == log.parts.size { return true }
   segment = log.parts[@part].segment
-  @block >= course.until and @at < segment.size() and segment.is_alloc(@at)
+  @block == course.until and @at < segment.size() and segment.is_alloc(@at)
 }
 
 // Goes through at most this many of the log's events.

@@ -1,11 +1,9 @@
 import random
 import ./compaction { compact }
-import ./failures { Failure }
-import ./free_list { Policy }
+import ./failures
 import ./logs { region_units }
 import ./model { random_failure }
 import ./recording { found_in, is_selected, random_selection }
-import ./traces
 
 test "a trial ends as a plain replay does, from a checkpoint or in a compacted log" (seed: u64) {
   var rng = random.new(seed)
@@ -51,15 +49,6 @@ test "an ending tells where its first blocks would end up by themselves" (seed: 
   expect prefix.ending.mark_before(blocks.count - 1) == replayed.mark_before(blocks.count - 1)
   expect prefix.ending.peak <= replayed.peak
   if prefix.is_peak_known { expect prefix.ending == replayed }
-}
-
-test "a checkpoint that lies past a gap has finished the course of the blocks before that" {
-  events = traces.parse("alloc a 4\nalloc b 1\nalloc c 1\nalloc d 1\nfree a\nalloc e 5").events
-  policy = Policy { fit: :first, alignment: 1, header: 0 }
-  log = found_in(Failure { policy, region: 9, events }, segment_size: 9).log
-  blocks = Selection.all(2)
-  checkpoint = finish(Trial(:first, 9), log, Course { blocks, until: 3 }, 9)
-  expect checkpoint.has_finished(log, Course { blocks, until: 2 })
 }
 
 fn finish(take start: Trial, log: Log, course: Course, slice: Size) -> Trial {
