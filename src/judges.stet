@@ -22,7 +22,7 @@ pub data Pace {
 pub type Judge {
   question: Question,
   pace: Pace,
-  trials: Map<Course, Trial> = Map(),  // Those that are under way, and the pass's checkpoints.
+  trials: Map<Course, Trial> = Map(),  // Those that are under way, and the checkpoints.
   verdicts: Map<Selection, Verdict> = Map(),
   pub readonly replayed: Size = 0,  // How many events have really been replayed.
 }
@@ -47,6 +47,7 @@ pub fn Judge.decide(
   loop {
     if @known(log, pass, ending) is some(verdict) { return verdict }
     outlook = @look_ahead(log, pass, ending)
+    @drop_trials(log, pass, outlook)
     var jobs = @choose_jobs(log, outlook, paid)
     for edit job in jobs { job.trial = @trials.swap_remove(job.course) }
     jobs.parallel_each((_, edit job) => @run(log, edit job))
@@ -77,7 +78,7 @@ type Guess { pass: Pass, ending: Frozen<Ending>?, chance: F64 }
 const most_guesses = 48
 
 // Lists the courses that each open verdict needs, with the likeliest to be asked for first. It
-// drops the trials and verdicts that the search has left behind.
+// drops the verdicts that the search has left behind.
 fn Judge.look_ahead(edit self, log: Log, pass: Pass, ending: Frozen<Ending>) -> List<List<Course>> {
   var guesses: List<Guess> = [Guess { pass, ending, chance: 1.0 }]
   var outlook = List<List<Course>>(), candidates = Set<Selection>()
@@ -99,8 +100,6 @@ fn Judge.look_ahead(edit self, log: Log, pass: Pass, ending: Frozen<Ending>) -> 
     }
   }
 
-  wanted = Set.of(outlook.flatten())
-  @trials.retain((course, _) => wanted.has(course))
   @verdicts.retain((candidate, _) => candidates.has(candidate))
   outlook
 }
@@ -117,14 +116,12 @@ fn Guess.if_still_failing(self, take ending: Frozen<Ending>?, chance: F64) -> Gu
 // only get work that the search has counted and then been spared. That keeps it within its budget.
 fn Judge.choose_jobs(self, log: Log, outlook: [List<Course>], paid: Size) -> List<Job> {
   first = @next_job(log, outlook[0], @pace.slice)
-  done = (@trials.get(first.course) else @trials.get(first.checkpoint else first.course))?.events()
-    else 0
-  owed = log.event_count(outlook[0][outlook[0].size - 1].blocks) - done
+  owed = log.event_count(outlook[0][outlook[0].size - 1].blocks) - first.done
   var spare = paid - @replayed - owed
 
   // All the jobs wait for the longest, so none should be much longer than the first.
-  slice =
-    min(max(log.event_count(first.course.blocks) - done, @pace.slice.ceil_div(8)), @pace.slice)
+  first_size = log.event_count(first.course.blocks) - first.done
+  slice = first_size.clamp(@pace.slice.ceil_div(8), @pace.slice)
   var jobs: List<Job> = [first]
   for courses in outlook[1..] {
     if jobs.size == @pace.cores or spare < slice { break }
@@ -160,7 +157,8 @@ fn courses_of(pass: Pass) -> List<Course> {
 // One slice of a trial.
 type Job {
   course: Course,
-  checkpoint: Course?,  // What it starts from, if it hasn't started.
+  checkpoint: Course? = none,  // It starts from a copy of this, if not from its own trial.
+  done: Size = 0,              // How many of its events that has replayed.
   is_candidate: Bool,
   most_events: Size,
   trial: Trial? = none,
@@ -173,11 +171,34 @@ fn Job.clashes_with(self, other: Job) -> Bool {
   @course == other.course or @course == other.checkpoint or @checkpoint == other.course
 }
 
+// Works on the first course that's unfinished, from the trial that has come furthest along it.
 fn Judge.next_job(self, log: Log, courses: [Course], most_events: Size) -> Job {
   last = courses.size - 1
   next = courses[..last].find_where(course => not @has_finished(log, course)) else last
-  checkpoint = if next > 0 { courses[next - 1] } else { none }
-  Job { course: courses[next], checkpoint, is_candidate: next == last, most_events }
+  var job = Job { course: courses[next], is_candidate: next == last, most_events }
+  job.done = @trials.get(job.course)?.events() else 0
+  for course, trial in @trials {
+    if trial.events() > job.done
+        and trial.has_finished(log, course)
+        and course.leads_to(job.course) {
+      (job.checkpoint, job.done) = (course, trial.events())
+    }
+  }
+
+  job
+}
+
+// Besides those that are wanted, this keeps earlier passes' checkpoints until the present pass has
+// made its own, since each of those is then only a short replay away.
+fn Judge.drop_trials(edit self, log: Log, pass: Pass, outlook: [List<Course>]) {
+  wanted = Set.of(outlook.flatten())
+  whole = Course { blocks: pass.blocks, until: pass.blocks.end() }
+  saved = outlook[0][..outlook[0].size - 1].last_where(course => @has_finished(log, course))
+  reached = saved?.until else 0
+  @trials.retain((course, trial) => {
+    is_ahead = course.until > reached and trial.has_finished(log, course)
+    wanted.has(course) or (is_ahead and course.leads_to(whole))
+  })
 }
 
 fn Judge.has_finished(self, log: Log, course: Course) -> Bool {
@@ -185,7 +206,11 @@ fn Judge.has_finished(self, log: Log, course: Course) -> Bool {
 }
 
 fn Judge.run(self, log: Log, edit job: Job) {
-  var trial = job.trial.take() else @start_from(job.checkpoint)
+  if job.checkpoint is some(course) {
+    job.trial = @trials.get(course) else panic("a checkpoint stays while a job copies it")
+  }
+
+  var trial = job.trial.take() else Trial(@question.fit, @question.region)
   before = trial.events()
   trial.advance(log, job.course, job.most_events)
   job.replayed = trial.events() - before
@@ -198,11 +223,6 @@ fn Judge.run(self, log: Log, edit job: Job) {
   }
 
   job.trial = trial
-}
-
-fn Judge.start_from(self, checkpoint: Course?) -> Trial {
-  course = checkpoint else return Trial(@question.fit, @question.region)
-  @trials.get(course) else panic("a job starts from a finished trial")
 }
 
 fn Judge.finish(edit self, take job: Job) {

@@ -10,6 +10,13 @@ import ./selections { Selection }
 // The lifetimes of these blocks, up to where the log allocates the block `until`.
 pub data Course { blocks: Selection, until: Size }
 
+// Tests whether a trial of the other course would pass through the end of this one.
+pub fn Course.leads_to(self, other: Course) -> Bool {
+  count = @blocks.count
+  next = if count < other.blocks.count { other.blocks.block_at(count) } else { other.until }
+  @until <= next and @blocks == other.blocks.only(0, count)
+}
+
 pub type Trial {
   playback: Playback,
   part: Size = 0,
