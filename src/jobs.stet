@@ -20,7 +20,7 @@ pub type Answer = report(Text) | no_failure(Text)
 
 // These change how long a job takes, and never its answer.
 pub data Tuning {
-  piece_size: Size = 1 << 17,  // A text that's no longer than this takes the plain path.
+  piece_size: Size = 1 << 18,  // A text that's no longer than this takes the plain path.
   few_blocks: Size = 128,      // A search is left to the plain path from this many blocks down.
   pace: Pace = Pace {},
 }

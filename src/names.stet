@@ -34,7 +34,7 @@ pub simd fn Names.resolve(edit self, tokens: Tokens) -> Segment {
   list = tokens.list
   slot_limit = @entries.size + list.size
   if slot_limit >= 1 << slot_bits { fail TooManyBlocks {} }
-  while @buckets.size < 4 * slot_limit { @double_buckets() }
+  while @buckets.size < 2 * slot_limit { @double_buckets() }
 
   var segment = Segment(list.size, slot_limit)
   for at, token in list {
