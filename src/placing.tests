@@ -23,6 +23,20 @@ test "it still does with thousands of holes" {
   compare(Load { fit, steps: 60_000, phase_steps: 12_000, max_need, region: most_units }, edit rng)
 }
 
+// Cutting only large holes for a while makes worst fit stop queuing the small one.
+test "worst fit finds a small hole again after the large ones have gone" {
+  var heap = WorstFit()
+  heap.add_slots(6)
+  for slot, need in [u32(2), 1, 50, 1] { _ = heap.allocate(Slot(slot + 1), need, 100) }
+  for slot in [Slot(1), 3] { _ = heap.free(slot) }
+  for _ in 0..each(0..40) {
+    _ = heap.allocate(3, 50, 100)
+    _ = heap.free(3)
+  }
+
+  expect heap.allocate(3, 50, 100) == 53 and heap.allocate(5, 2, 100) == 2
+}
+
 fn compare(load: Load, edit rng: random.Rng) {
   match load.fit {
     :first => compare_heap(FirstFit(), load, edit rng)

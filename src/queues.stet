@@ -21,8 +21,6 @@ pub fn Queue.new() -> Queue { Queue { front: [no_rank; lanes], back: [] } }
 
 pub inline fn Queue.least(self) -> Int { @front[0] }
 
-pub fn Queue.back_size(self) -> Size { @back.size }
-
 pub inline fn Queue.add(edit self, rank: Int, is_current: fn(Int) -> Bool) {
   if rank >= @limit { return @push_back(rank, is_current) }
   row = @front

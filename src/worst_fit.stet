@@ -7,10 +7,12 @@ import ./queues { Queue, no_rank }
 
 pub type WorstFit {
   chain: Chain,
-  floor: Units = 1,  // Every hole of this size or more is in the queue, and no other.
+  floor: Units = 1,  // The queue has just the holes of this size or more.
   queue: Queue,
-  target: Size = 16,   // About how many holes the floor is chosen to let in.
-  requests: Size = 0,  // Since the floor was chosen.
+  target: Size = 16,  // About how many holes the floor is chosen to let in.
+  // These are since the floor was last looked at.
+  requests: Size = 0,
+  smallest_cut: Units = most_units,
 }
 
 pub fn WorstFit.new() -> WorstFit { WorstFit { chain: Chain(), queue: Queue() } }
@@ -20,8 +22,8 @@ pub WorstFit is Placing {
 
   inline fn allocate(edit self, slot: Slot, need: Units, region: Units) -> Units? {
     @requests += 1
-    has_run_dry = @queue.least() == no_rank and need < @floor
-    if has_run_dry or @queue.back_size() > 8 * @target + 512 { @choose_floor() }
+    if @requests > 2 * @chain.slot_count() { @raise_floor() }
+    if @queue.least() == no_rank and need < @floor { @lower_floor() }
 
     least = @queue.least()
     if least == no_rank or @chain.gap(owner_of(least)).size < need {
@@ -29,6 +31,7 @@ pub WorstFit is Placing {
     }
 
     left = @chain.cut(owner_of(least), slot, need)
+    @smallest_cut = min(@smallest_cut, left.size + need)
     @add(left)
     @queue.remove(least, other => is_hole(@chain, other))
     left.start
@@ -60,21 +63,34 @@ inline fn WorstFit.remove(edit self, gap: Gap) {
   if gap.size >= @floor { @queue.remove(rank(gap), other => is_hole(@chain, other)) }
 }
 
-// This visits every slot, so the target is doubled unless the last floor lasted long enough to pay
-// for that.
-fn WorstFit.choose_floor(edit self) {
+// Raises it to the smallest hole that has lately been needed. That can leave the queue empty.
+fn WorstFit.raise_floor(edit self) {
   hint.no_inline()
-  if @requests < 4 * @chain.slot_count() { @target *= 2 }
-  @requests = 0
-
-  var holes = @chain.holes()
-  @floor = 1
-  if holes.size > @target {
-    sorted.select_nth(edit holes, @target, (a, b) => a.size > b.size)
-    @floor = holes[@target].size
+  if @floor < @smallest_cut < most_units {
+    holes = @chain.holes()
+    @set_floor(@smallest_cut, holes)
+    @target = max(holes.count(hole => hole.size >= @floor), 16)
   }
 
-  @queue = Queue()
+  (@requests, @smallest_cut) = (0, most_units)
+}
+
+// This visits every slot, so it lets in four times as many holes as there were before.
+fn WorstFit.lower_floor(edit self) {
+  hint.no_inline()
+  var holes = @chain.holes(), floor: Units = 1
+  @target *= 4
+  if holes.size > @target {
+    sorted.select_nth(edit holes, @target, (a, b) => a.size > b.size)
+    floor = holes[@target].size
+  }
+
+  @set_floor(floor, holes)
+  (@requests, @smallest_cut) = (0, most_units)
+}
+
+fn WorstFit.set_floor(edit self, floor: Units, holes: [Gap]) {
+  (@floor, @queue) = (floor, Queue())
   for hole in holes { @add(hole) }
 }
 
