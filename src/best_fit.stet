@@ -26,9 +26,9 @@ pub BestFit is Placing {
 
   inline fn allocate(edit self, slot: Slot, need: Units, region: Units) -> Units? {
     size = @smallest_queued(need) else return @allocate_large(slot, need, region)
-    least = @queues[size].least()
-    left = @chain.cut(owner_of(least), slot, need)
-    @remove_queued(size, least)
+    left = @chain.cut(owner_of(@queues[size].least()), slot, need)
+    is_empty = @queues[size].remove_least(other => is_hole(@chain, size, other))
+    @note_removal(size, is_empty)
     if left.size > 0 { @add(left) }
     left.start
   }
@@ -77,11 +77,12 @@ inline fn BestFit.add(edit self, hole: Gap) {
 }
 
 inline fn BestFit.remove(edit self, hole: Gap) {
-  if hole.size >= least_large { @remove_large(hole) } else { @remove_queued(hole.size, rank(hole)) }
+  if hole.size >= least_large { return @remove_large(hole) }
+  is_empty = @queues[hole.size].remove(rank(hole), other => is_hole(@chain, hole.size, other))
+  @note_removal(hole.size, is_empty)
 }
 
-inline fn BestFit.remove_queued(edit self, size: Units, gone: Int) {
-  is_empty = @queues[size].remove(gone, other => is_hole(@chain, size, other))
+inline fn BestFit.note_removal(edit self, size: Units, is_empty: Bool) {
   word = @sizes[size / 64] & ~(u64(is_empty) << (size % 64))
   @sizes[size / 64] = word
   @words &= ~(u64(word == 0) << (size / 64))

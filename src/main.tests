@@ -72,6 +72,21 @@ fn printed_region(printed: Str) -> Size? {
   Size.of(try after.cut(' ').0.to_int())
 }
 
+test "a long trace is read in pieces, from a file or a pipe" with scenarios {
+  filler = "alloc brief 8\nfree brief\n".repeat(12_000)
+  with_tool(() => {
+    scenarios.write_file("long", filler + pinned + filler)
+    printed = run_command("long --region 200")
+    expect printed.stdout.starts_with("# Line 24004 is the first")
+    expect printed.stdout.contains("# Cut from 48,004 events to 4, by ")
+    expect run_command("--region 200", input: filler + pinned + filler) == printed
+    expect run_command("--region 200", input: "{pinned}{filler}free a") == CommandResult {
+      exit_code: 2,
+      stderr: "shrink-trace: line 24005: no allocated block has this name\n",
+    }
+  })
+}
+
 test "a long result is listed without a row of the diagram for each event" with scenarios {
   with_tool(() => {
     input = "alloc brief 8\nfree brief\n".repeat(20) + pinned

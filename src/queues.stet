@@ -1,6 +1,7 @@
 // A priority queue of holes' ranks, where the least is next. Most holes are taken soon after they
 // appear, so the least few are kept in a sorted row that's edited without a branch.
 import hint
+import masks
 
 // A rank isn't negative, and is less than this.
 pub const no_rank = Int.max_value()
@@ -35,8 +36,20 @@ pub inline fn Queue.add(edit self, rank: Int, is_current: fn(Int) -> Bool) {
   }
 }
 
-// The rank mustn't be current any longer. Returns true if the queue is now empty.
+// The rank mustn't be current any longer, and so may have been discarded already. Returns true if
+// the queue is now empty.
 pub inline fn Queue.remove(edit self, rank: Int, is_current: fn(Int) -> Bool) -> ignorable Bool {
+  row = @front
+  lane = masks.bitmask_x16(k => row[k] == rank).trailing_zeros()
+  @remove_lane(lane, is_current)
+}
+
+// The same, for the least rank.
+pub inline fn Queue.remove_least(edit self, is_current: fn(Int) -> Bool) -> ignorable Bool {
+  @remove_lane(0, is_current)
+}
+
+inline fn Queue.remove_lane(edit self, lane: Int, is_current: fn(Int) -> Bool) -> Bool {
   row = @front
   var later = [0; lanes], rest = [0; lanes]
   for k in 0..lanes {
@@ -44,10 +57,10 @@ pub inline fn Queue.remove(edit self, rank: Int, is_current: fn(Int) -> Bool) ->
   }
 
   for k in 0..lanes {
-    rest[k] = if row[k] < rank { row[k] } else { later[k] }
+    rest[k] = if k < lane { row[k] } else { later[k] }
   }
 
-  is_empty = (@front[0] >= rank) & (@front[1] == no_rank)
+  is_empty = @front[Int(lane == 0)] == no_rank
   @front = rest
   if not (is_empty & (@limit != no_rank)) { return is_empty }
   @refill(is_current)

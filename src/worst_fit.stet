@@ -33,7 +33,7 @@ pub WorstFit is Placing {
     left = @chain.cut(owner_of(least), slot, need)
     @smallest_cut = min(@smallest_cut, left.size + need)
     @add(left)
-    @queue.remove(least, other => is_hole(@chain, other))
+    @queue.remove_least(other => is_hole(@chain, other))
     left.start
   }
 

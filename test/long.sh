@@ -1,0 +1,62 @@
+#!/bin/sh
+# Shrinks ten-million-event traces with the built program, $PROGRAM, on real cores. The sums are of
+# the reports that the plain path gives, so any change in the quick path's answer shows.
+set -eu
+
+# A long-running server: most blocks are small and brief, and their addresses are used again.
+awk 'function below(n) { seed = seed * 16807 % 2147483647; return seed % n }
+  BEGIN {
+    seed = 1
+    for (event = 0; event < 10000000; event++) {
+      if (event in due) {
+        print "free", spare[++spares] = due[event]
+        delete due[event]
+        continue
+      }
+
+      kind = below(1000)
+      size = kind < 900 ? 16 + below(241) : kind < 997 ? 257 + below(3840) : 4097 + below(258048)
+      name = spares > 0 ? spare[spares--] : sprintf("0x7f3a%08x", 16 * names++)
+      print "alloc", name, size
+
+      life = below(100)
+      if (life >= 97) continue
+      end = event + 1 + below(life < 70 ? 200 : 200000)
+      while (end in due) end++
+      due[end] = name
+    }
+  }' > server &
+
+# A cache in a steady state: each block replaces a random one of 50,000.
+awk 'function below(n) { seed = seed * 16807 % 2147483647; return seed % n }
+  BEGIN {
+    seed = 2
+    for (block = 1; events < 10000000; block++) {
+      slot = below(50000)
+      if (slot in held) { print "free b" held[slot]; events++ }
+      print "alloc b" block, 8 + below(505); events++
+      held[slot] = block
+    }
+  }' > cache
+wait $!
+
+check() {
+  "$PROGRAM" "$1" --fit "$2" --region "$3" --header 8 --align 16 > out
+  [ "$(cksum < out)" = "$4" ] && return
+  echo "$1, $2 fit, region $3: the report has changed"
+  cat out
+  exit 1
+}
+
+check server first 126034335 '2670249759 1158'
+check server first 113430903 '1644455175 1158'
+check server best 125792159 '1708377475 1155'
+check server best 113212944 '1344164185 1156'
+check server worst 641022399 '3801600198 1161'
+check server worst 576920160 '3334941762 1161'
+check cache first 14659135 '2060423097 1085'
+check cache first 13193223 '2688259049 1083'
+check cache best 14096255 '3733394032 1098'
+check cache best 12686631 '3801661149 1081'
+check cache worst 21456351 '3616049666 1102'
+check cache worst 19310717 '173369422 1085'
