@@ -52,6 +52,12 @@ test "the stages agree however they take turns" {
   })
 }
 
+test "a long name that has changed is noticed" {
+  intake = read(:memory(copy "alloc {"a".repeat(20)} 4".bytes), 100, bytewise, 100)
+  changed: Source = :memory(copy "alloc {"b".repeat(20)} 4".bytes)
+  expect intake.contents.excerpt(changed, [0]) fails Changed {}
+}
+
 test "a line that has changed since it was read is noticed" {
   intake = read(:memory(copy "alloc a 40\nalloc b 4\n".bytes), 100, bytewise, 100)
   changed = each("alloc a 41\nalloc b 4\n", "alloc c 40\nalloc b 4\n", "\nalloc a 40\nalloc b 4")

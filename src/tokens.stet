@@ -1,5 +1,6 @@
 // Reads a piece of a long trace into tokens, each of which stands for one event's line.
 import masks
+import xxh
 import ./free_list { Policy }
 import ./placing { Units, most_units }
 import ./traces { Problem }
@@ -11,10 +12,10 @@ pub data Name { low: u64, high: u64 }
 pub const long_name = u64.max_value()
 const most_name_bytes = 16
 
-// `need` is 0 for a free, and `too_large` for a request that no quick heap has room for.
+// `need` is 0 for a free, and `too_large` for a request that no quick heap's region could hold.
 pub data Token { name: Name, hash: u32, need: Units }
 
-const too_large = most_units + 1
+fn too_large(policy: Policy) -> Units { Units(min((1 << 56) / policy.alignment, most_units) + 1) }
 
 // Enough to tell whether a piece has changed since it was first read.
 pub data Summary { lines: Size = 0, events: Size = 0, digest: u64 = 0 }
@@ -57,6 +58,7 @@ fn Tokens.add_any_line(edit self, line: [u8], policy: Policy) {
   var name = Name { low: u64(@long_names.size), high: long_name }
   if bytes.size > most_name_bytes {
     @long_names.push(entry.name)
+    @summary.digest = @summary.digest +% xxh.xxh64(bytes)
   } else {
     name = Name {
       low: bytes.load_le64_padded(),
@@ -71,8 +73,8 @@ fn Tokens.add_any_line(edit self, line: [u8], policy: Policy) {
 }
 
 fn need_of(size: u64, policy: Policy) -> Units {
-  bytes = policy.footprint(size) else return too_large
-  Units(min(bytes / policy.alignment, too_large))
+  bytes = policy.footprint(size) else return too_large(policy)
+  Units(min(bytes / policy.alignment, too_large(policy)))
 }
 
 const verbs = ["free ".bytes.load_le64_padded(), "alloc ".bytes.load_le64_padded()]
@@ -94,6 +96,7 @@ simd fn Tokens.add_usual_lines(edit self, text: [u8], from: Size, policy: Policy
   var list = replace(edit @list, [])  // As a local, it stays in registers.
   first = list.size
   shift = policy.alignment.trailing_zeros()
+  most_need = too_large(policy)
   while at + 2 * window <= text.size {
     line = text[at..at + 2 * window]
     newlines = masks.bitmask_x32(k => line[k] == '\n')
@@ -123,7 +126,7 @@ simd fn Tokens.add_usual_lines(edit self, text: [u8], from: Size, policy: Policy
     }
 
     size = number_of(digits & if_alloc)
-    units = min((max(size + policy.header - 1, 0) >> shift) + 1, too_large)
+    units = min((max(size + policy.header - 1, 0) >> shift) + 1, most_need)
     list.push(Token { name, hash: hash(name), need: Units(units) & u32.wrap(if_alloc) })
     digest = mixed(digest, hash(name), u64(size))
     at += length + 1

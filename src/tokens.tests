@@ -21,6 +21,12 @@ test "keeps a long name whole, and stops at a bad line" {
   expect tokens.problem == :unknown_event and tokens.summary.lines == 2
 }
 
+test "a need that's beyond every region is the same on either path" {
+  policy = Policy { fit: :first, alignment: 1 << 52, header: 1 << 56 }
+  expect_same_tokens("alloc a 77{margin}", policy)
+  expect read("alloc a 77", policy).list[0].need * policy.alignment > 1 << 56
+}
+
 test "the quick path reads a line as the plain parser does" (seed: u64) {
   var rng = random.new(seed)
   policy = if rng.below(8) > 0 {
