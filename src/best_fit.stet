@@ -1,6 +1,5 @@
 // The quick heap for best fit. Each small size has a queue of its holes, lowest first, and two
 // levels of bits say which sizes have any.
-import hint
 import sorted { SortedSet }
 import ./chains { Chain, Gap }
 import ./placing { Extent, Placing, Slot, Units }
@@ -60,7 +59,6 @@ inline fn BestFit.smallest_queued(self, need: Units) -> Units? {
 }
 
 simd fn BestFit.allocate_large(edit self, slot: Slot, need: Units, region: Units) -> Units? {
-  hint.no_inline()
   found = @large.iter().at_least((need, 0, 0)).next() else return @chain.append(slot, need, region)
   (size, start, owner) = found
   left = @chain.cut(owner, slot, need)
@@ -90,18 +88,13 @@ inline fn BestFit.note_removal(edit self, size: Units, is_empty: Bool) {
 
 // Returns false if holes of this size are too large to have one.
 fn BestFit.make_queue(edit self, size: Units) -> Bool {
-  hint.no_inline()
   if size < least_large { @queues.grow_to(size + 1, Queue()) }
   size < least_large
 }
 
-fn BestFit.add_large(edit self, hole: Gap) {
-  hint.no_inline()
-  _ = @large.add((hole.size, hole.start, hole.owner))
-}
+fn BestFit.add_large(edit self, hole: Gap) { _ = @large.add((hole.size, hole.start, hole.owner)) }
 
 fn BestFit.remove_large(edit self, hole: Gap) {
-  hint.no_inline()
   _ = @large.remove((hole.size, hole.start, hole.owner))
 }
 

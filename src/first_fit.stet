@@ -1,6 +1,5 @@
 // The quick heap for first fit: a B-tree of holes in address order, whose nodes are rows of 16
 // numbers, so that vector instructions search and edit each without a branch.
-import hint
 import ./placing { Extent, Placing, Slot, Units }
 import ./rows { Row, first_at_least, has, lanes, unused, unused_if, with_lane, with_value, without }
 
@@ -123,7 +122,6 @@ inline fn FirstFit.join(edit self, index: u32, start: Units, end: Units) {
 
 // Frees a block whose neighbors may be in other pages.
 simd fn FirstFit.free_by_search(edit self, block_start: Units, end: Units) {
-  hint.no_inline()
   var start = block_start, first = @page_of(block_start)
   below = @pages[first]
   if has(below.ends, block_start) {
@@ -209,7 +207,6 @@ inline fn FirstFit.raise_largest(edit self, page: u32, size: Units) {
 }
 
 fn FirstFit.split_page(edit self, index: u32) {
-  hint.no_inline()
   edit lower = @pages[index]
   upper = Page {
     starts: rows.split(edit lower.starts, unused),

@@ -4,10 +4,9 @@
 // its heap is too large, and leaves the last of the search to the plain one.
 import ./failures { Failure }
 import ./free_list { Policy }
-import ./intake
+import ./intake { Intake }
 import ./judges { Pace }
-import ./logs { HeapTooLarge }
-import ./names { TooManyBlocks }
+import ./placing { TooLarge }
 import ./report { Original }
 import ./shrink { Shrunk, resume, shrink }
 import ./sources { Source }
@@ -26,8 +25,9 @@ pub data Tuning {
 }
 
 pub fn Job.answer(self, source: Source, tuning: Tuning = Tuning {}) -> Answer {
-  if source.size() > tuning.piece_size and @try_quickly(source, tuning) is some(answer) {
-    return answer
+  if source.size() > tuning.piece_size {
+    quick: Answer? = @answer_quickly(source, tuning) catch TooLarge(_) { none }
+    if take quick is some(answer) { return answer }
   }
 
   source.with_all(text => @answer_plainly(text))
@@ -49,14 +49,10 @@ fn Job.answer_plainly(self, text: [u8]) -> Answer {
   :report(report.whole(trace, original, shrink(failure, @budget)))
 }
 
-fn Job.try_quickly(self, source: Source, tuning: Tuning) -> Answer? {
-  taken = (intake.read(source, tuning.piece_size, @policy, @region) catch HeapTooLarge(_) {
-    return none
-  }) catch TooManyBlocks(_) {
-    return none
-  }
+fn Job.answer_quickly(self, source: Source, tuning: Tuning) -> Answer {
+  Intake { contents, found, peak, full_count } =
+    intake.read(source, tuning.piece_size, @policy, @region)
 
-  intake.Intake { contents, found, peak, full_count } = take taken
   first =
     take found else return :no_failure(report.no_failure(peak * @policy.alignment, full_count))
   need = first.request.need * @policy.alignment
@@ -70,6 +66,8 @@ fn Job.try_quickly(self, source: Source, tuning: Tuning) -> Answer? {
   }
 
   thinned = thin(first, settings)
+
+  // The log has no names or exact sizes, so the lines that are left are read again.
   excerpt = contents.excerpt(source, thinned.events)
   var trace = traces.parse(excerpt.text) catch _ { panic("whole lifetimes make a trace") }
   trace.renumber_lines(excerpt.line_numbers)

@@ -14,7 +14,7 @@ test "the quick path's answer is the plain path's" (seed: u64) {
   budget = [rng.below(3000), 1_000_000][rng.below(2)]
   job = Job { policy: policy_from(edit rng), region: rng.below(50 * (max_size + 16)), budget }
   tuning = Tuning { piece_size: 1 + rng.below(500), few_blocks: rng.below(20) }
-  expect job.try_quickly(:memory(copy text.bytes), tuning) == job.answer_plainly(text)
+  expect job.answer_quickly(:memory(copy text.bytes), tuning) == job.answer_plainly(text)
 }
 
 test "a heap that's too large for the quick path takes the plain one" {
@@ -27,6 +27,6 @@ test "a heap that's too large for the quick path takes the plain one" {
   }
 
   tuning = Tuning { piece_size: 9 }
-  expect job.try_quickly(source, tuning) is none
+  expect job.answer_quickly(source, tuning) fails TooLarge {}
   expect job.answer(source, tuning) is :report(report) and report.contains("--region 24 ")
 }

@@ -48,10 +48,10 @@ pub fn Judge.decide(
     if @known(log, pass, ending) is some(verdict) { return verdict }
     outlook = @look_ahead(log, pass, ending)
     @drop_trials(log, pass, outlook)
-    var jobs = @choose_jobs(log, outlook, paid)
-    for edit job in jobs { job.trial = @trials.swap_remove(job.course) }
-    jobs.parallel_each((_, edit job) => @run(log, edit job))
-    for job in take jobs { @finish(job) }
+    var turns = @choose_turns(log, outlook, paid)
+    for edit turn in turns { turn.trial = @trials.swap_remove(turn.course) }
+    turns.parallel_each((_, edit turn) => @run(log, edit turn))
+    for turn in take turns { @finish(turn) }
   }
 }
 
@@ -112,26 +112,27 @@ fn Guess.if_still_failing(self, take ending: Frozen<Ending>?, chance: F64) -> Gu
   Guess { pass: @pass.after(still_fails: true), ending, chance: @chance * chance }
 }
 
-// The first job is for the verdict that's wanted now. The others may turn out to be wasted, so they
-// only get work that the search has counted and then been spared. That keeps it within its budget.
-fn Judge.choose_jobs(self, log: Log, outlook: [List<Course>], paid: Size) -> List<Job> {
-  first = @next_job(log, outlook[0], @pace.slice)
+// The first turn is for the verdict that's wanted now. The others may turn out to be wasted, so
+// they only get work that the search has counted and then been spared. That keeps it within its
+// budget.
+fn Judge.choose_turns(self, log: Log, outlook: [List<Course>], paid: Size) -> List<Turn> {
+  first = @next_turn(log, outlook[0], @pace.slice)
   owed = log.event_count(outlook[0][outlook[0].size - 1].blocks) - first.done
   var spare = paid - @replayed - owed
 
-  // All the jobs wait for the longest, so none should be much longer than the first.
+  // All the turns wait for the longest, so none should be much longer than the first.
   first_size = log.event_count(first.course.blocks) - first.done
   slice = first_size.clamp(@pace.slice.ceil_div(8), @pace.slice)
-  var jobs: List<Job> = [first]
+  var turns: List<Turn> = [first]
   for courses in outlook[1..] {
-    if jobs.size == @pace.cores or spare < slice { break }
-    job = @next_job(log, courses, slice)
-    if jobs.any(other => other.clashes_with(job)) { continue }
-    jobs.push(job)
+    if turns.size == @pace.cores or spare < slice { break }
+    turn = @next_turn(log, courses, slice)
+    if turns.any(other => other.clashes_with(turn)) { continue }
+    turns.push(turn)
     spare -= slice
   }
 
-  jobs
+  turns
 }
 
 fn Question.verdict(self, take ending: Ending) -> Verdict {
@@ -155,7 +156,7 @@ fn courses_of(pass: Pass) -> List<Course> {
 }
 
 // One slice of a trial.
-type Job {
+type Turn {
   course: Course,
   checkpoint: Course? = none,  // It starts from a copy of this, if not from its own trial.
   done: Size = 0,              // How many of its events that has replayed.
@@ -166,26 +167,26 @@ type Job {
   verdict: Verdict? = none,
 }
 
-// A job has its trial to itself while it runs.
-fn Job.clashes_with(self, other: Job) -> Bool {
+// A turn has its trial to itself while it runs.
+fn Turn.clashes_with(self, other: Turn) -> Bool {
   @course == other.course or @course == other.checkpoint or @checkpoint == other.course
 }
 
 // Works on the first course that's unfinished, from the trial that has come furthest along it.
-fn Judge.next_job(self, log: Log, courses: [Course], most_events: Size) -> Job {
+fn Judge.next_turn(self, log: Log, courses: [Course], most_events: Size) -> Turn {
   last = courses.size - 1
   next = courses[..last].find_where(course => not @has_finished(log, course)) else last
-  var job = Job { course: courses[next], is_candidate: next == last, most_events }
-  job.done = @trials.get(job.course)?.events() else 0
+  var turn = Turn { course: courses[next], is_candidate: next == last, most_events }
+  turn.done = @trials.get(turn.course)?.events() else 0
   for course, trial in @trials {
-    if trial.events() > job.done
+    if trial.events() > turn.done
         and trial.has_finished(log, course)
-        and course.leads_to(job.course) {
-      (job.checkpoint, job.done) = (course, trial.events())
+        and course.leads_to(turn.course) {
+      (turn.checkpoint, turn.done) = (course, trial.events())
     }
   }
 
-  job
+  turn
 }
 
 // Besides those that are wanted, this keeps earlier passes' checkpoints until the present pass has
@@ -205,28 +206,28 @@ fn Judge.has_finished(self, log: Log, course: Course) -> Bool {
   @trials.get(course) is some(trial) and trial.has_finished(log, course)
 }
 
-fn Judge.run(self, log: Log, edit job: Job) {
-  if job.checkpoint is some(course) {
-    job.trial = @trials.get(course) else panic("a checkpoint stays while a job copies it")
+fn Judge.run(self, log: Log, edit turn: Turn) {
+  if turn.checkpoint is some(course) {
+    turn.trial = @trials.get(course) else panic("a checkpoint stays while a turn copies it")
   }
 
-  var trial = job.trial.take() else Trial(@question.fit, @question.region)
+  var trial = turn.trial.take() else Trial(@question.fit, @question.region)
   before = trial.events()
-  trial.advance(log, job.course, job.most_events)
-  job.replayed = trial.events() - before
-  if job.is_candidate and trial.has_finished(log, job.course) {
-    job.verdict = if trial.is_refused {
+  trial.advance(log, turn.course, turn.most_events)
+  turn.replayed = trial.events() - before
+  if turn.is_candidate and trial.has_finished(log, turn.course) {
+    turn.verdict = if trial.is_refused {
       :gone
     } else {
-      @question.verdict(trial.ending(log, job.course.blocks))
+      @question.verdict(trial.ending(log, turn.course.blocks))
     }
   }
 
-  job.trial = trial
+  turn.trial = trial
 }
 
-fn Judge.finish(edit self, take job: Job) {
-  Job { course, trial, replayed, verdict, .. } = take job
+fn Judge.finish(edit self, take turn: Turn) {
+  Turn { course, trial, replayed, verdict, .. } = take turn
   @replayed += replayed
   if take verdict is some(known) { @verdicts[course.blocks] = known }
   if take trial is some(paused) { @trials[course] = paused }

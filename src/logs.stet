@@ -1,7 +1,7 @@
 // A long trace, packed, up to the first request that's refused from scattered space.
 import ./endings { Ending, Remnant }
 import ./free_list { Policy }
-import ./placing { Slot, Units, most_units }
+import ./placing { Slot, TooLarge, Units, most_units }
 import ./playbacks { Playback, Stretch }
 import ./segments { Segment }
 import ./selections { Run, Selection }
@@ -43,9 +43,6 @@ pub data Request { event: Size, need: Units }
 
 pub data Found { log: Log, request: Request, ending: Ending }
 
-// The heap has outgrown a quick one, and the region would let it.
-pub data HeapTooLarge {}
-
 pub fn region_units(policy: Policy, region: Size) -> Units {
   Units(min(region / policy.alignment, most_units))
 }
@@ -54,7 +51,7 @@ pub fn region_units(policy: Policy, region: Size) -> Units {
 pub type Recorder {
   playback: Playback,
   region: Units,
-  is_region_cut: Bool,
+  is_region_cut: Bool,  // The real one is larger, so a refusal here proves nothing.
   parts: List<Part> = [],
   event_count: Size = 0,
   blocks: List<Size> = [],  // By slot, the latest block to be put there.
@@ -81,7 +78,7 @@ pub fn Recorder.add(edit self, take segment: Segment, slot_count: Size) {
     stretch = Stretch { from, to: part.segment.size(), requests: part.segment.size() }
     stop = @playback.play(part.segment, stretch, (slot, block) => { @blocks[slot] = block })
     if not stop.is_refused { break }
-    if @is_region_cut { fail HeapTooLarge {} }
+    if @is_region_cut { fail TooLarge {} }
 
     need = part.segment.need(stop.at)
     if need <= @region - @playback.progress.used {

@@ -34,5 +34,5 @@ test "gives up only when a heap outgrows the quick one and the region has room" 
   events = traces.parse("alloc a {2 * most_units}\nalloc b 1").events
   expect record(events[..1], policy, 1 << 50, 9).peak() == most_units
   expect record(events, policy, 2 * most_units + 1, 9).full_count == 1
-  expect record(events, policy, 2 * most_units + 2, 9) fails HeapTooLarge {}
+  expect record(events, policy, 2 * most_units + 2, 9) fails TooLarge {}
 }

@@ -1,15 +1,11 @@
 // Gives each allocated name a slot, and so turns tokens into events.
-import hint
-import ./placing { Slot, slot_bits }
+import ./placing { Slot, TooLarge, slot_bits }
 import ./segments { Segment, Step }
 import ./tokens { Name, Token, Tokens, long_name }
 import ./traces { Problem }
 
 // The token at this position names a block that it mustn't.
 pub data BadName { at: Size, problem: Problem }
-
-// More blocks may be allocated at once than a slot can number.
-pub data TooManyBlocks {}
 
 // `next` is the next slot in its bucket, or for a spare slot, the next of those. 0 ends a list.
 type Entry { name: Name, hash: u32, next: Slot }
@@ -33,7 +29,7 @@ pub fn Names.slot_count(self) -> Size { @entries.size }
 pub simd fn Names.resolve(edit self, tokens: Tokens) -> Segment {
   list = tokens.list
   slot_limit = @entries.size + list.size
-  if slot_limit >= 1 << slot_bits { fail TooManyBlocks {} }
+  if slot_limit >= 1 << slot_bits { fail TooLarge {} }
   while @buckets.size < 2 * slot_limit { @double_buckets() }
 
   var segment = Segment(list.size, slot_limit)
@@ -90,7 +86,6 @@ inline fn Names.resolve_short(edit self, token: Token) -> Slot? {
 }
 
 fn Names.resolve_long(edit self, name: Str, is_free: Bool) -> Slot? {
-  hint.no_inline()
   if is_free {
     slot = try @long.swap_remove(name)
     @release(slot)

@@ -13,6 +13,9 @@ pub type Slot = u32
 // A slot has at most this many bits.
 pub const slot_bits = 27
 
+// A trace needs more units or more slots than a quick heap has.
+pub data TooLarge {}
+
 pub data Extent { start: Units, size: Units }
 
 pub trait Placing {

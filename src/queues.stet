@@ -1,6 +1,5 @@
 // A priority queue of holes' ranks, where the least is next. Most holes are taken soon after they
 // appear, so the least few are kept in a sorted row that's edited without a branch.
-import hint
 import masks
 
 // A rank isn't negative, and is less than this.
@@ -68,7 +67,6 @@ inline fn Queue.remove_lane(edit self, lane: Int, is_current: fn(Int) -> Bool) -
 }
 
 fn Queue.push_back(edit self, rank: Int, is_current: fn(Int) -> Bool) {
-  hint.no_inline()
   @back.push(rank)
   rise(edit @back, @back.size - 1, rank)
   if @back.size < @purge_at { return }
@@ -80,7 +78,6 @@ fn Queue.push_back(edit self, rank: Int, is_current: fn(Int) -> Bool) {
 }
 
 fn Queue.refill(edit self, is_current: fn(Int) -> Bool) {
-  hint.no_inline()
   var count = 0, last = -1
   while count < lanes / 4 and pop_least(edit @back) is some(rank) {
     if rank == last or not is_current(rank) { continue }

@@ -1,5 +1,4 @@
 // A run of a long trace's events, packed into 32 bits each.
-import hint
 import ./placing { Slot, Units }
 
 // An event frees the block in its slot if `need` is 0, and does nothing if the slot is empty then.
@@ -53,6 +52,5 @@ pub fn Segment.truncate(edit self, size: Size) { @codes.truncate(size) }
 inline fn Segment.escape(self) -> Units { u32.max_value() >> @slot_bits }
 
 fn Segment.large_need(self, at: Size) -> Units {
-  hint.no_inline()
   @large[@large.partition_point(large => large.at < at)].need
 }

@@ -1,5 +1,4 @@
 // The quick heap for worst fit. Only the largest holes are ever chosen, so only they are queued.
-import hint
 import sorted
 import ./chains { Chain, Gap }
 import ./placing { Extent, Placing, Slot, Units, most_units, slot_bits }
@@ -65,7 +64,6 @@ inline fn WorstFit.remove(edit self, gap: Gap) {
 
 // Raises it to the smallest hole that has lately been needed. That can leave the queue empty.
 fn WorstFit.raise_floor(edit self) {
-  hint.no_inline()
   if @floor < @smallest_cut < most_units {
     holes = @chain.holes()
     @set_floor(@smallest_cut, holes)
@@ -77,7 +75,6 @@ fn WorstFit.raise_floor(edit self) {
 
 // This visits every slot, so it lets in four times as many holes as there were before.
 fn WorstFit.lower_floor(edit self) {
-  hint.no_inline()
   var holes = @chain.holes(), floor: Units = 1
   @target *= 4
   if holes.size > @target {
