@@ -27,11 +27,15 @@
 7. The search never does more work than the budget that I gave it.
 
 ## Other rules
-- The whole trace is read first, so a bad line is an error even if it comes after the failure. A free
+- The whole trace is checked, so a bad line is an error even if it comes after the failure. A free
   of a name that isn't allocated is a bad line, and so is an alloc of one that still is.
+- Parts of a file of more than 256 KB are read twice. If they've changed in between, that's an error
+  with exit code 2. Lines that are added to its end after the command starts aren't read.
 - A request for 0 bytes still takes up a block. No other size is reduced below 1.
 - Of holes that suit equally well, best and worst fit take the lowest.
 - Sizes are cut for as long as that gains much, so they aren't always the least possible. The region
   of a search that finished is the least in which its last request fails.
 - The budget doesn't count finding the failure, or the last check of the result.
-- The same trace and settings always give the same report.
+- The report and the budget count the events that the plain search would replay. On a long trace,
+  fewer may really be replayed, and spare cores only guess ahead with the difference.
+- The same trace and settings always give the same report, on any number of cores.

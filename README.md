@@ -2,7 +2,8 @@
 Cuts a long trace of allocations and frees down to a few that fragment a heap in the same way. It
 replays the trace on a built-in free-list heap, finds the first request that's refused although
 there are enough free bytes, and shrinks the trace by delta debugging: first whole lifetimes, then
-sizes and the region. A million events usually take under a second, and a hard case a few seconds.
+sizes and the region. Ten million events usually take under a second and 90 MB on four cores. A hard
+case takes a few seconds, and one that uses nearly all of the default budget about 15.
 
     stet release -o out/shrink-trace
 
@@ -57,24 +58,41 @@ number of bytes. With no file, the trace is read from standard input.
 | `--budget N` | Replay at most N events while shrinking | 500000000 |
 
 A block takes the start of its hole, and a freed block joins the free space on both sides. As in
-dlmalloc, the space after the last block is used only if no hole fits. The default budget is a few
-minutes' work. If it runs out, the report says so, and has the shortest trace so far.
+dlmalloc, the space after the last block is used only if no hole fits. If the budget runs out, the
+report says so, and has the shortest trace so far.
 
 It exits with 0 if it printed a result, 1 if no request is refused from scattered space, 2 for a bad
 trace or option, and 3 if output was lost.
 
+## Long traces
+A trace of more than 256 KB takes a quick path, which gives the same report as the plain one. It
+packs each event into 4 bytes, replays on a heap that's specialized for the fit, and uses spare
+cores to replay the candidates that are likely to come next. Once about a hundred blocks are left,
+the plain search takes over. src/jobs.stet is the place to start reading.
+
+- A file isn't kept in memory. The lines of the result are read from it again, so leave it as it is
+  until the command ends. What comes through a pipe is kept whole.
+- Lines are read fastest if they have single spaces, no comment and a name of at most 16 bytes.
+- A heap that reaches 2^31 times the alignment, which is 16 GB by default, takes the plain path. So
+  do over 100 million blocks at once. That's about ten times as slow, and takes over 100 bytes an
+  event.
+- src/main.counts is a profile that the build uses. After changing the hot loops, take it again with
+  `stet build --profile`, on traces of each fit.
+
 ## What's checked
 **Proved**
-- No candidate that the search replays, and no result, frees a block that it hasn't allocated, or
-  frees one twice. Printing the result is only tested.
+- No result, and no candidate that the plain search replays, frees a block that it hasn't allocated,
+  or frees one twice. The quick path's candidates, and printing the result, are only tested.
 - The work that the search counts never exceeds the budget. What each replay counts for is only
   tested.
-- A block takes its size and header, rounded up to the alignment and no further.
-- The heap calls itself full exactly when its count of free bytes is too low, and a refusal leaves it
-  unchanged. Keeping that count right is only tested.
+- In the plain path's heap, a block takes its size and header, rounded up to the alignment and no
+  further.
+- That heap calls itself full exactly when its count of free bytes is too low, and a refusal leaves
+  it unchanged. Keeping that count right is only tested.
 
-**Checked on every run.** Before it's printed, the result is replayed from its start, without
-checkpoints. Its last request, and no other, has to be refused, from scattered space.
+**Checked on every run.** Before it's printed, the result is replayed from its start on the plain
+path's heap, without checkpoints. Its last request, and no other, has to be refused, from scattered
+space.
 
 **Only tested,** on generated traces, against a slow and obvious heap:
 - Where each block goes, and that the failure found is the first.
@@ -82,4 +100,10 @@ checkpoints. Its last request, and no other, has to be refused, from scattered s
 - The result is made of the trace's own events, in order, and no size or region has grown.
 - A replay from a checkpoint ends as one from the start does.
 
+**Also only tested,** on generated traces, against the plain path:
+- The quick path reads each line, places each block and words its report just as the plain one does.
+- With its guesses, it never replays more events than it has counted, and so stays within the
+  budget.
+
 test/run.sh shrinks million-event traces with the built program, and replays the results.
+test/long.sh holds its reports on ten-million-event traces to those that the plain path gave.

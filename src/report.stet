@@ -2,6 +2,7 @@
 import ./diagrams { NamedSpan, Scale }
 import ./failures { Failure, Scan }
 import ./holes { Span }
+import ./lifetimes { frees_only_allocated }
 import ./shrink { Shrunk }
 import ./traces { Block, Event, Origin, Trace }
 
@@ -20,6 +21,8 @@ pub data Original {
 
 // The trace needs only the original request and the blocks of the result.
 pub fn whole(trace: Trace, original: Original, shrunk: Shrunk) -> Text {
+  proved require frees_only_allocated(shrunk.failure.events)
+
   first_failure(trace, original) + short_trace(trace, original, shrunk)
 }
 
