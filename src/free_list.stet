@@ -78,7 +78,7 @@ pub fn FreeList.free(edit self, block: Span) {
   @used -= block.size
   gap = @holes.gap_at(block.start)
   var joined = block, below: Place? = none
-  if gap.hole_before() is some(place) and @holes.at(place).end() == block.start {
+  if @holes.hole_before(gap) is some(place) and @holes.at(place).end() == block.start {
     below = place
     joined = @holes.at(place).joined_to(block)
   }
@@ -124,6 +124,8 @@ fn FreeList.choose_hole(self, need: Size) -> Place? {
 }
 
 fn FreeList.insert_hole(edit self, gap: Place, hole: Span) {
+  proved require @holes.has_gap_at(gap)
+
   @add_to_index(hole)
   @holes.insert(gap, hole)
 }

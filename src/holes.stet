@@ -1,5 +1,7 @@
 // A heap's holes, in address order. A fragmented heap can have hundreds of thousands, so they're
 // kept in short pages, with a tree of each page's largest hole to lead a search to the right page.
+// The claims say that it acts as one plain list, `items()`.
+import ./maxima { Maxima }
 
 pub data Span { start: Size, size: Size }
 
@@ -13,140 +15,293 @@ pub type Place { page: Size, slot: Size }
 pub type PageLimit = Size where it >= 1
 
 pub type Holes {
-  pages: List<List<Span>>,  // None is empty.
+  pages: List<List<Span>>,
   starts: List<Size>,  // Where each page's first hole starts, packed together for a quick search.
   page_limit: PageLimit,
-  // A binary tree, whose root is at 1 and whose second half has a leaf for each page. Each node is
-  // the size of the largest hole below it.
-  tree: List<Size>,
+  maxima: Maxima,  // The size of each page's largest hole.
   pub readonly count: Size,
 }
+  claim @starts.size == @pages.size and @pages.size <= @maxima.row().size
+  claim every at, page in @pages { page.size > 0 and @starts[at] == page[0].start }
+  claim every at, size in @maxima.row() {
+    if at < @pages.size { is_largest(@pages[at], size) } else { size == 0 }
+  }
+  claim @count == joined(@pages).size
 
-pub fn Holes.new(page_limit: PageLimit = 64) -> Holes {
-  Holes { pages: [], starts: [], page_limit, tree: [0, 0], count: 0 }
+pub spec fn Holes.items(self) -> [Span] { joined(@pages) }
+
+// Counts the holes before a place.
+pub spec fn Holes.index(self, place: Place) -> Int {
+  joined(@pages[..min(place.page, @pages.size)]).size + place.slot
 }
 
-pub fn Holes.at(self, place: Place) -> Span { @pages[place.page][place.slot] }
+pub spec fn Holes.has_hole_at(self, place: Place) -> Bool {
+  place.page < @pages.size and place.slot < @pages[place.page].size
+}
 
-pub fn Holes.list(self) -> List<Span> { @pages.flatten() }
+// A gap that's between pages is at the end of the first.
+pub spec fn Holes.has_gap_at(self, place: Place) -> Bool {
+  if place.slot == 0 { return place.page == 0 }
+  place.page < @pages.size and place.slot <= @pages[place.page].size
+}
+
+pub spec fn is_largest(spans: [Span], size: Int) -> Bool {
+  (every span in spans { span.size <= size })
+    and (size == 0 or any span in spans { span.size == size })
+}
+
+pub spec fn is_ascending(spans: [Span]) -> Bool {
+  every j in 0..spans.size {
+    every i in 0..j { spans[i].start < spans[j].start }
+  }
+}
+
+spec fn joined(pages: [List<Span>]) -> [Span] { pages.flat_map(page => page) }
+
+pub fn Holes.new(page_limit: PageLimit = 64) -> Holes {
+  claim result.items() == []
+
+  Holes { pages: [], starts: [], page_limit, maxima: Maxima([]), count: 0 }
+}
+
+pub fn Holes.at(self, place: Place) -> Span {
+  claim 0 <= @index(place) < @items().size and result == @items()[@index(place)]
+
+  hole = @pages[place.page][place.slot]
+  proof splits_at(@pages, place.page)
+  hole
+}
+
+pub fn Holes.list(self) -> List<Span> {
+  claim result == @items()
+
+  @pages.flatten()
+}
 
 // Returns the size of the largest hole, or 0 if there are none.
-pub fn Holes.largest(self) -> Size { @tree[1] }
+pub fn Holes.largest(self) -> Size {
+  claim is_largest(@items(), result)
+
+  size = @maxima.largest()
+  proof all_are_below(@pages, size + 1)
+  prove every at in 0..@pages.size {
+    if @maxima.row()[at] == size and size > 0 {
+      any hole in @items() { hole.size == size }
+    }
+  } by {
+    splits_at(@pages, at)
+  }
+
+  size
+}
 
 // Finds the lowest hole that has at least this many bytes.
 pub fn Holes.first_with(self, size: Size) -> Place? {
   require size > 0
+  claim if result is some(place) {
+    @has_hole_at(place)
+      and 0 <= @index(place) < @items().size
+      and @items()[@index(place)].size >= size
+      and every i in 0..@index(place) { @items()[i].size < size }
+  } else {
+    every hole in @items() { hole.size < size }
+  }
 
-  if @largest() < size { return none }
-  var node = 1
-  while node < @first_leaf() { node = 2 * node + Int(@tree[2 * node] < size) }
-  page = node - @first_leaf()
+  page = @maxima.first_at_least(size) else {
+    proof all_are_below(@pages, size)
+    return none
+  }
+
   slot = @pages[page].find_where(hole => hole.size >= size) else panic("the tree is out of date")
+  proof splits_at(@pages, page)
+  proof all_are_below(@pages[..page], size)
   Place { page, slot }
 }
 
 // Returns the gap that has all the holes below this address before it, and the others after it.
 pub fn Holes.gap_at(self, address: Size) -> Place {
+  claim @has_gap_at(result) and 0 <= @index(result) <= @items().size
+  claim if is_ascending(@items()) {
+    every i, hole in @items() { (hole.start < address) == (i < @index(result)) }
+  }
+
   pages_below = @starts.partition_point(start => start < address)
+  proof if pages_below < @pages.size { splits_at(@pages, pages_below) }
   if pages_below == 0 { return Place { page: 0, slot: 0 } }
   page = pages_below - 1
-  Place { page, slot: @pages[page].partition_point(hole => hole.start < address) }
+  gap = Place { page, slot: @pages[page].partition_point(hole => hole.start < address) }
+  proof splits_at(@pages, page)
+  spec index = @index(gap)
+  prove gap.slot > 0 and @items()[index - 1].start < address
+  prove index == @items().size or @items()[index].start >= address by {
+    cases gap.slot < @pages[page].size
+  }
+
+  gap
 }
 
-// The gap has to come from gap_at, which puts one that's between pages at the end of the first.
-pub fn Place.hole_before(self) -> Place? {
-  if @slot > 0 { Place { page: @page, slot: @slot - 1 } } else { none }
+pub fn Holes.hole_before(self, gap: Place) -> Place? {
+  proved require @has_gap_at(gap)
+  claim if result is some(place) {
+    @has_hole_at(place) and @index(place) == @index(gap) - 1
+  } else {
+    @index(gap) == 0
+  }
+
+  if gap.slot > 0 { Place { page: gap.page, slot: gap.slot - 1 } } else { none }
 }
 
 pub fn Holes.hole_after(self, gap: Place) -> Place? {
+  proved require @has_gap_at(gap)
+  claim if result is some(place) {
+    @has_hole_at(place) and @index(place) == @index(gap) < @items().size
+  } else {
+    @index(gap) == @items().size
+  }
+
   page = try @pages.get(gap.page)
+  proof splits_at(@pages, gap.page)
   if gap.slot < page.size { return gap }
+  proof if gap.page + 1 < @pages.size { splits_at(@pages, gap.page + 1) }
   if gap.page + 1 < @pages.size { Place { page: gap.page + 1, slot: 0 } } else { none }
 }
 
-// The new hole has to lie between the old one's neighbors.
 pub fn Holes.replace(edit self, place: Place, hole: Span) {
+  spec index = (old self).index(place)
+  claim 0 <= index < (old @items()).size and @items() == (old @items()).with_item_at(index, hole)
+  claim every other: Place {
+    @index(other) == (old self).index(other)
+      and @has_hole_at(other) == (old self).has_hole_at(other)
+  }
+
   old_size = @at(place).size
   @pages[place.page][place.slot] = hole
   if place.slot == 0 { @starts[place.page] = hole.start }
-  @note_resize(place.page, old_size, hole.size)
+  note_resize(edit @maxima, place.page, @pages[place.page], old_size, hole.size)
+  proof changes_one_page(old @pages, @pages, place.page)
+  prove every count in 0..=@pages.size {
+    joined(@pages[..count]).size == joined((old @pages)[..count]).size
+  } by {
+    if count > place.page {
+      changes_one_page((old @pages)[..count], @pages[..count], place.page)
+    }
+  }
 }
 
 pub fn Holes.insert(edit self, gap: Place, hole: Span) {
+  spec index = (old self).index(gap)
+  proved require @has_gap_at(gap)
+  claim 0 <= index <= (old @items()).size
+  claim @items() == (old @items())[..index] + [hole] + (old @items())[index..]
+
   if @pages.is_empty() {
     @pages.push([])
     @starts.push(hole.start)
   }
 
+  spec before = @pages
   @pages[gap.page].insert(gap.slot, hole)
   if gap.slot == 0 { @starts[gap.page] = hole.start }
   @count += 1
-  @note_resize(gap.page, 0, hole.size)
+  prove @pages[gap.page][gap.slot] == hole
+  note_resize(edit @maxima, gap.page, @pages[gap.page], 0, hole.size)
+  proof changes_one_page(before, @pages, gap.page)
   if @pages[gap.page].size > @page_limit { @split_page(gap.page) }
 }
 
 pub fn Holes.remove(edit self, place: Place) {
+  spec index = (old self).index(place)
+  claim 0 <= index < (old @items()).size and @items() == (old @items()).without(index)
+
   hole = @pages[place.page].remove(place.slot)
   @count -= 1
-  @note_resize(place.page, hole.size, 0)
-  match @pages[place.page].first() {
-    some(first) => @starts[place.page] = first.start
-    none => @remove_page(place.page)
-  }
-}
-
-fn Holes.first_leaf(self) -> Size { @tree.size / 2 }
-
-// Updates the tree after one of a page's holes has changed size.
-fn Holes.note_resize(edit self, page: Size, old_size: Size, new_size: Size) {
-  var node = @first_leaf() + page
-  if new_size > @tree[node] {
-    @tree[node] = new_size
-  } else if old_size == @tree[node] {
-    @tree[node] = largest_of(@pages[page])
-  } else {
+  proof changes_one_page(old @pages, @pages, place.page)
+  if @pages[place.page].first() is some(first) {
+    @starts[place.page] = first.start
+    note_resize(edit @maxima, place.page, @pages[place.page], hole.size, 0)
     return
   }
 
-  while node > 1 {
-    node /= 2
-    largest = max(@tree[2 * node], @tree[2 * node + 1])
-    if @tree[node] == largest { return }
-    @tree[node] = largest
+  var sizes = @maxima.first_items(@pages.size)
+  sizes.remove(place.page)
+  @pages.remove(place.page)
+  @starts.remove(place.page)
+  @maxima = Maxima(sizes)
+  prove @pages == (old @pages)[..place.page] + (old @pages)[place.page + 1..]
+}
+
+// Updates a page's largest size, after one of its holes has changed size.
+fn note_resize(edit maxima: Maxima, at: Size, page: [Span], old_size: Size, new_size: Size) {
+  proved require at < maxima.row().size
+  proved require new_size == 0 or any hole in page { hole.size == new_size }
+  proved require every hole in page { hole.size <= max(maxima.row()[at], new_size) }
+  proved require maxima.row()[at] == old_size
+    or maxima.row()[at] == 0
+    or any hole in page { hole.size == maxima.row()[at] }
+  claim maxima.row().size == (old maxima).row().size and is_largest(page, maxima.row()[at])
+  claim every other, size in maxima.row() { other == at or size == (old maxima).row()[other] }
+
+  if new_size > maxima.at(at) {
+    maxima.set(at, new_size)
+  } else if old_size == maxima.at(at) {
+    maxima.set(at, largest_of(page))
   }
 }
 
 fn Holes.split_page(edit self, page: Size) {
-  var leaves = @leaves()
+  proved require page < @pages.size and @pages[page].size >= 2
+  claim @items() == old @items()
+
+  var sizes = @maxima.first_items(@pages.size)
   upper = @pages[page].split_off(@pages[page].size / 2)
-  leaves[page] = largest_of(@pages[page])
-  leaves.insert(page + 1, largest_of(upper))
+  sizes[page] = largest_of(@pages[page])
+  sizes.insert(page + 1, largest_of(upper))
   @starts.insert(page + 1, upper[0].start)
   @pages.insert(page + 1, upper)
-  @tree = tree_of(leaves)
-}
-
-fn Holes.remove_page(edit self, page: Size) {
-  var leaves = @leaves()
-  leaves.remove(page)
-  @pages.remove(page)
-  @starts.remove(page)
-  @tree = tree_of(leaves)
-}
-
-fn Holes.leaves(self) -> List<Size> { copy @tree[@first_leaf()..@first_leaf() + @pages.size] }
-
-fn tree_of(leaves: [Size]) -> List<Size> {
-  var first_leaf = 1
-  while first_leaf < leaves.size { first_leaf *= 2 }
-  var tree = List<Size>.filled(2 * first_leaf, 0)
-  tree[first_leaf..first_leaf + leaves.size].copy_from(leaves)
-  for node in reverse 1..first_leaf { tree[node] = max(tree[2 * node], tree[2 * node + 1]) }
-  tree
+  @maxima = Maxima(sizes)
+  proof {
+    splits_at(old @pages, page)
+    splits_at(@pages, page)
+    splits_at(@pages, page + 1)
+    prove @pages[..page] == (old @pages)[..page] and @pages[page + 2..] == (old @pages)[page + 1..]
+    prove @pages[page] + @pages[page + 1] == (old @pages)[page]
+  }
 }
 
 fn largest_of(page: [Span]) -> Size {
+  claim is_largest(page, result)
+
   var largest: Size = 0
-  for hole in page { largest = max(largest, hole.size) }
+  for at, hole in page {
+    invariant is_largest(page[..at], largest)
+
+    largest = max(largest, hole.size)
+  }
+
   largest
+}
+
+proof fn splits_at(pages: [List<Span>], at: Int) {
+  require 0 <= at < pages.size
+  claim joined(pages[..at + 1]) == joined(pages[..at]) + pages[at]
+  claim joined(pages) == joined(pages[..at]) + pages[at] + joined(pages[at + 1..])
+}
+
+proof fn changes_one_page(before: [List<Span>], after: [List<Span>], at: Int) {
+  require 0 <= at < before.size == after.size
+  require every other in 0..before.size { other == at or before[other] == after[other] }
+  claim joined(before) == joined(before[..at]) + before[at] + joined(before[at + 1..])
+  claim joined(after) == joined(before[..at]) + after[at] + joined(before[at + 1..])
+
+  splits_at(before, at)
+  splits_at(after, at)
+  prove before[..at] == after[..at] and before[at + 1..] == after[at + 1..]
+}
+
+proof fn all_are_below(pages: [List<Span>], limit: Int) {
+  require every page in pages {
+    every hole in page { hole.size < limit }
+  }
+
+  claim every hole in joined(pages) { hole.size < limit }
 }

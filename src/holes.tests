@@ -61,7 +61,7 @@ fn expect_same(holes: Holes, model: [Span]) {
 
   for address in 0..=24 {
     gap = holes.gap_at(address)
-    before = gap.hole_before().map(place => holes.at(place))
+    before = holes.hole_before(gap).map(place => holes.at(place))
     after = holes.hole_after(gap).map(place => holes.at(place))
     expect before == model.filter(hole => hole.start < address).last()
     expect after == model.filter(hole => hole.start >= address).first()
