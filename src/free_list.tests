@@ -45,7 +45,7 @@ test "agrees with the plain heap" (seed: u64) {
       request(edit heap, edit plain, edit blocks, rng.below(40), region)
     }
 
-    expect heap.holes.list() == plain.holes()
+    expect heap.space.holes.list() == plain.holes()
     expect heap.used == blocks.sum(block => block.size)
   }
 }
@@ -64,7 +64,7 @@ test "agrees with the plain heap when the holes fill several pages" {
       request(edit heap, edit plain, edit blocks, rng.below(40), 1 << 20)
     }
 
-    expect heap.holes.list() == plain.holes()
+    expect heap.space.holes.list() == plain.holes()
   }
 }
 

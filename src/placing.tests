@@ -71,7 +71,7 @@ fn compare_heap<H: Placing>(take empty: H, load: Load, edit rng: random.Rng) {
       }
     }
 
-    expect heap.hole_count() == plain.holes.count
+    expect heap.hole_count() == plain.space.holes.count
   }
 }
 

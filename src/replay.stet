@@ -83,7 +83,7 @@ fn Replayer.heap_after(edit self, count: Size, region: Size) -> FreeList {
   var saved_at = @checkpoints[@checkpoints.size - 1].at
   var heap = copy @checkpoints[@checkpoints.size - 1].heap
   for at in saved_at..count {
-    if is_checkpoint_due(at - saved_at, @min_spacing, heap.holes.count) {
+    if is_checkpoint_due(at - saved_at, @min_spacing, heap.space.holes.count) {
       @checkpoints.push(Checkpoint { at, heap })
       saved_at = at
     }

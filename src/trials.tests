@@ -25,7 +25,8 @@ test "a trial ends as a plain replay does, from a checkpoint or in a compacted l
 
   ending = trial.ending(log, blocks)
   expect ending.peak * failure.policy.alignment == plain.heap.peak
-  expect ending.free_pieces(failure.policy.alignment, plain.heap.top) == plain.heap.holes.list()
+  expect ending.free_pieces(failure.policy.alignment, plain.heap.top)
+    == plain.heap.space.holes.list()
 
   small = compact(log, blocks)
   all = Selection.all(blocks.count)
