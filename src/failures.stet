@@ -1,12 +1,15 @@
 // Finds the first request that a heap refuses although it has enough free bytes.
 import ./free_list { FreeList, Policy }
 import ./holes { Span }
-import ./lifetimes { dropping_is_safe, frees_only_allocated }
+import ./lifetimes { dropping_is_safe, frees_only_allocated, history }
+import ./outcomes { answer_at, fails_at_end, outcome }
 import ./traces { Event, block_count }
 
 // A heap with these settings serves all of these events but the last, which it refuses from
 // scattered space.
 pub data Failure { policy: Policy, region: Size, events: List<Event> }
+
+pub spec fn Failure.is_real(self) -> Bool { fails_at_end(@events, @policy, @region) }
 
 pub fn Failure.request(self) -> Event { @events[@events.size - 1] }
 
@@ -24,6 +27,9 @@ pub fn Failure.earlier_lifetimes(self) -> Size {
 
 // Replays the failure from its start, with no checkpoints, and panics unless it fails as it says.
 pub fn Failure.confirm(self) -> Scan {
+  proved require frees_only_allocated(@events)
+  claim @is_real()
+
   replayed = scan(@events, @policy, @region)
   if replayed.failure != self {
     panic("the trace doesn't fail from scattered space at its end")
@@ -34,48 +40,128 @@ pub fn Failure.confirm(self) -> Scan {
 
 pub data Scan {
   failure: Failure?,
-  heap: FreeList,      // The heap at the failure, or else at the end of the trace.
-  spans: List<Span?>,  // Where each block was put, if it was served.
-  full_count: Size,    // How many requests were refused until then for lack of free bytes.
+  heap: FreeList,           // The heap at the failure, or else at the end of the trace.
+  spans: List<Span?>,       // Where each block was put, if it was served.
+  full_count: Size,         // How many requests were refused until then for lack of free bytes.
+  passed: ProofOnly<Size>,  // How many events came before the failure, or else all of them.
 }
 
 // A request that finds the heap full leaves it as it was, so its lifetime is left out of the
 // failure.
 pub fn scan(events: [Event], policy: Policy, region: Size) -> Scan {
-  claim if frees_only_allocated(events) and result.failure is some(found) {
-    frees_only_allocated(found.events)
+  spec before = outcome(events[..min(result.passed, events.size)], policy, region)
+  proved require frees_only_allocated(events)
+
+  // The failure is the first, and none is missed.
+  claim every at in 0..result.passed { answer_at(events, at, policy, region) != :scattered }
+  claim if result.failure is some(found) {
+    answer_at(events, result.passed, policy, region) == :scattered
+      and found.events.last() == events.get(result.passed)
+  } else {
+    result.passed == events.size
   }
+
+  claim if result.failure is some(found) {
+    found.policy == policy
+      and found.region == region
+      and frees_only_allocated(found.events)
+      and found.is_real()
+  }
+
+  claim result.heap.blocks == before.blocks and result.heap.peak == before.peak
+  claim result.full_count == before.refusals
 
   var heap = FreeList(policy), full_count = 0
   var spans = List<Span?>.filled(block_count(events), none)
+  proof unfold outcome(events[..0], policy, region)
   for at, event in events {
+    spec now = outcome(events[..at], policy, region)
+
+    invariant heap.policy == policy and heap.blocks == now.blocks and heap.peak == now.peak
+    invariant full_count == now.refusals
+    invariant every i in 0..at { answer_at(events, i, policy, region) != :scattered }
+    invariant are_noted(spans, events, at, policy, region)
+    invariant every block, span in now.held { spans.get(block) == some(some(span)) }
+    invariant every block, span in spans {
+      span is none or now.held.has(block) or history(events[..at], block).size == 2
+    }
+
+    invariant every block, span in spans { span is none or history(events[..at], block).size > 0 }
+
+    proof {
+      outcomes.takes_a_step(events, at, policy, region)
+      outcomes.stays_valid(events[..at], policy, region)
+      lifetimes.comes_in_turn(events, at)
+      lifetimes.history_grows(events, at)
+    }
+
     match event.action {
       :free => if spans[event.block] is some(span) { heap.free(span) }
       :alloc(size) => match heap.allocate(size, region) {
         :served(span) => spans[event.block] = span
         :full => full_count += 1
         :scattered => {
-          prove if frees_only_allocated(events) { frees_only_allocated(events[..at + 1]) }
-
-          kept = keep_served(events[..at + 1], spans)
+          kept = keep_served(events, at, spans, policy, region)
           failure = Failure { policy, region, events: kept }
-          return Scan { failure, heap, spans, full_count }
+          return Scan { failure, heap, spans, full_count, passed: proof_only(at) }
         }
       }
     }
   }
 
-  Scan { failure: none, heap, spans, full_count }
+  Scan { failure: none, heap, spans, full_count, passed: proof_only(events.size) }
 }
 
-// Leaves out the lifetime of each request that was refused, apart from the last event.
-fn keep_served(events: [Event], spans: [Span?]) -> List<Event> {
-  claim if frees_only_allocated(events) { frees_only_allocated(result) }
+// Of the requests among this many events, just those that were served have a span.
+spec fn are_noted(
+  spans: [Span?],
+  events: [Event],
+  count: Int,
+  policy: Policy,
+  region: Size,
+) -> Bool {
+  count <= events.size and every at in 0..count {
+    if answer_at(events, at, policy, region) is some(given) {
+      is_served(spans, events[at].block) == (given is :served(_))
+    }
+  }
+}
 
-  request = events[events.size - 1].block
-  kept = events.filter(event => is_served(spans, event.block) or event.block == request)
-  prove if frees_only_allocated(events) { frees_only_allocated(kept) } by {
-    dropping_is_safe(events, 0, block => is_served(spans, block) or block == request)
+// Goes as far as the request at this position, and leaves out each earlier one that was refused,
+// with its free.
+fn keep_served(
+  events: [Event],
+  at: Size,
+  spans: [Span?],
+  policy: Policy,
+  region: Size,
+) -> List<Event> {
+  proved require frees_only_allocated(events), are_noted(spans, events, at, policy, region)
+  proved require answer_at(events, at, policy, region) == :scattered
+  claim frees_only_allocated(result) and fails_at_end(result, policy, region)
+  claim result.last() == events.get(at)
+
+  request = events[at].block
+  kept = events[..at + 1].filter(event => is_served(spans, event.block) or event.block == request)
+  proof {
+    lifetimes.prefix_is_safe(events, at + 1)
+    lifetimes.comes_in_turn(events, at)
+    dropping_is_safe(events[..at + 1], 0, block => is_served(spans, block) or block == request)
+    prove every i in 0..at {
+      answer_at(events[..at], i, policy, region) == answer_at(events, i, policy, region)
+    } by {
+      prove events[..at][..i] == events[..i]
+    }
+
+    outcomes.dropping_refused(
+      events[..at],
+      block => is_served(spans, block) or block == request,
+      policy,
+      region,
+    )
+    earlier = events[..at].filter(event => is_served(spans, event.block) or event.block == request)
+    prove kept == earlier + [events[at]]
+    prove kept[..kept.size - 1] == earlier
   }
 
   kept

@@ -194,6 +194,21 @@ pub proof fn appending(blocks: [Span], block: Span) {
   }
 }
 
+pub proof fn placing(blocks: [Span], fit: Fit, block: Span) {
+  require is_sound(blocks), block.size > 0, block.start == start_for(blocks, fit, block.size)
+  claim is_sound(blocks + [block]) and top(blocks + [block]) == max(top(blocks), end_of(block))
+
+  starts_somewhere(blocks, fit, block.size)
+  if no_hole_fits(blocks, block.size) { appending(blocks, block) }
+  prove every hole: Span {
+    if is_choice(blocks, fit, block.size, hole) and hole.start == block.start {
+      is_sound(blocks + [block]) and top(blocks + [block]) == top(blocks)
+    }
+  } by {
+    cutting(blocks, hole, block)
+  }
+}
+
 pub proof fn removing(blocks: [Span], block: Span) {
   require is_sound(blocks), blocks.has(block)
 

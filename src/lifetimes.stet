@@ -34,3 +34,33 @@ pub proof fn dropping_is_safe(events: [Event], start: Int, keeps: fn(Int) -> Boo
     history_of_filter(events[start..], keeps, block)
   }
 }
+
+pub proof fn prefix_is_safe(events: [Event], count: Int) {
+  require frees_only_allocated(events), 0 <= count <= events.size
+  claim frees_only_allocated(events[..count])
+}
+
+// A request's block is new, and a free's has had just its request.
+pub proof fn comes_in_turn(events: [Event], at: Int) {
+  require frees_only_allocated(events), 0 <= at < events.size
+
+  spec earlier = history(events[..at], events[at].block)
+  claim if events[at].action is :free {
+    earlier.size == 1 and earlier[0].action is :alloc(_)
+  } else {
+    earlier.size == 0 and every event in events[..at] { event.block != events[at].block }
+  }
+
+  prefix_is_safe(events, at + 1)
+  prove history(events[..at + 1], events[at].block) == earlier + [events[at]]
+  prove is_lifetime(history(events[..at + 1], events[at].block))
+  filter_is(events[..at], event => event.block == events[at].block)
+}
+
+pub proof fn history_grows(events: [Event], at: Int) {
+  require 0 <= at < events.size
+  claim every block: Int {
+    history(events[..at + 1], block).size
+      == history(events[..at], block).size + Int(block == events[at].block)
+  }
+}

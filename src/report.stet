@@ -40,6 +40,8 @@ fn first_failure(trace: Trace, original: Original) -> Text {
 
 // Describes the search, and lists the short trace.
 fn short_trace(trace: Trace, original: Original, shrunk: Shrunk) -> Text {
+  proved require frees_only_allocated(shrunk.failure.events)
+
   failure = shrunk.failure
   scan = failure.confirm()
   pieces = scan.heap.free_pieces(failure.region)
