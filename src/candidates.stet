@@ -9,8 +9,12 @@ pub type Candidate {
   pub readonly rest: List<Event>,
 }
 
+pub spec fn Candidate.applied_to(self, events: [Event]) -> [Event] {
+  events[..min(@kept, events.size)] + @rest
+}
+
 pub spec fn Candidate.frees_only_allocated(self, events: [Event]) -> Bool {
-  @kept <= events.size and frees_only_allocated(events[..@kept] + @rest)
+  @kept <= events.size and frees_only_allocated(@applied_to(events))
 }
 
 // The blocks from first to last, of which the first is allocated by the event at start.

@@ -1,9 +1,10 @@
 // Replays candidates, each from the last checkpoint before its change.
 import ./candidates { Candidate }
 import ./failures { Failure }
-import ./free_list { FreeList }
+import ./free_list { FreeList, Policy }
 import ./holes { Span }
 import ./lifetimes { frees_only_allocated }
+import ./outcomes { fails_at_end, is_all_served, outcome }
 import ./traces { Event, block_count }
 
 // The heap as it is after the failure's first `at` events.
@@ -22,6 +23,42 @@ pub type Replayer {
   min_spacing: Size,
 }
   claim frees_only_allocated(@failure.events)
+  claim @checkpoints.size > 0 and @checkpoints[0].at == 0 and are_in_order(@checkpoints)
+  // Each checkpoint is just what a replay from the start would come to.
+  claim every checkpoint in @checkpoints {
+    checkpoint.is_of(@failure.events, @failure.policy, @spans)
+  }
+
+spec fn are_in_order(checkpoints: [Checkpoint]) -> Bool {
+  every j in 0..checkpoints.size {
+    every i in 0..j { checkpoints[i].at <= checkpoints[j].at }
+  }
+}
+
+spec fn Checkpoint.is_of(self, events: [Event], policy: Policy, spans: [Span]) -> Bool {
+  @at <= events.size and is_after(@heap, spans, events[..@at], policy)
+}
+
+const largest_region: Size = 1 << 56
+
+// The heap has served all these events, and the table has the blocks that it still holds.
+spec fn is_after(heap: FreeList, spans: [Span], events: [Event], policy: Policy) -> Bool {
+  opaque
+
+  now = outcome(events, policy, largest_region)
+  now.refusals == 0
+    and heap.policy == policy
+    and heap.blocks == now.blocks
+    and heap.peak == now.peak
+    and every block, span in now.held { spans.get(block) == span }
+}
+
+// A replay in this region gets as far as this event, which is the last or else is refused.
+pub spec fn stops_at(events: [Event], at: Int, policy: Policy, region: Size) -> Bool {
+  0 <= at < events.size
+    and is_all_served(events[..at], policy, region)
+    and (at == events.size - 1 or not is_all_served(events[..at + 1], policy, region))
+}
 
 pub const usual_spacing = 64
 
@@ -33,71 +70,185 @@ pub inline fn is_checkpoint_due(events_since: Int, min_spacing: Size, hole_count
 
 pub fn Replayer.new(take failure: Failure, min_spacing: Size = usual_spacing) -> Replayer {
   proved require frees_only_allocated(failure.events)
+  claim result.failure == failure
 
   checkpoints: List<Checkpoint> = [Checkpoint { at: 0, heap: FreeList(failure.policy) }]
   spans = List.filled(block_count(failure.events), Span { start: 0, size: 0 })
+  proof unfold outcome(failure.events[..0], failure.policy, largest_region)
+  prove is_after(checkpoints[0].heap, spans, failure.events[..0], failure.policy)
   Replayer { failure, checkpoints, spans, min_spacing }
 }
 
 // Returns the most events that running this candidate next would replay.
 pub fn Replayer.cost(self, candidate: Candidate) -> Size {
-  checkpoint = @checkpoints[@checkpoints_up_to(candidate.kept) - 1]
+  checkpoint = @checkpoints[checkpoints_up_to(@checkpoints, candidate.kept) - 1]
   candidate.kept - checkpoint.at + candidate.rest.size
 }
 
 // Replays a candidate up to the first request that this region refuses, or else up to its last
 // event. Returns none unless this region or a smaller one refuses that from scattered space.
 pub fn Replayer.run(edit self, candidate: Candidate, region: Size) -> Refusal? {
+  spec whole = candidate.applied_to(old @failure.events)
+  spec policy = old @failure.policy
   require region >= @failure.region, candidate.kept < @failure.events.size
   proved require candidate.frees_only_allocated(@failure.events)
+  claim @failure == old @failure
+
+  // The result depends only on the candidate's events, and not on the checkpoints.
+  claim if result is some(refusal) {
+    refusal.at >= candidate.kept
+      and refusal.region <= region
+      and stops_at(whole, refusal.at, policy, region)
+      and fails_at_end(whole[..refusal.at + 1], policy, refusal.region)
+  }
+
+  claim every at in candidate.kept..whole.size {
+    every other: Size {
+      if other <= region
+          and stops_at(whole, at, policy, region)
+          and fails_at_end(whole[..at + 1], policy, other) {
+        result is some(refusal) and refusal.at == at and refusal.region <= other
+      }
+    }
+  }
 
   var heap = @heap_after(candidate.kept, region)
+  prove whole[..candidate.kept] == @failure.events[..candidate.kept]
+  spec first_spans = @spans
   for i, event in candidate.rest {
-    if i < candidate.rest.size - 1 and apply(edit heap, edit @spans, event, region) { continue }
+    invariant is_after(heap, @spans, whole[..candidate.kept + i], policy)
+    invariant have_same(first_spans, @spans, whole[..candidate.kept])
+    invariant i < candidate.rest.size or i == 0
+    invariant every passed in candidate.kept..candidate.kept + i {
+      not stops_at(whole, passed, policy, region)
+    }
+
+    at = candidate.kept + i
+    proof fails_if_refused(heap, @spans, whole, at, policy)
+    if i < candidate.rest.size - 1
+        and apply(edit heap, edit @spans, event, region, proof_only(whole), at) {
+      continue
+    }
+
+    proof {
+      fails_if_refused(heap, @spans, whole, at, policy)
+      stay_good(@checkpoints, @failure.events, candidate.kept, policy, first_spans, @spans)
+      prove every later in at + 1..whole.size { not stops_at(whole, later, policy, region) } by {
+        outcomes.refusals_add_up(whole[..later], at + 1, policy, region)
+        outcomes.refusals_add_up(whole[..later], at, policy, region)
+        prove whole[..later][..at + 1] == whole[..at + 1] and whole[..later][..at] == whole[..at]
+      }
+    }
+
     :alloc(size) = event.action else return none
     smallest = try heap.smallest_failing_region(size)
-    if smallest <= region { return Refusal { at: candidate.kept + i, region: smallest } }
+    if smallest <= region { return Refusal { at, region: smallest } }
     return none
   }
 
+  proof stay_good(@checkpoints, @failure.events, candidate.kept, policy, first_spans, @spans)
   none
 }
 
 // Makes a candidate the failure, as far as the refusal that running it returned.
 pub fn Replayer.adopt(edit self, candidate: Candidate, refusal: Refusal) {
+  spec whole = candidate.applied_to(old @failure.events)
   proved require candidate.frees_only_allocated(@failure.events)
+  claim refusal.at < whole.size and @failure.events == whole[..refusal.at + 1]
+  claim @failure.region == refusal.region and @failure.policy == old @failure.policy
 
-  @checkpoints.truncate(@checkpoints_up_to(candidate.kept))
+  @checkpoints.truncate(checkpoints_up_to(@checkpoints, candidate.kept))
   @failure.events.truncate(candidate.kept)
   @failure.events.extend(candidate.rest[..refusal.at + 1 - candidate.kept])
   @failure.region = refusal.region
+  prove @failure.events == whole[..refusal.at + 1]
+  proof lifetimes.prefix_is_safe(whole, refusal.at + 1)
+  prove every checkpoint in @checkpoints {
+    checkpoint.is_of(@failure.events, @failure.policy, @spans)
+  } by {
+    prove @failure.events[..checkpoint.at] == (old @failure.events)[..checkpoint.at]
+  }
 }
 
-fn Replayer.checkpoints_up_to(self, at: Size) -> Size {
-  @checkpoints.partition_point(checkpoint => checkpoint.at <= at)
+fn checkpoints_up_to(checkpoints: [Checkpoint], at: Size) -> Size {
+  proved require are_in_order(checkpoints)
+  claim result <= checkpoints.size
+  claim every i, checkpoint in checkpoints { (checkpoint.at <= at) == (i < result) }
+
+  checkpoints.partition_point(checkpoint => checkpoint.at <= at)
 }
 
 // Returns the heap after the failure's first events, and saves checkpoints on the way there.
 fn Replayer.heap_after(edit self, count: Size, region: Size) -> FreeList {
-  @checkpoints.truncate(@checkpoints_up_to(count))
+  proved require count <= @failure.events.size
+  claim @failure == old @failure
+  claim is_after(result, @spans, @failure.events[..count], @failure.policy)
+  claim every checkpoint in @checkpoints { checkpoint.at <= count }
+
+  @checkpoints.truncate(checkpoints_up_to(@checkpoints, count))
   var saved_at = @checkpoints[@checkpoints.size - 1].at
   var heap = copy @checkpoints[@checkpoints.size - 1].heap
   for at in saved_at..count {
+    invariant is_after(heap, @spans, @failure.events[..at], @failure.policy)
+    invariant @checkpoints.size > 0 and @checkpoints[0].at == 0 and are_in_order(@checkpoints)
+    invariant every checkpoint in @checkpoints {
+      checkpoint.at <= at and checkpoint.is_of(@failure.events, @failure.policy, @spans)
+    }
+
     if is_checkpoint_due(at - saved_at, @min_spacing, heap.space.holes.count) {
       @checkpoints.push(Checkpoint { at, heap })
       saved_at = at
     }
 
-    if not apply(edit heap, edit @spans, @failure.events[at], region) {
+    spec before = @spans
+    proof unfold is_after(heap, @spans, @failure.events[..at], @failure.policy)
+    if not apply(
+      edit heap,
+      edit @spans,
+      @failure.events[at],
+      region,
+      proof_only(@failure.events),
+      at,
+    ) {
       panic("a request before the failure was refused")
     }
+
+    proof stay_good(@checkpoints, @failure.events, at, @failure.policy, before, @spans)
   }
 
   heap
 }
 
-// Returns false if the heap refuses the event.
-fn apply(edit heap: FreeList, edit spans: [Span], event: Event, region: Size) -> Bool {
+// Applies the event that's at this position in a trace. Returns false if the heap refuses it.
+fn apply(
+  edit heap: FreeList,
+  edit spans: [Span],
+  event: Event,
+  region: Size,
+  trace: ProofOnly<List<Event>>,
+  at: Size,
+) -> Bool {
+  spec policy = old heap.policy
+  proved require frees_only_allocated(trace), trace.get(at) == event
+  proved require is_after(heap, spans, trace[..at], policy)
+  claim is_after(heap, spans, trace[..at + Int(result)], policy) and heap.policy == policy
+  claim if old heap.peak <= region { heap.peak <= region }
+  claim if heap.peak <= region { is_all_served(trace[..at + 1], policy, region) == result }
+  claim have_same(old spans, spans, trace[..at])
+
+  proof {
+    unfold is_after(heap, spans, trace[..at], policy)
+    outcomes.takes_a_step(trace, at, policy, largest_region)
+    outcomes.takes_a_step(trace, at, policy, region)
+    outcomes.stays_valid(trace[..at], policy, largest_region)
+    outcomes.holds_what_was_allocated(trace[..at], event.block, policy, largest_region)
+    if heap.peak <= region {
+      outcomes.in_other_region(trace[..at], policy, largest_region, region)
+    }
+
+    lifetimes.comes_in_turn(trace, at)
+  }
+
   match event.action {
     :free => heap.free(spans[event.block])
     :alloc(size) => {
@@ -106,5 +257,63 @@ fn apply(edit heap: FreeList, edit spans: [Span], event: Event, region: Size) ->
     }
   }
 
+  proof unfold is_after(heap, spans, trace[..at + 1], policy)
   true
+}
+
+// Two tables agree on these events' blocks.
+spec fn have_same(a: [Span], b: [Span], events: [Event]) -> Bool {
+  every event in events { a.get(event.block) == b.get(event.block) }
+}
+
+// Later requests overwrite no span that a checkpoint needs.
+proof fn stay_good(
+  checkpoints: [Checkpoint],
+  events: [Event],
+  count: Int,
+  policy: Policy,
+  before: [Span],
+  after: [Span],
+) {
+  require 0 <= count <= events.size, have_same(before, after, events[..count])
+  require every checkpoint in checkpoints {
+    checkpoint.at <= count and checkpoint.is_of(events, policy, before)
+  }
+
+  claim every checkpoint in checkpoints { checkpoint.is_of(events, policy, after) } by {
+    earlier = events[..checkpoint.at]
+    unfold is_after(checkpoint.heap, before, earlier, policy)
+    unfold is_after(checkpoint.heap, after, earlier, policy)
+    prove every block, _ in outcome(earlier, policy, largest_region).held {
+      before.get(block) == after.get(block)
+    } by {
+      outcomes.holds_what_was_allocated(earlier, block, policy, largest_region)
+    }
+  }
+}
+
+// What the heap would now say to a request, in any region, is what a replay from the start would.
+proof fn fails_if_refused(heap: FreeList, spans: [Span], events: [Event], at: Int, policy: Policy) {
+  require 0 <= at < events.size, is_after(heap, spans, events[..at], policy)
+  claim heap.policy == policy
+  claim every region: Size {
+    is_all_served(events[..at], policy, region) == (heap.peak <= region)
+      and fails_at_end(events[..at + 1], policy, region)
+        == (heap.peak <= region
+          and events[at].action is :alloc(size)
+          and free_list.answer(heap.blocks, policy, size, region) is :scattered)
+  } by {
+    unfold is_after(heap, spans, events[..at], policy)
+    prove events[..at + 1][..at] == events[..at]
+    outcomes.stays_valid(events[..at], policy, region)
+    if heap.peak <= region {
+      outcomes.in_other_region(events[..at], policy, largest_region, region)
+    }
+
+    if is_all_served(events[..at], policy, region) {
+      outcomes.in_other_region(events[..at], policy, region, largest_region)
+    }
+  }
+
+  unfold is_after(heap, spans, events[..at], policy)
 }
