@@ -1,4 +1,5 @@
 // The smaller traces that the search tries.
+import ./cuts
 import ./lifetimes { dropping_is_safe, frees_only_allocated }
 import ./traces { Block, Event }
 
@@ -15,6 +16,10 @@ pub spec fn Candidate.applied_to(self, events: [Event]) -> [Event] {
 
 pub spec fn Candidate.frees_only_allocated(self, events: [Event]) -> Bool {
   @kept <= events.size and frees_only_allocated(@applied_to(events))
+}
+
+pub spec fn Candidate.is_cut_from(self, events: [Event]) -> Bool {
+  cuts.is_cut_from(@applied_to(events), events)
 }
 
 // The blocks from first to last, of which the first is allocated by the event at start.
@@ -44,32 +49,36 @@ pub fn portions(events: [Event], blocks_each: Size) -> List<Portion> {
 // Drops the whole lifetime of each of a portion's blocks.
 pub fn without(events: [Event], portion: Portion) -> Candidate {
   proved require frees_only_allocated(events)
-  claim result.frees_only_allocated(events)
+  claim result.frees_only_allocated(events) and result.is_cut_from(events)
 
   rest = events[portion.start..].filter(event => not portion.has(event.block))
   proof dropping_is_safe(events, portion.start, block => not portion.has(block))
+  proof cuts.by_dropping(events, portion.start, block => not portion.has(block))
   Candidate { kept: portion.start, rest }
 }
 
 // Drops every lifetime but the portion's and the last event's.
 pub fn only(events: [Event], portion: Portion) -> Candidate {
   proved require frees_only_allocated(events)
-  claim result.frees_only_allocated(events)
+  claim result.frees_only_allocated(events) and result.is_cut_from(events)
 
   request = events[events.size - 1].block
   rest = events.filter(event => portion.has(event.block) or event.block == request)
   proof dropping_is_safe(events, 0, block => portion.has(block) or block == request)
+  proof cuts.by_dropping(events, 0, block => portion.has(block) or block == request)
   Candidate { kept: 0, rest }
 }
 
-// Changes the size that the allocation at this position asks for.
+// Lowers the size that the allocation at this position asks for.
 pub fn resized(events: [Event], at: Size, size: u64) -> Candidate {
-  require events[at].action is :alloc(_)
+  proved require events.get(at)?.action is some(:alloc(limit)) and size <= limit
   proved require frees_only_allocated(events)
-  claim result.frees_only_allocated(events)
+  claim result.frees_only_allocated(events) and result.is_cut_from(events)
+  claim result.applied_to(events).get(at)?.action == :alloc(size)
 
   var rest = copy events[at..]
   rest[0].action = :alloc(size)
+  proof cuts.by_resizing(events[..at] + rest, events)
   Candidate { kept: at, rest }
 }
 
@@ -77,7 +86,8 @@ pub fn resized(events: [Event], at: Size, size: u64) -> Candidate {
 pub fn unchanged(events: [Event]) -> Candidate {
   require events.size > 0
   proved require frees_only_allocated(events)
-  claim result.frees_only_allocated(events)
+  claim result.frees_only_allocated(events) and result.is_cut_from(events)
 
+  proof cuts.by_resizing(events, events)
   Candidate { kept: events.size - 1, rest: copy events[events.size - 1..] }
 }

@@ -1,4 +1,5 @@
 // Finds the first request that a heap refuses although it has enough free bytes.
+import ./cuts { is_cut_from }
 import ./free_list { FreeList, Policy }
 import ./holes { Span }
 import ./lifetimes { dropping_is_safe, frees_only_allocated, history }
@@ -10,6 +11,10 @@ import ./traces { Event, block_count }
 pub data Failure { policy: Policy, region: Size, events: List<Event> }
 
 pub spec fn Failure.is_real(self) -> Bool { fails_at_end(@events, @policy, @region) }
+
+pub spec fn Failure.is_cut_from(self, whole: Failure) -> Bool {
+  @policy == whole.policy and @region <= whole.region and is_cut_from(@events, whole.events)
+}
 
 pub fn Failure.request(self) -> Event { @events[@events.size - 1] }
 
@@ -68,6 +73,7 @@ pub fn scan(events: [Event], policy: Policy, region: Size) -> Scan {
       and found.is_real()
   }
 
+  claim if result.failure is some(found) { is_cut_from(found.events, events) }
   claim result.heap.blocks == before.blocks and result.heap.peak == before.peak
   claim result.full_count == before.refusals
 
@@ -139,7 +145,7 @@ fn keep_served(
   proved require frees_only_allocated(events), are_noted(spans, events, at, policy, region)
   proved require answer_at(events, at, policy, region) == :scattered
   claim frees_only_allocated(result) and fails_at_end(result, policy, region)
-  claim result.last() == events.get(at)
+  claim result.last() == events.get(at) and is_cut_from(result, events)
 
   request = events[at].block
   kept = events[..at + 1].filter(event => is_served(spans, event.block) or event.block == request)
@@ -162,6 +168,9 @@ fn keep_served(
     earlier = events[..at].filter(event => is_served(spans, event.block) or event.block == request)
     prove kept == earlier + [events[at]]
     prove kept[..kept.size - 1] == earlier
+    cuts.by_dropping(events[..at + 1], 0, block => is_served(spans, block) or block == request)
+    cuts.by_ending_early(events, at + 1)
+    cuts.in_turn(kept, events[..at + 1], events)
   }
 
   kept

@@ -1,7 +1,9 @@
 // Delta debugging: the search for a smaller trace that still fails.
 import ./candidates { Candidate, Portion }
+import ./cuts
 import ./failures { Failure }
 import ./lifetimes { frees_only_allocated }
+import ./outcomes { fails_at_end }
 import ./replay { Refusal, Replayer }
 
 // Work is counted in replayed events and not in time, so that a run can be repeated exactly.
@@ -34,6 +36,8 @@ pub data Shrunk {
 pub fn shrink(take failure: Failure, budget: Size) -> Shrunk {
   proved require frees_only_allocated(failure.events)
   claim frees_only_allocated(result.failure.events)
+  claim if failure.is_real() { result.failure.is_real() }
+  claim result.failure.is_cut_from(failure)
   claim result.work.spent <= budget
 
   given_region = failure.region
@@ -44,11 +48,16 @@ pub fn shrink(take failure: Failure, budget: Size) -> Shrunk {
 pub data Begun { given_region: Size, portion_count: Size, work: Work }
 
 pub fn resume(take failure: Failure, begun: Begun) -> Shrunk {
+  require failure.region <= begun.given_region
   proved require frees_only_allocated(failure.events)
   claim frees_only_allocated(result.failure.events)
+  claim if failure.is_real() { result.failure.is_real() }
+  claim result.failure.is_cut_from(Failure { ..failure, region: begun.given_region })
   claim result.work.spent <= begun.work.budget
 
+  proof cuts.by_resizing(failure.events, failure.events)
   var search = Search {
+    first: proof_only(failure),
     given_region: begun.given_region,
     replayer: Replayer(failure),
     work: begun.work,
@@ -59,7 +68,12 @@ pub fn resume(take failure: Failure, begun: Begun) -> Shrunk {
   Shrunk { failure: search.replayer.failure, is_minimal, work: search.work }
 }
 
-type Search { given_region: Size, replayer: Replayer, work: Work }
+type Search { first: ProofOnly<Failure>, given_region: Size, replayer: Replayer, work: Work }
+  claim @replayer.failure.is_cut_from(Failure { ..@first, region: @given_region })
+  claim if @first.is_real() { @replayer.failure.is_real() }
+  claim every method {
+    @first == old @first and @given_region == old @given_region and @work.budget == old @work.budget
+  }
 
 fn Search.run(edit self, portion_count: Size) {
   @shrink_for_request(portion_count)
@@ -138,9 +152,13 @@ fn Search.reduce_sizes(edit self) -> Bool {
 
 // Tries one byte first, and then ever smaller cuts. Returns the size that's left.
 fn Search.reduce_size(edit self, at: Size, first_size: u64) -> u64 {
+  proved require @size_at(at) == first_size
+
   if first_size == 0 { return 0 }
   var size = first_size, cut = first_size - 1
   while cut > 0 {
+    invariant @size_at(at) == size
+
     if cut < size and @attempt(candidates.resized(@replayer.failure.events, at, size - cut)) {
       size -= cut
     } else {
@@ -148,6 +166,11 @@ fn Search.reduce_size(edit self, at: Size, first_size: u64) -> u64 {
     }
   }
 
+  size
+}
+
+spec fn Search.size_at(self, at: Int) -> u64? {
+  :alloc(size) = (try @replayer.failure.events.get(at)).action else return none
   size
 }
 
@@ -164,7 +187,7 @@ fn Search.move_to_earlier_request(edit self) -> Bool {
   for _, lifetime in reverse lifetimes {
     candidate = candidates.without(@replayer.failure.events, lifetime)
     refusal = @replay(candidate, @replayer.failure.region) else continue
-    @replayer.adopt(candidate, refusal)
+    @adopt(candidate, refusal)
     return true
   }
 
@@ -174,15 +197,39 @@ fn Search.move_to_earlier_request(edit self) -> Bool {
 // Adopts a candidate if the same request is still the first to be refused, from scattered space, in
 // the given region or a smaller one.
 fn Search.attempt(edit self, candidate: Candidate) -> Bool {
-  proved require candidate.frees_only_allocated(@replayer.failure.events)
+  spec events = old @replayer.failure.events
+  proved require candidate.frees_only_allocated(events), candidate.is_cut_from(events)
+  claim if succeeds and result {
+    @replayer.failure.is_real() and @replayer.failure.events == candidate.applied_to(events)
+  } else {
+    @replayer.failure == old @replayer.failure
+  }
 
   refusal = @replay(candidate, @given_region) else return false
   if refusal.at < candidate.kept + candidate.rest.size - 1 { return false }
-  @replayer.adopt(candidate, refusal)
+  @adopt(candidate, refusal)
   true
 }
 
-fn Search.replay(edit self, candidate: Candidate, region: Size) -> Refusal? {
+fn Search.adopt(edit self, candidate: Candidate, refusal: Refusal) {
+  spec events = old @replayer.failure.events
+  spec whole = candidate.applied_to(events)
+  proved require candidate.frees_only_allocated(events), candidate.is_cut_from(events)
+  proved require refusal.at < whole.size
+    and refusal.region <= @given_region
+    and fails_at_end(whole[..refusal.at + 1], @replayer.failure.policy, refusal.region)
+  claim @replayer.failure.is_real() and @replayer.failure.events == whole[..refusal.at + 1]
+
+  proof {
+    cuts.by_ending_early(whole, refusal.at + 1)
+    cuts.in_turn(whole[..refusal.at + 1], whole, events)
+    cuts.in_turn(whole[..refusal.at + 1], events, @first.events)
+  }
+
+  @replayer.adopt(candidate, refusal)
+}
+
+inline fn Search.replay(edit self, candidate: Candidate, region: Size) -> Refusal? {
   proved require candidate.frees_only_allocated(@replayer.failure.events)
 
   @work.pay_for_replay(@replayer.cost(candidate))
