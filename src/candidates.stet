@@ -1,6 +1,7 @@
 // The smaller traces that the search tries.
 import ./cuts
 import ./lifetimes { dropping_is_safe, frees_only_allocated }
+import ./outcomes { without_lifetime }
 import ./traces { Block, Event }
 
 // A changed copy of some events. The part before the change isn't copied, so a candidate costs as
@@ -27,12 +28,24 @@ pub data Portion { start: Size, first: Block, last: Block }
 
 fn Portion.has(self, block: Int) -> Bool { @first <= block <= @last }
 
+// Each request has a portion to itself.
+pub spec fn are_lifetimes(portions: [Portion], events: [Event]) -> Bool {
+  every at, event in events {
+    event.action is :free or any portion in portions {
+      portion.start == at and portion.first == event.block and portion.last == event.block
+    }
+  }
+}
+
 // Divides the blocks that these events allocate into portions of at most this many, oldest first.
 pub fn portions(events: [Event], blocks_each: Size) -> List<Portion> {
   require blocks_each > 0
+  claim if blocks_each == 1 { are_lifetimes(result, events) }
 
   var found = List<Portion>(), room = 0
   for at, event in events {
+    invariant if blocks_each == 1 { room == 0 and are_lifetimes(found, events[..at]) }
+
     if event.action is :free { continue }
     if room == 0 {
       found.push(Portion { start: at, first: event.block, last: event.block })
@@ -50,6 +63,15 @@ pub fn portions(events: [Event], blocks_each: Size) -> List<Portion> {
 pub fn without(events: [Event], portion: Portion) -> Candidate {
   proved require frees_only_allocated(events)
   claim result.frees_only_allocated(events) and result.is_cut_from(events)
+  claim if portion.first == portion.last and events.get(portion.start) is some(request) {
+    if request.block == portion.first and request.action is :alloc(_) {
+      result.applied_to(events) == without_lifetime(events, portion.first)
+    }
+  } by {
+    if portion.start < events.size { lifetimes.comes_in_turn(events, portion.start) }
+  }
+
+  claim result.kept == portion.start
 
   rest = events[portion.start..].filter(event => not portion.has(event.block))
   proof dropping_is_safe(events, portion.start, block => not portion.has(block))

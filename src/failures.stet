@@ -3,7 +3,7 @@ import ./cuts { is_cut_from }
 import ./free_list { FreeList, Policy }
 import ./holes { Span }
 import ./lifetimes { dropping_is_safe, frees_only_allocated, history }
-import ./outcomes { answer_at, fails_at_end, outcome }
+import ./outcomes { answer_at, fails_at_end, needs_every_lifetime, outcome }
 import ./traces { Event, block_count }
 
 // A heap with these settings serves all of these events but the last, which it refuses from
@@ -11,6 +11,9 @@ import ./traces { Event, block_count }
 pub data Failure { policy: Policy, region: Size, events: List<Event> }
 
 pub spec fn Failure.is_real(self) -> Bool { fails_at_end(@events, @policy, @region) }
+
+// Without any one of its lifetimes, the heap serves every request.
+pub spec fn Failure.is_minimal(self) -> Bool { needs_every_lifetime(@events, @policy, @region) }
 
 pub spec fn Failure.is_cut_from(self, whole: Failure) -> Bool {
   @policy == whole.policy and @region <= whole.region and is_cut_from(@events, whole.events)

@@ -303,3 +303,15 @@ proof fn has_next(blocks: [Span], block: Span, end: Int) {
     if end_of(block) < gap.start { has_next(blocks, block, gap.start) }
   }
 }
+
+pub proof fn fit_below_top(blocks: [Span]) {
+  require is_sound(blocks)
+  decreases blocks.size
+  claim total(blocks) <= top(blocks)
+
+  if blocks.first_where(block => end_of(block) == top(blocks)) is some(highest) {
+    removing(blocks, highest)
+    fit_below_top(without_block(blocks, highest))
+    prove top(without_block(blocks, highest)) <= highest.start
+  }
+}

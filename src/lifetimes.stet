@@ -64,3 +64,14 @@ pub proof fn history_grows(events: [Event], at: Int) {
       == history(events[..at], block).size + Int(block == events[at].block)
   }
 }
+
+// Every block that these events name has a request among them.
+pub proof fn has_a_request(events: [Event], at: Int) {
+  require frees_only_allocated(events), 0 <= at < events.size
+  claim any i in 0..at + 1 {
+    events[i].block == events[at].block and events[i].action is :alloc(_)
+  }
+
+  comes_in_turn(events, at)
+  filter_is(events[..at], event => event.block == events[at].block)
+}

@@ -202,3 +202,77 @@ pub proof fn dropping_refused(
     }
   }
 }
+
+// With a lifetime left out, the heap has just that block fewer, until it refuses a request.
+proof fn holds_less(events: [Event], block: Block, policy: Policy, region: Size) {
+  spec rest = without_lifetime(events, block)
+  spec all = outcome(events, policy, region)
+  spec fewer = outcome(rest, policy, region)
+
+  require all.refusals == 0, fewer.refusals == 0
+
+  claim total(fewer.blocks) + (all.held.get(block)?.size else 0) <= total(all.blocks)
+  claim every other: Block {
+    fewer.held.get(other)?.size == if other == block { none } else { all.held.get(other)?.size }
+  }
+
+  unfold outcome(events, policy, region)
+  if events.last() is some(last) {
+    earlier = events[..events.size - 1]
+    others = without_lifetime(earlier, block)
+    takes_one_more(others, last, policy, region)
+    prove rest == if last.block == block { others } else { others + [last] }
+    holds_less(earlier, block, policy, region)
+    changes_total(earlier, last, policy, region)
+    changes_total(others, last, policy, region)
+  }
+}
+
+proof fn changes_total(events: [Event], event: Event, policy: Policy, region: Size) {
+  spec before = outcome(events, policy, region)
+  spec after = before.then(event, policy, region)
+  claim if after.refusals == before.refusals {
+    total(after.blocks)
+      == total(before.blocks) + match event.action {
+        :alloc(size) => policy.need(size)
+        :free => -(before.held.get(event.block)?.size else 0)
+      }
+  }
+
+  stays_valid(events, policy, region)
+  if before.held.get(event.block) is some(span) { layouts.removing(before.blocks, span) }
+}
+
+// Every request finds enough free bytes, and all but perhaps the last are served.
+spec fn is_never_full(events: [Event], policy: Policy, region: Size) -> Bool {
+  is_all_served(events, policy, region) or fails_at_end(events, policy, region)
+}
+
+// Leaving a lifetime out of a failure can't make the heap full. So if it then refuses anything, the
+// first refusal is from scattered space.
+pub proof fn can_only_scatter(events: [Event], block: Block, policy: Policy, region: Size) {
+  spec rest = without_lifetime(events, block)
+
+  require is_never_full(events, policy, region)
+
+  claim is_all_served(rest, policy, region)
+    or any at in 0..rest.size { fails_at_end(rest[..at + 1], policy, region) }
+
+  unfold outcome(events, policy, region)
+  if events.last() is some(last) {
+    earlier = events[..events.size - 1]
+    others = without_lifetime(earlier, block)
+    can_only_scatter(earlier, block, policy, region)
+    takes_one_more(others, last, policy, region)
+    prove rest == if last.block == block { others } else { others + [last] }
+    prove every at in 0..others.size { rest[..at + 1] == others[..at + 1] }
+    if last.block != block and is_all_served(others, policy, region) {
+      holds_less(earlier, block, policy, region)
+      changes_total(earlier, last, policy, region)
+      stays_valid(events, policy, region)
+      layouts.fit_below_top(outcome(events, policy, region).blocks)
+      prove rest[..others.size] == others and rest[..others.size + 1] == rest
+      prove is_all_served(rest, policy, region) or fails_at_end(rest, policy, region)
+    }
+  }
+}

@@ -5,7 +5,7 @@ import ./free_list { FreeList, Policy }
 import ./holes { Span }
 import ./lifetimes { frees_only_allocated }
 import ./outcomes { fails_at_end, is_all_served, outcome }
-import ./traces { Event, block_count }
+import ./traces { Block, Event, block_count }
 
 // The heap as it is after the failure's first `at` events.
 type Checkpoint { at: Size, heap: FreeList }
@@ -316,4 +316,41 @@ proof fn fails_if_refused(heap: FreeList, spans: [Span], events: [Event], at: In
   }
 
   unfold is_after(heap, spans, events[..at], policy)
+}
+
+// Without one of a failure's lifetimes, either every request is served, or a run finds a refusal.
+pub proof fn goes_to_end(failure: Failure, block: Block, kept: Int) {
+  spec rest = outcomes.without_lifetime(failure.events, block)
+  spec policy = failure.policy
+  spec region = failure.region
+
+  require failure.is_real()
+
+  claim if 0 <= kept < failure.events.size
+      and kept <= rest.size
+      and rest[..kept] == failure.events[..kept] {
+    is_all_served(rest, policy, region) or any at in kept..rest.size {
+      stops_at(rest, at, policy, region) and fails_at_end(rest[..at + 1], policy, region)
+    }
+  }
+
+  outcomes.can_only_scatter(failure.events, block, policy, region)
+  if 0 <= kept < failure.events.size
+      and kept <= rest.size
+      and rest[..kept] == failure.events[..kept] {
+    outcomes.refusals_add_up(failure.events[..failure.events.size - 1], kept, policy, region)
+    prove failure.events[..failure.events.size - 1][..kept] == rest[..kept]
+    prove every at in 0..rest.size {
+      if fails_at_end(rest[..at + 1], policy, region) {
+        at >= kept and stops_at(rest, at, policy, region)
+      }
+    } by {
+      prove rest[..at + 1][..at] == rest[..at]
+      outcomes.takes_a_step(rest, at, policy, region)
+      if at < kept {
+        outcomes.refusals_add_up(rest[..kept], at + 1, policy, region)
+        prove rest[..kept][..at + 1] == rest[..at + 1]
+      }
+    }
+  }
 }

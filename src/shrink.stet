@@ -3,7 +3,7 @@ import ./candidates { Candidate, Portion }
 import ./cuts
 import ./failures { Failure }
 import ./lifetimes { frees_only_allocated }
-import ./outcomes { fails_at_end }
+import ./outcomes { fails_at_end, is_all_served, without_lifetime }
 import ./replay { Refusal, Replayer }
 
 // Work is counted in replayed events and not in time, so that a run can be repeated exactly.
@@ -37,6 +37,8 @@ pub fn shrink(take failure: Failure, budget: Size) -> Shrunk {
   proved require frees_only_allocated(failure.events)
   claim frees_only_allocated(result.failure.events)
   claim if failure.is_real() { result.failure.is_real() }
+  claim if result.is_minimal { result.failure.is_real() and result.failure.is_minimal() }
+  claim result.is_minimal or Work.pay_for_replay failed _
   claim result.failure.is_cut_from(failure)
   claim result.work.spent <= budget
 
@@ -52,6 +54,8 @@ pub fn resume(take failure: Failure, begun: Begun) -> Shrunk {
   proved require frees_only_allocated(failure.events)
   claim frees_only_allocated(result.failure.events)
   claim if failure.is_real() { result.failure.is_real() }
+  claim if result.is_minimal { result.failure.is_real() and result.failure.is_minimal() }
+  claim result.is_minimal or Work.pay_for_replay failed _
   claim result.failure.is_cut_from(Failure { ..failure, region: begun.given_region })
   claim result.work.spent <= begun.work.budget
 
@@ -76,12 +80,22 @@ type Search { first: ProofOnly<Failure>, given_region: Size, replayer: Replayer,
   }
 
 fn Search.run(edit self, portion_count: Size) {
+  claim if succeeds {
+    @replayer.failure.is_real() and @replayer.failure.is_minimal()
+  }
+
   @shrink_for_request(portion_count)
-  while @move_to_earlier_request() { @shrink_for_request(2) }
+  while @move_to_earlier_request() {
+    invariant @replayer.failure.is_real()
+
+    @shrink_for_request(2)
+  }
 }
 
 // Cuts all that it can while the same request is refused.
 fn Search.shrink_for_request(edit self, portion_count: Size) {
+  claim if succeeds { @replayer.failure.is_real() }
+
   _ = @drop_lifetimes(portion_count)
 
   // Smaller sizes can let more lifetimes go, and the reverse.
@@ -176,6 +190,8 @@ spec fn Search.size_at(self, at: Int) -> u64? {
 
 // An adopted candidate comes with its smallest region, so this matters only if there was none.
 fn Search.reduce_region(edit self) {
+  claim if succeeds { @replayer.failure.is_real() }
+
   if not @attempt(candidates.unchanged(@replayer.failure.events)) { panic("the failure is gone") }
 }
 
@@ -183,15 +199,56 @@ fn Search.reduce_region(edit self) {
 // space, and adopts that failure. If there's none, the trace is minimal. The request's own lifetime
 // needn't be tried, since all that comes before it is served.
 fn Search.move_to_earlier_request(edit self) -> Bool {
-  lifetimes = candidates.portions(@replayer.failure.earlier_events(), 1)
-  for _, lifetime in reverse lifetimes {
+  spec given = old @replayer.failure
+  proved require given.is_real()
+  claim if succeeds and not result { @replayer.failure == given and given.is_minimal() }
+
+  singles = candidates.portions(@replayer.failure.earlier_events(), 1)
+  for done, lifetime in reverse singles {
+    invariant @replayer.failure == given
+    invariant every single in singles[done..] { is_needed(given, single) }
+
     candidate = candidates.without(@replayer.failure.events, lifetime)
-    refusal = @replay(candidate, @replayer.failure.region) else continue
+    refusal = @replay(candidate, @replayer.failure.region) else {
+      proof replay.goes_to_end(given, lifetime.first, candidate.kept)
+      continue
+    }
+
     @adopt(candidate, refusal)
     return true
   }
 
+  proof needs_them_all(given, singles)
   false
+}
+
+spec fn is_needed(failure: Failure, portion: Portion) -> Bool {
+  request = failure.events.get(portion.start) else return true
+  if request.action is :free or request.block != portion.first or request.block != portion.last {
+    return true
+  }
+
+  is_all_served(without_lifetime(failure.events, request.block), failure.policy, failure.region)
+}
+
+proof fn needs_them_all(failure: Failure, singles: [Portion]) {
+  spec events = failure.events
+
+  require failure.is_real(), frees_only_allocated(events)
+  require candidates.are_lifetimes(singles, events[..events.size - 1])
+  require every single in singles { is_needed(failure, single) }
+
+  claim failure.is_minimal()
+
+  last = events.size - 1
+  lifetimes.comes_in_turn(events, last)
+  filter_all(events[..last], event => event.block != events[last].block)
+  prove without_lifetime(events, events[last].block) == events[..last]
+  prove every at in 0..events.size {
+    is_all_served(without_lifetime(events, events[at].block), failure.policy, failure.region)
+  } by {
+    lifetimes.has_a_request(events, at)
+  }
 }
 
 // Adopts a candidate if the same request is still the first to be refused, from scattered space, in
