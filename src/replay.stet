@@ -79,10 +79,17 @@ pub fn Replayer.new(take failure: Failure, min_spacing: Size = usual_spacing) ->
   Replayer { failure, checkpoints, spans, min_spacing }
 }
 
+// Counts the events that have really been applied to a plain heap.
+pub spec fn replayed() -> Int { FreeList.allocate.calls.size + FreeList.free.calls.size }
+
 // Returns the most events that running this candidate next would replay.
 pub fn Replayer.cost(self, candidate: Candidate) -> Size {
-  checkpoint = @checkpoints[checkpoints_up_to(@checkpoints, candidate.kept) - 1]
-  candidate.kept - checkpoint.at + candidate.rest.size
+  candidate.kept - @saved_before(candidate.kept) + candidate.rest.size
+}
+
+// Returns the position of the latest checkpoint among this many events.
+fn Replayer.saved_before(self, count: Size) -> Size {
+  @checkpoints[checkpoints_up_to(@checkpoints, count) - 1].at
 }
 
 // Replays a candidate up to the first request that this region refuses, or else up to its last
@@ -93,6 +100,7 @@ pub fn Replayer.run(edit self, candidate: Candidate, region: Size) -> Refusal? {
   require region >= @failure.region, candidate.kept < @failure.events.size
   proved require candidate.frees_only_allocated(@failure.events)
   claim @failure == old @failure
+  claim replayed() <= (old self).cost(candidate)
 
   // The result depends only on the candidate's events, and not on the checkpoints.
   claim if result is some(refusal) {
@@ -119,6 +127,7 @@ pub fn Replayer.run(edit self, candidate: Candidate, region: Size) -> Refusal? {
     invariant is_after(heap, @spans, whole[..candidate.kept + i], policy)
     invariant have_same(first_spans, @spans, whole[..candidate.kept])
     invariant i < candidate.rest.size or i == 0
+    invariant replayed() <= candidate.kept - (old self).saved_before(candidate.kept) + i
     invariant every passed in candidate.kept..candidate.kept + i {
       not stops_at(whole, passed, policy, region)
     }
@@ -184,12 +193,14 @@ fn Replayer.heap_after(edit self, count: Size, region: Size) -> FreeList {
   claim @failure == old @failure
   claim is_after(result, @spans, @failure.events[..count], @failure.policy)
   claim every checkpoint in @checkpoints { checkpoint.at <= count }
+  claim replayed() <= count - (old self).saved_before(count)
 
   @checkpoints.truncate(checkpoints_up_to(@checkpoints, count))
   var saved_at = @checkpoints[@checkpoints.size - 1].at
   var heap = copy @checkpoints[@checkpoints.size - 1].heap
   for at in saved_at..count {
     invariant is_after(heap, @spans, @failure.events[..at], @failure.policy)
+    invariant replayed() <= at - (old self).saved_before(count)
     invariant @checkpoints.size > 0 and @checkpoints[0].at == 0 and are_in_order(@checkpoints)
     invariant every checkpoint in @checkpoints {
       checkpoint.at <= at and checkpoint.is_of(@failure.events, @failure.policy, @spans)
@@ -235,6 +246,7 @@ fn apply(
   claim if old heap.peak <= region { heap.peak <= region }
   claim if heap.peak <= region { is_all_served(trace[..at + 1], policy, region) == result }
   claim have_same(old spans, spans, trace[..at])
+  claim replayed() <= 1
 
   proof {
     unfold is_after(heap, spans, trace[..at], policy)

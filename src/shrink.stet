@@ -4,7 +4,7 @@ import ./cuts
 import ./failures { Failure }
 import ./lifetimes { frees_only_allocated }
 import ./outcomes { fails_at_end, is_all_served, without_lifetime }
-import ./replay { Refusal, Replayer }
+import ./replay { Refusal, Replayer, replayed }
 
 // Work is counted in replayed events and not in time, so that a run can be repeated exactly.
 pub type Work {
@@ -40,7 +40,7 @@ pub fn shrink(take failure: Failure, budget: Size) -> Shrunk {
   claim if result.is_minimal { result.failure.is_real() and result.failure.is_minimal() }
   claim result.is_minimal or Work.pay_for_replay failed _
   claim result.failure.is_cut_from(failure)
-  claim result.work.spent <= budget
+  claim replayed() <= result.work.spent <= budget
 
   given_region = failure.region
   resume(failure, Begun { given_region, portion_count: 2, work: Work(budget) })
@@ -57,7 +57,7 @@ pub fn resume(take failure: Failure, begun: Begun) -> Shrunk {
   claim if result.is_minimal { result.failure.is_real() and result.failure.is_minimal() }
   claim result.is_minimal or Work.pay_for_replay failed _
   claim result.failure.is_cut_from(Failure { ..failure, region: begun.given_region })
-  claim result.work.spent <= begun.work.budget
+  claim begun.work.spent + replayed() <= result.work.spent <= begun.work.budget
 
   proof cuts.by_resizing(failure.events, failure.events)
   var search = Search {
@@ -78,6 +78,7 @@ type Search { first: ProofOnly<Failure>, given_region: Size, replayer: Replayer,
   claim every method {
     @first == old @first and @given_region == old @given_region and @work.budget == old @work.budget
   }
+  claim every method { replayed() <= @work.spent - old @work.spent }
 
 fn Search.run(edit self, portion_count: Size) {
   claim if succeeds {
