@@ -1,5 +1,6 @@
 // What the quick heaps have in common. Each places blocks exactly as a FreeList does under one of
 // the fits, and is several times as fast, because it counts in 32 bits and knows its blocks.
+import ./holes { Span }
 
 // An address or a size, in multiples of the alignment.
 pub type Units = u32
@@ -17,6 +18,8 @@ pub const slot_bits = 27
 pub data TooLarge {}
 
 pub data Extent { start: Units, size: Units }
+
+pub spec fn Extent.span(self) -> Span { Span { start: @start, size: @size } }
 
 pub trait Placing {
   // Makes room for the slots below this count.
