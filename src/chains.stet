@@ -1,5 +1,6 @@
 // Allocated blocks, linked in address order. Each owns the gap that follows it, so a free finds the
 // holes on both sides without a search.
+import ./free_list { Fit }
 import ./holes { Span }
 import ./layouts { end_of, is_hole, top }
 import ./ledgers { Ledger, empty_ledger }
@@ -177,19 +178,21 @@ pub inline fn Chain.gap(self, owner: Slot) -> Gap {
   Gap { owner, start: @links[owner].end, size: @links[owner].gap }
 }
 
+pub inline fn Chain.is_hole(self, gap: Gap) -> Bool {
+  claim result == @has_hole(gap)
+
+  gap.size > 0 and gap.owner < @links.size and @gap(gap.owner) == gap
+}
+
 // Lists the holes, in no particular order.
 pub fn Chain.holes(self) -> List<Gap> {
-  claim every gap: Gap { result.has(gap) == @has_hole(gap) }
-  claim every j in 0..result.size {
-    every i in 0..j { result[i].owner < result[j].owner }
-  }
+  claim every gap: Gap { result.count_of(gap) == Int(@has_hole(gap)) }
 
   var holes = List<Gap>()
   holes.reserve(@hole_count)
   for owner, link in @links {
-    invariant every gap: Gap { holes.has(gap) == (@has_hole(gap) and gap.owner < owner) }
-    invariant every j in 0..holes.size {
-      holes[j].owner < owner and every i in 0..j { holes[i].owner < holes[j].owner }
+    invariant every gap: Gap {
+      holes.count_of(gap) == Int(@has_hole(gap) and gap.owner < owner)
     }
 
     if link.gap > 0 { holes.push(@gap(Slot(owner))) }
@@ -411,4 +414,30 @@ pub inline fn Chain.prefetch(self, slot: Slot) { @links.prefetch(slot) }
 pub inline fn Chain.prefetch_neighbors(self, slot: Slot) {
   @links.prefetch(@links[slot].before)
   @links.prefetch(@links[slot].after)
+}
+
+// No other hole that's large enough suits the fit better.
+pub spec fn Chain.is_choice(self, fit: Fit, need: Units, hole: Gap) -> Bool {
+  @has_hole(hole) and hole.size >= need and every other: Gap {
+    if @has_hole(other) and other.size >= need {
+      not layouts.prefers(fit, other.span(), hole.span())
+    }
+  }
+}
+
+pub proof fn starts_in_gap(chain: Chain, fit: Fit, need: Units, hole: Gap) {
+  require chain.is_choice(fit, need, hole)
+  claim layouts.start_for(chain.ledger.blocks, fit, need) == hole.start
+  claim hole.start + hole.size < top(chain.ledger.blocks)
+
+  has_every_hole(chain)
+  layouts.starts_in_hole(chain.ledger.blocks, fit, need, hole.span())
+}
+
+pub proof fn starts_on_top(chain: Chain, fit: Fit, need: Units) {
+  require every gap: Gap { not chain.has_hole(gap) or gap.size < need }
+  claim layouts.start_for(chain.ledger.blocks, fit, need) == top(chain.ledger.blocks)
+
+  has_every_hole(chain)
+  layouts.starts_on_top(chain.ledger.blocks, fit, need)
 }

@@ -1,5 +1,7 @@
 // The quick heap for first fit: a B-tree of holes in address order, whose nodes are rows of 16
 // numbers, so that vector instructions search and edit each without a branch.
+import ./free_list { Fit }
+import ./ledgers { Ledger, empty_ledger }
 import ./placing { Extent, Placing, Slot, Units }
 import ./rows { Row, first_at_least, has, lanes, unused, unused_if, with_lane, with_value, without }
 
@@ -49,6 +51,10 @@ pub fn FirstFit.new() -> FirstFit {
 }
 
 pub FirstFit is Placing {
+  spec fn fit(self) -> Fit { :first }
+  spec fn ledger(self) -> Ledger { empty_ledger() }
+  spec fn is_valid(self) -> Bool { false }
+
   fn add_slots(edit self, count: Size) { @held.grow_to(count, Held { start: 0, size: 0, page: 0 }) }
 
   inline fn allocate(edit self, slot: Slot, need: Units, region: Units) -> Units? {
@@ -91,6 +97,7 @@ pub FirstFit is Placing {
     size
   }
 
+  fn slot_count(self) -> Size { @held.size }
   inline fn holds(self, slot: Slot) -> Bool { @held[slot].size > 0 }
 
   fn extent(self, slot: Slot) -> Extent {

@@ -1,7 +1,8 @@
 // What a quick heap is meant to hold: some blocks, each in a slot. None of this is compiled.
+import ./free_list { Fit }
 import ./holes { Span }
-import ./layouts { end_of, is_sound, top, total, without_block }
-import ./placing { Slot, most_units }
+import ./layouts { end_of, is_sound, start_for, top, total, without_block }
+import ./placing { Slot, Units, most_units }
 
 pub spec data Ledger { blocks: List<Span>, held: SpecMap<Slot, Span> }
 
@@ -29,6 +30,27 @@ pub spec fn Ledger.with_block(self, slot: Slot, block: Span) -> Ledger {
 pub spec fn Ledger.without(self, slot: Slot) -> Ledger {
   block = @held.get(slot) else return self
   Ledger { blocks: without_block(@blocks, block), held: @held.without(slot) }
+}
+
+pub spec fn Ledger.can_request(self, slot: Slot, need: Units, region: Units) -> Bool {
+  slot > 0 and not @held.has(slot) and need > 0 and top(@blocks) <= region <= most_units
+}
+
+// A request leads to this ledger, and to where its block ends if it's served.
+pub spec fn Ledger.leads_to(
+  self,
+  next: Ledger,
+  fit: Fit,
+  slot: Slot,
+  need: Units,
+  region: Units,
+  end: Units?,
+) -> Bool {
+  start = start_for(@blocks, fit, need)
+  if start + need > region { return end is none and identical(next, self) }
+  end is some(given)
+    and given == start + need
+    and identical(next, @with_block(slot, Span { start: Size(start), size: need }))
 }
 
 pub proof fn adding(ledger: Ledger, slot: Slot, block: Span) {

@@ -75,3 +75,12 @@ pub proof fn has_a_request(events: [Event], at: Int) {
   comes_in_turn(events, at)
   filter_is(events[..at], event => event.block == events[at].block)
 }
+
+pub proof fn one_more_is_safe(events: [Event], event: Event) {
+  require frees_only_allocated(events)
+  require history(events, event.block).size == Int(event.action is :free)
+  claim frees_only_allocated(events + [event])
+  claim every block: Int {
+    history(events + [event], block).size == history(events, block).size + Int(block == event.block)
+  }
+}
