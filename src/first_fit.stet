@@ -2,14 +2,12 @@
 // numbers, so that vector instructions search and edit each without a branch.
 import ./free_list { Fit }
 import ./ledgers { Ledger, empty_ledger }
+import ./pages { Page }
 import ./placing { Extent, Placing, Slot, Units }
-import ./rows { Row, first_at_least, has, lanes, unused, unused_if, with_lane, with_value, without }
+import ./rows { Row, first_at_least, lanes, unused, with_lane }
 
 // The space on top is kept as one last hole, which ends here and so fits any request.
 const endless: Units = unused - 1
-
-// Some holes' starts and ends. Each row is sorted, and has an unused lane between calls.
-type Page { starts: Row, ends: Row }
 
 // A page has the holes that end after `low` and no later than `high`. A block that was cut from one
 // of them, and lies strictly between `low` and `reach`, touches no other page's hole.
@@ -39,9 +37,7 @@ pub type FirstFit {
 pub fn FirstFit.new() -> FirstFit {
   FirstFit {
     held: [],
-    pages: [
-      Page { starts: rows.starting_with(0, unused), ends: rows.starting_with(endless, unused) },
-    ],
+    pages: [Page(endless)],
     bounds: [Bounds { low: 0, reach: endless, high: endless, link: 0 }],
     largest: [rows.starting_with(endless, 0)],
     children: [[0; lanes]],
@@ -62,24 +58,12 @@ pub FirstFit is Placing {
     var node = @root
     for _ in 0..@depth { node = @children[node][first_at_least(@largest[node], need)] }
 
-    page = @pages[node]
-    room = sizes(page)
-    lane = first_at_least(room, need)
-    start = @pages[node].starts[lane]
-    end = start + need
+    lane = @pages[node].first_fitting(need)
+    run = @pages[node].run(lane)
+    (start, end) = (run.start, run.start + need)
     if end > region { return none }
-
-    var left = copy room
-    for k in 0..lanes {
-      left[k] = room[k] -% if u32(k) == u32(lane) { need } else { 0 }
-    }
-
-    is_exact = end == @pages[node].ends[lane]
-    gone = unused_if(not is_exact, end)
-    starts = with_lane(page.starts, u32(lane), end)
-    @pages[node] = Page { starts: without(starts, gone), ends: without(page.ends, gone) }
-    @set_largest(node, rows.largest(left))
-    @holes -= Int(is_exact)
+    @set_largest(node, @pages[node].cut(lane, need))
+    @holes -= Int(end == run.end)
     @held[slot] = Held { start, size: need, page: node }
     end
   }
@@ -115,37 +99,25 @@ pub FirstFit is Placing {
 
 // Adds free space to a page, joined to those of the page's holes that it touches.
 inline fn FirstFit.join(edit self, index: u32, start: Units, end: Units) {
-  page = @pages[index]
-  has_below = has(page.ends, start)
-  has_above = has(page.starts, end)
-  starts =
-    with_value(without(page.starts, unused_if(not has_above, end)), unused_if(has_below, start))
-  ends = with_value(without(page.ends, unused_if(not has_below, start)), unused_if(has_above, end))
-  @pages[index] = Page { starts, ends }
-  @raise_largest(index, rows.largest(sizes(Page { starts, ends })))
-  @holes += 1 - Int(has_below) - Int(has_above)
-  if ends[lanes - 1] != unused { @split_page(index) }
+  @holes += 1 - @pages[index].join(start, end)
+  @raise_largest(index, @pages[index].largest())
+  if @pages[index].is_full() { @split_page(index) }
 }
 
 // Frees a block whose neighbors may be in other pages.
 simd fn FirstFit.free_by_search(edit self, block_start: Units, end: Units) {
   var start = block_start, first = @page_of(block_start)
-  below = @pages[first]
-  if has(below.ends, block_start) {
-    start = below.starts[first_at_least(below.ends, block_start)]
-    @pages[first] = Page {
-      starts: without(below.starts, start),
-      ends: without(below.ends, block_start),
-    }
-
-    @set_largest(first, rows.largest(sizes(@pages[first])))
+  if @pages[first].first_from(block_start) is some(below) and below.end == block_start {
+    start = below.start
+    @pages[first].remove(below)
+    @set_largest(first, @pages[first].largest())
     @holes -= 1
   }
 
   var index = if end <= @bounds[first].high { first } else { @page_of(end) }
-  if @pages[index].ends[first_at_least(@pages[index].ends, end)] == unused {
+  if @pages[index].first_from(end) is none {
     next = @next_page_with_holes(index)
-    above = @pages[next].starts[0]
+    above = @pages[next].run(0).start
     @bounds[index].reach = min(above, @bounds[index].high)
     if above == end { index = next }
   }
@@ -214,14 +186,9 @@ inline fn FirstFit.raise_largest(edit self, page: u32, size: Units) {
 }
 
 fn FirstFit.split_page(edit self, index: u32) {
-  edit lower = @pages[index]
-  upper = Page {
-    starts: rows.split(edit lower.starts, unused),
-    ends: rows.split(edit lower.ends, unused),
-  }
-
-  boundary = lower.ends[lanes / 2 - 1]
-  halves = Halves { lower: rows.largest(sizes(lower)), upper: rows.largest(sizes(upper)), boundary }
+  (upper, last) = @pages[index].split()
+  boundary = last.end
+  halves = Halves { lower: @pages[index].largest(), upper: upper.largest(), boundary }
   @pages.push(upper)
   @bounds.push(Bounds { ..@bounds[index], low: boundary })
   @bounds[index].reach = boundary
@@ -279,10 +246,4 @@ fn FirstFit.link_children(edit self, index: u32, child_level: Size) {
     link = index * lanes + u32(lane)
     if child_level == 0 { @bounds[child].link = link } else { @links[child] = link }
   }
-}
-
-inline fn sizes(page: Page) -> Row {
-  var row = page.ends
-  for k in 0..lanes { row[k] = row[k] -% page.starts[k] }
-  row
 }
