@@ -74,7 +74,7 @@ pub spec fn Shape.has_room(self, except: Int) -> Bool {
 
 pub spec fn Shape.is_valid(self, split: Split?) -> Bool {
   @children.size == @lows.size == @links.size == @branches.size
-    and @lows.size <= 1 << 32
+    and max(@lows.size, @bounds.size) <= 1 << 32
     and @depth > 0
     and @has_node(@depth, @root)
     and @low(@depth, @root) == 0
@@ -249,6 +249,7 @@ pub fn Shape.halve_page(edit self, page: u32, boundary: Units) -> Split {
   claim result == Split { level: 0, lower: page, upper: result.upper }
     and result.upper == (old @bounds).size
   claim @is_valid(result) and identical(self, Shape { ..old self, bounds: @bounds })
+  claim @link(0, page) == (old self).link(0, page)
   claim @bounds.size == result.upper + 1
     and @range(result.upper) == Range { ..range, low: boundary }
   claim every other in 0..result.upper {
