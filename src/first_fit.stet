@@ -1,84 +1,83 @@
-// The quick heap for first fit: a B-tree of holes in address order, whose nodes are rows of 16
-// numbers, so that vector instructions search and edit each without a branch.
+// The quick heap for first fit. Its holes, and the space on top, are runs in a B-tree.
 import ./free_list { Fit }
+import ./free_runs { FreeRuns, Held }
+import ./holes { Span }
+import ./layouts { end_of, is_hole, top }
 import ./ledgers { Ledger, empty_ledger }
-import ./pages { Page }
-import ./placing { Extent, Placing, Slot, Units }
-import ./rows { Row, first_at_least, lanes, unused, with_lane }
-
-// The space on top is kept as one last hole, which ends here and so fits any request.
-const endless: Units = unused - 1
-
-// A page has the holes that end after `low` and no later than `high`. A block that was cut from one
-// of them, and lies strictly between `low` and `reach`, touches no other page's hole.
-type Bounds { low: Units, reach: Units, high: Units, link: Link }
-
-// A lane of a branch, as 16 times the branch's index plus the lane's.
-type Link = u32
-
-// `page` is the one that it was cut from, which saves most frees a search.
-type Held { start: Units, size: Units, page: u32 }
+import ./pages { Run }
+import ./placing { Extent, Placing, Slot, Units, slot_bits }
+import ./shapes { endless }
 
 pub type FirstFit {
   held: List<Held>,  // By slot. An empty one has size 0.
-  pages: List<Page>,
-  bounds: List<Bounds>,  // By page.
-  // These are by branch. The rows have, for each child, the size of the largest hole below it, its
-  // index and the `low` of its first page.
-  largest: List<Row>,
-  children: List<Row>,
-  lows: List<Row>,
-  links: List<Link>,  // Where the branch is in its parent.
-  root: u32 = 0,
-  depth: Size = 1,  // The levels of branches.
-  holes: Int = 0,
+  runs: FreeRuns,
+  record: ProofOnly<Ledger>,
 }
 
 pub fn FirstFit.new() -> FirstFit {
-  FirstFit {
-    held: [],
-    pages: [Page(endless)],
-    bounds: [Bounds { low: 0, reach: endless, high: endless, link: 0 }],
-    largest: [rows.starting_with(endless, 0)],
-    children: [[0; lanes]],
-    lows: [rows.starting_with(0, unused)],
-    links: [0],
-  }
+  claim result.is_valid() and identical(result.ledger(), empty_ledger())
+
+  prove every hole: Span { not is_hole([], hole) } by { unfold is_hole([], hole) }
+  FirstFit { held: [], runs: FreeRuns(), record: proof_only(empty_ledger()) }
 }
 
 pub FirstFit is Placing {
   spec fn fit(self) -> Fit { :first }
-  spec fn ledger(self) -> Ledger { empty_ledger() }
-  spec fn is_valid(self) -> Bool { false }
+  spec fn ledger(self) -> Ledger { @record }
 
-  fn add_slots(edit self, count: Size) { @held.grow_to(count, Held { start: 0, size: 0, page: 0 }) }
+  spec fn is_valid(self) -> Bool {
+    @record.is_valid()
+      and @held.size <= 1 << slot_bits
+      and not @record.held.has(0)
+      and (every slot: Slot { @record.held.get(slot) == span_of(@held, slot) })
+      and @runs.is_valid()
+      and are_free(@runs, @record.blocks)
+      and every block in @held { block.size == 0 or @runs.knows(block) }
+  }
+
+  fn add_slots(edit self, count: Size) {
+    if count > 1 << slot_bits { panic("a slot has few enough bits") }
+    @held.grow_to(count, Held { start: 0, size: 0, page: 0 })
+  }
 
   inline fn allocate(edit self, slot: Slot, need: Units, region: Units) -> Units? {
     if need > region { return none }
-    var node = @root
-    for _ in 0..@depth { node = @children[node][first_at_least(@largest[node], need)] }
-
-    lane = @pages[node].first_fitting(need)
-    run = @pages[node].run(lane)
-    (start, end) = (run.start, run.start + need)
+    proof are_separate(@runs, @record)
+    fitting = @runs.first_fitting(need)
+    proof starts_in_run(@runs, @record, need, fitting.run)
+    end = fitting.run.start + need
     if end > region { return none }
-    @set_largest(node, @pages[node].cut(lane, need))
-    @holes -= Int(end == run.end)
-    @held[slot] = Held { start, size: need, page: node }
+
+    spec was = self
+    spec block = Span { start: fitting.run.start, size: need }
+    proof are_clear(self)
+    @held[slot] = @runs.cut(fitting, need)
+    proof cutting(was.runs, @runs, @record, fitting.run, block)
+    proof ledgers.adding(@record, slot, block)
+    @record = proof_only(@record.with_block(slot, block))
     end
   }
 
   inline fn free(edit self, slot: Slot) -> Units {
-    Held { start, size, page } = @held[slot]
-    @held[slot].size = 0
-    end = start + size
-    if (start <= @bounds[page].low) | (end >= @bounds[page].reach) {
-      @free_by_search(start, end)
-    } else {
-      @join(page, start, end)
+    spec was = self
+    block = @held[slot]
+    spec span = Span { start: block.start, size: block.size }
+    proof {
+      are_separate(@runs, @record)
+      are_clear(self)
+      ledgers.removing(@record, slot, span)
+      prove @runs.has(Units(top(@record.blocks)), endless)
     }
 
-    size
+    @runs.release(block)
+    @held[slot].size = 0
+    proof freeing(was.runs, @runs, @record, span)
+    @record = proof_only(@record.without(slot))
+    prove every other, kept in @held { kept.size == 0 or @runs.knows(kept) } by {
+      prove was.record.held.get(Slot(other)) == span_of(was.held, other)
+    }
+
+    block.size
   }
 
   fn slot_count(self) -> Size { @held.size }
@@ -88,162 +87,172 @@ pub FirstFit is Placing {
     Extent { start: @held[slot].start, size: @held[slot].size }
   }
 
-  inline fn hole_count(self) -> Int { @holes }
+  inline fn hole_count(self) -> Int { @runs.hole_count }
   inline fn prefetch(self, slot: Slot) { @held.prefetch(slot) }
+  inline fn prefetch_neighbors(self, slot: Slot) { @runs.prefetch(@held[slot].page) }
+}
 
-  inline fn prefetch_neighbors(self, slot: Slot) {
-    @pages.prefetch(@held[slot].page)
-    @bounds.prefetch(@held[slot].page)
+spec fn span_of(held: [Held], slot: Int) -> Span? {
+  block = try held.get(slot)
+  if block.size > 0 { Span { start: block.start, size: block.size } } else { none }
+}
+
+// The runs are just the holes and the space on top.
+spec fn are_free(runs: FreeRuns, blocks: [Span]) -> Bool {
+  every start: Units {
+    every end: Units { runs.has(start, end) == is_free(blocks, start, end) }
   }
 }
 
-// Adds free space to a page, joined to those of the page's holes that it touches.
-inline fn FirstFit.join(edit self, index: u32, start: Units, end: Units) {
-  @holes += 1 - @pages[index].join(start, end)
-  @raise_largest(index, @pages[index].largest())
-  if @pages[index].is_full() { @split_page(index) }
+spec fn is_free(blocks: [Span], start: Units, end: Units) -> Bool {
+  if end == endless { return start == top(blocks) }
+  start < end and is_hole(blocks, Span { start, size: Size(end - start) })
 }
 
-// Frees a block whose neighbors may be in other pages.
-simd fn FirstFit.free_by_search(edit self, block_start: Units, end: Units) {
-  var start = block_start, first = @page_of(block_start)
-  if @pages[first].first_from(block_start) is some(below) and below.end == block_start {
-    start = below.start
-    @pages[first].remove(below)
-    @set_largest(first, @pages[first].largest())
-    @holes -= 1
-  }
+proof fn are_separate(runs: FreeRuns, ledger: Ledger) {
+  require ledger.is_valid(), are_free(runs, ledger.blocks)
+  claim runs.are_separate()
 
-  var index = if end <= @bounds[first].high { first } else { @page_of(end) }
-  if @pages[index].first_from(end) is none {
-    next = @next_page_with_holes(index)
-    above = @pages[next].run(0).start
-    @bounds[index].reach = min(above, @bounds[index].high)
-    if above == end { index = next }
-  }
-
-  // The block below this hole may be in an earlier page, which has to learn of it.
-  if start <= @bounds[index].low and start > 0 {
-    if start <= @bounds[first].low { first = @page_of(start) }
-    @bounds[first].reach = start
-  }
-
-  @join(index, start, end)
-}
-
-// Returns the page for a hole that ends at this address.
-inline fn FirstFit.page_of(self, end: Units) -> u32 {
-  var node = @root
-  for _ in 0..@depth {
-    node = @children[node][first_at_least(@lows[node], max(end, 1)) - 1]
-  }
-
-  node
-}
-
-// There always is one, unless this page has the top.
-inline fn FirstFit.next_page_with_holes(self, page: u32) -> u32 {
-  var link = @bounds[page].link, climbed = 0
-  loop {
-    later = Int(rows.at_least(@largest[link / lanes], 1)) >> (link % lanes + 1)
-    if later != 0 {
-      var node = @children[link / lanes][link % lanes + 1 + later.trailing_zeros()]
-      for _ in 0..climbed { node = @children[node][first_at_least(@largest[node], 1)] }
-
-      return node
+  prove every a: Run {
+    every b: Run {
+      not runs.has(a.start, a.end)
+        or not runs.has(b.start, b.end)
+        or a == b
+        or a.end < b.start
+        or b.end < a.start
     }
-
-    link = @links[link / lanes]
-    climbed += 1
+  } by {
+    (first, second) = (hole_of(a), hole_of(b))
+    if a.end != endless { layouts.holes_are_joined(ledger.blocks, first, first) }
+    if b.end != endless { layouts.holes_are_joined(ledger.blocks, second, second) }
+    if a.end != endless and b.end != endless {
+      layouts.holes_are_joined(ledger.blocks, first, second)
+    }
   }
 }
 
-// Tells the branches above a page the size of its largest hole.
-inline fn FirstFit.set_largest(edit self, page: u32, size: Units) {
-  var largest = size, link = @bounds[page].link
-  for _ in 1..@depth {
-    // Leaving out the changed lane lets every level's work overlap.
-    row = @largest[link / lanes]
-    others = rows.largest(with_lane(row, link % lanes, 0))
-    @largest[link / lanes] = with_lane(row, link % lanes, largest)
-    largest = max(largest, others)
-    link = @links[link / lanes]
-  }
-
-  @largest[link / lanes] = with_lane(@largest[link / lanes], link % lanes, largest)
+spec fn hole_of(run: Run) -> Span {
+  Span { start: run.start, size: Size(max(run.end - run.start, 0)) }
 }
 
-// The same, for a size that's no smaller than before.
-inline fn FirstFit.raise_largest(edit self, page: u32, size: Units) {
-  var link = @bounds[page].link
-  for _ in 0..@depth {
-    row = @largest[link / lanes]
-    var raised = with_lane([0; lanes], link % lanes, size)
-    for k in 0..lanes { raised[k] = max(raised[k], row[k]) }
-    @largest[link / lanes] = raised
-    link = @links[link / lanes]
+proof fn has_every_hole(runs: FreeRuns, ledger: Ledger) {
+  require ledger.is_valid(), are_free(runs, ledger.blocks)
+  claim every hole: Span {
+    if is_hole(ledger.blocks, hole) {
+      hole.size > 0
+        and end_of(hole) < top(ledger.blocks)
+        and runs.has(Units(hole.start), Units(end_of(hole)))
+    }
+  } by {
+    layouts.holes_are_joined(ledger.blocks, hole, hole)
   }
 }
 
-fn FirstFit.split_page(edit self, index: u32) {
-  (upper, last) = @pages[index].split()
-  boundary = last.end
-  halves = Halves { lower: @pages[index].largest(), upper: upper.largest(), boundary }
-  @pages.push(upper)
-  @bounds.push(Bounds { ..@bounds[index], low: boundary })
-  @bounds[index].reach = boundary
-  @bounds[index].high = boundary
-  @add_child(@bounds[index].link, u32(@pages.size - 1), halves, 0)
+proof fn are_clear(heap: FirstFit) {
+  require heap.is_valid()
+  claim every slot, block in heap.held {
+    block.size == 0 or heap.runs.is_clear(block.start, block.start + block.size)
+  } by {
+    prove heap.record.held.get(Slot(slot)) == span_of(heap.held, slot)
+    is_clear(heap.runs, heap.record, Span { start: block.start, size: block.size })
+  }
 }
 
-// The largest hole in each half of a page or a branch that was split, and the upper half's `low`.
-type Halves { lower: Units, upper: Units, boundary: Units }
+proof fn is_clear(runs: FreeRuns, ledger: Ledger, block: Span) {
+  require ledger.is_valid(), are_free(runs, ledger.blocks), ledger.blocks.has(block)
+  claim runs.is_clear(block.start, end_of(block))
 
-// Adds the upper half of the child at this link. A page's level is 0, and its parent's is 1.
-fn FirstFit.add_child(edit self, link: Link, child: u32, halves: Halves, level: Size) {
-  index = link / lanes
-  lane = Int(link % lanes)
-  @largest[index][lane] = halves.lower
-  rows.insert(edit @largest[index], lane + 1, halves.upper)
-  rows.insert(edit @children[index], lane + 1, child)
-  rows.insert(edit @lows[index], lane + 1, halves.boundary)
-  @link_children(index, level)
-  if @lows[index][lanes - 1] != unused { @split_branch(index, level + 1) }
+  prove every start: Units {
+    every end: Units {
+      not runs.has(start, end) or end <= block.start or start >= end_of(block)
+    }
+  } by {
+    unfold is_hole(ledger.blocks, hole_of(Run { start, end }))
+  }
 }
 
-fn FirstFit.split_branch(edit self, index: u32, level: Size) {
-  if index == @root {
-    @root = @add_branch([0; lanes], rows.starting_with(index, 0), rows.starting_with(0, unused))
-    @links[index] = @root * lanes
-    @depth += 1
+proof fn starts_in_run(runs: FreeRuns, ledger: Ledger, need: Units, run: Run) {
+  require ledger.is_valid(),
+    are_free(runs, ledger.blocks),
+    runs.has(run.start, run.end),
+    run.end - run.start >= need
+  require every other: Run {
+    not runs.has(other.start, other.end)
+      or other.end - other.start < need
+      or other.start >= run.start
   }
 
-  largest = rows.split(edit @largest[index], 0)
-  children = rows.split(edit @children[index], 0)
-  lows = rows.split(edit @lows[index], unused)
-  upper = @add_branch(largest, children, lows)
-  @link_children(upper, level - 1)
-  halves = Halves {
-    lower: rows.largest(@largest[index]),
-    upper: rows.largest(largest),
-    boundary: lows[0],
+  claim layouts.start_for(ledger.blocks, :first, need) == run.start
+
+  has_every_hole(runs, ledger)
+  prove every hole: Span {
+    not is_hole(ledger.blocks, hole) or hole.size < need or hole.start >= run.start
+  } by {
+    prove Run { start: Units(hole.start), end: Units(end_of(hole)) }.start == hole.start
   }
 
-  @add_child(@links[index], upper, halves, level)
+  if run.end == endless {
+    layouts.starts_on_top(ledger.blocks, :first, need)
+  } else {
+    layouts.starts_in_hole(ledger.blocks, :first, need, hole_of(run))
+  }
 }
 
-fn FirstFit.add_branch(edit self, largest: Row, children: Row, lows: Row) -> u32 {
-  @largest.push(largest)
-  @children.push(children)
-  @lows.push(lows)
-  @links.push(0)
-  u32(@links.size - 1)
+proof fn cutting(was: FreeRuns, now: FreeRuns, ledger: Ledger, run: Run, block: Span) {
+  require ledger.is_valid(), are_free(was, ledger.blocks), was.has(run.start, run.end)
+  require block.start == run.start,
+    block.size > 0,
+    end_of(block) <= min(run.end, placing.most_units)
+  require every start: Units {
+    every end: Units {
+      now.has(start, end)
+        == if end == run.end { start == end_of(block) < end } else { was.has(start, end) }
+    }
+  }
+
+  claim layouts.is_sound(ledger.blocks + [block]) and are_free(now, ledger.blocks + [block])
+
+  are_separate(was, ledger)
+  if run.end == endless {
+    layouts.appending(ledger.blocks, block)
+  } else {
+    layouts.cutting(ledger.blocks, hole_of(run), block)
+    prove every start: Units { start == run.start or not was.has(start, run.end) } by {
+      prove Run { start, end: run.end }.end == run.end
+    }
+  }
 }
 
-fn FirstFit.link_children(edit self, index: u32, child_level: Size) {
-  for lane in 0..first_at_least(@lows[index], unused) {
-    child = @children[index][lane]
-    link = index * lanes + u32(lane)
-    if child_level == 0 { @bounds[child].link = link } else { @links[child] = link }
+proof fn freeing(was: FreeRuns, now: FreeRuns, ledger: Ledger, block: Span) {
+  spec blocks = ledger.blocks
+
+  require ledger.is_valid(), are_free(was, blocks), blocks.has(block)
+  require now.is_joining_of(was, block.start, end_of(block))
+
+  claim are_free(now, layouts.without_block(blocks, block))
+
+  has_every_hole(was, ledger)
+  are_separate(was, ledger)
+  layouts.are_listed(blocks)
+  gaps = blocks.map(other => layouts.gap_below(blocks, other))
+  below = gaps.first_where(gap => is_hole(blocks, gap) and end_of(gap) == block.start)
+  above = gaps.first_where(gap => is_hole(blocks, gap) and gap.start == end_of(block))
+  layouts.surroundings(blocks, block, below, above)
+  (low, high) = (block.start - (below?.size else 0), end_of(block) + (above?.size else 0))
+  layouts.freeing(blocks, block, low, high)
+  prove was.has(Units(top(blocks)), endless)
+  prove every start: Units { was.joins_down(start, block.start) == (start == low) } by {
+    if below is some(hole) and was.has(start, Units(block.start)) {
+      layouts.holes_are_joined(blocks, hole, hole_of(Run { start, end: Units(block.start) }))
+    }
+  }
+
+  prove every end: Units {
+    was.joins_up(end_of(block), end)
+      == (end == if end_of(block) == top(blocks) { endless } else { high })
+  } by {
+    if above is some(hole) and end != endless and was.has(Units(end_of(block)), end) {
+      layouts.holes_are_joined(blocks, hole, hole_of(Run { start: Units(end_of(block)), end }))
+    }
   }
 }

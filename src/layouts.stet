@@ -95,6 +95,15 @@ pub proof fn holes_are_joined(blocks: [Span], a: Span, b: Span) {
   unfold is_hole(blocks, b)
 }
 
+pub proof fn are_listed(blocks: [Span]) {
+  require is_sound(blocks)
+  claim every hole: Span {
+    not is_hole(blocks, hole) or blocks.map(block => gap_below(blocks, block)).has(hole)
+  } by {
+    is_listed(blocks, hole)
+  }
+}
+
 proof fn is_listed(blocks: [Span], hole: Span) {
   require is_sound(blocks), is_hole(blocks, hole)
   claim blocks.map(block => gap_below(blocks, block)).has(hole)
