@@ -72,9 +72,29 @@ fn Tokens.add_any_line(edit self, line: [u8], policy: Policy) {
   @summary.digest = mixed(@summary.digest, hash(name), size)
 }
 
+// A request's need is its footprint in multiples of the alignment, unless that's too large.
+spec fn is_need_of(need: Int, size: u64, policy: Policy) -> Bool {
+  if policy.need(size) > min(1 << 56, most_units * policy.alignment) {
+    need == min((1 << 56) / policy.alignment, most_units) + 1
+  } else {
+    need * policy.alignment == policy.need(size)
+  }
+}
+
 fn need_of(size: u64, policy: Policy) -> Units {
+  claim is_need_of(result, size, policy)
+
   bytes = policy.footprint(size) else return too_large(policy)
   Units(min(bytes / policy.alignment, too_large(policy)))
+}
+
+// The same, with no division or branch.
+inline fn quick_need_of(size: Size, policy: Policy, shift: Int, most_need: Units) -> Units {
+  proved require 0 <= shift <= 56, policy.alignment == 1 << shift, most_need == too_large(policy)
+  claim is_need_of(result, u64(size), policy) by { cases shift }
+
+  proof unfold policy.need(u64(size))
+  Units(min((max(size + policy.header - 1, 0) >> shift) + 1, most_need))
 }
 
 const verbs = ["free ".bytes.load_le64_padded(), "alloc ".bytes.load_le64_padded()]
@@ -126,8 +146,8 @@ simd fn Tokens.add_usual_lines(edit self, text: [u8], from: Size, policy: Policy
     }
 
     size = number_of(digits & if_alloc)
-    units = min((max(size + policy.header - 1, 0) >> shift) + 1, most_need)
-    list.push(Token { name, hash: hash(name), need: Units(units) & u32.wrap(if_alloc) })
+    need = quick_need_of(size, policy, shift, most_need) & u32.wrap(if_alloc)
+    list.push(Token { name, hash: hash(name), need })
     digest = mixed(digest, hash(name), u64(size))
     at += length + 1
   }
