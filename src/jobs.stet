@@ -56,7 +56,7 @@ fn Job.answer_quickly(self, source: Source, tuning: Tuning) -> Answer {
   first =
     take found else return :no_failure(report.no_failure(peak * @policy.alignment, full_count))
   need = first.request.need * @policy.alignment
-  free_pieces = first.ending.free_pieces(@policy.alignment, @region)
+  free_pieces = first.free_pieces
   settings = Settings {
     policy: @policy,
     region: @region,

@@ -324,3 +324,49 @@ pub proof fn fit_below_top(blocks: [Span]) {
     prove top(without_block(blocks, highest)) <= highest.start
   }
 }
+
+// A block that's put past the top leaves a hole below it.
+pub proof fn skipping_ahead(blocks: [Span], block: Span) {
+  require is_sound(blocks), block.start >= top(blocks), block.size > 0
+  claim is_sound(blocks + [block]) and top(blocks + [block]) == end_of(block)
+  claim every other: Span {
+    is_skipped = other.size > 0 and other.start == top(blocks) and end_of(other) == block.start
+    is_hole(blocks + [block], other) == (is_skipped or is_hole(blocks, other))
+  } by {
+    unfold is_hole(blocks + [block], other)
+    unfold is_hole(blocks, other)
+  }
+}
+
+pub spec fn have_same_blocks(a: [Span], b: [Span]) -> Bool {
+  is_sound(a) and is_sound(b) and every block: Span { a.has(block) == b.has(block) }
+}
+
+// The order in which the blocks are listed doesn't matter.
+pub proof fn in_any_order(a: [Span], b: [Span]) {
+  require have_same_blocks(a, b)
+  claim top(a) == top(b) and total(a) == total(b)
+  claim every hole: Span { is_hole(a, hole) == is_hole(b, hole) } by {
+    unfold is_hole(a, hole)
+    unfold is_hole(b, hole)
+  }
+
+  prove every block in a { b.has(block) }
+  prove every block in b { a.has(block) }
+
+  add_up_alike(a, b)
+}
+
+proof fn add_up_alike(a: [Span], b: [Span]) {
+  require have_same_blocks(a, b)
+  decreases a.size
+  claim total(a) == total(b)
+
+  if a.first() is some(block) {
+    removing(a, block)
+    removing(b, block)
+    add_up_alike(without_block(a, block), without_block(b, block))
+  } else if b.first() is some(block) {
+    prove b.has(block)
+  }
+}

@@ -22,7 +22,7 @@ test "finds the request and the heap that the plain scan finds" (seed: u64) {
   expect found.log.block_count == failure.earlier_lifetimes()
   expect 2 * found.log.block_count - found.log.survivors.size == failure.events.size - 1
 
-  expect found.ending.free_pieces(policy.alignment, region) == plain.heap.free_pieces(region)
+  expect found.free_pieces == plain.heap.free_pieces(region)
 
   :alloc(size) = failure.request().action else panic("a failure ends with a request")
   smallest = found.ending.smallest_failing_region(found.request.need)

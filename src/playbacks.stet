@@ -340,3 +340,15 @@ inline fn Progress.mark_if_due(edit self, hole_count: Int) {
   since = @now.events - @marks[@marks.size - 1].events
   if is_checkpoint_due(since, usual_spacing, hole_count) { @marks.push(@now) }
 }
+
+// The count of units in use tells a full heap from a scattered one.
+pub proof fn counts_right(playback: Playback, step: Step) {
+  spec track = playback.track
+
+  require track.answer(step) is some(:scattered | :full)
+
+  claim (track.answer(step) == :scattered) == (step.need <= track.region - playback.progress.used)
+
+  tracks.what_is_true(track, playback.ledger(), playback.progress.now.peak)
+  unfold track.policy().need(step.need)
+}

@@ -208,3 +208,20 @@ proof fn is_still_chosen(blocks: [Span], fit: Fit, need: Int, hole: Span, alignm
 
   layouts.starts_in_hole(bytes, fit, wanted, scaled(hole, alignment))
 }
+
+pub proof fn in_any_order(a: [Span], b: [Span], alignment: Size) {
+  spec first = in_bytes(a, alignment)
+  spec second = in_bytes(b, alignment)
+
+  require layouts.have_same_blocks(a, b), alignment > 0, times(top(b), alignment) <= 1 << 56
+
+  claim top(first) == top(second) and total(first) == total(second)
+  claim every hole: Span { is_hole(first, hole) == is_hole(second, hole) }
+
+  layouts.in_any_order(a, b)
+  scales(a, alignment)
+  scales(b, alignment)
+  prove every block in a { b.has(block) and second.has(scaled(block, alignment)) }
+  prove every block in b { a.has(block) and first.has(scaled(block, alignment)) }
+  layouts.in_any_order(first, second)
+}

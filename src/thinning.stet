@@ -33,7 +33,7 @@ type Thinning {
 pub fn thin(take found: Found, settings: Settings) -> Thinned {
   claim result.begun.work.budget == settings.budget
 
-  Found { log, request, ending } = take found
+  Found { log, request, ending, .. } = take found
   policy = settings.policy
   units = region_units(policy, settings.region)
   pass = Pass(Selection.all(log.block_count))
