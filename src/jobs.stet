@@ -2,6 +2,7 @@
 //
 // The plain path can do any job. The quick path gives the very same answer for a long trace, unless
 // its heap is too large, and leaves the last of the search to the plain one.
+import ./cuts
 import ./failures { Failure }
 import ./free_list { Policy }
 import ./intake { Intake }
@@ -46,7 +47,9 @@ fn Job.answer_plainly(self, text: [u8]) -> Answer {
     full_count: scan.full_count,
   }
 
-  :report(report.whole(trace, original, shrink(failure, @budget)))
+  shrunk = shrink(failure, @budget)
+  proof cuts.in_turn(shrunk.failure.events, failure.events, trace.events)
+  :report(report.whole(trace, original, shrunk))
 }
 
 fn Job.answer_quickly(self, source: Source, tuning: Tuning) -> Answer {
@@ -73,6 +76,7 @@ fn Job.answer_quickly(self, source: Source, tuning: Tuning) -> Answer {
   trace.renumber_lines(excerpt.line_numbers)
 
   failure = Failure { policy: @policy, region: thinned.region, events: trace.events }
+  proof cuts.by_resizing(trace.events, trace.events)
   request = failure.request().block
   shrunk = if thinned.is_out_of_budget {
     Shrunk { failure, is_minimal: false, work: thinned.begun.work }

@@ -6,6 +6,7 @@ import ./logs { Log }
 import ./passes { Pass }
 import ./placing { Units }
 import ./selections { Selection }
+import ./shrink { Work }
 import ./trials { Course, Trial }
 
 // What a candidate has to do: have this need refused, in this region or a smaller one.
@@ -35,25 +36,50 @@ pub fn Judge.forget(edit self) {
   @verdicts.clear()
 }
 
-// `ending` is that of the pass's shortest trace so far, and `paid` is all the work that the search
-// has counted, with this candidate's.
+// `ending` is that of the pass's shortest trace so far, and `work` has counted this candidate.
 pub fn Judge.decide(
   edit self,
   log: Log,
   pass: Pass,
   ending: Frozen<Ending>,
-  paid: Size,
+  edit work: Work,
 ) -> Verdict {
+  proved require @replayed <= work.spent
+  claim @replayed <= work.spent and work.budget == old work.budget
+  claim never uses Trial.advance except [Judge.run]
+
   loop {
+    invariant @replayed <= work.spent and work.budget == old work.budget
+
     if @known(log, pass, ending) is some(verdict) { return verdict }
+
+    // A candidate's count should cover its replay. If it ever didn't, the rest would be paid for.
+    if work.spent == @replayed { work.pay_for_replay(max(@pace.slice, 1)) }
     outlook = @look_ahead(log, pass, ending)
     @drop_trials(log, pass, outlook)
-    var turns = @choose_turns(log, outlook, paid)
-    for edit turn in turns { turn.trial = @trials.swap_remove(turn.course) }
-    turns.parallel_each((_, edit turn) => @run(log, edit turn))
-    for turn in take turns { @finish(turn) }
+    @take_turns(log, @choose_turns(log, outlook, allowance: work.spent - @replayed))
   }
 }
+
+fn Judge.take_turns(edit self, log: Log, take chosen: List<Turn>) {
+  claim @replayed <= old @replayed + most_replayed(chosen)
+
+  spec given = chosen
+  var turns = chosen
+  for at, edit turn in turns { turn.trial = @trials.swap_remove(turn.course) }
+
+  prove every at, turn in turns { turn.most_events == given[at].most_events }
+  turns.parallel_each((_, edit turn) => @run(log, edit turn))
+  spec done = turns
+  prove every at, turn in turns { turn.replayed <= given[at].most_events }
+  for at, turn in take turns {
+    invariant @replayed <= old @replayed + most_replayed(given[..at])
+
+    @finish(turn)
+  }
+}
+
+spec fn most_replayed(turns: [Turn]) -> Int { turns.sum(turn => turn.most_events) }
 
 // Returns the verdict on the pass's candidate, unless that needs more replaying.
 fn Judge.known(edit self, log: Log, pass: Pass, ending: Frozen<Ending>?) -> Verdict? {
@@ -114,25 +140,29 @@ fn Guess.if_still_failing(self, take ending: Frozen<Ending>?, chance: F64) -> Gu
 
 // The first turn is for the verdict that's wanted now. The others may turn out to be wasted, so
 // they only get work that the search has counted and then been spared. That keeps it within its
-// budget.
-fn Judge.choose_turns(self, log: Log, outlook: [List<Course>], paid: Size) -> List<Turn> {
-  first = @next_turn(log, outlook[0], @pace.slice)
-  owed = log.event_count(outlook[0][outlook[0].size - 1].blocks) - first.done
-  var spare = paid - @replayed - owed
+// budget. The allowance is all that has been counted and not yet done.
+fn Judge.choose_turns(self, log: Log, outlook: [List<Course>], allowance: Size) -> List<Turn> {
+  claim most_replayed(result) <= allowance
+
+  first = @next_turn(log, outlook[0], 0)
+  owed = Size(log.event_count(outlook[0][outlook[0].size - 1].blocks) + 1 - first.done)
 
   // All the turns wait for the longest, so none should be much longer than the first.
   first_size = log.event_count(first.course.blocks) - first.done
   slice = first_size.clamp(@pace.slice.ceil_div(8), @pace.slice)
-  var turns: List<Turn> = [first]
+  var guesses = List<Turn>(), left = allowance
   for courses in outlook[1..] {
-    if turns.size == @pace.cores or spare < slice { break }
+    invariant left + most_replayed(guesses) == allowance
+
+    if guesses.size + 1 == @pace.cores or left - owed < slice { break }
     turn = @next_turn(log, courses, slice)
-    if turns.any(other => other.clashes_with(turn)) { continue }
-    turns.push(turn)
-    spare -= slice
+    if first.clashes_with(turn) or guesses.any(other => other.clashes_with(turn)) { continue }
+    guesses.push(turn)
+    left -= slice
   }
 
-  turns
+  guesses.insert(0, Turn { ..first, most_events: min(@pace.slice, left) })
+  guesses
 }
 
 fn Question.verdict(self, take ending: Ending) -> Verdict {
@@ -174,6 +204,8 @@ fn Turn.clashes_with(self, other: Turn) -> Bool {
 
 // Works on the first course that's unfinished, from the trial that has come furthest along it.
 fn Judge.next_turn(self, log: Log, courses: [Course], most_events: Size) -> Turn {
+  claim result.most_events == most_events
+
   last = courses.size - 1
   next = courses[..last].find_where(course => not @has_finished(log, course)) else last
   var turn = Turn { course: courses[next], is_candidate: next == last, most_events }
@@ -207,14 +239,17 @@ fn Judge.has_finished(self, log: Log, course: Course) -> Bool {
 }
 
 fn Judge.run(self, log: Log, edit turn: Turn) {
+  claim turn.most_events == old turn.most_events and turn.replayed <= turn.most_events
+  claim Trial.advance.calls.size == 1
+    and last Trial.advance returned count
+    and count == turn.replayed
+
   if turn.checkpoint is some(course) {
     turn.trial = @trials.get(course) else panic("a checkpoint stays while a turn copies it")
   }
 
   var trial = turn.trial.take() else Trial(@question.fit, @question.region)
-  before = trial.events()
-  trial.advance(log, turn.course, turn.most_events)
-  turn.replayed = trial.events() - before
+  turn.replayed = trial.advance(log, turn.course, turn.most_events)
   if turn.is_candidate and trial.has_finished(log, turn.course) {
     turn.verdict = if trial.is_refused {
       :gone
@@ -227,6 +262,8 @@ fn Judge.run(self, log: Log, edit turn: Turn) {
 }
 
 fn Judge.finish(edit self, take turn: Turn) {
+  claim @replayed == old @replayed + turn.replayed
+
   Turn { course, trial, replayed, verdict, .. } = take turn
   @replayed += replayed
   if take verdict is some(known) { @verdicts[course.blocks] = known }

@@ -1,4 +1,5 @@
 // The text that the command prints. All that isn't an event is a comment, so a report is a trace.
+import ./cuts { is_cut_from }
 import ./diagrams { NamedSpan, Scale }
 import ./failures { Failure, Scan }
 import ./holes { Span }
@@ -22,6 +23,10 @@ pub data Original {
 // The trace needs only the original request and the blocks of the result.
 pub fn whole(trace: Trace, original: Original, shrunk: Shrunk) -> Text {
   proved require frees_only_allocated(shrunk.failure.events)
+  proved require is_cut_from(shrunk.failure.events, trace.events),
+    shrunk.failure.region <= original.region
+  proved require not shrunk.is_minimal or shrunk.failure.is_minimal()
+  claim shrunk.failure.is_real()
 
   first_failure(trace, original) + short_trace(trace, original, shrunk)
 }
@@ -41,6 +46,7 @@ fn first_failure(trace: Trace, original: Original) -> Text {
 // Describes the search, and lists the short trace.
 fn short_trace(trace: Trace, original: Original, shrunk: Shrunk) -> Text {
   proved require frees_only_allocated(shrunk.failure.events)
+  claim shrunk.failure.is_real()
 
   failure = shrunk.failure
   scan = failure.confirm()

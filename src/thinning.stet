@@ -31,7 +31,8 @@ type Thinning {
 }
 
 pub fn thin(take found: Found, settings: Settings) -> Thinned {
-  claim result.begun.work.budget == settings.budget
+  claim result.replayed <= result.begun.work.spent <= result.begun.work.budget == settings.budget
+  claim result.region <= result.begun.given_region == settings.region
 
   Found { log, request, ending, .. } = take found
   policy = settings.policy
@@ -53,6 +54,7 @@ pub fn thin(take found: Found, settings: Settings) -> Thinned {
   if thinning.has_adopted {
     smallest = thinning.ending.smallest_failing_region(request.need) else panic("it still fails")
     region = smallest * policy.alignment
+    if region > settings.region { panic("it fails in the given region or a smaller one") }
   }
 
   portion_count = thinning.pass.portion_count
@@ -66,14 +68,19 @@ pub fn thin(take found: Found, settings: Settings) -> Thinned {
 }
 
 fn Thinning.run(edit self, few_blocks: Size) {
+  proved require @judge.replayed <= @work.spent
+  claim @judge.replayed <= @work.spent and @work.budget == old @work.budget
+
   loop {
+    invariant @judge.replayed <= @work.spent and @work.budget == old @work.budget
+
     if @pass.is_starting() {
       if @is_sparse() or @is_too_fine() { @compact() }
       if @pass.blocks.count <= few_blocks or @is_too_fine() { return }
     }
 
     @work.pay_for_replay(@cost())
-    verdict = @judge.decide(@log, @pass, @ending, @work.spent)
+    verdict = @judge.decide(@log, @pass, @ending, edit @work)
     if verdict is :still_fails(ending) { (@ending, @has_adopted) = (ending, true) }
     @pass = @pass.after(verdict is :still_fails(_))
   }

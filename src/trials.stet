@@ -6,6 +6,7 @@ import ./logs { Log }
 import ./placing { Units }
 import ./playbacks { Playback, Stretch }
 import ./selections { Selection }
+import ./traces { Event }
 
 // The lifetimes of these blocks, up to where the log allocates the block `until`.
 pub data Course { blocks: Selection, until: Size }
@@ -28,7 +29,13 @@ pub type Trial {
 pub fn Trial.new(fit: Fit, region: Units) -> Trial { Trial { playback: Playback(fit, region) } }
 
 // Counts the events that have been replayed, including those before its checkpoint.
-pub fn Trial.events(self) -> Size { @playback.progress.now.events }
+pub fn Trial.events(self) -> Size {
+  claim result == @applied().size
+
+  @playback.progress.now.events
+}
+
+pub spec fn Trial.applied(self) -> [Event] { @playback.track.events }
 
 pub fn Trial.has_finished(self, log: Log, course: Course) -> Bool {
   if @is_refused or @part == log.parts.size { return true }
@@ -36,11 +43,16 @@ pub fn Trial.has_finished(self, log: Log, course: Course) -> Bool {
   @block == course.until and @at < segment.size() and segment.is_alloc(@at)
 }
 
-// Goes through at most this many of the log's events.
-pub fn Trial.advance(edit self, log: Log, course: Course, most_events: Size) {
-  if @events() == 0 { @seek(log, course.blocks.start()) }
+// Goes through at most this many of the log's events, and returns how many it applied to the heap.
+pub fn Trial.advance(edit self, log: Log, course: Course, most_events: Size) -> Size {
+  claim result == @applied().size - (old self).applied().size and result <= most_events
+
+  before = @events()
+  if before == 0 { @seek(log, course.blocks.start()) }
   var left = most_events
   while left > 0 and not @has_finished(log, course) {
+    invariant @applied().size - before <= most_events - left
+
     part = log.parts[@part]
     @playback.add_slots(part.slot_count)
     to = min(@at + left, part.segment.size())
@@ -58,6 +70,8 @@ pub fn Trial.advance(edit self, log: Log, course: Course, most_events: Size) {
     @is_refused = stop.is_refused
     (@part, @at) = if stop.at == part.segment.size() { (@part + 1, 0) } else { (@part, stop.at) }
   }
+
+  @events() - before
 }
 
 // While the heap is empty, the parts before its first block can be skipped.

@@ -54,11 +54,7 @@ test "an ending tells where its first blocks would end up by themselves" (seed: 
 
 fn finish(take start: Trial, log: Log, course: Course, slice: Size) -> Trial {
   var trial = start
-  while not trial.has_finished(log, course) {
-    before = trial.events()
-    trial.advance(log, course, slice)
-    expect trial.events() - before <= slice
-  }
+  while not trial.has_finished(log, course) { expect trial.advance(log, course, slice) <= slice }
 
   trial
 }
