@@ -1,6 +1,6 @@
 // Copies a few of a log's blocks into a log of their own, so that replays needn't pass over the
 // rest.
-import ./logs { Log, Part, Survivor }
+import ./logs { Log, Part, Survivor, are_numbered }
 import ./placing { Slot, Units }
 import ./segments { Segment, Step }
 import ./selections { Selection }
@@ -45,13 +45,13 @@ type Writer {
   event_count: Size = 0,
   block_count: Size = 0,
 }
+  claim are_numbered(@parts, @block_count)
 
 fn Writer.allocate(edit self, need: Units) -> Slot {
   slot = @spare.pop() else Slot(@owners.size)
   @owners.grow_to(slot + 1, none)
   @owners[slot] = @block_count
   @push(Step { slot, need })
-  @block_count += 1
   slot
 }
 
@@ -75,6 +75,7 @@ fn Writer.push(edit self, step: Step) {
   part.segment.push(step)
   part.slot_count = @owners.size
   @event_count += 1
+  @block_count += Int(step.need > 0)
 }
 
 fn Writer.finish(take self) -> Log {
@@ -83,6 +84,5 @@ fn Writer.finish(take self) -> Log {
     if owner is some(block) { survivors.push(Survivor { block, slot: Slot(slot) }) }
   }
 
-  survivors.sort_by_int(survivor => survivor.block)
-  Log { parts: take @parts, block_count: @block_count, survivors }
+  Log(take @parts, @block_count, survivors)
 }

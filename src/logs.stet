@@ -8,7 +8,7 @@ import ./placing { Slot, TooLarge, Units, most_units }
 import ./playbacks { Playback, Stretch }
 import ./readings { Reading, reading }
 import ./scaling { in_bytes }
-import ./segments { Segment, Step }
+import ./segments { Segment, Step, requests_in }
 import ./selections { Run, Selection }
 import ./tracks { Track, empty_track }
 
@@ -18,10 +18,30 @@ pub data Part { segment: Segment, slot_count: Size, first_event: Size, first_blo
 // A block that's never freed.
 pub data Survivor { block: Size, slot: Slot }
 
-pub data Log {
-  parts: List<Part>,
-  block_count: Size,
-  survivors: List<Survivor>,  // In order.
+pub type Log {
+  pub readonly parts: List<Part>,
+  pub readonly block_count: Size,
+  pub readonly survivors: List<Survivor>,  // In order.
+}
+  claim are_numbered(@parts, @block_count)
+
+// The blocks are numbered from 0, in the order of their requests.
+pub spec fn are_numbered(parts: [Part], block_count: Int) -> Bool {
+  block_count == first_block(parts, parts.size)
+    and every at, part in parts { part.first_block == first_block(parts, at) }
+}
+
+pub spec fn first_block(parts: [Part], at: Int) -> Int {
+  if not 0 < at <= parts.size { return 0 }
+  parts[at - 1].first_block + requests_in(parts[at - 1].segment.steps)
+}
+
+pub fn Log.new(take parts: List<Part>, block_count: Size, take survivors: List<Survivor>) -> Log {
+  proved require are_numbered(parts, block_count)
+
+  var sorted = survivors
+  sorted.sort_by_int(survivor => survivor.block)
+  Log { parts, block_count, survivors: sorted }
 }
 
 pub fn Log.slot_count(self) -> Size { @parts.last()?.slot_count else 0 }
@@ -60,12 +80,14 @@ pub type Recorder {
   playback: Playback,
   parts: List<Part> = [],
   event_count: Size = 0,
+  block_count: Size = 0,
   blocks: List<Size> = [],  // By slot, the latest block to be put there.
   pub readonly request: Request? = none,
   pub readonly full_count: Size = 0,  // How many requests were refused for lack of free bytes.
   pub readonly steps: ProofOnly<List<Step>> = proof_only([]),  // All those before the request.
 }
   claim @is_up_to(@steps) and @event_count == @steps.size
+  claim are_numbered(@parts, @block_count)
   // The request is refused from scattered space, and is the first that is.
   claim if @request is some(request) {
     request.event == @steps.size
@@ -112,14 +134,15 @@ pub fn Recorder.add(edit self, take segment: Segment, slot_count: Size) {
   }
 
   spec given = segment.steps
-  first_block = @playback.progress.now.blocks
-  var part = Part { segment, slot_count, first_event: @event_count, first_block }, from = 0
+  var part = Part { segment, slot_count, first_event: @event_count, first_block: @block_count }
+  var from = 0, served = 0
   units = region_units(@policy, @region)
   @playback.add_slots(slot_count)
   @blocks.grow_to(slot_count, 0)
   loop {
     invariant 0 <= from <= given.size and @is_up_to(@steps + given[..from])
     invariant part.segment.steps.size == given.size and part.segment.steps[from..] == given[from..]
+    invariant served == requests_in(part.segment.steps[..from]) and part.first_block == @block_count
     invariant @request is none and @steps == old @steps and @event_count == @steps.size
 
     stretch = Stretch { from, to: part.segment.size(), requests: part.segment.size() }
@@ -132,6 +155,8 @@ pub fn Recorder.add(edit self, take segment: Segment, slot_count: Size) {
       from,
       stop.at,
     )
+    served += stop.requests
+    prove served == requests_in(part.segment.steps[..stop.at])
     if not stop.is_refused { break }
 
     // If the real region is larger, a refusal here proves nothing.
@@ -157,6 +182,7 @@ pub fn Recorder.add(edit self, take segment: Segment, slot_count: Size) {
   }
 
   @event_count += part.segment.size()
+  @block_count += served
   @steps = proof_only(@steps + given[..part.segment.steps.size])
   @parts.push(part)
 }
@@ -189,9 +215,7 @@ pub fn Recorder.finish(take self) -> Found? {
   }
 
   prove layouts.have_same_blocks(spans_of(remnants), ledger.blocks)
-  survivors.sort_by_int(survivor => survivor.block)
-  progress = @playback.progress
-  ending = Ending(remnants, progress)
+  ending = Ending(remnants, @playback.progress)
   free_pieces = ending.free_pieces(@policy.alignment, @region)
   proof {
     scaling.fits_region(layouts.top(ledger.blocks), @policy.alignment, @region)
@@ -205,8 +229,7 @@ pub fn Recorder.finish(take self) -> Found? {
     }
   }
 
-  log = Log { parts: take @parts, block_count: progress.now.blocks, survivors }
-  Found { log, request, ending, free_pieces }
+  Found { log: Log(take @parts, @block_count, survivors), request, ending, free_pieces }
 }
 
 // The spans are the blocks of the slots below this one.

@@ -7,7 +7,7 @@ import ./ledgers { Ledger }
 import ./lifetimes { frees_only_allocated }
 import ./placing { Extent, Placing, Slot, Units, most_units }
 import ./replay { is_checkpoint_due, usual_spacing }
-import ./segments { Segment, Step }
+import ./segments { Segment, Step, requests_in }
 import ./tracks { Track, empty_track }
 import ./worst_fit { WorstFit }
 
@@ -140,6 +140,7 @@ pub spec fn plays(
 ) -> Bool {
   stretch.from <= stop.at <= max(stretch.from, min(stretch.to, steps.size))
     and identical(after, before.along(steps, stretch.from, stop.at, true))
+    and counts_requests(steps, stretch, stop)
     and after.events.size - before.events.size <= stop.at - stretch.from
     and (every at in stretch.from..stop.at {
       before.along(steps, stretch.from, at, true).answer(steps[at]) is none | some(:served(_))
@@ -149,6 +150,15 @@ pub spec fn plays(
         and after.answer(steps[stop.at]) is some(:scattered | :full)
     } else {
       stop.at >= stretch.to or stop.requests == stretch.requests <= stop.at - stretch.from
+    }
+}
+
+spec fn counts_requests(steps: [Step], stretch: Stretch, stop: Stop) -> Bool {
+  stop.requests + Int(stop.is_refused) <= stretch.requests
+    and if stop.at > stretch.from {
+      stop.at <= steps.size and stop.requests == requests_in(steps[stretch.from..stop.at])
+    } else {
+      stop.requests == 0
     }
 }
 
@@ -174,6 +184,7 @@ pub spec fn passes_over(
   stretch.from <= stop.at <= stretch.to
     and not stop.is_refused
     and identical(after, before.along(steps, stretch.from, stop.at, false))
+    and counts_requests(steps, stretch, stop)
     and after.events.size - before.events.size <= stop.at - stretch.from
 }
 
@@ -198,7 +209,12 @@ simd fn play_on<H: Placing>(
     invariant stretch.from <= at <= max(stretch.from, min(stretch.to, segment.steps.size))
     invariant identical(track, (old track).along(segment.steps, stretch.from, at, true))
     invariant track.events.size - (old track).events.size <= at - stretch.from
-    invariant progress.now.blocks - first_block <= at - stretch.from
+    invariant 0 <= progress.now.blocks - first_block <= min(at - stretch.from, stretch.requests)
+    invariant counts_requests(segment.steps, stretch, Stop {
+      at,
+      requests: Size(progress.now.blocks - first_block),
+    })
+
     invariant every i in stretch.from..at {
       (old track).along(segment.steps, stretch.from, i, true).answer(segment.steps[i]) is none
         | some(:served(_))
@@ -252,6 +268,8 @@ simd fn pass_over_on<H: Placing>(
   for at in stretch.from..stretch.to {
     invariant is_in_step(heap, progress, track)
     invariant identical(track, (old track).along(segment.steps, stretch.from, at, false))
+    invariant 0 <= requests <= stretch.requests
+      and counts_requests(segment.steps, stretch, Stop { at, requests: Size(requests) })
     invariant track.events.size - (old track).events.size <= at - stretch.from
 
     prefetch(heap, segment, at)

@@ -5,6 +5,8 @@ import ./placing { Slot, Units }
 // So to drop a lifetime, a replay only has to pass over its allocation.
 pub data Step { slot: Slot, need: Units }
 
+pub spec fn requests_in(steps: [Step]) -> Int { steps.count(step => step.need > 0) }
+
 type Shift = Int where 0 <= it < 32
 
 // A need that didn't fit in its event's code.
