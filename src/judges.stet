@@ -7,6 +7,7 @@ import ./passes { Pass }
 import ./placing { Units }
 import ./selections { Selection }
 import ./shrink { Work }
+import ./tracks { empty_track }
 import ./trials { Course, Trial }
 
 // What a candidate has to do: have this need refused, in this region or a smaller one.
@@ -28,10 +29,26 @@ pub type Judge {
   pub readonly replayed: Size = 0,  // How many events have really been replayed.
 }
 
-pub fn Judge.new(question: Question, pace: Pace) -> Judge { Judge { question, pace } }
+// Each trial, wherever it was copied from, is as a replay of its course from the log's start.
+pub spec fn Judge.follows(self, log: Log) -> Bool {
+  every course, trial in @trials { @question.is_tried_by(trial, log, course) }
+}
+
+spec fn Question.is_tried_by(self, trial: Trial?, log: Log, course: Course) -> Bool {
+  given = trial else return true
+  given.follows(log, course) and identical(given.start(), empty_track(@fit, @region))
+}
+
+pub fn Judge.new(question: Question, pace: Pace) -> Judge {
+  claim result.replayed == 0 and every log: Log { result.follows(log) }
+
+  Judge { question, pace }
+}
 
 // This has to be called before it's given another log.
 pub fn Judge.forget(edit self) {
+  claim @replayed == old @replayed and every log: Log { @follows(log) }
+
   @trials.clear()
   @verdicts.clear()
 }
@@ -44,12 +61,13 @@ pub fn Judge.decide(
   ending: Frozen<Ending>,
   edit work: Work,
 ) -> Verdict {
-  proved require @replayed <= work.spent
+  proved require @follows(log), @replayed <= work.spent
+  claim @follows(log)
   claim @replayed <= work.spent and work.budget == old work.budget
   claim never uses Trial.advance except [Judge.run]
 
   loop {
-    invariant @replayed <= work.spent and work.budget == old work.budget
+    invariant @follows(log) and @replayed <= work.spent and work.budget == old work.budget
 
     if @known(log, pass, ending) is some(verdict) { return verdict }
 
@@ -62,20 +80,32 @@ pub fn Judge.decide(
 }
 
 fn Judge.take_turns(edit self, log: Log, take chosen: List<Turn>) {
-  claim @replayed <= old @replayed + most_replayed(chosen)
+  proved require @follows(log), every turn in chosen { turn.is_planned() }
+  claim @follows(log) and @replayed <= old @replayed + most_replayed(chosen)
 
   spec given = chosen
   var turns = chosen
-  for at, edit turn in turns { turn.trial = @trials.swap_remove(turn.course) }
+  for at in 0..turns.size {
+    invariant @follows(log) and turns.size == given.size
+    invariant every i, turn in turns {
+      turn.most_events == given[i].most_events
+        and turn.has_right_checkpoint()
+        and @question.is_tried_by(turn.trial, log, turn.course)
+    }
 
-  prove every at, turn in turns { turn.most_events == given[at].most_events }
+    turns[at].trial = @trials.swap_remove(turns[at].course)
+  }
+
   turns.parallel_each((_, edit turn) => @run(log, edit turn))
-  spec done = turns
-  prove every at, turn in turns { turn.replayed <= given[at].most_events }
+  prove every at, turn in turns {
+    turn.replayed <= given[at].most_events and @question.is_tried_by(turn.trial, log, turn.course)
+  }
+
   for at, turn in take turns {
+    invariant @follows(log) and @question == old @question
     invariant @replayed <= old @replayed + most_replayed(given[..at])
 
-    @finish(turn)
+    @finish(proof_only(log), turn)
   }
 }
 
@@ -142,7 +172,7 @@ fn Guess.if_still_failing(self, take ending: Frozen<Ending>?, chance: F64) -> Gu
 // they only get work that the search has counted and then been spared. That keeps it within its
 // budget. The allowance is all that has been counted and not yet done.
 fn Judge.choose_turns(self, log: Log, outlook: [List<Course>], allowance: Size) -> List<Turn> {
-  claim most_replayed(result) <= allowance
+  claim most_replayed(result) <= allowance and every turn in result { turn.is_planned() }
 
   first = @next_turn(log, outlook[0], 0)
   owed = Size(log.event_count(outlook[0][outlook[0].size - 1].blocks) + 1 - first.done)
@@ -153,6 +183,7 @@ fn Judge.choose_turns(self, log: Log, outlook: [List<Course>], allowance: Size) 
   var guesses = List<Turn>(), left = allowance
   for courses in outlook[1..] {
     invariant left + most_replayed(guesses) == allowance
+    invariant every turn in guesses { turn.is_planned() }
 
     if guesses.size + 1 == @pace.cores or left - owed < slice { break }
     turn = @next_turn(log, courses, slice)
@@ -197,6 +228,13 @@ type Turn {
   verdict: Verdict? = none,
 }
 
+spec fn Turn.is_planned(self) -> Bool { @trial is none and @has_right_checkpoint() }
+
+spec fn Turn.has_right_checkpoint(self) -> Bool {
+  checkpoint = @checkpoint else return true
+  checkpoint.is_start_of(@course)
+}
+
 // A turn has its trial to itself while it runs.
 fn Turn.clashes_with(self, other: Turn) -> Bool {
   @course == other.course or @course == other.checkpoint or @checkpoint == other.course
@@ -204,13 +242,15 @@ fn Turn.clashes_with(self, other: Turn) -> Bool {
 
 // Works on the first course that's unfinished, from the trial that has come furthest along it.
 fn Judge.next_turn(self, log: Log, courses: [Course], most_events: Size) -> Turn {
-  claim result.most_events == most_events
+  claim result.most_events == most_events and result.is_planned()
 
   last = courses.size - 1
   next = courses[..last].find_where(course => not @has_finished(log, course)) else last
   var turn = Turn { course: courses[next], is_candidate: next == last, most_events }
   turn.done = @trials.get(turn.course)?.events() else 0
   for course, trial in @trials {
+    invariant turn.most_events == most_events and turn.is_planned()
+
     if trial.events() > turn.done
         and trial.has_finished(log, course)
         and course.leads_to(turn.course) {
@@ -224,6 +264,9 @@ fn Judge.next_turn(self, log: Log, courses: [Course], most_events: Size) -> Turn
 // Besides those that are wanted, this keeps earlier passes' checkpoints until the present pass has
 // made its own, since each of those is then only a short replay away.
 fn Judge.drop_trials(edit self, log: Log, pass: Pass, outlook: [List<Course>]) {
+  proved require @follows(log)
+  claim @follows(log) and @replayed == old @replayed
+
   wanted = Set.of(outlook.flatten())
   whole = Course { blocks: pass.blocks, until: pass.blocks.end() }
   saved = outlook[0][..outlook[0].size - 1].last_where(course => @has_finished(log, course))
@@ -239,6 +282,10 @@ fn Judge.has_finished(self, log: Log, course: Course) -> Bool {
 }
 
 fn Judge.run(self, log: Log, edit turn: Turn) {
+  proved require @follows(log),
+    turn.has_right_checkpoint(),
+    @question.is_tried_by(turn.trial, log, turn.course)
+  claim @question.is_tried_by(turn.trial, log, turn.course)
   claim turn.most_events == old turn.most_events and turn.replayed <= turn.most_events
   claim Trial.advance.calls.size == 1
     and last Trial.advance returned count
@@ -246,6 +293,7 @@ fn Judge.run(self, log: Log, edit turn: Turn) {
 
   if turn.checkpoint is some(course) {
     turn.trial = @trials.get(course) else panic("a checkpoint stays while a turn copies it")
+    proof if turn.trial is some(saved) { trials.can_go_on(saved, log, course, turn.course) }
   }
 
   var trial = turn.trial.take() else Trial(@question.fit, @question.region)
@@ -261,8 +309,9 @@ fn Judge.run(self, log: Log, edit turn: Turn) {
   turn.trial = trial
 }
 
-fn Judge.finish(edit self, take turn: Turn) {
-  claim @replayed == old @replayed + turn.replayed
+fn Judge.finish(edit self, log: ProofOnly<Log>, take turn: Turn) {
+  proved require @follows(log), @question.is_tried_by(turn.trial, log, turn.course)
+  claim @follows(log) and @question == old @question and @replayed == old @replayed + turn.replayed
 
   Turn { course, trial, replayed, verdict, .. } = take turn
   @replayed += replayed

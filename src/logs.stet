@@ -47,6 +47,8 @@ pub fn Log.new(take parts: List<Part>, block_count: Size, take survivors: List<S
 pub fn Log.slot_count(self) -> Size { @parts.last()?.slot_count else 0 }
 
 pub fn Log.part_with(self, block: Size) -> Size {
+  claim result < @parts.size and @parts[result].first_block <= block
+
   @parts.partition_point(part => part.first_block <= block) - 1
 }
 

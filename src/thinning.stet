@@ -68,10 +68,11 @@ pub fn thin(take found: Found, settings: Settings) -> Thinned {
 }
 
 fn Thinning.run(edit self, few_blocks: Size) {
-  proved require @judge.replayed <= @work.spent
+  proved require @judge.follows(@log), @judge.replayed <= @work.spent
   claim @judge.replayed <= @work.spent and @work.budget == old @work.budget
 
   loop {
+    invariant @judge.follows(@log)
     invariant @judge.replayed <= @work.spent and @work.budget == old @work.budget
 
     if @pass.is_starting() {
