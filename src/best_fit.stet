@@ -3,11 +3,11 @@
 import sorted { SortedMap }
 import ./chains { Chain, Gap }
 import ./free_list { Fit }
+import ./layouts
 import ./ledgers { Ledger, empty_ledger }
 import ./placing { Extent, Placing, Slot, Units, most_units }
 import ./queues { Queue, no_rank }
 import ./size_sets { SizeSet, size_limit }
-import ./layouts
 
 pub type BestFit { chain: Chain, index: Index }
 
@@ -55,7 +55,6 @@ pub BestFit is Placing {
     hole = @index.least_queued(need) else return @allocate_large(slot, need, region)
     proof chains.starts_in_gap(@chain, :best, need, hole)
     left = @chain.cut(hole.owner, slot, need)
-    proof chains.has_every_hole(@chain)
     @index.remove_least(hole.size, @chain)
     if left.size > 0 { @index.add(left, @chain) }
     left.start
@@ -95,7 +94,6 @@ simd fn BestFit.allocate_large(edit self, slot: Slot, need: Units, region: Units
 
   proof chains.starts_in_gap(@chain, :best, need, hole)
   left = @chain.cut(hole.owner, slot, need)
-  proof chains.has_every_hole(@chain)
   @index.remove_large(hole)
   if left.size > 0 { @index.add(left, @chain) }
   left.start

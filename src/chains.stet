@@ -77,9 +77,6 @@ pub proof fn has_every_hole(chain: Chain) {
         and gap.start + gap.size < top(blocks) <= most_units
         and gap.owner < 1 << slot_bits
     }
-  } by {
-    prove has_right_gap(chain.links, gap.owner, blocks)
-    layouts.holes_are_joined(blocks, gap.span(), gap.span())
   }
 
   claim every hole: Span {
@@ -87,14 +84,8 @@ pub proof fn has_every_hole(chain: Chain) {
       any gap: Gap { chain.has_hole(gap) and gap.span() == hole }
     }
   } by {
-    unfold is_hole(blocks, hole)
     prove any owner: Slot {
       is_in_ring(chain.links, owner) and chain.links[owner].end == hole.start
-    } by {
-      prove is_in_ring(chain.links, head)
-      prove every slot, block in chain.ledger.held { chain.links[slot].end == end_of(block) } by {
-        prove is_linked(chain.links, slot, chain.ledger)
-      }
     }
 
     prove every owner: Slot {
@@ -131,10 +122,7 @@ pub proof fn has_one_owner(chain: Chain, a: Gap, b: Gap) {
   require chain.has_hole(a), chain.has_hole(b)
   claim a == b or a.start + a.size < b.start or b.start + b.size < a.start
 
-  has_every_hole(chain)
   layouts.holes_are_joined(chain.ledger.blocks, a.span(), b.span())
-  prove has_right_gap(chain.links, a.owner, chain.ledger.blocks)
-  prove has_right_gap(chain.links, b.owner, chain.ledger.blocks)
   end_apart(chain, a.owner)
 }
 
@@ -191,10 +179,6 @@ pub fn Chain.holes(self) -> List<Gap> {
   var holes = List<Gap>()
   holes.reserve(@hole_count)
   for owner, link in @links {
-    invariant every gap: Gap {
-      holes.count_of(gap) == Int(@has_hole(gap) and gap.owner < owner)
-    }
-
     if link.gap > 0 { holes.push(@gap(Slot(owner))) }
   }
 
@@ -204,7 +188,6 @@ pub fn Chain.holes(self) -> List<Gap> {
 pub fn Chain.extent(self, slot: Slot) -> Extent {
   claim if @ledger.held.get(slot) is some(block) { result.span() == block }
 
-  prove is_linked(@links, slot, @ledger)
   below = @gap(@links[slot].before)
   start = below.start + below.size
   Extent { start, size: @links[slot].end - start }
@@ -248,9 +231,7 @@ pub inline fn Chain.cut(edit self, owner: Slot, slot: Slot, need: Units) -> Gap 
       prove is_linked(old @links, Slot(other), old @ledger)
     }
 
-    prove every other in 0..@links.size { has_right_gap(@links, Slot(other), @ledger.blocks) } by {
-      prove has_right_gap(old @links, Slot(other), old @ledger.blocks)
-    }
+    prove every other in 0..@links.size { has_right_gap(@links, Slot(other), @ledger.blocks) }
   }
 
   left
@@ -286,16 +267,6 @@ pub inline fn Chain.append(edit self, slot: Slot, need: Units, region: Units) ->
   @links[last].after = slot
   @links[head].before = slot
   @ledger = proof_only(@ledger.with_block(slot, block))
-  proof {
-    prove every other in 0..@links.size { is_linked(@links, Slot(other), @ledger) } by {
-      prove is_linked(old @links, Slot(other), old @ledger)
-    }
-
-    prove every other in 0..@links.size { has_right_gap(@links, Slot(other), @ledger.blocks) } by {
-      prove has_right_gap(old @links, Slot(other), old @ledger.blocks)
-      prove is_linked(old @links, Slot(other), old @ledger)
-    }
-  }
 
   end
 }
@@ -327,14 +298,7 @@ pub inline fn Chain.free(edit self, slot: Slot) -> Freed {
   @hole_count += Int(size > 0) - Int(gap > 0) - Int(below.size > 0)
   @ledger = proof_only(@ledger.without(slot))
   proof {
-    prove every other in 0..@links.size { is_linked(@links, Slot(other), @ledger) } by {
-      prove is_linked(old @links, Slot(other), old @ledger)
-    }
-
-    prove every other in 0..@links.size { has_right_gap(@links, Slot(other), @ledger.blocks) } by {
-      prove has_right_gap(old @links, Slot(other), old @ledger.blocks)
-      prove is_linked(old @links, Slot(other), old @ledger)
-    }
+    prove every other in 0..@links.size { is_linked(@links, Slot(other), @ledger) }
   }
 
   Freed {
@@ -404,7 +368,6 @@ proof fn frees_between(chain: Chain, slot: Slot) {
     unfold is_hole(blocks, Span { start: lower.end, size: lower.gap })
     unfold is_hole(blocks, Span { start: link.end, size: link.gap })
     layouts.removing(blocks, block)
-    prove layouts.is_surrounded(blocks, block, lower.end, link.end + link.gap)
     layouts.freeing(blocks, block, lower.end, link.end + link.gap)
   }
 }

@@ -31,17 +31,9 @@ pub proof fn by_dropping(events: [Event], start: Int, keeps: fn(Int) -> Bool) {
   require 0 <= start <= events.size
   claim is_cut_from(events[..start] + events[start..].filter(event => keeps(event.block)), events)
 
-  if start == events.size {
-    by_resizing(events, events)
-  } else {
+  if start == events.size {} else {
     earlier = events[..events.size - 1]
-    last = events[events.size - 1]
     by_dropping(earlier, start, keeps)
-    part = earlier[..start] + earlier[start..].filter(event => keeps(event.block))
-    prove events[start..] == earlier[start..] + [last]
-    prove events[..start] + events[start..].filter(event => keeps(event.block))
-      == if keeps(last.block) { part + [last] } else { part }
-    prove (part + [last])[..part.size] == part
   }
 }
 
@@ -49,12 +41,7 @@ pub proof fn by_ending_early(events: [Event], count: Int) {
   require 0 <= count <= events.size
   claim is_cut_from(events[..count], events)
 
-  if count == events.size {
-    by_resizing(events[..count], events)
-  } else {
-    by_ending_early(events[..events.size - 1], count)
-    prove events[..events.size - 1][..count] == events[..count]
-  }
+  if count == events.size {} else { by_ending_early(events[..events.size - 1], count) }
 }
 
 pub proof fn in_turn(part: [Event], middle: [Event], whole: [Event]) {

@@ -119,7 +119,6 @@ inline fn Directory.descend(self, top: u32, level: Size, need: Units) -> u32 {
     child = @shape.children[node][lane]
     proof {
       unfold @is_right(node, lane)
-      prove @is_right(node, u32(lane))
       reads_lane(@shape, node, lane, none)
       passes_lanes(self, node, 0, lane, need)
     }
@@ -149,14 +148,11 @@ pub inline fn Directory.next_with_runs(self, page: u32) -> u32 {
     invariant @are_below(from, @shape.high_at(link / lanes, link % lanes), 1)
 
     branch = link / lanes
-    proof reads_lane(@shape, branch, link % lanes, none)
     if rows.next_nonzero(@largest[branch], link % lanes) is some(lane) {
       proof {
         prove @is_right(branch, lane)
-        unfold @is_right(branch, lane)
         reads_lane(@shape, branch, lane, none)
         passes_lanes(self, branch, link % lanes + 1, lane, 1)
-        unfold @shape.is_branch(branch)
       }
 
       return @descend(@shape.children[branch][lane], level, 1)
@@ -164,7 +160,6 @@ pub inline fn Directory.next_with_runs(self, page: u32) -> u32 {
 
     proof {
       passes_lanes(self, branch, link % lanes + 1, lanes, 1)
-      prove @are_below(from, @shape.high(1, branch), 1)
       is_within_bounds(self)
       leads_up(self, level + 1, branch)
     }
@@ -185,14 +180,12 @@ pub inline fn Directory.set_largest(edit self, page: u32, size: Units) {
   @note_size(page, size)
   for level in 1..@shape.depth {
     invariant @is_due(link, level) and @wanted(link / lanes, link % lanes) == largest
-    invariant identical(@shape, old @shape) and @sizes == (old @sizes).with_item_at(page, size)
 
     // Leaving out the changed lane lets every level's work overlap.
     row = @largest[link / lanes]
     others = rows.largest(with_lane(row, link % lanes, 0))
     @write_row(link, with_lane(row, link % lanes, largest))
     largest = max(largest, others)
-    prove most_of(@largest[link / lanes]) == largest
     link = @shape.links[link / lanes]
   }
 
@@ -209,7 +202,6 @@ pub inline fn Directory.raise_largest(edit self, page: u32, size: Units) {
   var link = @shape.bounds[page].link
   @note_size(page, size)
   for gone in 0..@shape.depth {
-    invariant identical(@shape, old @shape) and @sizes == (old @sizes).with_item_at(page, size)
     invariant if gone < @shape.depth {
       @is_due(link, gone + 1)
         and @wanted(link / lanes, link % lanes) == max(size, @noted(link / lanes, link % lanes))
@@ -217,12 +209,10 @@ pub inline fn Directory.raise_largest(edit self, page: u32, size: Units) {
       @is_right_except(-1)
     }
 
-    spec before = @largest[link / lanes]
     row = @largest[link / lanes]
     var raised = with_lane([0; lanes], link % lanes, size)
     for k in 0..lanes { raised[k] = max(raised[k], row[k]) }
     @write_row(link, raised)
-    prove most_of(@largest[link / lanes]) == max(size, most_of(before))
     link = @shape.links[link / lanes]
   }
 }
@@ -242,19 +232,7 @@ inline fn Directory.note_size(edit self, page: u32, size: Units) {
   claim @is_due(link, 1) and @wanted(link / lanes, link % lanes) == size
   claim @noted(link / lanes, link % lanes) == (old self).size(page)
 
-  proof leads_up(self, 0, page)
   @sizes = proof_only(@sizes.with_item_at(page, size))
-  prove @is_right_except(link) by {
-    prove every branch: u32 {
-      every lane: u32 {
-        (lane < lanes and branch * lanes + lane == link) or @is_right(branch, lane)
-      }
-    } by {
-      reads_lane(@shape, branch, lane, none)
-      unfold @is_right(branch, lane)
-      unfold (old self).is_right(branch, lane)
-    }
-  }
 }
 
 // Brings a lane up to date, which may leave its branch's own lane out of date.
@@ -281,10 +259,8 @@ inline fn Directory.write_row(edit self, link: Link, row: Row) {
 
   @largest[link / lanes] = row
   proof {
-    reads_lane(@shape, index, link % lanes, none)
     reads_parent(@shape, Size(level), index, none)
     prove level == @shape.depth or (old self).is_right(u32(above / lanes), u32(above % lanes))
-    unfold (old self).is_right(above / lanes, above % lanes)
     prove every branch: u32 {
       every lane: u32 {
         (level < @shape.depth and lane < lanes and branch * lanes + lane == above)
@@ -292,8 +268,6 @@ inline fn Directory.write_row(edit self, link: Link, row: Row) {
       }
     } by {
       reads_lane(@shape, branch, lane, none)
-      unfold @is_right(branch, lane)
-      unfold (old self).is_right(branch, lane)
     }
   }
 }
@@ -308,12 +282,6 @@ pub inline fn Directory.set_reach(edit self, page: u32, reach: Units) {
   }
 
   @shape.set_reach(page, reach)
-  prove every branch: u32 {
-    every lane: u32 { @is_right(branch, lane) }
-  } by {
-    unfold @is_right(branch, lane)
-    unfold (old self).is_right(branch, lane)
-  }
 }
 
 // The largest run in each half of a page or a branch that was split.
@@ -346,11 +314,8 @@ pub fn Directory.split_page(edit self, page: u32, boundary: Units, halves: Halve
     }
   } by {
     reads_lane(was, branch, lane, none)
-    unfold @is_right(branch, lane)
-    unfold (old self).is_right(branch, lane)
   }
 
-  prove are_apart(@shape)
   @add_child(split, halves)
 }
 
@@ -393,19 +358,13 @@ fn Directory.insert_lane(edit self, split: Split, halves: Halves) -> u32 {
   rows.insert(edit @largest[index], at + 1, halves.upper)
   proof {
     prove was.is_right(index, lanes - 1)
-    unfold was.is_right(index, lanes - 1)
-    prove every k in 0..lanes { was.largest[index][k] <= most_of(@largest[index]) } by {
-      prove k == lanes - 1 or k == at or @largest[index][k + Int(k > at)] == was.largest[index][k]
-    }
+    prove every k in 0..lanes { was.largest[index][k] <= most_of(@largest[index]) }
 
-    prove most_of(@largest[index]) == most_of(was.largest[index])
     prove every branch: u32 {
       every lane: u32 { @is_right(branch, lane) }
     } by {
       from = lane - Int(branch == index and lane > at)
       prove (branch == index and from == at) or was.is_right(branch, u32(from))
-      unfold @is_right(branch, lane)
-      unfold was.is_right(branch, from)
     }
   }
 
@@ -430,8 +389,6 @@ fn Directory.grow(edit self, root: u32) {
     every lane: u32 { @is_right(branch, lane) }
   } by {
     reads_lane(was.shape, branch, lane, none)
-    unfold @is_right(branch, lane)
-    unfold was.is_right(branch, lane)
   }
 }
 
@@ -452,9 +409,7 @@ fn Directory.halve_branch(edit self, index: u32, level: Size) -> (Split, Halves)
   proof {
     prove max(halves.lower, halves.upper) == most_of(was.largest[index])
     prove was.is_right(u32(link / lanes), u32(link % lanes))
-    unfold was.is_right(link / lanes, link % lanes)
     reads_lane(@shape, link / lanes, link % lanes, split)
-    prove @shape.link(level, index) == link
     prove every branch: u32 {
       every lane: u32 {
         (lane < lanes and branch * lanes + lane == link) or @is_right(branch, lane)
@@ -465,7 +420,6 @@ fn Directory.halve_branch(edit self, index: u32, level: Size) -> (Split, Halves)
       reads_lane(was.shape, from, lane + shift, none)
       prove was.is_right(from, u32(lane + shift))
       unfold @is_right(branch, lane)
-      unfold was.is_right(from, lane + shift)
     }
   }
 
@@ -487,13 +441,6 @@ proof fn leads_up(directory: Directory, level: Size, node: u32) {
       and shape.high_at(link / lanes, link % lanes) == shape.high(level, node)
       and directory.noted(link / lanes, link % lanes) == directory.most(level, node)
   }
-
-  reads_parent(shape, level, node, none)
-  if level < shape.depth {
-    reads_lane(shape, link / lanes, link % lanes, none)
-    prove directory.is_right(u32(link / lanes), u32(link % lanes))
-    unfold directory.is_right(link / lanes, link % lanes)
-  }
 }
 
 pub proof fn is_within_bounds(directory: Directory) {
@@ -505,7 +452,6 @@ pub proof fn is_within_bounds(directory: Directory) {
     page < 1 << 32 and shape.range(page).high <= endless
   } by {
     leads_up(directory, 0, u32(page))
-    unfold shape.is_branch(shape.link(0, page) / lanes)
   }
 }
 
@@ -520,16 +466,12 @@ proof fn passes_lanes(directory: Directory, branch: u32, from: Int, to: Int, lim
 
   claim directory.are_below(shape.low_at(branch, from), end, limit)
 
-  unfold shape.is_branch(branch)
   if from < to and shape.is_used(branch, from) {
     passes_lanes(directory, branch, from + 1, to, limit)
     reads_lane(shape, branch, from, none)
     prove directory.is_right(branch, u32(from))
-    unfold directory.is_right(branch, from)
     if shape.level(branch) > 1 {
       passes_lanes(directory, u32(shape.child_at(branch, from)), 0, lanes, limit)
     }
-
-    prove directory.are_below(shape.low_at(branch, from), shape.high_at(branch, from), limit)
   }
 }

@@ -82,7 +82,6 @@ pub fn Ending.free_pieces(self, alignment: Size, region: Size) -> List<Span> {
   claim if is_real { are_free_pieces(result, blocks, region) }
 
   proof if is_real { scaling.scales(units, alignment) }
-  prove every hole: Span { not is_hole(blocks[..0], hole) } by { unfold is_hole(blocks[..0], hole) }
   var pieces = List<Span>(), end = 0
   for at, remnant in @remnants {
     invariant if is_real {
@@ -100,7 +99,6 @@ pub fn Ending.free_pieces(self, alignment: Size, region: Size) -> List<Span> {
       }
 
       comes_next(pieces, blocks[..at], blocks[at])
-      prove blocks[..at + 1] == blocks[..at] + [blocks[at]]
     }
 
     if start > end { pieces.push(Span { start: end, size: start - end }) }
@@ -119,10 +117,6 @@ spec fn with_gap(pieces: [Span], from: Int, to: Size) -> [Span] {
 proof fn ends_with_top(pieces: [Span], blocks: [Span], region: Size) {
   require is_sound(blocks), are_free_pieces(pieces, blocks, top(blocks)), top(blocks) <= region
   claim are_free_pieces(with_gap(pieces, top(blocks), region), blocks, region)
-
-  prove every piece in pieces { piece.start < top(blocks) } by {
-    layouts.holes_are_joined(blocks, piece, piece)
-  }
 }
 
 proof fn comes_next(pieces: [Span], blocks: [Span], block: Span) {

@@ -153,14 +153,8 @@ fn keep_served(
   request = events[at].block
   kept = events[..at + 1].filter(event => is_served(spans, event.block) or event.block == request)
   proof {
-    lifetimes.prefix_is_safe(events, at + 1)
     lifetimes.comes_in_turn(events, at)
     dropping_is_safe(events[..at + 1], 0, block => is_served(spans, block) or block == request)
-    prove every i in 0..at {
-      answer_at(events[..at], i, policy, region) == answer_at(events, i, policy, region)
-    } by {
-      prove events[..at][..i] == events[..i]
-    }
 
     outcomes.dropping_refused(
       events[..at],
@@ -168,9 +162,6 @@ fn keep_served(
       policy,
       region,
     )
-    earlier = events[..at].filter(event => is_served(spans, event.block) or event.block == request)
-    prove kept == earlier + [events[at]]
-    prove kept[..kept.size - 1] == earlier
     cuts.by_dropping(events[..at + 1], 0, block => is_served(spans, block) or block == request)
     cuts.by_ending_early(events, at + 1)
     cuts.in_turn(kept, events[..at + 1], events)

@@ -17,7 +17,6 @@ pub type FirstFit {
 pub fn FirstFit.new() -> FirstFit {
   claim result.is_valid() and identical(result.ledger(), empty_ledger())
 
-  prove every hole: Span { not is_hole([], hole) } by { unfold is_hole([], hole) }
   FirstFit { held: [], runs: FreeRuns(), record: proof_only(empty_ledger()) }
 }
 
@@ -112,23 +111,6 @@ spec fn is_free(blocks: [Span], start: Units, end: Units) -> Bool {
 proof fn are_separate(runs: FreeRuns, ledger: Ledger) {
   require ledger.is_valid(), are_free(runs, ledger.blocks)
   claim runs.are_separate()
-
-  prove every a: Run {
-    every b: Run {
-      not runs.has(a.start, a.end)
-        or not runs.has(b.start, b.end)
-        or a == b
-        or a.end < b.start
-        or b.end < a.start
-    }
-  } by {
-    (first, second) = (hole_of(a), hole_of(b))
-    if a.end != endless { layouts.holes_are_joined(ledger.blocks, first, first) }
-    if b.end != endless { layouts.holes_are_joined(ledger.blocks, second, second) }
-    if a.end != endless and b.end != endless {
-      layouts.holes_are_joined(ledger.blocks, first, second)
-    }
-  }
 }
 
 spec fn hole_of(run: Run) -> Span {
@@ -143,8 +125,6 @@ proof fn has_every_hole(runs: FreeRuns, ledger: Ledger) {
         and end_of(hole) < top(ledger.blocks)
         and runs.has(Units(hole.start), Units(end_of(hole)))
     }
-  } by {
-    layouts.holes_are_joined(ledger.blocks, hole, hole)
   }
 }
 
@@ -161,14 +141,6 @@ proof fn are_clear(heap: FirstFit) {
 proof fn is_clear(runs: FreeRuns, ledger: Ledger, block: Span) {
   require ledger.is_valid(), are_free(runs, ledger.blocks), ledger.blocks.has(block)
   claim runs.is_clear(block.start, end_of(block))
-
-  prove every start: Units {
-    every end: Units {
-      not runs.has(start, end) or end <= block.start or start >= end_of(block)
-    }
-  } by {
-    unfold is_hole(ledger.blocks, hole_of(Run { start, end }))
-  }
 }
 
 proof fn starts_in_run(runs: FreeRuns, ledger: Ledger, need: Units, run: Run) {
@@ -185,15 +157,8 @@ proof fn starts_in_run(runs: FreeRuns, ledger: Ledger, need: Units, run: Run) {
   claim layouts.start_for(ledger.blocks, :first, need) == run.start
 
   has_every_hole(runs, ledger)
-  prove every hole: Span {
-    not is_hole(ledger.blocks, hole) or hole.size < need or hole.start >= run.start
-  } by {
-    prove Run { start: Units(hole.start), end: Units(end_of(hole)) }.start == hole.start
-  }
 
-  if run.end == endless {
-    layouts.starts_on_top(ledger.blocks, :first, need)
-  } else {
+  if run.end == endless {} else {
     layouts.starts_in_hole(ledger.blocks, :first, need, hole_of(run))
   }
 }
@@ -212,14 +177,10 @@ proof fn cutting(was: FreeRuns, now: FreeRuns, ledger: Ledger, run: Run, block: 
 
   claim layouts.is_sound(ledger.blocks + [block]) and are_free(now, ledger.blocks + [block])
 
-  are_separate(was, ledger)
   if run.end == endless {
     layouts.appending(ledger.blocks, block)
   } else {
     layouts.cutting(ledger.blocks, hole_of(run), block)
-    prove every start: Units { start == run.start or not was.has(start, run.end) } by {
-      prove Run { start, end: run.end }.end == run.end
-    }
   }
 }
 

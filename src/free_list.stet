@@ -31,7 +31,6 @@ pub fn Policy.footprint(self, size: u64) -> Size? {
 
   claim if result is some(need) { need == @need(size) } else { @need(size) > 1 << 56 }
 
-  proof unfold @need(size)
   unpadded = max(try Size.of(size) + @header, 1)
   Size.of((unpadded + @alignment - 1) & ~(@alignment - 1))
 }
@@ -73,7 +72,6 @@ pub type FreeList {
 pub fn FreeList.new(policy: Policy) -> FreeList {
   claim result.policy == policy and result.blocks == [] and result.peak == 0
 
-  prove every hole: Span { not is_hole([], hole) } by { unfold is_hole([], hole) }
   FreeList { policy, space: FreeSpace(policy.fit) }
 }
 
@@ -186,9 +184,6 @@ fn FreeList.neighbors(self, block: Span) -> Neighbors {
   }
 
   proof are_in_order(self)
-  prove every hole in @space.items() { layouts.are_apart(block, hole) } by {
-    unfold is_hole(@blocks, hole)
-  }
 
   holes = @space.holes
   gap = holes.gap_at(block.start)
@@ -236,14 +231,10 @@ proof fn are_in_order(heap: FreeList) {
   spec holes = heap.space.items()
   claim every hole in holes {
     is_hole(heap.blocks, hole) and hole.size > 0 and end_of(hole) < heap.top
-  } by {
-    layouts.holes_are_joined(heap.blocks, hole, hole)
   }
 
   claim every j in 0..holes.size {
     every i in 0..j { end_of(holes[i]) < holes[j].start }
-  } by {
-    layouts.holes_are_joined(heap.blocks, holes[i], holes[j])
   }
 }
 
@@ -252,5 +243,4 @@ proof fn is_short(heap: FreeList, need: Int) {
   claim start_for(heap.blocks, heap.policy.fit, need) >= heap.used or need <= heap.top - heap.used
 
   layouts.starts_somewhere(heap.blocks, heap.policy.fit, need)
-  prove every hole in heap.space.items() { hole.size <= total(heap.space.items()) }
 }

@@ -125,7 +125,6 @@ pub inline fn FreeRuns.first_fitting(self, need: Units) -> Fitting {
 
   page = @directory.first_with(need)
   lane = @pages[page].first_fitting(need)
-  proof are_in_pages(self)
   Fitting { page, lane, run: @pages[page].run(lane) }
 }
 
@@ -154,7 +153,6 @@ pub inline fn FreeRuns.cut(edit self, fitting: Fitting, need: Units) -> Held {
   largest = @pages[fitting.page].cut(fitting.lane, need)
   @directory.set_largest(fitting.page, largest)
   @hole_count -= Int(fitting.run.start + need == fitting.run.end)
-  proof changes_one_page(was, self, fitting.page)
   Held { start: fitting.run.start, size: need, page: fitting.page }
 }
 
@@ -171,10 +169,6 @@ pub inline fn FreeRuns.release(edit self, block: Held) {
   if (block.start <= range.low) | (end >= range.reach) {
     @release_by_search(block.start, end)
   } else {
-    prove every next: Units { not @has(end, next) or next <= range.high } by {
-      prove Run { start: end, end: next }.start == end
-    }
-
     @join(block.page, block.start, end)
   }
 }
@@ -220,7 +214,6 @@ inline fn FreeRuns.join(edit self, index: u32, start: Units, end: Units) {
   @join_in_page(index, start, end)
   if @pages[index].is_full() {
     spec joined = self
-    proof joining_keeps_apart(was, self, start, end)
     @split_page(index)
     prove every block: Held {
       to = block.start + block.size
@@ -275,12 +268,9 @@ simd fn FreeRuns.release_by_search(edit self, block_start: Units, end: Units) {
 
   first = @directory.shape.page_of(block_start)
   start = @remove_below(first, block_start)
-  spec removed = self
   prove @are_separate()
-      and @is_clear(start, end)
-      and every earlier: Units { not @has(earlier, start) } by {
-    prove Run { start, end: block_start }.end == block_start
-  }
+    and @is_clear(start, end)
+    and every earlier: Units { not @has(earlier, start) }
 
   index = @page_to_join(
     if end <= @directory.shape.bounds[first].range.high {
@@ -291,30 +281,13 @@ simd fn FreeRuns.release_by_search(edit self, block_start: Units, end: Units) {
     end,
   )
 
-  // The block below this run may be in an earlier page, which has to learn of it.
-  spec found = self
   if start <= @directory.shape.bounds[index].range.low and start > 0 {
     is_in_first = start > @directory.shape.bounds[first].range.low
     @set_reach(if is_in_first { first } else { @directory.shape.page_of(start) }, start)
   }
 
-  spec told = self
   @join(index, start, end)
   prove @is_joining_of(was, block_start, end)
-  prove every block: Held {
-    to = block.start + block.size
-    if was.knows(block)
-        and was.is_clear(block.start, to)
-        and (to <= block_start or block.start >= end) {
-      @knows(block)
-    }
-  } by {
-    to = block.start + block.size
-    prove removed.knows(block) and removed.is_clear(block.start, to)
-    prove found.knows(block) and found.is_clear(block.start, to)
-    prove told.knows(block) and told.is_clear(block.start, to)
-    prove to <= start or block.start >= end
-  }
 }
 
 // Takes out the run that ends at this address, and returns where it started, or else the address.
@@ -327,7 +300,6 @@ inline fn FreeRuns.remove_below(edit self, index: u32, address: Units) -> Units 
     every end: Units { @has(start, end) == (was.has(start, end) and end != address) }
   }
 
-  proof are_in_pages(self)
   below = @pages[index].first_from(address) else return address
   if below.end != address { return address }
   @pages[index].remove(below)
@@ -362,9 +334,6 @@ inline fn FreeRuns.page_to_join(edit self, index: u32, end: Units) -> u32 {
 
   next = @next_run(index)
   @set_reach(index, min(next.run.start, @directory.shape.bounds[index].range.high))
-  prove every other: Units {
-    not was.has(end, other) or Run { start: end, end: other } == next.run
-  }
 
   if next.run.start == end { next.page } else { index }
 }
@@ -405,14 +374,7 @@ inline fn FreeRuns.set_reach(edit self, index: u32, reach: Units) {
   }
 
   @directory.set_reach(index, reach)
-  prove @has_runs_of(was) by {
-    prove every start: Units {
-      every end: Units { @has(start, end) == was.has(start, end) }
-    } by {
-      unfold @has(start, end)
-      unfold was.has(start, end)
-    }
-  }
+  prove @has_runs_of(was)
 }
 
 fn FreeRuns.split_page(edit self, index: u32) {
@@ -432,11 +394,6 @@ fn FreeRuns.split_page(edit self, index: u32) {
   prove @is_filed()
   prove every start: Units {
     every end: Units { @has(start, end) == was.has(start, end) }
-  } by {
-    unfold @has(start, end)
-    unfold was.has(start, end)
-    prove @pages[was.pages.size].has(start, end) == upper.has(start, end)
-    prove every page in 0..was.pages.size { page == index or @pages[page] == was.pages[page] }
   }
 
   prove was.has(last.start, last.end)
@@ -450,8 +407,6 @@ proof fn are_in_pages(runs: FreeRuns) {
         page.has(start, end) == (runs.has(start, end) and runs.low(index) < end <= runs.high(index))
       }
     }
-  } by {
-    unfold runs.has(start, end)
   }
 
   claim every start: Units {
@@ -460,8 +415,6 @@ proof fn are_in_pages(runs: FreeRuns) {
         page.has(start, end) and end - start <= runs.directory.size(index)
       }
     }
-  } by {
-    unfold runs.has(start, end)
   }
 }
 
@@ -474,9 +427,6 @@ proof fn changes_one_page(was: FreeRuns, now: FreeRuns, index: Int) {
         == (now.pages[index].has(start, end)
           or (was.has(start, end) and not was.pages[index].has(start, end)))
     }
-  } by {
-    unfold now.has(start, end)
-    unfold was.has(start, end)
   }
 
   claim every start: Units {
@@ -485,8 +435,6 @@ proof fn changes_one_page(was: FreeRuns, now: FreeRuns, index: Int) {
         == (was.has(start, end) and was.low(index) < end <= was.high(index))
     }
   }
-
-  are_in_pages(was)
 }
 
 proof fn only_grows(was: Page, now: Page, from: Units, to: Units, before: Units, after: Units) {
@@ -501,11 +449,6 @@ proof fn only_grows(was: Page, now: Page, from: Units, to: Units, before: Units,
 
   claim before <= after
 
-  prove any low: Units { was.joins_down(low, from) } by { cases was.joins_down(from, from) }
-  prove any high: Units { was.joins_up(to, high) } by { cases was.joins_up(to, to) }
-}
-
-proof fn joining_keeps_apart(was: FreeRuns, now: FreeRuns, from: Units, to: Units) {
-  require was.are_separate(), was.is_clear(from, to), now.is_joining_of(was, from, to)
-  claim now.are_separate()
+  prove any low: Units { was.joins_down(low, from) }
+  prove any high: Units { was.joins_up(to, high) }
 }

@@ -56,7 +56,6 @@ fn FreeSpace.smallest(self, need: Size) -> Span? {
 
   entry = try @by_size.iter().at_least((need, 0)).next()
   hole = Span { start: entry.key.1, size: entry.key.0 }
-  prove @by_size.has((hole.size, hole.start))
   hole
 }
 

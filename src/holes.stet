@@ -83,14 +83,6 @@ pub fn Holes.largest(self) -> Size {
   claim is_largest(@items(), result)
 
   size = @maxima.largest()
-  proof all_are_below(@pages, size + 1)
-  prove every at in 0..@pages.size {
-    if @maxima.row()[at] == size and size > 0 {
-      any hole in @items() { hole.size == size }
-    }
-  } by {
-    splits_at(@pages, at)
-  }
 
   size
 }
@@ -107,10 +99,7 @@ pub fn Holes.first_with(self, size: Size) -> Place? {
     every hole in @items() { hole.size < size }
   }
 
-  page = @maxima.first_at_least(size) else {
-    proof all_are_below(@pages, size)
-    return none
-  }
+  page = @maxima.first_at_least(size) else return none
 
   slot = @pages[page].find_where(hole => hole.size >= size) else panic("the tree is out of date")
   proof splits_at(@pages, page)
@@ -130,12 +119,6 @@ pub fn Holes.gap_at(self, address: Size) -> Place {
   if pages_below == 0 { return Place { page: 0, slot: 0 } }
   page = pages_below - 1
   gap = Place { page, slot: @pages[page].partition_point(hole => hole.start < address) }
-  proof splits_at(@pages, page)
-  spec index = @index(gap)
-  prove gap.slot > 0 and @items()[index - 1].start < address
-  prove index == @items().size or @items()[index].start >= address by {
-    cases gap.slot < @pages[page].size
-  }
 
   gap
 }
@@ -162,7 +145,6 @@ pub fn Holes.hole_after(self, gap: Place) -> Place? {
   page = try @pages.get(gap.page)
   proof splits_at(@pages, gap.page)
   if gap.slot < page.size { return gap }
-  proof if gap.page + 1 < @pages.size { splits_at(@pages, gap.page + 1) }
   if gap.page + 1 < @pages.size { Place { page: gap.page + 1, slot: 0 } } else { none }
 }
 
@@ -181,10 +163,6 @@ pub fn Holes.replace(edit self, place: Place, hole: Span) {
   proof changes_one_page(old @pages, @pages, place.page)
   prove every count in 0..=@pages.size {
     joined(@pages[..count]).size == joined((old @pages)[..count]).size
-  } by {
-    if count > place.page {
-      changes_one_page((old @pages)[..count], @pages[..count], place.page)
-    }
   }
 }
 
@@ -203,7 +181,6 @@ pub fn Holes.insert(edit self, gap: Place, hole: Span) {
   @pages[gap.page].insert(gap.slot, hole)
   if gap.slot == 0 { @starts[gap.page] = hole.start }
   @count += 1
-  prove @pages[gap.page][gap.slot] == hole
   note_resize(edit @maxima, gap.page, @pages[gap.page], 0, hole.size)
   proof changes_one_page(before, @pages, gap.page)
   if @pages[gap.page].size > @page_limit { @split_page(gap.page) }
@@ -263,8 +240,6 @@ fn Holes.split_page(edit self, page: Size) {
     splits_at(old @pages, page)
     splits_at(@pages, page)
     splits_at(@pages, page + 1)
-    prove @pages[..page] == (old @pages)[..page] and @pages[page + 2..] == (old @pages)[page + 1..]
-    prove @pages[page] + @pages[page + 1] == (old @pages)[page]
   }
 }
 
@@ -272,11 +247,7 @@ fn largest_of(page: [Span]) -> Size {
   claim is_largest(page, result)
 
   var largest: Size = 0
-  for at, hole in page {
-    invariant is_largest(page[..at], largest)
-
-    largest = max(largest, hole.size)
-  }
+  for hole in page { largest = max(largest, hole.size) }
 
   largest
 }
@@ -293,9 +264,7 @@ proof fn changes_one_page(before: [List<Span>], after: [List<Span>], at: Int) {
   claim joined(before) == joined(before[..at]) + before[at] + joined(before[at + 1..])
   claim joined(after) == joined(before[..at]) + after[at] + joined(before[at + 1..])
 
-  splits_at(before, at)
   splits_at(after, at)
-  prove before[..at] == after[..at] and before[at + 1..] == after[at + 1..]
 }
 
 proof fn all_are_below(pages: [List<Span>], limit: Int) {

@@ -67,8 +67,6 @@ pub fn Judge.decide(
   claim never uses Trial.advance except [Judge.run]
 
   loop {
-    invariant @follows(log) and @replayed <= work.spent and work.budget == old work.budget
-
     if @known(log, pass, ending) is some(verdict) { return verdict }
 
     // A candidate's count should cover its replay. If it ever didn't, the rest would be paid for.
@@ -97,12 +95,8 @@ fn Judge.take_turns(edit self, log: Log, take chosen: List<Turn>) {
   }
 
   turns.parallel_each((_, edit turn) => @run(log, edit turn))
-  prove every at, turn in turns {
-    turn.replayed <= given[at].most_events and @question.is_tried_by(turn.trial, log, turn.course)
-  }
 
   for at, turn in take turns {
-    invariant @follows(log) and @question == old @question
     invariant @replayed <= old @replayed + most_replayed(given[..at])
 
     @finish(proof_only(log), turn)
@@ -183,7 +177,6 @@ fn Judge.choose_turns(self, log: Log, outlook: [List<Course>], allowance: Size) 
   var guesses = List<Turn>(), left = allowance
   for courses in outlook[1..] {
     invariant left + most_replayed(guesses) == allowance
-    invariant every turn in guesses { turn.is_planned() }
 
     if guesses.size + 1 == @pace.cores or left - owed < slice { break }
     turn = @next_turn(log, courses, slice)
@@ -249,8 +242,6 @@ fn Judge.next_turn(self, log: Log, courses: [Course], most_events: Size) -> Turn
   var turn = Turn { course: courses[next], is_candidate: next == last, most_events }
   turn.done = @trials.get(turn.course)?.events() else 0
   for course, trial in @trials {
-    invariant turn.most_events == most_events and turn.is_planned()
-
     if trial.events() > turn.done
         and trial.has_finished(log, course)
         and course.leads_to(turn.course) {

@@ -90,9 +90,6 @@ pub proof fn holes_are_joined(blocks: [Span], a: Span, b: Span) {
   require is_sound(blocks), is_hole(blocks, a), is_hole(blocks, b)
   claim a == b or end_of(a) < b.start or end_of(b) < a.start
   claim a.size > 0 and end_of(a) < top(blocks)
-
-  unfold is_hole(blocks, a)
-  unfold is_hole(blocks, b)
 }
 
 pub proof fn are_listed(blocks: [Span]) {
@@ -108,13 +105,9 @@ proof fn is_listed(blocks: [Span], hole: Span) {
   require is_sound(blocks), is_hole(blocks, hole)
   claim blocks.map(block => gap_below(blocks, block)).has(hole)
 
-  unfold is_hole(blocks, hole)
   if blocks.find_where(block => block.start == end_of(hole)) is some(at) {
     lower = blocks.filter(other => end_of(other) <= blocks[at].start)
-    filter_is(blocks, other => end_of(other) <= blocks[at].start)
     prove every block in lower { end_of(block) <= hole.start }
-    prove top(lower) == hole.start
-    prove blocks.map(block => gap_below(blocks, block))[at] == hole
   }
 }
 
@@ -122,19 +115,12 @@ pub proof fn starts_in_hole(blocks: [Span], fit: Fit, need: Int, hole: Span) {
   require is_sound(blocks), is_choice(blocks, fit, need, hole)
   claim start_for(blocks, fit, need) == hole.start
 
-  unfold start_for(blocks, fit, need)
   is_listed(blocks, hole)
-  gaps = blocks.map(block => gap_below(blocks, block))
-  if gaps.find_where(gap => is_choice(blocks, fit, need, gap)) is some(at) {
-    holes_are_joined(blocks, hole, gaps[at])
-  }
 }
 
 pub proof fn starts_on_top(blocks: [Span], fit: Fit, need: Int) {
   require no_hole_fits(blocks, need)
   claim start_for(blocks, fit, need) == top(blocks)
-
-  unfold start_for(blocks, fit, need)
 }
 
 // A block goes on top only if no hole fits.
@@ -150,16 +136,9 @@ pub proof fn starts_somewhere(blocks: [Span], fit: Fit, need: Int) {
   }
 
   gaps = blocks.map(block => gap_below(blocks, block))
-  prove every hole: Span { not is_hole(blocks, hole) or gaps.has(hole) } by {
-    is_listed(blocks, hole)
-  }
+  prove every hole: Span { not is_hole(blocks, hole) or gaps.has(hole) }
 
-  if favorite(gaps, blocks, fit, need) is some(hole) {
-    starts_in_hole(blocks, fit, need, hole)
-    holes_are_joined(blocks, hole, hole)
-  } else {
-    starts_on_top(blocks, fit, need)
-  }
+  if favorite(gaps, blocks, fit, need) is some(hole) { starts_in_hole(blocks, fit, need, hole) }
 }
 
 spec fn favorite(gaps: [Span], blocks: [Span], fit: Fit, need: Int) -> Span? {
@@ -184,38 +163,21 @@ pub proof fn cutting(blocks: [Span], hole: Span, block: Span) {
   claim every other: Span {
     is_left = other.size > 0 and other.start == end_of(block) and end_of(other) == end_of(hole)
     is_hole(blocks + [block], other) == (is_left or (is_hole(blocks, other) and other != hole))
-  } by {
-    unfold is_hole(blocks + [block], other)
-    unfold is_hole(blocks, other)
-    unfold is_hole(blocks, hole)
-    if is_hole(blocks, other) { holes_are_joined(blocks, hole, other) }
   }
-
-  unfold is_hole(blocks, hole)
 }
 
 pub proof fn appending(blocks: [Span], block: Span) {
   require is_sound(blocks), block.start == top(blocks), block.size > 0
   claim is_sound(blocks + [block]) and top(blocks + [block]) == end_of(block)
-  claim every other: Span { is_hole(blocks + [block], other) == is_hole(blocks, other) } by {
-    unfold is_hole(blocks + [block], other)
-    unfold is_hole(blocks, other)
-  }
+  claim every other: Span { is_hole(blocks + [block], other) == is_hole(blocks, other) }
 }
 
 pub proof fn placing(blocks: [Span], fit: Fit, block: Span) {
   require is_sound(blocks), block.size > 0, block.start == start_for(blocks, fit, block.size)
   claim is_sound(blocks + [block]) and top(blocks + [block]) == max(top(blocks), end_of(block))
 
+  // It's at the start of a hole or on top, and no other block is in either.
   starts_somewhere(blocks, fit, block.size)
-  if no_hole_fits(blocks, block.size) { appending(blocks, block) }
-  prove every hole: Span {
-    if is_choice(blocks, fit, block.size, hole) and hole.start == block.start {
-      is_sound(blocks + [block]) and top(blocks + [block]) == top(blocks)
-    }
-  } by {
-    cutting(blocks, hole, block)
-  }
 }
 
 pub proof fn removing(blocks: [Span], block: Span) {
@@ -291,10 +253,6 @@ proof fn is_gap(blocks: [Span], block: Span) {
   claim end_of(gap) == block.start and (gap.size == 0 or is_hole(blocks, gap))
   claim gap.start == 0 or any other in blocks { end_of(other) == gap.start }
   claim every other in blocks { are_apart(other, gap) }
-
-  filter_is(blocks, other => end_of(other) <= block.start)
-  removing(blocks, block)
-  unfold is_hole(blocks, gap)
 }
 
 // Going down from any higher block leads to one that follows this block, or to a hole that does.
@@ -305,7 +263,6 @@ proof fn has_next(blocks: [Span], block: Span, end: Int) {
   claim (any other in blocks { other.start == end_of(block) })
     or any hole: Span { is_hole(blocks, hole) and hole.start == end_of(block) }
 
-  removing(blocks, block)
   if blocks.first_where(other => end_of(other) == end) is some(higher) {
     gap = gap_below(blocks, higher)
     is_gap(blocks, higher)
@@ -321,7 +278,6 @@ pub proof fn fit_below_top(blocks: [Span]) {
   if blocks.first_where(block => end_of(block) == top(blocks)) is some(highest) {
     removing(blocks, highest)
     fit_below_top(without_block(blocks, highest))
-    prove top(without_block(blocks, highest)) <= highest.start
   }
 }
 
@@ -332,9 +288,6 @@ pub proof fn skipping_ahead(blocks: [Span], block: Span) {
   claim every other: Span {
     is_skipped = other.size > 0 and other.start == top(blocks) and end_of(other) == block.start
     is_hole(blocks + [block], other) == (is_skipped or is_hole(blocks, other))
-  } by {
-    unfold is_hole(blocks + [block], other)
-    unfold is_hole(blocks, other)
   }
 }
 
@@ -346,10 +299,7 @@ pub spec fn have_same_blocks(a: [Span], b: [Span]) -> Bool {
 pub proof fn in_any_order(a: [Span], b: [Span]) {
   require have_same_blocks(a, b)
   claim top(a) == top(b) and total(a) == total(b)
-  claim every hole: Span { is_hole(a, hole) == is_hole(b, hole) } by {
-    unfold is_hole(a, hole)
-    unfold is_hole(b, hole)
-  }
+  claim every hole: Span { is_hole(a, hole) == is_hole(b, hole) } by { unfold is_hole(a, hole) }
 
   prove every block in a { b.has(block) }
   prove every block in b { a.has(block) }
@@ -363,10 +313,9 @@ proof fn add_up_alike(a: [Span], b: [Span]) {
   claim total(a) == total(b)
 
   if a.first() is some(block) {
-    removing(a, block)
-    removing(b, block)
     add_up_alike(without_block(a, block), without_block(b, block))
-  } else if b.first() is some(block) {
-    prove b.has(block)
+  } else {
+    // Neither has any blocks.
+    prove b.size == 0 or a.has(b[0])
   }
 }

@@ -50,11 +50,6 @@ pub proof fn comes_in_turn(events: [Event], at: Int) {
   } else {
     earlier.size == 0 and every event in events[..at] { event.block != events[at].block }
   }
-
-  prefix_is_safe(events, at + 1)
-  prove history(events[..at + 1], events[at].block) == earlier + [events[at]]
-  prove is_lifetime(history(events[..at + 1], events[at].block))
-  filter_is(events[..at], event => event.block == events[at].block)
 }
 
 pub proof fn history_grows(events: [Event], at: Int) {
@@ -73,7 +68,6 @@ pub proof fn has_a_request(events: [Event], at: Int) {
   }
 
   comes_in_turn(events, at)
-  filter_is(events[..at], event => event.block == events[at].block)
 }
 
 pub proof fn one_more_is_safe(events: [Event], event: Event) {

@@ -118,7 +118,6 @@ pub fn Recorder.new(policy: Policy, region: Size) -> Recorder {
   claim result.policy == policy and result.region == region
   claim result.steps == [] and result.request is none
 
-  proof unfold reading(start_of(policy, region), [])
   Recorder { policy, region, playback: Playback(policy.fit, region_units(policy, region)) }
 }
 

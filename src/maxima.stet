@@ -20,17 +20,11 @@ pub fn Maxima.new(sizes: [Size]) -> Maxima {
   }
 
   var width = 1
-  while width < sizes.size {
-    invariant is_width(width)
-
-    width *= 2
-  }
+  while width < sizes.size { width *= 2 }
 
   var nodes = List<Size>.filled(2 * width, 0)
   nodes[width..width + sizes.size].copy_from(sizes)
-  spec row = nodes[width..]
   for node in reverse 1..width {
-    invariant nodes.size == 2 * width and nodes[width..] == row
     invariant every done in node..width { is_larger_child(nodes, done) }
 
     nodes[node] = max(nodes[2 * node], nodes[2 * node + 1])
@@ -73,18 +67,10 @@ pub fn Maxima.first_at_least(self, least: Size) -> Size? {
     invariant @nodes[node] >= least
     invariant every earlier in level..node { @nodes[earlier] < least }
 
-    prove 2 * level <= width by { doubles_within(level, width) }
-    prove every child in 2 * level..2 * node { @nodes[child] < least } by {
-      prove is_larger_child(@nodes, child / 2)
-    }
+    prove every child in 2 * level..2 * node { @nodes[child] < least }
 
-    prove is_larger_child(@nodes, node)
     node = 2 * node + Int(@nodes[2 * node] < least)
     spec level *= 2
-  }
-
-  prove level == width by {
-    if level < width { doubles_within(level, width) }
   }
 
   node - width
@@ -95,10 +81,7 @@ pub fn Maxima.set(edit self, at: Size, size: Size) {
 
   var node = @nodes.size / 2 + at
   @nodes[node] = size
-  spec before = @nodes
   while node > 1 {
-    invariant 1 <= node < @nodes.size and @nodes.size == before.size
-    invariant @nodes[@nodes.size / 2..] == before[@nodes.size / 2..]
     invariant every other in 1..@nodes.size / 2 {
       other == node / 2 or is_larger_child(@nodes, other)
     }
@@ -110,19 +93,11 @@ pub fn Maxima.set(edit self, at: Size, size: Size) {
   }
 }
 
-proof fn doubles_within(level: Int, width: Int) {
-  require is_width(level), is_width(width), level < width
-  claim 2 * level <= width and is_width(2 * level)
-}
-
 proof fn is_below_root(tree: Maxima, node: Int) {
   require 1 <= node < tree.nodes.size
   claim tree.nodes[node] <= tree.nodes[1]
 
-  if node > 1 {
-    is_below_root(tree, node / 2)
-    prove is_larger_child(tree.nodes, node / 2)
-  }
+  if node > 1 { is_below_root(tree, node / 2) }
 }
 
 proof fn is_in_row(tree: Maxima, node: Int) {
@@ -131,10 +106,7 @@ proof fn is_in_row(tree: Maxima, node: Int) {
   claim tree.row().has(tree.nodes[node])
 
   if node < tree.nodes.size / 2 {
-    prove is_larger_child(tree.nodes, node)
     is_in_row(tree, 2 * node)
     is_in_row(tree, 2 * node + 1)
-  } else {
-    prove tree.row()[node - tree.nodes.size / 2] == tree.nodes[node]
   }
 }

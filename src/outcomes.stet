@@ -72,9 +72,6 @@ pub proof fn takes_a_step(events: [Event], at: Int, policy: Policy, region: Size
     outcome(events[..at + 1], policy, region),
     outcome(events[..at], policy, region).then(events[at], policy, region),
   )
-
-  unfold outcome(events[..at + 1], policy, region)
-  prove events[..at + 1][..at] == events[..at]
 }
 
 pub proof fn takes_one_more(events: [Event], event: Event, policy: Policy, region: Size) {
@@ -82,9 +79,6 @@ pub proof fn takes_one_more(events: [Event], event: Event, policy: Policy, regio
     outcome(events + [event], policy, region),
     outcome(events, policy, region).then(event, policy, region),
   )
-
-  unfold outcome(events + [event], policy, region)
-  prove (events + [event])[..events.size] == events
 }
 
 pub spec fn Outcome.is_valid(self, region: Int) -> Bool {
@@ -102,7 +96,6 @@ pub spec fn Outcome.is_valid(self, region: Int) -> Bool {
 pub proof fn stays_valid(events: [Event], policy: Policy, region: Size) {
   claim outcome(events, policy, region).is_valid(region)
 
-  unfold outcome(events, policy, region)
   if events.last() is some(last) {
     stays_valid(events[..events.size - 1], policy, region)
     step_stays_valid(outcome(events[..events.size - 1], policy, region), last, policy, region)
@@ -129,10 +122,7 @@ pub proof fn refusals_add_up(events: [Event], count: Int, policy: Policy, region
   claim outcome(events[..count], policy, region).refusals
     <= outcome(events, policy, region).refusals
 
-  if count < events.size {
-    takes_a_step(events, count, policy, region)
-    refusals_add_up(events, count + 1, policy, region)
-  }
+  if count < events.size { refusals_add_up(events, count + 1, policy, region) }
 }
 
 // A region's size decides whether a request is served, but never where.
@@ -140,8 +130,6 @@ pub proof fn in_other_region(events: [Event], policy: Policy, region: Size, othe
   require is_all_served(events, policy, region), outcome(events, policy, region).peak <= other
   claim identical(outcome(events, policy, other), outcome(events, policy, region))
 
-  unfold outcome(events, policy, region)
-  unfold outcome(events, policy, other)
   if events.size > 0 {
     in_other_region(events[..events.size - 1], policy, region, other)
   }
@@ -159,7 +147,6 @@ pub proof fn holds_what_was_allocated(events: [Event], block: Block, policy: Pol
     now.held.has(block)
   }
 
-  unfold outcome(events, policy, region)
   if events.size > 0 {
     holds_what_was_allocated(events[..events.size - 1], block, policy, region)
   }
@@ -223,7 +210,6 @@ proof fn holds_less(events: [Event], block: Block, policy: Policy, region: Size)
     takes_one_more(others, last, policy, region)
     prove rest == if last.block == block { others } else { others + [last] }
     holds_less(earlier, block, policy, region)
-    changes_total(earlier, last, policy, region)
     changes_total(others, last, policy, region)
   }
 }
@@ -258,20 +244,14 @@ pub proof fn can_only_scatter(events: [Event], block: Block, policy: Policy, reg
   claim is_all_served(rest, policy, region)
     or any at in 0..rest.size { fails_at_end(rest[..at + 1], policy, region) }
 
-  unfold outcome(events, policy, region)
   if events.last() is some(last) {
     earlier = events[..events.size - 1]
     others = without_lifetime(earlier, block)
     can_only_scatter(earlier, block, policy, region)
-    takes_one_more(others, last, policy, region)
-    prove rest == if last.block == block { others } else { others + [last] }
-    prove every at in 0..others.size { rest[..at + 1] == others[..at + 1] }
     if last.block != block and is_all_served(others, policy, region) {
       holds_less(earlier, block, policy, region)
-      changes_total(earlier, last, policy, region)
       stays_valid(events, policy, region)
       layouts.fit_below_top(outcome(events, policy, region).blocks)
-      prove rest[..others.size] == others and rest[..others.size + 1] == rest
       prove is_all_served(rest, policy, region) or fails_at_end(rest, policy, region)
     }
   }

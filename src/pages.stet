@@ -78,7 +78,6 @@ pub inline fn Page.first_fitting(self, need: Units) -> Int {
     }
   }
 
-  proof has_its_lanes(self)
   first_at_least(@sizes(), need)
 }
 
@@ -100,7 +99,6 @@ pub inline fn Page.first_from(self, address: Units) -> Run? {
     }
   }
 
-  proof has_its_lanes(self)
   run = @run(first_at_least(@ends, address))
   if run.end == unused { none } else { run }
 }
@@ -161,15 +159,9 @@ pub inline fn Page.remove(edit self, run: Run) {
   spec lane = page.ends.find_where(end => end == run.end) else 0
   starts = without(page.starts, run.start)
   ends = without(page.ends, run.end)
-  prove page.starts[lane] == run.start and page.ends[lane] == run.end by {
-    unfold page.has(run.start, run.end)
-  }
 
   prove is_removal(page.starts, starts, lane) and is_removal(page.ends, ends, lane)
-  proof removing(page.starts, page.ends, starts, ends, lane)
   self = Page { starts, ends }
-  proof has_its_lanes(old self)
-  proof has_its_lanes(self)
 }
 
 // Adds free space, joined to the runs that it touches, and returns how many of those there were.
@@ -201,14 +193,10 @@ pub inline fn Page.join(edit self, start: Units, end: Units) -> Int {
     and has_above == (page.starts[lane] == end)
   prove every k in 0..lanes {
     starts[k] == joined_at(page.starts, k, lane, start, not has_below, has_above)
-  } by {
-    cases has_below, has_above
   }
 
   prove every k in 0..lanes {
     ends[k] == joined_at(page.ends, k, lane - Int(has_below), end, not has_above, has_below)
-  } by {
-    cases has_below, has_above
   }
 
   proof joining(page, starts, ends, lane, start, end)
@@ -243,13 +231,10 @@ pub fn Page.split(edit self) -> (Page, Run) {
     }
   }
 
-  proof has_its_lanes(self)
   starts = rows.split(edit @starts, unused)
   ends = rows.split(edit @ends, unused)
   moved = Page { starts, ends }
-  proof has_its_lanes(self)
   proof has_its_lanes(moved)
-  prove moved.has(starts[0], ends[0])
   (moved, @run(lanes / 2 - 1))
 }
 
@@ -342,7 +327,7 @@ proof fn joining(page: Page, starts: Row, ends: Row, lane: Int, start: Units, en
     ends[k] == joined_at(page.ends, k, lane - Int(has_below), end, not has_above, has_below)
   }
 
-  claim are_runs(starts, ends) by { cases has_below, has_above }
+  claim are_runs(starts, ends)
   claim every a: Units {
     every b: Units {
       rows_have(starts, ends, a, b)
@@ -356,9 +341,7 @@ proof fn joining(page: Page, starts: Row, ends: Row, lane: Int, start: Units, en
     prove page.joins_down(a, start) == (a == low)
     prove page.joins_up(end, b) == (b == high)
     prove rows_have(starts, ends, a, b)
-        == ((rows_have(page.starts, page.ends, a, b) and b != start and a != end)
-          or (a == low and b == high)) by {
-      cases has_below, has_above
-    }
+      == ((rows_have(page.starts, page.ends, a, b) and b != start and a != end)
+        or (a == low and b == high))
   }
 }

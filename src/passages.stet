@@ -89,10 +89,7 @@ pub proof fn takes_a_stretch(
   })
 
   if from < to {
-    counts_a_step(log, part, to - 1)
     takes_a_stretch(start, log, blocks, part, from, to - 1, keeps)
-    unfold before.track.along(steps, from, to - 1, keeps).then(steps[to - 1], true)
-    unfold before.track.along(steps, from, to - 1, keeps).then(steps[to - 1], false)
   }
 }
 
@@ -105,13 +102,8 @@ pub proof fn starts_alike(start: Track, log: Log, a: Selection, b: Selection, pa
   claim identical(passage(start, log, a, part, at), passage(start, log, b, part, at))
 
   if at > 0 {
-    counts_a_step(log, part, at - 1)
     starts_alike(start, log, a, b, part, at - 1)
-    track = passage(start, log, a, part, at - 1).track
-    unfold track.then(steps_of(log, part)[at - 1], true)
-    unfold track.then(steps_of(log, part)[at - 1], false)
   } else if part > 0 {
-    counts_a_part(log, part - 1)
     starts_alike(start, log, a, b, part - 1, steps_of(log, part - 1).size)
   }
 }
@@ -133,12 +125,8 @@ pub proof fn stays_idle(start: Track, log: Log, blocks: Selection, part: Int, at
   }
 
   if at > 0 {
-    counts_a_step(log, part, at - 1)
     stays_idle(start, log, blocks, part, at - 1)
-    unfold start.then(steps_of(log, part)[at - 1], true)
-    unfold start.then(steps_of(log, part)[at - 1], false)
   } else if part > 0 {
-    counts_a_part(log, part - 1)
     stays_idle(start, log, blocks, part - 1, steps_of(log, part - 1).size)
   }
 }

@@ -206,19 +206,7 @@ simd fn play_on<H: Placing>(
   var at = stretch.from, is_refused = false
   while at < stretch.to {
     invariant is_in_step(heap, progress, track) and not is_refused
-    invariant stretch.from <= at <= max(stretch.from, min(stretch.to, segment.steps.size))
-    invariant identical(track, (old track).along(segment.steps, stretch.from, at, true))
     invariant track.events.size - (old track).events.size <= at - stretch.from
-    invariant 0 <= progress.now.blocks - first_block <= min(at - stretch.from, stretch.requests)
-    invariant counts_requests(segment.steps, stretch, Stop {
-      at,
-      requests: Size(progress.now.blocks - first_block),
-    })
-
-    invariant every i in stretch.from..at {
-      (old track).along(segment.steps, stretch.from, i, true).answer(segment.steps[i]) is none
-        | some(:served(_))
-    }
 
     prefetch(heap, segment, at)
     slot = segment.slot(at)
@@ -245,7 +233,6 @@ simd fn play_on<H: Placing>(
     at += 1
   }
 
-  proof tracks.what_is_true(track, heap.ledger(), progress.now.peak)
   Stop { at, requests: progress.now.blocks - first_block, is_refused }
 }
 
@@ -258,19 +245,15 @@ simd fn pass_over_on<H: Placing>(
 ) -> Stop {
   proved require is_in_step(heap, progress, track), stretch.from <= stretch.to
   claim is_in_step(heap, progress, track)
-  claim frees_only_allocated(track.events) by {
-    tracks.what_is_true(track, heap.ledger(), progress.now.peak)
-  }
+  claim frees_only_allocated(track.events)
 
   claim passes_over(old track, track, segment.steps, stretch, result)
 
   var requests = 0
   for at in stretch.from..stretch.to {
-    invariant is_in_step(heap, progress, track)
     invariant identical(track, (old track).along(segment.steps, stretch.from, at, false))
     invariant 0 <= requests <= stretch.requests
       and counts_requests(segment.steps, stretch, Stop { at, requests: Size(requests) })
-    invariant track.events.size - (old track).events.size <= at - stretch.from
 
     prefetch(heap, segment, at)
     requests += Int(segment.is_alloc(at))
@@ -344,8 +327,6 @@ inline fn free<H: Placing>(
   proof {
     tracks.freeing(track, heap.ledger(), progress.now.peak, slot, true)
     if heap.ledger().held.get(slot) is some(block) { ledgers.removing(heap.ledger(), slot, block) }
-    unfold track.then(step, true)
-    unfold track.then(step, false)
   }
 
   progress.mark_if_due(heap.hole_count())
@@ -366,7 +347,4 @@ pub proof fn counts_right(playback: Playback, step: Step) {
   require track.answer(step) is some(:scattered | :full)
 
   claim (track.answer(step) == :scattered) == (step.need <= track.region - playback.progress.used)
-
-  tracks.what_is_true(track, playback.ledger(), playback.progress.now.peak)
-  unfold track.policy().need(step.need)
 }

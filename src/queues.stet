@@ -151,12 +151,6 @@ fn refill(edit front: Row, edit back: Backlog, is_current: fn(Int) -> Bool) -> I
       not back.has(other) or ((old back).has(other) and other >= last)
     }
 
-    invariant every other: Int {
-      if (old back).has(other) and is_current(other) {
-        if other <= last { front.has(other) } else { back.has(other) }
-      }
-    }
-
     if rank == last or not is_current(rank) { continue }
     front[count] = rank
     count += 1

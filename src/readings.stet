@@ -29,9 +29,6 @@ pub proof fn takes_a_step(start: Track, earlier: [Step], steps: [Step], at: Int)
     reading(start, earlier + steps[..at + 1]),
     reading(start, earlier + steps[..at]).then(steps[at]),
   )
-
-  unfold reading(start, earlier + steps[..at + 1])
-  prove (earlier + steps[..at + 1])[..earlier.size + at] == earlier + steps[..at]
 }
 
 // A stretch in which nothing is refused only adds to the track. It may be played from a copy of the
@@ -59,8 +56,5 @@ pub proof fn takes_a_stretch(
     track: before.track.along(played, from, to, true),
   })
 
-  if from < to {
-    takes_a_stretch(start, earlier, steps, played, from, to - 1)
-    takes_a_step(start, earlier, steps, to - 1)
-  }
+  if from < to { takes_a_stretch(start, earlier, steps, played, from, to - 1) }
 }

@@ -74,8 +74,6 @@ pub fn Replayer.new(take failure: Failure, min_spacing: Size = usual_spacing) ->
 
   checkpoints: List<Checkpoint> = [Checkpoint { at: 0, heap: FreeList(failure.policy) }]
   spans = List.filled(block_count(failure.events), Span { start: 0, size: 0 })
-  proof unfold outcome(failure.events[..0], failure.policy, largest_region)
-  prove is_after(checkpoints[0].heap, spans, failure.events[..0], failure.policy)
   Replayer { failure, checkpoints, spans, min_spacing }
 }
 
@@ -121,16 +119,10 @@ pub fn Replayer.run(edit self, candidate: Candidate, region: Size) -> Refusal? {
   }
 
   var heap = @heap_after(candidate.kept, region)
-  prove whole[..candidate.kept] == @failure.events[..candidate.kept]
   spec first_spans = @spans
   for i, event in candidate.rest {
-    invariant is_after(heap, @spans, whole[..candidate.kept + i], policy)
-    invariant have_same(first_spans, @spans, whole[..candidate.kept])
     invariant i < candidate.rest.size or i == 0
     invariant replayed() <= candidate.kept - (old self).saved_before(candidate.kept) + i
-    invariant every passed in candidate.kept..candidate.kept + i {
-      not stops_at(whole, passed, policy, region)
-    }
 
     at = candidate.kept + i
     proof fails_if_refused(heap, @spans, whole, at, policy)
@@ -144,8 +136,6 @@ pub fn Replayer.run(edit self, candidate: Candidate, region: Size) -> Refusal? {
       stay_good(@checkpoints, @failure.events, candidate.kept, policy, first_spans, @spans)
       prove every later in at + 1..whole.size { not stops_at(whole, later, policy, region) } by {
         outcomes.refusals_add_up(whole[..later], at + 1, policy, region)
-        outcomes.refusals_add_up(whole[..later], at, policy, region)
-        prove whole[..later][..at + 1] == whole[..at + 1] and whole[..later][..at] == whole[..at]
       }
     }
 
@@ -170,13 +160,6 @@ pub fn Replayer.adopt(edit self, candidate: Candidate, refusal: Refusal) {
   @failure.events.truncate(candidate.kept)
   @failure.events.extend(candidate.rest[..refusal.at + 1 - candidate.kept])
   @failure.region = refusal.region
-  prove @failure.events == whole[..refusal.at + 1]
-  proof lifetimes.prefix_is_safe(whole, refusal.at + 1)
-  prove every checkpoint in @checkpoints {
-    checkpoint.is_of(@failure.events, @failure.policy, @spans)
-  } by {
-    prove @failure.events[..checkpoint.at] == (old @failure.events)[..checkpoint.at]
-  }
 }
 
 fn checkpoints_up_to(checkpoints: [Checkpoint], at: Size) -> Size {
@@ -201,10 +184,6 @@ fn Replayer.heap_after(edit self, count: Size, region: Size) -> FreeList {
   for at in saved_at..count {
     invariant is_after(heap, @spans, @failure.events[..at], @failure.policy)
     invariant replayed() <= at - (old self).saved_before(count)
-    invariant @checkpoints.size > 0 and @checkpoints[0].at == 0 and are_in_order(@checkpoints)
-    invariant every checkpoint in @checkpoints {
-      checkpoint.at <= at and checkpoint.is_of(@failure.events, @failure.policy, @spans)
-    }
 
     if is_checkpoint_due(at - saved_at, @min_spacing, heap.space.holes.count) {
       @checkpoints.push(Checkpoint { at, heap })
@@ -294,8 +273,6 @@ proof fn stay_good(
 
   claim every checkpoint in checkpoints { checkpoint.is_of(events, policy, after) } by {
     earlier = events[..checkpoint.at]
-    unfold is_after(checkpoint.heap, before, earlier, policy)
-    unfold is_after(checkpoint.heap, after, earlier, policy)
     prove every block, _ in outcome(earlier, policy, largest_region).held {
       before.get(block) == after.get(block)
     } by {
@@ -315,19 +292,11 @@ proof fn fails_if_refused(heap: FreeList, spans: [Span], events: [Event], at: In
           and events[at].action is :alloc(size)
           and free_list.answer(heap.blocks, policy, size, region) is :scattered)
   } by {
-    unfold is_after(heap, spans, events[..at], policy)
-    prove events[..at + 1][..at] == events[..at]
     outcomes.stays_valid(events[..at], policy, region)
     if heap.peak <= region {
       outcomes.in_other_region(events[..at], policy, largest_region, region)
     }
-
-    if is_all_served(events[..at], policy, region) {
-      outcomes.in_other_region(events[..at], policy, region, largest_region)
-    }
   }
-
-  unfold is_after(heap, spans, events[..at], policy)
 }
 
 // Without one of a failure's lifetimes, either every request is served, or a run finds a refusal.
@@ -351,17 +320,13 @@ pub proof fn goes_to_end(failure: Failure, block: Block, kept: Int) {
       and kept <= rest.size
       and rest[..kept] == failure.events[..kept] {
     outcomes.refusals_add_up(failure.events[..failure.events.size - 1], kept, policy, region)
-    prove failure.events[..failure.events.size - 1][..kept] == rest[..kept]
     prove every at in 0..rest.size {
       if fails_at_end(rest[..at + 1], policy, region) {
         at >= kept and stops_at(rest, at, policy, region)
       }
     } by {
-      prove rest[..at + 1][..at] == rest[..at]
-      outcomes.takes_a_step(rest, at, policy, region)
       if at < kept {
         outcomes.refusals_add_up(rest[..kept], at + 1, policy, region)
-        prove rest[..kept][..at + 1] == rest[..at + 1]
       }
     }
   }

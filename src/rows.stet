@@ -28,17 +28,7 @@ pub fn insert(edit row: Row, lane: Int, value: u32) {
     row[k] == if k == lane { value } else { (old row)[k - Int(k > lane)] }
   }
 
-  for k in reverse lane + 1..lanes {
-    invariant every i in 0..lanes {
-      if i >= k and i > lane >= 0 {
-        row[i] == (old row)[i - 1]
-      } else {
-        lane < 0 or row[i] == (old row)[i]
-      }
-    }
-
-    row[k] = row[k - 1]
-  }
+  for k in reverse lane + 1..lanes { row[k] = row[k - 1] }
 
   row[lane] = value
 }

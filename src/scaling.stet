@@ -37,14 +37,9 @@ pub proof fn answers_alike(blocks: [Span], policy: Policy, size: u64, need: u64,
       :full => :full
     }
 
-  unfold in_units.need(need)
-  prove need > 0 and policy.need(size) == times(need, alignment)
-  fits_region(top(blocks), alignment, region)
   scales(blocks, alignment)
   starts_alike(blocks, policy.fit, need, alignment)
   start = start_for(blocks, policy.fit, need)
-  adds(start, need, alignment)
-  adds(total(blocks), need, alignment)
   fits_region(start + need, alignment, region)
   fits_region(total(blocks) + need, alignment, region)
 }
@@ -52,8 +47,6 @@ pub proof fn answers_alike(blocks: [Span], policy: Policy, size: u64, need: u64,
 pub proof fn fits_region(units: Int, alignment: Size, region: Size) {
   require alignment > 0
   claim (times(units, alignment) <= region) == (units <= region / alignment)
-
-  unfold times(units, alignment)
 }
 
 pub proof fn adds(a: Int, b: Int, alignment: Size) {
@@ -76,9 +69,6 @@ pub spec fn is_scaled(bytes: Span, units: Span, alignment: Size) -> Bool {
 pub proof fn scales_span(span: Span, alignment: Size, limit: Int) {
   require alignment > 0, end_of(span) <= limit, times(limit, alignment) <= 1 << 56
   claim is_scaled(scaled(span, alignment), span, alignment)
-
-  adds(span.start, span.size, alignment)
-  prove times(0, alignment) == 0
 }
 
 pub proof fn scales(blocks: [Span], alignment: Size) {
@@ -86,17 +76,12 @@ pub proof fn scales(blocks: [Span], alignment: Size) {
 
   require is_sound(blocks), alignment > 0, times(top(blocks), alignment) <= 1 << 56
 
-  claim every at, block in blocks { is_scaled(bytes[at], block, alignment) } by {
-    scales_span(block, alignment, top(blocks))
-  }
+  claim every at, block in blocks { is_scaled(bytes[at], block, alignment) }
 
   claim is_sound(bytes) and top(bytes) == times(top(blocks), alignment)
   claim total(bytes) == times(total(blocks), alignment)
 
   prove times(0, alignment) == 0
-  prove every at, block in blocks { is_scaled(bytes[at], block, alignment) } by {
-    scales_span(block, alignment, top(blocks))
-  }
 
   adds_up(blocks, bytes, alignment)
 }
@@ -108,7 +93,6 @@ proof fn adds_up(blocks: [Span], bytes: [Span], alignment: Size) {
 
   if blocks.last() is some(last) {
     adds_up(blocks[..blocks.size - 1], bytes[..blocks.size - 1], alignment)
-    adds(total(blocks[..blocks.size - 1]), last.size, alignment)
   }
 }
 
@@ -124,8 +108,6 @@ proof fn scales_hole(blocks: [Span], hole: Span, alignment: Size) {
   claim is_hole(bytes, scaled(hole, alignment)) == is_hole(blocks, hole)
 
   scales(blocks, alignment)
-  scales_span(hole, alignment, top(blocks))
-  unfold is_hole(bytes, scaled(hole, alignment))
   unfold is_hole(blocks, hole)
 }
 
@@ -141,8 +123,6 @@ proof fn comes_from_hole(blocks: [Span], hole: Span, alignment: Size) {
   claim any units: Span { is_hole(blocks, units) and is_scaled(hole, units, alignment) }
 
   scales(blocks, alignment)
-  unfold is_hole(bytes, hole)
-  prove times(0, alignment) == 0
   if bytes.find_where(block => block.start == end_of(hole)) is some(above) {
     start = if bytes.find_where(block => end_of(block) == hole.start) is some(below) {
       end_of(blocks[below])
@@ -150,10 +130,8 @@ proof fn comes_from_hole(blocks: [Span], hole: Span, alignment: Size) {
       0
     }
 
-    prove times(start, alignment) == hole.start and start < blocks[above].start
     units = Span { start: Size(start), size: Size(blocks[above].start - start) }
     scales_hole(blocks, units, alignment)
-    prove scaled(units, alignment) == hole
   }
 }
 
@@ -171,8 +149,6 @@ proof fn starts_alike(blocks: [Span], fit: Fit, need: Int, alignment: Size) {
     prove every hole: Span { not is_hole(bytes, hole) or hole.size < wanted } by {
       comes_from_hole(blocks, hole, alignment)
     }
-
-    layouts.starts_on_top(bytes, fit, wanted)
   }
 
   prove every hole: Span {
@@ -196,7 +172,6 @@ proof fn is_still_chosen(blocks: [Span], fit: Fit, need: Int, hole: Span, alignm
   claim start_for(bytes, fit, wanted) == times(hole.start, alignment)
 
   scales(blocks, alignment)
-  layouts.holes_are_joined(blocks, hole, hole)
   scales_hole(blocks, hole, alignment)
   prove every other: Span {
     if is_hole(bytes, other) and other.size >= wanted {

@@ -58,7 +58,6 @@ pub inline fn Segment.slot(self, at: Size) -> Slot {
   claim at < @steps.size and result == @steps[at].slot
 
   code = @codes[at]
-  proof unpacks(@steps[at], @slot_bits)
   code & ~(u32.max_value() <<% @slot_bits)
 }
 
@@ -66,7 +65,6 @@ pub inline fn Segment.is_alloc(self, at: Size) -> Bool {
   claim at < @steps.size and result == (@steps[at].need > 0)
 
   code = @codes[at]
-  proof unpacks(@steps[at], @slot_bits)
   code >> @slot_bits != 0
 }
 
@@ -86,7 +84,6 @@ pub fn Segment.cancel(edit self, at: Size) {
     and @steps == (old @steps).with_item_at(at, Step { slot: (old @steps)[at].slot, need: 0 })
 
   step = Step { slot: @slot(at), need: 0 }
-  proof unpacks(step, @slot_bits)
   @codes[at] = code_of(step, @slot_bits)
   @steps = proof_only(@steps.with_item_at(at, step))
 }

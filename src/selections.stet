@@ -51,12 +51,6 @@ pub fn Selection.only(self, from: Size, to: Size) -> Selection {
       covers(runs, block) == (covers(@runs[..at], block) and from <= @rank(block) < to)
     }
 
-    prove every block: Size {
-      not run.start <= block < run.end or @rank(block) == rank + block - run.start
-    } by {
-      ranks_in_run(self, at, block)
-    }
-
     start = run.start + max(from - rank, 0)
     end = min(run.start + to - rank, run.end)
     if start < end { runs.push(Run { start, end }) }
@@ -70,8 +64,6 @@ pub fn Selection.without(self, from: Size, to: Size) -> Selection {
   require from < to
   claim every block: Size {
     result.has(block) == (@has(block) and not from <= @rank(block) < to)
-  } by {
-    has_a_rank(self, block)
   }
 
   (before, after) = (@only(0, from), @only(to, @count))
@@ -79,16 +71,13 @@ pub fn Selection.without(self, from: Size, to: Size) -> Selection {
     every second in after.runs { first.end <= second.start }
   } by {
     prove before.has(Size(first.end - 1)) and after.has(second.start)
-    ranks_rise(self, second.start, first.end - 1)
   }
 
   Selection { runs: before.runs + after.runs, count: before.count + after.count }
 }
 
 pub fn Selection.block_at(self, rank: Size) -> Size {
-  claim every block: Size { block >= result or @rank(block) <= rank } by {
-    ranks_rise(self, block, result)
-  }
+  claim every block: Size { block >= result or @rank(block) <= rank }
 
   claim every block: Size { block >= result or not @has(block) or @rank(block) != rank }
 
@@ -115,29 +104,7 @@ pub fn Selection.run_from(self, block: Size) -> Run? {
   try @runs.get(@runs.partition_point(run => run.end <= block))
 }
 
-proof fn ranks_in_run(selection: Selection, at: Int, block: Int) {
-  spec runs = selection.runs
-
-  require 0 <= at < runs.size, runs[at].start <= block < runs[at].end
-
-  claim selection.rank(block) == blocks_in(runs[..at]) + block - runs[at].start
-
-  prove runs == runs[..at] + [runs[at]] + runs[at + 1..]
-  prove blocks_before(runs[..at], block) == blocks_in(runs[..at])
-  prove blocks_before(runs[at + 1..], block) == 0
-}
-
 pub proof fn has_a_rank(selection: Selection, block: Int) {
   claim selection.rank(block) >= 0
     and (not selection.has(block) or selection.rank(block) < selection.count)
-
-  if selection.runs.find_where(run => run.start <= block < run.end) is some(at) {
-    ranks_in_run(selection, at, block)
-    prove selection.runs == selection.runs[..at] + [selection.runs[at]] + selection.runs[at + 1..]
-    prove blocks_in(selection.runs[at + 1..]) >= 0
-  }
-}
-
-proof fn ranks_rise(selection: Selection, a: Int, b: Int) {
-  claim a > b or selection.rank(a) <= selection.rank(b)
 }

@@ -162,12 +162,6 @@ pub proof fn reads_lane(shape: Shape, branch: Int, lane: Int, split: Split?) {
       and (split is not none or shape.high(level, child) == shape.high_at(branch, lane))
       and shape.low(1, branch) <= shape.low_at(branch, lane) < shape.high_at(branch, lane)
   }
-
-  if shape.is_used(branch, lane) {
-    prove shape.is_lane(u32(branch), u32(lane), split) and shape.is_branch(branch)
-    unfold shape.is_lane(branch, lane, split)
-    unfold shape.is_branch(branch)
-  }
 }
 
 pub proof fn reads_parent(shape: Shape, level: Size, node: u32, split: Split?) {
@@ -185,9 +179,6 @@ pub proof fn reads_parent(shape: Shape, level: Size, node: u32, split: Split?) {
           and shape.level(branch) == level + 1
           and shape.child_at(branch, lane) == node))
   }
-
-  unfold shape.has_parent(level, node, split)
-  unfold shape.is_branch(node)
 }
 
 pub fn Shape.new() -> Shape {
@@ -239,7 +230,6 @@ pub inline fn Shape.set_reach(edit self, page: u32, reach: Units) {
   }
 
   @bounds[page].range.reach = reach
-  proof stays_valid(old self, self, none)
 }
 
 // Gives the part of a page's range that's past the boundary to a new page.
@@ -266,43 +256,7 @@ pub fn Shape.halve_page(edit self, page: u32, boundary: Units) -> Split {
   @bounds[split.upper].range.low = boundary
   @bounds[page].range.reach = boundary
   @bounds[page].range.high = boundary
-  proof stays_valid(old self, self, split)
   split
-}
-
-// Only the pages have changed, and a halved one covers what it did together with its upper half.
-proof fn stays_valid(before: Shape, after: Shape, split: Split?) {
-  require before.is_valid(none), identical(after, Shape { ..before, bounds: after.bounds })
-  require after.bounds.size == before.bounds.size + Int(split is not none)
-  require if split is some(halves) {
-    halves.level == 0 and halves.lower < halves.upper == before.bounds.size
-  }
-
-  require every page in 0..before.bounds.size {
-    last = if split is some(halves) and halves.lower == page { Int(halves.upper) } else { page }
-    after.link(0, page) == before.link(0, page)
-      and after.low(0, page) == before.low(0, page)
-      and after.high(0, last) == before.high(0, page)
-  }
-
-  claim every branch in 0..after.lows.size { after.is_branch(branch) } by {
-    unfold before.is_branch(branch)
-    unfold after.is_branch(branch)
-  }
-
-  claim every branch: u32 {
-    every lane: u32 { after.is_lane(branch, lane, split) }
-  } by {
-    reads_lane(before, branch, lane, none)
-    unfold after.is_lane(branch, lane, split)
-  }
-
-  claim every level: Size {
-    every node: u32 { after.has_parent(level, node, split) }
-  } by {
-    if before.has_node(level, node) { reads_parent(before, level, node, none) }
-    unfold after.has_parent(level, node, split)
-  }
 }
 
 // Puts a new root above the old one.
@@ -325,23 +279,12 @@ pub fn Shape.grow(edit self) {
   @depth += 1
   @branches = proof_only(@branches + [Branch { level: @depth, high: endless }])
   proof {
-    prove every branch in 0..@lows.size { @is_branch(branch) } by {
-      unfold was.is_branch(branch)
-      unfold @is_branch(branch)
-    }
+    prove every branch in 0..@lows.size { @is_branch(branch) }
 
     prove every branch: u32 {
       every lane: u32 { @is_lane(branch, lane, none) }
     } by {
       reads_lane(was, branch, lane, none)
-      unfold @is_lane(branch, lane, none)
-    }
-
-    prove every level: Size {
-      every node: u32 { @has_parent(level, node, none) }
-    } by {
-      if was.has_node(level, node) { reads_parent(was, level, node, none) }
-      unfold @has_parent(level, node, none)
     }
   }
 }
@@ -363,7 +306,6 @@ pub fn Shape.halve_branch(edit self, index: u32, level: Size) -> Split {
   @branches =
     proof_only(@branches.with_item_at(index, Branch { level, high: lows[0] }) + [@branches[index]])
   proof {
-    unfold was.is_branch(index)
     prove @is_halving_of(was, index)
     has_distinct_children(was, index, none)
   }
@@ -415,11 +357,7 @@ proof fn after_halving(was: Shape, now: Shape, split: Split) {
   claim now.is_valid(split)
 
   unfold was.is_branch(index)
-  prove every branch in 0..now.lows.size { now.is_branch(branch) } by {
-    unfold was.is_branch(branch)
-    unfold now.is_branch(branch)
-    cases branch == index, branch == upper
-  }
+  prove every branch in 0..now.lows.size { now.is_branch(branch) }
 
   prove every branch: u32 {
     every lane: u32 { now.is_lane(branch, lane, split) }
@@ -429,15 +367,6 @@ proof fn after_halving(was: Shape, now: Shape, split: Split) {
 
   prove every level: Size {
     every node: u32 { now.has_parent(level, node, split) }
-  } by {
-    unfold now.has_parent(level, node, split)
-    if was.has_node(level, node) {
-      reads_parent(was, level, node, none)
-      link = was.link(level, node)
-      if link / lanes == index and link % lanes >= lanes / 2 {
-        prove now.is_used(upper, link % lanes - lanes / 2)
-      }
-    }
   }
 }
 
@@ -454,7 +383,6 @@ proof fn lane_after_halving(was: Shape, now: Shape, split: Split, branch: u32, l
 
   claim now.is_lane(branch, lane, split)
 
-  unfold now.is_lane(branch, lane, split)
   unfold was.is_branch(index)
   if now.is_used(branch, lane) {
     from = if branch == upper { index } else { branch }
@@ -462,9 +390,6 @@ proof fn lane_after_halving(was: Shape, now: Shape, split: Split, branch: u32, l
     reads_lane(was, from, lane + shift, none)
     (level, child) = (now.level(branch) - 1, now.child_at(branch, lane))
     reads_lane(was, index, now.link(level, child) % lanes + lanes / 2, none)
-    prove now.high_at(branch, lane) == was.high_at(from, lane + shift)
-    prove now.low(level, child) == was.low(level, child)
-    prove now.link(level, child) == branch * lanes + lane
   }
 }
 
@@ -487,15 +412,10 @@ pub fn Shape.add_child(edit self, split: Split) -> Link {
   rows.insert(edit @lows[index], link % lanes + 1, boundary)
   proof {
     prove @is_insertion_in(was, split)
-    is_branch_after_insertion(was, self, split)
     has_distinct_children(was, index, split)
     prove every lane in 0..lanes {
       not was.is_used(index, lane) or was.child_at(index, lane) != split.upper
-    } by {
-      reads_lane(was, index, lane, split)
     }
-
-    unfold @is_branch(index)
   }
 
   @link_children(index, split.level)
@@ -529,15 +449,7 @@ pub spec fn Shape.is_insertion_in(self, was: Shape, split: Split) -> Bool {
 proof fn is_branch_after_insertion(was: Shape, now: Shape, split: Split) {
   require was.is_valid(split), was.has_room(-1), now.is_insertion_in(was, split)
   claim every branch in 0..now.lows.size { now.is_branch(branch) } by {
-    link = was.link(split.level, split.lower)
     reads_parent(was, split.level, split.lower, split)
-    unfold was.is_lane(link / lanes, link % lanes, split)
-    prove was.low_at(link / lanes, link % lanes)
-      < was.low(split.level, split.upper)
-      < was.high_at(link / lanes, link % lanes)
-    unfold was.is_branch(branch)
-    unfold now.is_branch(branch)
-    cases branch == link / lanes
   }
 }
 
@@ -556,11 +468,9 @@ proof fn after_insertion(was: Shape, now: Shape, split: Split) {
 
   is_branch_after_insertion(was, now, split)
   reads_parent(was, split.level, split.lower, split)
-  unfold was.is_lane(index, link % lanes, split)
   prove every branch: u32 {
     every lane: u32 { now.is_lane(branch, lane, none) }
   } by {
-    unfold now.is_lane(branch, lane, none)
     if now.is_used(branch, lane) {
       from = lane - Int(branch == index and lane > link % lanes)
       reads_lane(was, branch, from, split)
@@ -569,17 +479,13 @@ proof fn after_insertion(was: Shape, now: Shape, split: Split) {
       moved = now.link(level, child) % lanes
       reads_lane(was, index, moved - Int(moved > link % lanes), split)
       prove now.low(level, child) == was.low(level, child)
-      prove now.link(level, child) == branch * lanes + lane
-      cases branch == index, lane == link % lanes, lane == link % lanes + 1
     }
   }
 
   prove every level: Size {
     every node: u32 { now.has_parent(level, node, none) }
   } by {
-    unfold now.has_parent(level, node, none)
     if was.has_node(level, node) {
-      reads_parent(was, level, node, split)
       lane = was.link(level, node) % lanes
       prove now.is_used(index, link % lanes + 1)
       if level < was.depth
@@ -631,19 +537,6 @@ proof fn has_distinct_children(shape: Shape, branch: Int, split: Split?) {
   claim every lane in 0..lanes {
     not shape.is_used(branch, lane)
       or shape.has_node(shape.level(branch) - 1, shape.child_at(branch, lane))
-  } by {
-    reads_lane(shape, branch, lane, split)
-  }
-
-  unfold shape.is_branch(branch)
-  prove shape.links_back(branch, shape.level(branch) - 1) by {
-    prove every lane in 0..lanes {
-      not shape.is_used(branch, lane)
-        or shape.link(shape.level(branch) - 1, shape.child_at(branch, lane))
-          == branch * lanes + lane
-    } by {
-      reads_lane(shape, branch, lane, split)
-    }
   }
 }
 
@@ -659,12 +552,9 @@ fn Shape.link_children(edit self, index: u32, child_level: Size) {
   claim @relinks_only(was, index, child_level)
 
   for lane in 0..first_at_least(@lows[index], unused) {
-    invariant @has_ranges_of(was) and @links.size == was.links.size
     invariant every done in 0..lane {
       @link(child_level, @child_at(index, done)) == index * lanes + done
     }
-
-    invariant @relinks_only(was, index, child_level)
 
     child = @children[index][lane]
     link = index * lanes + u32(lane)

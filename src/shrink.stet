@@ -86,11 +86,7 @@ fn Search.run(edit self, portion_count: Size) {
   }
 
   @shrink_for_request(portion_count)
-  while @move_to_earlier_request() {
-    invariant @replayer.failure.is_real()
-
-    @shrink_for_request(2)
-  }
+  while @move_to_earlier_request() { @shrink_for_request(2) }
 }
 
 // Cuts all that it can while the same request is refused.
@@ -206,7 +202,7 @@ fn Search.move_to_earlier_request(edit self) -> Bool {
 
   singles = candidates.portions(@replayer.failure.earlier_events(), 1)
   for done, lifetime in reverse singles {
-    invariant @replayer.failure == given
+    // Without any one that has been tried, every request is served.
     invariant every single in singles[done..] { is_needed(given, single) }
 
     candidate = candidates.without(@replayer.failure.events, lifetime)
@@ -243,8 +239,6 @@ proof fn needs_them_all(failure: Failure, singles: [Portion]) {
 
   last = events.size - 1
   lifetimes.comes_in_turn(events, last)
-  filter_all(events[..last], event => event.block != events[last].block)
-  prove without_lifetime(events, events[last].block) == events[..last]
   prove every at in 0..events.size {
     is_all_served(without_lifetime(events, events[at].block), failure.policy, failure.region)
   } by {
@@ -281,7 +275,6 @@ fn Search.adopt(edit self, candidate: Candidate, refusal: Refusal) {
   proof {
     cuts.by_ending_early(whole, refusal.at + 1)
     cuts.in_turn(whole[..refusal.at + 1], whole, events)
-    cuts.in_turn(whole[..refusal.at + 1], events, @first.events)
   }
 
   @replayer.adopt(candidate, refusal)

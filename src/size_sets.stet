@@ -22,7 +22,6 @@ pub spec fn SizeSet.has(self, size: Int) -> Bool {
 pub fn SizeSet.new() -> SizeSet {
   claim every size: Units { not result.has(size) }
 
-  prove every bit in 0..64 { not has_bit(0, bit) }
   SizeSet {}
 }
 

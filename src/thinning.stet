@@ -72,7 +72,6 @@ fn Thinning.run(edit self, few_blocks: Size) {
   claim @judge.replayed <= @work.spent and @work.budget == old @work.budget
 
   loop {
-    invariant @judge.follows(@log)
     invariant @judge.replayed <= @work.spent and @work.budget == old @work.budget
 
     if @pass.is_starting() {

@@ -80,14 +80,11 @@ pub proof fn what_is_true(track: Track, ledger: Ledger, peak: Int) {
   claim track.outcome().blocks == ledger.blocks and track.outcome().peak == peak
   claim layouts.top(ledger.blocks) <= peak <= track.region
 
-  unfold track.is_true_of(ledger, peak)
   outcomes.stays_valid(track.events, track.policy(), track.region)
 }
 
 pub proof fn starting(fit: Fit, region: Units) {
   claim empty_track(fit, region).is_true_of(ledgers.empty_ledger(), 0)
-
-  unfold empty_track(fit, region).outcome()
 }
 
 pub proof fn requesting(
@@ -147,7 +144,4 @@ pub proof fn freeing(track: Track, before: Ledger, peak: Int, slot: Slot, keeps:
 pub proof fn skipping(track: Track, ledger: Ledger, peak: Int, step: Step, keeps: Bool) {
   require track.is_true_of(ledger, peak), not ledger.held.has(step.slot)
   claim if step.need == 0 or not keeps { identical(track.then(step, keeps), track) }
-
-  unfold track.is_true_of(ledger, peak)
-  unfold track.then(step, keeps)
 }

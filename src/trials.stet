@@ -19,12 +19,6 @@ pub fn Course.leads_to(self, other: Course) -> Bool {
 
   count = @blocks.count
   next = if count < other.blocks.count { other.blocks.block_at(count) } else { other.until }
-  prove every block: Size {
-    other.blocks.rank(block) >= 0
-      and (not other.blocks.has(block) or other.blocks.rank(block) < other.blocks.count)
-  } by {
-    selections.has_a_rank(other.blocks, block)
-  }
 
   @until <= min(next, other.until) and @blocks == other.blocks.only(0, count)
 }
@@ -74,12 +68,7 @@ pub proof fn can_go_on(trial: Trial, log: Log, saved: Course, course: Course) {
   require trial.follows(log, saved), saved.is_start_of(course)
   claim trial.follows(log, course)
 
-  unfold trial.follows(log, saved)
-  unfold trial.follows(log, course)
   at = trial.at + Int(trial.is_refused)
-  prove every block in 0..block_at(log, trial.part, at) {
-    saved.blocks.has(Size(block)) == course.blocks.has(Size(block))
-  }
 
   passages.starts_alike(trial.start(), log, saved.blocks, course.blocks, trial.part, at)
 }
@@ -108,12 +97,7 @@ pub fn Trial.advance(edit self, log: Log, course: Course, most_events: Size) -> 
   before = @events()
   if before == 0 and not @is_refused { @seek(log, course) }
   var left = most_events
-  while left > 0 and not @has_finished(log, course) {
-    invariant @follows(log, course) and identical(@start(), old @start())
-    invariant @applied().size - before <= most_events - left
-
-    left -= @go_on(log, course, left)
-  }
+  while left > 0 and not @has_finished(log, course) { left -= @go_on(log, course, left) }
 
   @events() - before
 }
@@ -160,17 +144,11 @@ fn Trial.seek(edit self, log: Log, course: Course) {
   proved require @follows(log, course), not @is_refused
   claim @follows(log, course) and identical(@playback, old @playback)
 
-  proof unfold @follows(log, course)
   part = log.part_with(min(course.blocks.start(), course.until))
   if part > @part {
-    proof {
-      passages.counts_a_part(log, part)
-      prove every block in 0..block_at(log, part, 0) { not course.blocks.has(Size(block)) }
-      passages.stays_idle(@start(), log, course.blocks, part, 0)
-    }
+    proof { passages.stays_idle(@start(), log, course.blocks, part, 0) }
 
     (@part, @at, @block) = (part, 0, log.parts[part].first_block)
-    proof unfold @follows(log, course)
   }
 }
 

@@ -2,11 +2,11 @@
 import sorted
 import ./chains { Chain, Gap }
 import ./free_list { Fit }
+import ./holes { Span }
+import ./layouts
 import ./ledgers { Ledger, empty_ledger }
 import ./placing { Extent, Placing, Slot, Units, most_units, slot_bits }
 import ./queues { Queue, no_rank }
-import ./holes { Span }
-import ./layouts
 
 pub type WorstFit {
   chain: Chain,
@@ -107,10 +107,6 @@ inline fn WorstFit.largest(self, need: Units) -> Gap? {
   if least == no_rank { return none }
   hole = @chain.gap(owner_of(least))
   proof are_ranked(@chain)
-  prove @chain.has_hole(hole) and hole.size >= @floor and rank_of(hole) == least
-  prove every gap: Gap {
-    not @chain.has_hole(gap) or not layouts.prefers(:worst, gap.span(), hole.span())
-  }
 
   if hole.size < need { none } else { hole }
 }
@@ -204,7 +200,6 @@ fn WorstFit.lower_floor(edit self) {
   holes = @chain.holes()
   @target *= 4
   floor = if holes.size > @target { nth_largest(holes, @target) } else { 1 }
-  prove every hole in holes { @chain.has_hole(hole) } by { prove holes.count_of(hole) > 0 }
   @set_floor(floor, holes)
   (@requests, @smallest_cut) = (0, most_units)
 }
@@ -284,25 +279,15 @@ proof fn larger_is_first(a: Gap, b: Gap) {
   require is_in_range(a), is_in_range(b), a.size > b.size
   claim rank_of(a) < rank_of(b)
 
-  unfold rank_of(a)
-  unfold rank_of(b)
   (high, low) = ((a.size | 1).bit_width() - 1, (b.size | 1).bit_width() - 1)
-  prove high >= low
-  prove order_of(a.size, a.start, high) < (32 - high) << 31 by { cases high }
-  prove order_of(b.size, b.start, low) >= (31 - low) << 31 by { cases low }
-  prove high > low or order_of(a.size, a.start, high) < order_of(b.size, b.start, high) by {
-    cases high
-  }
+  prove order_of(a.size, a.start, high) < (32 - high) << 31
+  prove order_of(b.size, b.start, low) >= (31 - low) << 31
+  prove high > low or order_of(a.size, a.start, high) < order_of(b.size, b.start, high)
 }
 
 proof fn lower_is_first(a: Gap, b: Gap) {
   require is_in_range(a), is_in_range(b), a.size == b.size, a.start + a.size < b.start
   claim rank_of(a) < rank_of(b)
-
-  unfold rank_of(a)
-  unfold rank_of(b)
-  exponent = (a.size | 1).bit_width() - 1
-  prove a.start >> exponent < b.start >> exponent by { cases exponent }
 }
 
 // The ranks of a chain's holes are in worst fit's order, and tell whose each is.
@@ -318,8 +303,6 @@ proof fn are_ranked(chain: Chain) {
     chains.has_one_owner(chain, a, b)
     if a.size > b.size { larger_is_first(a, b) } else { lower_is_first(a, b) }
   }
-
-  chains.has_every_hole(chain)
 }
 
 inline fn owner_of(rank: Int) -> Slot {
