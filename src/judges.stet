@@ -80,6 +80,7 @@ pub fn Judge.decide(
 fn Judge.take_turns(edit self, log: Log, take chosen: List<Turn>) {
   proved require @follows(log), every turn in chosen { turn.is_planned() }
   claim @follows(log) and @replayed <= old @replayed + most_replayed(chosen)
+  claim Judge.finish_all.calls.size == 1
 
   spec given = chosen
   var turns = chosen
@@ -96,11 +97,28 @@ fn Judge.take_turns(edit self, log: Log, take chosen: List<Turn>) {
 
   turns.parallel_each((_, edit turn) => @run(log, edit turn))
 
-  for at, turn in take turns {
-    invariant @replayed <= old @replayed + most_replayed(given[..at])
+  proof replay_no_more(turns, given)
+  @finish_all(proof_only(log), turns)
+}
 
-    @finish(proof_only(log), turn)
+fn Judge.finish_all(edit self, log: ProofOnly<Log>, take turns: List<Turn>) {
+  proved require @follows(log),
+    every turn in turns { @question.is_tried_by(turn.trial, log, turn.course) }
+  claim @follows(log) and @replayed == old @replayed + turns.sum(turn => turn.replayed)
+
+  spec given = turns
+  for at, turn in take turns {
+    invariant @follows(log) and @question == old @question
+    invariant @replayed == old @replayed + given[..at].sum(done => done.replayed)
+
+    @finish(log, turn)
   }
+}
+
+proof fn replay_no_more(done: [Turn], chosen: [Turn]) {
+  require done.size == chosen.size,
+    every at, turn in done { turn.replayed <= chosen[at].most_events }
+  claim done.sum(turn => turn.replayed) <= most_replayed(chosen)
 }
 
 spec fn most_replayed(turns: [Turn]) -> Int { turns.sum(turn => turn.most_events) }

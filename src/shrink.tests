@@ -96,6 +96,7 @@ test "huge sizes that have to stay close don't use up the budget" {
 
 fn expect_minimal(failure: Failure) {
   expect fails_as_stated(failure)
+  expect not fails_as_stated(Failure { ..failure, region: failure.region - 1 })
   for removed in failure.events {
     others = failure.events.filter(event => event.block != removed.block)
     expect first_scattered(others, failure.policy, failure.region) is none
