@@ -52,3 +52,10 @@ done
 # With no budget, the result is the whole trace.
 "$PROGRAM" checkerboard --region 42666624 --budget 0 > whole
 [ "$(grep -vc '^#' whole)" = 1000000 ]
+
+# A report that can't be written is never taken for one that was.
+if [ -w /dev/full ]; then
+  code=0
+  "$PROGRAM" checkerboard --region 42666624 > /dev/full 2> out || code=$?
+  [ $code = 3 ] || fail "lost output: exited with $code"
+fi
