@@ -37,5 +37,6 @@
   of a search that finished is the least in which its last request fails.
 - The budget doesn't count finding the failure, or the last check of the result.
 - The report and the budget count the events that the plain search would replay. On a long trace,
-  fewer may really be replayed, and spare cores only guess ahead with the difference.
+  fewer may really be replayed, and spare cores only guess ahead with the difference. If a replay
+  ever needed more than that, the rest would be counted too, and could use up the budget.
 - The same trace and settings always give the same report, on any number of cores.

@@ -77,33 +77,62 @@ the plain search takes over. src/jobs.stet is the place to start reading.
   do over 100 million blocks at once. That's about ten times as slow, and takes over 100 bytes an
   event.
 - src/main.counts is a profile that the build uses. After changing the hot loops, take it again with
-  `stet build --profile`, on traces of each fit.
+  `stet build --profile`, on traces of each fit. Counting is very slow, so a million events are
+  enough.
 
 ## What's checked
-**Proved**
-- No result, and no candidate that the plain search replays, frees a block that it hasn't allocated,
-  or frees one twice. The quick path's candidates, and printing the result, are only tested.
-- The work that the search counts never exceeds the budget. What each replay counts for is only
-  tested.
-- In the plain path's heap, a block takes its size and header, rounded up to the alignment and no
-  further.
-- That heap calls itself full exactly when its count of free bytes is too low, and a refusal leaves
-  it unchanged. Keeping that count right is only tested.
+The claims are about a model of the heap that has nothing but its blocks. src/layouts.stet says what
+a hole is and which one each fit takes, and src/outcomes.stet what it means for a trace to fail.
+They cover every input on which the command doesn't panic. That it never panics or runs forever is
+only tested.
 
-**Checked on every run.** Before it's printed, the result is replayed from its start on the plain
-path's heap, without checkpoints. Its last request, and no other, has to be refused, from scattered
-space.
+**Proved of every heap,** the plain one and the three quick ones:
+- Each block goes where its fit says. No two overlap, and none is outside the region.
+- The holes are exactly the gaps between the blocks, so a freed block is joined to the free space on
+  both sides.
+- The count of free bytes is right, and a refusal is put down to scattered space exactly when that's
+  enough for the request. A refusal changes no block.
+- A block takes its size and header, rounded up to the alignment and no further. Counting in
+  multiples of the alignment, as the quick heaps do, changes no answer.
+
+**Proved of the first failure,** on both paths:
+- It's the first of the events that's refused from scattered space, and if there's one, it's found.
+  The count of requests that were passed over is right.
+- The free pieces are just the holes and the space on top, and add up to the free bytes.
+
+These start from the events. Reading them from the text, and the report's wording, are only tested.
+
+**Proved of the search:**
+- No candidate, on either path, frees a block that it hasn't allocated, or frees one twice.
+- A replay from a checkpoint ends as one from the start does. On the quick path, that's as far as
+  the candidate's last request. Its verdict, which comes from the blocks that are never freed, is
+  only tested.
+- Unless the report says that the budget ran out, every request is served once any one lifetime is
+  removed from the result.
+- The result is made of the trace's own events, in their order, and no size has grown. On the quick
+  path, the proof starts from the lines that are read again, and picking those is only tested.
+- The events that are really replayed, guesses included, never exceed the work that's counted, and
+  that never exceeds the budget. On the quick path, an event is replayed if it changes the heap, so
+  one that's passed over isn't, and nor is a refused request.
+- On the plain path, the result fails from scattered space at its last request, and at no other. It
+  frees only blocks that it has allocated, and its region is no larger than the one given.
+
+**Checked on every run:**
+- That last point, on the quick path. On both, the result is replayed from its start on the plain
+  heap before it's printed, and it's proved that only a trace that fails gets through.
+- The quick path keeps each block in a numbered slot, and its proofs rely on a request's slot being
+  empty. That's checked at each request that it replays.
 
 **Only tested,** on generated traces, against a slow and obvious heap:
-- Where each block goes, and that the failure found is the first.
-- Removing any one lifetime from the result makes the failure disappear, unless the budget ran out.
-- The result is made of the trace's own events, in order, and no size or region has grown.
-- A replay from a checkpoint ends as one from the start does.
+- The printed result fails under the printed settings, and needs each of its lifetimes.
+- Each of the result's blocks keeps its free, if the trace has one before the failure.
+- The result's region is the least in which it fails.
 
-**Also only tested,** on generated traces, against the plain path:
-- The quick path reads each line, places each block and words its report just as the plain one does.
-- With its guesses, it never replays more events than it has counted, and so stays within the
-  budget.
+**Only tested,** on generated traces, against the plain path:
+- The quick path reads each line, and matches each free to its alloc, as the plain one does. Its
+  stages pass every event on, in order, and copying a log's blocks to a smaller one loses none.
+- It tries the same candidates, comes to the same verdicts, counts the same work and words the same
+  report.
 
 test/run.sh shrinks million-event traces with the built program, and replays the results.
 test/long.sh holds its reports on ten-million-event traces to those that the plain path gave.
