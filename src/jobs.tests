@@ -1,6 +1,10 @@
+import io
 import random
+import system { FakeDisk }
 import ./model { policy_from, random_events }
 import ./recording { lines_of }
+
+with Fs, Disk, FileInfo, FileControl = FakeDisk.new()
 
 test "the quick path's answer is the plain path's" (seed: u64) {
   var rng = random.new(seed)
@@ -29,4 +33,15 @@ test "a heap that's too large for the quick path takes the plain one" {
   tuning = Tuning { piece_size: 9 }
   expect job.answer_quickly(source, tuning) fails TooLarge {}
   expect job.answer(source, tuning) is :report(report) and report.contains("--region 24 ")
+}
+
+test "a line that's added while a large heap's trace is being shrunk isn't read" {
+  text = "alloc a {1 << 40}\nalloc b 1\nfree a\nalloc c {1 << 41}\n"
+  io.save("trace", text)
+  source = sources.open("trace")
+  io.open_to_write("trace").add("alloc half_writ")
+
+  policy = Policy { fit: :first, alignment: 8, header: 0 }
+  job = Job { policy, region: 5 << 39, budget: 999 }
+  expect job.answer(source, Tuning { piece_size: 9 }) == job.answer_plainly(text)
 }
