@@ -45,3 +45,20 @@ test "a line that's added while a large heap's trace is being shrunk isn't read"
   job = Job { policy, region: 5 << 39, budget: 999 }
   expect job.answer(source, Tuning { piece_size: 9 }) == job.answer_plainly(text)
 }
+
+// The sizes and the pieces are drawn so that it takes the plain path, the quick one or both.
+test "the answer is for the file as it was opened, or else there's none" (seed: u64) {
+  var rng = random.new(seed)
+  max_size = [60, 1 << 40][rng.below(2)]
+  text = "{lines_of(random_events(edit rng, count: 60, max_size)).join("\n")}\n"
+  job = Job { policy: policy_from(edit rng), region: rng.below(8 * max_size), budget: 9999 }
+  tuning = Tuning { piece_size: [50, text.size][rng.below(2)], few_blocks: 2 }
+  io.save("trace", text)
+  source = sources.open("trace")
+
+  io.open_to_write("trace").add(["alloc la", "alloc late 1\n"][rng.below(2)])
+  expect job.answer(source, tuning) == job.answer_plainly(text)
+
+  io.open_to_write("trace").resize(rng.below(text.size))
+  expect job.answer(source, tuning) fails io.Error { reason: :changed, .. }
+}
