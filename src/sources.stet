@@ -3,13 +3,16 @@
 import io
 
 pub type Source =
-  | file(io.File, size: Size)
-  | memory(List<u8>)  // What came through a pipe, which can't be read twice.
+  | file(io.File, size: Size)  // Only the bytes that it had when it was opened are read.
+  | memory(List<u8>)           // What came through a pipe, which can't be read twice.
 
 // Opens standard input if there's no path.
 pub fn open(path: Path?) -> Source {
-  if open_file(path) is some(file) { return :file(file, file.size()) }
-  :memory(io.reader_or_stdin(path).read_all())
+  file = open_file(path) else return :memory(io.reader_or_stdin(path).read_all())
+  size = file.size()
+
+  // Standard input may be a file that doesn't know its size, as those in /proc don't.
+  if size > 0 { :file(file, size) } else { :memory(file.read_all()) }
 }
 
 // Returns none for anything but a plain file. If that's from an error, reading will report it.
@@ -28,7 +31,7 @@ pub fn Source.size(self) -> Size {
 
 pub fn Source.with_all<T: Owned, E>(self, f: fn([u8]) -> T fails E) -> T {
   match self {
-    :file(file, _) => f(file.read_all())
+    :file(file, size) => f(file.read_exact(0, size) else fail file.error(:changed))
     :memory(bytes) => f(bytes)
   }
 }
