@@ -63,3 +63,9 @@ test "a line that has changed since it was read is noticed" {
   changed = each("alloc a 41\nalloc b 4\n", "alloc c 40\nalloc b 4\n", "\nalloc a 40\nalloc b 4")
   expect intake.contents.excerpt(:memory(copy changed.bytes), [1]) fails Changed {}
 }
+
+test "changes to two sizes don't cancel out" {
+  intake = read(:memory(copy "alloc a 40\nalloc b 19\n".bytes), 100, bytewise, 100)
+  changed: Source = :memory(copy "alloc a 41\nalloc b 10\n".bytes)
+  expect intake.contents.excerpt(changed, [0, 1]) fails Changed {}
+}
