@@ -69,3 +69,20 @@ test "changes to two sizes don't cancel out" {
   changed: Source = :memory(copy "alloc a 41\nalloc b 10\n".bytes)
   expect intake.contents.excerpt(changed, [0, 1]) fails Changed {}
 }
+
+test "an excerpt is given just when the text is what was first read" (seed: u64) {
+  var rng = random.new(seed)
+  var lines = lines_of(random_events(edit rng, count: 4, max_size: 30)) + ["", "# note"]
+  text = lines.join("\n")
+  intake = read(:memory(copy text.bytes), 1000, bytewise, 1000)
+  for _ in 0..20 {
+    if rng.below(3) == 0 { lines.swap(rng.below(lines.size), rng.below(lines.size)) }
+    var other = copy lines.join("\n").bytes
+    for _ in 0..rng.below(3) { other[rng.below(other.size)] = " #019a".bytes[rng.below(6)] }
+    if other == text.bytes {
+      expect intake.contents.excerpt(:memory(other), [0]).line_numbers == [1]
+    } else {
+      expect intake.contents.excerpt(:memory(other), [0]) fails Changed {}
+    }
+  }
+}
