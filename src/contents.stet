@@ -1,9 +1,8 @@
 // A long trace's table of contents, by which its events' lines are found again.
-import ./free_list { Policy }
 import ./sources { Source }
 import ./tokens { Summary }
 
-pub data Contents { piece_size: Size, policy: Policy, summaries: List<Summary> }
+pub data Contents { piece_size: Size, summaries: List<Summary> }
 
 // Some of a text's lines, and the number that each has there.
 pub data Excerpt { text: List<u8> = [], line_numbers: List<Size> = [] }
@@ -21,7 +20,7 @@ pub fn Contents.excerpt(self, source: Source, events: [Size]) -> Excerpt {
     if count > 0 {
       places: List<Size> = rest[..count].map(event => event - first_event)
       found = source.with_lines(number * @piece_size, @piece_size, edit buffer, text => {
-        pick(text, @policy, summary, places)
+        pick(text, summary, places)
       }) else fail Changed {}
 
       excerpt.text.extend(found.text)
@@ -37,8 +36,8 @@ pub fn Contents.excerpt(self, source: Source, events: [Size]) -> Excerpt {
 }
 
 // Finds the lines of a piece's events at these places. Returns none if the piece has changed.
-pub fn pick(text: [u8], policy: Policy, summary: Summary, places: [Size]) -> Excerpt? {
-  if tokens.read(text, policy).summary != summary { return none }
+pub fn pick(text: [u8], summary: Summary, places: [Size]) -> Excerpt? {
+  if not summary.is_of(text) { return none }
   var excerpt = Excerpt {}, event = 0, number = 0
   for line in text.split('\n') {
     if excerpt.line_numbers.size == places.size { break }

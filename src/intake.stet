@@ -43,7 +43,7 @@ pub fn read(source: Source, piece_size: Size, policy: Policy, region: Size) -> I
       Results = Queue<Intake>.new(1) {
     cores.each(4, stage => match stage {
       0 => record(piece_size, policy, region)
-      1 => resolve(source, piece_size, policy)
+      1 => resolve(source, piece_size)
       else => tokenize(source, piece_size, policy, parity: stage - 2)
     })
 
@@ -60,14 +60,14 @@ fn tokenize(source: Source, piece_size: Size, policy: Policy, parity: Int) {
   }
 }
 
-fn resolve(source: Source, piece_size: Size, policy: Policy) {
+fn resolve(source: Source, piece_size: Size) {
   var table = Names(), lines = 0
   for number in 0..source.size().ceil_div(piece_size) {
     :ok(piece) = take queue.pop<Tokens>(request => pieces(number % 2, request)) else return
     segment = table.resolve(piece) catch BadName { at, problem } {
       var buffer = List<u8>()
       bad = source.with_lines(number * piece_size, piece_size, edit buffer, text => {
-        pick(text, policy, piece.summary, [at])
+        pick(text, piece.summary, [at])
       }) else fail Changed {}
 
       fail BadLine { line: lines + bad.line_numbers[0], problem }
@@ -96,6 +96,6 @@ fn record(piece_size: Size, policy: Policy, region: Size) {
 
   // The rest of the trace is only counted, and checked.
   while queue.pop(segments) is :ok(resolved) { summaries.push(resolved.summary) }
-  index = Contents { piece_size, policy, summaries }
+  index = Contents { piece_size, summaries }
   _ = queue.try_put(results, Intake { contents: index, found, peak, full_count })
 }

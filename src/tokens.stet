@@ -17,8 +17,10 @@ pub data Token { name: Name, hash: u32, need: Units }
 
 fn too_large(policy: Policy) -> Units { Units(min((1 << 56) / policy.alignment, most_units) + 1) }
 
-// Enough to tell whether a piece has changed since it was first read.
+// Enough to find a piece's lines again, and to tell whether any of its bytes have changed.
 pub data Summary { lines: Size = 0, events: Size = 0, digest: u64 = 0 }
+
+pub fn Summary.is_of(self, text: [u8]) -> Bool { @digest == xxh.xxh64(text) }
 
 // The reading stops at a line with a problem, and that's then the last line that's counted.
 pub data Tokens {
@@ -43,6 +45,7 @@ pub fn read(text: [u8], policy: Policy) -> Tokens {
   }
 
   tokens.summary.events = tokens.list.size
+  tokens.summary.digest = xxh.xxh64(text)
   tokens
 }
 
@@ -58,7 +61,6 @@ fn Tokens.add_any_line(edit self, line: [u8], policy: Policy) {
   var name = Name { low: u64(@long_names.size), high: long_name }
   if bytes.size > most_name_bytes {
     @long_names.push(entry.name)
-    @summary.digest = @summary.digest +% xxh.xxh64(bytes)
   } else {
     name = Name {
       low: bytes.load_le64_padded(),
@@ -66,10 +68,8 @@ fn Tokens.add_any_line(edit self, line: [u8], policy: Policy) {
     }
   }
 
-  size = if entry.action is :alloc(requested) { requested } else { 0 }
-  need = if entry.action is :free { 0 } else { need_of(size, policy) }
+  need = if entry.action is :alloc(size) { need_of(size, policy) } else { 0 }
   @list.push(Token { name, hash: hash(name), need })
-  @summary.digest = mixed(@summary.digest, hash(name), size)
 }
 
 // A request's need is its footprint in multiples of the alignment, unless that's too large.
@@ -112,7 +112,7 @@ fn ones(bytes: Int) -> u64 {
 // where the first other line starts, or one that's near the end. Allocs and frees come in no order
 // that a processor could predict, so both go the same way through the loop.
 simd fn Tokens.add_usual_lines(edit self, text: [u8], from: Size, policy: Policy) -> Size {
-  var at = from, digest = @summary.digest
+  var at = from
   var list = replace(edit @list, [])  // As a local, it stays in registers.
   first = list.size
   shift = policy.alignment.trailing_zeros()
@@ -148,13 +148,11 @@ simd fn Tokens.add_usual_lines(edit self, text: [u8], from: Size, policy: Policy
     size = number_of(digits & if_alloc)
     need = quick_need_of(size, policy, shift, most_need) & u32.wrap(if_alloc)
     list.push(Token { name, hash: hash(name), need })
-    digest = mixed(digest, hash(name), u64(size))
     at += length + 1
   }
 
   @summary.lines += list.size - first
   @list = list
-  @summary.digest = digest
   at
 }
 
@@ -174,5 +172,3 @@ pub inline fn hash(name: Name) -> u32 {
   (a, b) = (name.low ^ 0xa076_1d64_78bd_642f, name.high ^ 0xe703_7ed1_a0b4_28db)
   u32((((a *% b) ^ a.mul_high(b)) *% 0x9e37_79b9_7f4a_7c15) >> 32)
 }
-
-inline fn mixed(digest: u64, hash: u32, size: u64) -> u64 { digest *% 9 +% u64(hash) +% size }

@@ -60,6 +60,7 @@ fn expect_same_tokens(text: [u8], policy: Policy) {
   }
 
   plain.summary.events = plain.list.size
+  plain.summary.digest = xxh.xxh64(text)
   expect read(text, policy) == plain
 }
 
