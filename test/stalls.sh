@@ -1,0 +1,48 @@
+#!/bin/sh
+# Gives the built program, $PROGRAM, ten-million-event traces on which a careless search would take
+# far longer than its work accounts for. Each run has a limit, in seconds of processor time.
+set -eu
+
+run_within() {
+  seconds=$1
+  shift
+  (ulimit -t "$seconds" && exec "$PROGRAM" "$@") > out && return
+  echo "$1: failed, or took more than $seconds s"
+  exit 1
+}
+
+# Batches of tiny blocks, most of which are then freed, take thousands of replays to shrink. After
+# each event, the program keeps asking for a block that's larger than the region.
+batches() {
+  awk -v retries="$1" 'function below(n) { seed = seed * 16807 % 2147483647; return seed % n }
+    function emit(line) {
+      print line
+      for (retry = 0; retry < retries; retry++) print "alloc huge 4096\nfree huge"
+    }
+    BEGIN {
+      seed = 352
+      for (batch = 0; batch < 3; batch++) {
+        for (i = 0; i < 1000; i++) {
+          held[count++] = ++block
+          emit("alloc b" block " " 1 + below(2))
+        }
+
+        for (i = int(count * 0.9); i > 0; i--) {
+          slot = below(count)
+          emit("free b" held[slot])
+          held[slot] = held[--count]
+        }
+      }
+    }'
+}
+
+# The refused requests make no difference to the search.
+for retries in 0 850; do
+  batches $retries > retrying
+  run_within 10 retrying --region 1676 --align 1
+  grep 'events to 4, by 7,314 replays of 7,223,717 events in all' out > /dev/null || {
+    echo "with $retries retries, the search has changed"
+    cat out
+    exit 1
+  }
+done
