@@ -3,6 +3,7 @@ import ./failures { Failure }
 import ./model { random_failure }
 import ./recording { found_in }
 import ./shrink { Shrunk, resume, shrink }
+import ./traces { Event }
 
 test "thinning and then resuming ends just as the plain search does" (seed: u64) {
   var rng = random.new(seed)
@@ -23,4 +24,57 @@ fn finished(given: Failure, thinned: Thinned) -> Shrunk {
   failure = Failure { policy: given.policy, region: thinned.region, events }
   if not thinned.is_out_of_budget { return resume(failure, thinned.begun) }
   Shrunk { failure, is_minimal: false, work: thinned.begun.work }
+}
+
+// The budget counts only a candidate's own events, but its replay goes past all that's between
+// them.
+test "wherever the search is, the log has little between a pass's blocks" (seed: u64) {
+  var rng = random.new(seed)
+  failure = random_failure(edit rng, count: 120, max_size: 60)
+  padded = Failure { ..failure, events: with_refused_requests(failure.events, edit rng) }
+  Found { log, request, ending, .. } = found_in(padded, segment_size: 1 + rng.below(600))
+  region = region_units(failure.policy, failure.region)
+  var thinning = Thinning {
+    pass: Pass(Selection.all(log.block_count)),
+    log,
+    ending: Frozen.of(ending),
+    judge: Judge(Question { fit: failure.policy.fit, region, need: request.need }, Pace {}),
+    work: Work(rng.below(4 * failure.events.size)),
+  }
+
+  thinning.run(few_blocks: 0) catch _ {
+    pass = thinning.pass
+    expect steps_across(thinning.log, pass.blocks) <= 64 * pass.portions * pass.blocks_each
+  }
+}
+
+// They come in bursts, and each may keep its name to the end.
+fn with_refused_requests(events: [Event], edit rng: random.Rng) -> List<Event> {
+  burst = [0, 3, 100][rng.below(3)]
+  are_freed = rng.below(4) > 0
+  var padded = List<Event>()
+  for event in events {
+    for _ in 0..rng.below(burst + 1) {
+      block = events.size + padded.size
+      padded.push(Event { block, action: :alloc(1 << 40) })
+      if are_freed { padded.push(Event { block, action: :free }) }
+    }
+
+    padded.push(event)
+  }
+
+  padded
+}
+
+// Counts the log's steps from the first of these blocks' requests up to the last.
+fn steps_across(log: Log, blocks: Selection) -> Int {
+  var steps = 0, requests = 0
+  for part in log.parts {
+    for at in 0..part.segment.size() {
+      requests += Int(part.segment.is_alloc(at))
+      if blocks.start() < requests < blocks.end() { steps += 1 }
+    }
+  }
+
+  steps
 }
