@@ -14,6 +14,9 @@ test "the quick path's answer is the plain path's" (seed: u64) {
     lines.insert(rng.below(lines.size), extra)
   }
 
+  // Enough refused requests can make it copy the log before its first replay.
+  lines.insert(rng.below(lines.size), "alloc no {1 << 60}\nfree no\n".repeat(1500 * rng.below(2)))
+
   text = lines.join("\n")
   budget = [rng.below(3000), 1_000_000][rng.below(2)]
   job = Job { policy: policy_from(edit rng), region: rng.below(50 * (max_size + 16)), budget }

@@ -66,6 +66,11 @@ pub fn Log.event_count(self, blocks: Selection) -> Size {
   2 * blocks.count - @survivor_count(blocks)
 }
 
+// Counts the events that do nothing: each request that found the heap full, and its free.
+pub fn Log.idle_count(self) -> Size {
+  @parts.sum(part => part.segment.size()) - @event_count(Selection.all(@block_count))
+}
+
 // The refused request, which isn't in the log, and its place among the trace's events.
 pub data Request { event: Size, need: Units }
 

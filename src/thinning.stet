@@ -99,9 +99,12 @@ fn Thinning.is_too_fine(self) -> Bool {
   @pass.blocks_each == 1 or @pass.portions > 256 or slots > max(16 * @pass.blocks.count, 1 << 20)
 }
 
+// A replay goes past the blocks that were dropped, the frees of earlier ones and the idle events.
+// The budget counts none of those, so they have to stay in proportion to the trace.
 fn Thinning.is_sparse(self) -> Bool {
   blocks = @pass.blocks
-  max(blocks.end() - blocks.start(), @log.slot_count()) > 16 * blocks.count
+  most = 16 * blocks.count
+  blocks.end() - blocks.start() > most or @log.slot_count() > most or @log.idle_count() > most
 }
 
 fn Thinning.compact(edit self) {
