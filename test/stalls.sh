@@ -46,3 +46,12 @@ for retries in 0 850; do
     exit 1
   }
 done
+
+# Over three million holes, in a heap that's too large for the quick path.
+awk 'BEGIN {
+    for (block = 0; block < 6666666; block++) print "alloc b" block, 4096
+    for (block = 0; block < 6666666; block += 2) print "free b" block
+    print "alloc big 4097"
+  }' > checkerboard
+run_within 20 checkerboard --region $((6666666 * 4096))
+grep 'events to 4, by' out > /dev/null
