@@ -1,3 +1,5 @@
+import random
+
 type Address = Int where 0 <= it < 24
 type SmallSize = Int where 1 <= it <= 6
 type SmallLimit = Int where 1 <= it <= 4
@@ -44,6 +46,30 @@ test "fills and empties many pages of the real size" {
   }
 
   expect holes.count == 0 and holes.first_with(1) is none
+}
+
+// An edit costs its page's size, and then the number of pages if that has changed.
+test "no order of edits costs more than about the square root of their number for each" (
+  page_limit: SmallLimit,
+  seed: u64,
+) {
+  var rng = random.new(seed), holes = Holes(page_limit), cost = 0
+  edits = 2500
+  stride = [1, 4095, 1 + 2 * rng.below(2048)][rng.below(3)]
+  starts = List<Size>.filled_by(edits, i => i * stride % 4096)
+  for start in starts + starts[..rng.below(edits)] {
+    page_count = holes.pages.size
+    gap = holes.gap_at(start)
+    cost += holes.pages.get(gap.page)?.size else 0
+    match place_of(holes, start) {
+      some(place) => holes.remove(place)
+      none => holes.insert(gap, Span { start, size: 1 })
+    }
+
+    if holes.pages.size != page_count { cost += page_count }
+  }
+
+  expect cost <= 3 * edits * edits.isqrt()
 }
 
 fn place_of(holes: Holes, start: Size) -> Place? {
