@@ -183,7 +183,9 @@ pub fn Holes.insert(edit self, gap: Place, hole: Span) {
   @count += 1
   note_resize(edit @maxima, gap.page, @pages[gap.page], 0, hole.size)
   proof changes_one_page(before, @pages, gap.page)
-  if @pages[gap.page].size > @page_limit { @split_page(gap.page) }
+
+  // A split rebuilds the tree, so the more pages there are, the longer each has to get first.
+  if @pages[gap.page].size > max(@page_limit, @pages.size / 16) { @split_page(gap.page) }
 }
 
 pub fn Holes.remove(edit self, place: Place) {
