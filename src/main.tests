@@ -56,6 +56,7 @@ test "the printed trace fails under the printed settings, and needs each lifetim
     printed = run_command(arguments, input: lines.join("\n")).stdout
     region = printed_region(printed) else panic("no region in {printed}")
     expect printed.contains("# Settings: --region {region} {options}\n")
+    expect region <= given.region and printed_work(printed) is some(work) and work <= budget
 
     events = traces.parse(printed).events
     expect first_scattered(events, policy, region) == events.size - 1
@@ -70,6 +71,12 @@ test "the printed trace fails under the printed settings, and needs each lifetim
 fn printed_region(printed: Str) -> Size? {
   after = try printed.cut_text("--region ").1
   Size.of(try after.cut(' ').0.to_int())
+}
+
+fn printed_work(printed: Str) -> Int? {
+  summary = try printed.cut_text("# Cut from ").1
+  work = try summary.cut_text(" of ").1
+  work.cut(' ').0.replace(",", "").to_int()
 }
 
 test "a long trace is read in pieces, from a file or a pipe" with scenarios {

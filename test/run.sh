@@ -59,3 +59,11 @@ if [ -w /dev/full ]; then
   "$PROGRAM" checkerboard --region 42666624 > /dev/full 2> out || code=$?
   [ $code = 3 ] || fail "lost output: exited with $code"
 fi
+
+# A reader that stops early ends it quietly, as it does other commands.
+{
+  code=0
+  "$PROGRAM" checkerboard --region 42666624 --budget 0 2> out || code=$?
+  echo $code > code
+} | head -n 1 > /dev/null
+[ "$(cat code)" = 141 ] && [ ! -s out ] || fail "closed pipe: exited with $(cat code)"
