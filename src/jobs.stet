@@ -26,6 +26,13 @@ pub data Tuning {
 }
 
 pub fn Job.answer(self, source: Source, tuning: Tuning = Tuning {}) -> Answer {
+  // Whichever path it takes, what's reported keeps to this job's own settings.
+  claim before report.whole(_, _, shrunk) {
+    shrunk.work.spent <= @budget
+      and shrunk.failure.policy == @policy
+      and shrunk.failure.region <= @region
+  }
+
   if source.size() > tuning.piece_size {
     quick: Answer? = @answer_quickly(source, tuning) catch TooLarge(_) { none }
     if take quick is some(answer) { return answer }
