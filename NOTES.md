@@ -13,6 +13,11 @@
   holes needn't be ones that the original heap had.
 - **What about a request that's refused because the heap is really full?** It's passed over, as if
   malloc had returned NULL, and so is its free. The report counts those.
+- **Should it look for a short failure directly, when delta debugging gets stuck?** In a few traces,
+  hardly any portion can go. One that allocates tiny blocks in large batches, and frees most of
+  each, used up the default budget in getting from 494,444 events to 398,997. SPEC.md allows that,
+  and the report says so. Picking a freed block, one that pins it and the request would often give
+  four events at once, but it isn't the method that SPEC.md names.
 
 ## Rules that must always hold
 1. The failure that I'm shown is the first request in my trace that the heap refuses although it has
@@ -29,8 +34,11 @@
 ## Other rules
 - The whole trace is checked, so a bad line is an error even if it comes after the failure. A free
   of a name that isn't allocated is a bad line, and so is an alloc of one that still is.
-- Parts of a file of more than 256 KB are read twice. If they've changed in between, that's an error
-  with exit code 2. Lines that are added to its end after the command starts aren't read.
+- A file is read only as far as its size when the command opened it, so lines that are added later
+  aren't read. If it's cut short before a part is read, that's an error with exit code 2.
+- Parts of a file of more than 256 KB are read twice. If any of their bytes have changed in between,
+  that's an error too. But where the quick path gives up, the plain one starts afresh, and goes by
+  its own reading alone.
 - A request for 0 bytes still takes up a block. No other size is reduced below 1.
 - Of holes that suit equally well, best and worst fit take the lowest.
 - Sizes are cut for as long as that gains much, so they aren't always the least possible. The region

@@ -3,7 +3,8 @@ Cuts a long trace of allocations and frees down to a few that fragment a heap in
 replays the trace on a built-in free-list heap, finds the first request that's refused although
 there are enough free bytes, and shrinks the trace by delta debugging: first whole lifetimes, then
 sizes and the region. Ten million events usually take under a second and 90 MB on four cores. A hard
-case takes a few seconds, and one that uses nearly all of the default budget about 15.
+case takes several seconds. One that uses up the default budget takes from 15 seconds to about two
+minutes.
 
     stet release -o out/shrink-trace
 
@@ -59,10 +60,12 @@ number of bytes. With no file, the trace is read from standard input.
 
 A block takes the start of its hole, and a freed block joins the free space on both sides. As in
 dlmalloc, the space after the last block is used only if no hole fits. If the budget runs out, the
-report says so, and has the shortest trace so far.
+report says so, and has the shortest trace so far. Printing that takes about 200 bytes of memory
+for each of its events.
 
 It exits with 0 if it printed a result, 1 if no request is refused from scattered space, 2 for a bad
-trace or option, and 3 if output was lost.
+trace or option, and 3 if output was lost. If its reader stops early, as `head` does, it ends
+quietly with 141.
 
 ## Long traces
 A trace of more than 256 KB takes a quick path, which gives the same report as the plain one. It
@@ -73,9 +76,9 @@ the plain search takes over. src/jobs.stet is the place to start reading.
 - A file isn't kept in memory. The lines of the result are read from it again, so leave it as it is
   until the command ends. What comes through a pipe is kept whole.
 - Lines are read fastest if they have single spaces, no comment and a name of at most 16 bytes.
-- A heap that reaches 2^31 times the alignment, which is 16 GB by default, takes the plain path. So
-  do over 100 million blocks at once. That's about ten times as slow, and takes over 100 bytes an
-  event.
+- A region of 2^31 times the alignment or more, which is 16 GB by default, takes the plain path if
+  any request would reach that far. So do over 100 million blocks at once. That's about ten times as
+  slow, and takes over 100 bytes an event.
 - src/main.counts is a profile that the build uses. After changing the hot loops, take it again with
   `stet build --profile`, on traces of each fit. Counting is very slow, so a million events are
   enough.
@@ -112,10 +115,11 @@ These start from the events. Reading them from the text, and the report's wordin
 - The result is made of the trace's own events, in their order, and no size has grown. On the quick
   path, the proof starts from the lines that are read again, and picking those is only tested.
 - The events that are really replayed, guesses included, never exceed the work that's counted, and
-  that never exceeds the budget. On the quick path, an event is replayed if it changes the heap, so
-  one that's passed over isn't, and nor is a refused request.
+  that never exceeds the budget. On the quick path, an event is replayed if it changes the heap.
+  That a replay has only so many others to go past, such as refused requests, is only tested.
+- The result has the fit, alignment and header that were given, and no larger a region.
 - On the plain path, the result fails from scattered space at its last request, and at no other. It
-  frees only blocks that it has allocated, and its region is no larger than the one given.
+  frees only blocks that it has allocated.
 
 **Checked on every run:**
 - That last point, on the quick path. On both, the result is replayed from its start on the plain
@@ -127,12 +131,16 @@ These start from the events. Reading them from the text, and the report's wordin
 - The printed result fails under the printed settings, and needs each of its lifetimes.
 - Each of the result's blocks keeps its free, if the trace has one before the failure.
 - The result's region is the least in which it fails.
+- The options on the command line are the settings that the search gets.
 
 **Only tested,** on generated traces, against the plain path:
 - The quick path reads each line, and matches each free to its alloc, as the plain one does. Its
   stages pass every event on, in order, and copying a log's blocks to a smaller one loses none.
 - It tries the same candidates, comes to the same verdicts, counts the same work and words the same
   report.
+- Lines that are added to a file aren't read. A file that's cut short is an error, and so is any
+  change to a piece that's read again.
 
 test/run.sh shrinks million-event traces with the built program, and replays the results.
 test/long.sh holds its reports on ten-million-event traces to those that the plain path gave.
+test/stalls.sh limits its time on millions of refused requests, and of holes.
