@@ -1,18 +1,6 @@
 # Notes
 
 ## Open questions
-- **Must the short trace fail at the same request?** SPEC.md asks for "the same reason", and also
-  that removing any one lifetime makes the failure disappear. Now and then the two pull apart:
-  without some lifetime, an earlier request is refused from scattered space. The program keeps the
-  original request for as long as anything else can be cut, and only then moves to the earlier one.
-  The report says when it has.
-- **May the region shrink while lifetimes are still being dropped?** SPEC.md reduces it last. But
-  a 64 MB region can't fail with a few small blocks, so in a fixed region the dropping would stop at
-  many thousands. A candidate therefore counts if it fails in the given region or in a smaller one.
-  The result is a small example of the same kind of failure, made from the trace's own blocks. Its
-  holes needn't be ones that the original heap had.
-- **What about a request that's refused because the heap is really full?** It's passed over, as if
-  malloc had returned NULL, and so is its free. The report counts those.
 - **Should it look for a short failure directly, when delta debugging gets stuck?** In a few traces,
   hardly any portion can go. One that allocates tiny blocks in large batches, and frees most of
   each, used up the default budget in getting from 494,444 events to 398,997. SPEC.md allows that,
@@ -32,12 +20,18 @@
 7. The search never does more work than the budget that I gave it.
 
 ## Other rules
+- The short trace fails at my original request. The search moves to an earlier one only when it
+  can't otherwise be minimal, and the report then says so.
+- The region may shrink while lifetimes are still being dropped: a candidate counts if it fails in
+  the given region or in a smaller one. So the result's holes needn't be ones that my heap had.
+- A request that's refused because the heap is really full is passed over, as if malloc had returned
+  NULL, and so is its free. The report counts those.
 - The whole trace is checked, so a bad line is an error even if it comes after the failure. A free
   of a name that isn't allocated is a bad line, and so is an alloc of one that still is.
 - A file is read only as far as its size when the command opened it, so lines that are added later
   aren't read. If it's cut short before a part is read, that's an error with exit code 2.
 - Parts of a file of more than 256 KB are read twice. If any of their bytes have changed in between,
-  that's an error too. But where the quick path gives up, the plain one starts afresh, and goes by
+  that exits with 2 too. But where the quick path gives up, the plain one starts afresh, and goes by
   its own reading alone.
 - A request for 0 bytes still takes up a block. No other size is reduced below 1.
 - Of holes that suit equally well, best and worst fit take the lowest.
