@@ -1,0 +1,39 @@
+#!/bin/sh
+# Gives the built program, $PROGRAM, long traces that allocate in batches, from which delta
+# debugging can drop hardly anything.
+set -eu
+
+fail() {
+  echo "$1"
+  head -n 20 out
+  exit 1
+}
+
+# Each batch allocates its blocks in order, and then frees all but every Kth.
+batches() {
+  awk -v count="$1" -v blocks="$2" -v k="$3" 'BEGIN {
+      for (first = 0; first < count * blocks; first += blocks) {
+        for (i = first; i < first + blocks; i++) print "alloc b" i, 8 + i * i % 23
+        for (i = first; i < first + blocks; i++) if (i % k != 0) print "free b" i
+      }
+    }' > trace
+}
+
+work() { sed -n 's/^# Cut from .* of \([0-9,]*\) events in all.$/\1/p' out | tr -d ,; }
+
+check() {
+  allowance=$((10000000 + 10 * $(wc -l < trace)))
+  (ulimit -t 30 && exec "$PROGRAM" trace "$@") > out || fail "$*: failed, or took more than 30 s"
+  grep -q '^# Without any one' out || fail "$*: the budget ran out"
+  [ "$(grep -vc '^#' out)" -le 10 ] || fail "$*: more than 10 events are left"
+  [ "$(work)" -le $((2 * allowance)) ] || fail "$*: it replayed more than twice its allowance"
+
+  settings=$(sed -n 's/^# Settings: //p' out)
+  "$PROGRAM" out $settings > /dev/null || fail "$*: the result doesn't fail"
+}
+
+batches 25 10000 100
+check --region 248464
+
+batches 10 20000 50
+check --region 471584 --fit best
