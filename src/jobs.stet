@@ -33,6 +33,15 @@ pub fn Job.answer(self, source: Source, tuning: Tuning = Tuning {}) -> Answer {
       and shrunk.failure.region <= @region
   }
 
+  // Unless the request took the smallest block, a few events come soon, or else the budget ran out.
+  claim before report.whole(_, original, shrunk) {
+    most_work = 2 * (10_000_000 + 10 * original.event_count)
+    if original.need > @policy.need(1) {
+      shrunk.work.spent <= most_work
+        and if shrunk.is_minimal { shrunk.failure.events.size <= 10 } else { @budget < most_work }
+    }
+  }
+
   if source.size() > tuning.piece_size {
     quick: Answer? = @answer_quickly(source, tuning) catch TooLarge(_) { none }
     if take quick is some(answer) { return answer }

@@ -1,7 +1,7 @@
 import io
 import random
 import system { FakeDisk }
-import ./model { policy_from, random_events }
+import ./model { policy_from, random_batch_failure, random_events }
 import ./recording { lines_of }
 
 with Fs, Disk, FileInfo, FileControl = FakeDisk.new()
@@ -22,6 +22,17 @@ test "the quick path's answer is the plain path's" (seed: u64) {
   job = Job { policy: policy_from(edit rng), region: rng.below(50 * (max_size + 16)), budget }
   tuning = Tuning { piece_size: 1 + rng.below(500), few_blocks: rng.below(20) }
   expect job.answer_quickly(:memory(copy text.bytes), tuning) == job.answer_plainly(text)
+}
+
+test "batches come down to a few events, unless the request takes the smallest block" (seed: u64) {
+  var rng = random.new(seed)
+  given = random_batch_failure(edit rng, blocks_each: 4 + rng.below(30))
+  job = Job { policy: given.policy, region: given.region, budget: 1_000_000_000 }
+  :report(report) = job.answer_plainly(lines_of(given.events).join("\n")) else panic("it fails")
+  expect report.contains("# Without any one of these lifetimes")
+  if given.need() > (1 + given.policy.header).round_up(given.policy.alignment) {
+    expect traces.parse(report).events.size <= 10
+  }
 }
 
 test "a heap that's too large for the quick path takes the plain one" {

@@ -111,3 +111,34 @@ pub fn random_failure(edit rng: random.Rng, count: Size, max_size: Size) -> Fail
     }
   }
 }
+
+// Allocates small blocks in batches, and frees most of each, so that hardly any portion can go.
+fn random_batches(edit rng: random.Rng, blocks_each: Size, max_size: Size) -> List<Event> {
+  var events = List<Event>()
+  for first in 0..(2 + rng.below(3)) * blocks_each by blocks_each {
+    var blocks = List.filled_by(blocks_each, i => first + i)
+    for block in blocks {
+      events.push(Event { block, action: :alloc(u64(rng.below(max_size + 1))) })
+    }
+
+    if rng.below(2) == 0 { rng.shuffle(edit blocks) }
+    for block in blocks {
+      if rng.below(8) > 0 { events.push(Event { block, action: :free }) }
+    }
+  }
+
+  events
+}
+
+// Draws batches and settings until a region that's a little too small refuses a request from
+// scattered space, and no request before it.
+pub fn random_batch_failure(edit rng: random.Rng, blocks_each: Size) -> Failure {
+  loop {
+    policy = policy_from(edit rng)
+    events = random_batches(edit rng, blocks_each, max_size: 3 * policy.alignment)
+    region = max(failures.scan(events, policy, 1 << 40).heap.peak - 1 - rng.below(8), 0)
+    if refusals(events, policy, region) is [(at, :scattered), ..] {
+      return Failure { policy, region, events: events[..at + 1] }
+    }
+  }
+}
