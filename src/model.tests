@@ -84,6 +84,33 @@ pub fn fails_as_stated(failure: Failure) -> Bool {
     == [(failure.events.size - 1, Answer.scattered)]
 }
 
+pub fn expect_minimal(failure: Failure) {
+  expect fails_as_stated(failure)
+  expect not fails_as_stated(Failure { ..failure, region: failure.region - 1 })
+  for removed in failure.events {
+    others = failure.events.filter(event => event.block != removed.block)
+    expect first_scattered(others, failure.policy, failure.region) is none
+  }
+}
+
+// The part has each of its blocks' events up to its own request, in their order, and none asks for
+// more than it did.
+pub fn expect_part_of(part: Failure, whole: Failure) {
+  expect part.policy == whole.policy and part.region <= whole.region
+  end = whole.events.find_where(event => event.block == part.request().block)
+    else panic("no request")
+  blocks = Set.of(part.events.map(event => event.block))
+  originals = whole.events[..end + 1].filter(event => blocks.has(event.block))
+  expect part.events.size == originals.size
+  for at, event in part.events {
+    expect event.block == originals[at].block
+    match originals[at].action {
+      :alloc(limit) => expect event.action is :alloc(size) and size <= limit
+      :free => expect event.action == :free
+    }
+  }
+}
+
 pub fn random_events(edit rng: random.Rng, count: Size, max_size: Size) -> List<Event> {
   var events = List<Event>(), allocated = List<Block>(), next_block = 0
   for _ in 0..count {

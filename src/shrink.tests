@@ -1,7 +1,7 @@
 import random
 import ./free_list { Policy }
-import ./model { fails_as_stated, first_scattered, random_failure }
-import ./traces { Event }
+import ./model { expect_minimal, expect_part_of, fails_as_stated, random_failure }
+import ./traces
 
 const ample = 1_000_000_000
 const bytewise = Policy { fit: :first, alignment: 1, header: 0 }
@@ -92,31 +92,4 @@ test "huge sizes that have to stay close don't use up the budget" {
     """)
   policy = Policy { fit: :worst, alignment: 1, header: 16 }
   expect shrink(Failure { policy, region: 884015398668, events: trace.events }, 10_000).is_minimal
-}
-
-fn expect_minimal(failure: Failure) {
-  expect fails_as_stated(failure)
-  expect not fails_as_stated(Failure { ..failure, region: failure.region - 1 })
-  for removed in failure.events {
-    others = failure.events.filter(event => event.block != removed.block)
-    expect first_scattered(others, failure.policy, failure.region) is none
-  }
-}
-
-// The part has each of its blocks' events up to its own request, in their order, and none asks for
-// more than it did.
-fn expect_part_of(part: Failure, whole: Failure) {
-  expect part.policy == whole.policy and part.region <= whole.region
-  end = whole.events.find_where(event => event.block == part.request().block)
-    else panic("no request")
-  blocks = Set.of(part.events.map(event => event.block))
-  originals = whole.events[..end + 1].filter(event => blocks.has(event.block))
-  expect part.events.size == originals.size
-  for at, event in part.events {
-    expect event.block == originals[at].block
-    match originals[at].action {
-      :alloc(limit) => expect event.action is :alloc(size) and size <= limit
-      :free => expect event.action == :free
-    }
-  }
 }
