@@ -9,12 +9,20 @@ import ./intake { Intake }
 import ./judges { Pace }
 import ./placing { TooLarge }
 import ./report { Original }
-import ./shrink { Shrunk, resume, shrink }
+import ./shortcuts
+import ./shrink { Limits, resume, shrink, stop }
 import ./sources { Source }
 import ./thinning { Settings, thin }
 import ./traces
 
-pub data Job { policy: Policy, region: Size, budget: Size }
+pub data Job {
+  policy: Policy,
+  region: Size,
+  budget: Size,
+  base_allowance: Size = 10_000_000,  // Only tests change this.
+}
+
+const allowance_per_event = 10
 
 pub type Answer = report(Text) | no_failure(Text)
 
@@ -35,7 +43,7 @@ pub fn Job.answer(self, source: Source, tuning: Tuning = Tuning {}) -> Answer {
 
   // Unless the request took the smallest block, a few events come soon, or else the budget ran out.
   claim before report.whole(_, original, shrunk) {
-    most_work = 2 * (10_000_000 + 10 * original.event_count)
+    most_work = 2 * (@base_allowance + 10 * original.event_count)
     if original.need > @policy.need(1) {
       shrunk.work.spent <= most_work
         and if shrunk.is_minimal { shrunk.failure.events.size <= 10 } else { @budget < most_work }
@@ -48,6 +56,12 @@ pub fn Job.answer(self, source: Source, tuning: Tuning = Tuning {}) -> Answer {
   }
 
   source.with_all(text => @answer_plainly(text))
+}
+
+// `need` is the bytes that the refused request would take up.
+fn Job.limits(self, need: Size, event_count: Size) -> Limits {
+  if not shortcuts.is_open_to(@policy, need) { return Limits { budget: @budget } }
+  Limits { budget: @budget, allowance: @base_allowance + allowance_per_event * event_count }
 }
 
 fn Job.answer_plainly(self, text: [u8]) -> Answer {
@@ -63,7 +77,7 @@ fn Job.answer_plainly(self, text: [u8]) -> Answer {
     full_count: scan.full_count,
   }
 
-  shrunk = shrink(failure, @budget)
+  shrunk = shrink(failure, @limits(original.need, original.event_count))
   proof cuts.in_turn(shrunk.failure.events, failure.events, trace.events)
   :report(report.whole(trace, original, shrunk))
 }
@@ -76,10 +90,12 @@ fn Job.answer_quickly(self, source: Source, tuning: Tuning) -> Answer {
     take found else return :no_failure(report.no_failure(peak * @policy.alignment, full_count))
   need = first.request.need * @policy.alignment
   free_pieces = first.free_pieces
+  event_count = contents.event_count()
+  limits = @limits(need, event_count)
   settings = Settings {
     policy: @policy,
     region: @region,
-    budget: @budget,
+    limits,
     few_blocks: tuning.few_blocks,
     pace: tuning.pace,
   }
@@ -95,12 +111,11 @@ fn Job.answer_quickly(self, source: Source, tuning: Tuning) -> Answer {
   proof cuts.by_resizing(trace.events, trace.events)
   request = failure.request().block
   shrunk = if thinned.is_out_of_budget {
-    Shrunk { failure, is_minimal: false, work: thinned.begun.work }
+    stop(failure, thinned.begun.work, limits)
   } else {
-    resume(failure, thinned.begun)
+    resume(failure, thinned.begun, limits)
   }
 
-  event_count = contents.event_count()
   original = Original { event_count, request, need, region: @region, free_pieces, full_count }
   :report(report.whole(trace, original, shrunk))
 }

@@ -24,6 +24,22 @@ test "the quick path's answer is the plain path's" (seed: u64) {
   expect job.answer_quickly(:memory(copy text.bytes), tuning) == job.answer_plainly(text)
 }
 
+test "both paths take the same shortcut, wherever the allowance runs out" (seed: u64) {
+  var rng = random.new(seed)
+  given = random_batch_failure(edit rng, blocks_each: 4 + rng.below(60))
+  var lines = lines_of(given.events)
+  for _ in 0..rng.below(8) {
+    lines.insert(rng.below(lines.size), "alloc no {1 << 60}\nfree no")
+  }
+
+  text = lines.join("\n") + "\nalloc later 1\nfree later".repeat(rng.below(50))
+
+  base_allowance = [0, rng.below(50_000)][rng.below(2)]
+  job = Job { policy: given.policy, region: given.region, budget: 100_000, base_allowance }
+  tuning = Tuning { piece_size: 1 + rng.below(500), few_blocks: rng.below(20) }
+  expect job.answer_quickly(:memory(copy text.bytes), tuning) == job.answer_plainly(text)
+}
+
 test "batches come down to a few events, unless the request takes the smallest block" (seed: u64) {
   var rng = random.new(seed)
   given = random_batch_failure(edit rng, blocks_each: 4 + rng.below(30))

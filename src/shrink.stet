@@ -5,6 +5,7 @@ import ./failures { Failure }
 import ./lifetimes { frees_only_allocated }
 import ./outcomes { fails_at_end, is_all_served, without_lifetime }
 import ./replay { Refusal, Replayer, replayed }
+import ./shortcuts { shortcut }
 
 // Work is counted in replayed events and not in time, so that a run can be repeated exactly.
 pub type Work {
@@ -27,48 +28,109 @@ pub fn Work.pay_for_replay(edit self, cost: Size) {
   @replays += 1
 }
 
+// Twice the least allowance leaves room to check the shortcut.
+pub type Allowance = Size where it >= 20
+
+// Delta debugging gives way to the shortcut if it would do more work than its allowance, or if it
+// leaves more than a few events. With no allowance, it has the whole budget and the last word.
+pub data Limits { budget: Size, allowance: Allowance? = none }
+
+const few_events = 10
+
+pub fn Limits.first_budget(self) -> Size { min(@budget, @allowance else @budget) }
+
+// Tests whether there's budget left for the shortcut when delta debugging's runs out.
+pub fn Limits.has_reserve(self) -> Bool { @first_budget() < @budget }
+
 pub data Shrunk {
   failure: Failure,
   is_minimal: Bool,  // False if the budget ran out.
   work: Work,
 }
 
-pub fn shrink(take failure: Failure, budget: Size) -> Shrunk {
+// If it's out of budget, that's the whole budget. With an allowance, a few events come within twice
+// that, unless the budget is smaller.
+pub spec fn Shrunk.keeps_to(self, limits: Limits) -> Bool {
+  @work.budget <= limits.budget
+    and (@is_minimal or @work.budget == limits.budget)
+    and if limits.allowance is some(allowance) {
+      @work.spent <= 2 * allowance
+        and if @is_minimal { @failure.events.size <= 10 } else { limits.budget < 2 * allowance }
+    }
+}
+
+pub fn shrink(take failure: Failure, limits: Limits) -> Shrunk {
   proved require frees_only_allocated(failure.events)
   claim frees_only_allocated(result.failure.events)
   claim if failure.is_real() { result.failure.is_real() }
   claim if result.is_minimal { result.failure.is_real() and result.failure.is_minimal() }
   claim result.is_minimal or Work.pay_for_replay failed _
   claim result.failure.is_cut_from(failure)
-  claim replayed() <= result.work.spent <= budget
+  claim replayed() <= result.work.spent <= limits.budget and result.keeps_to(limits)
 
-  given_region = failure.region
-  resume(failure, Begun { given_region, portion_count: 2, work: Work(budget) })
+  begun = Begun {
+    given_region: failure.region,
+    portion_count: 2,
+    work: Work(limits.first_budget()),
+  }
+
+  resume(failure, begun, limits)
 }
 
 // A search that has been dropping lifetimes, and is about to start a pass.
 pub data Begun { given_region: Size, portion_count: Size, work: Work }
 
-pub fn resume(take failure: Failure, begun: Begun) -> Shrunk {
+pub fn resume(take failure: Failure, begun: Begun, limits: Limits) -> Shrunk {
   require failure.region <= begun.given_region
-  proved require frees_only_allocated(failure.events)
+  proved require frees_only_allocated(failure.events), begun.work.budget == limits.first_budget()
   claim frees_only_allocated(result.failure.events)
   claim if failure.is_real() { result.failure.is_real() }
   claim if result.is_minimal { result.failure.is_real() and result.failure.is_minimal() }
   claim result.is_minimal or Work.pay_for_replay failed _
   claim result.failure.is_cut_from(Failure { ..failure, region: begun.given_region })
-  claim begun.work.spent + replayed() <= result.work.spent <= begun.work.budget
+  claim begun.work.spent + replayed() <= result.work.spent and result.keeps_to(limits)
 
-  proof cuts.by_resizing(failure.events, failure.events)
-  var search = Search {
-    first: proof_only(failure),
-    given_region: begun.given_region,
-    replayer: Replayer(failure),
-    work: begun.work,
+  var search = Search(failure, begun.given_region, begun.work)
+  _ = search.drop_lifetimes(begun.portion_count) catch _ {
+    return stop(search.replayer.failure, search.work, limits)
   }
 
+  // The shortcut needs the original request at its full size, which the rest may not leave.
+  unreduced = search.replayer.failure
   var is_minimal = true
-  search.run(begun.portion_count) catch _ { is_minimal = false }
+  search.run() catch _ { is_minimal = false }
+  is_stuck = if is_minimal {
+    limits.allowance is not none and search.replayer.failure.events.size > few_events
+  } else {
+    limits.has_reserve()
+  }
+
+  if is_stuck { return take_shortcut(unreduced, search.work, limits) }
+  Shrunk { failure: search.replayer.failure, is_minimal, work: search.work }
+}
+
+// Ends a search whose first budget ran out before any size was reduced.
+pub fn stop(take failure: Failure, work: Work, limits: Limits) -> Shrunk {
+  proved require frees_only_allocated(failure.events), work.budget == limits.first_budget()
+
+  if limits.has_reserve() { return take_shortcut(failure, work, limits) }
+  Shrunk { failure, is_minimal: false, work }
+}
+
+// Replays the shortcut, and then the shortcut without each lifetime, with all the budget that's
+// left.
+fn take_shortcut(failure: Failure, work: Work, limits: Limits) -> Shrunk {
+  proved require frees_only_allocated(failure.events)
+
+  var search = Search(shortcut(failure), failure.region, Work { ..work, budget: limits.budget })
+  var is_minimal = true
+  {
+    search.reduce_region()
+    if search.move_to_earlier_request() { panic("the shortcut needs both its lifetimes") }
+  } catch _ {
+    is_minimal = false
+  }
+
   Shrunk { failure: search.replayer.failure, is_minimal, work: search.work }
 }
 
@@ -80,20 +142,29 @@ type Search { first: ProofOnly<Failure>, given_region: Size, replayer: Replayer,
   }
   claim every method { replayed() <= @work.spent - old @work.spent }
 
-fn Search.run(edit self, portion_count: Size) {
+fn Search.new(take failure: Failure, given_region: Size, work: Work) -> Search {
+  proved require frees_only_allocated(failure.events), failure.region <= given_region
+
+  proof cuts.by_resizing(failure.events, failure.events)
+  Search { first: proof_only(failure), given_region, replayer: Replayer(failure), work }
+}
+
+// Goes on from where no more lifetimes can be dropped.
+fn Search.run(edit self) {
   claim if succeeds {
     @replayer.failure.is_real() and @replayer.failure.is_minimal()
   }
 
-  @shrink_for_request(portion_count)
-  while @move_to_earlier_request() { @shrink_for_request(2) }
+  @reduce()
+  while @move_to_earlier_request() {
+    _ = @drop_lifetimes(2)
+    @reduce()
+  }
 }
 
-// Cuts all that it can while the same request is refused.
-fn Search.shrink_for_request(edit self, portion_count: Size) {
+// Cuts all else that it can while the same request is refused.
+fn Search.reduce(edit self) {
   claim if succeeds { @replayer.failure.is_real() }
-
-  _ = @drop_lifetimes(portion_count)
 
   // Smaller sizes can let more lifetimes go, and the reverse.
   loop {

@@ -1,9 +1,12 @@
 import random
 import ./free_list { Policy }
-import ./model { expect_minimal, expect_part_of, fails_as_stated, random_failure }
+import ./model {
+  expect_minimal, expect_part_of, fails_as_stated, random_batch_failure, random_failure,
+}
+import ./shortcuts
 import ./traces
 
-const ample = 1_000_000_000
+const ample = Limits { budget: 1_000_000_000 }
 const bytewise = Policy { fit: :first, alignment: 1, header: 0 }
 
 test "the result still fails, and is made of the trace's own lifetimes" (seed: u64) {
@@ -45,11 +48,11 @@ test "a search that runs out of budget stays within it, and its result still fai
   failure = random_failure(edit rng, count: 150, max_size: 60)
   needed = shrink(failure, ample).work.spent
   budget = rng.below(needed)
-  shrunk = shrink(failure, budget)
+  shrunk = shrink(failure, Limits { budget })
   expect shrunk.work.spent <= budget and not shrunk.is_minimal
   expect fails_as_stated(shrunk.failure)
   expect_part_of(shrunk.failure, failure)
-  expect shrink(failure, needed).is_minimal
+  expect shrink(failure, Limits { budget: needed }).is_minimal
 }
 
 // In the given region, every one of these blocks is needed to fill it.
@@ -91,5 +94,43 @@ test "huge sizes that have to stay close don't use up the budget" {
     alloc last 1
     """)
   policy = Policy { fit: :worst, alignment: 1, header: 16 }
-  expect shrink(Failure { policy, region: 884015398668, events: trace.events }, 10_000).is_minimal
+  failure = Failure { policy, region: 884015398668, events: trace.events }
+  expect shrink(failure, Limits { budget: 10_000 }).is_minimal
+}
+
+// The limits are drawn near the work that delta debugging needs, and near each other.
+test "an allowance changes only a search that's stuck, and that gets a few events" (seed: u64) {
+  var rng = random.new(seed)
+  failure = random_batch_failure(edit rng, blocks_each: 3 + rng.below(20))
+  if not shortcuts.is_open_to(failure.policy, failure.need()) { return }
+  needed = shrink(failure, ample).work.spent
+  for allowance in [20 + rng.below(needed), needed - 1, needed, 2 * needed] {
+    for budget in [rng.below(allowance), allowance, allowance + 1, needed + 5, 2 * allowance] {
+      alone = shrink(failure, Limits { budget })
+      shrunk = shrink(failure, Limits { budget, allowance })
+      is_soon_short = alone.work.spent <= allowance and alone.failure.events.size <= 10
+      if (if alone.is_minimal { is_soon_short } else { budget <= allowance }) {
+        expect shrunk.failure == alone.failure and shrunk.is_minimal == alone.is_minimal
+        expect shrunk.work.spent == alone.work.spent and shrunk.work.replays == alone.work.replays
+        continue
+      }
+
+      expect shrunk.failure.events.size <= 10
+      expect shrunk.failure.request().block == failure.request().block
+      expect shrunk.work.spent <= min(budget, 2 * allowance)
+      expect shrunk.is_minimal or budget < min(needed, allowance) + 9
+      expect_minimal(shrunk.failure)
+      expect_part_of(shrunk.failure, failure)
+    }
+  }
+}
+
+test "the shortcut's replays are counted, and a budget that can't pay for them runs out" {
+  trace = traces.parse("alloc a 5000\nalloc b 3000\nfree a\nalloc c 6000")
+  failure = Failure { policy: bytewise, region: 10_000, events: trace.events }
+  before = shrink(failure, Limits { budget: 20 }).work
+  paid = shrink(failure, Limits { budget: before.spent + 9, allowance: 20 })
+  expect paid.is_minimal
+  expect paid.work.spent == before.spent + 9 and paid.work.replays == before.replays + 3
+  expect not shrink(failure, Limits { budget: before.spent + 8, allowance: 20 }).is_minimal
 }

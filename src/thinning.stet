@@ -7,18 +7,18 @@ import ./judges { Judge, Pace, Question }
 import ./logs { Found, Log, region_units }
 import ./passes { Pass }
 import ./selections { Selection }
-import ./shrink { Begun, Work }
+import ./shrink { Begun, Limits, Work }
 
 pub data Thinned {
   events: List<Size>,  // Each one's place among the trace's events. The last is the request.
   region: Size,        // They fail in this region.
   begun: Begun,
-  is_out_of_budget: Bool,
+  is_out_of_budget: Bool,  // The first budget, which may be only the allowance.
   replayed: Size,  // How many events were really replayed, which is at most the work's count.
 }
 
 // A trace of `few_blocks` or fewer goes to the plain search.
-pub data Settings { policy: Policy, region: Size, budget: Size, few_blocks: Size, pace: Pace }
+pub data Settings { policy: Policy, region: Size, limits: Limits, few_blocks: Size, pace: Pace }
 
 type Thinning {
   log: Log,
@@ -31,7 +31,8 @@ type Thinning {
 }
 
 pub fn thin(take found: Found, settings: Settings) -> Thinned {
-  claim result.replayed <= result.begun.work.spent <= result.begun.work.budget == settings.budget
+  claim result.replayed <= result.begun.work.spent <= result.begun.work.budget
+  claim result.begun.work.budget == settings.limits.first_budget()
   claim result.region <= result.begun.given_region == settings.region
 
   Found { log, request, ending, .. } = take found
@@ -44,7 +45,7 @@ pub fn thin(take found: Found, settings: Settings) -> Thinned {
     pass,
     ending: Frozen.of(ending),
     judge,
-    work: Work(settings.budget),
+    work: Work(settings.limits.first_budget()),
   }
 
   var is_out_of_budget = false

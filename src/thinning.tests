@@ -2,28 +2,37 @@ import random
 import ./failures { Failure }
 import ./model { random_failure }
 import ./recording { found_in }
-import ./shrink { Shrunk, resume, shrink }
+import ./shortcuts
+import ./shrink { Shrunk, resume, shrink, stop }
 import ./traces { Event }
 
 test "thinning and then resuming ends just as the plain search does" (seed: u64) {
   var rng = random.new(seed)
   failure = random_failure(edit rng, count: 500, max_size: [4, 60, 9000][rng.below(3)])
-  needed = shrink(failure, 1_000_000_000).work.spent
-  for budget in [needed, rng.below(needed), rng.below(8 * failure.events.size)] {
+  needed = shrink(failure, Limits { budget: 1_000_000_000 }).work.spent
+  budgets = [needed, rng.below(needed), rng.below(8 * failure.events.size)]
+  var choices = budgets.map(budget => Limits { budget })
+  if shortcuts.is_open_to(failure.policy, failure.need()) {
+    for work in budgets {
+      choices.push(Limits { budget: 20 + work + rng.below(30), allowance: 20 + work })
+    }
+  }
+
+  for limits in choices {
     pace = Pace { cores: 1 + rng.below(6), slice: 1 + rng.below(100), least_shared_blocks: 0 }
     few_blocks = rng.below(9)
-    settings = Settings { policy: failure.policy, region: failure.region, budget, few_blocks, pace }
+    settings = Settings { policy: failure.policy, region: failure.region, limits, few_blocks, pace }
     thinned = thin(found_in(failure, segment_size: 1 + rng.below(60)), settings)
-    expect finished(failure, thinned) == shrink(failure, budget)
+    expect finished(failure, thinned, limits) == shrink(failure, limits)
     expect thinned.replayed <= thinned.begun.work.spent
   }
 }
 
-fn finished(given: Failure, thinned: Thinned) -> Shrunk {
+fn finished(given: Failure, thinned: Thinned, limits: Limits) -> Shrunk {
   events = thinned.events.map(at => given.events[at])
   failure = Failure { policy: given.policy, region: thinned.region, events }
-  if not thinned.is_out_of_budget { return resume(failure, thinned.begun) }
-  Shrunk { failure, is_minimal: false, work: thinned.begun.work }
+  if not thinned.is_out_of_budget { return resume(failure, thinned.begun, limits) }
+  stop(failure, thinned.begun.work, limits)
 }
 
 // The budget counts only a candidate's own events, but its replay goes past all that's between

@@ -48,7 +48,7 @@ check() {
   exit 1
 }
 
-check server first 126034335 '2670249759 1158'
+check server first 126034335 '482964679 1158'
 check server first 113430903 '1644455175 1158'
 check server best 125792159 '1708377475 1155'
 check server best 113212944 '1344164185 1156'
@@ -56,7 +56,7 @@ check server worst 641022399 '3801600198 1161'
 check server worst 576920160 '3334941762 1161'
 check cache first 14659135 '2060423097 1085'
 check cache first 13193223 '2688259049 1083'
-check cache best 14096255 '3733394032 1098'
+check cache best 14096255 '4175043230 1097'
 check cache best 12686631 '3801661149 1081'
-check cache worst 21456351 '3616049666 1102'
+check cache worst 21456351 '2275859354 1101'
 check cache worst 19310717 '173369422 1085'
