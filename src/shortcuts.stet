@@ -6,6 +6,8 @@
 import ./failures { Failure }
 import ./free_list { Policy }
 import ./lifetimes { frees_only_allocated }
+import ./logs { Log }
+import ./selections { Selection }
 import ./traces { Action, Event }
 
 // The places of the freed block's request, the pin's request and the free, which are in that order.
@@ -13,14 +15,12 @@ pub data Picks { freed: Size, pin: Size, free: Size }
 
 // This is told of the events before the refused request, newest first. A key stands for a block,
 // and can be used again once that's freed.
-pub type Picker { frees: Map<Size, Size> = Map(), pin: Size? = none }
+type Picker { frees: Map<Size, Size> = Map(), pin: Size? = none }
 
-pub fn Picker.new() -> Picker { Picker {} }
-
-pub fn Picker.note_free(edit self, key: Size, at: Size) { @frees[key] = at }
+fn Picker.note_free(edit self, key: Size, at: Size) { @frees[key] = at }
 
 // Returns the picks if a pin was allocated during this block's lifetime.
-pub fn Picker.note_request(edit self, key: Size, at: Size) -> Picks? {
+fn Picker.note_request(edit self, key: Size, at: Size) -> Picks? {
   free = @frees.swap_remove(key) else {
     @pin = at
     return none
@@ -60,12 +60,35 @@ pub fn shortcut(failure: Failure) -> Failure {
 }
 
 fn pick(events: [Event]) -> Picks? {
-  var picker = Picker()
+  var picker = Picker {}
   for at, event in reverse events {
     if event.action is :free {
       picker.note_free(event.block, at)
     } else if picker.note_request(event.block, at) is some(picks) {
       return picks
+    }
+  }
+
+  none
+}
+
+// Makes the same picks from some of a log's blocks.
+pub fn pick_in_log(log: Log, blocks: Selection) -> Picks? {
+  var picker = Picker {}, block = log.block_count
+  for _, part in reverse log.parts {
+    for at in reverse 0..part.segment.size() {
+      (slot, place) = (Size(part.segment.slot(at)), part.first_event + at)
+
+      // A free that's of no selected block does no harm, since a block's own comes next in its
+      // slot.
+      if not part.segment.is_alloc(at) {
+        picker.note_free(slot, place)
+        continue
+      }
+
+      block -= 1
+      is_selected = blocks.run_from(block) is some(run) and run.start <= block
+      if is_selected and picker.note_request(slot, place) is some(picks) { return picks }
     }
   }
 

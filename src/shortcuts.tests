@@ -1,5 +1,6 @@
 import random
 import ./model { expect_minimal, expect_part_of, random_batch_failure, random_failure }
+import ./recording { found_in, is_selected, random_selection }
 import ./traces
 
 const padded = Policy { fit: :first, alignment: 8, header: 8 }
@@ -38,6 +39,20 @@ test "a block that's freed before the pin comes, or allocated after it, isn't pi
     """)
   expect pick(events) == Picks { freed: 2, pin: 5, free: 8 }
   expect pick(events[..8]) is none
+}
+
+test "some of a log's blocks give the same picks as their events do" (seed: u64) {
+  var rng = random.new(seed)
+  failure = random_failure(edit rng, count: 150, max_size: 60)
+  log = found_in(failure, segment_size: 1 + rng.below(60)).log
+  blocks = random_selection(edit rng, log.block_count)
+  events = failure.earlier_events().filter(event => is_selected(blocks, event))
+  expect pick_in_log(log, blocks).map(picks => picked(failure.events, picks))
+    == pick(events).map(picks => picked(events, picks))
+}
+
+fn picked(events: [Event], picks: Picks) -> List<Event> {
+  [events[picks.freed], events[picks.pin], events[picks.free]]
 }
 
 test "a block of 0 bytes doesn't grow, and leaves a hole that 1 byte doesn't fit" {

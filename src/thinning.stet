@@ -7,8 +7,11 @@ import ./judges { Judge, Pace, Question }
 import ./logs { Found, Log, region_units }
 import ./passes { Pass }
 import ./selections { Selection }
+import ./shortcuts { pick_in_log }
 import ./shrink { Begun, Limits, Work }
 
+// If the shortcut is to be taken now, there are only the events that it needs, which may not fail
+// until their sizes are cut.
 pub data Thinned {
   events: List<Size>,  // Each one's place among the trace's events. The last is the request.
   region: Size,        // They fail in this region.
@@ -58,9 +61,16 @@ pub fn thin(take found: Found, settings: Settings) -> Thinned {
     if region > settings.region { panic("it fails in the given region or a smaller one") }
   }
 
+  places: List<Size> = if is_out_of_budget and settings.limits.has_reserve() {
+    picks = pick_in_log(thinning.log, thinning.pass.blocks) else panic("a failure has a pin")
+    [picks.freed, picks.pin, picks.free]
+  } else {
+    compact(thinning.log, thinning.pass.blocks).sources
+  }
+
   portion_count = thinning.pass.portion_count
   Thinned {
-    events: thinning.traced(compact(thinning.log, thinning.pass.blocks).sources) + [request.event],
+    events: thinning.traced(places) + [request.event],
     region,
     begun: Begun { given_region: settings.region, portion_count, work: thinning.work },
     is_out_of_budget,

@@ -28,6 +28,22 @@ test "thinning and then resuming ends just as the plain search does" (seed: u64)
   }
 }
 
+// Each event that's handed on is read again, and takes far more memory than it does in the log.
+test "a search that stops for the shortcut hands on only four events" (seed: u64) {
+  var rng = random.new(seed)
+  failure = random_failure(edit rng, count: 500, max_size: 60)
+  settings = Settings {
+    policy: failure.policy,
+    region: failure.region,
+    limits: Limits { budget: 1_000_000, allowance: 20 + rng.below(3 * failure.events.size) },
+    few_blocks: 0,
+    pace: Pace {},
+  }
+
+  thinned = thin(found_in(failure, segment_size: 50), settings)
+  expect not thinned.is_out_of_budget or thinned.events.size == 4
+}
+
 fn finished(given: Failure, thinned: Thinned, limits: Limits) -> Shrunk {
   events = thinned.events.map(at => given.events[at])
   failure = Failure { policy: given.policy, region: thinned.region, events }
