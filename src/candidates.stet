@@ -41,6 +41,7 @@ pub spec fn are_lifetimes(portions: [Portion], events: [Event]) -> Bool {
 pub fn portions(events: [Event], blocks_each: Size) -> List<Portion> {
   require blocks_each > 0
   claim if blocks_each == 1 { are_lifetimes(result, events) }
+  claim result.size <= events.size
 
   var found = List<Portion>(), room = 0
   for at, event in events {

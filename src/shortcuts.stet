@@ -3,10 +3,14 @@
 // A failure has a hole, and the block above it was placed against one that has since been freed. So
 // some block that's never freed, the pin, was allocated while another that is freed was held. By
 // themselves those two leave a hole below the pin, and a larger request is refused.
+import ./cuts
 import ./failures { Failure }
 import ./free_list { Policy }
+import ./holes { Span }
+import ./layouts
 import ./lifetimes { frees_only_allocated }
 import ./logs { Log }
+import ./outcomes { fails_at_end }
 import ./selections { Selection }
 import ./traces { Action, Event }
 
@@ -41,22 +45,68 @@ pub fn is_open_to(policy: Policy, need: Size) -> Bool {
 pub fn shortcut(failure: Failure) -> Failure {
   require is_open_to(failure.policy, failure.need())
   proved require frees_only_allocated(failure.events)
+  claim frees_only_allocated(result.events) and result.is_cut_from(failure)
+  claim result.is_real() and result.events.size == 4
 
   Failure { policy, events, .. } = failure
   picks = pick(failure.earlier_events()) else panic("a failure has a pin")
-  blocks = [events[picks.freed].block, events[picks.pin].block, failure.request().block]
-  [freed, pin, free, request] =
-    events.filter(event => blocks.has(event.block)) else panic("the picks are two whole lifetimes")
+  blocks: List<Int> = [events[picks.freed].block, events[picks.pin].block, failure.request().block]
+  kept = events.filter(event => blocks.has(event.block))
+  [freed, pin, free, request] = kept else panic("the picks are two lifetimes")
+  if free != (Event { block: freed.block, action: :free }) { panic("the older one is freed") }
 
   (freed_size, pin_size) = (min(size_of(freed), 1), min(size_of(pin), 1))
   size = u64(footprint(policy, freed_size) - policy.header + 1)
   region = footprint(policy, pin_size) + footprint(policy, size)
   if size > size_of(request) or region > failure.region { panic("nothing has to grow") }
-  Failure {
-    policy,
-    region,
-    events: [resized(freed, freed_size), resized(pin, pin_size), free, resized(request, size)],
+  short: List<Event> = [
+    resized(freed, freed_size),
+    resized(pin, pin_size),
+    free,
+    resized(request, size),
+  ]
+
+  proof {
+    lifetimes.dropping_is_safe(events, 0, block => blocks.has(block))
+    cuts.by_dropping(events, 0, block => blocks.has(block))
+    cuts.by_resizing(short, kept)
+    cuts.in_turn(short, kept, events)
+    lifetimes.comes_in_turn(kept, 1)
+    lifetimes.comes_in_turn(kept, 3)
+    leaves_a_hole(short, freed_size, pin_size, size, policy, region)
   }
+
+  Failure { policy, region, events: short }
+}
+
+// The pin keeps the freed block's bytes apart from those on top, and the request needs them both.
+proof fn leaves_a_hole(
+  events: [Event],
+  freed: u64,
+  pin: u64,
+  request: u64,
+  policy: Policy,
+  region: Size,
+) {
+  require events.size == 4, events[0].block != events[1].block, events[2].block == events[0].block
+  require events[0].action == :alloc(freed), events[1].action == :alloc(pin)
+  require events[2].action == :free, events[3].action == :alloc(request)
+  require policy.need(freed) < policy.need(request)
+  require region == policy.need(pin) + policy.need(request)
+  claim fails_at_end(events, policy, region)
+
+  low = Span { start: 0, size: Size(policy.need(freed)) }
+  high = Span { start: low.size, size: Size(policy.need(pin)) }
+  unfold outcomes.outcome(events[..0], policy, region)
+  outcomes.takes_a_step(events, 0, policy, region)
+  layouts.starts_on_top([], policy.fit, low.size)
+  prove outcomes.outcome(events[..1], policy, region).blocks == [low]
+  outcomes.takes_a_step(events, 1, policy, region)
+  layouts.starts_on_top([low], policy.fit, high.size)
+  prove outcomes.outcome(events[..2], policy, region).blocks == [low, high]
+  outcomes.takes_a_step(events, 2, policy, region)
+  prove outcomes.outcome(events[..3], policy, region).blocks == [high]
+  layouts.starts_on_top([high], policy.fit, policy.need(request))
 }
 
 fn pick(events: [Event]) -> Picks? {

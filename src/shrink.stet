@@ -28,6 +28,11 @@ pub fn Work.pay_for_replay(edit self, cost: Size) {
   @replays += 1
 }
 
+// A step took no more than this, and ran out of budget only if that much wasn't left.
+spec fn costs_at_most(cost: Int, before: Work, after: Work, has_run_out: Bool) -> Bool {
+  after.spent <= before.spent + cost and (not has_run_out or before.spent + cost > before.budget)
+}
+
 // Twice the least allowance leaves room to check the shortcut.
 pub type Allowance = Size where it >= 20
 
@@ -90,9 +95,13 @@ pub fn resume(take failure: Failure, begun: Begun, limits: Limits) -> Shrunk {
   claim result.failure.is_cut_from(Failure { ..failure, region: begun.given_region })
   claim begun.work.spent + replayed() <= result.work.spent and result.keeps_to(limits)
 
+  spec given = failure
   var search = Search(failure, begun.given_region, begun.work)
   _ = search.drop_lifetimes(begun.portion_count) catch _ {
-    return stop(search.replayer.failure, search.work, limits)
+    spec left = search.replayer.failure
+    stopped = stop(search.replayer.failure, search.work, limits)
+    proof cuts.in_turn(stopped.failure.events, left.events, given.events)
+    return stopped
   }
 
   // The shortcut needs the original request at its full size, which the rest may not leave.
@@ -105,14 +114,24 @@ pub fn resume(take failure: Failure, begun: Begun, limits: Limits) -> Shrunk {
     limits.has_reserve()
   }
 
-  if is_stuck { return take_shortcut(unreduced, search.work, limits) }
-  Shrunk { failure: search.replayer.failure, is_minimal, work: search.work }
+  if not is_stuck {
+    return Shrunk { failure: search.replayer.failure, is_minimal, work: search.work }
+  }
+
+  short = take_shortcut(unreduced, search.work, limits)
+  proof cuts.in_turn(short.failure.events, unreduced.events, given.events)
+  short
 }
 
 // Ends a search whose first budget ran out before any size was reduced.
 pub fn stop(take failure: Failure, work: Work, limits: Limits) -> Shrunk {
   proved require frees_only_allocated(failure.events), work.budget == limits.first_budget()
+  claim frees_only_allocated(result.failure.events) and result.failure.is_cut_from(failure)
+  claim if failure.is_real() { result.failure.is_real() }
+  claim if result.is_minimal { result.failure.is_real() and result.failure.is_minimal() }
+  claim work.spent + replayed() <= result.work.spent and result.keeps_to(limits)
 
+  proof cuts.by_resizing(failure.events, failure.events)
   if limits.has_reserve() { return take_shortcut(failure, work, limits) }
   Shrunk { failure, is_minimal: false, work }
 }
@@ -121,6 +140,11 @@ pub fn stop(take failure: Failure, work: Work, limits: Limits) -> Shrunk {
 // left.
 fn take_shortcut(failure: Failure, work: Work, limits: Limits) -> Shrunk {
   proved require frees_only_allocated(failure.events)
+  proved require limits.allowance is not none, work.budget == limits.first_budget()
+  claim frees_only_allocated(result.failure.events) and result.failure.is_cut_from(failure)
+  claim result.failure.is_real()
+  claim if result.is_minimal { result.failure.is_minimal() } else { Work.pay_for_replay failed _ }
+  claim work.spent + replayed() <= result.work.spent and result.keeps_to(limits)
 
   var search = Search(shortcut(failure), failure.region, Work { ..work, budget: limits.budget })
   var is_minimal = true
@@ -131,6 +155,7 @@ fn take_shortcut(failure: Failure, work: Work, limits: Limits) -> Shrunk {
     is_minimal = false
   }
 
+  proof cuts.in_turn(search.replayer.failure.events, search.first.events, failure.events)
   Shrunk { failure: search.replayer.failure, is_minimal, work: search.work }
 }
 
@@ -258,7 +283,9 @@ spec fn Search.size_at(self, at: Int) -> u64? {
 
 // An adopted candidate comes with its smallest region, so this matters only if there was none.
 fn Search.reduce_region(edit self) {
+  spec count = old @replayer.failure.events.size
   claim if succeeds { @replayer.failure.is_real() }
+  claim @replayer.failure.events.size == count and costs_at_most(count, old @work, @work, fails)
 
   if not @attempt(candidates.unchanged(@replayer.failure.events)) { panic("the failure is gone") }
 }
@@ -270,11 +297,13 @@ fn Search.move_to_earlier_request(edit self) -> Bool {
   spec given = old @replayer.failure
   proved require given.is_real()
   claim if succeeds and not result { @replayer.failure == given and given.is_minimal() }
+  claim costs_at_most(given.events.size * given.events.size, old @work, @work, fails)
 
   singles = candidates.portions(@replayer.failure.earlier_events(), 1)
   for done, lifetime in reverse singles {
     // Without any one that has been tried, every request is served.
     invariant every single in singles[done..] { is_needed(given, single) }
+    invariant @work.spent <= old @work.spent + given.events.size * (singles.size - done)
 
     candidate = candidates.without(@replayer.failure.events, lifetime)
     refusal = @replay(candidate, @replayer.failure.region) else {
@@ -327,6 +356,8 @@ fn Search.attempt(edit self, candidate: Candidate) -> Bool {
   } else {
     @replayer.failure == old @replayer.failure
   }
+
+  claim costs_at_most(candidate.kept + candidate.rest.size, old @work, @work, fails)
 
   refusal = @replay(candidate, @given_region) else return false
   if refusal.at < candidate.kept + candidate.rest.size - 1 { return false }
