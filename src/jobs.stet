@@ -108,7 +108,6 @@ fn Job.answer_quickly(self, source: Source, tuning: Tuning) -> Answer {
   trace.renumber_lines(excerpt.line_numbers)
 
   failure = Failure { policy: @policy, region: thinned.region, events: trace.events }
-  proof cuts.by_resizing(trace.events, trace.events)
   request = failure.request().block
   shrunk = if thinned.is_out_of_budget {
     stop(failure, thinned.begun.work, limits)

@@ -97,14 +97,11 @@ proof fn leaves_a_hole(
 
   low = Span { start: 0, size: Size(policy.need(freed)) }
   high = Span { start: low.size, size: Size(policy.need(pin)) }
-  unfold outcomes.outcome(events[..0], policy, region)
   outcomes.takes_a_step(events, 0, policy, region)
-  layouts.starts_on_top([], policy.fit, low.size)
   prove outcomes.outcome(events[..1], policy, region).blocks == [low]
   outcomes.takes_a_step(events, 1, policy, region)
   layouts.starts_on_top([low], policy.fit, high.size)
   prove outcomes.outcome(events[..2], policy, region).blocks == [low, high]
-  outcomes.takes_a_step(events, 2, policy, region)
   prove outcomes.outcome(events[..3], policy, region).blocks == [high]
   layouts.starts_on_top([high], policy.fit, policy.need(request))
 }

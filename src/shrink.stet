@@ -98,10 +98,7 @@ pub fn resume(take failure: Failure, begun: Begun, limits: Limits) -> Shrunk {
   spec given = failure
   var search = Search(failure, begun.given_region, begun.work)
   _ = search.drop_lifetimes(begun.portion_count) catch _ {
-    spec left = search.replayer.failure
-    stopped = stop(search.replayer.failure, search.work, limits)
-    proof cuts.in_turn(stopped.failure.events, left.events, given.events)
-    return stopped
+    return stop(search.replayer.failure, search.work, limits)
   }
 
   // The shortcut needs the original request at its full size, which the rest may not leave.
