@@ -26,21 +26,34 @@ test "without any one of the result's lifetimes, nothing is refused from scatter
 }
 
 // Without c, the sliver that's too small for `last` is gone, but d is refused in its place.
+const slivered = """
+  alloc a 7
+  alloc b 16
+  free a
+  alloc c 8
+  alloc pin 4
+  free b
+  alloc d 18
+  alloc last 2
+  """
+
 test "moves to an earlier request if that's the only way to be minimal" {
-  trace = traces.parse("""
-    alloc a 7
-    alloc b 16
-    free a
-    alloc c 8
-    alloc pin 4
-    free b
-    alloc d 18
-    alloc last 2
-    """)
+  trace = traces.parse(slivered)
   policy = Policy { ..bytewise, fit: :worst }
   shrunk = shrink(Failure { policy, region: 32, events: trace.events }, ample)
   expect trace.origins[shrunk.failure.request().block].name == "d"
   expect_minimal(shrunk.failure)
+}
+
+test "the shortcut ends at the original request, even if the search had moved on from it" {
+  trace = traces.parse(slivered)
+  failure = Failure { policy: Policy { ..bytewise, fit: :worst }, region: 32, events: trace.events }
+  for allowance in 20..shrink(failure, ample).work.spent {
+    shrunk = shrink(failure, Limits { ..ample, allowance })
+    expect shrunk.is_minimal and trace.origins[shrunk.failure.request().block].name == "last"
+    expect_minimal(shrunk.failure)
+    expect_part_of(shrunk.failure, failure)
+  }
 }
 
 test "a search that runs out of budget stays within it, and its result still fails" (seed: u64) {

@@ -23,7 +23,7 @@ work() { sed -n 's/^# Cut from .* of \([0-9,]*\) events in all.$/\1/p' out | tr 
 
 check() {
   allowance=$((10000000 + 10 * $(wc -l < trace)))
-  (ulimit -t 30 && exec "$PROGRAM" trace "$@") > out || fail "$*: failed, or took more than 30 s"
+  (ulimit -t 60 && exec "$PROGRAM" trace "$@") > out || fail "$*: failed, or took more than 60 s"
   grep -q '^# Without any one' out || fail "$*: the budget ran out"
   [ "$(grep -vc '^#' out)" -le 10 ] || fail "$*: more than 10 events are left"
   [ "$(work)" -le $((2 * allowance)) ] || fail "$*: it replayed more than twice its allowance"
@@ -43,3 +43,9 @@ check --region 248464 --budget 14975001
 
 batches 10 20000 50
 check --region 471584 --fit best
+
+# Ten million events, in a region that's one byte less than the heap reaches.
+batches 50 100000 100
+"$PROGRAM" trace --region 1G 2> out || true
+peak=$(sed 's/.*reaches \([0-9,]*\) bytes/\1/; s/,//g' out)
+check --region $((peak - 1))
