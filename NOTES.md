@@ -1,11 +1,9 @@
 # Notes
 
 ## Open questions
-- **Should it look for a short failure directly, when delta debugging gets stuck?** In a few traces,
-  hardly any portion can go. One that allocates tiny blocks in large batches, and frees most of
-  each, used up the default budget in getting from 494,444 events to 398,997. SPEC.md allows that,
-  and the report says so. Picking a freed block, one that pins it and the request would often give
-  four events at once, but it isn't the method that SPEC.md names.
+- **Should the default budget grow with the trace?** From 49 million events, the allowance is at
+  least the default budget of 500 million. A search that's stuck then runs out of budget, as the
+  rules say, and never takes the shortcut unless it's given a larger `--budget`.
 
 ## Rules that must always hold
 1. The failure that I'm shown is the first request in my trace that the heap refuses although it has
@@ -13,17 +11,27 @@
 2. No candidate, and so no result, frees a block that it hasn't allocated, or frees one twice.
 3. When I replay the short trace, it fails from scattered space, with enough free bytes in total.
 4. Unless I'm told that the budget ran out, removing any one lifetime from the short trace makes the
-   failure disappear.
+   failure disappear, however it was found.
 5. The short trace is made of my own events, in their order. No size has grown, and nor has the
    region.
 6. A replay from a checkpoint ends just as a replay from the start would.
 7. The search never does more work than the budget that I gave it.
+8. If the refused request takes a larger block than a 1-byte request would, and I'm not told that
+   the budget ran out, I get at most 10 events.
 
 ## Other rules
 - The short trace fails at my original request. The search moves to an earlier one only when it
   can't otherwise be minimal, and the report then says so.
 - The region may shrink while lifetimes are still being dropped: a candidate counts if it fails in
   the given region or in a smaller one. So the result's holes needn't be ones that my heap had.
+- Each block of the short trace keeps its free, if my trace has one before the request that fails.
+- The allowance counts every event in the trace, including those after the failure and those that
+  were passed over.
+- The shortcut picks from the lifetimes that delta debugging had left before it cut any size. It
+  takes the newest freed block during whose lifetime a block that stays was allocated, and the first
+  such block. It always ends at my original request.
+- Checking the shortcut counts as 3 replays of 9 events in all. If the budget can't pay for those, I
+  still get its four events, and am told that the budget ran out.
 - A request that's refused because the heap is really full is passed over, as if malloc had returned
   NULL, and so is its free. The report counts those.
 - The whole trace is checked, so a bad line is an error even if it comes after the failure. A free

@@ -2,8 +2,9 @@
 Cuts a long trace of allocations and frees down to a few that fragment a heap in the same way. It
 replays the trace on a built-in free-list heap, finds the first request that's refused although
 there are enough free bytes, and shrinks the trace by delta debugging: first whole lifetimes, then
-sizes and the region. Ten million events usually take under a second and 90 MB on four cores. A hard
-case takes several seconds. One that uses up the default budget takes from 15 seconds to about two
+sizes and the region. If that gets stuck, it picks a short failure directly. Ten million events
+usually take under a second and 90 MB on four cores. A hard case takes several seconds, and can take
+twice the memory or more. One that uses up the default budget takes from 15 seconds to about two
 minutes.
 
     stet release -o out/shrink-trace
@@ -64,8 +65,24 @@ report says so, and has the shortest trace so far. Printing that takes about 200
 for each of its events.
 
 It exits with 0 if it printed a result, 1 if no request is refused from scattered space, 2 for a bad
-trace or option, and 3 if output was lost. If its reader stops early, as `head` does, it ends
-quietly with 141.
+trace or option or a file that changes as it's read, and 3 if output was lost. If its reader stops
+early, as `head` does, it ends quietly with 141.
+
+## When delta debugging is stuck
+Hardly any portion can go from some traces, such as those that allocate in batches. So delta
+debugging has an allowance of ten million replayed events, plus ten for each event in the trace. If
+it would need more, or if it finishes with more than 10 events, the command takes a shortcut. It
+picks a freed block, a block that pins its hole, and the refused request, which makes four of your
+events. The result then has at most 10 events either way, and the search replays at most twice its
+allowance, unless a smaller budget runs out first.
+
+There are two limits:
+- **The refused request has to take a larger block than a request for 1 byte would,** counting the
+  header and the alignment. By default, that means more than 8 bytes. No size is cut below 1, so the
+  shortcut couldn't make its hole too small for a smaller request. Delta debugging then has the
+  whole budget, and its result may be long.
+- If delta debugging runs out of a budget that's no larger than the allowance, there's no shortcut,
+  and the report has the shortest trace so far.
 
 ## Long traces
 A trace of more than 256 KB takes a quick path, which gives the same report as the plain one. It
@@ -112,6 +129,9 @@ These start from the events. Reading them from the text, and the report's wordin
   only tested.
 - Unless the report says that the budget ran out, every request is served once any one lifetime is
   removed from the result.
+- If the refused request takes a larger block than 1 byte would, the work is at most twice the
+  allowance. The result then has at most 10 events, unless the report says that the budget ran out,
+  and it says that only of a budget that's less than twice the allowance.
 - The result is made of the trace's own events, in their order, and no size has grown. On the quick
   path, the proof starts from the lines that are read again, and picking those is only tested.
 - The events that are really replayed, guesses included, never exceed the work that's counted, and
@@ -124,6 +144,8 @@ These start from the events. Reading them from the text, and the report's wordin
 **Checked on every run:**
 - That last point, on the quick path. On both, the result is replayed from its start on the plain
   heap before it's printed, and it's proved that only a trace that fails gets through.
+- The shortcut's picks are two lifetimes in the right order, and need no larger a request or region.
+  The proofs about its result rely on that.
 - The quick path keeps each block in a numbered slot, and its proofs rely on a request's slot being
   empty. That's checked at each request that it replays.
 
@@ -131,16 +153,22 @@ These start from the events. Reading them from the text, and the report's wordin
 - The printed result fails under the printed settings, and needs each of its lifetimes.
 - Each of the result's blocks keeps its free, if the trace has one before the failure.
 - The result's region is the least in which it fails.
+- There are always blocks for the shortcut to pick, and it ends at the original request.
 - The options on the command line are the settings that the search gets.
+
+**Only tested,** on generated traces, against a search with no allowance:
+- A search that finishes within its allowance with at most 10 events is unchanged by it, and so is
+  one that runs out of a budget that's no larger.
 
 **Only tested,** on generated traces, against the plain path:
 - The quick path reads each line, and matches each free to its alloc, as the plain one does. Its
   stages pass every event on, in order, and copying a log's blocks to a smaller one loses none.
-- It tries the same candidates, comes to the same verdicts, counts the same work and words the same
-  report.
+- It tries the same candidates, comes to the same verdicts, takes the same shortcut, counts the same
+  work and words the same report.
 - Lines that are added to a file aren't read. A file that's cut short is an error, and so is any
   change to a piece that's read again.
 
 test/run.sh shrinks million-event traces with the built program, and replays the results.
 test/long.sh holds its reports on ten-million-event traces to those that the plain path gave.
 test/stalls.sh limits its time on millions of refused requests, and of holes.
+test/batches.sh gives it traces that need the shortcut, and checks the size of the allowance.

@@ -35,8 +35,8 @@ check() {
 batches 25 10000 100
 check --region 248464
 
-# The allowance is 14,975,000, and counts the events after the failure too. A budget that's no larger
-# is all delta debugging's.
+# The allowance is 14,975,000, and counts the events after the failure too. A budget that's no
+# larger is all delta debugging's.
 "$PROGRAM" trace --region 248464 --budget 14975000 > out
 grep -q '^# The budget ran out' out || fail "a budget of just the allowance didn't run out"
 check --region 248464 --budget 14975001
