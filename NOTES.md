@@ -1,9 +1,7 @@
 # Notes
 
 ## Open questions
-- **Should the default budget grow with the trace?** From 49 million events, the allowance is at
-  least the default budget of 500 million. A search that's stuck then runs out of budget, as the
-  rules say, and never takes the shortcut unless it's given a larger `--budget`.
+None.
 
 ## Rules that must always hold
 1. The failure that I'm shown is the first request in my trace that the heap refuses although it has
@@ -15,9 +13,13 @@
 5. The short trace is made of my own events, in their order. No size has grown, and nor has the
    region.
 6. A replay from a checkpoint ends just as a replay from the start would.
-7. The search never does more work than the budget that I gave it.
+7. The search never does more work than the budget that I gave it, which is never raised.
 8. If the refused request takes a larger block than a 1-byte request would, and I'm not told that
    the budget ran out, I get at most 10 events.
+9. If I free one place's blocks just before the refused request, it's served, and no set of held
+   blocks with fewer bytes than place 1 would do that.
+10. Each listed block is one of mine that's held at that moment, with its true address and lines.
+11. Asking for places never changes the rest of the report, which still replays as a trace.
 
 ## Other rules
 - The short trace fails at my original request. The search moves to an earlier one only when it
@@ -27,6 +29,8 @@
 - Each block of the short trace keeps its free, if my trace has one before the request that fails.
 - The allowance counts every event in the trace, including those after the failure and those that
   were passed over.
+- With no `--budget`, the budget is 500,000,000 or twice the allowance, whichever is more. That's so
+  even if the request is too small for the shortcut.
 - The shortcut picks from the lifetimes that delta debugging had left before it cut any size. It
   takes the newest freed block during whose lifetime a block that stays was allocated, and the first
   such block. It always ends at my original request.
@@ -45,8 +49,16 @@
 - Of holes that suit equally well, best and worst fit take the lowest.
 - Sizes are cut for as long as that gains much, so they aren't always the least possible. The region
   of a search that finished is the least in which its last request fails.
-- The budget doesn't count finding the failure, or the last check of the result.
+- The budget doesn't count finding the failure or the places, or the last check of the result.
 - The report and the budget count the events that the plain search would replay. On a long trace,
   fewer may really be replayed, and spare cores only guess ahead with the difference. If a replay
   ever needed more than that, the rest would be counted too, and could use up the budget.
 - The same trace and settings always give the same report, on any number of cores.
+- The places are in my real heap, at the request in the report's first line. They're the same
+  whatever the budget, and even if the short trace moves to an earlier request.
+- Place 1 has the fewest bytes, then the fewest blocks, and then the lowest address. Each later one
+  is chosen in the same way from the blocks in no earlier place, whose blocks are still held.
+- A request that was passed over isn't a block, so it's in no place.
+- `--blockers` takes any whole number, however large. If there are fewer places, I get them all.
+- In a place, line numbers and asked sizes have no commas. Other numbers do, as in "Place 1,000".
+- On ten million events, `--blockers 5` takes at most twice the time and memory of a run without it.
