@@ -57,7 +57,7 @@ number of bytes. With no file, the trace is read from standard input.
 | `--fit first\|best\|worst` | Take the lowest, the smallest or the largest hole that fits | `first` |
 | `--header N` | Add N bytes to each block | 0 |
 | `--align N` | Then round it up to a multiple of N, a power of two | 8 |
-| `--budget N` | Replay at most N events while shrinking | 500000000 |
+| `--budget N` | Replay at most N events while shrinking | 500000000, or twice the allowance if that's more |
 
 A block takes the start of its hole, and a freed block joins the free space on both sides. As in
 dlmalloc, the space after the last block is used only if no hole fits. If the budget runs out, the
@@ -82,7 +82,7 @@ There are two limits:
   shortcut couldn't make its hole too small for a smaller request. Delta debugging then has the
   whole budget, and its result may be long.
 - If delta debugging runs out of a budget that's no larger than the allowance, there's no shortcut,
-  and the report has the shortest trace so far.
+  and the report has the shortest trace so far. The default budget is never that small.
 
 ## Long traces
 A trace of more than 256 KB takes a quick path, which gives the same report as the plain one. It

@@ -18,11 +18,12 @@ import ./traces
 pub data Job {
   policy: Policy,
   region: Size,
-  budget: Size,
+  budget: Size? = none,
   base_allowance: Size = 10_000_000,  // Only tests change this.
 }
 
 const allowance_per_event = 10
+const least_default_budget = 500_000_000
 
 pub type Answer = report(Text) | no_failure(Text)
 
@@ -35,18 +36,23 @@ pub data Tuning {
 
 pub fn Job.answer(self, source: Source, tuning: Tuning = Tuning {}) -> Answer {
   // Whichever path it takes, what's reported keeps to this job's own settings.
-  claim before report.whole(_, _, shrunk) {
-    shrunk.work.spent <= @budget
+  claim before report.whole(_, original, shrunk) {
+    shrunk.work.spent <= @budget_for(original.event_count)
       and shrunk.failure.policy == @policy
       and shrunk.failure.region <= @region
   }
 
-  // Unless the request took the smallest block, a few events come soon, or else the budget ran out.
+  // Unless the request took the smallest block, a few events come soon, or else a budget that was
+  // given ran out.
   claim before report.whole(_, original, shrunk) {
     most_work = 2 * (@base_allowance + 10 * original.event_count)
     if original.need > @policy.need(1) {
       shrunk.work.spent <= most_work
-        and if shrunk.is_minimal { shrunk.failure.events.size <= 10 } else { @budget < most_work }
+        and if shrunk.is_minimal {
+          shrunk.failure.events.size <= 10
+        } else {
+          @budget is some(given) and given < most_work
+        }
     }
   }
 
@@ -58,10 +64,17 @@ pub fn Job.answer(self, source: Source, tuning: Tuning = Tuning {}) -> Answer {
   source.with_all(text => @answer_plainly(text))
 }
 
+spec fn Job.budget_for(self, event_count: Size) -> Int {
+  @budget else max(500_000_000, 2 * (@base_allowance + 10 * event_count))
+}
+
 // `need` is the bytes that the refused request would take up.
 fn Job.limits(self, need: Size, event_count: Size) -> Limits {
-  if not shortcuts.is_open_to(@policy, need) { return Limits { budget: @budget } }
-  Limits { budget: @budget, allowance: @base_allowance + allowance_per_event * event_count }
+  claim result.budget == @budget_for(event_count)
+
+  allowance = @base_allowance + allowance_per_event * event_count
+  budget = @budget else max(least_default_budget, 2 * allowance)
+  if shortcuts.is_open_to(@policy, need) { Limits { budget, allowance } } else { Limits { budget } }
 }
 
 fn Job.answer_plainly(self, text: [u8]) -> Answer {

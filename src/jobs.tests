@@ -51,6 +51,18 @@ test "batches come down to a few events, unless the request takes the smallest b
   }
 }
 
+test "the default budget grows with the trace, and one that's given doesn't" {
+  job = Job { policy: Policy { fit: :first, alignment: 8, header: 0 }, region: 1000 }
+  need = each(8, 16)  // Only the larger can take the shortcut.
+  expect job.limits(need, 4).budget == 500_000_000
+  expect job.limits(need, 24_000_000).budget == 500_000_000
+  expect job.limits(need, 24_000_001).budget == 500_000_020
+  expect job.limits(need, 52_000_000).budget == 1_060_000_000
+
+  budget = each(0, 500_000_000, 2_000_000_000)
+  expect Job { ..job, budget }.limits(need, 52_000_000).budget == budget
+}
+
 test "a heap that's too large for the quick path takes the plain one" {
   text = "alloc a {1 << 40}\nalloc b 1\nfree a\nalloc c {1 << 41}"
   source: Source = :memory(copy text.bytes)

@@ -17,12 +17,12 @@ import ./traces { BadLine }
 // Shrinks a trace that fails from scattered space. Each line of the trace is `alloc NAME SIZE`
 // or `free NAME`.
 data Options {
-  file: cli.FileOrDash?,       // the trace, if it isn't on standard input
-  region: RegionSize,          // the heap's size in bytes, such as 4096 or 64M
-  fit: Fit = :first,           // which hole a request takes
-  align: Alignment = 8,        // round each block up to a multiple of N bytes
-  header: Size = 0,            // add N bytes to each block
-  budget: Size = 500_000_000,  // replay at most N events while shrinking
+  file: cli.FileOrDash?,  // the trace, if it isn't on standard input
+  region: RegionSize,     // the heap's size in bytes, such as 4096 or 64M
+  fit: Fit = :first,      // which hole a request takes
+  align: Alignment = 8,   // round each block up to a multiple of N bytes
+  header: Size = 0,       // add N bytes to each block
+  budget: Size?,          // replay at most N events while shrinking (default: 500000000 or more)
 }
 
 Options is cli.Cli { file as "FILE", region as "--region SIZE", fit as "--fit" }
