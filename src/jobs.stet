@@ -2,13 +2,14 @@
 //
 // The plain path can do any job. The quick path gives the very same answer for a long trace, unless
 // its heap is too large, and leaves the last of the search to the plain one.
+import ./blockers { Listing }
 import ./cuts
 import ./failures { Failure }
 import ./free_list { Policy }
 import ./intake { Intake }
 import ./judges { Pace }
 import ./placing { TooLarge }
-import ./report { Original }
+import ./report { Original, Report }
 import ./shortcuts
 import ./shrink { Limits, resume, shrink, stop }
 import ./sources { Source }
@@ -19,13 +20,14 @@ pub data Job {
   policy: Policy,
   region: Size,
   budget: Size? = none,
+  place_count: Size = 0,              // The most places to list.
   base_allowance: Size = 10_000_000,  // Only tests change this.
 }
 
 const allowance_per_event = 10
 const least_default_budget = 500_000_000
 
-pub type Answer = report(Text) | no_failure(Text)
+pub type Answer = report(Report, Listing) | no_failure(Text)
 
 // These change how long a job takes, and never its answer.
 pub data Tuning {
@@ -56,7 +58,7 @@ pub fn Job.answer(self, source: Source, tuning: Tuning = Tuning {}) -> Answer {
     }
   }
 
-  if source.size() > tuning.piece_size {
+  if source.size() > tuning.piece_size and @place_count == 0 {
     quick: Answer? = @answer_quickly(source, tuning) catch TooLarge(_) { none }
     if take quick is some(answer) { return answer }
   }
@@ -90,9 +92,10 @@ fn Job.answer_plainly(self, text: [u8]) -> Answer {
     full_count: scan.full_count,
   }
 
+  listing = blockers.in_trace(trace, scan, failure, @place_count)
   shrunk = shrink(failure, @limits(original.need, original.event_count))
   proof cuts.in_turn(shrunk.failure.events, failure.events, trace.events)
-  :report(report.whole(trace, original, shrunk))
+  :report(report.whole(trace, original, shrunk), listing)
 }
 
 fn Job.answer_quickly(self, source: Source, tuning: Tuning) -> Answer {
@@ -129,5 +132,5 @@ fn Job.answer_quickly(self, source: Source, tuning: Tuning) -> Answer {
   }
 
   original = Original { event_count, request, need, region: @region, free_pieces, full_count }
-  :report(report.whole(trace, original, shrunk))
+  :report(report.whole(trace, original, shrunk), Listing {})
 }

@@ -44,10 +44,10 @@ test "batches come down to a few events, unless the request takes the smallest b
   var rng = random.new(seed)
   given = random_batch_failure(edit rng, blocks_each: 4 + rng.below(30))
   job = Job { policy: given.policy, region: given.region, budget: 1_000_000_000 }
-  :report(report) = job.answer_plainly(lines_of(given.events).join("\n")) else panic("it fails")
-  expect report.contains("# Without any one of these lifetimes")
+  :report(report, _) = job.answer_plainly(lines_of(given.events).join("\n")) else panic("it fails")
+  expect report.short_trace.contains("# Without any one of these lifetimes")
   if given.need() > (1 + given.policy.header).round_up(given.policy.alignment) {
-    expect traces.parse(report).events.size <= 10
+    expect traces.parse(report.short_trace).events.size <= 10
   }
 }
 
@@ -74,7 +74,8 @@ test "a heap that's too large for the quick path takes the plain one" {
 
   tuning = Tuning { piece_size: 9 }
   expect job.answer_quickly(source, tuning) fails TooLarge {}
-  expect job.answer(source, tuning) is :report(report) and report.contains("--region 24 ")
+  expect job.answer(source, tuning) is :report(report, _)
+    and report.short_trace.contains("--region 24 ")
 }
 
 test "a line that's added while a large heap's trace is being shrunk isn't read" {

@@ -7,10 +7,12 @@ import cores
 import io
 import settings
 import system
+import ./blockers { Listing }
 import ./contents { Changed }
 import ./free_list { Alignment, Fit, Policy }
 import ./jobs { Job, Tuning }
 import ./judges { Pace }
+import ./report { Report }
 import ./sources
 import ./traces { BadLine }
 
@@ -23,9 +25,13 @@ data Options {
   align: Alignment = 8,   // round each block up to a multiple of N bytes
   header: Size = 0,       // add N bytes to each block
   budget: Size?,          // replay at most N events while shrinking (default: 500000000 or more)
+  // list up to N places whose blocks keep the request out
+  blockers: PlaceCount = PlaceCount { most: 0 },
 }
 
-Options is cli.Cli { file as "FILE", region as "--region SIZE", fit as "--fit" }
+Options is cli.Cli {
+  file as "FILE", region as "--region SIZE", fit as "--fit", blockers as "--blockers N"
+}
 
 type RegionSize { bytes: Size }
 
@@ -41,6 +47,26 @@ RegionSize is FromText {
   }
 }
 
+type PlaceCount { most: Size }
+
+PlaceCount is Shown {
+  fn text(self) -> Text { "{@most}" }
+}
+
+PlaceCount is FromText {
+  misfit = "must be a whole number"
+
+  fn read(text: Str) -> PlaceCount? {
+    if text.to_int() is some(number) and Size.of(number) is some(most) {
+      return PlaceCount { most }
+    }
+
+    // No heap has more blocks than the largest Size, so any number above that asks for the same.
+    is_huge = not text.is_empty() and text.bytes.all(byte => byte.is_digit())
+    if is_huge { PlaceCount { most: 1 << 56 } } else { none }
+  }
+}
+
 const exit_no_failure: u8 = 1
 const exit_bad_input: u8 = 2
 const exit_lost_output: u8 = 3
@@ -48,7 +74,13 @@ const exit_lost_output: u8 = 3
 fn main() -> u8 {
   options = cli.read<Options>("shrink-trace") catch e { return cli.report(e) }
   policy = Policy { fit: options.fit, alignment: options.align, header: options.header }
-  job = Job { policy, region: options.region.bytes, budget: options.budget }
+  job = Job {
+    policy,
+    region: options.region.bytes,
+    budget: options.budget,
+    place_count: options.blockers.most,
+  }
+
   tuning = Tuning { pace: Pace { cores: cores.count() } }
   answer = job.answer(sources.open(options.file?.path()), tuning) catch e {
     return complain(exit_bad_input, match e {
@@ -58,12 +90,14 @@ fn main() -> u8 {
     })
   }
 
-  output = match answer {
-    :report(text) => text
-    :no_failure(message) => return complain(exit_no_failure, message)
+  match answer {
+    :report(report, listing) => print(report, listing)
+    :no_failure(message) => complain(exit_no_failure, message)
   }
+}
 
-  io.with_stdout(add => add(output)) catch e {
+fn print(report: Report, listing: Listing) -> u8 {
+  io.with_stdout(add => report.write(listing, text => add(text))) catch e {
     return complain(exit_lost_output, "the output is incomplete: {e}")
   }
 

@@ -1,9 +1,11 @@
 // The text that the command prints. All that isn't an event is a comment, so a report is a trace.
+import ./blockers { Blocker, Listing }
 import ./cuts { is_cut_from }
 import ./diagrams { NamedSpan, Scale }
 import ./failures { Failure, Scan }
 import ./holes { Span }
 import ./lifetimes { frees_only_allocated }
+import ./places { Place }
 import ./shrink { Shrunk }
 import ./traces { Block, Event, Origin, Trace }
 
@@ -20,15 +22,61 @@ pub data Original {
   full_count: Size,  // How many requests were refused before it for lack of free bytes.
 }
 
+// The places go between the two parts, and have no say in either.
+pub data Report { first_failure: Text, short_trace: Text }
+
 // The trace needs only the original request and the blocks of the result.
-pub fn whole(trace: Trace, original: Original, shrunk: Shrunk) -> Text {
+pub fn whole(trace: Trace, original: Original, shrunk: Shrunk) -> Report {
   proved require frees_only_allocated(shrunk.failure.events)
   proved require is_cut_from(shrunk.failure.events, trace.events),
     shrunk.failure.region <= original.region
   proved require not shrunk.is_minimal or shrunk.failure.is_minimal()
   claim shrunk.failure.is_real()
 
-  first_failure(trace, original) + short_trace(trace, original, shrunk)
+  Report {
+    first_failure: first_failure(trace, original),
+    short_trace: short_trace(trace, original, shrunk),
+  }
+}
+
+// A place can have millions of blocks, so their lines are passed on one at a time.
+pub fn Report.write<E>(self, listing: Listing, add: fn(Str) fails E) {
+  add(@first_failure)
+  var rest = listing.blockers[..]
+  for at, place in listing.places {
+    count = place.end - place.first
+    add("#\n{place_heading(at + 1, place)}")
+    for blocker in rest[..count] { add(blocker_line(blocker)) }
+    add(place_ending(rest[..count]))
+    rest = rest[count..]
+  }
+
+  add(@short_trace)
+}
+
+fn place_heading(number: Size, place: Place) -> Text {
+  "# Place {number.with_commas()}: freeing {counted(place.end - place.first, "block")} "
+    + "({bytes(place.bytes)}) would make a piece of {bytes(place.piece.size)} "
+    + "at {place.piece.start.with_commas()}.\n"
+}
+
+fn blocker_line(blocker: Blocker) -> Text {
+  Blocker { start, name, size, alloc_line, free_line } = blocker
+  var text = "#   at {start.with_commas()}: alloc {name} {size}, line {alloc_line}, "
+  if free_line is some(line) {
+    text.add("freed at line {line}\n")
+  } else {
+    text.add("never freed\n")
+  }
+
+  text
+}
+
+fn place_ending(blockers: [Blocker]) -> Text {
+  never_freed = blockers.count(blocker => blocker.free_line is none)
+  if never_freed > 0 { return "#   Never freed: {counted(never_freed, "block")}.\n" }
+  last = blockers.filter_map(blocker => blocker.free_line).max() else panic("a place has blocks")
+  "#   All freed by line {last}.\n"
 }
 
 fn first_failure(trace: Trace, original: Original) -> Text {
