@@ -8,11 +8,18 @@ import ./logs { Found, Recorder }
 import ./names { BadName, Names }
 import ./placing { Units }
 import ./segments { Segment }
+import ./sequels { Sequel }
 import ./sources { Source }
 import ./tokens { Summary, Tokens }
 import ./traces { BadLine }
 
-pub data Intake { contents: Contents, found: Found?, peak: Units, full_count: Size }
+pub data Intake {
+  contents: Contents,
+  found: Found?,
+  sequel: Sequel?,
+  peak: Units,
+  full_count: Size,
+}
 
 type Resolved { segment: Segment, slot_count: Size, summary: Summary }
 
@@ -36,13 +43,20 @@ fn results(take request: queue.Request<Intake>) -> queue.Response<Intake> {
 const queued_pieces = 4
 const queued_segments = 32
 
-pub fn read(source: Source, piece_size: Size, policy: Policy, region: Size) -> Intake {
+// There's a sequel only if it's wanted, and a failure is found.
+pub fn read(
+  source: Source,
+  piece_size: Size,
+  policy: Policy,
+  region: Size,
+  wants_sequel: Bool = false,
+) -> Intake {
   with EvenPieces = Queue<Tokens>.new(queued_pieces),
       OddPieces = Queue<Tokens>.new(queued_pieces),
       Segments = Queue<Resolved>.new(queued_segments),
       Results = Queue<Intake>.new(1) {
     cores.each(4, stage => match stage {
-      0 => record(piece_size, policy, region)
+      0 => record(piece_size, policy, region, wants_sequel)
       1 => resolve(source, piece_size)
       else => tokenize(source, piece_size, policy, parity: stage - 2)
     })
@@ -82,20 +96,41 @@ fn resolve(source: Source, piece_size: Size) {
   queue.close(segments)
 }
 
-fn record(piece_size: Size, policy: Policy, region: Size) {
+fn record(piece_size: Size, policy: Policy, region: Size, wants_sequel: Bool) {
   var recorder = Recorder(policy, region), summaries = List<Summary>()
+  var sequel: Sequel? = none
   while recorder.request is none and take queue.pop_many(segments, queued_segments) is :ok(batch) {
     for resolved in take batch {
       summaries.push(resolved.summary)
-      if recorder.request is none { recorder.add(take resolved.segment, resolved.slot_count) }
+      if edit sequel is some(begun) {
+        begun.add(resolved.segment, from: 0)
+      } else if wants_sequel {
+        sequel = add_until_sequel(edit recorder, resolved)
+      } else if recorder.request is none {
+        recorder.add(take resolved.segment, resolved.slot_count)
+      }
     }
   }
 
   (peak, full_count) = (recorder.peak(), recorder.full_count)
   found = recorder.finish()
 
-  // The rest of the trace is only counted, and checked.
-  while queue.pop(segments) is :ok(resolved) { summaries.push(resolved.summary) }
+  // The rest of the trace is checked and counted, but isn't kept.
+  while queue.pop(segments) is :ok(resolved) {
+    summaries.push(resolved.summary)
+    if edit sequel is some(begun) { begun.add(resolved.segment, from: 0) }
+  }
+
   index = Contents { piece_size, summaries }
-  _ = queue.try_put(results, Intake { contents: index, found, peak, full_count })
+  _ = queue.try_put(results, Intake { contents: index, found, sequel, peak, full_count })
+}
+
+// The recorder cuts its segment short at the refused request, so it gets a copy.
+fn add_until_sequel(edit recorder: Recorder, resolved: Resolved) -> Sequel? {
+  first_event = recorder.event_count
+  recorder.add(resolved.segment, resolved.slot_count)
+  request = try recorder.request
+  var sequel = Sequel(request.event, resolved.slot_count)
+  sequel.add(resolved.segment, from: request.event - first_event + 1)
+  sequel
 }

@@ -1,7 +1,7 @@
 import random
 import sim
-import ./failures
-import ./model { policy_from, random_events }
+import ./failures { Failure }
+import ./model { policy_from, random_events, random_failure }
 import ./recording { lines_of }
 
 const bytewise = Policy { fit: :first, alignment: 1, header: 0 }
@@ -35,6 +35,28 @@ test "finds what the plain parser and scan find, and the same bad line" (seed: u
   excerpt = intake.contents.excerpt(source, places)
   expect excerpt.line_numbers == numbers
   expect excerpt.text == numbers.map(number => "{lines[number - 1]}\n").join("").bytes
+}
+
+test "the sequel has the free of each block that's held at the failure" (seed: u64) {
+  var rng = random.new(seed)
+  Failure { policy, region, events: earlier } = random_failure(edit rng, count: 60, max_size: 60)
+  held = earlier[..earlier.size - 1]
+    .map(event => event.block)
+    .filter(block => { earlier.count(event => event.block == block) == 1 })
+
+  // Some are freed, and then their names and their slots are used again.
+  var lines = lines_of(earlier), frees = Map<Size, Size>()
+  for block in held {
+    if rng.below(3) == 0 { continue }
+    frees[block] = lines.size
+    lines.extend(["free b{block}", "alloc b{block} 1", "free b{block}"][..1 + rng.below(3)])
+  }
+
+  source: Source = :memory(copy lines.join("\n").bytes)
+  intake = read(source, 1 + rng.below(400), policy, region, wants_sequel: true)
+  (some(found), some(sequel)) = (intake.found, intake.sequel) else panic("it fails")
+  expect found.log.survivors.map(survivor => sequel.free_of(survivor.slot))
+    == held.map(block => frees.get(block))
 }
 
 fn line_of(trace: traces.Trace, at: Size) -> Size {

@@ -99,7 +99,7 @@ fn Job.answer_plainly(self, text: [u8]) -> Answer {
 }
 
 fn Job.answer_quickly(self, source: Source, tuning: Tuning) -> Answer {
-  Intake { contents, found, peak, full_count } =
+  Intake { contents, found, peak, full_count, .. } =
     intake.read(source, tuning.piece_size, @policy, @region)
 
   first =

@@ -86,7 +86,7 @@ pub type Recorder {
   pub readonly region: Size,
   playback: Playback,
   parts: List<Part> = [],
-  event_count: Size = 0,
+  pub readonly event_count: Size = 0,
   block_count: Size = 0,
   blocks: List<Size> = [],  // By slot, the latest block to be put there.
   pub readonly request: Request? = none,
