@@ -9,8 +9,8 @@ import ./scaling { in_bytes, times }
 pub data Remnant { rank: Size, extent: Extent }
 
 pub type Ending {
-  remnants: List<Remnant>,  // In address order.
-  marks: List<Mark>,        // As far as the last block's allocation.
+  pub readonly remnants: List<Remnant>,  // In address order.
+  marks: List<Mark>,                     // As far as the last block's allocation.
   pub readonly peak: Units,
 }
 

@@ -12,6 +12,7 @@ import ./placing { TooLarge }
 import ./report { Original, Report }
 import ./shortcuts
 import ./shrink { Limits, resume, shrink, stop }
+import ./sightings { Sightings }
 import ./sources { Source }
 import ./thinning { Settings, thin }
 import ./traces
@@ -58,7 +59,7 @@ pub fn Job.answer(self, source: Source, tuning: Tuning = Tuning {}) -> Answer {
     }
   }
 
-  if source.size() > tuning.piece_size and @place_count == 0 {
+  if source.size() > tuning.piece_size {
     quick: Answer? = @answer_quickly(source, tuning) catch TooLarge(_) { none }
     if take quick is some(answer) { return answer }
   }
@@ -99,8 +100,8 @@ fn Job.answer_plainly(self, text: [u8]) -> Answer {
 }
 
 fn Job.answer_quickly(self, source: Source, tuning: Tuning) -> Answer {
-  Intake { contents, found, peak, full_count, .. } =
-    intake.read(source, tuning.piece_size, @policy, @region)
+  Intake { contents, found, sequel, peak, full_count } =
+    intake.read(source, tuning.piece_size, @policy, @region, wants_sequel: @place_count > 0)
 
   first =
     take found else return :no_failure(report.no_failure(peak * @policy.alignment, full_count))
@@ -116,6 +117,7 @@ fn Job.answer_quickly(self, source: Source, tuning: Tuning) -> Answer {
     pace: tuning.pace,
   }
 
+  sightings = sequel.map(later => Sightings(first, later, @policy.alignment, @region, @place_count))
   thinned = thin(first, settings)
 
   // The log has no names or exact sizes, so the lines that are left are read again.
@@ -132,5 +134,6 @@ fn Job.answer_quickly(self, source: Source, tuning: Tuning) -> Answer {
   }
 
   original = Original { event_count, request, need, region: @region, free_pieces, full_count }
-  :report(report.whole(trace, original, shrunk), Listing {})
+  listing = if take sightings is some(seen) { seen.look_up(contents, source) } else { Listing {} }
+  :report(report.whole(trace, original, shrunk), listing)
 }

@@ -51,6 +51,54 @@ test "batches come down to a few events, unless the request takes the smallest b
   }
 }
 
+// Names are used again, and some are too long for a token.
+fn random_text(edit rng: random.Rng, count: Size, max_size: Size) -> Text {
+  names = List.filled_by(5 + rng.below(60), i => "{"long_".repeat(4 * rng.below(2))}b{i}")
+  var text = "", allocated = Set<Text>()
+  for _ in 0..count {
+    name = names[rng.below(names.size)]
+    if allocated.has(name) {
+      _ = allocated.swap_remove(name)
+      text.add("free {name}")
+    } else {
+      allocated.add(name)
+      text.add("alloc {name} {if rng.below(20) == 0 { 1 << 60 } else { rng.below(max_size + 1) }}")
+    }
+
+    text.add(["\n", "\n", "\n", "\r\n", " # note\n", "\n\n# note\n"][rng.below(6)])
+  }
+
+  text
+}
+
+// Draws texts and jobs until one has a failure.
+fn random_case(edit rng: random.Rng) -> (Text, Job) {
+  loop {
+    max_size = [20, 60, 9000][rng.below(3)]
+    text = random_text(edit rng, count: 200, max_size)
+    job = Job {
+      policy: policy_from(edit rng),
+      region: rng.below(20 * (max_size + 16)),
+      budget: [0, rng.below(3000), 100_000][rng.below(3)],
+      place_count: 1 + rng.below(12),
+    }
+
+    events = (traces.parse(text) catch _ { panic("the text is a trace") }).events
+    if failures.scan(events, job.policy, job.region).failure is not none { return (text, job) }
+  }
+}
+
+test "both paths list the same places, whatever the budget, and change nothing else" (seed: u64) {
+  var rng = random.new(seed)
+  (text, job) = random_case(edit rng)
+  :report(report, _) = Job { ..job, place_count: 0 }.answer_plainly(text) else panic("it fails")
+  :report(_, listing) = Job { ..job, budget: 0 }.answer_plainly(text) else panic("it fails")
+  expect job.answer_plainly(text) == :report(report, listing)
+
+  tuning = Tuning { piece_size: 1 + rng.below(500), few_blocks: rng.below(20) }
+  expect job.answer_quickly(:memory(copy text.bytes), tuning) == :report(report, listing)
+}
+
 test "the default budget grows with the trace, and one that's given doesn't" {
   job = Job { policy: Policy { fit: :first, alignment: 8, header: 0 }, region: 1000 }
   need = each(8, 16)  // Only the larger can take the shortcut.

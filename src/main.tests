@@ -95,6 +95,22 @@ test "a long trace is read in pieces, from a file or a pipe" with scenarios {
   })
 }
 
+test "a long trace's block is freed however far past the failure" with scenarios {
+  filler = "alloc brief 8\nfree brief\n".repeat(12_000)
+  input = "alloc b 7\nfree b\n{filler}{pinned}{filler}free b\nalloc b 9\nfree b"
+  place = "#   at 104: alloc b 50, line 24004, freed at line 48007\n#   All freed by line 48007.\n"
+  with_tool(() => {
+    scenarios.write_file("long", input)
+    printed = run_command("long --region 200 --blockers 2")
+    expect printed.stdout.contains(place)
+    expect run_command("--region 200 --blockers 2", input: input) == printed
+    expect run_command("--region 200 --blockers 2", input: "{input}\nfree b") == CommandResult {
+      exit_code: 2,
+      stderr: "shrink-trace: line 48010: no allocated block has this name\n",
+    }
+  })
+}
+
 test "a long result is listed without a row of the diagram for each event" with scenarios {
   with_tool(() => {
     input = "alloc brief 8\nfree brief\n".repeat(20) + pinned
