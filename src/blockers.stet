@@ -4,25 +4,46 @@ import ./holes { Span }
 import ./places { Place }
 import ./traces { Block, Origin, Trace }
 
-// `size` is what it asked for.
-pub data Blocker { start: Size, name: Text, size: u64, alloc_line: Size, free_line: Size? }
+pub data Blocker {
+  start: Size,
+  name: Span,  // Where it is in the listing's names.
+  size: u64,   // What it asked for.
+  alloc_line: Size,
+  free_line: Size?,
+}
 
-// The blockers are the first place's in address order, then the second's, and so on.
-pub data Listing { places: List<Place> = [], blockers: List<Blocker> = [] }
+pub data Listing {
+  places: List<Place> = [],
+  // The first place's in address order, then the second's, and so on.
+  blockers: List<Blocker> = [],
+  names: Text = "",  // In one text, since there can be millions.
+}
+
+pub fn Listing.name(self, blocker: Blocker) -> Str {
+  @names[blocker.name.start..blocker.name.end()]
+}
+
+// Returns where they're put.
+pub fn Listing.keep_names(edit self, names: Str) -> Span {
+  span = Span { start: @names.size, size: names.size }
+  @names.add(names)
+  span
+}
 
 pub fn in_trace(trace: Trace, scan: Scan, failure: Failure, count: Size) -> Listing {
   if count == 0 { return Listing {} }
   held = held_blocks(scan, failure)
   chosen = places.find(held.map(each => each.span), failure.need(), failure.region, count)
-  var blockers = List<Blocker>()
+  var listing = Listing {}
   for place in chosen {
     for Held { block, span } in held[place.first..place.end] {
       Origin { name, size, alloc_line, free_line } = trace.origins[block]
-      blockers.push(Blocker { start: span.start, name, size, alloc_line, free_line })
+      kept = listing.keep_names(name)
+      listing.blockers.push(Blocker { start: span.start, name: kept, size, alloc_line, free_line })
     }
   }
 
-  Listing { places: chosen, blockers }
+  Listing { ..listing, places: chosen }
 }
 
 type Held { block: Block, span: Span }

@@ -14,25 +14,56 @@ pub fn Contents.event_count(self) -> Size { @summaries.sum(summary => summary.ev
 
 // The events' places have to be in order.
 pub fn Contents.excerpt(self, source: Source, events: [Size]) -> Excerpt {
-  var excerpt = Excerpt {}, rest = events, first_event = 0, first_line = 0, buffer = List<u8>()
-  for number, summary in @summaries {
-    count = rest.partition_point(event => event < first_event + summary.events)
-    if count > 0 {
-      places: List<Size> = rest[..count].map(event => event - first_event)
-      found = source.with_lines(number * @piece_size, @piece_size, edit buffer, text => {
-        pick(text, summary, places)
-      }) else fail Changed {}
+  var excerpt = Excerpt {}, buffer = List<u8>()
+  for visit in @visits(events) {
+    found = @read(source, events, visit, edit buffer)
+    excerpt.text.extend(found.text)
+    excerpt.line_numbers.extend(found.line_numbers)
+  }
 
-      excerpt.text.extend(found.text)
-      for line in found.line_numbers { excerpt.line_numbers.push(first_line + line) }
+  excerpt
+}
+
+// A piece that has some of the wanted events: those from `from` up to `to`.
+pub type Visit {
+  piece: Size,
+  first_event: Size,
+  first_line: Size,
+  pub readonly from: Size,
+  pub readonly to: Size,
+}
+
+// The events' places have to be in order.
+pub fn Contents.visits(self, events: [Size]) -> List<Visit> {
+  var visits = List<Visit>(), from = 0, first_event = 0, first_line = 0
+  for piece, summary in @summaries {
+    to = from + events[from..].partition_point(event => event < first_event + summary.events)
+    if to > from {
+      visits.push(Visit { piece, first_event, first_line, from, to })
     }
 
-    rest = rest[count..]
+    from = to
     first_event += summary.events
     first_line += summary.lines
   }
 
-  excerpt
+  visits
+}
+
+pub fn Contents.read(
+  self,
+  source: Source,
+  events: [Size],
+  visit: Visit,
+  edit buffer: List<u8>,
+) -> Excerpt {
+  places: List<Size> = events[visit.from..visit.to].map(event => event - visit.first_event)
+  var found = source.with_lines(visit.piece * @piece_size, @piece_size, edit buffer, text => {
+    pick(text, @summaries[visit.piece], places)
+  }) else fail Changed {}
+
+  for edit line in found.line_numbers { line += visit.first_line }
+  found
 }
 
 // Finds the lines of a piece's events at these places. Returns none if the piece has changed.

@@ -88,15 +88,23 @@ fn random_case(edit rng: random.Rng) -> (Text, Job) {
   }
 }
 
+fn written(answer: Answer) -> Text {
+  :report(report, listing) = answer else panic("there's a failure")
+  var text = ""
+  report.write(listing, part => text.add(part))
+  text
+}
+
 test "both paths list the same places, whatever the budget, and change nothing else" (seed: u64) {
   var rng = random.new(seed)
   (text, job) = random_case(edit rng)
   :report(report, _) = Job { ..job, place_count: 0 }.answer_plainly(text) else panic("it fails")
   :report(_, listing) = Job { ..job, budget: 0 }.answer_plainly(text) else panic("it fails")
-  expect job.answer_plainly(text) == :report(report, listing)
+  expected = written(:report(report, listing))
+  expect written(job.answer_plainly(text)) == expected
 
   tuning = Tuning { piece_size: 1 + rng.below(500), few_blocks: rng.below(20) }
-  expect job.answer_quickly(:memory(copy text.bytes), tuning) == :report(report, listing)
+  expect written(job.answer_quickly(:memory(copy text.bytes), tuning)) == expected
 }
 
 test "the default budget grows with the trace, and one that's given doesn't" {

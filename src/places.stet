@@ -10,11 +10,13 @@ pub data Place { first: Size, end: Size, bytes: Size, piece: Span }
 
 type Run { first: Size, end: Size, bytes: Size }
 
+fn Run.cost(self) -> (Int, Int, Int) { (@bytes, @end - @first, @first) }
+
 // Returns up to `count` places, for a request that takes `need` bytes. The blocks have to be in
 // address order.
 pub fn find(blocks: [Span], need: Size, region: Size, count: Size) -> List<Place> {
   var runs = shortest_runs(blocks, need, region)
-  runs.sort_by(run => (run.bytes, run.end - run.first, run.first))
+  runs.sort_with((a, b) => a.cost() < b.cost())
 
   var places = List<Place>(), is_taken = List.filled(blocks.size, false)
   for Run { first, end, bytes } in runs {

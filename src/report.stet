@@ -1,4 +1,5 @@
 // The text that the command prints. All that isn't an event is a comment, so a report is a trace.
+import parallel
 import ./blockers { Blocker, Listing }
 import ./cuts { is_cut_from }
 import ./diagrams { NamedSpan, Scale }
@@ -39,14 +40,22 @@ pub fn whole(trace: Trace, original: Original, shrunk: Shrunk) -> Report {
   }
 }
 
-// A place can have millions of blocks, so their lines are passed on one at a time.
+const lines_per_core = 1024
+const lines_per_batch = 32 * lines_per_core
+
+// A place can have millions of blocks, so their lines are made in batches, on every core.
 pub fn Report.write<E>(self, listing: Listing, add: fn(Str) fails E) {
   add(@first_failure)
   var rest = listing.blockers[..]
   for at, place in listing.places {
     count = place.end - place.first
     add("#\n{place_heading(at + 1, place)}")
-    for blocker in rest[..count] { add(blocker_line(blocker)) }
+    for batch in rest[..count].chunks(lines_per_batch) {
+      texts =
+        parallel.map(batch.chunks(lines_per_core).list(), part => blocker_lines(listing, part))
+      for text in texts { add(text) }
+    }
+
     add(place_ending(rest[..count]))
     rest = rest[count..]
   }
@@ -60,13 +69,17 @@ fn place_heading(number: Size, place: Place) -> Text {
     + "at {place.piece.start.with_commas()}.\n"
 }
 
-fn blocker_line(blocker: Blocker) -> Text {
-  Blocker { start, name, size, alloc_line, free_line } = blocker
-  var text = "#   at {start.with_commas()}: alloc {name} {size}, line {alloc_line}, "
-  if free_line is some(line) {
-    text.add("freed at line {line}\n")
-  } else {
-    text.add("never freed\n")
+fn blocker_lines(listing: Listing, blockers: [Blocker]) -> Text {
+  var text = ""
+  for blocker in blockers {
+    Blocker { start, size, alloc_line, free_line, .. } = blocker
+    name = listing.name(blocker)
+    text.add("#   at {start.with_commas()}: alloc {name} {size}, line {alloc_line}, ")
+    if free_line is some(line) {
+      text.add("freed at line {line}\n")
+    } else {
+      text.add("never freed\n")
+    }
   }
 
   text

@@ -1,24 +1,24 @@
 // Lists a long trace's blockers. The log has no names, exact sizes or line numbers, so it only says
 // which events are theirs, and the lines of those are read again.
 import cores
+import parallel
 import ./blockers { Blocker, Listing }
-import ./contents { Contents }
+import ./contents { Contents, Excerpt, Visit }
 import ./holes { Span }
 import ./logs { Found, Log }
 import ./places { Place }
 import ./sequels { Sequel }
 import ./sources { Source }
-import ./traces { Action }
+import ./traces { Entry }
 
 // Blockers are numbered in the order of the listing.
 pub type Sightings {
   places: List<Place>,
-  starts: List<Size>,      // By blocker.
-  events: List<Sighting>,  // In the trace's order.
+  starts: List<Size>,  // By blocker.
+  // The places of their allocs and frees among the trace's events, in order.
+  events: List<Size> = [],
+  owners: List<Size> = [],  // The blocker of each of those.
 }
-
-// The alloc or the free of a blocker, and its place among the trace's events.
-type Sighting { blocker: Size, event: Size }
 
 // A blocker, and how many of the log's blocks come before it.
 type Ranked { blocker: Size, rank: Size }
@@ -45,21 +45,25 @@ pub fn Sightings.new(
     }
   }
 
-  Sightings { places: chosen, starts, events: events_of(ranked, found.log, sequel) }
+  var sightings = Sightings { places: chosen, starts }
+  sightings.find_events(ranked, found.log, sequel)
+  sightings
 }
 
-fn events_of(take ranked: List<Ranked>, log: Log, sequel: Sequel) -> List<Sighting> {
-  var wanted = ranked, allocs = List<Sighting>(), frees = List<Sighting>()
-  wanted.sort_by_int(each => each.rank)
+type Free { blocker: Size, event: Size }
+
+fn Sightings.find_events(edit self, take ranked: List<Ranked>, log: Log, sequel: Sequel) {
+  var wanted = ranked, frees = List<Free>()
+  parallel.sort_by_int(edit wanted, each => each.rank)
   for part in log.parts {
     var rank = part.first_block
     for at in 0..part.segment.size() {
-      next = wanted.get(allocs.size) else break
+      next = wanted.get(@events.size) else break
       is_alloc = part.segment.is_alloc(at)
       if is_alloc & (rank == next.rank) {
-        allocs.push(Sighting { blocker: next.blocker, event: part.first_event + at })
+        @add(next.blocker, part.first_event + at)
         if sequel.free_of(part.segment.slot(at)) is some(event) {
-          frees.push(Sighting { blocker: next.blocker, event })
+          frees.push(Free { blocker: next.blocker, event })
         }
       }
 
@@ -68,50 +72,68 @@ fn events_of(take ranked: List<Ranked>, log: Log, sequel: Sequel) -> List<Sighti
   }
 
   // Every alloc is before the refused request, and every free is after it.
-  frees.sort_by_int(free => free.event)
-  allocs + frees
+  parallel.sort_by_int(edit frees, free => free.event)
+  for free in frees { @add(free.blocker, free.event) }
 }
 
-type Line { blocker: Size, number: Size, name: Text, action: Action }
+fn Sightings.add(edit self, blocker: Size, event: Size) {
+  @events.push(event)
+  @owners.push(blocker)
+}
 
-// A few blocks' lines can be spread over the whole text, so it's read on every core, several pieces
-// at a time.
+// A few blocks' lines can be spread over all of the text's pieces, so they're read on every core.
 pub fn Sightings.look_up(take self, contents: Contents, source: Source) -> Listing {
-  unread =
-    @starts.map(start => Blocker { start, name: "", size: 0, alloc_line: 0, free_line: none })
-  batches = @events.chunks_by(sighting => sighting.event / contents.piece_size).list()
-  filled = cores.fold(
-    batches,
+  blockers = @starts.map(start => Blocker { ..unread, start })
+  listing = cores.fold(
+    contents.visits(@events),
     :any_order,
-    unread,
-    batch => read_lines(batch, contents, source),
-    (edit blockers, take lines) => {
-      for line in take lines { fill_in(edit blockers[line.blocker], line) }
-    },
+    Listing { blockers },
+    visit => @read_lines(contents, source, visit),
+    (edit partial, take lines) => @fill_in(edit partial, lines),
   )
 
-  Listing { places: take @places, blockers: filled }
+  Listing { ..listing, places: take @places }
 }
 
-fn read_lines(events: [Sighting], contents: Contents, source: Source) -> List<Line> {
-  excerpt = contents.excerpt(source, events.map(sighting => sighting.event))
-  var lines = List<Line>(), rest = excerpt.text[..]
-  for at, number in excerpt.line_numbers {
-    (text, some(later)) = rest.cut('\n') else panic("an excerpt has whole lines")
-    entry = (traces.parse_line(text) catch _ { none }) else panic("it was an event when first read")
-    lines.push(Line { blocker: events[at].blocker, number, name: entry.name, action: entry.action })
+const unread = Blocker {
+  start: 0,
+  name: Span { start: 0, size: 0 },
+  size: 0,
+  alloc_line: 0,
+  free_line: none,
+}
+
+// The lines of one visit's events. Its allocs come first, and only they need parsing.
+type Lines { visit: Visit, numbers: List<Size>, requests: List<Request>, names: Text }
+type Request { name: Span, size: u64 }
+
+fn Sightings.read_lines(self, contents: Contents, source: Source, visit: Visit) -> Lines {
+  var buffer = List<u8>()
+  Excerpt { text, line_numbers } = contents.read(source, @events, visit, edit buffer)
+  var requests = List<Request>(), names = "", rest = text[..]
+  for _ in visit.from..min(visit.to, @starts.size) {
+    (line, some(later)) = rest.cut('\n') else panic("an excerpt has a whole line for each event")
+    some(Entry { name, action: :alloc(size) }) = (traces.parse_line(line) catch _ { none })
+      else panic("it was an alloc when it was first read")
+
+    requests.push(Request { name: Span { start: names.size, size: name.size }, size })
+    names.add(name)
     rest = later
   }
 
-  lines
+  Lines { visit, numbers: line_numbers, requests, names }
 }
 
-fn fill_in(edit blocker: Blocker, take line: Line) {
-  match line.action {
-    :alloc(size) => {
-      blocker.name = take line.name
-      (blocker.size, blocker.alloc_line) = (size, line.number)
+fn Sightings.fill_in(self, edit listing: Listing, lines: Lines) {
+  names = listing.keep_names(lines.names)
+  for at, owner in @owners[lines.visit.from..lines.visit.to] {
+    edit blocker = listing.blockers[owner]
+    if lines.requests.get(at) is some(Request { name, size }) {
+      blocker.name = Span { ..name, start: names.start + name.start }
+      blocker.size = size
+      blocker.alloc_line = lines.numbers[at]
+    } else {
+      blocker.free_line = lines.numbers[at]
     }
-    :free => blocker.free_line = line.number
   }
 }
