@@ -1,5 +1,5 @@
 // The blocks that stand in the refused request's way, and where they are in the trace's text.
-import ./failures { Failure, Scan }
+import ./failures { Failure, Scan, frees }
 import ./holes { Span }
 import ./places { Place }
 import ./traces { Block, Origin, Trace }
@@ -50,13 +50,28 @@ type Held { block: Block, span: Span }
 
 // Lists them in address order.
 fn held_blocks(scan: Scan, failure: Failure) -> List<Held> {
+  claim every each: Held {
+    result.has(each) == scan.holds(failure, each.block, each.span)
+  }
+
+  claim every j, later in result {
+    every i in 0..j { result[i].span.start <= later.span.start }
+  }
+
   var is_freed = List.filled(scan.spans.size, false)
-  for event in failure.events {
+  for at, event in failure.events {
+    invariant is_freed.size == scan.spans.size
+    invariant every block, freed in is_freed { freed == frees(failure.events[..at], block) }
+
     if event.action is :free { is_freed[event.block] = true }
   }
 
   var held = List<Held>()
   for block, served in scan.spans {
+    invariant every each: Held {
+      held.has(each) == (each.block < block and scan.holds(failure, each.block, each.span))
+    }
+
     if served is some(span) and not is_freed[block] { held.push(Held { block, span }) }
   }
 

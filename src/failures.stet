@@ -4,7 +4,7 @@ import ./free_list { FreeList, Policy }
 import ./holes { Span }
 import ./lifetimes { dropping_is_safe, frees_only_allocated, history }
 import ./outcomes { answer_at, fails_at_end, needs_every_lifetime, outcome }
-import ./traces { Event, block_count }
+import ./traces { Block, Event, block_count }
 
 // A heap with these settings serves all of these events but the last, which it refuses from
 // scattered space.
@@ -54,6 +54,15 @@ pub data Scan {
   passed: ProofOnly<Size>,  // How many events came before the failure, or else all of them.
 }
 
+// The block was put here, and isn't freed before the failure's request.
+pub spec fn Scan.holds(self, failure: Failure, block: Int, span: Span) -> Bool {
+  @spans.get(block) == some(some(span)) and not frees(failure.events, block)
+}
+
+pub spec fn frees(events: [Event], block: Int) -> Bool {
+  any event in events { event.block == block and event.action is :free }
+}
+
 // A request that finds the heap full leaves it as it was, so its lifetime is left out of the
 // failure.
 pub fn scan(events: [Event], policy: Policy, region: Size) -> Scan {
@@ -79,6 +88,13 @@ pub fn scan(events: [Event], policy: Policy, region: Size) -> Scan {
   claim if result.failure is some(found) { is_cut_from(found.events, events) }
   claim result.heap.blocks == before.blocks and result.heap.peak == before.peak
   claim result.full_count == before.refusals
+  claim if result.failure is some(found) {
+    every block: Block {
+      every span: Span {
+        result.holds(found, block, span) == (before.held.get(block) == span)
+      }
+    }
+  }
 
   var heap = FreeList(policy), full_count = 0
   var spans = List<Span?>.filled(block_count(events), none)
@@ -96,6 +112,11 @@ pub fn scan(events: [Event], policy: Policy, region: Size) -> Scan {
     }
 
     invariant every block, span in spans { span is none or history(events[..at], block).size > 0 }
+
+    invariant every block, _ in now.held { not frees(events[..at], block) }
+    invariant every block, span in spans {
+      span is none or now.held.has(block) or frees(events[..at], block)
+    }
 
     proof {
       outcomes.takes_a_step(events, at, policy, region)
@@ -149,6 +170,9 @@ fn keep_served(
   proved require answer_at(events, at, policy, region) == :scattered
   claim frees_only_allocated(result) and fails_at_end(result, policy, region)
   claim result.last() == events.get(at) and is_cut_from(result, events)
+  claim every block: Int {
+    not is_served(spans, block) or frees(result, block) == frees(events[..at], block)
+  }
 
   request = events[at].block
   kept = events[..at + 1].filter(event => is_served(spans, event.block) or event.block == request)

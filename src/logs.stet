@@ -1,7 +1,7 @@
 // A long trace, packed, up to the first request that's refused from scattered space.
 import ./endings { Ending, Remnant, spans_of }
 import ./free_list { Policy, answer }
-import ./holes { Span }
+import ./holes { Span, is_ascending }
 import ./layouts { are_free_pieces, is_sound }
 import ./ledgers { Ledger }
 import ./placing { Slot, TooLarge, Units, most_units }
@@ -203,6 +203,12 @@ pub fn Recorder.finish(take self) -> Found? {
       @policy.need(size) != found.request.need * @policy.alignment
         or answer(@layout(), @policy, size, @region) == :scattered
     }
+  }
+
+  // The ending has just the blocks that are held, in address order.
+  claim if result is some(found) {
+    is_ascending(found.ending.blocks())
+      and layouts.have_same_blocks(in_bytes(found.ending.blocks(), @policy.alignment), @layout())
   }
 
   request = try @request

@@ -190,6 +190,7 @@ pub proof fn in_any_order(a: [Span], b: [Span], alignment: Size) {
 
   require layouts.have_same_blocks(a, b), alignment > 0, times(top(b), alignment) <= 1 << 56
 
+  claim layouts.have_same_blocks(first, second)
   claim top(first) == top(second) and total(first) == total(second)
   claim every hole: Span { is_hole(first, hole) == is_hole(second, hole) }
 
