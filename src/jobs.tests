@@ -1,7 +1,8 @@
 import io
 import random
 import system { FakeDisk }
-import ./model { policy_from, random_batch_failure, random_events }
+import ./holes { Span }
+import ./model { PlainHeap, policy_from, random_batch_failure, random_events }
 import ./recording { lines_of }
 
 with Fs, Disk, FileInfo, FileControl = FakeDisk.new()
@@ -105,6 +106,61 @@ test "both paths list the same places, whatever the budget, and change nothing e
 
   tuning = Tuning { piece_size: 1 + rng.below(500), few_blocks: rng.below(20) }
   expect written(job.answer_quickly(:memory(copy text.bytes), tuning)) == expected
+}
+
+// A block in the slow heap, and the line of its alloc.
+type Allocated { span: Span, line: Size }
+
+// Replays the lines on the slow heap, and returns it as it is at its first scattered refusal, with
+// its blocks and the size that was refused.
+fn at_failure(lines: [Str], job: Job) -> (PlainHeap, Map<Text, Allocated>, Size) {
+  var heap = PlainHeap(job.policy, job.region), held = Map<Text, Allocated>()
+  for at, line in lines {
+    match line.words().list() {
+      ["free", name, ..] => if held.swap_remove(name) is some(block) { heap.free(block.span) }
+      ["alloc", name, digits, ..] => {
+        size = Size.of(digits.to_int() else panic("it's a size")) else continue
+        match heap.allocate(size) {
+          :served(span) => held[name] = Allocated { span, line: at + 1 }
+          :scattered => return (heap, held, size)
+          :full => {}
+        }
+      }
+      else => {}
+    }
+  }
+
+  panic("there's a failure")
+}
+
+test "each listed block is held, with its own lines, and freeing a place is enough" (seed: u64) {
+  var rng = random.new(seed)
+  (text, job) = random_case(edit rng)
+  answer =
+    job.answer(:memory(copy text.bytes), Tuning { piece_size: [99, text.size][rng.below(2)] })
+  :report(report, listing) = answer else panic("it fails")
+  expect traces.parse(written(answer)).events == traces.parse(report.short_trace).events
+  expect not listing.places.is_empty()
+
+  lines = text.lines()
+  (heap, held, refused) = at_failure(lines, job)
+  var rest = listing.blockers[..]
+  for place in listing.places {
+    var freer = copy heap
+    for blocker in rest[..place.end - place.first] {
+      name = listing.name(blocker)
+      block = held.get(name) else panic("{name} isn't held")
+      expect (blocker.start, blocker.alloc_line) == (block.span.start, block.line)
+      expect lines[block.line - 1].words().get(2) == "{blocker.size}"
+
+      later = lines[block.line..].find_where(line => line.words().get(1) == name)
+      expect blocker.free_line == later.map(at => block.line + at + 1)
+      freer.free(block.span)
+    }
+
+    expect freer.allocate(refused) is :served(span) and span.start == place.piece.start
+    rest = rest[place.end - place.first..]
+  }
 }
 
 test "the default budget grows with the trace, and one that's given doesn't" {
