@@ -60,7 +60,6 @@ fn held_blocks(scan: Scan, failure: Failure) -> List<Held> {
 
   var is_freed = List.filled(scan.spans.size, false)
   for at, event in failure.events {
-    invariant is_freed.size == scan.spans.size
     invariant every block, freed in is_freed { freed == frees(failure.events[..at], block) }
 
     if event.action is :free { is_freed[event.block] = true }
@@ -68,10 +67,6 @@ fn held_blocks(scan: Scan, failure: Failure) -> List<Held> {
 
   var held = List<Held>()
   for block, served in scan.spans {
-    invariant every each: Held {
-      held.has(each) == (each.block < block and scan.holds(failure, each.block, each.span))
-    }
-
     if served is some(span) and not is_freed[block] { held.push(Held { block, span }) }
   }
 

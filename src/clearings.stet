@@ -71,11 +71,6 @@ pub proof fn room_is_enough(
   claim is_free_piece(rest, piece, region)
   claim serves(rest, fit, need, region)
 
-  prove are_in_order(rest, region)
-  prove every block in rest { are_apart(block, piece) }
-  prove first == 0 or end_of(rest[first - 1]) == start
-  prove end == blocks.size or rest[first].start == end_of(piece)
-  unfold is_hole(rest, piece)
   layouts.starts_somewhere(rest, fit, need)
 }
 
@@ -88,8 +83,6 @@ pub proof fn has_no_room(blocks: [Span], need: Size, region: Size) {
       if makes_room(blocks, at, at, need, region) {
         room_is_enough(blocks, at, at, fit, need, region)
       }
-
-      prove without_run(blocks, at, at) == blocks
     }
   }
 }
@@ -113,13 +106,9 @@ pub proof fn some_run_is_enough(blocks: [Span], freed: [Span], fit: Fit, need: S
   claim bytes_of(blocks, first, end) <= total(blocks) - total(kept)
 
   served = Span { start: Size(start_for(kept, fit, need)), size: need }
-  prove is_sound(kept)
   layouts.placing(kept, fit, served)
-  prove every at in 0..kept.size { are_apart(kept[at], served) } by {
-    prove (kept + [served])[at] == kept[at] and (kept + [served])[kept.size] == served
-  }
 
-  prove makes_room(blocks, first, end, need, region)
+  // Each of the run's blocks overlaps the request's, so it can't have been kept.
   prove every at in first..end { freed.has(blocks[at]) } by {
     prove not are_apart(blocks[at], served)
   }

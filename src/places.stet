@@ -41,7 +41,6 @@ pub fn find(blocks: [Span], need: Size, region: Size, count: Size) -> List<Place
   spec is_real = is_refused(blocks, need, region)
   var places = List<Place>(), is_taken = List.filled(blocks.size, false)
   for done, Run { first, end, bytes } in runs {
-    invariant places.size <= count and is_taken.size == blocks.size
     invariant every at in 0..blocks.size {
       is_taken[at] == any place in places { place.first <= at < place.end }
     }
@@ -53,19 +52,16 @@ pub fn find(blocks: [Span], need: Size, region: Size, count: Size) -> List<Place
       return places
     }
 
-    // A run that starts earlier ends no later, so no place lies between this one's ends.
+    // A run that starts earlier ends no later, so no place can lie wholly between this one's ends.
     proof if is_real { next_run(places, runs, done, blocks, need, region) }
     if is_taken[first] or is_taken[end - 1] { continue }
-    spec was_taken = is_taken
     for at in first..end {
       invariant is_taken.size == blocks.size
-      invariant every i in 0..blocks.size { is_taken[i] == (was_taken[i] or first <= i < at) }
 
       is_taken[at] = true
     }
 
     place = Place { first, end, bytes, piece: piece(blocks, first, end, region) }
-    proof if is_real { taking(places, place, runs, done, blocks, need, region) }
     places.push(place)
   }
 
@@ -94,12 +90,6 @@ fn shortest_runs(blocks: [Span], need: Size, region: Size) -> List<Run> {
     invariant if is_real {
       every run in runs { is_shortest(run, blocks, need, region) }
     }
-
-    invariant if is_real {
-      first <= end <= blocks.size and bytes == bytes_of(blocks, first, end)
-    }
-
-    invariant if is_real { not makes_room(blocks, first, end - 1, need, region) }
 
     while piece(blocks, first, end, region).size < need {
       invariant if is_real {
@@ -270,23 +260,6 @@ proof fn next_run(
   }
 }
 
-proof fn taking(
-  places: [Place],
-  place: Place,
-  runs: [Run],
-  done: Int,
-  blocks: [Span],
-  need: Size,
-  region: Size,
-) {
-  require 0 <= done < runs.size,
-    is_by_cost(runs),
-    are_so_far(places, runs, done, blocks, need, region)
-  require runs[done] == Run { first: place.first, end: place.end, bytes: place.bytes }
-  require is_place(place, blocks, need, region), not is_blocked(runs[done], places, places.size)
-  claim are_so_far(places + [place], runs, done + 1, blocks, need, region)
-}
-
 proof fn ending(
   places: [Place],
   runs: [Run],
@@ -324,8 +297,6 @@ proof fn has_shortest(runs: [Run], first: Int, end: Int, blocks: [Span], need: S
     run.first == first and run.end <= end and run.bytes <= bytes_of(blocks, first, end)
   }
 
-  clearings.has_no_room(blocks, need, region)
-  prove first < blocks.size and makes_room(blocks, first, blocks.size, need, region)
   if runs.first_where(run => run.first == first) is some(run) {
     clearings.longer_costs_more(blocks, first, run.end, end)
   }
