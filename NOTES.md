@@ -1,7 +1,8 @@
 # Notes
 
 ## Open questions
-None.
+- **Is twice the time meant for a place of millions of blocks too?** Listing two million takes about
+  1.7 times as long as a run without them on four cores, and right about twice as long on one.
 
 ## Rules that must always hold
 1. The failure that I'm shown is the first request in my trace that the heap refuses although it has

@@ -19,7 +19,7 @@ minutes.
     free log
     alloc frame 6000
     END
-    out/shrink-trace example.trace --region 8K
+    out/shrink-trace example.trace --region 8K --blockers 3
 
 That prints:
 
@@ -28,6 +28,10 @@ That prints:
     #
     #   0 |.......................-........................| 8,192
     #     (# all used, + half or more, - less than half, . all free)
+    #
+    # Place 1: freeing 1 block (48 bytes) would make a piece of 8,192 bytes at 0.
+    #   at 4,000: alloc session 48, line 4, never freed
+    #   Never freed: 1 block.
     #
     # Cut from 8 events to 4, by 69 replays of 258 events in all.
     # Without any one of these lifetimes, the failure disappears.
@@ -58,6 +62,7 @@ number of bytes. With no file, the trace is read from standard input.
 | `--header N` | Add N bytes to each block | 0 |
 | `--align N` | Then round it up to a multiple of N, a power of two | 8 |
 | `--budget N` | Replay at most N events while shrinking | 500000000, or twice the allowance if that's more |
+| `--blockers N` | List up to N places whose blocks keep the request out | 0 |
 
 A block takes the start of its hole, and a freed block joins the free space on both sides. As in
 dlmalloc, the space after the last block is used only if no hole fits. If the budget runs out, the
@@ -67,6 +72,19 @@ for each of its events.
 It exits with 0 if it printed a result, 1 if no request is refused from scattered space, 2 for a bad
 trace or option or a file that changes as it's read, and 3 if output was lost. If its reader stops
 early, as `head` does, it ends quietly with 141.
+
+## The blocks in the request's way
+The short trace shows how a heap fragments, and `--blockers` shows what to change in the program. A
+place is a set of blocks that your real heap holds at the refused request, and whose freeing would
+leave a free piece that's large enough for it. Place 1 has the fewest bytes, counting headers and
+alignment. Ties go to the fewest blocks, and then to the lowest address. Each later place is chosen
+in the same way from the blocks that are in no earlier one, and is enough by itself.
+
+Each block's line gives its start, its name, the size that it asked for, and the lines of its alloc
+and of its own free, however late that is. The rest of the report is as without the option.
+
+On ten million events, five places usually add under a tenth to the time and memory. In a heap of
+millions of blocks they can add half, and a place that itself has millions can double the time.
 
 ## When delta debugging is stuck
 Hardly any portion can go from some traces, such as those that allocate in batches. So delta
@@ -90,8 +108,8 @@ packs each event into 4 bytes, replays on a heap that's specialized for the fit,
 cores to replay the candidates that are likely to come next. Once about a hundred blocks are left,
 the plain search takes over. src/jobs.stet is the place to start reading.
 
-- A file isn't kept in memory. The lines of the result are read from it again, so leave it as it is
-  until the command ends. What comes through a pipe is kept whole.
+- A file isn't kept in memory. The lines of the result and of the places are read from it again, so
+  leave it as it is until the command ends. What comes through a pipe is kept whole.
 - Lines are read fastest if they have single spaces, no comment and a name of at most 16 bytes.
 - A region of 2^31 times the alignment or more, which is 16 GB by default, takes the plain path if
   any request would reach that far. So do over 100 million blocks at once. That's about ten times as
@@ -131,7 +149,7 @@ These start from the events. Reading them from the text, and the report's wordin
   removed from the result.
 - If the refused request takes a larger block than 1 byte would, the work is at most twice the
   allowance. The result then has at most 10 events, unless the report says that the budget ran out,
-  and it says that only of a budget that's less than twice the allowance.
+  and it says that only of a budget that you gave, and that's less than twice the allowance.
 - The result is made of the trace's own events, in their order, and no size has grown. On the quick
   path, the proof starts from the lines that are read again, and picking those is only tested.
 - The events that are really replayed, guesses included, never exceed the work that's counted, and
@@ -140,6 +158,17 @@ These start from the events. Reading them from the text, and the report's wordin
 - The result has the fit, alignment and header that were given, and no larger a region.
 - On the plain path, the result fails from scattered space at its last request, and at no other. It
   frees only blocks that it has allocated.
+
+**Proved of the places,** for any blocks in address order that leave no room for the request:
+- Once a place's blocks are freed, the request is served. Its bytes are theirs, and its piece is a
+  whole hole or all the space on top.
+- No set of blocks with fewer bytes than place 1 would do that, whether they're neighbors or not.
+- No two places share a block. Each is the best run of neighbors that's left, by bytes, then blocks
+  and then address. There are fewer than you asked for only if no such run is left.
+
+It's also proved, on both paths, that the blocks noted at the failure are the ones that are held, at
+their true addresses. Handing those over to be chosen from, finding their names and lines, and the
+wording are only tested.
 
 **Checked on every run:**
 - That last point, on the quick path. On both, the result is replayed from its start on the plain
@@ -154,6 +183,8 @@ These start from the events. Reading them from the text, and the report's wordin
 - Each of the result's blocks keeps its free, if the trace has one before the failure.
 - The result's region is the least in which it fails.
 - There are always blocks for the shortcut to pick, and it ends at the original request.
+- Each listed block is held at the failure, and has its own address, name, size and lines.
+- Asking for places changes nothing else in the report, and the budget doesn't change the places.
 - The options on the command line are the settings that the search gets.
 
 **Only tested,** on generated traces, against a search with no allowance:
@@ -164,7 +195,7 @@ These start from the events. Reading them from the text, and the report's wordin
 - The quick path reads each line, and matches each free to its alloc, as the plain one does. Its
   stages pass every event on, in order, and copying a log's blocks to a smaller one loses none.
 - It tries the same candidates, comes to the same verdicts, takes the same shortcut, counts the same
-  work and words the same report.
+  work, lists the same places and words the same report.
 - Lines that are added to a file aren't read. A file that's cut short is an error, and so is any
   change to a piece that's read again.
 
@@ -172,3 +203,5 @@ test/run.sh shrinks million-event traces with the built program, and replays the
 test/long.sh holds its reports on ten-million-event traces to those that the plain path gave.
 test/stalls.sh limits its time on millions of refused requests, and of holes.
 test/batches.sh gives it traces that need the shortcut, and checks the size of the allowance.
+test/places.sh checks the places in ten-million-event traces against their text.
+slow/budget.sh checks the default budget on 52 million events. It's run by hand, with $PROGRAM set.
