@@ -84,7 +84,7 @@ Each block's line gives its start, its name, the size that it asked for, and the
 and of its own free, however late that is. The rest of the report is as without the option.
 
 On ten million events, five places usually add under a tenth to the time and memory. In a heap of
-millions of blocks they can add half, and a place that itself has millions can double the time.
+millions of blocks they can add over half, and a place that itself has millions can double the time.
 
 ## When delta debugging is stuck
 Hardly any portion can go from some traces, such as those that allocate in batches. So delta
