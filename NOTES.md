@@ -1,8 +1,9 @@
 # Notes
 
 ## Open questions
-- **Is twice the time meant for a place of millions of blocks too?** Listing two million takes about
-  1.7 times as long as a run without them on four cores, and right about twice as long on one.
+- **Is `NAME@LINE` a good name for the old block of `realloc NAME NAME SIZE`?** If the short trace
+  keeps both blocks, two `alloc NAME` lines wouldn't replay, which breaks rules 3 and 11. So there,
+  and only there, the old block is renamed.
 
 ## Rules that must always hold
 1. The failure that I'm shown is the first request in my trace that the heap refuses although it has
@@ -21,6 +22,7 @@
    blocks with fewer bytes than place 1 would do that.
 10. Each listed block is one of mine that's held at that moment, with its true address and lines.
 11. Asking for places never changes the rest of the report, which still replays as a trace.
+12. A realloc does to the heap just what its alloc and then its free would do.
 
 ## Other rules
 - The short trace fails at my original request. The search moves to an earlier one only when it
@@ -41,6 +43,13 @@
   NULL, and so is its free. The report counts those.
 - The whole trace is checked, so a bad line is an error even if it comes after the failure. A free
   of a name that isn't allocated is a bad line, and so is an alloc of one that still is.
+- A realloc whose NEW is another name that's still allocated, and whose OLD isn't allocated, gets the
+  message about NEW. A line with the wrong number of words is told so, whatever its words are.
+- A realloc's two events belong to different lifetimes, so the short trace may keep either alone.
+- If a realloc is the refused request, its OLD block is still held. So it can be in a place, where
+  it's freed at the request's own line.
+- If the short trace already has a block called `NAME@LINE`, a renamed one gets `'` added until its
+  name is its own. The report's first line and the places always have my own names.
 - A file is read only as far as its size when the command opened it, so lines that are added later
   aren't read. If it's cut short before a part is read, that's an error with exit code 2.
 - Parts of a file of more than 256 KB are read twice. If any of their bytes have changed in between,
@@ -63,3 +72,6 @@
 - `--blockers` takes any whole number, however large. If there are fewer places, I get them all.
 - In a place, line numbers and asked sizes have no commas. Other numbers do, as in "Place 1,000".
 - On ten million events, `--blockers 5` takes at most twice the time and memory of a run without it.
+  That time isn't meant for a place of millions of blocks.
+- On ten million events, with one line in twenty a realloc, a run takes at most 1.5 times the time
+  and memory that it would with an alloc line and a free line for each.
