@@ -1,11 +1,12 @@
 // A long trace's table of contents, by which its events' lines are found again.
 import ./sources { Source }
 import ./tokens { Summary }
+import ./traces { Part }
 
 pub data Contents { piece_size: Size, summaries: List<Summary> }
 
-// Some of a text's lines, and the number that each has there.
-pub data Excerpt { text: List<u8> = [], line_numbers: List<Size> = [] }
+// Some of a text's lines, the number that each has there, and the part of it that's wanted.
+pub data Excerpt { text: List<u8> = [], line_numbers: List<Size> = [], parts: List<Part> = [] }
 
 // The text isn't what it was when it was first read.
 pub data Changed {}
@@ -19,6 +20,7 @@ pub fn Contents.excerpt(self, source: Source, events: [Size]) -> Excerpt {
     found = @read(source, events, visit, edit buffer)
     excerpt.text.extend(found.text)
     excerpt.line_numbers.extend(found.line_numbers)
+    excerpt.parts.extend(found.parts)
   }
 
   excerpt
@@ -69,21 +71,32 @@ pub fn Contents.read(
 // Finds the lines of a piece's events at these places. Returns none if the piece has changed.
 pub fn pick(text: [u8], summary: Summary, places: [Size]) -> Excerpt? {
   if not summary.is_of(text) { return none }
-  var excerpt = Excerpt {}, event = 0, number = 0
+  var excerpt = Excerpt {}, wanted = places, end = 0, number = 0
   for line in text.split('\n') {
-    if excerpt.line_numbers.size == places.size { break }
+    next = wanted.first() else break
     number += 1
-    if summary.events < summary.lines and not has_event(line) { continue }
-    if event == places[excerpt.line_numbers.size] {
-      excerpt.text.extend(line)
-      excerpt.text.push('\n')
-      excerpt.line_numbers.push(number)
-    }
+    start = end
+    end += events_in(line)
+    if next >= end { continue }
 
-    event += 1
+    count = 1 + Int(wanted.get(1) is some(second) and second < end)
+    wanted = wanted[count..]
+    excerpt.text.extend(line)
+    excerpt.text.push('\n')
+    excerpt.line_numbers.push(number)
+    excerpt.parts.push(
+      if count == end - start { :whole } else if next == start { :only_alloc } else { :only_free }
+    )
   }
 
   excerpt
 }
 
-fn has_event(line: [u8]) -> Bool { line.words().first() is some(word) and word[0] != '#' }
+// The line is known to be good, so its first letter tells what it is.
+fn events_in(line: [u8]) -> Size {
+  match line.trim_start().first() {
+    none | some('#') => 0
+    some('r') => 2
+    else => 1
+  }
+}

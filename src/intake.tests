@@ -2,7 +2,7 @@ import random
 import sim
 import ./failures { Failure }
 import ./model { policy_from, random_events, random_failure }
-import ./recording { lines_of }
+import ./recording { lines_of, lines_with_reallocs }
 
 const bytewise = Policy { fit: :first, alignment: 1, header: 0 }
 
@@ -10,10 +10,20 @@ test "finds what the plain parser and scan find, and the same bad line" (seed: u
   var rng = random.new(seed)
   policy = policy_from(edit rng)
   region = rng.below(1500)
-  var lines = lines_of(random_events(edit rng, count: 200, max_size: 60))
+  events = random_events(edit rng, count: 200, max_size: 60)
+  var lines = if rng.below(2) == 0 {
+    lines_of(events)
+  } else {
+    lines_with_reallocs(events, edit rng)
+  }
+
   for _ in 0..rng.below(9) {
     extra = ["", " # note", "\r", "", "#", "", "free b3", "alloc b5 1", "free"][rng.below(9)]
     lines.insert(rng.below(lines.size), extra)
+  }
+
+  if rng.below(4) == 0 {
+    lines.insert(rng.below(lines.size), " realloc b{rng.below(9)} b{rng.below(9)} 1")
   }
 
   text = lines.join("\n")
@@ -31,7 +41,8 @@ test "finds what the plain parser and scan find, and the same bad line" (seed: u
   expect intake.found.map(found => trace.events[found.request.event]) == scan.failure?.request()
 
   places = List<Size>.filled_by(trace.events.size, at => at).filter(_ => rng.below(9) == 0)
-  numbers = places.map(at => line_of(trace, at))
+  var numbers = places.map(at => line_of(trace, at))
+  numbers.dedup()  // A realloc's line comes once, even if both of its events are wanted.
   excerpt = intake.contents.excerpt(source, places)
   expect excerpt.line_numbers == numbers
   expect excerpt.text == numbers.map(number => "{lines[number - 1]}\n").join("").bytes

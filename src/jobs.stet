@@ -122,7 +122,10 @@ fn Job.answer_quickly(self, source: Source, tuning: Tuning) -> Answer {
 
   // The log has no names or exact sizes, so the lines that are left are read again.
   excerpt = contents.excerpt(source, thinned.events)
-  var trace = traces.parse(excerpt.text) catch _ { panic("whole lifetimes make a trace") }
+  var trace = traces.parse(excerpt.text, excerpt.parts) catch _ {
+    panic("whole lifetimes make a trace")
+  }
+
   trace.renumber_lines(excerpt.line_numbers)
 
   failure = Failure { policy: @policy, region: thinned.region, events: trace.events }

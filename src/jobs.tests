@@ -2,8 +2,9 @@ import io
 import random
 import system { FakeDisk }
 import ./holes { Span }
-import ./model { PlainHeap, policy_from, random_batch_failure, random_events }
-import ./recording { lines_of }
+import ./model { PlainHeap, policy_from, random_batch_failure, random_events, random_failure }
+import ./recording { lines_of, lines_with_reallocs }
+import ./traces { Event }
 
 with Fs, Disk, FileInfo, FileControl = FakeDisk.new()
 
@@ -52,18 +53,45 @@ test "batches come down to a few events, unless the request takes the smallest b
   }
 }
 
+test "both paths agree on reallocs, whichever of their events are kept" (seed: u64) {
+  var rng = random.new(seed)
+  given = if rng.below(2) == 0 {
+    random_failure(edit rng, count: 200, max_size: 60)
+  } else {
+    random_batch_failure(edit rng, blocks_each: 4 + rng.below(30))
+  }
+
+  // With this free, the refused request can be a realloc too.
+  blocks = given.events.map(event => event.block)
+  held = blocks.filter(block => blocks.count(other => other == block) == 1)
+  events = given.events + [Event { block: held[rng.below(held.size)], action: :free }]
+
+  text = lines_with_reallocs(events, edit rng).join("\n")
+  budget = [0, rng.below(3000), 100_000][rng.below(3)]
+  base_allowance = [0, 50_000][rng.below(2)]
+  job = Job { policy: given.policy, region: given.region, budget, base_allowance }
+  tuning = Tuning { piece_size: 1 + rng.below(500), few_blocks: rng.below(20) }
+  expect job.answer_quickly(:memory(copy text.bytes), tuning) == job.answer_plainly(text)
+}
+
 // Names are used again, and some are too long for a token.
 fn random_text(edit rng: random.Rng, count: Size, max_size: Size) -> Text {
   names = List.filled_by(5 + rng.below(60), i => "{"long_".repeat(4 * rng.below(2))}b{i}")
   var text = "", allocated = Set<Text>()
   for _ in 0..count {
     name = names[rng.below(names.size)]
-    if allocated.has(name) {
+    new_name = names[rng.below(names.size)]
+    size = if rng.below(20) == 0 { 1 << 60 } else { rng.below(max_size + 1) }
+    if not allocated.has(name) {
+      allocated.add(name)
+      text.add("alloc {name} {size}")
+    } else if rng.below(2) == 0 and not allocated.has(new_name) {
+      _ = allocated.swap_remove(name)
+      allocated.add(new_name)
+      text.add("realloc {name} {new_name} {size}")
+    } else {
       _ = allocated.swap_remove(name)
       text.add("free {name}")
-    } else {
-      allocated.add(name)
-      text.add("alloc {name} {if rng.below(20) == 0 { 1 << 60 } else { rng.below(max_size + 1) }}")
     }
 
     text.add(["\n", "\n", "\n", "\r\n", " # note\n", "\n\n# note\n"][rng.below(6)])
@@ -111,23 +139,38 @@ test "both paths list the same places, whatever the budget, and change nothing e
 // A block in the slow heap, and the line of its alloc.
 type Allocated { span: Span, line: Size }
 
+// Returns none for a size that no region could hold.
+fn request_in(line: Str) -> (Str, Size)? {
+  match line.words().list() {
+    ["alloc", name, digits, ..] => (name, try Size.of(try digits.to_int()))
+    ["realloc", _, name, digits, ..] => (name, try Size.of(try digits.to_int()))
+    else => none
+  }
+}
+
+fn freed_in(line: Str) -> Str? {
+  if line.words().first() is some("free" | "realloc") { line.words().get(1) } else { none }
+}
+
 // Replays the lines on the slow heap, and returns it as it is at its first scattered refusal, with
 // its blocks and the size that was refused.
 fn at_failure(lines: [Str], job: Job) -> (PlainHeap, Map<Text, Allocated>, Size) {
   var heap = PlainHeap(job.policy, job.region), held = Map<Text, Allocated>()
   for at, line in lines {
-    match line.words().list() {
-      ["free", name, ..] => if held.swap_remove(name) is some(block) { heap.free(block.span) }
-      ["alloc", name, digits, ..] => {
-        size = Size.of(digits.to_int() else panic("it's a size")) else continue
-        match heap.allocate(size) {
-          :served(span) => held[name] = Allocated { span, line: at + 1 }
-          :scattered => return (heap, held, size)
-          :full => {}
-        }
+    var served: Allocated? = none
+    if request_in(line) is some((_, size)) {
+      match heap.allocate(size) {
+        :served(span) => served = Allocated { span, line: at + 1 }
+        :scattered => return (heap, held, size)
+        :full => {}
       }
-      else => {}
     }
+
+    if freed_in(line) is some(name) and held.swap_remove(name) is some(block) {
+      heap.free(block.span)
+    }
+
+    if request_in(line) is some((name, _)) and served is some(block) { held[name] = block }
   }
 
   panic("there's a failure")
@@ -151,9 +194,9 @@ test "each listed block is held, with its own lines, and freeing a place is enou
       name = listing.name(blocker)
       block = held.get(name) else panic("{name} isn't held")
       expect (blocker.start, blocker.alloc_line) == (block.span.start, block.line)
-      expect lines[block.line - 1].words().get(2) == "{blocker.size}"
+      expect request_in(lines[block.line - 1]) == (name, Size(blocker.size))
 
-      later = lines[block.line..].find_where(line => line.words().get(1) == name)
+      later = lines[block.line..].find_where(line => freed_in(line) == name)
       expect blocker.free_line == later.map(at => block.line + at + 1)
       freer.free(block.span)
     }

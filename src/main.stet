@@ -16,8 +16,8 @@ import ./report { Report }
 import ./sources
 import ./traces { BadLine }
 
-// Shrinks a trace that fails from scattered space. Each line of the trace is `alloc NAME SIZE`
-// or `free NAME`.
+// Shrinks a trace that fails from scattered space. Each line of the trace is `alloc NAME SIZE`,
+// `free NAME` or `realloc OLD NEW SIZE`, which allocates NEW and then frees OLD.
 data Options {
   file: cli.FileOrDash?,  // the trace, if it isn't on standard input
   region: RegionSize,     // the heap's size in bytes, such as 4096 or 64M

@@ -697,3 +697,147 @@ test "a place's numbers have commas, except for its lines and asked sizes" with 
     expect run_command("wide --region 2002000 --blockers 1000").stdout.contains(last_place)
   })
 }
+
+fn expect_result(arguments: Str, input: Str, result: CommandResult) {
+  with_tool(() => { expect run_command(arguments, input: input) == result })
+}
+
+test "a realloc can be the refused request" with scenarios {
+  input = """
+    alloc 0x10 400
+    alloc 0x20 64
+    alloc 0x30 300
+    alloc 0x40 16
+    free 0x10
+    free 0x30
+    realloc 0x20 0x50 600
+    free 0x50
+
+    """
+  stdout = """
+    # Line 7 is the first request refused from scattered space: alloc 0x50 600
+    # It needs 600 bytes. The heap has 944 free, but in 3 pieces, and the largest is 400.
+    #
+    #   0 |..................-##+..............+...........| 1,024
+    #     (# all used, + half or more, - less than half, . all free)
+    #
+    # Cut from 9 events to 4, by 50 replays of 182 events in all.
+    # Without any one of these lifetimes, the failure disappears.
+    # Settings: --region 24 --fit first --align 8 --header 0
+    #
+    #               0               8               16              24
+    alloc 0x10 1  # [==== 0x10 ====].............. 16 ..............  line 1, was 400
+    alloc 0x20 1  # [==== 0x10 ====][==== 0x20 ====]...... 8 .......  line 2, was 64
+    free 0x10     # ...... 8 .......[==== 0x20 ====]...... 8 .......  line 5
+    alloc 0x50 9  # ...... 8 .......[==== 0x20 ====]...... 8 .......  line 7, was 600
+    #               [============ 0x50 ============] fits nowhere
+    #
+    # It needs 16 bytes. The heap has 16 free, but in 2 pieces, and the largest is 8.
+
+    """
+  expect_result("--region 1024", input, CommandResult { stdout })
+}
+
+test "a realloc's events have its line, in the places too" with scenarios {
+  input = """
+    # a table that grows
+    alloc table 1000
+    alloc note 10
+    realloc note memo 24
+    realloc table grown 1200
+    free grown
+    alloc frame 2000
+    realloc memo essay 80
+    free frame
+
+    """
+  stdout = """
+    # Line 7 is the first request refused from scattered space: alloc frame 2000
+    # It needs 2,016 bytes. The heap has 2,968 free, but in 2 pieces, and the largest is 1,928.
+    #
+    #   0 |................--..............................| 3,000
+    #     (# all used, + half or more, - less than half, . all free)
+    #
+    # Place 1: freeing 1 block (32 bytes) would make a piece of 3,000 bytes at 0.
+    #   at 1,040: alloc memo 24, line 4, freed at line 8
+    #   All freed by line 8.
+    #
+    # Cut from 11 events to 4, by 58 replays of 214 events in all.
+    # Without any one of these lifetimes, the failure disappears.
+    # Settings: --region 48 --fit best --align 16 --header 8
+    #
+    #                0               16              32              48
+    alloc table 1  # [=== table ====].............. 32 ..............  line 2, was 1000
+    alloc memo 1   # [=== table ====][==== memo ====]...... 16 ......  line 4, was 24
+    free table     # ...... 16 ......[==== memo ====]...... 16 ......  line 5
+    alloc frame 9  # ...... 16 ......[==== memo ====]...... 16 ......  line 7, was 2000
+    #                [=========== frame ============] fits nowhere
+    #
+    # It needs 32 bytes. The heap has 32 free, but in 2 pieces, and the largest is 16.
+
+    """
+  expect_result(
+    "--region 3000 --header 8 --align 16 --fit best --blockers 2",
+    input,
+    CommandResult { stdout },
+  )
+}
+
+test "a realloc that finds the heap full still frees its old block" with scenarios {
+  input = """
+    alloc cache 500
+    alloc pin 8
+    realloc cache huge 5000
+    alloc frame 700
+    free huge
+
+    """
+  stdout = """
+    # Line 4 is the first request refused from scattered space: alloc frame 700
+    # It needs 704 bytes. The heap has 1,016 free, but in 2 pieces, and the largest is 512.
+    # Passed over before it: 1 request refused for lack of free bytes.
+    #
+    #   0 |.......................-........................| 1,024
+    #     (# all used, + half or more, - less than half, . all free)
+    #
+    # Cut from 6 events to 4, by 46 replays of 169 events in all.
+    # Without any one of these lifetimes, the failure disappears.
+    # Settings: --region 24 --fit first --align 8 --header 0
+    #
+    #                0               8               16              24
+    alloc cache 1  # [=== cache ====].............. 16 ..............  line 1, was 500
+    alloc pin 1    # [=== cache ====][==== pin =====]...... 8 .......  line 2, was 8
+    free cache     # ...... 8 .......[==== pin =====]...... 8 .......  line 3
+    alloc frame 9  # ...... 8 .......[==== pin =====]...... 8 .......  line 4, was 700
+    #                [=========== frame ============] fits nowhere
+    #
+    # It needs 16 bytes. The heap has 16 free, but in 2 pieces, and the largest is 8.
+
+    """
+  expect_result("--region 1024", input, CommandResult { stdout })
+}
+
+test "a bad realloc exits with 2" with scenarios {
+  forms = "expected 'alloc NAME SIZE', 'free NAME' or 'realloc OLD NEW SIZE'"
+  with_tool(() => {
+    for (input, message) in [
+      ("alloc a 8\nrealloc a b 16\nrealloc a c 32\n", "line 3: no allocated block has this name"),
+      (
+        "alloc a 8\nalloc b 8\n\nrealloc a b 16\n",
+        "line 4: this name's block hasn't been freed yet",
+      ),
+      ("alloc a 8\nrealloc a 16\n", "line 2: {forms}"),
+      ("calloc a 8\n", "line 1: {forms}"),
+    ] {
+      stderr = "shrink-trace: {message}\n"
+      expect run_command("--region 4096", input: input) == CommandResult { exit_code: 2, stderr }
+    }
+  })
+}
+
+test "the help gives each kind of line" with scenarios {
+  with_tool(() => {
+    help = run_command("--help").stdout
+    expect ["alloc NAME SIZE", "free NAME", "realloc OLD NEW SIZE"].all(form => help.contains(form))
+  })
+}

@@ -15,6 +15,33 @@ pub fn lines_of(events: [Event]) -> List<Text> {
   })
 }
 
+// Writes most allocs that come just before another block's free as one line with it. Some names are
+// too long for a token.
+pub fn lines_with_reallocs(events: [Event], edit rng: random.Rng) -> List<Text> {
+  var lines = List<Text>(), names = Map<Size, Text>(), rest = events
+  while rest.first() is some(event) {
+    rest = rest[1..]
+    :alloc(size) = event.action else {
+      lines.push("free {names.swap_remove(event.block) else panic("it's allocated")}")
+      continue
+    }
+
+    name = "{"long_".repeat(4 * rng.below(2))}b{event.block}"
+    if rest.first() is some(Event { block, action: :free })
+        and rng.below(4) > 0
+        and names.swap_remove(block) is some(old_name) {
+      lines.push("realloc {old_name} {name} {size}")
+      rest = rest[1..]
+    } else {
+      lines.push("alloc {name} {size}")
+    }
+
+    names[event.block] = name
+  }
+
+  lines
+}
+
 pub fn record(events: [Event], policy: Policy, region: Size, segment_size: Size) -> Recorder {
   var names = Names(), recorder = Recorder(policy, region)
   for lines in lines_of(events).chunks(segment_size) {

@@ -9,7 +9,7 @@ import ./logs { Found, Log }
 import ./places { Place }
 import ./sequels { Sequel }
 import ./sources { Source }
-import ./traces { Entry }
+import ./traces
 
 // Blockers are numbered in the order of the listing.
 pub type Sightings {
@@ -104,16 +104,17 @@ const unread = Blocker {
 }
 
 // The lines of one visit's events. Its allocs come first, and only they need parsing.
+// No two share a line, since the refused request comes between the allocs and the frees.
 type Lines { visit: Visit, numbers: List<Size>, requests: List<Request>, names: Text }
 type Request { name: Span, size: u64 }
 
 fn Sightings.read_lines(self, contents: Contents, source: Source, visit: Visit) -> Lines {
   var buffer = List<u8>()
-  Excerpt { text, line_numbers } = contents.read(source, @events, visit, edit buffer)
+  Excerpt { text, line_numbers, .. } = contents.read(source, @events, visit, edit buffer)
   var requests = List<Request>(), names = "", rest = text[..]
   for _ in visit.from..min(visit.to, @starts.size) {
     (line, some(later)) = rest.cut('\n') else panic("an excerpt has a whole line for each event")
-    some(Entry { name, action: :alloc(size) }) = (traces.parse_line(line) catch _ { none })
+    some(traces.Request { name, size }) = (traces.parse_line(line) catch _ { none })?.request
       else panic("it was an alloc when it was first read")
 
     requests.push(Request { name: Span { start: names.size, size: name.size }, size })

@@ -1,4 +1,4 @@
-// Reads a piece of a long trace into tokens, each of which stands for one event's line.
+// Reads a piece of a long trace into tokens, each of which stands for one event.
 import masks
 import xxh
 import ./free_list { Policy }
@@ -57,19 +57,22 @@ fn Tokens.add_any_line(edit self, line: [u8], policy: Policy) {
   }
 
   entry = parsed else return
-  bytes = entry.name.bytes
-  var name = Name { low: u64(@long_names.size), high: long_name }
+  if entry.request is some(request) { @add(@pack(request.name), need_of(request.size, policy)) }
+  if entry.freed is some(name) { @add(@pack(name), need: 0) }
+}
+
+fn Tokens.add(edit self, name: Name, need: Units) {
+  @list.push(Token { name, hash: hash(name), need })
+}
+
+fn Tokens.pack(edit self, name: Str) -> Name {
+  bytes = name.bytes
   if bytes.size > most_name_bytes {
-    @long_names.push(entry.name)
-  } else {
-    name = Name {
-      low: bytes.load_le64_padded(),
-      high: bytes[min(bytes.size, 8)..].load_le64_padded(),
-    }
+    @long_names.push(name)
+    return Name { low: u64(@long_names.size - 1), high: long_name }
   }
 
-  need = if entry.action is :alloc(size) { need_of(size, policy) } else { 0 }
-  @list.push(Token { name, hash: hash(name), need })
+  Name { low: bytes.load_le64_padded(), high: bytes[min(bytes.size, 8)..].load_le64_padded() }
 }
 
 // A request's need is its footprint in multiples of the alignment, unless that's too large.
@@ -108,8 +111,8 @@ fn ones(bytes: Int) -> u64 {
   if bytes >= 8 { u64.max_value() } else { (1 << (8 * max(bytes, 0))) - 1 }
 }
 
-// Reads lines that have single spaces, a short name, at most 8 digits and no comment. It returns
-// where the first other line starts, or one that's near the end. Allocs and frees come in no order
+// Reads allocs and frees that have single spaces, a short name, at most 8 digits and no comment. It
+// returns where the first other line starts, or one that's near the end. The two come in no order
 // that a processor could predict, so both go the same way through the loop.
 simd fn Tokens.add_usual_lines(edit self, text: [u8], from: Size, policy: Policy) -> Size {
   var at = from

@@ -15,6 +15,12 @@ test "reads each line's name and need" {
   expect tokens.summary.lines == 6 and tokens.summary.events == 4
 }
 
+test "a realloc is two tokens on one line" {
+  tokens = read("realloc a b 9\nfree b{margin}", bytewise)
+  expect tokens.list == read("alloc b 9\nfree a\nfree b", bytewise).list
+  expect tokens.summary.lines == 3 and tokens.summary.events == 3
+}
+
 test "keeps a long name whole, and stops at a bad line" {
   tokens = read("alloc 0x00007f3a10000000 1\nfree\nfree a{margin}", bytewise)
   expect tokens.long_names == ["0x00007f3a10000000"] and tokens.list.size == 1
@@ -69,7 +75,7 @@ fn any_line(edit rng: random.Rng) -> List<u8> {
   digits = List.filled_by(1 + rng.below(11), _ => u8('0' + rng.below(10)))
   ending = ["", "", "\r", " ", "#"][rng.below(5)]
   if rng.below(2) == 0 { return concat(["free ", name, ending]) }
-  concat(["alloc ", name, " ", digits, ending])
+  concat([["alloc ", "alloc ", "realloc a "][rng.below(3)], name, " ", digits, ending])
 }
 
 fn damage(edit line: List<u8>, edit rng: random.Rng) {

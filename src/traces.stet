@@ -15,7 +15,7 @@ pub type Trace { pub readonly events: List<Event>, pub readonly origins: List<Or
   claim frees_only_allocated(@events)
 
 pub table Problem | message: Str {
-  unknown_event   | "expected 'alloc NAME SIZE' or 'free NAME'"
+  unknown_event   | "expected 'alloc NAME SIZE', 'free NAME' or 'realloc OLD NEW SIZE'"
   bad_name        | "a name has to be printable ASCII"
   bad_size        | "a size has to be a decimal number of bytes that fits in 64 bits"
   still_allocated | "this name's block hasn't been freed yet"
@@ -24,12 +24,17 @@ pub table Problem | message: Str {
 
 pub data BadLine { line: Size, problem: Problem }
 
-// One line of the text.
-pub data Entry { name: Str, action: Action }
+// One line of the text. A realloc has both events, and its request comes first.
+pub data Entry { request: Request? = none, freed: Str? = none }
+pub data Request { name: Str, size: u64 }
+
+// Which of a line's events count. An excerpt may have a realloc for the sake of just one.
+pub type Part = whole | only_alloc | only_free
 
 const name_bytes = ascii_set_where(byte => byte is '!'..='~')
 
-pub fn parse(text: [u8]) -> Trace {
+// For an excerpt, `parts` has an item for each line.
+pub fn parse(text: [u8], parts: [Part] = []) -> Trace {
   var events = List<Event>(), origins = List<Origin>(), allocated = Map<Str, Block>(), line = 0
   for bytes in text.split('\n') {
     invariant frees_only_allocated(events)
@@ -41,23 +46,21 @@ pub fn parse(text: [u8]) -> Trace {
     line += 1
     parsed = parse_line(bytes) catch problem { fail BadLine { line, problem } }
     entry = parsed else continue
-    match entry.action {
-      :alloc(size) => {
-        block = origins.size
-        if allocated.get_or_insert(entry.name, block) != block {
-          fail BadLine { line, problem: :still_allocated }
-        }
-
-        origins.push(Origin { name: entry.name, size, alloc_line: line })
-        events.push(Event { block, action: :alloc(size) })
+    part = if parts.is_empty() { Part.whole } else { parts[line - 1] }
+    if entry.request is some(Request { name, size }) and part is not :only_free {
+      block = origins.size
+      if allocated.get_or_insert(name, block) != block {
+        fail BadLine { line, problem: :still_allocated }
       }
-      :free => {
-        block = allocated.swap_remove(entry.name)
-          else fail BadLine { line, problem: :not_allocated }
 
-        origins[block].free_line = line
-        events.push(Event { block, action: :free })
-      }
+      origins.push(Origin { name, size, alloc_line: line })
+      events.push(Event { block, action: :alloc(size) })
+    }
+
+    if entry.freed is some(name) and part is not :only_alloc {
+      block = allocated.swap_remove(name) else fail BadLine { line, problem: :not_allocated }
+      origins[block].free_line = line
+      events.push(Event { block, action: :free })
     }
   }
 
@@ -76,19 +79,29 @@ pub fn Trace.renumber_lines(edit self, line_numbers: [Size]) {
 pub fn parse_line(line: [u8]) -> Entry? {
   var words = line[..line.find_or_end('#')].words()
   verb = try words.next()
-  name = words.next() else fail Problem.unknown_event
-  action: Action = if verb == "alloc" {
-    digits = words.next() else fail Problem.unknown_event
-    :alloc(digits.to_u64() else fail Problem.bad_size)
-  } else if verb == "free" {
-    :free
-  } else {
-    fail Problem.unknown_event
+  first = words.next() else fail Problem.unknown_event
+  second = words.next() else {
+    if verb != "free" { fail Problem.unknown_event }
+    return Entry { freed: parse_name(first) }
   }
 
-  if words.next() is not none { fail Problem.unknown_event }
-  if name.skip(0, name_bytes) < name.size { fail Problem.bad_name }
-  Entry { name: name.utf8() else fail Problem.bad_name, action }
+  third = words.next() else {
+    if verb != "alloc" { fail Problem.unknown_event }
+    return Entry { request: parse_request(first, second) }
+  }
+
+  if verb != "realloc" or words.next() is not none { fail Problem.unknown_event }
+  Entry { request: parse_request(second, third), freed: parse_name(first) }
+}
+
+fn parse_request(name: [u8], digits: [u8]) -> Request {
+  size = digits.to_u64() else fail Problem.bad_size
+  Request { name: parse_name(name), size }
+}
+
+fn parse_name(word: [u8]) -> Str {
+  if word.skip(0, name_bytes) < word.size { fail Problem.bad_name }
+  word.utf8() else fail Problem.bad_name
 }
 
 // Returns the size of a table that has a place for each of these events' blocks.
