@@ -1,8 +1,11 @@
 import io
 import random
 import system { FakeDisk }
+import ./failures { Failure }
 import ./holes { Span }
-import ./model { PlainHeap, policy_from, random_batch_failure, random_events, random_failure }
+import ./model {
+  PlainHeap, fails_as_stated, policy_from, random_batch_failure, random_events, random_failure,
+}
 import ./recording { lines_of, lines_with_reallocs }
 import ./traces { Event }
 
@@ -80,12 +83,12 @@ fn random_text(edit rng: random.Rng, count: Size, max_size: Size) -> Text {
   var text = "", allocated = Set<Text>()
   for _ in 0..count {
     name = names[rng.below(names.size)]
-    new_name = names[rng.below(names.size)]
+    new_name = if rng.below(2) == 0 { name } else { names[rng.below(names.size)] }
     size = if rng.below(20) == 0 { 1 << 60 } else { rng.below(max_size + 1) }
     if not allocated.has(name) {
       allocated.add(name)
       text.add("alloc {name} {size}")
-    } else if rng.below(2) == 0 and not allocated.has(new_name) {
+    } else if rng.below(2) == 0 and (new_name == name or not allocated.has(new_name)) {
       _ = allocated.swap_remove(name)
       allocated.add(new_name)
       text.add("realloc {name} {new_name} {size}")
@@ -204,6 +207,30 @@ test "each listed block is held, with its own lines, and freeing a place is enou
     expect freer.allocate(refused) is :served(span) and span.start == place.piece.start
     rest = rest[place.end - place.first..]
   }
+}
+
+test "the short trace replays as the given lines' events, whatever names they share" (seed: u64) {
+  var rng = random.new(seed)
+  (text, job) = random_case(edit rng)
+  answer =
+    job.answer(:memory(copy text.bytes), Tuning { piece_size: [99, text.size][rng.below(2)] })
+  :report(report, _) = answer else panic("it fails")
+  short = traces.parse(report.short_trace)
+  region = report.short_trace.cut_text("--region ").1?.cut(' ').0.to_int() else panic("no region")
+  expect fails_as_stated(Failure { policy: job.policy, region: Size(region), events: short.events })
+
+  // Each block's lines are one lifetime's, and it keeps its name or says where it's from.
+  (given, printed) = (traces.parse(text).origins, report.short_trace.lines())
+  for shown in short.origins {
+    line = cited_line(printed[shown.alloc_line - 1])
+    origin = given.first_where(each => each.alloc_line == line) else panic("no alloc at {line}")
+    expect shown.name == origin.name or shown.name == "{origin.name}@{line}"
+    if shown.free_line is some(at) { expect origin.free_line == cited_line(printed[at - 1]) }
+  }
+}
+
+fn cited_line(printed: Str) -> Size {
+  Size(printed.cut_text(" line ").1?.cut(',').0.to_int() else panic("an event has its line"))
 }
 
 test "the default budget grows with the trace, and one that's given doesn't" {

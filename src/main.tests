@@ -841,3 +841,82 @@ test "the help gives each kind of line" with scenarios {
     expect ["alloc NAME SIZE", "free NAME", "realloc OLD NEW SIZE"].all(form => help.contains(form))
   })
 }
+
+test "a realloc can keep its name" with scenarios {
+  input = """
+    alloc log 16
+    realloc log log 100
+    realloc log log 0  # emptied
+    realloc log log 900
+    alloc tag 16
+    free log
+    alloc frame 1500
+
+    """
+  stdout = """
+    # Line 7 is the first request refused from scattered space: alloc frame 1500
+    # It needs 1,504 bytes. The heap has 2,032 free, but in 2 pieces, and the largest is 1,120.
+    #
+    #   0 |.....................-..........................| 2,048
+    #     (# all used, + half or more, - less than half, . all free)
+    #
+    # Place 1: freeing 1 block (16 bytes) would make a piece of 2,048 bytes at 0.
+    #   at 912: alloc tag 16, line 5, never freed
+    #   Never freed: 1 block.
+    #
+    # Cut from 10 events to 4, by 51 replays of 192 events in all.
+    # Without any one of these lifetimes, the failure disappears.
+    # Settings: --region 24 --fit worst --align 8 --header 0
+    #
+    #                0               8               16              24
+    alloc log 1    # [==== log =====].............. 16 ..............  line 4, was 900
+    alloc tag 1    # [==== log =====][==== tag =====]...... 8 .......  line 5, was 16
+    free log       # ...... 8 .......[==== tag =====]...... 8 .......  line 6
+    alloc frame 9  # ...... 8 .......[==== tag =====]...... 8 .......  line 7, was 1500
+    #                [=========== frame ============] fits nowhere
+    #
+    # It needs 16 bytes. The heap has 16 free, but in 2 pieces, and the largest is 8.
+
+    """
+  expect_result("--region 2048 --fit worst --blockers 1", input, CommandResult { stdout })
+}
+
+test "a realloc's old block is still held when the new one is placed" with scenarios {
+  input = "alloc buf 100\nrealloc buf buf 200\nrealloc buf buf 50\n"
+  stderr = "shrink-trace: no request is refused from scattered space. The heap reaches 304 bytes\n"
+  expect_result("--region 4096", input, CommandResult { exit_code: 1, stderr })
+}
+
+test "a block that's in its own realloc's way is renamed, so the report replays" with scenarios {
+  input = "alloc a 100\nalloc buf 50\nfree a\nrealloc buf buf 120\nfree buf\n"
+  stdout = """
+    # Line 4 is the first request refused from scattered space: alloc buf 120
+    # It needs 120 bytes. The heap has 144 free, but in 2 pieces, and the largest is 104.
+    #
+    #   0 |.........................#############+.........| 200
+    #     (# all used, + half or more, - less than half, . all free)
+    #
+    # Place 1: freeing 1 block (56 bytes) would make a piece of 200 bytes at 0.
+    #   at 104: alloc buf 50, line 2, freed at line 4
+    #   All freed by line 4.
+    #
+    # Cut from 6 events to 4, by 39 replays of 141 events in all.
+    # Without any one of these lifetimes, the failure disappears.
+    # Settings: --region 24 --fit first --align 8 --header 0
+    # NAME@LINE is that line's block, whose name a realloc gave to a new one.
+    #
+    #                0               8               16              24
+    alloc a 1      # [===== a ======].............. 16 ..............  line 1, was 100
+    alloc buf@2 1  # [===== a ======][=== buf@2 ====]...... 8 .......  line 2, was 50
+    free a         # ...... 8 .......[=== buf@2 ====]...... 8 .......  line 3
+    alloc buf 9    # ...... 8 .......[=== buf@2 ====]...... 8 .......  line 4, was 120
+    #                [============ buf =============] fits nowhere
+    #
+    # It needs 16 bytes. The heap has 16 free, but in 2 pieces, and the largest is 8.
+
+    """
+  with_tool(() => {
+    expect run_command("--region 200 --blockers 1", input: input) == CommandResult { stdout }
+    expect run_command("--region 24", input: stdout).exit_code == 0
+  })
+}

@@ -1,7 +1,7 @@
 // Gives each allocated name a slot, and so turns tokens into events.
 import ./placing { Slot, TooLarge, slot_bits }
 import ./segments { Segment, Step }
-import ./tokens { Name, Token, Tokens, long_name }
+import ./tokens { Name, Token, Tokens, hash, long_name, stand_in }
 import ./traces { Problem }
 
 // The token at this position names a block that it mustn't.
@@ -40,24 +40,35 @@ pub simd fn Names.resolve(edit self, tokens: Tokens) -> Segment {
       @entries.prefetch(@buckets[@bucket(list[at + 8].hash)])
     }
 
-    found = if token.name.high == long_name {
-      @resolve_long(tokens.long_names[Int(token.name.low)], is_free: token.need == 0)
-    } else {
-      @resolve_short(token)
-    }
-
-    slot = found else fail BadName {
-      at,
-      problem: if token.need == 0 { :not_allocated } else { :still_allocated },
-    }
-
+    slot = @resolve_any(tokens, token) else @hand_over(tokens, at)
     segment.push(Step { slot, need: token.need })
   }
 
   segment
 }
 
+// Deals with a token whose name was refused. That's an error unless it's a realloc that keeps its
+// name, whose old block then becomes the stand-in, for the next token to free.
+fn Names.hand_over(edit self, tokens: Tokens, at: Size) -> Slot {
+  request = tokens.list[at]
+  if request.need == 0 { fail BadName { at, problem: :not_allocated } }
+  if tokens.list.get(at + 1)?.name != stand_in { fail BadName { at, problem: :still_allocated } }
+
+  // The slot that was released last is taken first, so the old block keeps its own.
+  _ = @resolve_any(tokens, Token { ..request, need: 0 })
+  _ = @resolve_short(Token { ..request, name: stand_in, hash: hash(stand_in) })
+  @resolve_any(tokens, request) else panic("the name has just been given up")
+}
+
 // Returns none for a free of a name that isn't allocated, or an alloc of one that is.
+inline fn Names.resolve_any(edit self, tokens: Tokens, token: Token) -> Slot? {
+  if token.name.high == long_name {
+    @resolve_long(tokens.long_names[Int(token.name.low)], is_free: token.need == 0)
+  } else {
+    @resolve_short(token)
+  }
+}
+
 inline fn Names.resolve_short(edit self, token: Token) -> Slot? {
   bucket = @bucket(token.hash)
   first = @buckets[bucket]

@@ -18,11 +18,24 @@ test "a name can be freed only while it's allocated" {
   }
 }
 
+test "a realloc can keep only a name that's allocated" {
+  name = each("a", "a_name_of_more_than_16_bytes")
+  kept = "alloc {name} 1\nrealloc {name} {name} 2"
+  expect resolve("{kept}\nfree {name}") == 4
+  expect resolve("{kept}\nalloc {name} 1") fails BadName { at: 3, problem: :still_allocated }
+  expect resolve("{kept}\nrealloc b b 1") fails BadName { at: 4, problem: :not_allocated }
+  expect resolve("{kept}\nalloc b 1\nrealloc b {name} 1") fails BadName {
+    at: 4,
+    problem: :still_allocated,
+  }
+}
+
 test "each of the plain parser's blocks has one slot to itself" (seed: u64) {
   var rng = random.new(seed)
   var lines = List<Text>(), allocated = Set<Text>()
   for _ in 0..600 {
     name = "{"n".repeat([0, 7, 14, 20][rng.below(4)])}{rng.below(150)}"
+    if allocated.has(name) and rng.below(3) == 0 { lines.push("realloc {name} {name} 1") }
     is_free = allocated.has(name)
     lines.push(if is_free { "free {name}" } else { "alloc {name} 1" })
     if is_free { _ = allocated.swap_remove(name) } else { _ = allocated.add(name) }

@@ -15,8 +15,8 @@ pub fn lines_of(events: [Event]) -> List<Text> {
   })
 }
 
-// Writes most allocs that come just before another block's free as one line with it. Some names are
-// too long for a token.
+// Writes most allocs that come just before another block's free as one line with it. Half of those
+// keep their name, and some names are too long for a token.
 pub fn lines_with_reallocs(events: [Event], edit rng: random.Rng) -> List<Text> {
   var lines = List<Text>(), names = Map<Size, Text>(), rest = events
   while rest.first() is some(event) {
@@ -26,10 +26,11 @@ pub fn lines_with_reallocs(events: [Event], edit rng: random.Rng) -> List<Text> 
       continue
     }
 
-    name = "{"long_".repeat(4 * rng.below(2))}b{event.block}"
+    var name = "{"long_".repeat(4 * rng.below(2))}b{event.block}"
     if rest.first() is some(Event { block, action: :free })
         and rng.below(4) > 0
         and names.swap_remove(block) is some(old_name) {
+      if rng.below(2) == 0 { name = old_name }
       lines.push("realloc {old_name} {name} {size}")
       rest = rest[1..]
     } else {

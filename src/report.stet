@@ -1,5 +1,6 @@
 // The text that the command prints. All that isn't an event is a comment, so a report is a trace.
 import parallel
+import ./aliases { Aliases }
 import ./blockers { Blocker, Listing }
 import ./cuts { is_cut_from }
 import ./diagrams { NamedSpan, Scale }
@@ -112,13 +113,19 @@ fn short_trace(trace: Trace, original: Original, shrunk: Shrunk) -> Text {
   failure = shrunk.failure
   scan = failure.confirm()
   pieces = scan.heap.free_pieces(failure.region)
-  listing = if failure.events.size <= most_events_drawn {
-    drawn_events(trace, failure, scan)
-  } else {
-    listed_events(trace, failure) + overview(pieces, failure.region)
+  aliases = Aliases(trace, failure.events)
+  var summary = search_summary(trace, original, shrunk)
+  if not aliases.is_empty() {
+    summary.add("# NAME@LINE is that line's block, whose name a realloc gave to a new one.\n")
   }
 
-  "#\n{search_summary(trace, original, shrunk)}#\n{listing}#\n{refusal(failure.need(), pieces)}"
+  listing = if failure.events.size <= most_events_drawn {
+    drawn_events(trace, aliases, failure, scan)
+  } else {
+    listed_events(trace, aliases, failure) + overview(pieces, failure.region)
+  }
+
+  "#\n{summary}#\n{listing}#\n{refusal(failure.need(), pieces)}"
 }
 
 pub fn no_failure(peak: Size, full_count: Size) -> Text {
@@ -148,9 +155,9 @@ fn search_summary(trace: Trace, original: Original, shrunk: Shrunk) -> Text {
 }
 
 // Lists each event beside a picture of the heap after it.
-fn drawn_events(trace: Trace, failure: Failure, scan: Scan) -> Text {
+fn drawn_events(trace: Trace, aliases: Aliases, failure: Failure, scan: Scan) -> Text {
   scale = Scale(failure.events.filter_map(event => scan.spans[event.block]), failure.region)
-  lines = failure.events.map(event => event_text(event, trace.origins[event.block]))
+  lines = failure.events.map(event => event_text(event, aliases.name(trace, event.block)))
   margin = (lines.map(line => line.size).max() else panic("a failure has a request")) + 2
   blank = "#".pad_end(margin + 2)
 
@@ -160,7 +167,7 @@ fn drawn_events(trace: Trace, failure: Failure, scan: Scan) -> Text {
     if event.action is :free {
       _ = allocated.swap_remove(event.block)
     } else if scan.spans[event.block] is some(span) {
-      allocated[event.block] = NamedSpan { name: origin.name, span }
+      allocated[event.block] = NamedSpan { name: aliases.name(trace, event.block), span }
     }
 
     row = scale.row(allocated.values())
@@ -171,20 +178,21 @@ fn drawn_events(trace: Trace, failure: Failure, scan: Scan) -> Text {
   text + "{blank}{scale.unplaced(name, failure.need())} fits nowhere\n"
 }
 
-fn listed_events(trace: Trace, failure: Failure) -> Text {
+fn listed_events(trace: Trace, aliases: Aliases, failure: Failure) -> Text {
   var text = ""
   for event in failure.events {
     origin = trace.origins[event.block]
-    text.add("{event_text(event, origin)}  # {source(event, origin)}\n")
+    name = aliases.name(trace, event.block)
+    text.add("{event_text(event, name)}  # {source(event, origin)}\n")
   }
 
   text
 }
 
-fn event_text(event: Event, origin: Origin) -> Text {
+fn event_text(event: Event, name: Str) -> Text {
   match event.action {
-    :alloc(size) => "alloc {origin.name} {size}"
-    :free => "free {origin.name}"
+    :alloc(size) => "alloc {name} {size}"
+    :free => "free {name}"
   }
 }
 

@@ -12,6 +12,9 @@ pub data Name { low: u64, high: u64 }
 pub const long_name = u64.max_value()
 const most_name_bytes = 16
 
+// A realloc that keeps its name frees its old block by this one, which isn't ASCII either.
+pub const stand_in = Name { low: u64.max_value(), high: 0 }
+
 // `need` is 0 for a free, and `too_large` for a request that no quick heap's region could hold.
 pub data Token { name: Name, hash: u32, need: Units }
 
@@ -58,7 +61,9 @@ fn Tokens.add_any_line(edit self, line: [u8], policy: Policy) {
 
   entry = parsed else return
   if entry.request is some(request) { @add(@pack(request.name), need_of(request.size, policy)) }
-  if entry.freed is some(name) { @add(@pack(name), need: 0) }
+  if entry.freed is some(name) {
+    @add(if entry.request?.name == name { stand_in } else { @pack(name) }, need: 0)
+  }
 }
 
 fn Tokens.add(edit self, name: Name, need: Units) {

@@ -11,7 +11,14 @@ pub data Event { block: Block, action: Action }
 // Where a block came from in the trace's text.
 pub data Origin { name: Str, size: u64, alloc_line: Size, free_line: Size? = none }
 
-pub type Trace { pub readonly events: List<Event>, pub readonly origins: List<Origin> }
+// A realloc that keeps its name. Both blocks have that name until the old one is freed.
+pub data Handover { from: Block, to: Block }
+
+pub type Trace {
+  pub readonly events: List<Event>,
+  pub readonly origins: List<Origin>,
+  pub readonly handovers: List<Handover>,
+}
   claim frees_only_allocated(@events)
 
 pub table Problem | message: Str {
@@ -36,6 +43,7 @@ const name_bytes = ascii_set_where(byte => byte is '!'..='~')
 // For an excerpt, `parts` has an item for each line.
 pub fn parse(text: [u8], parts: [Part] = []) -> Trace {
   var events = List<Event>(), origins = List<Origin>(), allocated = Map<Str, Block>(), line = 0
+  var handovers = List<Handover>()
   for bytes in text.split('\n') {
     invariant frees_only_allocated(events)
     invariant every unused: Int { unused < origins.size or history(events, unused).size == 0 }
@@ -47,6 +55,9 @@ pub fn parse(text: [u8], parts: [Part] = []) -> Trace {
     parsed = parse_line(bytes) catch problem { fail BadLine { line, problem } }
     entry = parsed else continue
     part = if parts.is_empty() { Part.whole } else { parts[line - 1] }
+
+    // A realloc's old block gives up its name first, since the new one may take it.
+    freed = if entry.freed is some(name) { allocated.swap_remove(name) } else { none }
     if entry.request is some(Request { name, size }) and part is not :only_free {
       block = origins.size
       if allocated.get_or_insert(name, block) != block {
@@ -55,16 +66,19 @@ pub fn parse(text: [u8], parts: [Part] = []) -> Trace {
 
       origins.push(Origin { name, size, alloc_line: line })
       events.push(Event { block, action: :alloc(size) })
+      if freed is some(from) and entry.freed == name {
+        handovers.push(Handover { from, to: block })
+      }
     }
 
-    if entry.freed is some(name) and part is not :only_alloc {
-      block = allocated.swap_remove(name) else fail BadLine { line, problem: :not_allocated }
+    if entry.freed is not none and part is not :only_alloc {
+      block = freed else fail BadLine { line, problem: :not_allocated }
       origins[block].free_line = line
       events.push(Event { block, action: :free })
     }
   }
 
-  Trace { events, origins }
+  Trace { events, origins, handovers }
 }
 
 // For a trace that was read from an excerpt, this gives each line the number that it has in full.

@@ -46,6 +46,12 @@ test "a realloc is an alloc and then a free, on one line" {
   ]
 }
 
+test "after a realloc that keeps its name, the name means the new block" {
+  trace = parse("alloc a 1\nrealloc a a 2\nfree a")
+  expect trace.events == parse("alloc a 1\nalloc b 2\nfree a\nfree b").events
+  expect trace.handovers == [Handover { from: 0, to: 1 }]
+}
+
 test "reallocs give the events that they were written from" (seed: u64) {
   var rng = random.new(seed)
   events = random_events(edit rng, count: 100, max_size: 60)
@@ -55,6 +61,7 @@ test "reallocs give the events that they were written from" (seed: u64) {
 test "a realloc's names and size are checked" {
   (line, problem) = each(
     ("realloc x c 1", Problem.not_allocated),
+    ("realloc x x 1", Problem.not_allocated),
     ("realloc a b 1", Problem.still_allocated),
     ("realloc x b 1", Problem.still_allocated),
     ("realloc a c 1K", Problem.bad_size),
