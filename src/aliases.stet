@@ -31,6 +31,7 @@ pub fn Aliases.new(trace: Trace, events: [Event]) -> Aliases {
 pub fn Aliases.is_empty(self) -> Bool { @by_block.is_empty() }
 
 // Returns the name that the short trace gives this block.
-pub fn Aliases.name(self, trace: Trace, block: Block) -> Str {
-  if @by_block.get(block) is some(alias) { alias } else { trace.origins[block].name }
+pub inline fn Aliases.name(self, trace: Trace, block: Block) -> Str {
+  if not @is_empty() and @by_block.get(block) is some(alias) { return alias }
+  trace.origins[block].name
 }

@@ -94,6 +94,7 @@ pub fn pick(text: [u8], summary: Summary, places: [Size]) -> Excerpt? {
 
 // The line is known to be good, so its first letter tells what it is.
 fn events_in(line: [u8]) -> Size {
+  if line.first() is some('a' | 'f') { return 1 }  // Most lines need no trimming.
   match line.trim_start().first() {
     none | some('#') => 0
     some('r') => 2

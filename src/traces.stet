@@ -108,12 +108,12 @@ pub fn parse_line(line: [u8]) -> Entry? {
   Entry { request: parse_request(second, third), freed: parse_name(first) }
 }
 
-fn parse_request(name: [u8], digits: [u8]) -> Request {
+inline fn parse_request(name: [u8], digits: [u8]) -> Request {
   size = digits.to_u64() else fail Problem.bad_size
   Request { name: parse_name(name), size }
 }
 
-fn parse_name(word: [u8]) -> Str {
+inline fn parse_name(word: [u8]) -> Str {
   if word.skip(0, name_bytes) < word.size { fail Problem.bad_name }
   word.utf8() else fail Problem.bad_name
 }
