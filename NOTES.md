@@ -43,8 +43,8 @@
   NULL, and so is its free. The report counts those.
 - The whole trace is checked, so a bad line is an error even if it comes after the failure. A free
   of a name that isn't allocated is a bad line, and so is an alloc of one that still is.
-- A realloc whose NEW is another name that's still allocated, and whose OLD isn't allocated, gets the
-  message about NEW. A line with the wrong number of words is told so, whatever its words are.
+- If both of a realloc's names are wrong, the message is about NEW.
+- A line with the wrong number of words is told so, whatever its words are.
 - A realloc's two events belong to different lifetimes, so the short trace may keep either alone.
 - If a realloc is the refused request, its OLD block is still held. So it can be in a place, where
   it's freed at the request's own line.

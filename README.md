@@ -50,9 +50,18 @@ The report is itself a trace. Save it, and replay it with the settings that it g
 more than 40 events gets one overview of the heap in place of a row for each event.
 
 ## The trace
-Each line is `alloc NAME SIZE` or `free NAME`, and `#` starts a comment. A name is any word of
-printable ASCII, such as an address, and can be used again once it's freed. A size is a decimal
-number of bytes. With no file, the trace is read from standard input.
+Each line is `alloc NAME SIZE`, `free NAME` or `realloc OLD NEW SIZE`, and `#` starts a comment. A
+name is any word of printable ASCII, such as an address, and can be used again once it's freed. A
+size is a decimal number of bytes. With no file, the trace is read from standard input.
+
+A realloc is two events, wherever events are counted. First NEW is allocated, while OLD's block is
+still held, and then OLD's block is freed, even if the heap was too full for NEW. No block is
+resized where it is. OLD has to be allocated, and NEW mustn't be, unless it's the same name, which
+then means the new block.
+
+The report shows the two as an alloc and a free, each with the realloc's line. If the short trace
+keeps both blocks of `realloc buf buf 120`, it calls the old one `buf@2`, where 2 is the line that
+allocated it, so that it still replays.
 
 ## The settings
 | Option | Meaning | Default |
@@ -110,7 +119,9 @@ the plain search takes over. src/jobs.stet is the place to start reading.
 
 - A file isn't kept in memory. The lines of the result and of the places are read from it again, so
   leave it as it is until the command ends. What comes through a pipe is kept whole.
-- Lines are read fastest if they have single spaces, no comment and a name of at most 16 bytes.
+- Allocs and frees are read fastest if they have single spaces, no comment and a name of at most 16
+  bytes. With one line in twenty a realloc, a run usually takes under a tenth longer than with an
+  alloc line and a free line for each, and about the same memory.
 - A region of 2^31 times the alignment or more, which is 16 GB by default, takes the plain path if
   any request would reach that far. So do over 100 million blocks at once. That's about ten times as
   slow, and takes over 100 bytes an event.
@@ -139,6 +150,7 @@ only tested.
 - The free pieces are just the holes and the space on top, and add up to the free bytes.
 
 These start from the events. Reading them from the text, and the report's wording, are only tested.
+That includes making an alloc and then a free of each realloc.
 
 **Proved of the search:**
 - No candidate, on either path, frees a block that it hasn't allocated, or frees one twice.
@@ -181,6 +193,7 @@ wording are only tested.
 **Only tested,** on generated traces, against a slow and obvious heap:
 - The printed result fails under the printed settings, and needs each of its lifetimes.
 - Each of the result's blocks keeps its free, if the trace has one before the failure.
+- The printed result still replays when a realloc's two blocks share a name.
 - The result's region is the least in which it fails.
 - There are always blocks for the shortcut to pick, and it ends at the original request.
 - Each listed block is held at the failure, and has its own address, name, size and lines.
@@ -204,4 +217,5 @@ test/long.sh holds its reports on ten-million-event traces to those that the pla
 test/stalls.sh limits its time on millions of refused requests, and of holes.
 test/batches.sh gives it traces that need the shortcut, and checks the size of the allowance.
 test/places.sh checks the places in ten-million-event traces against their text.
+test/reallocs.sh compares ten million events that have reallocs with an alloc and a free for each.
 slow/budget.sh checks the default budget on 52 million events. It's run by hand, with $PROGRAM set.
