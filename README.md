@@ -135,6 +135,10 @@ a hole is and which one each fit takes, and src/outcomes.stet what it means for 
 They cover every input on which the command doesn't panic. That it never panics or runs forever is
 only tested.
 
+All the proofs start from events, and end before the report is worded. So reading events from your
+text, making an alloc and then a free of each realloc, and the names, line numbers, diagrams and
+wording that are printed are only tested.
+
 **Proved of every heap,** the plain one and the three quick ones:
 - Each block goes where its fit says. No two overlap, and none is outside the region.
 - The holes are exactly the gaps between the blocks, so a freed block is joined to the free space on
@@ -145,46 +149,46 @@ only tested.
   multiples of the alignment, as the quick heaps do, changes no answer.
 
 **Proved of the first failure,** on both paths:
-- It's the first of the events that's refused from scattered space, and if there's one, it's found.
-  The count of requests that were passed over is right.
+- It's the first request that's refused from scattered space, and if there's one, it's found. The
+  count of requests that were passed over, because the heap was really full, is right.
 - The free pieces are just the holes and the space on top, and add up to the free bytes.
 
-These start from the events. Reading them from the text, and the report's wording, are only tested.
-That includes making an alloc and then a free of each realloc.
-
-**Proved of the search:**
+**Proved of the search,** which tries shorter traces, called candidates:
 - No candidate, on either path, frees a block that it hasn't allocated, or frees one twice.
 - A replay from a checkpoint ends as one from the start does. On the quick path, that's as far as
-  the candidate's last request. Its verdict, which comes from the blocks that are never freed, is
-  only tested.
+  the last block that it places. Deciding from there whether the candidate fails is only tested.
+- On the plain path, the result fails from scattered space at its last request, and at no other. On
+  the quick path, that's checked on every run. On both, it frees only blocks that it has allocated.
 - Unless the report says that the budget ran out, every request is served once any one lifetime is
   removed from the result.
 - If the refused request takes a larger block than 1 byte would, the work is at most twice the
-  allowance. The result then has at most 10 events, unless the report says that the budget ran out,
-  and it says that only of a budget that you gave, and that's less than twice the allowance.
+  allowance, and the result has at most 10 events unless the budget runs out. It can run out only if
+  you gave a budget of less than twice the allowance.
 - The result is made of the trace's own events, in their order, and no size has grown. On the quick
   path, the proof starts from the lines that are read again, and picking those is only tested.
-- The events that are really replayed, guesses included, never exceed the work that's counted, and
-  that never exceeds the budget. On the quick path, an event is replayed if it changes the heap.
-  That a replay has only so many others to go past, such as refused requests, is only tested.
+- The search never replays more events than it counts, on all cores together, and never counts more
+  than the budget. Finding the first failure and the places, and the last check of the result,
+  aren't counted. Nor are the events that a quick replay skips, such as refused requests. That
+  skipping them takes little time is only tested.
 - The result has the fit, alignment and header that were given, and no larger a region.
-- On the plain path, the result fails from scattered space at its last request, and at no other. It
-  frees only blocks that it has allocated.
+
+The result fails with its own sizes, in its own region. Its blocks needn't be the ones that keep the
+request out of your real heap. `--blockers` names those.
 
 **Proved of the places,** for any blocks in address order that leave no room for the request:
-- Once a place's blocks are freed, the request is served. Its bytes are theirs, and its piece is a
-  whole hole or all the space on top.
+- Once a place's blocks are freed, the request is served. The place's count of bytes is right, and
+  the piece that it would make is a whole hole or all the space on top.
 - No set of blocks with fewer bytes than place 1 would do that, whether they're neighbors or not.
 - No two places share a block. Each is the best run of neighbors that's left, by bytes, then blocks
   and then address. There are fewer than you asked for only if no such run is left.
 
-It's also proved, on both paths, that the blocks noted at the failure are the ones that are held, at
-their true addresses. Handing those over to be chosen from, finding their names and lines, and the
-wording are only tested.
+It's also proved, on both paths, that the addresses and sizes noted at the failure are just those of
+the held blocks. That the places are chosen from those very blocks, and which of your allocs each one
+came from, are only tested.
 
-**Checked on every run:**
-- That last point, on the quick path. On both, the result is replayed from its start on the plain
-  heap before it's printed, and it's proved that only a trace that fails gets through.
+**Checked on every run,** so that the command would panic rather than print a wrong result:
+- The result fails from scattered space at its last request, and at no other. On both paths, it's
+  replayed from its start on the plain heap before it's printed, and that check is proved right.
 - The shortcut's picks are two lifetimes in the right order, and need no larger a request or region.
   The proofs about its result rely on that.
 - The quick path keeps each block in a numbered slot, and its proofs rely on a request's slot being
