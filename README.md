@@ -183,8 +183,8 @@ request out of your real heap. `--blockers` names those.
   and then address. There are fewer than you asked for only if no such run is left.
 
 It's also proved, on both paths, that the addresses and sizes noted at the failure are just those of
-the held blocks. That the places are chosen from those very blocks, and which of your allocs each one
-came from, are only tested.
+the held blocks. That the places are chosen from those very blocks, and which of your allocs each
+one came from, are only tested.
 
 **Checked on every run,** so that the command would panic rather than print a wrong result:
 - The result fails from scattered space at its last request, and at no other. On both paths, it's
