@@ -1,9 +1,7 @@
 # Notes
 
 ## Open questions
-- **Is `NAME@LINE` a good name for the old block of `realloc NAME NAME SIZE`?** If the short trace
-  keeps both blocks, two `alloc NAME` lines wouldn't replay, which breaks rules 3 and 11. So there,
-  and only there, the old block is renamed.
+None.
 
 ## Rules that must always hold
 1. The failure that I'm shown is the first request in my trace that the heap refuses although it has
