@@ -920,3 +920,40 @@ test "a block that's in its own realloc's way is renamed, so the report replays"
     expect run_command("--region 24", input: stdout).exit_code == 0
   })
 }
+
+// It's `session` that keeps `frame` out.
+test "warns that the short trace's blocks may not be the ones in the way" with scenarios {
+  input = """
+    alloc tmp 16
+    alloc tag 16
+    free tmp
+    alloc cache 4000
+    alloc session 48
+    free cache
+    alloc frame 6000
+
+    """
+  stdout = """
+    # Line 7 is the first request refused from scattered space: alloc frame 6000
+    # It needs 6,000 bytes. The heap has 8,128 free, but in 3 pieces, and the largest is 4,112.
+    #
+    #   0 |-......................-........................| 8,192
+    #     (# all used, + half or more, - less than half, . all free)
+    #
+    # Cut from 7 events to 4, by 48 replays of 174 events in all.
+    # Without any one of these lifetimes, the failure disappears.
+    # These blocks show the pattern, but may not be the ones in your heap's way. See --blockers.
+    # Settings: --region 24 --fit first --align 8 --header 0
+    #
+    #                0               8               16              24
+    alloc tmp 1    # [==== tmp =====].............. 16 ..............  line 1, was 16
+    alloc tag 1    # [==== tmp =====][==== tag =====]...... 8 .......  line 2, was 16
+    free tmp       # ...... 8 .......[==== tag =====]...... 8 .......  line 3
+    alloc frame 9  # ...... 8 .......[==== tag =====]...... 8 .......  line 7, was 6000
+    #                [=========== frame ============] fits nowhere
+    #
+    # It needs 16 bytes. The heap has 16 free, but in 2 pieces, and the largest is 8.
+
+    """
+  expect_result("--region 8K", input, CommandResult { stdout })
+}
