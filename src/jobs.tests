@@ -139,6 +139,19 @@ test "both paths list the same places, whatever the budget, and change nothing e
   expect written(job.answer_quickly(:memory(copy text.bytes), tuning)) == expected
 }
 
+test "every report warns once, just before its settings, that its blocks may be innocent" (
+  seed: u64,
+) {
+  var rng = random.new(seed)
+  (text, drawn) = random_case(edit rng)
+  job = Job { ..drawn, place_count: rng.below(2) }
+  tuning = Tuning { piece_size: [99, text.size][rng.below(2)] }
+  printed = written(job.answer(:memory(copy text.bytes), tuning))
+  warning =
+    "# These blocks show the pattern, but may not be the ones in your heap's way. See --blockers."
+  expect printed.count(warning) == 1 and printed.contains("\n{warning}\n# Settings: ")
+}
+
 // A block in the slow heap, and the line of its alloc.
 type Allocated { span: Span, line: Size }
 
