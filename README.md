@@ -35,6 +35,7 @@ That prints:
     #
     # Cut from 8 events to 4, by 69 replays of 258 events in all.
     # Without any one of these lifetimes, the failure disappears.
+    # These blocks show the pattern, but may not be the ones in your heap's way. See --blockers.
     # Settings: --region 24 --fit first --align 8 --header 0
     #
     #                  0               8               16              24

@@ -20,6 +20,7 @@ test "shrinks the first failure in a file or on standard input" with scenarios {
     #
     # Cut from 4 events to 4, by 39 replays of 141 events in all.
     # Without any one of these lifetimes, the failure disappears.
+    # These blocks show the pattern, but may not be the ones in your heap's way. See --blockers.
     # Settings: --region 24 --fit first --align 8 --header 0
     #
     #            0               8               16              24
@@ -313,6 +314,7 @@ test "ten events from delta debugging are few enough" with scenarios {
     #
     # Cut from 80 events to 10, by 253 replays of 2,447 events in all.
     # Without any one of these lifetimes, the failure disappears.
+    # These blocks show the pattern, but may not be the ones in your heap's way. See --blockers.
     # Settings: --region 128 --fit first --align 16 --header 8
     #
     #               0           32          64    80    96    112   128
@@ -348,6 +350,7 @@ test "a request for the smallest block gets what delta debugging leaves" with sc
     #
     # Cut from 33 events to 11, by 213 replays of 1,736 events in all.
     # Without any one of these lifetimes, the failure disappears.
+    # These blocks show the pattern, but may not be the ones in your heap's way. See --blockers.
     # Settings: --region 88 --fit first --align 8 --header 8
     #
     #              0       16       32       48  56  64       80   88
@@ -384,6 +387,7 @@ test "a small budget that runs out gets the shortest trace so far" with scenario
     #
     # Cut from 21 events to 14, by 13 replays of 98 events in all.
     # The budget ran out, so this may not be minimal. A larger --budget goes further.
+    # These blocks show the pattern, but may not be the ones in your heap's way. See --blockers.
     # Settings: --region 192 --fit first --align 16 --header 8
     #
     #               0   16      48      80      112 128 144     176 192
@@ -471,6 +475,7 @@ test "names the block that stands in the request's way" with scenarios {
     #
     # Cut from 8 events to 4, by 69 replays of 258 events in all.
     # Without any one of these lifetimes, the failure disappears.
+    # These blocks show the pattern, but may not be the ones in your heap's way. See --blockers.
     # Settings: --region 24 --fit first --align 8 --header 0
     #
     #                  0               8               16              24
@@ -723,6 +728,7 @@ test "a realloc can be the refused request" with scenarios {
     #
     # Cut from 9 events to 4, by 50 replays of 182 events in all.
     # Without any one of these lifetimes, the failure disappears.
+    # These blocks show the pattern, but may not be the ones in your heap's way. See --blockers.
     # Settings: --region 24 --fit first --align 8 --header 0
     #
     #               0               8               16              24
@@ -764,6 +770,7 @@ test "a realloc's events have its line, in the places too" with scenarios {
     #
     # Cut from 11 events to 4, by 58 replays of 214 events in all.
     # Without any one of these lifetimes, the failure disappears.
+    # These blocks show the pattern, but may not be the ones in your heap's way. See --blockers.
     # Settings: --region 48 --fit best --align 16 --header 8
     #
     #                0               16              32              48
@@ -802,6 +809,7 @@ test "a realloc that finds the heap full still frees its old block" with scenari
     #
     # Cut from 6 events to 4, by 46 replays of 169 events in all.
     # Without any one of these lifetimes, the failure disappears.
+    # These blocks show the pattern, but may not be the ones in your heap's way. See --blockers.
     # Settings: --region 24 --fit first --align 8 --header 0
     #
     #                0               8               16              24
@@ -866,6 +874,7 @@ test "a realloc can keep its name" with scenarios {
     #
     # Cut from 10 events to 4, by 51 replays of 192 events in all.
     # Without any one of these lifetimes, the failure disappears.
+    # These blocks show the pattern, but may not be the ones in your heap's way. See --blockers.
     # Settings: --region 24 --fit worst --align 8 --header 0
     #
     #                0               8               16              24
@@ -902,6 +911,7 @@ test "a block that's in its own realloc's way is renamed, so the report replays"
     #
     # Cut from 6 events to 4, by 39 replays of 141 events in all.
     # Without any one of these lifetimes, the failure disappears.
+    # These blocks show the pattern, but may not be the ones in your heap's way. See --blockers.
     # Settings: --region 24 --fit first --align 8 --header 0
     # NAME@LINE is that line's block, whose name a realloc gave to a new one.
     #

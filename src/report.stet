@@ -150,6 +150,8 @@ fn search_summary(trace: Trace, original: Original, shrunk: Shrunk) -> Text {
     text.add("# It now fails at an earlier request, from line {line}, which let more be cut.\n")
   }
 
+  text.add("# These blocks show the pattern, but may not be the ones in your heap's way. ")
+  text.add("See --blockers.\n")
   text.add("# Settings: --region {failure.region} --fit {failure.policy.fit.name} ")
   text + "--align {failure.policy.alignment} --header {failure.policy.header}\n"
 }

@@ -48,15 +48,15 @@ check() {
   exit 1
 }
 
-check server first 126034335 '482964679 1158'
-check server first 113430903 '1644455175 1158'
-check server best 125792159 '1708377475 1155'
-check server best 113212944 '1344164185 1156'
-check server worst 641022399 '3801600198 1161'
-check server worst 576920160 '3334941762 1161'
-check cache first 14659135 '2060423097 1085'
-check cache first 13193223 '2688259049 1083'
-check cache best 14096255 '4175043230 1097'
-check cache best 12686631 '3801661149 1081'
-check cache worst 21456351 '2275859354 1101'
-check cache worst 19310717 '173369422 1085'
+check server first 126034335 '2288585178 1251'
+check server first 113430903 '799626470 1251'
+check server best 125792159 '600835643 1248'
+check server best 113212944 '2187891935 1249'
+check server worst 641022399 '3381921146 1254'
+check server worst 576920160 '1814410825 1254'
+check cache first 14659135 '4068997508 1178'
+check cache first 13193223 '3577363042 1176'
+check cache best 14096255 '1834107466 1190'
+check cache best 12686631 '4045239151 1174'
+check cache worst 21456351 '27044526 1194'
+check cache worst 19310717 '669196888 1178'
