@@ -967,3 +967,31 @@ test "warns that the short trace's blocks may not be the ones in the way" with s
     """
   expect_result("--region 8K", input, CommandResult { stdout })
 }
+
+test "the refused block is drawn wider than a free piece that's a byte too small" with scenarios {
+  input = "alloc a 1\nalloc b 1\nfree a\nalloc c 0\nalloc d 0\n"
+  stdout = """
+    # Line 5 is the first request refused from scattered space: alloc d 0
+    # It needs 32 bytes. The heap has 32 free, but in 2 pieces, and the largest is 31.
+    #
+    #   0 |################+################...............| 97
+    #     (# all used, + half or more, - less than half, . all free)
+    #
+    # Cut from 5 events to 5, by 20 replays of 64 events in all.
+    # Without any one of these lifetimes, the failure disappears.
+    # These blocks show the pattern, but may not be the ones in your heap's way. See --blockers.
+    # Settings: --region 97 --fit first --align 1 --header 32
+    #
+    #            0              32               66              97
+    alloc a 1  # [====== a ======]............. 64 ..............  line 1
+    alloc b 1  # [====== a ======][===== b =====]...... 31 ......  line 2
+    free a     # ...... 33 .......[===== b =====]...... 31 ......  line 3
+    alloc c 0  # [===== c =====]..[===== b =====]...... 31 ......  line 4
+    alloc d 0  # [===== c =====]..[===== b =====]...... 31 ......  line 5
+    #            [====== d ======] fits nowhere
+    #
+    # It needs 32 bytes. The heap has 32 free, but in 2 pieces, and the largest is 31.
+
+    """
+  expect_result("--region 97 --align 1 --header 32", input, CommandResult { stdout })
+}
