@@ -152,6 +152,27 @@ test "every report warns once, just before its settings, that its blocks may be 
   expect printed.count(warning) == 1 and printed.contains("\n{warning}\n# Settings: ")
 }
 
+test "the refused block is to scale, unless it then looks as if it fits" (seed: u64) {
+  var rng = random.new(seed)
+  given = random_failure(edit rng, count: 30, max_size: [3, 60, 9000][rng.below(3)])
+  job = Job { policy: given.policy, region: given.region, budget: [0, 100_000][rng.below(2)] }
+  printed = written(job.answer_plainly(lines_of(given.events).join("\n")))
+  [last_event, refused, _, _] = printed.lines().last_items(4) else panic("there's a diagram")
+
+  // Between the brackets, free pieces and blocks take turns.
+  row = last_event.cut_text("# ").1?.cut_text("  line ").0 else panic("it has a row")
+  var widest = 0
+  for at, part in row.replace("]", "[").split('[').list() {
+    if at % 2 == 0 { widest = max(widest, part.size) }
+  }
+
+  region = printed.cut_text("--region ").1?.cut(' ').0.to_int() else panic("no region")
+  to_scale = Failure { ..given, events: traces.parse(printed).events }.need() * 48 / region
+  drawn = refused.trim_prefix("#").trim_suffix("fits nowhere").trim().size
+  expect drawn > widest
+  expect drawn == if to_scale > widest { to_scale } else { widest + 1 }
+}
+
 // A block in the slow heap, and the line of its alloc.
 type Allocated { span: Span, line: Size }
 
