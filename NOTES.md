@@ -57,6 +57,8 @@ None.
 - Of holes that suit equally well, best and worst fit take the lowest.
 - Sizes are cut for as long as that gains much, so they aren't always the least possible. The region
   of a search that finished is the least in which its last request fails.
+- The refused block is drawn to scale, unless it would then be no wider than the widest free piece
+  in the row above. Then it's one column wider than that piece.
 - The budget doesn't count finding the failure or the places, or the last check of the result.
 - The report and the budget count the events that the plain search would replay. On a long trace,
   fewer may really be replayed, and spare cores only guess ahead with the difference. If a replay

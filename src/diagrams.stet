@@ -76,9 +76,20 @@ pub fn Scale.row(self, blocks: [NamedSpan]) -> Text {
   text + @free_space(address, @region)
 }
 
-// Draws a block that has no place in the heap.
-pub fn Scale.unplaced(self, name: Str, size: Size) -> Text {
-  bracketed(name, max(size * width / @region, 2))
+// Draws a block that has no place among these. It's wider than each free piece in their row, even
+// if that's out of scale.
+pub fn Scale.unplaced(self, name: Str, size: Size, blocks: [NamedSpan]) -> Text {
+  bracketed(name, max(size * width / @region, @widest_free_piece(blocks) + 1))
+}
+
+fn Scale.widest_free_piece(self, blocks: [NamedSpan]) -> Size {
+  var widest = 0, address = 0
+  for block in blocks.sorted_by(block => block.span.start) {
+    widest = max(widest, @columns_between(address, block.span.start))
+    address = block.span.end()
+  }
+
+  max(widest, @columns_between(address, @region))
 }
 
 fn Scale.free_space(self, start: Size, end: Size) -> Text {

@@ -9,9 +9,9 @@ test "an overview shades each stretch by how much of it is used" {
 test "a row is to scale, under its ruler" {
   scale = Scale([span(0, 8), span(8, 8)], 24)
   expect scale.ruler() == "0               8               16              24"
-  expect scale.row([NamedSpan { name: "b", span: span(8, 8) }])
-    == "...... 8 .......[===== b ======]...... 8 ......."
-  expect scale.unplaced("c", 16) == "[============= c ==============]"
+  blocks = [NamedSpan { name: "b", span: span(8, 8) }]
+  expect scale.row(blocks) == "...... 8 .......[===== b ======]...... 8 ......."
+  expect scale.unplaced("c", 16, blocks) == "[============= c ==============]"
 }
 
 test "a tiny block or hole stays visible, without its label" {

@@ -177,7 +177,7 @@ fn drawn_events(trace: Trace, aliases: Aliases, failure: Failure, scan: Scan) ->
   }
 
   name = trace.origins[failure.request().block].name
-  text + "{blank}{scale.unplaced(name, failure.need())} fits nowhere\n"
+  text + "{blank}{scale.unplaced(name, failure.need(), allocated.values())} fits nowhere\n"
 }
 
 fn listed_events(trace: Trace, aliases: Aliases, failure: Failure) -> Text {
