@@ -826,7 +826,6 @@ test "a realloc that finds the heap full still frees its old block" with scenari
 }
 
 test "a bad realloc exits with 2" with scenarios {
-  forms = "expected 'alloc NAME SIZE', 'free NAME' or 'realloc OLD NEW SIZE'"
   with_tool(() => {
     for (input, message) in [
       ("alloc a 8\nrealloc a b 16\nrealloc a c 32\n", "line 3: no allocated block has this name"),
@@ -834,8 +833,8 @@ test "a bad realloc exits with 2" with scenarios {
         "alloc a 8\nalloc b 8\n\nrealloc a b 16\n",
         "line 4: this name's block hasn't been freed yet",
       ),
-      ("alloc a 8\nrealloc a 16\n", "line 2: {forms}"),
-      ("calloc a 8\n", "line 1: {forms}"),
+      ("alloc a 8\nrealloc a 16\n", "line 2: {known_forms}"),
+      ("calloc a 8\n", "line 1: {known_forms}"),
     ] {
       stderr = "shrink-trace: {message}\n"
       expect run_command("--region 4096", input: input) == CommandResult { exit_code: 2, stderr }
@@ -994,4 +993,85 @@ test "the refused block is drawn wider than a free piece that's a byte too small
 
     """
   expect_result("--region 97 --align 1 --header 32", input, CommandResult { stdout })
+}
+
+const recorded = "alloc cache 4000\nalloc session 48\nfree cache\nalloc frame 6000\n"
+const known_forms = "expected 'alloc NAME SIZE', 'free NAME' or 'realloc OLD NEW SIZE'"
+
+fn skipped(line: Int, problem: Str) -> Text {
+  "shrink-trace: line {line} is unfinished, and was skipped: {problem}\n"
+}
+
+test "a last line is skipped only if it's bad and has no newline" with scenarios {
+  stdout = """
+    # Line 4 is the first request refused from scattered space: alloc frame 6000
+    # It needs 6,000 bytes. The heap has 8,144 free, but in 2 pieces, and the largest is 4,144.
+    #
+    #   0 |.......................-........................| 8,192
+    #     (# all used, + half or more, - less than half, . all free)
+    #
+    # Cut from 4 events to 4, by 59 replays of 221 events in all.
+    # Without any one of these lifetimes, the failure disappears.
+    # These blocks show the pattern, but may not be the ones in your heap's way. See --blockers.
+    # Settings: --region 24 --fit first --align 8 --header 0
+    #
+    #                  0               8               16              24
+    alloc cache 1    # [=== cache ====].............. 16 ..............  line 1, was 4000
+    alloc session 1  # [=== cache ====][== session ===]...... 8 .......  line 2, was 48
+    free cache       # ...... 8 .......[== session ===]...... 8 .......  line 3
+    alloc frame 9    # ...... 8 .......[== session ===]...... 8 .......  line 4, was 6000
+    #                  [=========== frame ============] fits nowhere
+    #
+    # It needs 16 bytes. The heap has 16 free, but in 2 pieces, and the largest is 8.
+
+    """
+  problem = "no allocated block has this name"
+  with_tool(() => {
+    expect run_command("--region 8K", input: recorded.trim_end()) == CommandResult { stdout }
+    expect run_command("--region 8K", input: "{recorded}free sess\n")
+      == CommandResult { exit_code: 2, stderr: "shrink-trace: line 5: {problem}\n" }
+    expect run_command("--region 8K", input: "{recorded}free sess")
+      == CommandResult { stdout, stderr: skipped(5, problem) }
+  })
+}
+
+test "a realloc that's cut off doesn't free its block" with scenarios {
+  stdout = """
+    # Line 4 is the first request refused from scattered space: alloc frame 6000
+    # It needs 6,000 bytes. The heap has 8,144 free, but in 2 pieces, and the largest is 4,144.
+    #
+    #   0 |.......................-........................| 8,192
+    #     (# all used, + half or more, - less than half, . all free)
+    #
+    # Place 1: freeing 1 block (48 bytes) would make a piece of 8,192 bytes at 0.
+    #   at 4,000: alloc session 48, line 2, never freed
+    #   Never freed: 1 block.
+    #
+    # Cut from 4 events to 4, by 59 replays of 221 events in all.
+    # Without any one of these lifetimes, the failure disappears.
+    # These blocks show the pattern, but may not be the ones in your heap's way. See --blockers.
+    # Settings: --region 24 --fit first --align 8 --header 0
+    #
+    #                  0               8               16              24
+    alloc cache 1    # [=== cache ====].............. 16 ..............  line 1, was 4000
+    alloc session 1  # [=== cache ====][== session ===]...... 8 .......  line 2, was 48
+    free cache       # ...... 8 .......[== session ===]...... 8 .......  line 3
+    alloc frame 9    # ...... 8 .......[== session ===]...... 8 .......  line 4, was 6000
+    #                  [=========== frame ============] fits nowhere
+    #
+    # It needs 16 bytes. The heap has 16 free, but in 2 pieces, and the largest is 8.
+
+    """
+  with_tool(() => {
+    scenarios.write_file("cut.trace", "{recorded}realloc session gro")
+    expect run_command("cut.trace --region 8K --blockers 1")
+      == CommandResult { stdout, stderr: skipped(5, known_forms) }
+  })
+}
+
+test "a recording that's cut off before any failure exits with 1" with scenarios {
+  stderr = skipped(3, known_forms)
+    + "shrink-trace: no request is refused from scattered space. The heap reaches 4,048 bytes\n"
+  input = "alloc cache 4000\nalloc session 48\nfre"
+  expect_result("--region 8K", input, CommandResult { exit_code: 1, stderr })
 }
