@@ -2,7 +2,7 @@
 import random
 import server/scenarios { CommandResult, run_command }
 import ./model { first_scattered, random_failure }
-import ./recording { lines_of }
+import ./recording { lines_of, lines_with_reallocs }
 
 const pinned = "alloc a 100\nalloc b 50\nfree a\nalloc c 120\n"
 
@@ -1074,4 +1074,50 @@ test "a recording that's cut off before any failure exits with 1" with scenarios
     + "shrink-trace: no request is refused from scattered space. The heap reaches 4,048 bytes\n"
   input = "alloc cache 4000\nalloc session 48\nfre"
   expect_result("--region 8K", input, CommandResult { exit_code: 1, stderr })
+}
+
+// A newline after the last line shows whether it's bad, and what's wrong with it.
+fn expect_read_or_skipped(options: Str, finished: Str, last: Str) {
+  number = finished.count("\n") + 1
+  var expected = run_command(options, input: "{finished}{last}\n")
+  if expected.stderr.strip_prefix("shrink-trace: line {number}: ") is some(problem) {
+    warning = skipped(number, problem.trim_end())
+    expected = run_command(options, input: finished)
+    expected.stderr = warning + expected.stderr
+  }
+
+  scenarios.write_file("cut", finished + last)
+  expect run_command("cut {options}") == expected
+  expect run_command(options, input: finished + last) == expected
+}
+
+test "wherever a recording is cut, its last line is read, or else skipped with a warning" (
+  seed: u64,
+) with scenarios {
+  var rng = random.new(seed)
+  given = random_failure(edit rng, count: 40, max_size: 60)
+  policy = given.policy
+  options = "--region {given.region} --fit {policy.fit.name} --align {policy.alignment} "
+    + "--header {policy.header} --blockers 3"
+
+  var lines = lines_with_reallocs(given.events, edit rng)
+  lines.extend(["alloc late 10 # note", "realloc late later 20\r", "free later"])
+  if rng.below(8) == 0 { lines.insert(rng.below(lines.size), "free nothing") }
+  text = lines.join("\n")
+  cut = text[..text.size - rng.below(80)]
+  start = cut.find_last('\n').map(at => at + 1) else 0
+  with_tool(() => expect_read_or_skipped(options, cut[..start], cut[start..]))
+}
+
+// Either half of a realloc may be good, and would then add an event or free the block in the way.
+test "all of a bad last line is skipped, in a short trace or a long one" with scenarios {
+  filler = "alloc brief 8\nfree brief\n".repeat(each(0, 12_000))
+  last = each("realloc x y 1", "realloc x x 1", "realloc b c 1", "realloc b y 1K", "alloc b 1")
+  with_tool(() => expect_read_or_skipped("--region 200 --blockers 1", pinned + filler, last))
+}
+
+test "an unfinished line can be the only one, or longer than a piece" with scenarios {
+  finished = each("", pinned, "free a\n")
+  last = "\u{0}".repeat(each(1, 600_000))
+  with_tool(() => expect_read_or_skipped("--region 200", finished, last))
 }
