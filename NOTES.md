@@ -21,6 +21,7 @@ None.
 10. Each listed block is one of mine that's held at that moment, with its true address and lines.
 11. Asking for places never changes the rest of the report, which still replays as a trace.
 12. A realloc does to the heap just what its alloc and then its free would do.
+13. No line is ever skipped silently, and a skipped line changes nothing in the report.
 
 ## Other rules
 - The short trace fails at my original request. The search moves to an earlier one only when it
@@ -52,7 +53,9 @@ None.
   aren't read. If it's cut short before a part is read, that's an error with exit code 2.
 - Parts of a file of more than 256 KB are read twice. If any of their bytes have changed in between,
   that exits with 2 too. But where the quick path gives up, the plain one starts afresh, and goes by
-  its own reading alone.
+  its own reading alone. So does the reading after an unfinished line is skipped.
+- Only LF finishes a line, so a bad last line that's cut between CR and LF is skipped too. The
+  warning comes before any other output.
 - A request for 0 bytes still takes up a block. No other size is reduced below 1.
 - Of holes that suit equally well, best and worst fit take the lowest.
 - Sizes are cut for as long as that gains much, so they aren't always the least possible. The region

@@ -55,6 +55,12 @@ Each line is `alloc NAME SIZE`, `free NAME` or `realloc OLD NEW SIZE`, and `#` s
 name is any word of printable ASCII, such as an address, and can be used again once it's freed. A
 size is a decimal number of bytes. With no file, the trace is read from standard input.
 
+A program that dies can leave a recording that's cut off in mid-line. So if the last line is bad and
+has no newline, all of it is skipped, with a warning on standard error, and the report and exit code
+are those of the trace without it. Any other bad line is an error. **A cut name or size can go
+unnoticed,** since a last line that's still good is read as it stands: `alloc buf 4096` may have
+become `alloc buf 40`, or `free b12` a free of `b1`.
+
 A realloc is two events, wherever events are counted. First NEW is allocated, while OLD's block is
 still held, and then OLD's block is freed, even if the heap was too full for NEW. No block is
 resized where it is. OLD has to be allocated, and NEW mustn't be, unless it's the same name, which
@@ -120,6 +126,7 @@ the plain search takes over. src/jobs.stet is the place to start reading.
 
 - A file isn't kept in memory. The lines of the result and of the places are read from it again, so
   leave it as it is until the command ends. What comes through a pipe is kept whole.
+- If an unfinished line is skipped, the rest of the trace is read again, which can double the time.
 - Allocs and frees are read fastest if they have single spaces, no comment and a name of at most 16
   bytes. With one line in twenty a realloc, a run usually takes under a tenth longer than with an
   alloc line and a free line for each, and about the same memory.

@@ -10,10 +10,10 @@ import system
 import ./blockers { Listing }
 import ./contents { Changed }
 import ./free_list { Alignment, Fit, Policy }
-import ./jobs { Job, Tuning }
+import ./jobs { Answer, Job, Tuning }
 import ./judges { Pace }
 import ./report { Report }
-import ./sources
+import ./sources { Source }
 import ./traces { BadLine }
 
 // Shrinks a trace that fails from scattered space. Each line of the trace is `alloc NAME SIZE`,
@@ -81,8 +81,7 @@ fn main() -> u8 {
     place_count: options.blockers.most,
   }
 
-  tuning = Tuning { pace: Pace { cores: cores.count() } }
-  answer = job.answer(sources.open(options.file?.path()), tuning) catch e {
+  answer = run(job, sources.open(options.file?.path())) catch e {
     return complain(exit_bad_input, match e {
       io.Error(unread) => "{unread}"
       BadLine(bad) => "line {bad.line}: {bad.problem.message}"
@@ -96,6 +95,23 @@ fn main() -> u8 {
   }
 }
 
+// If a bad line has no newline, the job starts again without it, so no part of it can count.
+fn run(job: Job, take source: Source) -> Answer {
+  claim before Source.first_bytes(_, _) { warn_of_skipping called }
+  claim warn_of_skipping.calls.size <= 1
+
+  tuning = Tuning { pace: Pace { cores: cores.count() } }
+  job.answer(source, tuning) catch BadLine(bad) {
+    start = source.start_if_unfinished(bad.line, tuning.piece_size) else fail bad
+    warn_of_skipping(bad)
+    job.answer(source.first_bytes(start), tuning)
+  }
+}
+
+fn warn_of_skipping(bad: BadLine) {
+  say("line {bad.line} is unfinished, and was skipped: {bad.problem.message}")
+}
+
 fn print(report: Report, listing: Listing) -> u8 {
   io.with_stdout(add => report.write(listing, text => add(text))) catch e {
     return complain(exit_lost_output, "the output is incomplete: {e}")
@@ -105,5 +121,8 @@ fn print(report: Report, listing: Listing) -> u8 {
 }
 
 fn complain(exit_code: u8, message: Str) -> u8 {
-  io.report(exit_code, "shrink-trace: {system.unquoted_line(message)}")
+  say(message)
+  exit_code
 }
+
+fn say(message: Str) { Log.line("shrink-trace: {system.unquoted_line(message)}") }

@@ -89,7 +89,7 @@ test "a long trace is read in pieces, from a file or a pipe" with scenarios {
     expect printed.stdout.starts_with("# Line 24004 is the first")
     expect printed.stdout.contains("# Cut from 48,004 events to 4, by ")
     expect run_command("--region 200", input: filler + pinned + filler) == printed
-    expect run_command("--region 200", input: "{pinned}{filler}free a") == CommandResult {
+    expect run_command("--region 200", input: "{pinned}{filler}free a\n") == CommandResult {
       exit_code: 2,
       stderr: "shrink-trace: line 24005: no allocated block has this name\n",
     }
@@ -105,7 +105,7 @@ test "a long trace's block is freed however far past the failure" with scenarios
     printed = run_command("long --region 200 --blockers 2")
     expect printed.stdout.contains(place)
     expect run_command("--region 200 --blockers 2", input: input) == printed
-    expect run_command("--region 200 --blockers 2", input: "{input}\nfree b") == CommandResult {
+    expect run_command("--region 200 --blockers 2", input: "{input}\nfree b\n") == CommandResult {
       exit_code: 2,
       stderr: "shrink-trace: line 48010: no allocated block has this name\n",
     }

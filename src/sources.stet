@@ -29,6 +29,35 @@ pub fn Source.size(self) -> Size {
   }
 }
 
+// Leaves out all but the text's first bytes.
+pub fn Source.first_bytes(take self, size: Size) -> Source {
+  require size <= @size()
+
+  match take self {
+    :file(file, _) => :file(file, size)
+    :memory(bytes) => {
+      var kept = bytes
+      kept.truncate(size)
+      :memory(kept)
+    }
+  }
+}
+
+// Returns where one of the text's lines starts, or none if it ends with a newline.
+pub fn Source.start_if_unfinished(self, line: Size, piece_size: Size) -> Size? {
+  var buffer = List<u8>(), finished = 0, start = 0
+  for from in 0..@size() by piece_size {
+    @with_lines(from, piece_size, edit buffer, text => {
+      finished += text.count(byte => byte == '\n')
+      if text.find_last('\n') is some(at) { start += at + 1 }
+    })
+
+    if finished >= line { return none }
+  }
+
+  start
+}
+
 pub fn Source.with_all<T: Owned, E>(self, f: fn([u8]) -> T fails E) -> T {
   match self {
     :file(file, size) => f(file.read_exact(0, size) else fail file.error(:changed))
