@@ -340,41 +340,63 @@ test "ten events from delta debugging are few enough" with scenarios {
   })
 }
 
-test "a request for the smallest block gets what delta debugging leaves" with scenarios {
-  stdout = """
+test "the smallest block gets a few events, where delta debugging leaves 11" with scenarios {
+  account = """
     # Line 26 is the first request refused from scattered space: alloc b19 1
     # It needs 16 bytes. The heap has 24 free, but in 3 pieces, and the largest is 8.
     #
     #   0 |#################+.##########-+###############+.| 304
     #     (# all used, + half or more, - less than half, . all free)
-    #
-    # Cut from 33 events to 11, by 213 replays of 1,736 events in all.
-    # Without any one of these lifetimes, the failure disappears.
-    # These blocks show the pattern, but may not be the ones in your heap's way. See --blockers.
-    # Settings: --region 88 --fit first --align 8 --header 8
-    #
-    #              0       16       32       48  56  64       80   88
-    alloc b1 1   # [= b1 =].................. 72 ..................  line 2, was 2
-    alloc b4 17  # [= b1 =][====== b4 ======]......... 40 .........  line 5
-    alloc b5 1   # [= b1 =][====== b4 ======][= b5 =]..... 24 .....  line 6, was 7
-    alloc b6 1   # [= b1 =][====== b4 ======][= b5 =][= b6 ==]. 8 .  line 7, was 18
-    free b1      # .. 16 ..[====== b4 ======][= b5 =][= b6 ==]. 8 .  line 11
-    free b4      # ........... 48 ...........[= b5 =][= b6 ==]. 8 .  line 13
-    free b5      # ............... 64 ...............[= b6 ==]. 8 .  line 14
-    alloc b10 1  # [ b10 =]........... 48 ...........[= b6 ==]. 8 .  line 17, was 6
-    alloc b11 1  # [ b10 =][= b11 =]...... 32 .......[= b6 ==]. 8 .  line 18, was 8
-    alloc b12 9  # [ b10 =][= b11 =][=== b12 ===] 8 .[= b6 ==]. 8 .  line 19, was 12
-    alloc b19 1  # [ b10 =][= b11 =][=== b12 ===] 8 .[= b6 ==]. 8 .  line 26
-    #              [ b19 =] fits nowhere
-    #
-    # It needs 16 bytes. The heap has 16 free, but in 2 pieces, and the largest is 8.
 
     """
   input = batches(2, 10, 3, i => 1 + i * i % 19)
-  with_tool(() => {
-    expect run_command("--region 304 --align 8 --header 8 --fit first", input: input)
-      == CommandResult { stdout }
-  })
+  expect_few_events("--region 304 --align 8 --header 8 --fit first", input, account)
+}
+
+test "the smallest block gets a few events, where delta debugging leaves 13" with scenarios {
+  input = """
+    alloc b0 1
+    alloc b1 1
+    alloc b2 1
+    alloc b3 1
+    alloc b4 1
+    alloc b5 1
+    free b1
+    free b2
+    free b3
+    free b4
+    alloc b6 1
+    alloc b7 1
+    alloc b8 1
+    alloc b9 1
+    alloc b10 3
+    alloc b11 1
+    free b6
+    free b7
+    free b8
+    free b9
+    free b10
+    free b11
+    alloc b12 1
+    alloc b13 1
+    alloc b14 6
+    alloc b15 1
+    alloc b16 1
+    alloc b17 1
+    free b12
+    free b13
+    free b16
+
+    """
+  account = """
+    # Line 28 is the first request refused from scattered space: alloc b17 1
+    # It needs 17 bytes. The heap has 28 free, but in 2 pieces, and the largest is 16.
+    #
+    #   0 |#######################-...################.....| 152
+    #     (# all used, + half or more, - less than half, . all free)
+
+    """
+  expect_few_events("--fit worst --align 1 --header 16 --region 152", input, account)
 }
 
 test "a small budget that runs out gets the shortest trace so far" with scenarios {

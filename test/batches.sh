@@ -44,6 +44,15 @@ check --region 248464 --budget 14975001
 batches 10 20000 50
 check --region 471584 --fit best
 
+# The refused request takes the smallest block.
+awk 'BEGIN {
+    for (first = 0; first < 499998; first += 166666) {
+      for (i = first; i < first + 166666; i++) print "alloc b" i, (i % 10000 ? 8 : 16)
+      for (i = first; i < first + 166666; i++) if (i % 10000) print "free b" i
+    }
+  }' > trace
+check --region 2667695 --fit best --header 8
+
 # Ten million events, in a region that's one byte less than the heap reaches.
 batches 50 100000 100
 "$PROGRAM" trace --region 1G 2> out || true
