@@ -4,7 +4,8 @@ import system { FakeDisk }
 import ./failures { Failure }
 import ./holes { Span }
 import ./model {
-  PlainHeap, fails_as_stated, policy_from, random_batch_failure, random_events, random_failure,
+  PlainHeap, expect_minimal, fails_as_stated, policy_from, random_batch_failure, random_events,
+  random_failure, has_either_shape, random_smallest_failure,
 }
 import ./recording { lines_of, lines_with_reallocs }
 import ./traces { Event }
@@ -54,6 +55,20 @@ test "batches come down to a few events, unless the request takes the smallest b
   if given.need() > (1 + given.policy.header).round_up(given.policy.alignment) {
     expect traces.parse(report.short_trace).events.size <= 10
   }
+}
+
+test "the smallest block gets a few events if the trace has either shape" (seed: u64) {
+  var rng = random.new(seed)
+  given = random_smallest_failure(edit rng, blocks_each: 3 + rng.below(30))
+  if not has_either_shape(given) { return }
+  base_allowance = [0, rng.below(5000), 10_000_000][rng.below(3)]
+  job = Job { policy: given.policy, region: given.region, base_allowance }
+  text = lines_with_reallocs(given.events, edit rng).join("\n")
+  tuning = Tuning { piece_size: [50, text.size][rng.below(2)], few_blocks: rng.below(20) }
+  printed = written(job.answer(:memory(copy text.bytes), tuning))
+  events = traces.parse(printed).events
+  expect events.size <= 10 and printed.contains("# Without any one of these lifetimes")
+  expect_minimal(Failure { policy: job.policy, region: printed_region(printed), events })
 }
 
 test "both paths agree on reallocs, whichever of their events are kept" (seed: u64) {
@@ -166,7 +181,7 @@ test "the refused block is to scale, unless it then looks as if it fits" (seed: 
     if at % 2 == 0 { widest = max(widest, part.size) }
   }
 
-  region = printed.cut_text("--region ").1?.cut(' ').0.to_int() else panic("no region")
+  region = printed_region(printed)
   to_scale = Failure { ..given, events: traces.parse(printed).events }.need() * 48 / region
   drawn = refused.trim_prefix("#").trim_suffix("fits nowhere").trim().size
   expect drawn > widest
@@ -250,8 +265,8 @@ test "the short trace replays as the given lines' events, whatever names they sh
     job.answer(:memory(copy text.bytes), Tuning { piece_size: [99, text.size][rng.below(2)] })
   :report(report, _) = answer else panic("it fails")
   short = traces.parse(report.short_trace)
-  region = report.short_trace.cut_text("--region ").1?.cut(' ').0.to_int() else panic("no region")
-  expect fails_as_stated(Failure { policy: job.policy, region: Size(region), events: short.events })
+  region = printed_region(report.short_trace)
+  expect fails_as_stated(Failure { policy: job.policy, region, events: short.events })
 
   // Each block's lines are one lifetime's, and it keeps its name or says where it's from.
   (given, printed) = (traces.parse(text).origins, report.short_trace.lines())
@@ -261,6 +276,10 @@ test "the short trace replays as the given lines' events, whatever names they sh
     expect shown.name == origin.name or shown.name == "{origin.name}@{line}"
     if shown.free_line is some(at) { expect origin.free_line == cited_line(printed[at - 1]) }
   }
+}
+
+fn printed_region(printed: Str) -> Size {
+  Size(printed.cut_text("--region ").1?.cut(' ').0.to_int() else panic("no region"))
 }
 
 fn cited_line(printed: Str) -> Size {

@@ -169,3 +169,56 @@ pub fn random_batch_failure(edit rng: random.Rng, blocks_each: Size) -> Failure 
     }
   }
 }
+
+// Draws traces until a region refuses a request for the smallest block from scattered space, and no
+// request before it. Some have few larger blocks, and some have blocks of 0 bytes.
+pub fn random_smallest_failure(edit rng: random.Rng, blocks_each: Size) -> Failure {
+  loop {
+    policy = Policy { ..policy_from(edit rng), header: [16, 19][rng.below(2)] }
+    var events = if rng.below(2) == 0 {
+      random_batches(edit rng, blocks_each, max_size: 3 * policy.alignment)
+    } else {
+      random_events(edit rng, count: 4 * blocks_each, max_size: 3 * policy.alignment)
+    }
+
+    rarity = 1 + rng.below(8)
+    for edit event in events {
+      if event.action is :alloc(_) and rng.below(rarity) > 0 { event.action = :alloc(1) }
+    }
+
+    region = max(failures.scan(events, policy, 1 << 40).heap.peak - 1 - rng.below(8), 0)
+    if refusals(events, policy, region) is [(at, :scattered), ..] {
+      failure = Failure { policy, region, events: events[..at + 1] }
+      if not is_larger(failure.request(), policy) { return failure }
+    }
+  }
+}
+
+pub fn is_larger(request: Event, policy: Policy) -> Bool {
+  smallest = (1 + policy.header).round_up(policy.alignment)
+  request.action is :alloc(size) and Int(size) + policy.header > smallest
+}
+
+// The places of a block's request and of its free.
+type Lifetime { start: Size, end: Size?, is_larger: Bool }
+
+// Tests for the two shapes that README.md gives, among the blocks of at least this size.
+pub fn has_either_shape(failure: Failure, least_size: u64 = 1) -> Bool {
+  var lives = List<Lifetime>()
+  for start, event in failure.events {
+    if event.action is :alloc(size) and size >= least_size {
+      end = failure.events.find(Event { block: event.block, action: :free })
+      lives.push(Lifetime { start, end, is_larger: is_larger(event, failure.policy) })
+    }
+  }
+
+  if lives.pop()?.start != failure.events.size - 1 { return false }
+  staying = lives.filter(life => life.end is none)
+  staying.any(first => staying.any(second => {
+    freed = lives.filter(life => {
+      life.end is some(end) and life.start < first.start < end < second.start
+    })
+
+    freed.any(life => life.is_larger) or (freed.size >= 2 and second.is_larger)
+  }))
+}
