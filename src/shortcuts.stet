@@ -142,13 +142,13 @@ pub fn pick_in_log(log: Log, blocks: Selection) -> Picks? {
   none
 }
 
-fn size_of(request: Event) -> u64 {
+pub fn size_of(request: Event) -> u64 {
   :alloc(size) = request.action else panic("it's a request")
   size
 }
 
-fn resized(request: Event, size: u64) -> Event { Event { ..request, action: :alloc(size) } }
+pub fn resized(request: Event, size: u64) -> Event { Event { ..request, action: :alloc(size) } }
 
-fn footprint(policy: Policy, size: u64) -> Size {
+pub fn footprint(policy: Policy, size: u64) -> Size {
   policy.footprint(size) else panic("it's no larger than a block that the heap had room for")
 }
