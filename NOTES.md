@@ -14,8 +14,8 @@ None.
    region.
 6. A replay from a checkpoint ends just as a replay from the start would.
 7. The search never does more work than the budget that I gave it, which is never raised.
-8. If the refused request takes a larger block than a 1-byte request would, and I'm not told that
-   the budget ran out, I get at most 10 events.
+8. Unless I'm told that the budget ran out, I get at most 10 events if the refused request takes a
+   larger block than a 1-byte request would, or if my trace has either shape that README.md gives.
 9. If I free one place's blocks just before the refused request, it's served, and no set of held
    blocks with fewer bytes than place 1 would do that.
 10. Each listed block is one of mine that's held at that moment, with its true address and lines.
@@ -32,12 +32,16 @@ None.
 - The allowance counts every event in the trace, including those after the failure and those that
   were passed over.
 - With no `--budget`, the budget is 500,000,000 or twice the allowance, whichever is more. That's so
-  even if the request is too small for the shortcut.
-- The shortcut picks from the lifetimes that delta debugging had left before it cut any size. It
-  takes the newest freed block during whose lifetime a block that stays was allocated, and the first
-  such block. It always ends at my original request.
-- Checking the shortcut counts as 3 replays of 9 events in all. If the budget can't pay for those, I
-  still get its four events, and am told that the budget ran out.
+  even if the trace has no shortcut.
+- For a larger request, the shortcut picks from the lifetimes that delta debugging had left before
+  it cut any size. It takes the newest freed block during whose lifetime a block that stays was
+  allocated, and the first such block.
+- For the smallest block, it picks from my whole trace. It takes the shape whose oldest block is the
+  newest, and if that starts both, the shorter. Its last block is the newest that would do.
+- A request for 0 bytes counts in a shape only if it takes as much as one for 1 byte would.
+- A shortcut always ends at my original request. Checking it counts as 3 replays of 9 events in all,
+  or 4 of 16 if it has five events, or 5 of 29 if it has seven. If the budget can't pay for those, I
+  still get its events, and am told that the budget ran out.
 - A request that's refused because the heap is really full is passed over, as if malloc had returned
   NULL, and so is its free. The report counts those.
 - The whole trace is checked, so a bad line is an error even if it comes after the failure. A free
@@ -71,7 +75,7 @@ None.
   whatever the budget, and even if the short trace moves to an earlier request.
 - Place 1 has the fewest bytes, then the fewest blocks, and then the lowest address. Each later one
   is chosen in the same way from the blocks in no earlier place, whose blocks are still held.
-- A request that was passed over isn't a block, so it's in no place.
+- A request that was passed over isn't a block, so it's in no place or shape.
 - `--blockers` takes any whole number, however large. If there are fewer places, I get them all.
 - In a place, line numbers and asked sizes have no commas. Other numbers do, as in "Place 1,000".
 - On ten million events, `--blockers 5` takes at most twice the time and memory of a run without it.

@@ -13,6 +13,7 @@ import ./report { Original, Report }
 import ./shortcuts
 import ./shrink { Limits, resume, shrink, stop }
 import ./sightings { Sightings }
+import ./slivers { Spare }
 import ./sources { Source }
 import ./thinning { Settings, thin }
 import ./traces
@@ -72,12 +73,13 @@ spec fn Job.budget_for(self, event_count: Size) -> Int {
 }
 
 // `need` is the bytes that the refused request would take up.
-fn Job.limits(self, need: Size, event_count: Size) -> Limits {
+fn Job.limits(self, need: Size, event_count: Size, has_spare: Bool = false) -> Limits {
   claim result.budget == @budget_for(event_count)
 
   allowance = @base_allowance + allowance_per_event * event_count
   budget = @budget else max(least_default_budget, 2 * allowance)
-  if shortcuts.is_open_to(@policy, need) { Limits { budget, allowance } } else { Limits { budget } }
+  has_shortcut = has_spare or shortcuts.is_open_to(@policy, need)
+  if has_shortcut { Limits { budget, allowance } } else { Limits { budget } }
 }
 
 fn Job.answer_plainly(self, text: [u8]) -> Answer {
@@ -94,7 +96,9 @@ fn Job.answer_plainly(self, text: [u8]) -> Answer {
   }
 
   listing = blockers.in_trace(trace, scan, failure, @place_count)
-  shrunk = shrink(failure, @limits(original.need, original.event_count))
+  spare = slivers.pick(failure).map(picks => Spare(failure, picks))
+  limits = @limits(original.need, original.event_count, has_spare: spare is not none)
+  shrunk = shrink(failure, limits, spare)
   proof cuts.in_turn(shrunk.failure.events, failure.events, trace.events)
   :report(report.whole(trace, original, shrunk), listing)
 }
@@ -108,7 +112,8 @@ fn Job.answer_quickly(self, source: Source, tuning: Tuning) -> Answer {
   need = first.request.need * @policy.alignment
   free_pieces = first.free_pieces
   event_count = contents.event_count()
-  limits = @limits(need, event_count)
+  picks = slivers.pick_in_log(first, @policy)
+  limits = @limits(need, event_count, has_spare: picks is not none)
   settings = Settings {
     policy: @policy,
     region: @region,
@@ -120,23 +125,46 @@ fn Job.answer_quickly(self, source: Source, tuning: Tuning) -> Answer {
   sightings = sequel.map(later => Sightings(first, later, @policy.alignment, @region, @place_count))
   thinned = thin(first, settings)
 
-  // The log has no names or exact sizes, so the lines that are left are read again.
-  excerpt = contents.excerpt(source, thinned.events)
+  // The log has no names or exact sizes, so the lines that are left are read again, and with them
+  // any picks that were dropped.
+  var places = take thinned.events
+  dropped = merge(edit places, picks else [])
+  excerpt = contents.excerpt(source, places)
   var trace = traces.parse(excerpt.text, excerpt.parts) catch _ {
     panic("whole lifetimes make a trace")
   }
 
   trace.renumber_lines(excerpt.line_numbers)
 
-  failure = Failure { policy: @policy, region: thinned.region, events: trace.events }
+  var failure = Failure { policy: @policy, region: @region, events: trace.events }
+  spare = picks.map(picked => Spare(failure, picked.map(place => rank(places, place))))
+  blocks: List<Int> = dropped.map(at => trace.events[at].block)
+  failure.events.retain(event => not blocks.has(event.block))
+  failure.region = thinned.region
+
   request = failure.request().block
   shrunk = if thinned.is_out_of_budget {
-    stop(failure, thinned.begun.work, limits)
+    stop(failure, thinned.begun.work, limits, spare)
   } else {
-    resume(failure, thinned.begun, limits)
+    resume(failure, thinned.begun, limits, spare)
   }
 
   original = Original { event_count, request, need, region: @region, free_pieces, full_count }
   listing = if take sightings is some(seen) { seen.look_up(contents, source) } else { Listing {} }
   :report(report.whole(trace, original, shrunk), listing)
 }
+
+// Both lists are in order. Returns where it put those that weren't there already.
+fn merge(edit places: List<Size>, others: [Size]) -> List<Size> {
+  var added = List<Size>()
+  for place in others {
+    at = rank(places, place)
+    if places.get(at) == place { continue }
+    places.insert(at, place)
+    added.push(at)
+  }
+
+  added
+}
+
+fn rank(places: [Size], place: Size) -> Size { places.partition_point(other => other < place) }

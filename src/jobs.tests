@@ -71,6 +71,46 @@ test "the smallest block gets a few events if the trace has either shape" (seed:
   expect_minimal(Failure { policy: job.policy, region: printed_region(printed), events })
 }
 
+// The allowance and the budget are drawn near the work that delta debugging needs.
+test "a spare changes only a search that's stuck, and does so alike on both paths" (seed: u64) {
+  var rng = random.new(seed)
+  given = random_smallest_failure(edit rng, blocks_each: 3 + rng.below(20))
+  var lines = lines_with_reallocs(given.events, edit rng)
+  lines.insert(rng.below(lines.size), "alloc no {1 << 60}")
+  text = lines.join("\n")
+  least_allowance = 10 * (given.events.size + 1)
+  needed = shrink(given, Limits { budget: 1_000_000_000 }).work.spent
+  base_allowance =
+    max([0, rng.below(needed), needed - 1, needed][rng.below(4)] - least_allowance, 0)
+  allowance = base_allowance + least_allowance
+  tuning = Tuning { piece_size: 1 + rng.below(500), few_blocks: rng.below(20) }
+  for budget in [rng.below(allowance), allowance, allowance + 1, 2 * allowance, 1_000_000_000] {
+    job = Job { policy: given.policy, region: given.region, budget, base_allowance }
+    printed = written(job.answer_plainly(text))
+    expect written(job.answer_quickly(:memory(copy text.bytes), tuning)) == printed
+
+    alone = shrink(given, Limits { budget })
+    (count, work) = (traces.parse(printed).events.size, printed_work(printed))
+    is_soon_short = alone.work.spent <= allowance and alone.failure.events.size <= 10
+    is_stuck = if alone.is_minimal { not is_soon_short } else { budget > allowance }
+    if is_stuck and slivers.pick(given) is not none {
+      expect count <= 10 and work <= min(budget, 2 * allowance)
+      expect budget < allowance + 29 or not printed.contains("# The budget ran out")
+    } else {
+      expect (count, work) == (alone.failure.events.size, alone.work.spent)
+    }
+  }
+}
+
+// Only one block is held when the pin comes, and it isn't larger.
+test "with neither shape, delta debugging goes on past the allowance" {
+  text = "alloc a 1\nalloc b 1\nfree a\nalloc pin 99\nfree b\nalloc filler 16\nalloc last 8"
+  policy = Policy { fit: :first, alignment: 8, header: 8 }
+  job = Job { policy, region: 152, base_allowance: 0 }
+  printed = written(job.answer(:memory(copy text.bytes), Tuning { piece_size: each(9, 999) }))
+  expect printed_work(printed) > 2 * 70 and printed.contains("# Without any one")
+}
+
 test "both paths agree on reallocs, whichever of their events are kept" (seed: u64) {
   var rng = random.new(seed)
   given = if rng.below(2) == 0 {
@@ -280,6 +320,11 @@ test "the short trace replays as the given lines' events, whatever names they sh
 
 fn printed_region(printed: Str) -> Size {
   Size(printed.cut_text("--region ").1?.cut(' ').0.to_int() else panic("no region"))
+}
+
+fn printed_work(printed: Str) -> Size {
+  digits = printed.cut_text("# Cut from ").1?.cut_text(" of ").1?.cut(' ').0 else panic("no work")
+  Size(digits.replace(",", "").to_int() else panic("it's a number"))
 }
 
 fn cited_line(printed: Str) -> Size {

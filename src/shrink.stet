@@ -6,6 +6,7 @@ import ./lifetimes { frees_only_allocated }
 import ./outcomes { fails_at_end, is_all_served, without_lifetime }
 import ./replay { Refusal, Replayer, replayed }
 import ./shortcuts { shortcut }
+import ./slivers { Spare }
 
 // Work is counted in replayed events and not in time, so that a run can be repeated exactly.
 pub type Work {
@@ -33,7 +34,7 @@ spec fn costs_at_most(cost: Int, before: Work, after: Work, has_run_out: Bool) -
   after.spent <= before.spent + cost and (not has_run_out or before.spent + cost > before.budget)
 }
 
-// Twice the least allowance leaves room to check the shortcut.
+// Twice the least allowance leaves room to check a shortcut of four events.
 pub type Allowance = Size where it >= 20
 
 // Delta debugging gives way to the shortcut if it would do more work than its allowance, or if it
@@ -64,8 +65,14 @@ pub spec fn Shrunk.keeps_to(self, limits: Limits) -> Bool {
     }
 }
 
-pub fn shrink(take failure: Failure, limits: Limits) -> Shrunk {
+pub spec fn Shrunk.comes_from(self, failure: Failure, spare: Spare?) -> Bool {
+  @failure.is_cut_from(failure) or (spare is some(given) and @failure.is_cut_from(given.failure))
+}
+
+// If there's a spare, that's the shortcut.
+pub fn shrink(take failure: Failure, limits: Limits, spare: Spare? = none) -> Shrunk {
   proved require frees_only_allocated(failure.events)
+  proved require if spare is some(given) { given.failure.is_cut_from(failure) }
   claim frees_only_allocated(result.failure.events)
   claim if failure.is_real() { result.failure.is_real() }
   claim if result.is_minimal { result.failure.is_real() and result.failure.is_minimal() }
@@ -79,26 +86,26 @@ pub fn shrink(take failure: Failure, limits: Limits) -> Shrunk {
     work: Work(limits.first_budget()),
   }
 
-  resume(failure, begun, limits)
+  resume(failure, begun, limits, spare)
 }
 
 // A search that has been dropping lifetimes, and is about to start a pass.
 pub data Begun { given_region: Size, portion_count: Size, work: Work }
 
-pub fn resume(take failure: Failure, begun: Begun, limits: Limits) -> Shrunk {
+pub fn resume(take failure: Failure, begun: Begun, limits: Limits, spare: Spare?) -> Shrunk {
   require failure.region <= begun.given_region
   proved require frees_only_allocated(failure.events), begun.work.budget == limits.first_budget()
   claim frees_only_allocated(result.failure.events)
   claim if failure.is_real() { result.failure.is_real() }
   claim if result.is_minimal { result.failure.is_real() and result.failure.is_minimal() }
   claim result.is_minimal or Work.pay_for_replay failed _
-  claim result.failure.is_cut_from(Failure { ..failure, region: begun.given_region })
+  claim result.comes_from(Failure { ..failure, region: begun.given_region }, spare)
   claim begun.work.spent + replayed() <= result.work.spent and result.keeps_to(limits)
 
   spec given = failure
   var search = Search(failure, begun.given_region, begun.work)
   _ = search.drop_lifetimes(begun.portion_count) catch _ {
-    return stop(search.replayer.failure, search.work, limits)
+    return stop(search.replayer.failure, search.work, limits, spare)
   }
 
   // The shortcut needs the original request at its full size, which the rest may not leave.
@@ -115,39 +122,45 @@ pub fn resume(take failure: Failure, begun: Begun, limits: Limits) -> Shrunk {
     return Shrunk { failure: search.replayer.failure, is_minimal, work: search.work }
   }
 
-  short = take_shortcut(unreduced, search.work, limits)
+  short = take_shortcut(unreduced, search.work, limits, spare)
   proof cuts.in_turn(short.failure.events, unreduced.events, given.events)
   short
 }
 
 // Ends a search whose first budget ran out before any size was reduced.
-pub fn stop(take failure: Failure, work: Work, limits: Limits) -> Shrunk {
+pub fn stop(take failure: Failure, work: Work, limits: Limits, spare: Spare?) -> Shrunk {
   proved require frees_only_allocated(failure.events), work.budget == limits.first_budget()
-  claim frees_only_allocated(result.failure.events) and result.failure.is_cut_from(failure)
+  claim frees_only_allocated(result.failure.events) and result.comes_from(failure, spare)
   claim if failure.is_real() { result.failure.is_real() }
   claim if result.is_minimal { result.failure.is_real() and result.failure.is_minimal() }
   claim work.spent + replayed() <= result.work.spent and result.keeps_to(limits)
 
   proof cuts.by_resizing(failure.events, failure.events)
-  if limits.has_reserve() { return take_shortcut(failure, work, limits) }
+  if limits.has_reserve() { return take_shortcut(failure, work, limits, spare) }
   Shrunk { failure, is_minimal: false, work }
 }
 
 // Replays the shortcut, and then the shortcut without each lifetime, with all the budget that's
 // left.
-fn take_shortcut(failure: Failure, work: Work, limits: Limits) -> Shrunk {
+fn take_shortcut(failure: Failure, work: Work, limits: Limits, spare: Spare?) -> Shrunk {
   proved require frees_only_allocated(failure.events)
   proved require limits.allowance is not none, work.budget == limits.first_budget()
-  claim frees_only_allocated(result.failure.events) and result.failure.is_cut_from(failure)
+  claim frees_only_allocated(result.failure.events) and result.comes_from(failure, spare)
   claim result.failure.is_real()
   claim if result.is_minimal { result.failure.is_minimal() } else { Work.pay_for_replay failed _ }
   claim work.spent + replayed() <= result.work.spent and result.keeps_to(limits)
 
-  var search = Search(shortcut(failure), failure.region, Work { ..work, budget: limits.budget })
+  short = spare?.failure else shortcut(failure)
+  most_work = short.events.size * (short.events.size + 1)
+  if limits.allowance is some(allowance) and most_work > allowance {
+    panic("an allowance of ten for each event is enough to check a spare")
+  }
+
+  var search = Search(short, short.region, Work { ..work, budget: limits.budget })
   var is_minimal = true
   {
     search.reduce_region()
-    if search.move_to_earlier_request() { panic("the shortcut needs both its lifetimes") }
+    if search.move_to_earlier_request() { panic("the shortcut needs all its lifetimes") }
   } catch _ {
     is_minimal = false
   }

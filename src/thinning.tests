@@ -47,8 +47,8 @@ test "a search that stops for the shortcut hands on only four events" (seed: u64
 fn finished(given: Failure, thinned: Thinned, limits: Limits) -> Shrunk {
   events = thinned.events.map(at => given.events[at])
   failure = Failure { policy: given.policy, region: thinned.region, events }
-  if not thinned.is_out_of_budget { return resume(failure, thinned.begun, limits) }
-  stop(failure, thinned.begun.work, limits)
+  if not thinned.is_out_of_budget { return resume(failure, thinned.begun, limits, spare: none) }
+  stop(failure, thinned.begun.work, limits, spare: none)
 }
 
 // The budget counts only a candidate's own events, but its replay goes past all that's between
