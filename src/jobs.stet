@@ -8,6 +8,7 @@ import ./failures { Failure }
 import ./free_list { Policy }
 import ./intake { Intake }
 import ./judges { Pace }
+import ./lifetimes
 import ./placing { TooLarge }
 import ./report { Original, Report }
 import ./shortcuts
@@ -46,11 +47,13 @@ pub fn Job.answer(self, source: Source, tuning: Tuning = Tuning {}) -> Answer {
       and shrunk.failure.region <= @region
   }
 
-  // Unless the request took the smallest block, a few events come soon, or else a budget that was
-  // given ran out.
+  // For a larger request, or if there are picks for the smallest, a few events come soon, or else a
+  // budget that was given ran out.
   claim before report.whole(_, original, shrunk) {
     most_work = 2 * (@base_allowance + 10 * original.event_count)
-    if original.need > @policy.need(1) {
+    if original.need > @policy.need(1)
+        or slivers.pick returned some(_)
+        or slivers.pick_in_log returned some(_) {
       shrunk.work.spent <= most_work
         and if shrunk.is_minimal {
           shrunk.failure.events.size <= 10
@@ -141,12 +144,21 @@ fn Job.answer_quickly(self, source: Source, tuning: Tuning) -> Answer {
   blocks: List<Int> = dropped.map(at => trace.events[at].block)
   failure.events.retain(event => not blocks.has(event.block))
   failure.region = thinned.region
+  proof lifetimes.dropping_is_safe(trace.events, 0, block => not blocks.has(block))
+  proof cuts.by_dropping(trace.events, 0, block => not blocks.has(block))
+  spec thinned_events = failure.events
 
   request = failure.request().block
   shrunk = if thinned.is_out_of_budget {
     stop(failure, thinned.begun.work, limits, spare)
   } else {
     resume(failure, thinned.begun, limits, spare)
+  }
+
+  proof if spare is some(given) and shrunk.failure.is_cut_from(given.failure) {
+    cuts.in_turn(shrunk.failure.events, given.failure.events, trace.events)
+  } else {
+    cuts.in_turn(shrunk.failure.events, thinned_events, trace.events)
   }
 
   original = Original { event_count, request, need, region: @region, free_pieces, full_count }

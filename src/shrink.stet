@@ -86,7 +86,13 @@ pub fn shrink(take failure: Failure, limits: Limits, spare: Spare? = none) -> Sh
     work: Work(limits.first_budget()),
   }
 
-  resume(failure, begun, limits, spare)
+  spec whole = failure.events
+  shrunk = resume(failure, begun, limits, spare)
+  proof if spare is some(given) and shrunk.failure.is_cut_from(given.failure) {
+    cuts.in_turn(shrunk.failure.events, given.failure.events, whole)
+  }
+
+  shrunk
 }
 
 // A search that has been dropping lifetimes, and is about to start a pass.
@@ -123,7 +129,10 @@ pub fn resume(take failure: Failure, begun: Begun, limits: Limits, spare: Spare?
   }
 
   short = take_shortcut(unreduced, search.work, limits, spare)
-  proof cuts.in_turn(short.failure.events, unreduced.events, given.events)
+  proof if short.failure.is_cut_from(unreduced) {
+    cuts.in_turn(short.failure.events, unreduced.events, given.events)
+  }
+
   short
 }
 
@@ -165,7 +174,10 @@ fn take_shortcut(failure: Failure, work: Work, limits: Limits, spare: Spare?) ->
     is_minimal = false
   }
 
-  proof cuts.in_turn(search.replayer.failure.events, search.first.events, failure.events)
+  proof if spare is none {
+    cuts.in_turn(search.replayer.failure.events, search.first.events, failure.events)
+  }
+
   Shrunk { failure: search.replayer.failure, is_minimal, work: search.work }
 }
 

@@ -7,8 +7,11 @@
 import ./cuts
 import ./failures { Failure }
 import ./free_list { Policy }
+import ./holes { Span }
+import ./layouts
 import ./lifetimes { frees_only_allocated }
 import ./logs { Found }
+import ./outcomes { fails_at_end, outcome }
 import ./shortcuts { Picks, footprint, resized, size_of }
 import ./traces { Event }
 
@@ -89,7 +92,11 @@ pub fn pick_in_log(found: Found, policy: Policy) -> List<Size>? {
 }
 
 pub type Spare { pub readonly failure: Failure }
-  claim frees_only_allocated(@failure.events) and @failure.is_real() and @failure.events.size <= 7
+  claim is_spare(@failure)
+
+spec fn is_spare(failure: Failure) -> Bool {
+  frees_only_allocated(failure.events) and failure.is_real() and failure.events.size <= 7
+}
 
 // Gives the picked events and the request the least sizes and the least region in which they fail.
 pub fn Spare.new(whole: Failure, picks: [Size]) -> Spare {
@@ -103,6 +110,7 @@ pub fn Spare.new(whole: Failure, picks: [Size]) -> Spare {
   smallest = footprint(policy, 1)
   larger = u64(smallest - policy.header + 1)
   if footprint(policy, larger) >= 2 * smallest { panic("the heap had a sliver") }
+  proof lifetimes.dropping_is_safe(events, 0, block => blocks.has(block))
   short = if kept.size == 5 {
     with_one_freed(kept, policy, larger)
   } else {
@@ -110,10 +118,18 @@ pub fn Spare.new(whole: Failure, picks: [Size]) -> Spare {
   }
 
   if short.region > whole.region { panic("the region doesn't have to grow") }
+  proof {
+    cuts.by_dropping(events, 0, block => blocks.has(block))
+    cuts.in_turn(short.events, kept, events)
+  }
+
   Spare { failure: short }
 }
 
 fn with_one_freed(kept: [Event], policy: Policy, larger: u64) -> Failure {
+  proved require frees_only_allocated(kept), is_a_little_larger(larger, policy)
+  claim is_spare(result) and result.policy == policy and cuts.is_cut_from(result.events, kept)
+
   [freed, pin, free, filler, request] = kept else panic("the picks are three lifetimes")
   if free != free_of(freed) { panic("the oldest is freed") }
   events: List<Event> = [
@@ -123,10 +139,21 @@ fn with_one_freed(kept: [Event], policy: Policy, larger: u64) -> Failure {
     cut(filler, 1, policy),
     cut(request, 1, policy),
   ]
-  Failure { policy, region: 3 * footprint(policy, 1), events }
+
+  region: Size = 3 * footprint(policy, 1)
+  proof {
+    cuts.by_resizing(events, kept)
+    lifetimes.comes_in_turn(kept, 1)
+    one_leaves_a_sliver(events, policy, larger, region)
+  }
+
+  Failure { policy, region, events }
 }
 
 fn with_two_freed(kept: [Event], policy: Policy, larger: u64) -> Failure {
+  proved require frees_only_allocated(kept), is_a_little_larger(larger, policy)
+  claim is_spare(result) and result.policy == policy and cuts.is_cut_from(result.events, kept)
+
   [low, high, pin, sooner, later, filler, request] = kept else panic("the picks are four lifetimes")
   frees = (free_of(low), free_of(high))
   if frees != (sooner, later) and frees != (later, sooner) { panic("the oldest two are freed") }
@@ -139,7 +166,16 @@ fn with_two_freed(kept: [Event], policy: Policy, larger: u64) -> Failure {
     cut(filler, larger, policy),
     cut(request, 1, policy),
   ]
-  Failure { policy, region: 2 * footprint(policy, 1) + footprint(policy, larger), events }
+
+  region: Size = 2 * footprint(policy, 1) + footprint(policy, larger)
+  proof {
+    cuts.by_resizing(events, kept)
+    lifetimes.comes_in_turn(kept, 1)
+    lifetimes.comes_in_turn(kept, 2)
+    two_leave_a_sliver(events, policy, larger, region)
+  }
+
+  Failure { policy, region, events }
 }
 
 fn free_of(request: Event) -> Event { Event { ..request, action: :free } }
@@ -149,4 +185,91 @@ fn cut(request: Event, size: u64, policy: Policy) -> Event {
   least = min(size_of(request), size)
   if footprint(policy, least) != footprint(policy, size) { panic("no block has to grow") }
   resized(request, least)
+}
+
+spec fn is_a_little_larger(size: u64, policy: Policy) -> Bool {
+  policy.need(1) < policy.need(size) < 2 * policy.need(1)
+}
+
+// A free takes nothing.
+spec fn need_of(event: Event, policy: Policy) -> Int {
+  if event.action is :alloc(size) { policy.need(size) } else { 0 }
+}
+
+// The filler leaves the larger block's extra bytes, and the rest of the request's are on top.
+proof fn one_leaves_a_sliver(events: [Event], policy: Policy, larger: u64, region: Size) {
+  spec small = policy.need(1)
+  spec large = policy.need(larger)
+
+  require is_a_little_larger(larger, policy), region == 3 * small
+  require events.size == 5, events[0].block != events[1].block, events[2] == free_of(events[0])
+  require need_of(events[0], policy) == large, need_of(events[1], policy) == small
+  require need_of(events[3], policy) == small, need_of(events[4], policy) == small
+
+  claim fails_at_end(events, policy, region)
+
+  freed = Span { start: 0, size: Size(large) }
+  pin = Span { start: Size(large), size: Size(small) }
+  outcomes.takes_a_step(events, 0, policy, region)
+  prove outcome(events[..1], policy, region).blocks == [freed]
+  outcomes.takes_a_step(events, 1, policy, region)
+  layouts.starts_on_top([freed], policy.fit, small)
+  prove outcome(events[..2], policy, region).blocks == [freed, pin]
+  outcomes.takes_a_step(events, 2, policy, region)
+  prove outcome(events[..3], policy, region).blocks == [pin]
+  nearly_fills(events, pin, policy, region)
+}
+
+// The filler takes its extra bytes from the second freed block, and as many are free on top.
+proof fn two_leave_a_sliver(events: [Event], policy: Policy, larger: u64, region: Size) {
+  spec small = policy.need(1)
+  spec large = policy.need(larger)
+
+  require is_a_little_larger(larger, policy), region == 2 * small + large
+  require events.size == 7, events[0].block != events[1].block
+  require events[2].block != events[0].block, events[2].block != events[1].block
+  require (events[3] == free_of(events[0]) and events[4] == free_of(events[1]))
+    or (events[3] == free_of(events[1]) and events[4] == free_of(events[0]))
+  require every at in 0..3 { need_of(events[at], policy) == small }
+  require need_of(events[5], policy) == large, need_of(events[6], policy) == small
+
+  claim fails_at_end(events, policy, region)
+
+  low = Span { start: 0, size: Size(small) }
+  high = Span { ..low, start: Size(small) }
+  pin = Span { ..low, start: Size(2 * small) }
+  outcomes.takes_a_step(events, 0, policy, region)
+  prove outcome(events[..1], policy, region).blocks == [low]
+  outcomes.takes_a_step(events, 1, policy, region)
+  layouts.starts_on_top([low], policy.fit, small)
+  prove outcome(events[..2], policy, region).blocks == [low, high]
+  outcomes.takes_a_step(events, 2, policy, region)
+  layouts.starts_on_top([low, high], policy.fit, small)
+  prove outcome(events[..3], policy, region).blocks == [low, high, pin]
+  outcomes.takes_a_step(events, 3, policy, region)
+  left = if events[3] == free_of(events[0]) { high } else { low }
+  prove outcome(events[..4], policy, region).blocks == [left, pin]
+  outcomes.takes_a_step(events, 4, policy, region)
+  prove outcome(events[..5], policy, region).blocks == [pin]
+  nearly_fills(events, pin, policy, region)
+}
+
+// With only the pin left, the filler goes below it, and then the request fits on neither side.
+proof fn nearly_fills(events: [Event], pin: Span, policy: Policy, region: Size) {
+  require events.size >= 2, pin.size > 0
+
+  spec before = outcome(events[..events.size - 2], policy, region)
+  spec filled = need_of(events[events.size - 2], policy)
+
+  require before.blocks == [pin], before.refusals == 0
+  require need_of(events[events.size - 1], policy) == pin.size
+  require 0 < filled < pin.start < filled + pin.size, region == filled + 2 * pin.size
+
+  claim fails_at_end(events, policy, region)
+
+  filler = Span { start: 0, size: Size(filled) }
+  layouts.starts_in_hole([pin], policy.fit, filled, Span { start: 0, size: pin.start })
+  outcomes.takes_a_step(events, events.size - 2, policy, region)
+  prove outcome(events[..events.size - 1], policy, region).blocks == [pin, filler]
+  layouts.starts_on_top([pin, filler], policy.fit, pin.size)
 }
