@@ -86,6 +86,10 @@ fn Job.limits(self, need: Size, event_count: Size, has_spare: Bool = false) -> L
 }
 
 fn Job.answer_plainly(self, text: [u8]) -> Answer {
+  claim before shrink(searched, given, _) {
+    if slivers.has_a_spare(searched) { given.allowance is not none }
+  }
+
   trace = traces.parse(text)
   scan = failures.scan(trace.events, @policy, @region)
   failure = scan.failure else return :no_failure(report.no_failure(scan.heap.peak, scan.full_count))

@@ -52,6 +52,15 @@ pub proof fn comes_in_turn(events: [Event], at: Int) {
   }
 }
 
+pub proof fn frees_once(events: [Event], at: Int, later: Int) {
+  require frees_only_allocated(events), 0 <= at < later < events.size
+  claim events[at].action is not :free or events[later] != events[at]
+
+  comes_in_turn(events, at)
+  comes_in_turn(events, later)
+  prove events[..later] == events[..at] + [events[at]] + events[at + 1..later]
+}
+
 pub proof fn history_grows(events: [Event], at: Int) {
   require 0 <= at < events.size
   claim every block: Int {

@@ -15,6 +15,44 @@ import ./outcomes { fails_at_end, outcome }
 import ./shortcuts { Picks, footprint, resized, size_of }
 import ./traces { Event }
 
+// The request takes the smallest block, and either shape comes before it.
+pub spec fn has_a_spare(failure: Failure) -> Bool {
+  request = failure.events.last() else return false
+  (events, policy) = (failure.events[..failure.events.size - 1], failure.policy)
+  need_of(request, policy) == policy.need(1) and any first: Pinned {
+    first.is_in(events, policy)
+      and (takes_more(events[first.start], policy)
+        or any second: Pinned { first.pairs_with(second, events, policy) })
+  }
+}
+
+// The places of a block's request and free, and of two that stay: one during it, and one after.
+spec data Pinned { start: Int, pin: Int, free: Int, filler: Int }
+
+spec fn Pinned.is_in(self, events: [Event], policy: Policy) -> Bool {
+  0 <= @start < @pin < @free < @filler < events.size
+    and need_of(events[@start], policy) >= policy.need(1)
+    and events[@free] == free_of(events[@start])
+    and stays(events[@pin], events, policy)
+    and stays(events[@filler], events, policy)
+}
+
+spec fn Pinned.pairs_with(self, later: Pinned, events: [Event], policy: Policy) -> Bool {
+  later.is_in(events, policy)
+    and @start < later.start
+    and @pin == later.pin
+    and @filler == later.filler
+    and takes_more(events[@filler], policy)
+}
+
+spec fn stays(request: Event, events: [Event], policy: Policy) -> Bool {
+  need_of(request, policy) >= policy.need(1) and not failures.frees(events, request.block)
+}
+
+spec fn takes_more(request: Event, policy: Policy) -> Bool {
+  need_of(request, policy) > policy.need(1)
+}
+
 // This is told of the events before the refused request, newest first. A key stands for a block,
 // and can be used again once that's freed. Neither a free nor a filler can be the first event, so
 // for those, 0 means that there's none.
@@ -56,11 +94,45 @@ fn Picker.note_request(edit self, key: Size, at: Size, need: Size) -> List<Size>
   none
 }
 
-// Returns none unless the request takes the smallest block, and either shape comes before it.
+// Returns the places of a spare's events, except for the request, or none if there's no spare.
 pub fn pick(failure: Failure) -> List<Size>? {
+  spec events = failure.events[..max(failure.events.size - 1, 0)]
+  spec policy = failure.policy
+  proved require frees_only_allocated(failure.events)
+  claim if has_a_spare(failure) { result is not none }
+
   if failure.policy.footprint(1) != failure.need() { return none }
   var picker = Picker(failure.need(), key_count: failure.request().block)
   for at, event in reverse failure.earlier_events() {
+    invariant picker.smallest == policy.need(1)
+    invariant every key, free in picker.frees { free == 0 or failures.frees(events, key) }
+    invariant every i in at..events.size {
+      events[i].action is not :free or picker.frees.get(events[i].block) == Size(i)
+    }
+
+    invariant every i in at..events.size {
+      if stays(events[i], events, policy) {
+        picker.pin is some(pin)
+          and pin <= i <= picker.filler
+          and (i <= picker.large_filler or not takes_more(events[i], policy))
+      }
+    }
+
+    // No shape starts among the events so far.
+    invariant every first: Pinned {
+      if first.is_in(events, policy) and first.start >= at {
+        not takes_more(events[first.start], policy)
+          and (every second: Pinned { not first.pairs_with(second, events, policy) })
+          and if takes_more(events[first.filler], policy) {
+            picker.pinned is some(oldest) and oldest.pin <= first.pin
+          }
+      }
+    }
+
+    prove every i in at + 1..events.size { event.action is not :free or events[i] != event } by {
+      lifetimes.frees_once(failure.events, at, i)
+    }
+
     :alloc(size) = event.action else {
       picker.note_free(event.block, at)
       continue
