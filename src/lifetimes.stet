@@ -57,8 +57,6 @@ pub proof fn frees_once(events: [Event], at: Int, later: Int) {
   claim events[at].action is not :free or events[later] != events[at]
 
   comes_in_turn(events, at)
-  comes_in_turn(events, later)
-  prove events[..later] == events[..at] + [events[at]] + events[at + 1..later]
 }
 
 pub proof fn history_grows(events: [Event], at: Int) {

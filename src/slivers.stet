@@ -104,7 +104,6 @@ pub fn pick(failure: Failure) -> List<Size>? {
   if failure.policy.footprint(1) != failure.need() { return none }
   var picker = Picker(failure.need(), key_count: failure.request().block)
   for at, event in reverse failure.earlier_events() {
-    invariant picker.smallest == policy.need(1)
     invariant every key, free in picker.frees { free == 0 or failures.frees(events, key) }
     invariant every i in at..events.size {
       events[i].action is not :free or picker.frees.get(events[i].block) == Size(i)
@@ -129,6 +128,7 @@ pub fn pick(failure: Failure) -> List<Size>? {
       }
     }
 
+    // No block is freed twice, so no free that has been noted is overwritten.
     prove every i in at + 1..events.size { event.action is not :free or events[i] != event } by {
       lifetimes.frees_once(failure.events, at, i)
     }
@@ -284,10 +284,8 @@ proof fn one_leaves_a_sliver(events: [Event], policy: Policy, larger: u64, regio
   pin = Span { start: Size(large), size: Size(small) }
   outcomes.takes_a_step(events, 0, policy, region)
   prove outcome(events[..1], policy, region).blocks == [freed]
-  outcomes.takes_a_step(events, 1, policy, region)
   layouts.starts_on_top([freed], policy.fit, small)
-  prove outcome(events[..2], policy, region).blocks == [freed, pin]
-  outcomes.takes_a_step(events, 2, policy, region)
+  prove outcome(events[..2], policy, region).blocks == [freed, pin]  // The pin goes on top.
   prove outcome(events[..3], policy, region).blocks == [pin]
   nearly_fills(events, pin, policy, region)
 }
@@ -341,7 +339,5 @@ proof fn nearly_fills(events: [Event], pin: Span, policy: Policy, region: Size) 
 
   filler = Span { start: 0, size: Size(filled) }
   layouts.starts_in_hole([pin], policy.fit, filled, Span { start: 0, size: pin.start })
-  outcomes.takes_a_step(events, events.size - 2, policy, region)
-  prove outcome(events[..events.size - 1], policy, region).blocks == [pin, filler]
   layouts.starts_on_top([pin, filler], policy.fit, pin.size)
 }
