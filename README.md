@@ -3,9 +3,9 @@ Cuts a long trace of allocations and frees down to a few that fragment a heap in
 replays the trace on a built-in free-list heap, finds the first request that's refused although
 there are enough free bytes, and shrinks the trace by delta debugging: first whole lifetimes, then
 sizes and the region. If that gets stuck, it picks a short failure directly. Ten million events
-usually take under a second and 90 MB on four cores. A hard case takes several seconds, and can take
-twice the memory or more. One that uses up the default budget takes from 15 seconds to about two
-minutes.
+usually take under a second and 90 MB on four cores. A hard case of that length can take 15
+seconds and over 1 GB (see "Long traces"). One that uses up the default budget takes from 15 seconds
+to about two minutes.
 
     stet release -o out/shrink-trace
 
@@ -124,6 +124,11 @@ packs each event into 4 bytes, replays on a heap that's specialized for the fit,
 cores to replay the candidates that are likely to come next. Once about a hundred blocks are left,
 the plain search takes over. src/jobs.stet is the place to start reading.
 
+- **For a hard case, plan on 130 bytes of memory an event,** or 1.5 GB for 11.4 million, and the
+  text's size on top if it's piped. That's from measurements, and isn't a limit. The case was four
+  batches of 1.5 million blocks of 8 to 32 bytes, with nine tenths of each freed in random order,
+  under worst fit in a region one byte too small. On four cores, 16 such files peaked at 700 to 720
+  MB. Seven more, whose sizes were all multiples of 8, peaked at 1,150 to 1,230 MB.
 - A file isn't kept in memory. The lines of the result and of the places are read from it again, so
   leave it as it is until the command ends. What comes through a pipe is kept whole.
 - If an unfinished line is skipped, the rest of the trace is read again, which can double the time.
