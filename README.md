@@ -235,4 +235,5 @@ test/stalls.sh limits its time on millions of refused requests, and of holes.
 test/batches.sh gives it traces that need the shortcut, and checks the size of the allowance.
 test/places.sh checks the places in ten-million-event traces against their text.
 test/reallocs.sh compares ten million events that have reallocs with an alloc and a free for each.
+It also ends them with an unfinished line.
 slow/budget.sh checks the default budget on 52 million events. It's run by hand, with $PROGRAM set.

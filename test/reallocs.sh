@@ -79,3 +79,13 @@ for fit in first best worst; do
   "$PROGRAM" split --fit $fit --region 1G 2>&1 | cmp -s - out || fail "$fit fit: the peaks differ"
   check --fit $fit --region $((peak - 1)) --blockers 2
 done
+
+# A recording that ends in a bad line with no newline has the same report, and one warning.
+warning="shrink-trace: line $(($(wc -l < trace) + 1)) is unfinished, and was skipped"
+warning="$warning: no allocated block has this name"
+printf 'realloc nothing new 1' >> trace
+set -- --fit worst --region $((peak - 1)) --blockers 2
+"$PROGRAM" trace "$@" > from_file 2> said
+cat trace | "$PROGRAM" "$@" > from_pipe 2>> said
+cmp -s from_file out && cmp -s from_pipe out || fail "a skipped line changes the report"
+printf '%s\n' "$warning" "$warning" | diff - said || fail "a skipped line has the wrong warning"
