@@ -110,11 +110,20 @@ picks a freed block, a block that pins its hole, and the refused request, which 
 events. The result then has at most 10 events either way, and the search replays at most twice its
 allowance, unless a smaller budget runs out first.
 
+Those four do for a request that's *larger*, which means that it takes more than a request for 1
+byte would, counting the header and the alignment. By default, that's more than 8 bytes. A request
+for the smallest block needs a hole that's nearly filled again. Say that a block *stays* if it's
+held at the refused request. The shortcut then has five or seven events, from either of these shapes
+anywhere before the request:
+- A block that stays is allocated while a larger one is held. The larger one is freed, and afterward
+  another block that stays is allocated.
+- A block that stays is allocated while two others are held. Both are freed, and afterward a larger
+  block that stays is allocated.
+
 There are two limits:
-- **The refused request has to take a larger block than a request for 1 byte would,** counting the
-  header and the alignment. By default, that means more than 8 bytes. No size is cut below 1, so the
-  shortcut couldn't make its hole too small for a smaller request. Delta debugging then has the
-  whole budget, and its result may be long.
+- **A request that isn't larger may get a long result if your trace has neither shape,** or has one
+  only where the request or one of those blocks asks for 0 bytes. With no shortcut, delta debugging
+  has the whole budget.
 - If delta debugging runs out of a budget that's no larger than the allowance, there's no shortcut,
   and the report has the shortest trace so far. The default budget is never that small.
 
@@ -177,6 +186,8 @@ wording that are printed are only tested.
 - If the refused request takes a larger block than 1 byte would, the work is at most twice the
   allowance, and the result has at most 10 events unless the budget runs out. It can run out only if
   you gave a budget of less than twice the allowance.
+- So too for the smallest block, if the requests that were served have either shape. On the plain
+  path, it's proved that no shape is missed. On the quick path, finding one is only tested.
 - The result is made of the trace's own events, in their order, and no size has grown. On the quick
   path, the proof starts from the lines that are read again, and picking those is only tested.
 - The search never replays more events than it counts, on all cores together, and never counts more
@@ -199,11 +210,14 @@ It's also proved, on both paths, that the addresses and sizes noted at the failu
 the held blocks. That the places are chosen from those very blocks, and which of your allocs each
 one came from, are only tested.
 
+**Proved of an unfinished line:** the text is never cut short without the warning, which is given at
+most once. Where it's cut is only tested.
+
 **Checked on every run,** so that the command would panic rather than print a wrong result:
 - The result fails from scattered space at its last request, and at no other. On both paths, it's
   replayed from its start on the plain heap before it's printed, and that check is proved right.
-- The shortcut's picks are two lifetimes in the right order, and need no larger a request or region.
-  The proofs about its result rely on that.
+- The shortcut's picks are whole lifetimes in the right order, need no larger a request or region,
+  and can be checked within the allowance. The proofs about its result rely on that.
 - The quick path keeps each block in a numbered slot, and its proofs rely on a request's slot being
   empty. That's checked at each request that it replays.
 
@@ -212,14 +226,17 @@ one came from, are only tested.
 - Each of the result's blocks keeps its free, if the trace has one before the failure.
 - The printed result still replays when a realloc's two blocks share a name.
 - The result's region is the least in which it fails.
-- There are always blocks for the shortcut to pick, and it ends at the original request.
+- For a larger request there are always blocks for the shortcut to pick, and for the smallest, only
+  if there's a shape. The shortcut ends at the original request.
+- The refused block is drawn wider than every free piece in the row above it.
+- Wherever a recording is cut, its last line is read, or else skipped with no mark but the warning.
 - Each listed block is held at the failure, and has its own address, name, size and lines.
 - Asking for places changes nothing else in the report, and the budget doesn't change the places.
 - The options on the command line are the settings that the search gets.
 
 **Only tested,** on generated traces, against a search with no allowance:
 - A search that finishes within its allowance with at most 10 events is unchanged by it, and so is
-  one that runs out of a budget that's no larger.
+  one that runs out of a budget that's no larger, or that has no shortcut.
 
 **Only tested,** on generated traces, against the plain path:
 - The quick path reads each line, and matches each free to its alloc, as the plain one does. Its
