@@ -24,61 +24,68 @@ None.
 13. No line is ever skipped silently, and a skipped line changes nothing in the report.
 
 ## Other rules
+### Reading the trace
+- The whole trace is checked, so a bad line is an error even if it comes after the failure. A free
+  of a name that isn't allocated is a bad line, and so is an alloc of one that still is.
+- A line with the wrong number of words is told so, whatever its words are. If both of a realloc's
+  names are wrong, the message is about NEW.
+- Only LF finishes a line, so a bad last line that's cut between CR and LF is skipped too. The
+  warning comes before any other output.
+- A file is read only as far as its size when the command opened it. It's an error if the file is
+  cut short before a part is read, or if a part that the quick path reads twice has changed in
+  between. A reading that starts afresh, because the quick path gave up or an unfinished line was
+  skipped, isn't compared with the one before it.
+
+### The heap
+- A request for 0 bytes still takes up a block.
+- Of holes that suit equally well, best and worst fit take the lowest.
+- A request that's refused because the heap is really full is passed over, as if malloc had returned
+  NULL, and so is its free. The report counts those. They aren't blocks, so they're in no place or
+  shape.
+
+### The search
+- The same trace and settings always give the same report, on any number of cores.
 - The short trace fails at my original request. The search moves to an earlier one only when it
-  can't otherwise be minimal, and the report then says so.
+  can't otherwise be minimal, and the report then says so. A shortcut never does.
 - The region may shrink while lifetimes are still being dropped: a candidate counts if it fails in
   the given region or in a smaller one. So the result's holes needn't be ones that my heap had.
-- Each block of the short trace keeps its free, if my trace has one before the request that fails.
-- The allowance counts every event in the trace, including those after the failure and those that
+- Sizes are cut for as long as that gains much, so they aren't always the least possible. None is
+  cut below 1.
+- A realloc's two events belong to different lifetimes, so the short trace may keep either alone.
+- The budget and the report count the same work: the events that the plain search would replay, and
+  the check of a shortcut, but not finding the failure or the places, or the last check of the
+  result. On a long trace, fewer may really be replayed, and spare cores only guess ahead with the
+  difference. If a replay ever needed more than that, the rest would be counted too.
+
+### The shortcut
+- The allowance goes by every event in the trace, including those after the failure and those that
   were passed over.
-- With no `--budget`, the budget is 500,000,000 or twice the allowance, whichever is more. That's so
-  even if the trace has no shortcut.
-- For a larger request, the shortcut picks from the lifetimes that delta debugging had left before
-  it cut any size. It takes the newest freed block during whose lifetime a block that stays was
-  allocated, and the first such block.
+- For a larger request, it picks from the lifetimes that delta debugging had left before it cut any
+  size. It takes the newest freed block during whose lifetime a block that stays was allocated, and
+  the first such block.
 - For the smallest block, it picks from my whole trace. It takes the shape whose oldest block is the
   newest, and if that starts both, the shorter. Its last block is the newest that would do.
 - A request for 0 bytes counts in a shape only if it takes as much as one for 1 byte would.
-- A shortcut always ends at my original request. Checking it counts as 3 replays of 9 events in all,
-  or 4 of 16 if it has five events, or 5 of 29 if it has seven. If the budget can't pay for those, I
-  still get its events, and am told that the budget ran out.
-- A request that's refused because the heap is really full is passed over, as if malloc had returned
-  NULL, and so is its free. The report counts those.
-- The whole trace is checked, so a bad line is an error even if it comes after the failure. A free
-  of a name that isn't allocated is a bad line, and so is an alloc of one that still is.
-- If both of a realloc's names are wrong, the message is about NEW.
-- A line with the wrong number of words is told so, whatever its words are.
-- A realloc's two events belong to different lifetimes, so the short trace may keep either alone.
-- If a realloc is the refused request, its OLD block is still held. So it can be in a place, where
-  it's freed at the request's own line.
+- Checking it counts as 3 replays of 9 events in all, or 4 of 16 if it has five events, or 5 of 29
+  if it has seven. If the budget can't pay for those, I still get its events, and am told that the
+  budget ran out.
+
+### The report
 - If the short trace already has a block called `NAME@LINE`, a renamed one gets `'` added until its
   name is its own. The report's first line and the places always have my own names.
-- A file is read only as far as its size when the command opened it, so lines that are added later
-  aren't read. If it's cut short before a part is read, that's an error with exit code 2.
-- Parts of a file of more than 256 KB are read twice. If any of their bytes have changed in between,
-  that exits with 2 too. But where the quick path gives up, the plain one starts afresh, and goes by
-  its own reading alone. So does the reading after an unfinished line is skipped.
-- Only LF finishes a line, so a bad last line that's cut between CR and LF is skipped too. The
-  warning comes before any other output.
-- A request for 0 bytes still takes up a block. No other size is reduced below 1.
-- Of holes that suit equally well, best and worst fit take the lowest.
-- Sizes are cut for as long as that gains much, so they aren't always the least possible. The region
-  of a search that finished is the least in which its last request fails.
 - The refused block is drawn to scale, unless it would then be no wider than the widest free piece
   in the row above. Then it's one column wider than that piece.
-- The budget doesn't count finding the failure or the places, or the last check of the result.
-- The report and the budget count the events that the plain search would replay. On a long trace,
-  fewer may really be replayed, and spare cores only guess ahead with the difference. If a replay
-  ever needed more than that, the rest would be counted too, and could use up the budget.
-- The same trace and settings always give the same report, on any number of cores.
-- The places are in my real heap, at the request in the report's first line. They're the same
-  whatever the budget, and even if the short trace moves to an earlier request.
-- Place 1 has the fewest bytes, then the fewest blocks, and then the lowest address. Each later one
-  is chosen in the same way from the blocks in no earlier place, whose blocks are still held.
-- A request that was passed over isn't a block, so it's in no place or shape.
-- `--blockers` takes any whole number, however large. If there are fewer places, I get them all.
+
+### The places
+- They're at the request in the report's first line, even if the short trace moves to an earlier
+  one. If that's a realloc, its OLD block is still held, so it can be in a place, where it's freed
+  at the request's own line.
+- When a later place is chosen, the blocks of the earlier ones are still held.
+- `--blockers` takes any whole number, however large.
 - In a place, line numbers and asked sizes have no commas. Other numbers do, as in "Place 1,000".
-- On ten million events, `--blockers 5` takes at most twice the time and memory of a run without it.
-  That time isn't meant for a place of millions of blocks.
-- On ten million events, with one line in twenty a realloc, a run takes at most 1.5 times the time
-  and memory that it would with an alloc line and a free line for each.
+
+### Speed, on ten million events
+- `--blockers 5` takes at most twice the time and memory of a run without it. That time isn't meant
+  for a place of millions of blocks.
+- With one line in twenty a realloc, a run takes at most 1.5 times the time and memory that it would
+  with an alloc line and a free line for each.
