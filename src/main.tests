@@ -5,37 +5,37 @@ import ./model { first_scattered, random_failure }
 import ./recording { lines_of, lines_with_reallocs }
 
 const pinned = "alloc a 100\nalloc b 50\nfree a\nalloc c 120\n"
+const pinned_report = """
+  # Line 4 is the first request refused from scattered space: alloc c 120
+  # It needs 120 bytes. The heap has 144 free, but in 2 pieces, and the largest is 104.
+  #
+  #   0 |.........................#############+.........| 200
+  #     (# all used, + half or more, - less than half, . all free)
+  #
+  # Cut from 4 events to 4, by 39 replays of 141 events in all.
+  # Without any one of these lifetimes, the failure disappears.
+  # These blocks show the pattern, but may not be the ones in your heap's way. See --blockers.
+  # Settings: --region 24 --fit first --align 8 --header 0
+  #
+  #            0               8               16              24
+  alloc a 1  # [===== a ======].............. 16 ..............  line 1, was 100
+  alloc b 1  # [===== a ======][===== b ======]...... 8 .......  line 2, was 50
+  free a     # ...... 8 .......[===== b ======]...... 8 .......  line 3
+  alloc c 9  # ...... 8 .......[===== b ======]...... 8 .......  line 4, was 120
+  #            [============= c ==============] fits nowhere
+  #
+  # It needs 16 bytes. The heap has 16 free, but in 2 pieces, and the largest is 8.
+
+  """
 
 fn with_tool(scene: fn()) {
   scenarios.run(main, autostart: false, files: [("pinned", pinned)], scene)
 }
 
 test "shrinks the first failure in a file or on standard input" with scenarios {
-  stdout = """
-    # Line 4 is the first request refused from scattered space: alloc c 120
-    # It needs 120 bytes. The heap has 144 free, but in 2 pieces, and the largest is 104.
-    #
-    #   0 |.........................#############+.........| 200
-    #     (# all used, + half or more, - less than half, . all free)
-    #
-    # Cut from 4 events to 4, by 39 replays of 141 events in all.
-    # Without any one of these lifetimes, the failure disappears.
-    # These blocks show the pattern, but may not be the ones in your heap's way. See --blockers.
-    # Settings: --region 24 --fit first --align 8 --header 0
-    #
-    #            0               8               16              24
-    alloc a 1  # [===== a ======].............. 16 ..............  line 1, was 100
-    alloc b 1  # [===== a ======][===== b ======]...... 8 .......  line 2, was 50
-    free a     # ...... 8 .......[===== b ======]...... 8 .......  line 3
-    alloc c 9  # ...... 8 .......[===== b ======]...... 8 .......  line 4, was 120
-    #            [============= c ==============] fits nowhere
-    #
-    # It needs 16 bytes. The heap has 16 free, but in 2 pieces, and the largest is 8.
-
-    """
   with_tool(() => {
-    expect run_command("pinned --region 200") == CommandResult { stdout }
-    expect run_command("--region 200", input: pinned) == CommandResult { stdout }
+    expect run_command("pinned --region 200") == CommandResult { stdout: pinned_report }
+    expect run_command("--region 200", input: pinned) == CommandResult { stdout: pinned_report }
   })
 }
 
@@ -1142,4 +1142,273 @@ test "an unfinished line can be the only one, or longer than a piece" with scena
   finished = each("", pinned, "free a\n")
   last = "\u{0}".repeat(each(1, 600_000))
   with_tool(() => expect_read_or_skipped("--region 200", finished, last))
+}
+
+test "the shortcut for a shape with one freed block has five events" with scenarios {
+  input = """
+    alloc b0 1
+    alloc b1 40
+    alloc b2 1
+    alloc b3 1
+    alloc b4 1
+    alloc b5 1
+    free b0
+    free b2
+    free b1
+    alloc b6 1
+    alloc b7 22
+    alloc b8 1
+    alloc b9 1
+    alloc b10 1
+    alloc b11 1
+    free b6
+    free b7
+    free b10
+    free b8
+    alloc b12 1
+    alloc b13 1
+    alloc b14 1
+    alloc b15 1
+    alloc b16 0
+    alloc b17 1
+
+    """
+  stdout = """
+    # Line 25 is the first request refused from scattered space: alloc b17 1
+    # It needs 16 bytes. The heap has 23 free, but in 2 pieces, and the largest is 15.
+    #
+    #   0 |#####################################+.-####....| 175
+    #     (# all used, + half or more, - less than half, . all free)
+    #
+    # Cut from 25 events to 5, by 192 replays of 1,752 events in all.
+    # Without any one of these lifetimes, the failure disappears.
+    # These blocks show the pattern, but may not be the ones in your heap's way. See --blockers.
+    # Settings: --region 48 --fit first --align 8 --header 8
+    #
+    #              0               16      24              40      48
+    alloc b7 9   # [========= b7 =========].......... 24 ..........  line 11, was 22
+    alloc b9 1   # [========= b7 =========][===== b9 =====].. 8 ...  line 13
+    free b7      # .......... 24 ..........[===== b9 =====].. 8 ...  line 17
+    alloc b15 1  # [==== b15 =====].. 8 ...[===== b9 =====].. 8 ...  line 23
+    alloc b17 1  # [==== b15 =====].. 8 ...[===== b9 =====].. 8 ...  line 25
+    #              [==== b17 =====] fits nowhere
+    #
+    # It needs 16 bytes. The heap has 16 free, but in 2 pieces, and the largest is 8.
+
+    """
+  arguments = "--fit first --align 8 --header 8 --region 175"
+  expect_result(arguments, input, CommandResult { stdout })
+}
+
+const two_freed = """
+  alloc b0 1
+  alloc b1 1
+  alloc b2 1
+  alloc b3 1
+  alloc b4 1
+  alloc b5 1
+  free b1
+  free b4
+  free b3
+  free b0
+  alloc b6 1
+  alloc b7 1
+  alloc b8 16
+  alloc b9 1
+  alloc b10 1
+  alloc b11 1
+
+  """
+
+test "the shortcut for a shape with two freed blocks has seven events" with scenarios {
+  stdout = """
+    # Line 16 is the first request refused from scattered space: alloc b11 1
+    # It needs 16 bytes. The heap has 23 free, but in 2 pieces, and the largest is 15.
+    #
+    #   0 |########################-..################.....| 143
+    #     (# all used, + half or more, - less than half, . all free)
+    #
+    # Place 1: freeing 1 block (16 bytes) would make a piece of 16 bytes at 0.
+    #   at 0: alloc b6 1, line 11, never freed
+    #   Never freed: 1 block.
+    #
+    # Cut from 16 events to 7, by 137 replays of 1,074 events in all.
+    # Without any one of these lifetimes, the failure disappears.
+    # These blocks show the pattern, but may not be the ones in your heap's way. See --blockers.
+    # Settings: --region 56 --fit first --align 8 --header 8
+    #
+    #              0            16     24     32            48     56
+    alloc b3 1   # [=== b3 ====]............... 40 ................  line 4
+    alloc b4 1   # [=== b3 ====][==== b4 ====]........ 24 .........  line 5
+    alloc b5 1   # [=== b3 ====][==== b4 ====][==== b5 ====].. 8 ..  line 6
+    free b4      # [=== b3 ====]..... 16 .....[==== b5 ====].. 8 ..  line 8
+    free b3      # ........... 32 ............[==== b5 ====].. 8 ..  line 9
+    alloc b8 9   # [======= b8 =======].. 8 ..[==== b5 ====].. 8 ..  line 13, was 16
+    alloc b11 1  # [======= b8 =======].. 8 ..[==== b5 ====].. 8 ..  line 16
+    #              [=== b11 ===] fits nowhere
+    #
+    # It needs 16 bytes. The heap has 16 free, but in 2 pieces, and the largest is 8.
+
+    """
+  arguments = "--fit first --align 8 --header 8 --region 143 --blockers 1"
+  expect_result(arguments, two_freed, CommandResult { stdout })
+}
+
+test "a budget that can't pay to check the shortcut still gets its events" with scenarios {
+  stdout = """
+    # Line 16 is the first request refused from scattered space: alloc b11 1
+    # It needs 16 bytes. The heap has 23 free, but in 2 pieces, and the largest is 15.
+    #
+    #   0 |########################-..################.....| 143
+    #     (# all used, + half or more, - less than half, . all free)
+    #
+    # Cut from 16 events to 7, by 136 replays of 1,069 events in all.
+    # The budget ran out, so this may not be minimal. A larger --budget goes further.
+    # These blocks show the pattern, but may not be the ones in your heap's way. See --blockers.
+    # Settings: --region 56 --fit first --align 8 --header 8
+    #
+    #              0            16     24     32            48     56
+    alloc b3 1   # [=== b3 ====]............... 40 ................  line 4
+    alloc b4 1   # [=== b3 ====][==== b4 ====]........ 24 .........  line 5
+    alloc b5 1   # [=== b3 ====][==== b4 ====][==== b5 ====].. 8 ..  line 6
+    free b4      # [=== b3 ====]..... 16 .....[==== b5 ====].. 8 ..  line 8
+    free b3      # ........... 32 ............[==== b5 ====].. 8 ..  line 9
+    alloc b8 9   # [======= b8 =======].. 8 ..[==== b5 ====].. 8 ..  line 13, was 16
+    alloc b11 1  # [======= b8 =======].. 8 ..[==== b5 ====].. 8 ..  line 16
+    #              [=== b11 ===] fits nowhere
+    #
+    # It needs 16 bytes. The heap has 16 free, but in 2 pieces, and the largest is 8.
+
+    """
+  arguments = "--fit first --align 8 --header 8 --region 143 --budget 1073"
+  expect_result(arguments, two_freed, CommandResult { stdout })
+}
+
+test "a shape doesn't count if its block of 0 bytes takes less than 1 byte would" with scenarios {
+  input = """
+    alloc b0 1
+    alloc b1 1
+    alloc b2 1
+    alloc b3 1
+    alloc b4 1
+    alloc b5 2
+    free b4
+    free b5
+    free b1
+    free b2
+    free b0
+    alloc b6 1
+    alloc b7 1
+    alloc b8 0
+    alloc b9 1
+    alloc b10 0
+    alloc b11 1
+
+    """
+  stdout = """
+    # Line 17 is the first request refused from scattered space: alloc b11 1
+    # It needs 24 bytes. The heap has 31 free, but in 2 pieces, and the largest is 23.
+    #
+    #   0 |###################+..###################-......| 159
+    #     (# all used, + half or more, - less than half, . all free)
+    #
+    # Cut from 17 events to 11, by 116 replays of 801 events in all.
+    # Without any one of these lifetimes, the failure disappears.
+    # These blocks show the pattern, but may not be the ones in your heap's way. See --blockers.
+    # Settings: --region 112 --fit first --align 8 --header 16
+    #
+    #              0         24        48     64 72         96     112
+    alloc b0 1   # [== b0 ==]................. 88 .................  line 1
+    alloc b1 1   # [== b0 ==][== b1 ==]............ 64 ............  line 2
+    alloc b2 1   # [== b0 ==][== b1 ==][== b2 ==]....... 40 .......  line 3
+    alloc b3 1   # [== b0 ==][== b1 ==][== b2 ==][== b3 ===]. 16 ..  line 4
+    free b1      # [== b0 ==]... 24 ...[== b2 ==][== b3 ===]. 16 ..  line 9
+    free b2      # [== b0 ==]........ 48 ........[== b3 ===]. 16 ..  line 10
+    free b0      # ............. 72 .............[== b3 ===]. 16 ..  line 11
+    alloc b6 1   # [== b6 ==]........ 48 ........[== b3 ===]. 16 ..  line 12
+    alloc b7 1   # [== b6 ==][== b7 ==]... 24 ...[== b3 ===]. 16 ..  line 13
+    alloc b8 0   # [== b6 ==][== b7 ==][ b8 =] 8 [== b3 ===]. 16 ..  line 14
+    alloc b11 1  # [== b6 ==][== b7 ==][ b8 =] 8 [== b3 ===]. 16 ..  line 17
+    #              [= b11 ==] fits nowhere
+    #
+    # It needs 24 bytes. The heap has 24 free, but in 2 pieces, and the largest is 16.
+
+    """
+  arguments = "--fit first --align 8 --header 16 --region 159"
+  expect_result(arguments, input, CommandResult { stdout })
+}
+
+test "a renamed block gets a mark if another has its new name" with scenarios {
+  input = "alloc buf@2 100\nalloc buf 50\nfree buf@2\nrealloc buf buf 120\n"
+  stdout = """
+    # Line 4 is the first request refused from scattered space: alloc buf 120
+    # It needs 120 bytes. The heap has 144 free, but in 2 pieces, and the largest is 104.
+    #
+    #   0 |.........................#############+.........| 200
+    #     (# all used, + half or more, - less than half, . all free)
+    #
+    # Place 1: freeing 1 block (56 bytes) would make a piece of 200 bytes at 0.
+    #   at 104: alloc buf 50, line 2, freed at line 4
+    #   All freed by line 4.
+    #
+    # Cut from 5 events to 4, by 39 replays of 141 events in all.
+    # Without any one of these lifetimes, the failure disappears.
+    # These blocks show the pattern, but may not be the ones in your heap's way. See --blockers.
+    # Settings: --region 24 --fit first --align 8 --header 0
+    # NAME@LINE is that line's block, whose name a realloc gave to a new one.
+    #
+    #                 0               8               16              24
+    alloc buf@2 1   # [=== buf@2 ====].............. 16 ..............  line 1, was 100
+    alloc buf@2' 1  # [=== buf@2 ====][=== buf@2' ===]...... 8 .......  line 2, was 50
+    free buf@2      # ...... 8 .......[=== buf@2' ===]...... 8 .......  line 3
+    alloc buf 9     # ...... 8 .......[=== buf@2' ===]...... 8 .......  line 4, was 120
+    #                 [============ buf =============] fits nowhere
+    #
+    # It needs 16 bytes. The heap has 16 free, but in 2 pieces, and the largest is 8.
+
+    """
+  arguments = "--fit first --align 8 --header 0 --region 200 --blockers 1"
+  expect_result(arguments, input, CommandResult { stdout })
+}
+
+test "a result of 41 events is listed with one overview" with scenarios {
+  var lines = List.filled_by(27, i => "alloc b{i} 8")
+  for i in 0..26 by 2 { lines.push("free b{i}") }
+  lines.push("alloc big 9")
+  listed = List.filled_by(41, at => "{lines[at]}  # line {at + 1}").join("\n")
+  stdout = """
+    # Line 41 is the first request refused from scattered space: alloc big 9
+    # It needs 16 bytes. The heap has 104 free, but in 13 pieces, and the largest is 8.
+    #
+    #   0 |.-#+.+#-.#+.+#-.#+.-#-.+#.-#+.+#.-#+.+#-.#+.+###| 216
+    #     (# all used, + half or more, - less than half, . all free)
+    #
+    # Cut from 41 events to 41, by 0 replays of 0 events in all.
+    # The budget ran out, so this may not be minimal. A larger --budget goes further.
+    # These blocks show the pattern, but may not be the ones in your heap's way. See --blockers.
+    # Settings: --region 216 --fit first --align 8 --header 0
+    #
+    {listed}
+    #
+    #   0 |.-#+.+#-.#+.+#-.#+.-#-.+#.-#+.+#.-#+.+#-.#+.+###| 216
+    #     (# all used, + half or more, - less than half, . all free)
+    #
+    # It needs 16 bytes. The heap has 104 free, but in 13 pieces, and the largest is 8.
+
+    """
+  arguments = "--fit first --align 8 --header 0 --region 216 --budget 0"
+  expect_result(arguments, "{lines.join("\n")}\n", CommandResult { stdout })
+}
+
+test "a bad last line that's cut between CR and LF is skipped" with scenarios {
+  input = "alloc a 100\r\nalloc b 50\r\nfree a\r\nalloc c 120\r\nfree a\r"
+  stderr = skipped(5, "no allocated block has this name")
+  arguments = "--fit first --align 8 --header 0 --region 200"
+  expect_result(arguments, input, CommandResult { stdout: pinned_report, stderr })
+}
+
+test "if both of a realloc's names are wrong, the message is about NEW" with scenarios {
+  stderr = "shrink-trace: line 5: this name's block hasn't been freed yet\n"
+  input = "{pinned}realloc a b 16\nfree b\n"
+  expect_result("--region 200", input, CommandResult { exit_code: 2, stderr })
 }
