@@ -11,10 +11,9 @@ import ./judges { Pace }
 import ./lifetimes
 import ./placing { TooLarge }
 import ./report { Original, Report }
-import ./shortcuts
+import ./shortcuts { Spare }
 import ./shrink { Limits, resume, shrink, stop }
 import ./sightings { Sightings }
-import ./slivers { Spare }
 import ./sources { Source }
 import ./thinning { Settings, thin }
 import ./traces
@@ -52,8 +51,8 @@ pub fn Job.answer(self, source: Source, tuning: Tuning = Tuning {}) -> Answer {
   claim before report.whole(_, original, shrunk) {
     most_work = 2 * (@base_allowance + 10 * original.event_count)
     if original.need > @policy.need(1)
-        or slivers.pick returned some(_)
-        or slivers.pick_in_log returned some(_) {
+        or shortcuts.pick_shape returned some(_)
+        or shortcuts.pick_shape_in_log returned some(_) {
       shrunk.work.spent <= most_work
         and if shrunk.is_minimal {
           shrunk.failure.events.size <= 10
@@ -87,7 +86,7 @@ fn Job.limits(self, need: Size, event_count: Size, has_spare: Bool = false) -> L
 
 fn Job.answer_plainly(self, text: [u8]) -> Answer {
   claim before shrink(searched, given, _) {
-    if slivers.has_a_spare(searched) { given.allowance is not none }
+    if shortcuts.has_a_shape(searched) { given.allowance is not none }
   }
 
   trace = traces.parse(text)
@@ -103,7 +102,7 @@ fn Job.answer_plainly(self, text: [u8]) -> Answer {
   }
 
   listing = blockers.in_trace(trace, scan, failure, @place_count)
-  spare = slivers.pick(failure).map(picks => Spare(failure, picks))
+  spare = shortcuts.pick_shape(failure).map(picks => Spare(failure, picks))
   limits = @limits(original.need, original.event_count, has_spare: spare is not none)
   shrunk = shrink(failure, limits, spare)
   proof cuts.in_turn(shrunk.failure.events, failure.events, trace.events)
@@ -119,7 +118,7 @@ fn Job.answer_quickly(self, source: Source, tuning: Tuning) -> Answer {
   need = first.request.need * @policy.alignment
   free_pieces = first.free_pieces
   event_count = contents.event_count()
-  picks = slivers.pick_in_log(first, @policy)
+  picks = shortcuts.pick_shape_in_log(first, @policy)
   limits = @limits(need, event_count, has_spare: picks is not none)
   settings = Settings {
     policy: @policy,

@@ -93,7 +93,7 @@ test "a spare changes only a search that's stuck, and does so alike on both path
     (count, work) = (traces.parse(printed).events.size, printed_work(printed))
     is_soon_short = alone.work.spent <= allowance and alone.failure.events.size <= 10
     is_stuck = if alone.is_minimal { not is_soon_short } else { budget > allowance }
-    if is_stuck and slivers.pick(given) is not none {
+    if is_stuck and shortcuts.pick_shape(given) is not none {
       expect count <= 10 and work <= min(budget, 2 * allowance)
       expect budget < allowance + 29 or not printed.contains("# The budget ran out")
     } else {

@@ -1,11 +1,14 @@
 import random
-import ./model { expect_minimal, expect_part_of, random_batch_failure, random_failure }
+import ./model {
+  expect_minimal, expect_part_of, has_either_shape, is_larger, random_batch_failure, random_events,
+  random_failure, random_smallest_failure,
+}
 import ./recording { found_in, is_selected, random_selection }
 import ./traces
 
 const padded = Policy { fit: :first, alignment: 8, header: 8 }
 
-fn events_of(text: Str) -> List<Event> { traces.parse(text).events }
+fn events_of(text: Str) -> List<Event> { traces.parse(text.replace(", ", "\n")).events }
 
 test "any failure whose request takes more than the smallest block has four events that do" (
   seed: u64,
@@ -36,23 +39,27 @@ test "a block that's freed before the pin comes, or allocated after it, isn't pi
     alloc late 8
     free late
     free freed
+    alloc last 9
     """)
-  expect pick(events) == Picks { freed: 2, pin: 5, free: 8 }
-  expect pick(events[..8]) is none
+  failure = Failure { policy: padded, region: 999, events }
+  expect pick(failure) == [2, 5, 8]
+  expect pick(Failure { ..failure, events: events[..8] + events[9..] }) is none
 }
 
 test "some of a log's blocks give the same picks as their events do" (seed: u64) {
   var rng = random.new(seed)
-  failure = random_failure(edit rng, count: 150, max_size: 60)
-  log = found_in(failure, segment_size: 1 + rng.below(60)).log
-  blocks = random_selection(edit rng, log.block_count)
-  events = failure.earlier_events().filter(event => is_selected(blocks, event))
-  expect pick_in_log(log, blocks).map(picks => picked(failure.events, picks))
-    == pick(events).map(picks => picked(events, picks))
-}
-
-fn picked(events: [Event], picks: Picks) -> List<Event> {
-  [events[picks.freed], events[picks.pin], events[picks.free]]
+  for failure in [
+    random_failure(edit rng, count: 150, max_size: 60),
+    random_smallest_failure(edit rng, blocks_each: 3 + rng.below(30)),
+  ] {
+    Found { log, request, .. } = found_in(failure, segment_size: 1 + rng.below(60))
+    blocks = random_selection(edit rng, log.block_count)
+    events = failure.earlier_events().filter(event => is_selected(blocks, event))
+    in_log = pick_in_log(log, blocks, failure.policy, request.need)
+    in_events = pick(Failure { ..failure, events: events + [failure.request()] })
+    expect in_log.map(picks => picks.map(at => failure.events[at]))
+      == in_events.map(picks => picks.map(at => events[at]))
+  }
 }
 
 test "a block of 0 bytes doesn't grow, and leaves a hole that 1 byte doesn't fit" {
@@ -65,3 +72,66 @@ test "a block of 0 bytes doesn't grow, and leaves a hole that 1 byte doesn't fit
 }
 
 expect not is_open_to(padded, 8) and not is_open_to(padded, 16) and is_open_to(padded, 24)
+
+test "each shape is cut to its least sizes and region" {
+  (given, short, region) = each(
+    (
+      "alloc a 90, alloc pin 30, free a, alloc filler 80, alloc last 8",
+      "alloc a 9, alloc pin 1, free a, alloc filler 1, alloc last 1",
+      48,
+    ),
+    (
+      "alloc a 8, alloc b 8, alloc pin 30, free b, free a, alloc filler 16, alloc last 8",
+      "alloc a 1, alloc b 1, alloc pin 1, free b, free a, alloc filler 9, alloc last 1",
+      56,
+    ),
+  )
+
+  failure = Failure { policy: padded, region: 152, events: events_of(given) }
+  expect pick_shape(failure).map(picks => Spare(failure, picks).failure)
+    == Failure { policy: padded, region, events: events_of(short) }
+}
+
+test "a block of 0 bytes doesn't grow, and counts if it takes as much as 1 byte would" {
+  events = events_of("alloc a 5, alloc pin 0, free a, alloc filler 0, alloc last 0")
+  failure = Failure { policy: Policy { ..padded, header: 12 }, region: 48, events }
+  expect pick_shape(failure).map(picks => Spare(failure, picks).failure) == failure
+}
+
+// Nearly every real failure has a shape, so these are any events, of which many just miss one.
+test "there are picks just when a trace has either shape" (seed: u64) {
+  var rng = random.new(seed)
+  for _ in 0..100 {
+    count = 4 + rng.below(20)
+    last = Event { block: count, action: :alloc(u64(rng.below(2))) }
+    events = random_events(edit rng, count, max_size: 5) + [last]
+
+    // Only with the smaller header does a request for 0 bytes take as much as one for 1.
+    for (header, least_size) in [(4, u64(1)), (1, u64(0))] {
+      failure = Failure { policy: Policy { ..padded, alignment: 4, header }, region: 999, events }
+      expect (pick_shape(failure) is not none) == has_either_shape(failure, least_size)
+    }
+  }
+}
+
+test "the spare fails, needs each lifetime, and is made of the trace's own" (seed: u64) {
+  var rng = random.new(seed)
+  failure = random_smallest_failure(edit rng, blocks_each: 3 + rng.below(12))
+  picks = pick_shape(failure) else return
+  short = Spare(failure, picks).failure
+  expect short.request().block == failure.request().block
+  expect_minimal(short)
+  expect_part_of(short, failure)
+}
+
+test "a log gives the same picks as its events do, and a larger request gets none" (seed: u64) {
+  var rng = random.new(seed)
+  for failure in [
+    random_smallest_failure(edit rng, blocks_each: 3 + rng.below(30)),
+    random_failure(edit rng, count: 60, max_size: 20),
+  ] {
+    found = found_in(failure, segment_size: 1 + rng.below(60))
+    expect pick_shape_in_log(found, failure.policy) == pick_shape(failure)
+    if is_larger(failure.request(), failure.policy) { expect pick_shape(failure) is none }
+  }
+}

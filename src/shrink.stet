@@ -5,8 +5,7 @@ import ./failures { Failure }
 import ./lifetimes { frees_only_allocated }
 import ./outcomes { fails_at_end, is_all_served, without_lifetime }
 import ./replay { Refusal, Replayer, replayed }
-import ./shortcuts { shortcut }
-import ./slivers { Spare }
+import ./shortcuts { Spare, shortcut }
 
 // Work is counted in replayed events and not in time, so that a run can be repeated exactly.
 pub type Work {

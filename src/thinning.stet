@@ -61,11 +61,13 @@ pub fn thin(take found: Found, settings: Settings) -> Thinned {
     if region > settings.region { panic("it fails in the given region or a smaller one") }
   }
 
-  places: List<Size> = if is_out_of_budget and settings.limits.has_reserve() {
-    picks = pick_in_log(thinning.log, thinning.pass.blocks) else panic("a failure has a pin")
-    [picks.freed, picks.pin, picks.free]
-  } else {
+  places: List<Size> = if not (is_out_of_budget and settings.limits.has_reserve()) {
     compact(thinning.log, thinning.pass.blocks).sources
+  } else if shortcuts.is_open_to(policy, request.need * policy.alignment) {
+    pick_in_log(thinning.log, thinning.pass.blocks, policy, request.need)
+      else panic("a failure has a pin")
+  } else {
+    []
   }
 
   portion_count = thinning.pass.portion_count

@@ -29,7 +29,7 @@ test "thinning and then resuming ends just as the plain search does" (seed: u64)
 }
 
 // Each event that's handed on is read again, and takes far more memory than it does in the log.
-test "a search that stops for the shortcut hands on only four events" (seed: u64) {
+test "a search that stops for the shortcut hands on only the events that it needs" (seed: u64) {
   var rng = random.new(seed)
   failure = random_failure(edit rng, count: 500, max_size: 60)
   settings = Settings {
@@ -41,7 +41,8 @@ test "a search that stops for the shortcut hands on only four events" (seed: u64
   }
 
   thinned = thin(found_in(failure, segment_size: 50), settings)
-  expect not thinned.is_out_of_budget or thinned.events.size == 4
+  needed = if model.is_larger(failure.request(), failure.policy) { 4 } else { 1 }
+  expect not thinned.is_out_of_budget or thinned.events.size == needed
 }
 
 fn finished(given: Failure, thinned: Thinned, limits: Limits) -> Shrunk {

@@ -1,74 +1,0 @@
-import random
-import ./model {
-  expect_minimal, expect_part_of, has_either_shape, is_larger, random_events, random_failure,
-  random_smallest_failure,
-}
-import ./recording { found_in }
-import ./traces
-
-const padded = Policy { fit: :first, alignment: 8, header: 8 }
-
-fn events_of(text: Str) -> List<Event> { traces.parse(text.replace(", ", "\n")).events }
-
-test "each shape is cut to its least sizes and region" {
-  (given, short, region) = each(
-    (
-      "alloc a 90, alloc pin 30, free a, alloc filler 80, alloc last 8",
-      "alloc a 9, alloc pin 1, free a, alloc filler 1, alloc last 1",
-      48,
-    ),
-    (
-      "alloc a 8, alloc b 8, alloc pin 30, free b, free a, alloc filler 16, alloc last 8",
-      "alloc a 1, alloc b 1, alloc pin 1, free b, free a, alloc filler 9, alloc last 1",
-      56,
-    ),
-  )
-
-  failure = Failure { policy: padded, region: 152, events: events_of(given) }
-  expect pick(failure).map(picks => Spare(failure, picks).failure)
-    == Failure { policy: padded, region, events: events_of(short) }
-}
-
-test "a block of 0 bytes doesn't grow, and counts if it takes as much as 1 byte would" {
-  events = events_of("alloc a 5, alloc pin 0, free a, alloc filler 0, alloc last 0")
-  failure = Failure { policy: Policy { ..padded, header: 12 }, region: 48, events }
-  expect pick(failure).map(picks => Spare(failure, picks).failure) == failure
-}
-
-// Nearly every real failure has a shape, so these are any events, of which many just miss one.
-test "there are picks just when a trace has either shape" (seed: u64) {
-  var rng = random.new(seed)
-  for _ in 0..100 {
-    count = 4 + rng.below(20)
-    last = Event { block: count, action: :alloc(u64(rng.below(2))) }
-    events = random_events(edit rng, count, max_size: 5) + [last]
-
-    // Only with the smaller header does a request for 0 bytes take as much as one for 1.
-    for (header, least_size) in [(4, u64(1)), (1, u64(0))] {
-      failure = Failure { policy: Policy { ..padded, alignment: 4, header }, region: 999, events }
-      expect (pick(failure) is not none) == has_either_shape(failure, least_size)
-    }
-  }
-}
-
-test "the spare fails, needs each lifetime, and is made of the trace's own" (seed: u64) {
-  var rng = random.new(seed)
-  failure = random_smallest_failure(edit rng, blocks_each: 3 + rng.below(12))
-  picks = pick(failure) else return
-  short = Spare(failure, picks).failure
-  expect short.request().block == failure.request().block
-  expect_minimal(short)
-  expect_part_of(short, failure)
-}
-
-test "a log gives the same picks as its events do, and a larger request gets none" (seed: u64) {
-  var rng = random.new(seed)
-  for failure in [
-    random_smallest_failure(edit rng, blocks_each: 3 + rng.below(30)),
-    random_failure(edit rng, count: 60, max_size: 20),
-  ] {
-    found = found_in(failure, segment_size: 1 + rng.below(60))
-    expect pick_in_log(found, failure.policy) == pick(failure)
-    if is_larger(failure.request(), failure.policy) { expect pick(failure) is none }
-  }
-}
