@@ -1,12 +1,19 @@
 // A long trace's table of contents, by which its events' lines are found again.
 import ./sources { Source }
 import ./tokens { Summary }
-import ./traces { Part }
+import ./traces { Part, Trace }
 
 pub data Contents { piece_size: Size, summaries: List<Summary> }
 
 // Some of a text's lines, the number that each has there, and the part of it that's wanted.
 pub data Excerpt { text: List<u8> = [], line_numbers: List<Size> = [], parts: List<Part> = [] }
+
+// Reads an excerpt of whole lifetimes, whose lines keep the numbers that they have in full.
+pub fn Excerpt.trace(self) -> Trace {
+  var trace = traces.parse(@text, @parts) catch _ { panic("whole lifetimes make a trace") }
+  trace.renumber_lines(@line_numbers)
+  trace
+}
 
 // The text isn't what it was when it was first read.
 pub data Changed {}

@@ -8,6 +8,7 @@ import ./model {
   random_failure, has_either_shape, random_smallest_failure,
 }
 import ./recording { lines_of, lines_with_reallocs }
+import ./shrink { budget_alone }
 import ./traces { Event }
 
 with Fs, Disk, FileInfo, FileControl = FakeDisk.new()
@@ -72,14 +73,14 @@ test "the smallest block gets a few events if the trace has either shape" (seed:
 }
 
 // The allowance and the budget are drawn near the work that delta debugging needs.
-test "a spare changes only a search that's stuck, and does so alike on both paths" (seed: u64) {
+test "a shape changes only a search that's stuck, and does so alike on both paths" (seed: u64) {
   var rng = random.new(seed)
   given = random_smallest_failure(edit rng, blocks_each: 3 + rng.below(20))
   var lines = lines_with_reallocs(given.events, edit rng)
   lines.insert(rng.below(lines.size), "alloc no {1 << 60}")
   text = lines.join("\n")
   least_allowance = 10 * (given.events.size + 1)
-  needed = shrink(given, Limits { budget: 1_000_000_000 }).work.spent
+  needed = shrink(given, budget_alone(1_000_000_000)).work.spent
   base_allowance =
     max([0, rng.below(needed), needed - 1, needed][rng.below(4)] - least_allowance, 0)
   allowance = base_allowance + least_allowance
@@ -89,11 +90,11 @@ test "a spare changes only a search that's stuck, and does so alike on both path
     printed = written(job.answer_plainly(text))
     expect written(job.answer_quickly(:memory(copy text.bytes), tuning)) == printed
 
-    alone = shrink(given, Limits { budget })
+    alone = shrink(given, budget_alone(budget))
     (count, work) = (traces.parse(printed).events.size, printed_work(printed))
     is_soon_short = alone.work.spent <= allowance and alone.failure.events.size <= 10
     is_stuck = if alone.is_minimal { not is_soon_short } else { budget > allowance }
-    if is_stuck and shortcuts.pick_shape(given) is not none {
+    if is_stuck and shortcuts.find(given) is not none {
       expect count <= 10 and work <= min(budget, 2 * allowance)
       expect budget < allowance + 29 or not printed.contains("# The budget ran out")
     } else {
@@ -333,14 +334,14 @@ fn cited_line(printed: Str) -> Size {
 
 test "the default budget grows with the trace, and one that's given doesn't" {
   job = Job { policy: Policy { fit: :first, alignment: 8, header: 0 }, region: 1000 }
-  need = each(8, 16)  // Only the larger can take the shortcut.
-  expect job.limits(need, 4).budget == 500_000_000
-  expect job.limits(need, 24_000_000).budget == 500_000_000
-  expect job.limits(need, 24_000_001).budget == 500_000_020
-  expect job.limits(need, 52_000_000).budget == 1_060_000_000
+  shortcut: Shortcut? = each(none, some(Shortcut.larger))
+  expect job.limits(4, shortcut).budget == 500_000_000
+  expect job.limits(24_000_000, shortcut).budget == 500_000_000
+  expect job.limits(24_000_001, shortcut).budget == 500_000_020
+  expect job.limits(52_000_000, shortcut).budget == 1_060_000_000
 
   budget = each(0, 500_000_000, 2_000_000_000)
-  expect Job { ..job, budget }.limits(need, 52_000_000).budget == budget
+  expect Job { ..job, budget }.limits(52_000_000, shortcut).budget == budget
 }
 
 test "a heap that's too large for the quick path takes the plain one" {

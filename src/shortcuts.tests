@@ -1,6 +1,6 @@
 import random
 import ./model {
-  expect_minimal, expect_part_of, has_either_shape, is_larger, random_batch_failure, random_events,
+  expect_minimal, expect_part_of, has_either_shape, random_batch_failure, random_events,
   random_failure, random_smallest_failure,
 }
 import ./recording { found_in, is_selected, random_selection }
@@ -9,6 +9,8 @@ import ./traces
 const padded = Policy { fit: :first, alignment: 8, header: 8 }
 
 fn events_of(text: Str) -> List<Event> { traces.parse(text.replace(", ", "\n")).events }
+
+fn taken(failure: Failure) -> Failure? { find(failure)?.taken_from(failure) }
 
 test "any failure whose request takes more than the smallest block has four events that do" (
   seed: u64,
@@ -20,8 +22,8 @@ test "any failure whose request takes more than the smallest block has four even
     random_failure(edit rng, count: 150, max_size),
     random_batch_failure(edit rng, blocks_each: 12),
   ] {
-    if not is_open_to(failure.policy, failure.need()) { continue }
-    short = shortcut(failure)
+    if not model.is_larger(failure.request(), failure.policy) { continue }
+    short = taken(failure) else panic("it has a shortcut")
     expect short.events.size == 4 and short.request().block == failure.request().block
     expect_minimal(short)
     expect_part_of(short, failure)
@@ -64,14 +66,14 @@ test "some of a log's blocks give the same picks as their events do" (seed: u64)
 
 test "a block of 0 bytes doesn't grow, and leaves a hole that 1 byte doesn't fit" {
   events = events_of("alloc a 0\nalloc b 0\nfree a\nalloc c 9")
-  expect shortcut(Failure { policy: padded, region: 32, events }) == Failure {
+  expect taken(Failure { policy: padded, region: 32, events }) == Failure {
     policy: padded,
     region: 24,
     events: events_of("alloc a 0\nalloc b 0\nfree a\nalloc c 1"),
   }
 }
 
-expect not is_open_to(padded, 8) and not is_open_to(padded, 16) and is_open_to(padded, 24)
+expect not is_larger(padded, 8) and not is_larger(padded, 16) and is_larger(padded, 24)
 
 test "each shape is cut to its least sizes and region" {
   (given, short, region) = each(
@@ -88,14 +90,13 @@ test "each shape is cut to its least sizes and region" {
   )
 
   failure = Failure { policy: padded, region: 152, events: events_of(given) }
-  expect pick_shape(failure).map(picks => Spare(failure, picks).failure)
-    == Failure { policy: padded, region, events: events_of(short) }
+  expect taken(failure) == Failure { policy: padded, region, events: events_of(short) }
 }
 
 test "a block of 0 bytes doesn't grow, and counts if it takes as much as 1 byte would" {
   events = events_of("alloc a 5, alloc pin 0, free a, alloc filler 0, alloc last 0")
   failure = Failure { policy: Policy { ..padded, header: 12 }, region: 48, events }
-  expect pick_shape(failure).map(picks => Spare(failure, picks).failure) == failure
+  expect taken(failure) == failure
 }
 
 // Nearly every real failure has a shape, so these are any events, of which many just miss one.
@@ -109,29 +110,32 @@ test "there are picks just when a trace has either shape" (seed: u64) {
     // Only with the smaller header does a request for 0 bytes take as much as one for 1.
     for (header, least_size) in [(4, u64(1)), (1, u64(0))] {
       failure = Failure { policy: Policy { ..padded, alignment: 4, header }, region: 999, events }
-      expect (pick_shape(failure) is not none) == has_either_shape(failure, least_size)
+      expect (pick(failure) is not none) == has_either_shape(failure, least_size)
     }
   }
 }
 
-test "the spare fails, needs each lifetime, and is made of the trace's own" (seed: u64) {
+test "a shape fails, needs each lifetime, and is made of the trace's own" (seed: u64) {
   var rng = random.new(seed)
   failure = random_smallest_failure(edit rng, blocks_each: 3 + rng.below(12))
-  picks = pick_shape(failure) else return
-  short = Spare(failure, picks).failure
+  short = taken(failure) else return
   expect short.request().block == failure.request().block
   expect_minimal(short)
   expect_part_of(short, failure)
 }
 
-test "a log gives the same picks as its events do, and a larger request gets none" (seed: u64) {
+test "a log gives the same shape as its events do, and a larger request gets none" (seed: u64) {
   var rng = random.new(seed)
   for failure in [
     random_smallest_failure(edit rng, blocks_each: 3 + rng.below(30)),
     random_failure(edit rng, count: 60, max_size: 20),
   ] {
     found = found_in(failure, segment_size: 1 + rng.below(60))
-    expect pick_shape_in_log(found, failure.policy) == pick_shape(failure)
-    if is_larger(failure.request(), failure.policy) { expect pick_shape(failure) is none }
+    shape = shape_in_log(found, failure.policy)
+    if model.is_larger(failure.request(), failure.policy) {
+      expect shape is none and find(failure) == :larger
+    } else {
+      expect shape == pick(failure).map(picks => picks + [failure.events.size - 1])
+    }
   }
 }

@@ -5,7 +5,7 @@ import ./failures { Failure }
 import ./lifetimes { frees_only_allocated }
 import ./outcomes { fails_at_end, is_all_served, without_lifetime }
 import ./replay { Refusal, Replayer, replayed }
-import ./shortcuts { Spare, shortcut }
+import ./shortcuts { Shortcut }
 
 // Work is counted in replayed events and not in time, so that a run can be repeated exactly.
 pub type Work {
@@ -33,16 +33,19 @@ spec fn costs_at_most(cost: Int, before: Work, after: Work, has_run_out: Bool) -
   after.spent <= before.spent + cost and (not has_run_out or before.spent + cost > before.budget)
 }
 
-// Twice the least allowance leaves room to check a shortcut of four events.
+// Checking a shortcut of n events takes at most n * (n + 1) of work, which is 20 for a larger
+// request's four. A trace that has a shape allows ten for each of its five or seven events.
 pub type Allowance = Size where it >= 20
 
 // Delta debugging gives way to the shortcut if it would do more work than its allowance, or if it
-// leaves more than a few events. With no allowance, it has the whole budget and the last word.
-pub data Limits { budget: Size, allowance: Allowance? = none }
+// leaves more than a few events. With no shortcut, it has the whole budget and the last word.
+pub data Limits { budget: Size, allowance: Allowance, shortcut: Shortcut? }
 
 const few_events = 10
 
-pub fn Limits.first_budget(self) -> Size { min(@budget, @allowance else @budget) }
+pub fn Limits.first_budget(self) -> Size {
+  if @shortcut is none { @budget } else { min(@budget, @allowance) }
+}
 
 // Tests whether there's budget left for the shortcut when delta debugging's runs out.
 pub fn Limits.has_reserve(self) -> Bool { @first_budget() < @budget }
@@ -51,27 +54,32 @@ pub data Shrunk {
   failure: Failure,
   is_minimal: Bool,  // False if the budget ran out.
   work: Work,
+  is_shape: Bool = false,  // Its events are the shortcut's shape, and not those that were searched.
 }
 
-// If it's out of budget, that's the whole budget. With an allowance, a few events come within twice
-// that, unless the budget is smaller.
+// If it's out of budget, that's the whole budget. With a shortcut, a few events come within twice
+// the allowance, unless the budget is smaller.
 pub spec fn Shrunk.keeps_to(self, limits: Limits) -> Bool {
   @work.budget <= limits.budget
     and (@is_minimal or @work.budget == limits.budget)
-    and if limits.allowance is some(allowance) {
-      @work.spent <= 2 * allowance
-        and if @is_minimal { @failure.events.size <= 10 } else { limits.budget < 2 * allowance }
+    and if limits.shortcut is not none {
+      @work.spent <= 2 * limits.allowance
+        and if @is_minimal {
+          @failure.events.size <= 10
+        } else {
+          limits.budget < 2 * limits.allowance
+        }
     }
 }
 
-pub spec fn Shrunk.comes_from(self, failure: Failure, spare: Spare?) -> Bool {
-  @failure.is_cut_from(failure) or (spare is some(given) and @failure.is_cut_from(given.failure))
+pub spec fn Shrunk.comes_from(self, failure: Failure, limits: Limits) -> Bool {
+  if not @is_shape { return @failure.is_cut_from(failure) }
+  limits.shortcut is some(:smallest(shape)) and @failure.is_cut_from(shape.failure)
 }
 
-// If there's a spare, that's the shortcut.
-pub fn shrink(take failure: Failure, limits: Limits, spare: Spare? = none) -> Shrunk {
+pub fn shrink(take failure: Failure, limits: Limits) -> Shrunk {
   proved require frees_only_allocated(failure.events)
-  proved require if spare is some(given) { given.failure.is_cut_from(failure) }
+  proved require if limits.shortcut is some(:smallest(shape)) { shape.failure.is_cut_from(failure) }
   claim frees_only_allocated(result.failure.events)
   claim if failure.is_real() { result.failure.is_real() }
   claim if result.is_minimal { result.failure.is_real() and result.failure.is_minimal() }
@@ -86,9 +94,9 @@ pub fn shrink(take failure: Failure, limits: Limits, spare: Spare? = none) -> Sh
   }
 
   spec whole = failure.events
-  shrunk = resume(failure, begun, limits, spare)
-  proof if spare is some(given) and shrunk.failure.is_cut_from(given.failure) {
-    cuts.in_turn(shrunk.failure.events, given.failure.events, whole)
+  shrunk = resume(failure, begun, limits)
+  proof if shrunk.is_shape and limits.shortcut is some(:smallest(shape)) {
+    cuts.in_turn(shrunk.failure.events, shape.failure.events, whole)
   }
 
   shrunk
@@ -97,20 +105,20 @@ pub fn shrink(take failure: Failure, limits: Limits, spare: Spare? = none) -> Sh
 // A search that has been dropping lifetimes, and is about to start a pass.
 pub data Begun { given_region: Size, portion_count: Size, work: Work }
 
-pub fn resume(take failure: Failure, begun: Begun, limits: Limits, spare: Spare?) -> Shrunk {
+pub fn resume(take failure: Failure, begun: Begun, limits: Limits) -> Shrunk {
   require failure.region <= begun.given_region
   proved require frees_only_allocated(failure.events), begun.work.budget == limits.first_budget()
   claim frees_only_allocated(result.failure.events)
   claim if failure.is_real() { result.failure.is_real() }
   claim if result.is_minimal { result.failure.is_real() and result.failure.is_minimal() }
   claim result.is_minimal or Work.pay_for_replay failed _
-  claim result.comes_from(Failure { ..failure, region: begun.given_region }, spare)
+  claim result.comes_from(Failure { ..failure, region: begun.given_region }, limits)
   claim begun.work.spent + replayed() <= result.work.spent and result.keeps_to(limits)
 
   spec given = failure
   var search = Search(failure, begun.given_region, begun.work)
   _ = search.drop_lifetimes(begun.portion_count) catch _ {
-    return stop(search.replayer.failure, search.work, limits, spare)
+    return stop(search.replayer.failure, search.work, limits)
   }
 
   // The shortcut needs the original request at its full size, which the rest may not leave.
@@ -118,7 +126,7 @@ pub fn resume(take failure: Failure, begun: Begun, limits: Limits, spare: Spare?
   var is_minimal = true
   search.run() catch _ { is_minimal = false }
   is_stuck = if is_minimal {
-    limits.allowance is not none and search.replayer.failure.events.size > few_events
+    limits.shortcut is not none and search.replayer.failure.events.size > few_events
   } else {
     limits.has_reserve()
   }
@@ -127,8 +135,8 @@ pub fn resume(take failure: Failure, begun: Begun, limits: Limits, spare: Spare?
     return Shrunk { failure: search.replayer.failure, is_minimal, work: search.work }
   }
 
-  short = take_shortcut(unreduced, search.work, limits, spare)
-  proof if short.failure.is_cut_from(unreduced) {
+  short = take_shortcut(unreduced, search.work, limits)
+  proof if not short.is_shape {
     cuts.in_turn(short.failure.events, unreduced.events, given.events)
   }
 
@@ -136,32 +144,32 @@ pub fn resume(take failure: Failure, begun: Begun, limits: Limits, spare: Spare?
 }
 
 // Ends a search whose first budget ran out before any size was reduced.
-pub fn stop(take failure: Failure, work: Work, limits: Limits, spare: Spare?) -> Shrunk {
+pub fn stop(take failure: Failure, work: Work, limits: Limits) -> Shrunk {
   proved require frees_only_allocated(failure.events), work.budget == limits.first_budget()
-  claim frees_only_allocated(result.failure.events) and result.comes_from(failure, spare)
+  claim frees_only_allocated(result.failure.events) and result.comes_from(failure, limits)
   claim if failure.is_real() { result.failure.is_real() }
   claim if result.is_minimal { result.failure.is_real() and result.failure.is_minimal() }
   claim work.spent + replayed() <= result.work.spent and result.keeps_to(limits)
 
   proof cuts.by_resizing(failure.events, failure.events)
-  if limits.has_reserve() { return take_shortcut(failure, work, limits, spare) }
+  if limits.has_reserve() { return take_shortcut(failure, work, limits) }
   Shrunk { failure, is_minimal: false, work }
 }
 
 // Replays the shortcut, and then the shortcut without each lifetime, with all the budget that's
 // left.
-fn take_shortcut(failure: Failure, work: Work, limits: Limits, spare: Spare?) -> Shrunk {
+fn take_shortcut(failure: Failure, work: Work, limits: Limits) -> Shrunk {
   proved require frees_only_allocated(failure.events)
-  proved require limits.allowance is not none, work.budget == limits.first_budget()
-  claim frees_only_allocated(result.failure.events) and result.comes_from(failure, spare)
+  proved require limits.shortcut is not none, work.budget == limits.first_budget()
+  claim frees_only_allocated(result.failure.events) and result.comes_from(failure, limits)
   claim result.failure.is_real()
   claim if result.is_minimal { result.failure.is_minimal() } else { Work.pay_for_replay failed _ }
   claim work.spent + replayed() <= result.work.spent and result.keeps_to(limits)
 
-  short = spare?.failure else shortcut(failure)
-  most_work = short.events.size * (short.events.size + 1)
-  if limits.allowance is some(allowance) and most_work > allowance {
-    panic("an allowance of ten for each event is enough to check a spare")
+  shortcut = limits.shortcut else panic("a search is stuck only if it has a shortcut")
+  short = shortcut.taken_from(failure)
+  if short.events.size * (short.events.size + 1) > limits.allowance {
+    panic("an allowance of ten for each event is enough to check a shortcut")
   }
 
   var search = Search(short, short.region, Work { ..work, budget: limits.budget })
@@ -173,11 +181,12 @@ fn take_shortcut(failure: Failure, work: Work, limits: Limits, spare: Spare?) ->
     is_minimal = false
   }
 
-  proof if spare is none {
+  is_shape = shortcut is :smallest(_)
+  proof if not is_shape {
     cuts.in_turn(search.replayer.failure.events, search.first.events, failure.events)
   }
 
-  Shrunk { failure: search.replayer.failure, is_minimal, work: search.work }
+  Shrunk { failure: search.replayer.failure, is_minimal, work: search.work, is_shape }
 }
 
 type Search { first: ProofOnly<Failure>, given_region: Size, replayer: Replayer, work: Work }

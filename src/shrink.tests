@@ -1,13 +1,19 @@
 import random
 import ./free_list { Policy }
 import ./model {
-  expect_minimal, expect_part_of, fails_as_stated, random_batch_failure, random_failure,
+  expect_minimal, expect_part_of, fails_as_stated, is_larger, random_batch_failure, random_failure,
 }
-import ./shortcuts
 import ./traces
 
-const ample = Limits { budget: 1_000_000_000 }
 const bytewise = Policy { fit: :first, alignment: 1, header: 0 }
+const ample = budget_alone(1_000_000_000)
+
+// With no shortcut, the allowance has no say.
+pub fn budget_alone(budget: Size) -> Limits { Limits { budget, allowance: 20, shortcut: none } }
+
+fn for_larger(budget: Size, allowance: Allowance) -> Limits {
+  Limits { budget, allowance, shortcut: :larger }
+}
 
 test "the result still fails, and is made of the trace's own lifetimes" (seed: u64) {
   var rng = random.new(seed)
@@ -49,7 +55,7 @@ test "the shortcut ends at the original request, even if the search had moved on
   trace = traces.parse(slivered)
   failure = Failure { policy: Policy { ..bytewise, fit: :worst }, region: 32, events: trace.events }
   for allowance in 20..shrink(failure, ample).work.spent {
-    shrunk = shrink(failure, Limits { ..ample, allowance })
+    shrunk = shrink(failure, for_larger(ample.budget, allowance))
     expect shrunk.is_minimal and trace.origins[shrunk.failure.request().block].name == "last"
     expect_minimal(shrunk.failure)
     expect_part_of(shrunk.failure, failure)
@@ -61,11 +67,11 @@ test "a search that runs out of budget stays within it, and its result still fai
   failure = random_failure(edit rng, count: 150, max_size: 60)
   needed = shrink(failure, ample).work.spent
   budget = rng.below(needed)
-  shrunk = shrink(failure, Limits { budget })
+  shrunk = shrink(failure, budget_alone(budget))
   expect shrunk.work.spent <= budget and not shrunk.is_minimal
   expect fails_as_stated(shrunk.failure)
   expect_part_of(shrunk.failure, failure)
-  expect shrink(failure, Limits { budget: needed }).is_minimal
+  expect shrink(failure, budget_alone(needed)).is_minimal
 }
 
 // In the given region, every one of these blocks is needed to fill it.
@@ -108,19 +114,19 @@ test "huge sizes that have to stay close don't use up the budget" {
     """)
   policy = Policy { fit: :worst, alignment: 1, header: 16 }
   failure = Failure { policy, region: 884015398668, events: trace.events }
-  expect shrink(failure, Limits { budget: 10_000 }).is_minimal
+  expect shrink(failure, budget_alone(10_000)).is_minimal
 }
 
 // The limits are drawn near the work that delta debugging needs, and near each other.
 test "an allowance changes only a search that's stuck, and that gets a few events" (seed: u64) {
   var rng = random.new(seed)
   failure = random_batch_failure(edit rng, blocks_each: 3 + rng.below(20))
-  if not shortcuts.is_open_to(failure.policy, failure.need()) { return }
+  if not is_larger(failure.request(), failure.policy) { return }
   needed = shrink(failure, ample).work.spent
   for allowance in [20 + rng.below(needed), needed - 1, needed, 2 * needed] {
     for budget in [rng.below(allowance), allowance, allowance + 1, needed + 5, 2 * allowance] {
-      alone = shrink(failure, Limits { budget })
-      shrunk = shrink(failure, Limits { budget, allowance })
+      alone = shrink(failure, budget_alone(budget))
+      shrunk = shrink(failure, for_larger(budget, allowance))
       is_soon_short = alone.work.spent <= allowance and alone.failure.events.size <= 10
       if (if alone.is_minimal { is_soon_short } else { budget <= allowance }) {
         expect shrunk.failure == alone.failure and shrunk.is_minimal == alone.is_minimal
@@ -141,9 +147,9 @@ test "an allowance changes only a search that's stuck, and that gets a few event
 test "the shortcut's replays are counted, and a budget that can't pay for them runs out" {
   trace = traces.parse("alloc a 5000\nalloc b 3000\nfree a\nalloc c 6000")
   failure = Failure { policy: bytewise, region: 10_000, events: trace.events }
-  before = shrink(failure, Limits { budget: 20 }).work
-  paid = shrink(failure, Limits { budget: before.spent + 9, allowance: 20 })
+  before = shrink(failure, budget_alone(20)).work
+  paid = shrink(failure, for_larger(before.spent + 9, allowance: 20))
   expect paid.is_minimal
   expect paid.work.spent == before.spent + 9 and paid.work.replays == before.replays + 3
-  expect not shrink(failure, Limits { budget: before.spent + 8, allowance: 20 }).is_minimal
+  expect not shrink(failure, for_larger(before.spent + 8, allowance: 20)).is_minimal
 }

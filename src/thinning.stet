@@ -2,13 +2,15 @@
 // It tries the candidates that the plain search would, and counts the same work for them.
 import ./compaction { compact }
 import ./endings { Ending }
+import ./failures { Failure }
 import ./free_list { Policy }
 import ./judges { Judge, Pace, Question }
+import ./lifetimes { frees_only_allocated }
 import ./logs { Found, Log, region_units }
 import ./passes { Pass }
 import ./selections { Selection }
-import ./shortcuts { pick_in_log }
-import ./shrink { Begun, Limits, Work }
+import ./shrink { Begun, Limits, Shrunk, Work, resume, stop }
+import ./traces { Event }
 
 // If the shortcut is to be taken now, there are only the events that it needs, which may not fail
 // until their sizes are cut.
@@ -39,7 +41,7 @@ pub fn thin(take found: Found, settings: Settings) -> Thinned {
   claim result.region <= result.begun.given_region == settings.region
 
   Found { log, request, ending, .. } = take found
-  policy = settings.policy
+  Settings { policy, limits, .. } = settings
   units = region_units(policy, settings.region)
   pass = Pass(Selection.all(log.block_count))
   judge = Judge(Question { fit: policy.fit, region: units, need: request.need }, settings.pace)
@@ -48,7 +50,7 @@ pub fn thin(take found: Found, settings: Settings) -> Thinned {
     pass,
     ending: Frozen.of(ending),
     judge,
-    work: Work(settings.limits.first_budget()),
+    work: Work(limits.first_budget()),
   }
 
   var is_out_of_budget = false
@@ -61,13 +63,10 @@ pub fn thin(take found: Found, settings: Settings) -> Thinned {
     if region > settings.region { panic("it fails in the given region or a smaller one") }
   }
 
-  places: List<Size> = if not (is_out_of_budget and settings.limits.has_reserve()) {
-    compact(thinning.log, thinning.pass.blocks).sources
-  } else if shortcuts.is_open_to(policy, request.need * policy.alignment) {
-    pick_in_log(thinning.log, thinning.pass.blocks, policy, request.need)
-      else panic("a failure has a pin")
+  places = if is_out_of_budget and limits.has_reserve() and limits.shortcut is some(shortcut) {
+    shortcut.needs(thinning.log, thinning.pass.blocks, policy, request.need)
   } else {
-    []
+    compact(thinning.log, thinning.pass.blocks).sources
   }
 
   portion_count = thinning.pass.portion_count
@@ -78,6 +77,18 @@ pub fn thin(take found: Found, settings: Settings) -> Thinned {
     is_out_of_budget,
     replayed: thinning.judge.replayed,
   }
+}
+
+// Leaves the rest to the plain search, given the events that are left, with their exact sizes.
+pub fn Thinned.finish(self, take events: List<Event>, policy: Policy, limits: Limits) -> Shrunk {
+  proved require frees_only_allocated(events), @region <= @begun.given_region
+  proved require @begun.work.budget == limits.first_budget()
+  claim frees_only_allocated(result.failure.events) and result.keeps_to(limits)
+  claim if result.is_minimal { result.failure.is_minimal() }
+  claim result.comes_from(Failure { policy, region: @begun.given_region, events }, limits)
+
+  left = Failure { policy, region: @region, events }
+  if @is_out_of_budget { stop(left, @begun.work, limits) } else { resume(left, @begun, limits) }
 }
 
 fn Thinning.run(edit self, few_blocks: Size) {

@@ -1,20 +1,19 @@
 import random
-import ./failures { Failure }
-import ./model { random_failure }
+import ./model { is_larger, random_failure }
 import ./recording { found_in }
 import ./shortcuts
-import ./shrink { Shrunk, resume, shrink, stop }
-import ./traces { Event }
+import ./shrink { budget_alone, shrink }
 
 test "thinning and then resuming ends just as the plain search does" (seed: u64) {
   var rng = random.new(seed)
   failure = random_failure(edit rng, count: 500, max_size: [4, 60, 9000][rng.below(3)])
-  needed = shrink(failure, Limits { budget: 1_000_000_000 }).work.spent
+  needed = shrink(failure, budget_alone(1_000_000_000)).work.spent
   budgets = [needed, rng.below(needed), rng.below(8 * failure.events.size)]
-  var choices = budgets.map(budget => Limits { budget })
-  if shortcuts.is_open_to(failure.policy, failure.need()) {
+  var choices = budgets.map(budget => budget_alone(budget))
+  if is_larger(failure.request(), failure.policy) {
     for work in budgets {
-      choices.push(Limits { budget: 20 + work + rng.below(30), allowance: 20 + work })
+      budget = 20 + work + rng.below(30)
+      choices.push(Limits { budget, allowance: 20 + work, shortcut: :larger })
     }
   }
 
@@ -23,7 +22,8 @@ test "thinning and then resuming ends just as the plain search does" (seed: u64)
     few_blocks = rng.below(9)
     settings = Settings { policy: failure.policy, region: failure.region, limits, few_blocks, pace }
     thinned = thin(found_in(failure, segment_size: 1 + rng.below(60)), settings)
-    expect finished(failure, thinned, limits) == shrink(failure, limits)
+    events = thinned.events.map(at => failure.events[at])
+    expect thinned.finish(events, failure.policy, limits) == shrink(failure, limits)
     expect thinned.replayed <= thinned.begun.work.spent
   }
 }
@@ -32,24 +32,19 @@ test "thinning and then resuming ends just as the plain search does" (seed: u64)
 test "a search that stops for the shortcut hands on only the events that it needs" (seed: u64) {
   var rng = random.new(seed)
   failure = random_failure(edit rng, count: 500, max_size: 60)
+  shortcut = shortcuts.find(failure) else return
+  allowance = 20 + rng.below(3 * failure.events.size)
   settings = Settings {
     policy: failure.policy,
     region: failure.region,
-    limits: Limits { budget: 1_000_000, allowance: 20 + rng.below(3 * failure.events.size) },
+    limits: Limits { budget: 1_000_000, allowance, shortcut },
     few_blocks: 0,
     pace: Pace {},
   }
 
   thinned = thin(found_in(failure, segment_size: 50), settings)
-  needed = if model.is_larger(failure.request(), failure.policy) { 4 } else { 1 }
+  needed = if is_larger(failure.request(), failure.policy) { 4 } else { 1 }
   expect not thinned.is_out_of_budget or thinned.events.size == needed
-}
-
-fn finished(given: Failure, thinned: Thinned, limits: Limits) -> Shrunk {
-  events = thinned.events.map(at => given.events[at])
-  failure = Failure { policy: given.policy, region: thinned.region, events }
-  if not thinned.is_out_of_budget { return resume(failure, thinned.begun, limits, spare: none) }
-  stop(failure, thinned.begun.work, limits, spare: none)
 }
 
 // The budget counts only a candidate's own events, but its replay goes past all that's between

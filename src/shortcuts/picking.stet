@@ -52,7 +52,7 @@ fn Picker.note_request(edit self, key: Size, at: Size, need: Size) -> Picks? {
 }
 
 // Makes the picks for the kind of shortcut that suits the failure's request.
-pub fn pick(failure: Failure) -> Picks? {
+fn pick(failure: Failure) -> Picks? {
   spec events = failure.events[..max(failure.events.size - 1, 0)]
   spec policy = failure.policy
   proved require frees_only_allocated(failure.events)
@@ -105,7 +105,7 @@ pub fn pick(failure: Failure) -> Picks? {
 }
 
 // Makes the same picks from some of a log's blocks, for a refused request of this many units.
-pub fn pick_in_log(log: Log, blocks: Selection, policy: Policy, refused: Units) -> Picks? {
+fn pick_in_log(log: Log, blocks: Selection, policy: Policy, refused: Units) -> Picks? {
   smallest = (try policy.footprint(1)) / policy.alignment
   if refused < smallest { return none }
   var picker = Picker(smallest, refused, key_count: log.slot_count())
