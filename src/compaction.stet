@@ -7,7 +7,7 @@ import ./selections { Selection }
 
 const part_size = 4096
 
-// For each of the new log's events, `sources` has its place in the old one.
+// For each of the new log's events, `sources` has its index in the old one.
 pub data Compacted { log: Log, sources: List<Size> }
 
 pub fn compact(log: Log, blocks: Selection) -> Compacted {

@@ -20,7 +20,7 @@ pub data Changed {}
 
 pub fn Contents.event_count(self) -> Size { @summaries.sum(summary => summary.events) }
 
-// The events' places have to be in order.
+// The events' indexes have to be in order.
 pub fn Contents.excerpt(self, source: Source, events: [Size]) -> Excerpt {
   var excerpt = Excerpt {}, buffer = List<u8>()
   for visit in @visits(events) {
@@ -42,7 +42,7 @@ pub type Visit {
   pub readonly to: Size,
 }
 
-// The events' places have to be in order.
+// The events' indexes have to be in order.
 pub fn Contents.visits(self, events: [Size]) -> List<Visit> {
   var visits = List<Visit>(), from = 0, first_event = 0, first_line = 0
   for piece, summary in @summaries {
@@ -66,19 +66,19 @@ pub fn Contents.read(
   visit: Visit,
   edit buffer: List<u8>,
 ) -> Excerpt {
-  places: List<Size> = events[visit.from..visit.to].map(event => event - visit.first_event)
+  indexes: List<Size> = events[visit.from..visit.to].map(event => event - visit.first_event)
   var found = source.with_lines(visit.piece * @piece_size, @piece_size, edit buffer, text => {
-    pick(text, @summaries[visit.piece], places)
+    pick(text, @summaries[visit.piece], indexes)
   }) else fail Changed {}
 
   for edit line in found.line_numbers { line += visit.first_line }
   found
 }
 
-// Finds the lines of a piece's events at these places. Returns none if the piece has changed.
-pub fn pick(text: [u8], summary: Summary, places: [Size]) -> Excerpt? {
+// Finds the lines of a piece's events at these indexes. Returns none if the piece has changed.
+pub fn pick(text: [u8], summary: Summary, indexes: [Size]) -> Excerpt? {
   if not summary.is_of(text) { return none }
-  var excerpt = Excerpt {}, wanted = places, end = 0, number = 0
+  var excerpt = Excerpt {}, wanted = indexes, end = 0, number = 0
   for line in text.split('\n') {
     next = wanted.first() else break
     number += 1

@@ -76,7 +76,7 @@ pub fn Scale.row(self, blocks: [NamedSpan]) -> Text {
   text + @free_space(address, @region)
 }
 
-// Draws a block that has no place among these. It's wider than each free piece in their row, even
+// Draws a block that fits nowhere among these. It's wider than each free piece in their row, even
 // if that's out of scale.
 pub fn Scale.unplaced(self, name: Str, size: Size, blocks: [NamedSpan]) -> Text {
   bracketed(name, max(size * width / @region, @widest_free_piece(blocks) + 1))

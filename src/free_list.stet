@@ -4,7 +4,7 @@
 // last block, as in dlmalloc. So the region's size decides whether a request is served, but never
 // where. That lets one replay, and one checkpoint, stand for regions of every size.
 import ./free_space { FreeSpace }
-import ./holes { Place, Span, is_ascending }
+import ./holes { Cursor, Span, is_ascending }
 import ./layouts { end_of, is_hole, is_sound, no_hole_fits, start_for, total, without_block }
 
 pub type Fit = first | best | worst
@@ -93,8 +93,8 @@ pub fn FreeList.allocate(edit self, size: u64, region: Size) -> Answer {
   if need > region - @used { return :full }
 
   var start = @top
-  if @space.choose(need) is some(place) {
-    hole = @space.holes.at(place)
+  if @space.choose(need) is some(cursor) {
+    hole = @space.holes.at(cursor)
     start = hole.start
     proof {
       layouts.starts_in_hole(@blocks, @policy.fit, need, hole)
@@ -103,9 +103,9 @@ pub fn FreeList.allocate(edit self, size: u64, region: Size) -> Answer {
     }
 
     if hole.size == need {
-      @space.remove(place)
+      @space.remove(cursor)
     } else {
-      @space.replace(place, Span { start: start + need, size: hole.size - need })
+      @space.replace(cursor, Span { start: start + need, size: hole.size - need })
     }
   } else {
     proof layouts.starts_on_top(@blocks, @policy.fit, need)
@@ -144,23 +144,23 @@ pub fn FreeList.free(edit self, block: Span) {
   @used -= block.size
   @blocks = proof_only(without_block(@blocks, block))
   var joined = block
-  if below is some(place) { joined = @space.holes.at(place).joined_to(joined) }
-  if above is some(place) { joined = joined.joined_to(@space.holes.at(place)) }
+  if below is some(cursor) { joined = @space.holes.at(cursor).joined_to(joined) }
+  if above is some(cursor) { joined = joined.joined_to(@space.holes.at(cursor)) }
   if block.end() == @top {
     @top = joined.start
-    if below is some(place) { @space.remove(place) }
-  } else if below is some(place) {
-    @space.replace(place, joined)
+    if below is some(cursor) { @space.remove(cursor) }
+  } else if below is some(cursor) {
+    @space.replace(cursor, joined)
     if above is some(other) { @space.remove(other) }
-  } else if above is some(place) {
-    @space.replace(place, joined)
+  } else if above is some(cursor) {
+    @space.replace(cursor, joined)
   } else {
     @space.insert(gap, joined)
   }
 }
 
 // Where a block is among the holes, and those that touch it.
-type Neighbors { gap: Place, below: Place?, above: Place? }
+type Neighbors { gap: Cursor, below: Cursor?, above: Cursor? }
 
 fn FreeList.neighbors(self, block: Span) -> Neighbors {
   spec at = @space.holes.index(result.gap)
@@ -170,14 +170,14 @@ fn FreeList.neighbors(self, block: Span) -> Neighbors {
     if i < at { end_of(hole) <= block.start } else { hole.start >= end_of(block) }
   }
 
-  claim if result.below is some(place) {
-    @space.holes.index(place) == at - 1 >= 0 and end_of(@space.items()[at - 1]) == block.start
+  claim if result.below is some(cursor) {
+    @space.holes.index(cursor) == at - 1 >= 0 and end_of(@space.items()[at - 1]) == block.start
   } else {
     every hole in @space.items() { end_of(hole) != block.start }
   }
 
-  claim if result.above is some(place) {
-    @space.holes.index(place) == at < @space.items().size
+  claim if result.above is some(cursor) {
+    @space.holes.index(cursor) == at < @space.items().size
       and @space.items()[at].start == end_of(block)
   } else {
     every hole in @space.items() { hole.start != end_of(block) }
@@ -188,13 +188,13 @@ fn FreeList.neighbors(self, block: Span) -> Neighbors {
   holes = @space.holes
   gap = holes.gap_at(block.start)
   var below = holes.hole_before(gap), above = holes.hole_after(gap)
-  if below is some(place) and holes.at(place).end() != block.start { below = none }
-  if above is some(place) and holes.at(place).start != block.end() { above = none }
+  if below is some(cursor) and holes.at(cursor).end() != block.start { below = none }
+  if above is some(cursor) and holes.at(cursor).start != block.end() { above = none }
   Neighbors { gap, below, above }
 }
 
-spec fn FreeList.hole_at(self, place: Place?) -> Span? {
-  try @space.items().get(@space.holes.index(try place))
+spec fn FreeList.hole_at(self, cursor: Cursor?) -> Span? {
+  try @space.items().get(@space.holes.index(try cursor))
 }
 
 // Returns the smallest region that would have served every request so far, and would now refuse

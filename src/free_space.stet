@@ -1,7 +1,7 @@
 // The plain heap's holes, and the choice among them.
 import sorted { SortedMap }
 import ./free_list { Fit }
-import ./holes { Holes, Place, Span, is_ascending }
+import ./holes { Cursor, Holes, Span, is_ascending }
 import ./layouts { prefers }
 
 pub type FreeSpace {
@@ -24,10 +24,10 @@ pub fn FreeSpace.new(fit: Fit) -> FreeSpace {
   FreeSpace { fit, holes: Holes(), by_size: SortedMap.new() }
 }
 
-pub fn FreeSpace.choose(self, need: Size) -> Place? {
+pub fn FreeSpace.choose(self, need: Size) -> Cursor? {
   require need > 0
-  claim if result is some(place) {
-    at = @holes.index(place)
+  claim if result is some(cursor) {
+    at = @holes.index(cursor)
     0 <= at < @items().size
       and @items()[at].size >= need
       and every other in @items() { other.size < need or not prefers(@fit, other, @items()[at]) }
@@ -59,7 +59,7 @@ fn FreeSpace.smallest(self, need: Size) -> Span? {
   hole
 }
 
-pub fn FreeSpace.insert(edit self, gap: Place, hole: Span) {
+pub fn FreeSpace.insert(edit self, gap: Cursor, hole: Span) {
   spec at = (old @holes).index(gap)
   proved require @holes.has_gap_at(gap)
   proved require every i, other in @items() {
@@ -79,8 +79,8 @@ pub fn FreeSpace.insert(edit self, gap: Place, hole: Span) {
 }
 
 // The new hole has to start between the old one's neighbors.
-pub fn FreeSpace.replace(edit self, place: Place, hole: Span) {
-  spec at = (old @holes).index(place)
+pub fn FreeSpace.replace(edit self, cursor: Cursor, hole: Span) {
+  spec at = (old @holes).index(cursor)
   proved require every i, other in @items() {
     i == at or if i < at { other.start < hole.start } else { other.start > hole.start }
   }
@@ -92,26 +92,26 @@ pub fn FreeSpace.replace(edit self, place: Place, hole: Span) {
       == (other == hole or ((old @items()).has(other) and other != (old @items())[at]))
   }
 
-  claim every other: Place { @holes.index(other) == (old @holes).index(other) }
+  claim every other: Cursor { @holes.index(other) == (old @holes).index(other) }
 
-  gone = @holes.at(place)
+  gone = @holes.at(cursor)
   if @fit is :best {
     _ = @by_size.remove((gone.size, gone.start))
     _ = @by_size.put((hole.size, hole.start), ())
   }
 
-  @holes.replace(place, hole)
+  @holes.replace(cursor, hole)
 }
 
-pub fn FreeSpace.remove(edit self, place: Place) {
-  spec at = (old @holes).index(place)
+pub fn FreeSpace.remove(edit self, cursor: Cursor) {
+  spec at = (old @holes).index(cursor)
   claim @fit == old @fit
   claim 0 <= at < (old @items()).size and @items() == (old @items()).without(at)
   claim every other: Span {
     @items().has(other) == ((old @items()).has(other) and other != (old @items())[at])
   }
 
-  gone = @holes.at(place)
+  gone = @holes.at(cursor)
   if @fit is :best { _ = @by_size.remove((gone.size, gone.start)) }
-  @holes.remove(place)
+  @holes.remove(cursor)
 }

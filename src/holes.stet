@@ -10,7 +10,7 @@ pub fn Span.end(self) -> Size { @start + @size }
 pub fn Span.joined_to(self, next: Span) -> Span { Span { start: @start, size: @size + next.size } }
 
 // The position of a hole, or of the gap before it. It's good until the next insert or remove.
-pub type Place { page: Size, slot: Size }
+pub type Cursor { page: Size, offset: Size }
 
 pub type PageLimit = Size where it >= 1
 
@@ -30,19 +30,19 @@ pub type Holes {
 
 pub spec fn Holes.items(self) -> [Span] { joined(@pages) }
 
-// Counts the holes before a place.
-pub spec fn Holes.index(self, place: Place) -> Int {
-  joined(@pages[..min(place.page, @pages.size)]).size + place.slot
+// Counts the holes before a cursor.
+pub spec fn Holes.index(self, cursor: Cursor) -> Int {
+  joined(@pages[..min(cursor.page, @pages.size)]).size + cursor.offset
 }
 
-pub spec fn Holes.has_hole_at(self, place: Place) -> Bool {
-  place.page < @pages.size and place.slot < @pages[place.page].size
+pub spec fn Holes.has_hole_at(self, cursor: Cursor) -> Bool {
+  cursor.page < @pages.size and cursor.offset < @pages[cursor.page].size
 }
 
 // A gap that's between pages is at the end of the first.
-pub spec fn Holes.has_gap_at(self, place: Place) -> Bool {
-  if place.slot == 0 { return place.page == 0 }
-  place.page < @pages.size and place.slot <= @pages[place.page].size
+pub spec fn Holes.has_gap_at(self, cursor: Cursor) -> Bool {
+  if cursor.offset == 0 { return cursor.page == 0 }
+  cursor.page < @pages.size and cursor.offset <= @pages[cursor.page].size
 }
 
 pub spec fn is_largest(spans: [Span], size: Int) -> Bool {
@@ -64,11 +64,11 @@ pub fn Holes.new(page_limit: PageLimit = 64) -> Holes {
   Holes { pages: [], starts: [], page_limit, maxima: Maxima([]), count: 0 }
 }
 
-pub fn Holes.at(self, place: Place) -> Span {
-  claim 0 <= @index(place) < @items().size and result == @items()[@index(place)]
+pub fn Holes.at(self, cursor: Cursor) -> Span {
+  claim 0 <= @index(cursor) < @items().size and result == @items()[@index(cursor)]
 
-  hole = @pages[place.page][place.slot]
-  proof splits_at(@pages, place.page)
+  hole = @pages[cursor.page][cursor.offset]
+  proof splits_at(@pages, cursor.page)
   hole
 }
 
@@ -88,27 +88,27 @@ pub fn Holes.largest(self) -> Size {
 }
 
 // Finds the lowest hole that has at least this many bytes.
-pub fn Holes.first_with(self, size: Size) -> Place? {
+pub fn Holes.first_with(self, size: Size) -> Cursor? {
   require size > 0
-  claim if result is some(place) {
-    @has_hole_at(place)
-      and 0 <= @index(place) < @items().size
-      and @items()[@index(place)].size >= size
-      and every i in 0..@index(place) { @items()[i].size < size }
+  claim if result is some(cursor) {
+    @has_hole_at(cursor)
+      and 0 <= @index(cursor) < @items().size
+      and @items()[@index(cursor)].size >= size
+      and every i in 0..@index(cursor) { @items()[i].size < size }
   } else {
     every hole in @items() { hole.size < size }
   }
 
   page = @maxima.first_at_least(size) else return none
 
-  slot = @pages[page].find_where(hole => hole.size >= size) else panic("the tree is out of date")
+  offset = @pages[page].find_where(hole => hole.size >= size) else panic("the tree is out of date")
   proof splits_at(@pages, page)
   proof all_are_below(@pages[..page], size)
-  Place { page, slot }
+  Cursor { page, offset }
 }
 
 // Returns the gap that has all the holes below this address before it, and the others after it.
-pub fn Holes.gap_at(self, address: Size) -> Place {
+pub fn Holes.gap_at(self, address: Size) -> Cursor {
   claim @has_gap_at(result) and 0 <= @index(result) <= @items().size
   claim if is_ascending(@items()) {
     every i, hole in @items() { (hole.start < address) == (i < @index(result)) }
@@ -116,57 +116,57 @@ pub fn Holes.gap_at(self, address: Size) -> Place {
 
   pages_below = @starts.partition_point(start => start < address)
   proof if pages_below < @pages.size { splits_at(@pages, pages_below) }
-  if pages_below == 0 { return Place { page: 0, slot: 0 } }
+  if pages_below == 0 { return Cursor { page: 0, offset: 0 } }
   page = pages_below - 1
-  gap = Place { page, slot: @pages[page].partition_point(hole => hole.start < address) }
+  gap = Cursor { page, offset: @pages[page].partition_point(hole => hole.start < address) }
 
   gap
 }
 
-pub fn Holes.hole_before(self, gap: Place) -> Place? {
+pub fn Holes.hole_before(self, gap: Cursor) -> Cursor? {
   proved require @has_gap_at(gap)
-  claim if result is some(place) {
-    @has_hole_at(place) and @index(place) == @index(gap) - 1
+  claim if result is some(cursor) {
+    @has_hole_at(cursor) and @index(cursor) == @index(gap) - 1
   } else {
     @index(gap) == 0
   }
 
-  if gap.slot > 0 { Place { page: gap.page, slot: gap.slot - 1 } } else { none }
+  if gap.offset > 0 { Cursor { page: gap.page, offset: gap.offset - 1 } } else { none }
 }
 
-pub fn Holes.hole_after(self, gap: Place) -> Place? {
+pub fn Holes.hole_after(self, gap: Cursor) -> Cursor? {
   proved require @has_gap_at(gap)
-  claim if result is some(place) {
-    @has_hole_at(place) and @index(place) == @index(gap) < @items().size
+  claim if result is some(cursor) {
+    @has_hole_at(cursor) and @index(cursor) == @index(gap) < @items().size
   } else {
     @index(gap) == @items().size
   }
 
   page = try @pages.get(gap.page)
   proof splits_at(@pages, gap.page)
-  if gap.slot < page.size { return gap }
-  if gap.page + 1 < @pages.size { Place { page: gap.page + 1, slot: 0 } } else { none }
+  if gap.offset < page.size { return gap }
+  if gap.page + 1 < @pages.size { Cursor { page: gap.page + 1, offset: 0 } } else { none }
 }
 
-pub fn Holes.replace(edit self, place: Place, hole: Span) {
-  spec index = (old self).index(place)
+pub fn Holes.replace(edit self, cursor: Cursor, hole: Span) {
+  spec index = (old self).index(cursor)
   claim 0 <= index < (old @items()).size and @items() == (old @items()).with_item_at(index, hole)
-  claim every other: Place {
+  claim every other: Cursor {
     @index(other) == (old self).index(other)
       and @has_hole_at(other) == (old self).has_hole_at(other)
   }
 
-  old_size = @at(place).size
-  @pages[place.page][place.slot] = hole
-  if place.slot == 0 { @starts[place.page] = hole.start }
-  note_resize(edit @maxima, place.page, @pages[place.page], old_size, hole.size)
-  proof changes_one_page(old @pages, @pages, place.page)
+  old_size = @at(cursor).size
+  @pages[cursor.page][cursor.offset] = hole
+  if cursor.offset == 0 { @starts[cursor.page] = hole.start }
+  note_resize(edit @maxima, cursor.page, @pages[cursor.page], old_size, hole.size)
+  proof changes_one_page(old @pages, @pages, cursor.page)
   prove every count in 0..=@pages.size {
     joined(@pages[..count]).size == joined((old @pages)[..count]).size
   }
 }
 
-pub fn Holes.insert(edit self, gap: Place, hole: Span) {
+pub fn Holes.insert(edit self, gap: Cursor, hole: Span) {
   spec index = (old self).index(gap)
   proved require @has_gap_at(gap)
   claim 0 <= index <= (old @items()).size
@@ -178,8 +178,8 @@ pub fn Holes.insert(edit self, gap: Place, hole: Span) {
   }
 
   spec before = @pages
-  @pages[gap.page].insert(gap.slot, hole)
-  if gap.slot == 0 { @starts[gap.page] = hole.start }
+  @pages[gap.page].insert(gap.offset, hole)
+  if gap.offset == 0 { @starts[gap.page] = hole.start }
   @count += 1
   note_resize(edit @maxima, gap.page, @pages[gap.page], 0, hole.size)
   proof changes_one_page(before, @pages, gap.page)
@@ -188,25 +188,25 @@ pub fn Holes.insert(edit self, gap: Place, hole: Span) {
   if @pages[gap.page].size > max(@page_limit, @pages.size / 16) { @split_page(gap.page) }
 }
 
-pub fn Holes.remove(edit self, place: Place) {
-  spec index = (old self).index(place)
+pub fn Holes.remove(edit self, cursor: Cursor) {
+  spec index = (old self).index(cursor)
   claim 0 <= index < (old @items()).size and @items() == (old @items()).without(index)
 
-  hole = @pages[place.page].remove(place.slot)
+  hole = @pages[cursor.page].remove(cursor.offset)
   @count -= 1
-  proof changes_one_page(old @pages, @pages, place.page)
-  if @pages[place.page].first() is some(first) {
-    @starts[place.page] = first.start
-    note_resize(edit @maxima, place.page, @pages[place.page], hole.size, 0)
+  proof changes_one_page(old @pages, @pages, cursor.page)
+  if @pages[cursor.page].first() is some(first) {
+    @starts[cursor.page] = first.start
+    note_resize(edit @maxima, cursor.page, @pages[cursor.page], hole.size, 0)
     return
   }
 
   var sizes = @maxima.first_items(@pages.size)
-  sizes.remove(place.page)
-  @pages.remove(place.page)
-  @starts.remove(place.page)
+  sizes.remove(cursor.page)
+  @pages.remove(cursor.page)
+  @starts.remove(cursor.page)
   @maxima = Maxima(sizes)
-  prove @pages == (old @pages)[..place.page] + (old @pages)[place.page + 1..]
+  prove @pages == (old @pages)[..cursor.page] + (old @pages)[cursor.page + 1..]
 }
 
 // Updates a page's largest size, after one of its holes has changed size.

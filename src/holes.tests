@@ -12,8 +12,8 @@ test "agrees with a sorted list" (page_limit: SmallLimit, steps: List<Step>) {
     match step {
       :put(start, size) => {
         hole = Span { start, size }
-        match place_of(holes, start) {
-          some(place) => holes.replace(place, hole)
+        match cursor_of(holes, start) {
+          some(cursor) => holes.replace(cursor, hole)
           none => holes.insert(holes.gap_at(start), hole)
         }
 
@@ -22,7 +22,7 @@ test "agrees with a sorted list" (page_limit: SmallLimit, steps: List<Step>) {
         model.sort_by(other => other.start)
       }
       :delete(start) => {
-        if place_of(holes, start) is some(place) { holes.remove(place) }
+        if cursor_of(holes, start) is some(cursor) { holes.remove(cursor) }
         model.retain(other => other.start != start)
       }
     }
@@ -40,9 +40,9 @@ test "fills and empties many pages of the real size" {
 
   for size in reverse 1..=1000 {
     expect holes.largest() == size
-    place = holes.first_with(size) else panic("no hole of {size} bytes")
-    expect holes.at(place) == Span { start: size - 1, size }
-    holes.remove(place)
+    cursor = holes.first_with(size) else panic("no hole of {size} bytes")
+    expect holes.at(cursor) == Span { start: size - 1, size }
+    holes.remove(cursor)
   }
 
   expect holes.count == 0 and holes.first_with(1) is none
@@ -61,8 +61,8 @@ test "no order of edits costs more than about the square root of their number fo
     page_count = holes.pages.size
     gap = holes.gap_at(start)
     cost += holes.pages.get(gap.page)?.size else 0
-    match place_of(holes, start) {
-      some(place) => holes.remove(place)
+    match cursor_of(holes, start) {
+      some(cursor) => holes.remove(cursor)
       none => holes.insert(gap, Span { start, size: 1 })
     }
 
@@ -72,23 +72,23 @@ test "no order of edits costs more than about the square root of their number fo
   expect cost <= 3 * edits * edits.isqrt()
 }
 
-fn place_of(holes: Holes, start: Size) -> Place? {
-  place = try holes.hole_after(holes.gap_at(start))
-  if holes.at(place).start == start { place } else { none }
+fn cursor_of(holes: Holes, start: Size) -> Cursor? {
+  cursor = try holes.hole_after(holes.gap_at(start))
+  if holes.at(cursor).start == start { cursor } else { none }
 }
 
 fn expect_same(holes: Holes, model: [Span]) {
   expect holes.list() == model and holes.count == model.size
   expect holes.largest() == (model.map(hole => hole.size).max() else 0)
   for size in 1..=7 {
-    found = holes.first_with(size).map(place => holes.at(place))
+    found = holes.first_with(size).map(cursor => holes.at(cursor))
     expect found == model.filter(hole => hole.size >= size).first()
   }
 
   for address in 0..=24 {
     gap = holes.gap_at(address)
-    before = holes.hole_before(gap).map(place => holes.at(place))
-    after = holes.hole_after(gap).map(place => holes.at(place))
+    before = holes.hole_before(gap).map(cursor => holes.at(cursor))
+    after = holes.hole_after(gap).map(cursor => holes.at(cursor))
     expect before == model.filter(hole => hole.start < address).last()
     expect after == model.filter(hole => hole.start >= address).first()
   }

@@ -40,10 +40,10 @@ test "finds what the plain parser and scan find, and the same bad line" (seed: u
   expect intake.peak * policy.alignment == scan.heap.peak and intake.full_count == scan.full_count
   expect intake.found.map(found => trace.events[found.request.event]) == scan.failure?.request()
 
-  places = List<Size>.filled_by(trace.events.size, at => at).filter(_ => rng.below(9) == 0)
-  var numbers = places.map(at => line_of(trace, at))
+  indexes = List<Size>.filled_by(trace.events.size, at => at).filter(_ => rng.below(9) == 0)
+  var numbers = indexes.map(at => line_of(trace, at))
   numbers.dedup()  // A realloc's line comes once, even if both of its events are wanted.
-  excerpt = intake.contents.excerpt(source, places)
+  excerpt = intake.contents.excerpt(source, indexes)
   expect excerpt.line_numbers == numbers
   expect excerpt.text == numbers.map(number => "{lines[number - 1]}\n").join("").bytes
 }

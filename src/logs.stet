@@ -71,7 +71,7 @@ pub fn Log.idle_count(self) -> Size {
   @parts.sum(part => part.segment.size()) - @event_count(Selection.all(@block_count))
 }
 
-// The refused request, which isn't in the log, and its place among the trace's events.
+// The refused request, which isn't in the log, and its index among the trace's events.
 pub data Request { event: Size, need: Units }
 
 pub data Found { log: Log, request: Request, ending: Ending, free_pieces: List<Span> }

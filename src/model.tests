@@ -199,7 +199,7 @@ pub fn is_larger(request: Event, policy: Policy) -> Bool {
   request.action is :alloc(size) and Int(size) + policy.header > smallest
 }
 
-// The places of a block's request and of its free.
+// The indexes of a block's request and of its free.
 type Lifetime { start: Size, end: Size?, is_larger: Bool }
 
 // Tests for the two shapes that README.md gives, among the blocks of at least this size.

@@ -23,7 +23,7 @@ pub spec fn times(units: Int, alignment: Size) -> Int {
   units * alignment
 }
 
-// A request is served in the same place, or refused for the same reason, in units as in bytes.
+// A request is served at the same address, or refused for the same reason, in units as in bytes.
 pub proof fn answers_alike(blocks: [Span], policy: Policy, size: u64, need: u64, region: Size) {
   spec alignment = policy.alignment
   spec in_units = Policy { fit: policy.fit, alignment: 1, header: 0 }

@@ -24,7 +24,7 @@ pub fn Sequel.add(edit self, segment: Segment, from: Size) {
   }
 }
 
-// Returns the place among the trace's events of the free of the block that this slot held.
+// Returns the index among the trace's events of the free of the block that this slot held.
 pub fn Sequel.free_of(self, slot: Slot) -> Size? {
   if @next_events[slot] > 0 { @next_events[slot] } else { none }
 }

@@ -254,8 +254,8 @@ fn Search.drop_lifetimes(edit self, first_portion_count: Size) -> Bool {
 }
 
 // Looks for a portion that fails by itself. Trying them all replays each event just once. It helps
-// most with a heap in a steady state, where a trace that's nearly whole seldom fails in the same
-// place again.
+// most with a heap in a steady state, where a trace that's nearly whole seldom fails at the same
+// request again.
 fn Search.keep_one_portion(edit self, portions: [Portion]) -> Bool {
   for _, portion in reverse portions {
     if @attempt(candidates.only(@replayer.failure.events, portion)) { return true }

@@ -15,7 +15,7 @@ import ./traces
 pub type Sightings {
   places: List<Place>,
   starts: List<Size>,  // By blocker.
-  // The places of their allocs and frees among the trace's events, in order.
+  // The indexes of their allocs and frees among the trace's events, in order.
   events: List<Size> = [],
   owners: List<Size> = [],  // The blocker of each of those.
 }

@@ -15,7 +15,7 @@ import ./traces { Event }
 // If the shortcut is to be taken now, there are only the events that it needs, which may not fail
 // until their sizes are cut.
 pub data Thinned {
-  events: List<Size>,  // Each one's place among the trace's events. The last is the request.
+  events: List<Size>,  // Each one's index among the trace's events. The last is the request.
   region: Size,        // They fail in this region.
   begun: Begun,
   is_out_of_budget: Bool,  // The first budget, which may be only the allowance.
@@ -27,7 +27,7 @@ pub data Settings { policy: Policy, region: Size, limits: Limits, few_blocks: Si
 
 type Thinning {
   log: Log,
-  sources: List<Size>? = none,  // Once the log is compacted, each event's place in the trace.
+  sources: List<Size>? = none,  // Once the log is compacted, each event's index in the trace.
   pass: Pass,
   ending: Frozen<Ending>,
   has_adopted: Bool = false,
@@ -63,7 +63,7 @@ pub fn thin(take found: Found, settings: Settings) -> Thinned {
     if region > settings.region { panic("it fails in the given region or a smaller one") }
   }
 
-  places = if is_out_of_budget and limits.has_reserve() and limits.shortcut is some(shortcut) {
+  indexes = if is_out_of_budget and limits.has_reserve() and limits.shortcut is some(shortcut) {
     shortcut.needs(thinning.log, thinning.pass.blocks, policy, request.need)
   } else {
     compact(thinning.log, thinning.pass.blocks).sources
@@ -71,7 +71,7 @@ pub fn thin(take found: Found, settings: Settings) -> Thinned {
 
   portion_count = thinning.pass.portion_count
   Thinned {
-    events: thinning.traced(places) + [request.event],
+    events: thinning.traced(indexes) + [request.event],
     region,
     begun: Begun { given_region: settings.region, portion_count, work: thinning.work },
     is_out_of_budget,
@@ -139,8 +139,8 @@ fn Thinning.compact(edit self) {
   @judge.forget()
 }
 
-// Turns places in the log into places in the trace.
-fn Thinning.traced(self, places: [Size]) -> List<Size> {
-  sources = @sources else return places
-  places.map(at => sources[at])
+// Turns indexes in the log into indexes in the trace.
+fn Thinning.traced(self, indexes: [Size]) -> List<Size> {
+  sources = @sources else return indexes
+  indexes.map(at => sources[at])
 }

@@ -6,7 +6,7 @@ import ./placing { Units, most_units }
 import ./traces { Problem }
 
 // A name of up to 16 bytes, padded with zeros. For a longer one, `high` is `long_name`, which isn't
-// ASCII, and `low` is its place in the piece's list.
+// ASCII, and `low` is its index in the piece's list.
 pub data Name { low: u64, high: u64 }
 
 pub const long_name = u64.max_value()

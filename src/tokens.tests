@@ -48,7 +48,7 @@ test "the quick path reads a line as the plain parser does" (seed: u64) {
   }
 }
 
-test "no byte in any place is misread" {
+test "no byte in any position is misread" {
   line = each("alloc abcdefghijklmnop 12345678", "alloc a 1", "free a", "free abcdefghijklmnop")
   for at in 0..=line.size {
     for byte in 0..256 {

@@ -118,7 +118,7 @@ inline fn parse_name(word: [u8]) -> Str {
   word.utf8() else fail Problem.bad_name
 }
 
-// Returns the size of a table that has a place for each of these events' blocks.
+// Returns the size of a table that has an item for each of these events' blocks.
 pub fn block_count(events: [Event]) -> Size {
   var count = 0
   for event in events { count = max(count, event.block + 1) }
