@@ -14,7 +14,7 @@ pub fn compact(log: Log, blocks: Selection) -> Compacted {
   event_count = log.event_count(blocks)
   slot_limit = min(log.slot_count(), blocks.count + 1)
   var writer = Writer { slot_limit, owners: [none] }, sources = List<Size>()
-  var new_slots = List<Slot>.filled(log.slot_count(), 0), run = 0
+  var new_slots = List<Slot>.filled(log.slot_count(), 0), interval = 0
   for part in log.parts[log.part_with(blocks.start())..] {
     if sources.size == event_count { break }
     var block = part.first_block
@@ -24,10 +24,11 @@ pub fn compact(log: Log, blocks: Selection) -> Compacted {
       if new_slots[slot] != 0 {
         writer.free(replace(edit new_slots[slot], 0))
         sources.push(part.first_event + at)
-      } else if run < blocks.runs.size and (is_alloc & (block >= blocks.runs[run].start)) {
+      } else if interval < blocks.intervals.size
+          and (is_alloc & (block >= blocks.intervals[interval].start)) {
         new_slots[slot] = writer.allocate(part.segment.need(at))
         sources.push(part.first_event + at)
-        if block + 1 == blocks.runs[run].end { run += 1 }
+        if block + 1 == blocks.intervals[interval].end { interval += 1 }
       }
 
       block += Int(is_alloc)

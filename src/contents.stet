@@ -1,16 +1,16 @@
 // A long trace's table of contents, by which its events' lines are found again.
 import ./sources { Source }
 import ./tokens { Summary }
-import ./traces { Part, Trace }
+import ./traces { Counted, Trace }
 
 pub data Contents { piece_size: Size, summaries: List<Summary> }
 
-// Some of a text's lines, the number that each has there, and the part of it that's wanted.
-pub data Excerpt { text: List<u8> = [], line_numbers: List<Size> = [], parts: List<Part> = [] }
+// Some of a text's lines, the number that each has there, and which of its events count.
+pub data Excerpt { text: List<u8> = [], line_numbers: List<Size> = [], counted: List<Counted> = [] }
 
 // Reads an excerpt of whole lifetimes, whose lines keep the numbers that they have in full.
 pub fn Excerpt.trace(self) -> Trace {
-  var trace = traces.parse(@text, @parts) catch _ { panic("whole lifetimes make a trace") }
+  var trace = traces.parse(@text, @counted) catch _ { panic("whole lifetimes make a trace") }
   trace.renumber_lines(@line_numbers)
   trace
 }
@@ -27,7 +27,7 @@ pub fn Contents.excerpt(self, source: Source, events: [Size]) -> Excerpt {
     found = @read(source, events, visit, edit buffer)
     excerpt.text.extend(found.text)
     excerpt.line_numbers.extend(found.line_numbers)
-    excerpt.parts.extend(found.parts)
+    excerpt.counted.extend(found.counted)
   }
 
   excerpt
@@ -91,8 +91,8 @@ pub fn pick(text: [u8], summary: Summary, indexes: [Size]) -> Excerpt? {
     excerpt.text.extend(line)
     excerpt.text.push('\n')
     excerpt.line_numbers.push(number)
-    excerpt.parts.push(
-      if count == end - start { :whole } else if next == start { :only_alloc } else { :only_free }
+    excerpt.counted.push(
+      if count == end - start { :all } else if next == start { :only_alloc } else { :only_free }
     )
   }
 

@@ -4,7 +4,7 @@ import ./free_runs { FreeRuns, Held }
 import ./holes { Span }
 import ./layouts { end_of, is_hole, top }
 import ./ledgers { Ledger, empty_ledger }
-import ./pages { Run }
+import ./pages { FreeRun }
 import ./placing { Extent, Placing, Slot, Units, slot_bits }
 import ./shapes { endless }
 
@@ -113,7 +113,7 @@ proof fn are_separate(runs: FreeRuns, ledger: Ledger) {
   claim runs.are_separate()
 }
 
-spec fn hole_of(run: Run) -> Span {
+spec fn hole_of(run: FreeRun) -> Span {
   Span { start: run.start, size: Size(max(run.end - run.start, 0)) }
 }
 
@@ -143,12 +143,12 @@ proof fn is_clear(runs: FreeRuns, ledger: Ledger, block: Span) {
   claim runs.is_clear(block.start, end_of(block))
 }
 
-proof fn starts_in_run(runs: FreeRuns, ledger: Ledger, need: Units, run: Run) {
+proof fn starts_in_run(runs: FreeRuns, ledger: Ledger, need: Units, run: FreeRun) {
   require ledger.is_valid(),
     are_free(runs, ledger.blocks),
     runs.has(run.start, run.end),
     run.end - run.start >= need
-  require every other: Run {
+  require every other: FreeRun {
     not runs.has(other.start, other.end)
       or other.end - other.start < need
       or other.start >= run.start
@@ -163,7 +163,7 @@ proof fn starts_in_run(runs: FreeRuns, ledger: Ledger, need: Units, run: Run) {
   }
 }
 
-proof fn cutting(was: FreeRuns, now: FreeRuns, ledger: Ledger, run: Run, block: Span) {
+proof fn cutting(was: FreeRuns, now: FreeRuns, ledger: Ledger, run: FreeRun, block: Span) {
   require ledger.is_valid(), are_free(was, ledger.blocks), was.has(run.start, run.end)
   require block.start == run.start,
     block.size > 0,
@@ -204,7 +204,7 @@ proof fn freeing(was: FreeRuns, now: FreeRuns, ledger: Ledger, block: Span) {
   prove was.has(Units(top(blocks)), endless)
   prove every start: Units { was.joins_down(start, block.start) == (start == low) } by {
     if below is some(hole) and was.has(start, Units(block.start)) {
-      layouts.holes_are_joined(blocks, hole, hole_of(Run { start, end: Units(block.start) }))
+      layouts.holes_are_joined(blocks, hole, hole_of(FreeRun { start, end: Units(block.start) }))
     }
   }
 
@@ -213,7 +213,7 @@ proof fn freeing(was: FreeRuns, now: FreeRuns, ledger: Ledger, block: Span) {
       == (end == if end_of(block) == top(blocks) { endless } else { high })
   } by {
     if above is some(hole) and end != endless and was.has(Units(end_of(block)), end) {
-      layouts.holes_are_joined(blocks, hole, hole_of(Run { start: Units(end_of(block)), end }))
+      layouts.holes_are_joined(blocks, hole, hole_of(FreeRun { start: Units(end_of(block)), end }))
     }
   }
 }

@@ -1,7 +1,7 @@
 // First fit's free space: a B-tree of runs in address order, whose nodes are rows of 16 numbers, so
 // that vector instructions search and edit each without a branch.
 import ./directories { Directory, Halves }
-import ./pages { Page, Run }
+import ./pages { Page, FreeRun }
 import ./placing { Units }
 import ./shapes { endless }
 
@@ -46,8 +46,8 @@ spec fn FreeRuns.high(self, page: Int) -> Int { @directory.shape.range(page).hig
 
 // No two runs touch.
 pub spec fn FreeRuns.are_separate(self) -> Bool {
-  every a: Run {
-    every b: Run {
+  every a: FreeRun {
+    every b: FreeRun {
       not @has(a.start, a.end)
         or not @has(b.start, b.end)
         or a == b
@@ -67,7 +67,7 @@ pub spec fn FreeRuns.is_clear(self, from: Int, to: Int) -> Bool {
 pub spec fn FreeRuns.knows(self, block: Held) -> Bool {
   end = block.start + block.size
   block.page < @pages.size
-    and (block.start <= @low(block.page) or end >= @reach(block.page) or every next: Run {
+    and (block.start <= @low(block.page) or end >= @reach(block.page) or every next: FreeRun {
       next.start != end or not @has(next.start, next.end) or next.end <= @high(block.page)
     })
 }
@@ -111,13 +111,13 @@ pub inline fn FreeRuns.prefetch(self, page: u32) {
 }
 
 // The lowest run that's large enough.
-pub data Fitting { page: u32, lane: Int, run: Run }
+pub data Fitting { page: u32, lane: Int, run: FreeRun }
 
 // There has to be one.
 pub inline fn FreeRuns.first_fitting(self, need: Units) -> Fitting {
   proved require @is_valid(), @are_separate(), need > 0
   claim @points_to(result) and result.run.end - result.run.start >= need
-  claim every other: Run {
+  claim every other: FreeRun {
     not @has(other.start, other.end)
       or other.end - other.start < need
       or other.start >= result.run.start
@@ -326,7 +326,7 @@ inline fn FreeRuns.page_to_join(edit self, index: u32, end: Units) -> u32 {
   proof are_in_pages(self)
   if @pages[index].first_from(end) is some(run) {
     prove every next: Units { not @has(end, next) or next <= run.end } by {
-      prove Run { start: end, end: next }.start == end
+      prove FreeRun { start: end, end: next }.start == end
     }
 
     return index
@@ -338,7 +338,7 @@ inline fn FreeRuns.page_to_join(edit self, index: u32, end: Units) -> u32 {
   if next.run.start == end { next.page } else { index }
 }
 
-type Next { page: u32, run: Run }
+type Next { page: u32, run: FreeRun }
 
 // Returns the lowest run that's in a later page. There has to be one.
 inline fn FreeRuns.next_run(self, index: u32) -> Next {
@@ -349,7 +349,7 @@ inline fn FreeRuns.next_run(self, index: u32) -> Next {
 
   claim result.page < @pages.size and @has(result.run.start, result.run.end)
   claim @high(index) <= @low(result.page) < result.run.end <= @high(result.page)
-  claim every other: Run {
+  claim every other: FreeRun {
     not @has(other.start, other.end)
       or other.end <= @high(index)
       or other == result.run
@@ -364,7 +364,7 @@ inline fn FreeRuns.next_run(self, index: u32) -> Next {
 inline fn FreeRuns.set_reach(edit self, index: u32, reach: Units) {
   spec was = old self
   proved require @is_valid(), reach <= @high(index)
-  proved require every run: Run {
+  proved require every run: FreeRun {
     not @has(run.start, run.end) or run.start >= reach or run.end <= @high(index)
   }
 

@@ -9,7 +9,7 @@ import ./playbacks { Playback, Stretch }
 import ./readings { Reading, reading }
 import ./scaling { in_bytes }
 import ./segments { Segment, Step, requests_in }
-import ./selections { Run, Selection }
+import ./selections { Interval, Selection }
 import ./tracks { Track, empty_track }
 
 // A segment's slots are below `slot_count`. Only requests that were served count as blocks.
@@ -52,13 +52,13 @@ pub fn Log.part_with(self, block: Size) -> Size {
   @parts.partition_point(part => part.first_block <= block) - 1
 }
 
-pub fn Log.survivors_in(self, run: Run) -> [Survivor] {
-  start = @survivors.partition_point(survivor => survivor.block < run.start)
-  @survivors[start..@survivors.partition_point(survivor => survivor.block < run.end)]
+pub fn Log.survivors_in(self, interval: Interval) -> [Survivor] {
+  start = @survivors.partition_point(survivor => survivor.block < interval.start)
+  @survivors[start..@survivors.partition_point(survivor => survivor.block < interval.end)]
 }
 
 pub fn Log.survivor_count(self, blocks: Selection) -> Size {
-  blocks.runs.sum(run => @survivors_in(run).size)
+  blocks.intervals.sum(interval => @survivors_in(interval).size)
 }
 
 // Counts these blocks' allocations and frees.
@@ -72,9 +72,9 @@ pub fn Log.idle_count(self) -> Size {
 }
 
 // The refused request, which isn't in the log, and its index among the trace's events.
-pub data Request { event: Size, need: Units }
+pub data RefusedRequest { event: Size, need: Units }
 
-pub data Found { log: Log, request: Request, ending: Ending, free_pieces: List<Span> }
+pub data Found { log: Log, request: RefusedRequest, ending: Ending, free_pieces: List<Span> }
 
 pub fn region_units(policy: Policy, region: Size) -> Units {
   Units(min(region / policy.alignment, most_units))
@@ -89,7 +89,7 @@ pub type Recorder {
   pub readonly event_count: Size = 0,
   block_count: Size = 0,
   blocks: List<Size> = [],  // By slot, the latest block to be put there.
-  pub readonly request: Request? = none,
+  pub readonly request: RefusedRequest? = none,
   pub readonly full_count: Size = 0,  // How many requests were refused for lack of free bytes.
   pub readonly steps: ProofOnly<List<Step>> = proof_only([]),  // All those before the request.
 }
@@ -175,7 +175,7 @@ pub fn Recorder.add(edit self, take segment: Segment, slot_count: Size) {
     need = part.segment.need(stop.at)
     proof playbacks.counts_right(@playback, given[stop.at])
     if need <= units - @playback.progress.used {
-      @request = Request { event: @event_count + stop.at, need }
+      @request = RefusedRequest { event: @event_count + stop.at, need }
       part.segment.truncate(stop.at)
       break
     }

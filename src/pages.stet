@@ -36,7 +36,7 @@ pub spec fn Page.is_largest(self, size: Units) -> Bool {
 
 pub spec fn Page.has_room(self) -> Bool { @ends[lanes - 1] == unused }
 
-pub data Run { start: Units, end: Units }
+pub data FreeRun { start: Units, end: Units }
 
 pub fn Page.new(end: Units) -> Page {
   proved require 0 < end < unused
@@ -61,8 +61,8 @@ pub inline fn Page.largest(self) -> Units {
   rows.largest(@sizes())
 }
 
-pub spec fn Page.run_at(self, lane: Int) -> Run {
-  Run { start: @starts.get(lane) else unused, end: @ends.get(lane) else unused }
+pub spec fn Page.run_at(self, lane: Int) -> FreeRun {
+  FreeRun { start: @starts.get(lane) else unused, end: @ends.get(lane) else unused }
 }
 
 // Returns the lane of the lowest run that's large enough. There has to be one.
@@ -81,14 +81,14 @@ pub inline fn Page.first_fitting(self, need: Units) -> Int {
   first_at_least(@sizes(), need)
 }
 
-pub inline fn Page.run(self, lane: Int) -> Run {
+pub inline fn Page.run(self, lane: Int) -> FreeRun {
   claim 0 <= lane < lanes and result == @run_at(lane)
 
-  Run { start: @starts[lane], end: @ends[lane] }
+  FreeRun { start: @starts[lane], end: @ends[lane] }
 }
 
 // Returns the lowest run that ends at this address or later.
-pub inline fn Page.first_from(self, address: Units) -> Run? {
+pub inline fn Page.first_from(self, address: Units) -> FreeRun? {
   proved require @has_room()
   claim if result is some(run) { @has(run.start, run.end) and run.end >= address }
   claim every start: Units {
@@ -146,7 +146,7 @@ pub inline fn Page.cut(edit self, lane: Int, need: Units) -> Units {
   rows.largest(left)
 }
 
-pub inline fn Page.remove(edit self, run: Run) {
+pub inline fn Page.remove(edit self, run: FreeRun) {
   proved require @has_room(), @has(run.start, run.end)
   claim @has_room()
   claim every start: Units {
@@ -215,7 +215,7 @@ pub spec fn Page.joins_up(self, end: Units, high: Units) -> Bool {
 }
 
 // Moves the upper half of a full page to a new one. Returns that, and the last run that stays.
-pub fn Page.split(edit self) -> (Page, Run) {
+pub fn Page.split(edit self) -> (Page, FreeRun) {
   spec upper = result.0
   spec last = result.1
   proved require not @has_room()

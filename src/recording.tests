@@ -74,5 +74,5 @@ pub fn random_selection(edit rng: random.Rng, count: Size) -> Selection {
 
 // Tests whether a selection has the block of an event from `random_events`.
 pub fn is_selected(blocks: Selection, event: Event) -> Bool {
-  blocks.runs.any(run => run.start <= event.block < run.end)
+  blocks.intervals.any(interval => interval.start <= event.block < interval.end)
 }

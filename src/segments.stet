@@ -1,4 +1,4 @@
-// A run of a long trace's events, packed into 32 bits each.
+// A stretch of a long trace's events, packed into 32 bits each.
 import ./placing { Slot, Units }
 
 // An event frees the block in its slot if `need` is 0, and does nothing if the slot is empty then.

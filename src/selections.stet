@@ -1,40 +1,42 @@
-// Some of a log's blocks. Dropping lifetimes in portions leaves only a few runs of them, so a
+// Some of a log's blocks. Dropping lifetimes in portions leaves only a few intervals of them, so a
 // candidate takes no time to make, however long it is.
 
 // The blocks from `start` up to `end`.
-pub data Run { start: Size, end: Size }
+pub data Interval { start: Size, end: Size }
 
 // A block's rank is how many of the selected blocks come before it.
 pub type Selection {
-  pub readonly runs: List<Run>,  // No two touch.
+  pub readonly intervals: List<Interval>,  // No two touch.
   pub readonly count: Size,
 }
-  claim are_in_order(@runs) and @count == blocks_in(@runs)
+  claim are_in_order(@intervals) and @count == blocks_in(@intervals)
 
-spec fn are_in_order(runs: [Run]) -> Bool {
-  every j, run in runs {
-    run.start < run.end and every i in 0..j { runs[i].end <= run.start }
+spec fn are_in_order(intervals: [Interval]) -> Bool {
+  every j, interval in intervals {
+    interval.start < interval.end and every i in 0..j { intervals[i].end <= interval.start }
   }
 }
 
-spec fn blocks_in(runs: [Run]) -> Int { runs.sum(run => run.end - run.start) }
-
-pub spec fn Selection.has(self, block: Int) -> Bool { covers(@runs, block) }
-
-pub spec fn Selection.rank(self, block: Int) -> Int { blocks_before(@runs, block) }
-
-spec fn covers(runs: [Run], block: Int) -> Bool {
-  any run in runs { run.start <= block < run.end }
+spec fn blocks_in(intervals: [Interval]) -> Int {
+  intervals.sum(interval => interval.end - interval.start)
 }
 
-spec fn blocks_before(runs: [Run], block: Int) -> Int {
-  runs.sum(run => max(min(block, run.end) - run.start, 0))
+pub spec fn Selection.has(self, block: Int) -> Bool { covers(@intervals, block) }
+
+pub spec fn Selection.rank(self, block: Int) -> Int { blocks_before(@intervals, block) }
+
+spec fn covers(intervals: [Interval], block: Int) -> Bool {
+  any interval in intervals { interval.start <= block < interval.end }
+}
+
+spec fn blocks_before(intervals: [Interval], block: Int) -> Int {
+  intervals.sum(interval => max(min(block, interval.end) - interval.start, 0))
 }
 
 pub fn Selection.all(count: Size) -> Selection {
   claim every block: Size { result.has(block) == (block < count) }
 
-  Selection { runs: if count > 0 { [Run { start: 0, end: count }] } else { [] }, count }
+  Selection { intervals: if count > 0 { [Interval { start: 0, end: count }] } else { [] }, count }
 }
 
 // Keeps the ranks from `from` up to `to`.
@@ -43,21 +45,21 @@ pub fn Selection.only(self, from: Size, to: Size) -> Selection {
     result.has(block) == (@has(block) and from <= @rank(block) < to)
   }
 
-  var runs = List<Run>(), rank = 0
-  for at, run in @runs {
-    invariant rank == blocks_in(@runs[..at]) and are_in_order(runs)
-    invariant every kept in runs { at > 0 and kept.end <= @runs[at - 1].end }
+  var intervals = List<Interval>(), rank = 0
+  for at, interval in @intervals {
+    invariant rank == blocks_in(@intervals[..at]) and are_in_order(intervals)
+    invariant every kept in intervals { at > 0 and kept.end <= @intervals[at - 1].end }
     invariant every block: Size {
-      covers(runs, block) == (covers(@runs[..at], block) and from <= @rank(block) < to)
+      covers(intervals, block) == (covers(@intervals[..at], block) and from <= @rank(block) < to)
     }
 
-    start = run.start + max(from - rank, 0)
-    end = min(run.start + to - rank, run.end)
-    if start < end { runs.push(Run { start, end }) }
-    rank += run.end - run.start
+    start = interval.start + max(from - rank, 0)
+    end = min(interval.start + to - rank, interval.end)
+    if start < end { intervals.push(Interval { start, end }) }
+    rank += interval.end - interval.start
   }
 
-  Selection { runs, count: runs.sum(run => run.end - run.start) }
+  Selection { intervals, count: intervals.sum(interval => interval.end - interval.start) }
 }
 
 pub fn Selection.without(self, from: Size, to: Size) -> Selection {
@@ -67,13 +69,13 @@ pub fn Selection.without(self, from: Size, to: Size) -> Selection {
   }
 
   (before, after) = (@only(0, from), @only(to, @count))
-  prove every first in before.runs {
-    every second in after.runs { first.end <= second.start }
+  prove every first in before.intervals {
+    every second in after.intervals { first.end <= second.start }
   } by {
     prove before.has(Size(first.end - 1)) and after.has(second.start)
   }
 
-  Selection { runs: before.runs + after.runs, count: before.count + after.count }
+  Selection { intervals: before.intervals + after.intervals, count: before.count + after.count }
 }
 
 pub fn Selection.block_at(self, rank: Size) -> Size {
@@ -87,21 +89,21 @@ pub fn Selection.block_at(self, rank: Size) -> Size {
 pub fn Selection.start(self) -> Size {
   claim (result == 0 or @has(result)) and every block: Size { not @has(block) or block >= result }
 
-  @runs.first()?.start else 0
+  @intervals.first()?.start else 0
 }
 
-pub fn Selection.end(self) -> Size { @runs.last()?.end else 0 }
+pub fn Selection.end(self) -> Size { @intervals.last()?.end else 0 }
 
-// Returns the run that has this block, or else the next one.
-pub fn Selection.run_from(self, block: Size) -> Run? {
-  claim if result is some(run) { block < run.end and run.start < run.end }
+// Returns the interval that has this block, or else the next one.
+pub fn Selection.interval_from(self, block: Size) -> Interval? {
+  claim if result is some(interval) { block < interval.end and interval.start < interval.end }
   claim every later: Size {
     if later >= block and later < (result?.end else (later + 1)) {
-      @has(later) == (result is some(run) and later >= run.start)
+      @has(later) == (result is some(interval) and later >= interval.start)
     }
   }
 
-  try @runs.get(@runs.partition_point(run => run.end <= block))
+  try @intervals.get(@intervals.partition_point(interval => interval.end <= block))
 }
 
 pub proof fn has_a_rank(selection: Selection, block: Int) {

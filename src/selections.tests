@@ -10,7 +10,8 @@ test "agrees with a list of blocks" (count: u8, cuts: List<(Bool, u8, u8)>) {
     expect List.filled_by(selection.count, rank => selection.block_at(rank)) == model
     if model.last() is some(last) { expect selection.end() == last + 1 }
     for block in model {
-      expect selection.run_from(block) is some(run) and run.start <= block < run.end
+      expect selection.interval_from(block) is some(interval)
+        and interval.start <= block < interval.end
     }
   }
 }

@@ -105,31 +105,31 @@ const unread = Blocker {
 
 // The lines of one visit's events. Its allocs come first, and only they need parsing.
 // No two share a line, since the refused request comes between the allocs and the frees.
-type Lines { visit: Visit, numbers: List<Size>, requests: List<Request>, names: Text }
-type Request { name: Span, size: u64 }
+type Lines { visit: Visit, numbers: List<Size>, allocs: List<AllocLine>, names: Text }
+type AllocLine { name: Span, size: u64 }
 
 fn Sightings.read_lines(self, contents: Contents, source: Source, visit: Visit) -> Lines {
   var buffer = List<u8>()
   Excerpt { text, line_numbers, .. } = contents.read(source, @events, visit, edit buffer)
-  var requests = List<Request>(), names = "", rest = text[..]
+  var allocs = List<AllocLine>(), names = "", rest = text[..]
   for _ in visit.from..min(visit.to, @starts.size) {
     (line, some(later)) = rest.cut('\n') else panic("an excerpt has a whole line for each event")
     some(traces.Request { name, size }) = (traces.parse_line(line) catch _ { none })?.request
       else panic("it was an alloc when it was first read")
 
-    requests.push(Request { name: Span { start: names.size, size: name.size }, size })
+    allocs.push(AllocLine { name: Span { start: names.size, size: name.size }, size })
     names.add(name)
     rest = later
   }
 
-  Lines { visit, numbers: line_numbers, requests, names }
+  Lines { visit, numbers: line_numbers, allocs, names }
 }
 
 fn Sightings.fill_in(self, edit listing: Listing, lines: Lines) {
   names = listing.keep_names(lines.names)
   for at, owner in @owners[lines.visit.from..lines.visit.to] {
     edit blocker = listing.blockers[owner]
-    if lines.requests.get(at) is some(Request { name, size }) {
+    if lines.allocs.get(at) is some(AllocLine { name, size }) {
       blocker.name = Span { ..name, start: names.start + name.start }
       blocker.size = size
       blocker.alloc_line = lines.numbers[at]

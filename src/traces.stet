@@ -36,12 +36,12 @@ pub data Entry { request: Request? = none, freed: Str? = none }
 pub data Request { name: Str, size: u64 }
 
 // Which of a line's events count. An excerpt may have a realloc for the sake of just one.
-pub type Part = whole | only_alloc | only_free
+pub type Counted = all | only_alloc | only_free
 
 const name_bytes = ascii_set_where(byte => byte is '!'..='~')
 
-// For an excerpt, `parts` has an item for each line.
-pub fn parse(text: [u8], parts: [Part] = []) -> Trace {
+// For an excerpt, `counted` has an item for each line.
+pub fn parse(text: [u8], counted: [Counted] = []) -> Trace {
   var events = List<Event>(), origins = List<Origin>(), allocated = Map<Str, Block>(), line = 0
   var handovers = List<Handover>()
   for bytes in text.split('\n') {
@@ -54,11 +54,11 @@ pub fn parse(text: [u8], parts: [Part] = []) -> Trace {
     line += 1
     parsed = parse_line(bytes) catch problem { fail BadLine { line, problem } }
     entry = parsed else continue
-    part = if parts.is_empty() { Part.whole } else { parts[line - 1] }
+    wanted = if counted.is_empty() { Counted.all } else { counted[line - 1] }
 
     // A realloc's old block gives up its name first, since the new one may take it.
     freed = if entry.freed is some(name) { allocated.swap_remove(name) } else { none }
-    if entry.request is some(Request { name, size }) and part is not :only_free {
+    if entry.request is some(Request { name, size }) and wanted is not :only_free {
       block = origins.size
       if allocated.get_or_insert(name, block) != block {
         fail BadLine { line, problem: :still_allocated }
@@ -71,7 +71,7 @@ pub fn parse(text: [u8], parts: [Part] = []) -> Trace {
       }
     }
 
-    if entry.freed is not none and part is not :only_alloc {
+    if entry.freed is not none and wanted is not :only_alloc {
       block = freed else fail BadLine { line, problem: :not_allocated }
       origins[block].free_line = line
       events.push(Event { block, action: :free })

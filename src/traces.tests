@@ -74,7 +74,7 @@ test "a realloc's names and size are checked" {
 }
 
 test "an excerpt can have either of a realloc's events alone" {
-  trace = parse("realloc a b 1\nrealloc b c 2\nrealloc c d 3", [:only_alloc, :whole, :only_free])
+  trace = parse("realloc a b 1\nrealloc b c 2\nrealloc c d 3", [:only_alloc, :all, :only_free])
   expect trace.events == parse("alloc b 1\nalloc c 2\nfree b\nfree c").events
 }
 

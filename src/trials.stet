@@ -102,7 +102,7 @@ pub fn Trial.advance(edit self, log: Log, course: Course, most_events: Size) -> 
   @events() - before
 }
 
-// Goes on within one part and one run of blocks, or the gap before a run. Returns how far it went.
+// Goes on within one part and one interval, or the gap before one. Returns how far it went.
 fn Trial.go_on(edit self, log: Log, course: Course, most_events: Size) -> Size {
   spec was = old self
   proved require @follows(log, course), not @is_refused
@@ -113,9 +113,9 @@ fn Trial.go_on(edit self, log: Log, course: Course, most_events: Size) -> Size {
   part = log.parts[@part]
   @playback.add_slots(part.slot_count)
   to = min(@at + most_events, part.segment.size())
-  run = course.blocks.run_from(@block)
-  keeps = run is some(next) and next.start <= @block
-  until = min((if keeps { run?.end } else { run?.start }) else course.until, course.until)
+  interval = course.blocks.interval_from(@block)
+  keeps = interval is some(next) and next.start <= @block
+  until = min((if keeps { interval?.end } else { interval?.start }) else course.until, course.until)
   stretch = Stretch { from: @at, to, requests: until - @block }
   stop = if keeps {
     @playback.play(part.segment, stretch, (_, _) => {})
@@ -157,13 +157,13 @@ fn Trial.seek(edit self, log: Log, course: Course) {
 pub fn Trial.ending(self, log: Log, blocks: Selection) -> Ending {
   var remnants = List<Remnant>(), rank = 0
   remnants.reserve(log.survivor_count(blocks))
-  for run in blocks.runs {
-    for survivor in log.survivors_in(run) {
+  for interval in blocks.intervals {
+    for survivor in log.survivors_in(interval) {
       extent = @playback.extent(survivor.slot) else panic("a survivor is still allocated")
-      remnants.push(Remnant { rank: rank + survivor.block - run.start, extent })
+      remnants.push(Remnant { rank: rank + survivor.block - interval.start, extent })
     }
 
-    rank += run.end - run.start
+    rank += interval.end - interval.start
   }
 
   Ending(remnants, @playback.progress)

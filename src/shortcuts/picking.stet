@@ -109,7 +109,7 @@ fn pick_in_log(log: Log, blocks: Selection, policy: Policy, refused: Units) -> P
   smallest = (try policy.footprint(1)) / policy.alignment
   if refused < smallest { return none }
   var picker = Picker(smallest, refused, key_count: log.slot_count())
-  var block = log.block_count, run = blocks.runs.size - 1
+  var block = log.block_count, interval = blocks.intervals.size - 1
   for _, part in reverse log.parts {
     for at in reverse 0..part.segment.size() {
       (slot, index) = (Size(part.segment.slot(at)), part.first_event + at)
@@ -122,9 +122,9 @@ fn pick_in_log(log: Log, blocks: Selection, policy: Policy, refused: Units) -> P
       }
 
       block -= 1
-      selected = try blocks.runs.get(run)
+      selected = try blocks.intervals.get(interval)
       if block >= selected.end { continue }
-      if block == selected.start { run -= 1 }
+      if block == selected.start { interval -= 1 }
       if picker.note_request(slot, index, part.segment.need(at)) is some(picks) { return picks }
     }
   }
