@@ -21,7 +21,7 @@ test "an empty trace, or a full heap, isn't a failure" {
   expect scan(trace.events, bytewise, 10).failure is none
 }
 
-test "finds the request that the plain heap finds" (seed: u64) {
+test "finds the request that the slow heap finds" (seed: u64) {
   var rng = random.new(seed)
   policy = policy_from(edit rng)
   events = random_events(edit rng, count: 100, max_size: 60)

@@ -1,5 +1,5 @@
 import random
-import ./model { PlainHeap, policy_from }
+import ./model { SlowHeap, policy_from }
 
 const bytewise = Policy { fit: :first, alignment: 1, header: 0 }
 
@@ -33,38 +33,38 @@ test "a refusal is scattered only if the free bytes add up" {
   expect heap.allocate(40, 100) == :served(first)
 }
 
-test "agrees with the plain heap" (seed: u64) {
+test "agrees with the slow heap" (seed: u64) {
   var rng = random.new(seed)
   policy = policy_from(edit rng)
   region = rng.below(600)
-  var heap = FreeList(policy), plain = PlainHeap(policy, region), blocks = List<Span>()
+  var heap = FreeList(policy), slow = SlowHeap(policy, region), blocks = List<Span>()
   for _ in 0..150 {
     if blocks.size > 0 and rng.below(5) < 2 {
-      free_one(edit heap, edit plain, edit blocks, edit rng)
+      free_one(edit heap, edit slow, edit blocks, edit rng)
     } else {
-      request(edit heap, edit plain, edit blocks, rng.below(40), region)
+      request(edit heap, edit slow, edit blocks, rng.below(40), region)
     }
 
-    expect heap.space.holes.list() == plain.holes()
+    expect heap.space.holes.list() == slow.holes()
     expect heap.used == blocks.sum(block => block.size)
   }
 }
 
-test "agrees with the plain heap when the holes fill several pages" {
+test "agrees with the slow heap when the holes fill several pages" {
   var rng = random.new(1)
   policy = Policy { ..bytewise, fit: each(Fit.all) }
-  var heap = FreeList(policy), plain = PlainHeap(policy, 1 << 20), blocks = List<Span>()
+  var heap = FreeList(policy), slow = SlowHeap(policy, 1 << 20), blocks = List<Span>()
   for _ in 0..600 {
-    request(edit heap, edit plain, edit blocks, rng.below(40), 1 << 20)
+    request(edit heap, edit slow, edit blocks, rng.below(40), 1 << 20)
   }
 
   while blocks.size > 0 {
-    free_one(edit heap, edit plain, edit blocks, edit rng)
+    free_one(edit heap, edit slow, edit blocks, edit rng)
     if rng.below(3) == 0 {
-      request(edit heap, edit plain, edit blocks, rng.below(40), 1 << 20)
+      request(edit heap, edit slow, edit blocks, rng.below(40), 1 << 20)
     }
 
-    expect heap.space.holes.list() == plain.holes()
+    expect heap.space.holes.list() == slow.holes()
   }
 }
 
@@ -82,10 +82,10 @@ test "the smallest failing region is the one that trying every region finds" (se
 
   var smallest: Size? = none
   for region in reverse 0..300 {
-    var plain = PlainHeap(policy, region)
-    if not sizes.all(size => plain.allocate(size) is :served(_)) { continue }
-    for i in freed { plain.free(blocks[i]) }
-    if plain.allocate(last) == :scattered { smallest = region }
+    var slow = SlowHeap(policy, region)
+    if not sizes.all(size => slow.allocate(size) is :served(_)) { continue }
+    for i in freed { slow.free(blocks[i]) }
+    if slow.allocate(last) == :scattered { smallest = region }
   }
 
   expect heap.smallest_failing_region(u64(last)) == smallest
@@ -93,23 +93,23 @@ test "the smallest failing region is the one that trying every region finds" (se
 
 fn request(
   edit heap: FreeList,
-  edit plain: PlainHeap,
+  edit slow: SlowHeap,
   edit blocks: List<Span>,
   size: Size,
   region: Size,
 ) {
   answer = heap.allocate(u64(size), region)
-  expect answer == plain.allocate(size)
+  expect answer == slow.allocate(size)
   if answer is :served(block) { blocks.push(block) }
 }
 
 fn free_one(
   edit heap: FreeList,
-  edit plain: PlainHeap,
+  edit slow: SlowHeap,
   edit blocks: List<Span>,
   edit rng: random.Rng,
 ) {
   block = blocks.swap_remove(rng.below(blocks.size))
   heap.free(block)
-  plain.free(block)
+  slow.free(block)
 }

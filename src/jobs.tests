@@ -4,7 +4,7 @@ import system { FakeDisk }
 import ./failures { Failure }
 import ./holes { Span }
 import ./model {
-  PlainHeap, expect_minimal, fails_as_stated, policy_from, random_batch_failure, random_events,
+  SlowHeap, expect_minimal, fails_as_stated, policy_from, random_batch_failure, random_events,
   random_failure, has_either_shape, random_smallest_failure,
 }
 import ./recording { lines_of, lines_with_reallocs }
@@ -247,8 +247,8 @@ fn freed_in(line: Str) -> Str? {
 
 // Replays the lines on the slow heap, and returns it as it is at its first scattered refusal, with
 // its blocks and the size that was refused.
-fn at_failure(lines: [Str], job: Job) -> (PlainHeap, Map<Text, Allocated>, Size) {
-  var heap = PlainHeap(job.policy, job.region), held = Map<Text, Allocated>()
+fn at_failure(lines: [Str], job: Job) -> (SlowHeap, Map<Text, Allocated>, Size) {
+  var heap = SlowHeap(job.policy, job.region), held = Map<Text, Allocated>()
   for at, line in lines {
     var served: Allocated? = none
     if request_in(line) is some((_, size)) {

@@ -73,7 +73,7 @@ pub fn Judge.decide(
     if work.spent == @replayed { work.pay_for_replay(max(@pace.slice, 1)) }
     outlook = @look_ahead(log, pass, ending)
     @drop_trials(log, pass, outlook)
-    @take_turns(log, @choose_turns(log, outlook, allowance: work.spent - @replayed))
+    @take_turns(log, @choose_turns(log, outlook, credit: work.spent - @replayed))
   }
 }
 
@@ -182,9 +182,9 @@ fn Guess.if_still_failing(self, take ending: Frozen<Ending>?, chance: F64) -> Gu
 
 // The first turn is for the verdict that's wanted now. The others may turn out to be wasted, so
 // they only get work that the search has counted and then been spared. That keeps it within its
-// budget. The allowance is all that has been counted and not yet done.
-fn Judge.choose_turns(self, log: Log, outlook: [List<Course>], allowance: Size) -> List<Turn> {
-  claim most_replayed(result) <= allowance and every turn in result { turn.is_planned() }
+// budget. The credit is all that has been counted and not yet done.
+fn Judge.choose_turns(self, log: Log, outlook: [List<Course>], credit: Size) -> List<Turn> {
+  claim most_replayed(result) <= credit and every turn in result { turn.is_planned() }
 
   first = @next_turn(log, outlook[0], 0)
   owed = Size(log.event_count(outlook[0][outlook[0].size - 1].blocks) + 1 - first.done)
@@ -192,9 +192,9 @@ fn Judge.choose_turns(self, log: Log, outlook: [List<Course>], allowance: Size) 
   // All the turns wait for the longest, so none should be much longer than the first.
   first_size = log.event_count(first.course.blocks) - first.done
   slice = first_size.clamp(@pace.slice.ceil_div(8), @pace.slice)
-  var guesses = List<Turn>(), left = allowance
+  var guesses = List<Turn>(), left = credit
   for courses in outlook[1..] {
-    invariant left + most_replayed(guesses) == allowance
+    invariant left + most_replayed(guesses) == credit
 
     if guesses.size + 1 == @pace.cores or left - owed < slice { break }
     turn = @next_turn(log, courses, slice)

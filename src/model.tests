@@ -5,11 +5,11 @@ import ./free_list { Answer, Fit, Policy }
 import ./holes { Span }
 import ./traces { Block, Event }
 
-pub type PlainHeap { policy: Policy, region: Size, blocks: List<Span> = [] }
+pub type SlowHeap { policy: Policy, region: Size, blocks: List<Span> = [] }
 
-pub fn PlainHeap.new(policy: Policy, region: Size) -> PlainHeap { PlainHeap { policy, region } }
+pub fn SlowHeap.new(policy: Policy, region: Size) -> SlowHeap { SlowHeap { policy, region } }
 
-pub fn PlainHeap.allocate(edit self, size: Size) -> Answer {
+pub fn SlowHeap.allocate(edit self, size: Size) -> Answer {
   need = max(size + @policy.header, 1).round_up(@policy.alignment)
   fitting = @holes().filter(hole => hole.size >= need)
   chosen = match @policy.fit {
@@ -29,11 +29,11 @@ pub fn PlainHeap.allocate(edit self, size: Size) -> Answer {
   :served(Span { start, size: need })
 }
 
-pub fn PlainHeap.free(edit self, block: Span) {
+pub fn SlowHeap.free(edit self, block: Span) {
   @blocks.remove(@blocks.find(block) else panic("freed a block that isn't allocated"))
 }
 
-pub fn PlainHeap.holes(self) -> List<Span> {
+pub fn SlowHeap.holes(self) -> List<Span> {
   var holes = List<Span>(), end = 0
   for block in @blocks {
     if block.start > end { holes.push(Span { start: end, size: block.start - end }) }
@@ -55,7 +55,7 @@ pub fn policy_from(edit rng: random.Rng) -> Policy {
 // Returns the position and the answer of each request that's refused. It panics at a free of a
 // block that isn't allocated.
 pub fn refusals(events: [Event], policy: Policy, region: Size) -> List<(Size, Answer)> {
-  var heap = PlainHeap(policy, region), answers = Map<Block, Answer>()
+  var heap = SlowHeap(policy, region), answers = Map<Block, Answer>()
   var refused = List<(Size, Answer)>()
   for at, event in events {
     match event.action {
@@ -126,7 +126,7 @@ pub fn random_events(edit rng: random.Rng, count: Size, max_size: Size) -> List<
   events
 }
 
-// Draws traces and settings until the plain heap refuses a request from scattered space, and no
+// Draws traces and settings until the slow heap refuses a request from scattered space, and no
 // request before it.
 pub fn random_failure(edit rng: random.Rng, count: Size, max_size: Size) -> Failure {
   loop {

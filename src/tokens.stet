@@ -33,7 +33,7 @@ pub data Tokens {
   problem: Problem? = none,
 }
 
-// A line that's read by the quick path fits in this many bytes.
+// A line that `add_usual_lines` reads fits in this many bytes.
 const window = 32
 
 pub fn read(text: [u8], policy: Policy) -> Tokens {
@@ -97,7 +97,7 @@ fn need_of(size: u64, policy: Policy) -> Units {
 }
 
 // The same, with no division or branch.
-inline fn quick_need_of(size: Size, policy: Policy, shift: Int, most_need: Units) -> Units {
+inline fn usual_need_of(size: Size, policy: Policy, shift: Int, most_need: Units) -> Units {
   proved require 0 <= shift <= 56, policy.alignment == 1 << shift, most_need == too_large(policy)
   claim is_need_of(result, u64(size), policy) by { cases shift }
 
@@ -154,7 +154,7 @@ simd fn Tokens.add_usual_lines(edit self, text: [u8], from: Size, policy: Policy
     }
 
     size = number_of(digits & if_alloc)
-    need = quick_need_of(size, policy, shift, most_need) & u32.wrap(if_alloc)
+    need = usual_need_of(size, policy, shift, most_need) & u32.wrap(if_alloc)
     list.push(Token { name, hash: hash(name), need })
     at += length + 1
   }

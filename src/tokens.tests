@@ -4,7 +4,7 @@ import ./model { policy_from }
 
 const bytewise = Policy { fit: :first, alignment: 1, header: 0 }
 
-// Makes the quick path take the lines before it.
+// Lets `add_usual_lines` take the lines before it, since that stops short of a text's end.
 const margin = "\n#{" ".repeat(64)}"
 
 test "reads each line's name and need" {
@@ -27,13 +27,13 @@ test "keeps a long name whole, and stops at a bad line" {
   expect tokens.problem == :unknown_event and tokens.summary.lines == 2
 }
 
-test "a need that's beyond every region is the same on either path" {
+test "a need that's beyond every region is the same, however its line is read" {
   policy = Policy { fit: :first, alignment: 1 << 52, header: 1 << 56 }
   expect_same_tokens("alloc a 77{margin}", policy)
   expect read("alloc a 77", policy).list[0].need * policy.alignment > 1 << 56
 }
 
-test "the quick path reads a line as the plain parser does" (seed: u64) {
+test "a usual line is read as any other would be" (seed: u64) {
   var rng = random.new(seed)
   policy = if rng.below(8) > 0 {
     policy_from(edit rng)
@@ -60,14 +60,14 @@ test "no byte in any position is misread" {
 }
 
 fn expect_same_tokens(text: [u8], policy: Policy) {
-  var plain = Tokens {}
+  var expected = Tokens {}
   for line in text.split('\n') {
-    if plain.problem is none { plain.add_any_line(line, policy) }
+    if expected.problem is none { expected.add_any_line(line, policy) }
   }
 
-  plain.summary.events = plain.list.size
-  plain.summary.digest = xxh.xxh64(text)
-  expect read(text, policy) == plain
+  expected.summary.events = expected.list.size
+  expected.summary.digest = xxh.xxh64(text)
+  expect read(text, policy) == expected
 }
 
 fn any_line(edit rng: random.Rng) -> List<u8> {
