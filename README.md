@@ -244,7 +244,7 @@ most once. Where it's cut is only tested.
 - It tries the same candidates, comes to the same verdicts, takes the same shortcut, counts the same
   work, lists the same places and words the same report.
 - Lines that are added to a file aren't read. A file that's cut short is an error, and so is any
-  change to a piece that's read again.
+  change to a chunk that's read again.
 
 test/run.sh shrinks million-event traces with the built program, and replays the results.
 test/long.sh holds its reports on ten-million-event traces to those that the plain path gave.

@@ -3,7 +3,7 @@ import ./sources { Source }
 import ./tokens { Summary }
 import ./traces { Counted, Trace }
 
-pub data Contents { piece_size: Size, summaries: List<Summary> }
+pub data Contents { chunk_size: Size, summaries: List<Summary> }
 
 // Some of a text's lines, the number that each has there, and which of its events count.
 pub data Excerpt { text: List<u8> = [], line_numbers: List<Size> = [], counted: List<Counted> = [] }
@@ -33,9 +33,9 @@ pub fn Contents.excerpt(self, source: Source, events: [Size]) -> Excerpt {
   excerpt
 }
 
-// A piece that has some of the wanted events: those from `from` up to `to`.
+// A chunk that has some of the wanted events: those from `from` up to `to`.
 pub type Visit {
-  piece: Size,
+  chunk: Size,
   first_event: Size,
   first_line: Size,
   pub readonly from: Size,
@@ -45,10 +45,10 @@ pub type Visit {
 // The events' indexes have to be in order.
 pub fn Contents.visits(self, events: [Size]) -> List<Visit> {
   var visits = List<Visit>(), from = 0, first_event = 0, first_line = 0
-  for piece, summary in @summaries {
+  for chunk, summary in @summaries {
     to = from + events[from..].partition_point(event => event < first_event + summary.events)
     if to > from {
-      visits.push(Visit { piece, first_event, first_line, from, to })
+      visits.push(Visit { chunk, first_event, first_line, from, to })
     }
 
     from = to
@@ -67,15 +67,15 @@ pub fn Contents.read(
   edit buffer: List<u8>,
 ) -> Excerpt {
   indexes: List<Size> = events[visit.from..visit.to].map(event => event - visit.first_event)
-  var found = source.with_lines(visit.piece * @piece_size, @piece_size, edit buffer, text => {
-    pick(text, @summaries[visit.piece], indexes)
+  var found = source.with_lines(visit.chunk * @chunk_size, @chunk_size, edit buffer, text => {
+    pick(text, @summaries[visit.chunk], indexes)
   }) else fail Changed {}
 
   for edit line in found.line_numbers { line += visit.first_line }
   found
 }
 
-// Finds the lines of a piece's events at these indexes. Returns none if the piece has changed.
+// Finds the lines of a chunk's events at these indexes. Returns none if the chunk has changed.
 pub fn pick(text: [u8], summary: Summary, indexes: [Size]) -> Excerpt? {
   if not summary.is_of(text) { return none }
   var excerpt = Excerpt {}, wanted = indexes, end = 0, number = 0

@@ -1,4 +1,5 @@
 // The quick heap for first fit. Its holes, and the space on top, are runs in a B-tree.
+import ./frames { endless }
 import ./free_list { Fit }
 import ./free_runs { FreeRuns, Held }
 import ./holes { Span }
@@ -6,7 +7,6 @@ import ./layouts { end_of, is_hole, top }
 import ./ledgers { Ledger, empty_ledger }
 import ./pages { FreeRun }
 import ./placing { Extent, Placing, Slot, Units, slot_bits }
-import ./shapes { endless }
 
 pub type FirstFit {
   held: List<Held>,  // By slot. An empty one has size 0.

@@ -1,9 +1,9 @@
 // First fit's free space: a B-tree of runs in address order, whose nodes are rows of 16 numbers, so
 // that vector instructions search and edit each without a branch.
 import ./directories { Directory, Halves }
-import ./pages { Page, FreeRun }
+import ./frames { endless }
+import ./pages { FreeRun, Page }
 import ./placing { Units }
-import ./shapes { endless }
 
 pub type FreeRuns { pages: List<Page>, directory: Directory, pub readonly hole_count: Int = 0 }
 
@@ -40,9 +40,9 @@ spec fn FreeRuns.is_filed(self) -> Bool {
     }
 }
 
-spec fn FreeRuns.low(self, page: Int) -> Int { @directory.shape.range(page).low }
-spec fn FreeRuns.reach(self, page: Int) -> Int { @directory.shape.range(page).reach }
-spec fn FreeRuns.high(self, page: Int) -> Int { @directory.shape.range(page).high }
+spec fn FreeRuns.low(self, page: Int) -> Int { @directory.frame.range(page).low }
+spec fn FreeRuns.reach(self, page: Int) -> Int { @directory.frame.range(page).reach }
+spec fn FreeRuns.high(self, page: Int) -> Int { @directory.frame.range(page).high }
 
 // No two runs touch.
 pub spec fn FreeRuns.are_separate(self) -> Bool {
@@ -107,7 +107,7 @@ pub fn FreeRuns.new() -> FreeRuns {
 
 pub inline fn FreeRuns.prefetch(self, page: u32) {
   @pages.prefetch(page)
-  @directory.shape.bounds.prefetch(page)
+  @directory.frame.bounds.prefetch(page)
 }
 
 // The lowest run that's large enough.
@@ -165,7 +165,7 @@ pub inline fn FreeRuns.release(edit self, block: Held) {
   claim @is_valid() and @is_joining_of(was, block.start, to) and @still_knows(was, block.start, to)
 
   end = block.start + block.size
-  range = @directory.shape.bounds[block.page].range
+  range = @directory.frame.bounds[block.page].range
   if (block.start <= range.low) | (end >= range.reach) {
     @release_by_search(block.start, end)
   } else {
@@ -266,24 +266,24 @@ simd fn FreeRuns.release_by_search(edit self, block_start: Units, end: Units) {
     and @is_joining_of(was, block_start, end)
     and @still_knows(was, block_start, end)
 
-  first = @directory.shape.page_of(block_start)
+  first = @directory.frame.page_of(block_start)
   start = @remove_below(first, block_start)
   prove @are_separate()
     and @is_clear(start, end)
     and every earlier: Units { not @has(earlier, start) }
 
   index = @page_to_join(
-    if end <= @directory.shape.bounds[first].range.high {
+    if end <= @directory.frame.bounds[first].range.high {
       first
     } else {
-      @directory.shape.page_of(end)
+      @directory.frame.page_of(end)
     },
     end,
   )
 
-  if start <= @directory.shape.bounds[index].range.low and start > 0 {
-    is_in_first = start > @directory.shape.bounds[first].range.low
-    @set_reach(if is_in_first { first } else { @directory.shape.page_of(start) }, start)
+  if start <= @directory.frame.bounds[index].range.low and start > 0 {
+    is_in_first = start > @directory.frame.bounds[first].range.low
+    @set_reach(if is_in_first { first } else { @directory.frame.page_of(start) }, start)
   }
 
   @join(index, start, end)
@@ -333,7 +333,7 @@ inline fn FreeRuns.page_to_join(edit self, index: u32, end: Units) -> u32 {
   }
 
   next = @next_run(index)
-  @set_reach(index, min(next.run.start, @directory.shape.bounds[index].range.high))
+  @set_reach(index, min(next.run.start, @directory.frame.bounds[index].range.high))
 
   if next.run.start == end { next.page } else { index }
 }

@@ -1,4 +1,4 @@
-// Reads a long trace and finds its first failure, with a core for each stage: two turn pieces of
+// Reads a long trace and finds its first failure, with a core for each stage: two turn chunks of
 // the text into tokens, one resolves their names, and one replays the events.
 import cores
 import queue { Queue }
@@ -23,13 +23,13 @@ pub data Intake {
 
 type Resolved { segment: Segment, slot_count: Size, summary: Summary }
 
-locked port EvenPieces = Queue<Tokens> { handle }
-locked port OddPieces = Queue<Tokens> { handle }
+locked port EvenChunks = Queue<Tokens> { handle }
+locked port OddChunks = Queue<Tokens> { handle }
 locked port Segments = Queue<Resolved> { handle }
 locked port Results = Queue<Intake> { handle }
 
-fn pieces(parity: Int, take request: queue.Request<Tokens>) -> queue.Response<Tokens> {
-  if parity == 0 { EvenPieces.handle(request) } else { OddPieces.handle(request) }
+fn chunks(parity: Int, take request: queue.Request<Tokens>) -> queue.Response<Tokens> {
+  if parity == 0 { EvenChunks.handle(request) } else { OddChunks.handle(request) }
 }
 
 fn segments(take request: queue.Request<Resolved>) -> queue.Response<Resolved> {
@@ -40,25 +40,25 @@ fn results(take request: queue.Request<Intake>) -> queue.Response<Intake> {
   Results.handle(request)
 }
 
-const queued_pieces = 4
+const queued_chunks = 4
 const queued_segments = 32
 
 // There's a sequel only if it's wanted, and a failure is found.
 pub fn read(
   source: Source,
-  piece_size: Size,
+  chunk_size: Size,
   policy: Policy,
   region: Size,
   wants_sequel: Bool = false,
 ) -> Intake {
-  with EvenPieces = Queue<Tokens>.new(queued_pieces),
-      OddPieces = Queue<Tokens>.new(queued_pieces),
+  with EvenChunks = Queue<Tokens>.new(queued_chunks),
+      OddChunks = Queue<Tokens>.new(queued_chunks),
       Segments = Queue<Resolved>.new(queued_segments),
       Results = Queue<Intake>.new(1) {
     cores.each(4, stage => match stage {
-      0 => record(piece_size, policy, region, wants_sequel)
-      1 => resolve(source, piece_size)
-      else => tokenize(source, piece_size, policy, parity: stage - 2)
+      0 => record(chunk_size, policy, region, wants_sequel)
+      1 => resolve(source, chunk_size)
+      else => tokenize(source, chunk_size, policy, parity: stage - 2)
     })
 
     :ok(intake) = take queue.try_pop(results) else panic("the stages end early only if one fails")
@@ -66,37 +66,37 @@ pub fn read(
   }
 }
 
-fn tokenize(source: Source, piece_size: Size, policy: Policy, parity: Int) {
+fn tokenize(source: Source, chunk_size: Size, policy: Policy, parity: Int) {
   var buffer = List<u8>()
-  for from in parity * piece_size..source.size() by 2 * piece_size {
-    piece = source.with_lines(from, piece_size, edit buffer, text => tokens.read(text, policy))
-    if not queue.put(request => pieces(parity, request), piece) { return }
+  for from in parity * chunk_size..source.size() by 2 * chunk_size {
+    chunk = source.with_lines(from, chunk_size, edit buffer, text => tokens.read(text, policy))
+    if not queue.put(request => chunks(parity, request), chunk) { return }
   }
 }
 
-fn resolve(source: Source, piece_size: Size) {
+fn resolve(source: Source, chunk_size: Size) {
   var table = Names(), lines = 0
-  for number in 0..source.size().ceil_div(piece_size) {
-    :ok(piece) = take queue.pop<Tokens>(request => pieces(number % 2, request)) else return
-    segment = table.resolve(piece) catch BadName { at, problem } {
+  for number in 0..source.size().ceil_div(chunk_size) {
+    :ok(chunk) = take queue.pop<Tokens>(request => chunks(number % 2, request)) else return
+    segment = table.resolve(chunk) catch BadName { at, problem } {
       var buffer = List<u8>()
-      bad = source.with_lines(number * piece_size, piece_size, edit buffer, text => {
-        pick(text, piece.summary, [at])
+      bad = source.with_lines(number * chunk_size, chunk_size, edit buffer, text => {
+        pick(text, chunk.summary, [at])
       }) else fail Changed {}
 
       fail BadLine { line: lines + bad.line_numbers[0], problem }
     }
 
-    lines += piece.summary.lines
-    if piece.problem is some(problem) { fail BadLine { line: lines, problem } }
-    resolved = Resolved { segment, slot_count: table.slot_count(), summary: piece.summary }
+    lines += chunk.summary.lines
+    if chunk.problem is some(problem) { fail BadLine { line: lines, problem } }
+    resolved = Resolved { segment, slot_count: table.slot_count(), summary: chunk.summary }
     if not queue.put(segments, resolved) { return }
   }
 
   queue.close(segments)
 }
 
-fn record(piece_size: Size, policy: Policy, region: Size, wants_sequel: Bool) {
+fn record(chunk_size: Size, policy: Policy, region: Size, wants_sequel: Bool) {
   var recorder = Recorder(policy, region), summaries = List<Summary>()
   var sequel: Sequel? = none
   while recorder.request is none and take queue.pop_many(segments, queued_segments) is :ok(batch) {
@@ -121,7 +121,7 @@ fn record(piece_size: Size, policy: Policy, region: Size, wants_sequel: Bool) {
     if edit sequel is some(begun) { begun.add(resolved.segment, from: 0) }
   }
 
-  index = Contents { piece_size, summaries }
+  index = Contents { chunk_size, summaries }
   _ = queue.try_put(results, Intake { contents: index, found, sequel, peak, full_count })
 }
 

@@ -28,13 +28,13 @@ test "finds what the plain parser and scan find, and the same bad line" (seed: u
 
   text = lines.join("\n")
   source: Source = :memory(copy text.bytes)
-  piece_size = 1 + rng.below(400)
+  chunk_size = 1 + rng.below(400)
   trace = traces.parse(text) catch bad {
-    expect read(source, piece_size, policy, region) fails BadLine(other) and other == bad
+    expect read(source, chunk_size, policy, region) fails BadLine(other) and other == bad
     return
   }
 
-  intake = read(source, piece_size, policy, region)
+  intake = read(source, chunk_size, policy, region)
   scan = failures.scan(trace.events, policy, region)
   expect intake.contents.event_count() == trace.events.size
   expect intake.peak * policy.alignment == scan.heap.peak and intake.full_count == scan.full_count

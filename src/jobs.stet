@@ -32,7 +32,7 @@ pub type Answer = report(Report, Listing) | no_failure(Text)
 
 // These change how long a job takes, and never its answer.
 pub data Tuning {
-  piece_size: Size = 1 << 18,  // A text that's no longer than this takes the plain path.
+  chunk_size: Size = 1 << 18,  // A text that's no longer than this takes the plain path.
   few_blocks: Size = 128,      // A search is left to the plain path from this many blocks down.
   pace: Pace = Pace {},
 }
@@ -61,7 +61,7 @@ pub fn Job.answer(self, source: Source, tuning: Tuning = Tuning {}) -> Answer {
     }
   }
 
-  if source.size() > tuning.piece_size {
+  if source.size() > tuning.chunk_size {
     quick: Answer? = @answer_quickly(source, tuning) catch TooLarge(_) { none }
     if take quick is some(answer) { return answer }
   }
@@ -107,7 +107,7 @@ fn Job.answer_plainly(self, text: [u8]) -> Answer {
 // The log has no names or exact sizes, so the lines of the events that matter are read again.
 fn Job.answer_quickly(self, source: Source, tuning: Tuning) -> Answer {
   Intake { contents, found, sequel, peak, full_count } =
-    intake.read(source, tuning.piece_size, @policy, @region, wants_sequel: @place_count > 0)
+    intake.read(source, tuning.chunk_size, @policy, @region, wants_sequel: @place_count > 0)
   first =
     take found else return :no_failure(report.no_failure(peak * @policy.alignment, full_count))
   (event_count, need) = (contents.event_count(), first.request.need * @policy.alignment)

@@ -4,8 +4,8 @@ import system { FakeDisk }
 import ./failures { Failure }
 import ./holes { Span }
 import ./model {
-  SlowHeap, expect_minimal, fails_as_stated, policy_from, random_batch_failure, random_events,
-  random_failure, has_either_shape, random_smallest_failure,
+  SlowHeap, expect_minimal, fails_as_stated, has_either_shape, policy_from, random_batch_failure,
+  random_events, random_failure, random_smallest_failure,
 }
 import ./recording { lines_of, lines_with_reallocs }
 import ./shrink { budget_alone }
@@ -27,7 +27,7 @@ test "the quick path's answer is the plain path's" (seed: u64) {
   text = lines.join("\n")
   budget = [rng.below(3000), 1_000_000][rng.below(2)]
   job = Job { policy: policy_from(edit rng), region: rng.below(50 * (max_size + 16)), budget }
-  tuning = Tuning { piece_size: 1 + rng.below(500), few_blocks: rng.below(20) }
+  tuning = Tuning { chunk_size: 1 + rng.below(500), few_blocks: rng.below(20) }
   expect job.answer_quickly(:memory(copy text.bytes), tuning) == job.answer_plainly(text)
 }
 
@@ -43,7 +43,7 @@ test "both paths take the same shortcut, wherever the allowance runs out" (seed:
 
   base_allowance = [0, rng.below(50_000)][rng.below(2)]
   job = Job { policy: given.policy, region: given.region, budget: 100_000, base_allowance }
-  tuning = Tuning { piece_size: 1 + rng.below(500), few_blocks: rng.below(20) }
+  tuning = Tuning { chunk_size: 1 + rng.below(500), few_blocks: rng.below(20) }
   expect job.answer_quickly(:memory(copy text.bytes), tuning) == job.answer_plainly(text)
 }
 
@@ -65,7 +65,7 @@ test "the smallest block gets a few events if the trace has either shape" (seed:
   base_allowance = [0, rng.below(5000), 10_000_000][rng.below(3)]
   job = Job { policy: given.policy, region: given.region, base_allowance }
   text = lines_with_reallocs(given.events, edit rng).join("\n")
-  tuning = Tuning { piece_size: [50, text.size][rng.below(2)], few_blocks: rng.below(20) }
+  tuning = Tuning { chunk_size: [50, text.size][rng.below(2)], few_blocks: rng.below(20) }
   printed = written(job.answer(:memory(copy text.bytes), tuning))
   events = traces.parse(printed).events
   expect events.size <= 10 and printed.contains("# Without any one of these lifetimes")
@@ -84,7 +84,7 @@ test "a shape changes only a search that's stuck, and does so alike on both path
   base_allowance =
     max([0, rng.below(needed), needed - 1, needed][rng.below(4)] - least_allowance, 0)
   allowance = base_allowance + least_allowance
-  tuning = Tuning { piece_size: 1 + rng.below(500), few_blocks: rng.below(20) }
+  tuning = Tuning { chunk_size: 1 + rng.below(500), few_blocks: rng.below(20) }
   for budget in [rng.below(allowance), allowance, allowance + 1, 2 * allowance, 1_000_000_000] {
     job = Job { policy: given.policy, region: given.region, budget, base_allowance }
     printed = written(job.answer_plainly(text))
@@ -108,7 +108,7 @@ test "with neither shape, delta debugging goes on past the allowance" {
   text = "alloc a 1\nalloc b 1\nfree a\nalloc pin 99\nfree b\nalloc filler 16\nalloc last 8"
   policy = Policy { fit: :first, alignment: 8, header: 8 }
   job = Job { policy, region: 152, base_allowance: 0 }
-  printed = written(job.answer(:memory(copy text.bytes), Tuning { piece_size: each(9, 999) }))
+  printed = written(job.answer(:memory(copy text.bytes), Tuning { chunk_size: each(9, 999) }))
   expect printed_work(printed) > 2 * 70 and printed.contains("# Without any one")
 }
 
@@ -129,7 +129,7 @@ test "both paths agree on reallocs, whichever of their events are kept" (seed: u
   budget = [0, rng.below(3000), 100_000][rng.below(3)]
   base_allowance = [0, 50_000][rng.below(2)]
   job = Job { policy: given.policy, region: given.region, budget, base_allowance }
-  tuning = Tuning { piece_size: 1 + rng.below(500), few_blocks: rng.below(20) }
+  tuning = Tuning { chunk_size: 1 + rng.below(500), few_blocks: rng.below(20) }
   expect job.answer_quickly(:memory(copy text.bytes), tuning) == job.answer_plainly(text)
 }
 
@@ -191,7 +191,7 @@ test "both paths list the same places, whatever the budget, and change nothing e
   expected = written(:report(report, listing))
   expect written(job.answer_plainly(text)) == expected
 
-  tuning = Tuning { piece_size: 1 + rng.below(500), few_blocks: rng.below(20) }
+  tuning = Tuning { chunk_size: 1 + rng.below(500), few_blocks: rng.below(20) }
   expect written(job.answer_quickly(:memory(copy text.bytes), tuning)) == expected
 }
 
@@ -201,7 +201,7 @@ test "every report warns once, just before its settings, that its blocks may be 
   var rng = random.new(seed)
   (text, drawn) = random_case(edit rng)
   job = Job { ..drawn, place_count: rng.below(2) }
-  tuning = Tuning { piece_size: [99, text.size][rng.below(2)] }
+  tuning = Tuning { chunk_size: [99, text.size][rng.below(2)] }
   printed = written(job.answer(:memory(copy text.bytes), tuning))
   warning =
     "# These blocks show the pattern, but may not be the ones in your heap's way. See --blockers."
@@ -273,7 +273,7 @@ test "each listed block is held, with its own lines, and freeing a place is enou
   var rng = random.new(seed)
   (text, job) = random_case(edit rng)
   answer =
-    job.answer(:memory(copy text.bytes), Tuning { piece_size: [99, text.size][rng.below(2)] })
+    job.answer(:memory(copy text.bytes), Tuning { chunk_size: [99, text.size][rng.below(2)] })
   :report(report, listing) = answer else panic("it fails")
   expect traces.parse(written(answer)).events == traces.parse(report.short_trace).events
   expect not listing.places.is_empty()
@@ -303,7 +303,7 @@ test "the short trace replays as the given lines' events, whatever names they sh
   var rng = random.new(seed)
   (text, job) = random_case(edit rng)
   answer =
-    job.answer(:memory(copy text.bytes), Tuning { piece_size: [99, text.size][rng.below(2)] })
+    job.answer(:memory(copy text.bytes), Tuning { chunk_size: [99, text.size][rng.below(2)] })
   :report(report, _) = answer else panic("it fails")
   short = traces.parse(report.short_trace)
   region = printed_region(report.short_trace)
@@ -353,7 +353,7 @@ test "a heap that's too large for the quick path takes the plain one" {
     budget: 999,
   }
 
-  tuning = Tuning { piece_size: 9 }
+  tuning = Tuning { chunk_size: 9 }
   expect job.answer_quickly(source, tuning) fails TooLarge {}
   expect job.answer(source, tuning) is :report(report, _)
     and report.short_trace.contains("--region 24 ")
@@ -367,16 +367,16 @@ test "a line that's added while a large heap's trace is being shrunk isn't read"
 
   policy = Policy { fit: :first, alignment: 8, header: 0 }
   job = Job { policy, region: 5 << 39, budget: 999 }
-  expect job.answer(source, Tuning { piece_size: 9 }) == job.answer_plainly(text)
+  expect job.answer(source, Tuning { chunk_size: 9 }) == job.answer_plainly(text)
 }
 
-// The sizes and the pieces are drawn so that it takes the plain path, the quick one or both.
+// The sizes and the chunks are drawn so that it takes the plain path, the quick one or both.
 test "the answer is for the file as it was opened, or else there's none" (seed: u64) {
   var rng = random.new(seed)
   max_size = [60, 1 << 40][rng.below(2)]
   text = "{lines_of(random_events(edit rng, count: 60, max_size)).join("\n")}\n"
   job = Job { policy: policy_from(edit rng), region: rng.below(8 * max_size), budget: 9999 }
-  tuning = Tuning { piece_size: [50, text.size][rng.below(2)], few_blocks: 2 }
+  tuning = Tuning { chunk_size: [50, text.size][rng.below(2)], few_blocks: 2 }
   io.save("trace", text)
   source = sources.open("trace")
 

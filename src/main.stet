@@ -102,7 +102,7 @@ fn run(job: Job, take source: Source) -> Answer {
 
   tuning = Tuning { pace: Pace { cores: cores.count() } }
   job.answer(source, tuning) catch BadLine(bad) {
-    start = source.start_if_unfinished(bad.line, tuning.piece_size) else fail bad
+    start = source.start_if_unfinished(bad.line, tuning.chunk_size) else fail bad
     warn_of_skipping(bad)
     job.answer(source.first_bytes(start), tuning)
   }

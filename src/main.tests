@@ -81,7 +81,7 @@ fn printed_work(printed: Str) -> Int? {
   work.cut(' ').0.replace(",", "").to_int()
 }
 
-test "a long trace is read in pieces, from a file or a pipe" with scenarios {
+test "a long trace is read in chunks, from a file or a pipe" with scenarios {
   filler = "alloc brief 8\nfree brief\n".repeat(12_000)
   with_tool(() => {
     scenarios.write_file("long", filler + pinned + filler)
@@ -1138,7 +1138,7 @@ test "all of a bad last line is skipped, in a short trace or a long one" with sc
   with_tool(() => expect_read_or_skipped("--region 200 --blockers 1", pinned + filler, last))
 }
 
-test "an unfinished line can be the only one, or longer than a piece" with scenarios {
+test "an unfinished line can be the only one, or longer than a chunk" with scenarios {
   finished = each("", pinned, "free a\n")
   last = "\u{0}".repeat(each(1, 600_000))
   with_tool(() => expect_read_or_skipped("--region 200", finished, last))

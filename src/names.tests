@@ -42,8 +42,8 @@ test "each of the plain parser's blocks has one slot to itself" (seed: u64) {
   }
 
   var names = Names(), slots = List<Slot>()
-  for piece in lines.chunks(1 + rng.below(40)) {
-    segment = names.resolve(tokens.read(piece.join("\n"), bytewise))
+  for chunk in lines.chunks(1 + rng.below(40)) {
+    segment = names.resolve(tokens.read(chunk.join("\n"), bytewise))
     for at in 0..segment.size() { slots.push(segment.slot(at)) }
   }
 

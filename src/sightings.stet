@@ -81,7 +81,7 @@ fn Sightings.add(edit self, blocker: Size, event: Size) {
   @owners.push(blocker)
 }
 
-// A few blocks' lines can be spread over all of the text's pieces, so they're read on every core.
+// A few blocks' lines can be spread over all of the text's chunks, so they're read on every core.
 pub fn Sightings.look_up(take self, contents: Contents, source: Source) -> Listing {
   blockers = @starts.map(start => Blocker { ..unread, start })
   listing = cores.fold(

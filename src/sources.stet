@@ -1,4 +1,4 @@
-// Where a trace's text is. A long trace is read in pieces, on several cores, and isn't kept: the
+// Where a trace's text is. A long trace is read in chunks, on several cores, and isn't kept: the
 // few lines that are left after shrinking are read again.
 import io
 
@@ -44,10 +44,10 @@ pub fn Source.first_bytes(take self, size: Size) -> Source {
 }
 
 // Returns where one of the text's lines starts, or none if it ends with a newline.
-pub fn Source.start_if_unfinished(self, line: Size, piece_size: Size) -> Size? {
+pub fn Source.start_if_unfinished(self, line: Size, chunk_size: Size) -> Size? {
   var buffer = List<u8>(), finished = 0, start = 0
-  for from in 0..@size() by piece_size {
-    @with_lines(from, piece_size, edit buffer, text => {
+  for from in 0..@size() by chunk_size {
+    @with_lines(from, chunk_size, edit buffer, text => {
       finished += text.count(byte => byte == '\n')
       if text.find_last('\n') is some(at) { start += at + 1 }
     })

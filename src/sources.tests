@@ -13,9 +13,9 @@ test "the stretches have each line once, whole" (seed: u64) {
   size = [1, 2, 9, 700][rng.below(4)]
   var joined = List<u8>(), buffer = List<u8>()
   for from in 0..source.size() by size {
-    piece = source.with_lines(from, size, edit buffer, bytes => copy bytes)
-    joined.extend(piece)
-    expect piece.is_empty() or piece.ends_with("\n") or joined.size == text.size
+    chunk = source.with_lines(from, size, edit buffer, bytes => copy bytes)
+    joined.extend(chunk)
+    expect chunk.is_empty() or chunk.ends_with("\n") or joined.size == text.size
   }
 
   expect joined == text.bytes

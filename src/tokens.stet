@@ -1,4 +1,4 @@
-// Reads a piece of a long trace into tokens, each of which stands for one event.
+// Reads a chunk of a long trace into tokens, each of which stands for one event.
 import masks
 import xxh
 import ./free_list { Policy }
@@ -6,7 +6,7 @@ import ./placing { Units, most_units }
 import ./traces { Problem }
 
 // A name of up to 16 bytes, padded with zeros. For a longer one, `high` is `long_name`, which isn't
-// ASCII, and `low` is its index in the piece's list.
+// ASCII, and `low` is its index in the chunk's list.
 pub data Name { low: u64, high: u64 }
 
 pub const long_name = u64.max_value()
@@ -20,7 +20,7 @@ pub data Token { name: Name, hash: u32, need: Units }
 
 fn too_large(policy: Policy) -> Units { Units(min((1 << 56) / policy.alignment, most_units) + 1) }
 
-// Enough to find a piece's lines again, and to tell whether any of its bytes have changed.
+// Enough to find a chunk's lines again, and to tell whether any of its bytes have changed.
 pub data Summary { lines: Size = 0, events: Size = 0, digest: u64 = 0 }
 
 pub fn Summary.is_of(self, text: [u8]) -> Bool { @digest == xxh.xxh64(text) }

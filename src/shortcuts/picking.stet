@@ -8,17 +8,17 @@ pub type Picks = List<Size>
 // and can be used again once that's freed. Neither a free nor a filler can be the first event, so
 // for those, 0 means that there's none.
 type Picker {
-  smallest: Size,          // What a request for 1 byte needs.
-  is_for_larger: Bool,     // The refused request needs more than that.
-  frees: List<Size>,       // By key.
-  pin: Size? = none,       // The oldest block so far that stays.
-  filler: Size = 0,        // The newest that stays.
-  large_filler: Size = 0,  // The newest larger one that stays.
-  hole: Hole? = none,      // The oldest block so far that's pinned, and freed before that one.
+  smallest: Size,            // What a request for 1 byte needs.
+  is_for_larger: Bool,       // The refused request needs more than that.
+  frees: List<Size>,         // By key.
+  pin: Size? = none,         // The oldest block so far that stays.
+  filler: Size = 0,          // The newest that stays.
+  large_filler: Size = 0,    // The newest larger one that stays.
+  hole: PinnedHole? = none,  // The oldest block so far that's pinned, and freed before that one.
 }
 
 // The indexes of a freed block's request, the pin's request and the free.
-type Hole { start: Size, pin: Size, free: Size }
+type PinnedHole { start: Size, pin: Size, free: Size }
 
 fn Picker.new(smallest: Size, refused: Size, key_count: Size) -> Picker {
   Picker { smallest, is_for_larger: refused > smallest, frees: List.filled(key_count, 0) }
@@ -47,7 +47,7 @@ fn Picker.note_request(edit self, key: Size, at: Size, need: Size) -> Picks? {
     return [at, other.start, other.pin, sooner, later, @large_filler]
   }
 
-  @hole = Hole { start: at, pin, free }
+  @hole = PinnedHole { start: at, pin, free }
   none
 }
 

@@ -1,4 +1,4 @@
-// The shape of first fit's B-tree: which pages and branches are below which, and the addresses that
+// The frame of first fit's B-tree: which pages and branches are below which, and the addresses that
 // each covers. A page's level is 0, and its parent's is 1.
 import ./placing { Units }
 import ./rows { Row, first_at_least, lanes, unused }
@@ -17,7 +17,7 @@ pub data Bounds { range: Range, link: Link }
 
 pub data Branch { level: Size, high: Units }
 
-pub data Shape {
+pub data Frame {
   bounds: List<Bounds>,  // By page.
   // These are by branch. The rows have each child's index, and the `low` of its first page.
   children: List<Row>,
@@ -31,48 +31,48 @@ pub data Shape {
 // A page or a branch that has been halved, and whose upper half isn't in its parent yet.
 pub data Split { level: Size, lower: u32, upper: u32 }
 
-pub spec fn Shape.range(self, page: Int) -> Range {
+pub spec fn Frame.range(self, page: Int) -> Range {
   @bounds.get(page)?.range else Range { low: 0, reach: 0, high: 0 }
 }
 
-pub spec fn Shape.level(self, branch: Int) -> Int { @branches.get(branch)?.level else -1 }
+pub spec fn Frame.level(self, branch: Int) -> Int { @branches.get(branch)?.level else -1 }
 
-pub spec fn Shape.has_node(self, level: Int, node: Int) -> Bool {
+pub spec fn Frame.has_node(self, level: Int, node: Int) -> Bool {
   if level == 0 { 0 <= node < @bounds.size } else { level > 0 and @level(node) == level }
 }
 
-pub spec fn Shape.low(self, level: Int, node: Int) -> Int {
+pub spec fn Frame.low(self, level: Int, node: Int) -> Int {
   if level == 0 { @range(node).low } else { @low_at(node, 0) }
 }
 
-pub spec fn Shape.high(self, level: Int, node: Int) -> Int {
+pub spec fn Frame.high(self, level: Int, node: Int) -> Int {
   if level == 0 { @range(node).high } else { @branches.get(node)?.high else 0 }
 }
 
-pub spec fn Shape.link(self, level: Int, node: Int) -> Int {
+pub spec fn Frame.link(self, level: Int, node: Int) -> Int {
   if level == 0 { @bounds.get(node)?.link else 0 } else { @links.get(node) else 0 }
 }
 
-pub spec fn Shape.low_at(self, branch: Int, lane: Int) -> Int {
+pub spec fn Frame.low_at(self, branch: Int, lane: Int) -> Int {
   if 0 <= branch < @lows.size and 0 <= lane < lanes { @lows[branch][lane] } else { unused }
 }
 
-pub spec fn Shape.high_at(self, branch: Int, lane: Int) -> Int {
+pub spec fn Frame.high_at(self, branch: Int, lane: Int) -> Int {
   min(@low_at(branch, lane + 1), @high(1, branch))
 }
 
-pub spec fn Shape.child_at(self, branch: Int, lane: Int) -> Int {
+pub spec fn Frame.child_at(self, branch: Int, lane: Int) -> Int {
   if 0 <= branch < @children.size and 0 <= lane < lanes { @children[branch][lane] } else { -1 }
 }
 
-pub spec fn Shape.is_used(self, branch: Int, lane: Int) -> Bool { @low_at(branch, lane) != unused }
+pub spec fn Frame.is_used(self, branch: Int, lane: Int) -> Bool { @low_at(branch, lane) != unused }
 
 // Every branch has a lane to spare, except perhaps this one.
-pub spec fn Shape.has_room(self, except: Int) -> Bool {
+pub spec fn Frame.has_room(self, except: Int) -> Bool {
   every branch in 0..@lows.size { branch == except or not @is_used(branch, lanes - 1) }
 }
 
-pub spec fn Shape.is_valid(self, split: Split?) -> Bool {
+pub spec fn Frame.is_valid(self, split: Split?) -> Bool {
   @children.size == @lows.size == @links.size == @branches.size
     and max(@lows.size, @bounds.size) <= 1 << 32
     and @depth > 0
@@ -100,7 +100,7 @@ pub spec fn Shape.is_valid(self, split: Split?) -> Bool {
 }
 
 // Its lanes are in order, and the used ones come first.
-pub spec fn Shape.is_branch(self, branch: Int) -> Bool {
+pub spec fn Frame.is_branch(self, branch: Int) -> Bool {
   opaque
 
   0 < @level(branch)
@@ -115,7 +115,7 @@ pub spec fn Shape.is_branch(self, branch: Int) -> Bool {
 }
 
 // A lane's child covers just the lane's addresses, and links back to it.
-pub spec fn Shape.is_lane(self, branch: Int, lane: Int, split: Split?) -> Bool {
+pub spec fn Frame.is_lane(self, branch: Int, lane: Int, split: Split?) -> Bool {
   opaque
 
   if not @is_used(branch, lane) { return true }
@@ -133,7 +133,7 @@ pub spec fn Shape.is_lane(self, branch: Int, lane: Int, split: Split?) -> Bool {
     and @high(level, last) == @high_at(branch, lane)
 }
 
-pub spec fn Shape.has_parent(self, level: Int, node: Int, split: Split?) -> Bool {
+pub spec fn Frame.has_parent(self, level: Int, node: Int, split: Split?) -> Bool {
   opaque
 
   if not @has_node(level, node) or level == @depth or is_upper(split, level, node) { return true }
@@ -145,50 +145,50 @@ spec fn is_upper(split: Split?, level: Int, node: Int) -> Bool {
   split is some(halves) and halves.level == level and halves.upper == node
 }
 
-pub spec fn Shape.has_ranges_of(self, other: Shape) -> Bool {
+pub spec fn Frame.has_ranges_of(self, other: Frame) -> Bool {
   @bounds.size == other.bounds.size
     and every page in 0..@bounds.size { @range(page) == other.range(page) }
 }
 
-pub proof fn reads_lane(shape: Shape, branch: Int, lane: Int, split: Split?) {
-  require shape.is_valid(split)
-  claim if shape.is_used(branch, lane) {
-    (level, child) = (shape.level(branch) - 1, shape.child_at(branch, lane))
-    0 <= level < shape.depth
-      and shape.has_node(level, child)
+pub proof fn reads_lane(frame: Frame, branch: Int, lane: Int, split: Split?) {
+  require frame.is_valid(split)
+  claim if frame.is_used(branch, lane) {
+    (level, child) = (frame.level(branch) - 1, frame.child_at(branch, lane))
+    0 <= level < frame.depth
+      and frame.has_node(level, child)
       and not is_upper(split, level, child)
-      and shape.link(level, child) == branch * lanes + lane
-      and shape.low(level, child) == shape.low_at(branch, lane)
-      and (split is not none or shape.high(level, child) == shape.high_at(branch, lane))
-      and shape.low(1, branch) <= shape.low_at(branch, lane) < shape.high_at(branch, lane)
+      and frame.link(level, child) == branch * lanes + lane
+      and frame.low(level, child) == frame.low_at(branch, lane)
+      and (split is not none or frame.high(level, child) == frame.high_at(branch, lane))
+      and frame.low(1, branch) <= frame.low_at(branch, lane) < frame.high_at(branch, lane)
   }
 }
 
-pub proof fn reads_parent(shape: Shape, level: Size, node: u32, split: Split?) {
-  spec branch = shape.link(level, node) / lanes
-  spec lane = shape.link(level, node) % lanes
+pub proof fn reads_parent(frame: Frame, level: Size, node: u32, split: Split?) {
+  spec branch = frame.link(level, node) / lanes
+  spec lane = frame.link(level, node) % lanes
 
-  require shape.is_valid(split), shape.has_node(level, node)
+  require frame.is_valid(split), frame.has_node(level, node)
 
-  claim if level == shape.depth {
-    node == shape.root
+  claim if level == frame.depth {
+    node == frame.root
   } else {
-    level < shape.depth
+    level < frame.depth
       and (is_upper(split, level, node)
-        or (shape.is_used(branch, lane)
-          and shape.level(branch) == level + 1
-          and shape.child_at(branch, lane) == node))
+        or (frame.is_used(branch, lane)
+          and frame.level(branch) == level + 1
+          and frame.child_at(branch, lane) == node))
   }
 }
 
-pub fn Shape.new() -> Shape {
+pub fn Frame.new() -> Frame {
   claim result.is_valid(none) and result.has_room(-1)
   claim result.bounds.size == 1
     and result.range(0) == Range { low: 0, reach: endless, high: endless }
   claim result.lows.size == 1 and result.level(0) == 1 and result.child_at(0, 0) == 0
   claim every lane in 0..lanes { result.is_used(0, lane) == (lane == 0) }
 
-  Shape {
+  Frame {
     bounds: [Bounds { range: Range { low: 0, reach: endless, high: endless }, link: 0 }],
     children: [[0; lanes]],
     lows: [rows.starting_with(0, unused)],
@@ -198,7 +198,7 @@ pub fn Shape.new() -> Shape {
 }
 
 // Returns the page for a run that ends at this address.
-pub inline fn Shape.page_of(self, end: Units) -> u32 {
+pub inline fn Frame.page_of(self, end: Units) -> u32 {
   proved require @is_valid(none), end <= endless
   claim result < @bounds.size and @range(result).low < max(end, 1) <= @range(result).high
 
@@ -215,10 +215,10 @@ pub inline fn Shape.page_of(self, end: Units) -> u32 {
   node
 }
 
-pub inline fn Shape.set_reach(edit self, page: u32, reach: Units) {
+pub inline fn Frame.set_reach(edit self, page: u32, reach: Units) {
   proved require @is_valid(none)
   claim @is_valid(none)
-    and identical(self, Shape { ..old self, bounds: @bounds })
+    and identical(self, Frame { ..old self, bounds: @bounds })
     and @bounds.size == (old @bounds).size
   claim every other in 0..@bounds.size {
     @range(other)
@@ -233,12 +233,12 @@ pub inline fn Shape.set_reach(edit self, page: u32, reach: Units) {
 }
 
 // Gives the part of a page's range that's past the boundary to a new page.
-pub fn Shape.halve_page(edit self, page: u32, boundary: Units) -> Split {
+pub fn Frame.halve_page(edit self, page: u32, boundary: Units) -> Split {
   spec range = (old self).range(page)
   proved require @is_valid(none), range.low < boundary < range.high
   claim result == Split { level: 0, lower: page, upper: result.upper }
     and result.upper == (old @bounds).size
-  claim @is_valid(result) and identical(self, Shape { ..old self, bounds: @bounds })
+  claim @is_valid(result) and identical(self, Frame { ..old self, bounds: @bounds })
   claim @link(0, page) == (old self).link(0, page)
   claim @bounds.size == result.upper + 1
     and @range(result.upper) == Range { ..range, low: boundary }
@@ -260,7 +260,7 @@ pub fn Shape.halve_page(edit self, page: u32, boundary: Units) -> Split {
 }
 
 // Puts a new root above the old one.
-pub fn Shape.grow(edit self) {
+pub fn Frame.grow(edit self) {
   spec was = old self
   proved require @is_valid(none)
   claim @is_valid(none)
@@ -290,7 +290,7 @@ pub fn Shape.grow(edit self) {
 }
 
 // Moves the upper half of a full branch's children to a new branch.
-pub fn Shape.halve_branch(edit self, index: u32, level: Size) -> Split {
+pub fn Frame.halve_branch(edit self, index: u32, level: Size) -> Split {
   spec was = old self
   proved require @is_valid(none), @level(index) == level < @depth, @is_used(index, lanes - 1)
   claim result == Split { level, lower: index, upper: result.upper }
@@ -316,7 +316,7 @@ pub fn Shape.halve_branch(edit self, index: u32, level: Size) -> Split {
   split
 }
 
-pub spec fn Shape.is_halving_of(self, was: Shape, index: u32) -> Bool {
+pub spec fn Frame.is_halving_of(self, was: Frame, index: u32) -> Bool {
   upper = was.lows.size
   @root == was.root
     and @depth == was.depth
@@ -343,7 +343,7 @@ pub spec fn Shape.is_halving_of(self, was: Shape, index: u32) -> Bool {
     }
 }
 
-proof fn after_halving(was: Shape, now: Shape, split: Split) {
+proof fn after_halving(was: Frame, now: Frame, split: Split) {
   spec index = split.lower
   spec upper = split.upper
 
@@ -370,7 +370,7 @@ proof fn after_halving(was: Shape, now: Shape, split: Split) {
   }
 }
 
-proof fn lane_after_halving(was: Shape, now: Shape, split: Split, branch: u32, lane: u32) {
+proof fn lane_after_halving(was: Frame, now: Frame, split: Split, branch: u32, lane: u32) {
   spec index = split.lower
   spec upper = split.upper
 
@@ -394,7 +394,7 @@ proof fn lane_after_halving(was: Shape, now: Shape, split: Split, branch: u32, l
 }
 
 // Puts a split's upper half in the lane after its lower half's.
-pub fn Shape.add_child(edit self, split: Split) -> Link {
+pub fn Frame.add_child(edit self, split: Split) -> Link {
   spec was = old self
   proved require @is_valid(split), @has_room(-1)
   claim result == was.link(split.level, split.lower) and result % lanes < lanes - 1
@@ -423,7 +423,7 @@ pub fn Shape.add_child(edit self, split: Split) -> Link {
   link
 }
 
-pub spec fn Shape.is_insertion_in(self, was: Shape, split: Split) -> Bool {
+pub spec fn Frame.is_insertion_in(self, was: Frame, split: Split) -> Bool {
   link = was.link(split.level, split.lower)
   @root == was.root
     and @depth == was.depth
@@ -446,14 +446,14 @@ pub spec fn Shape.is_insertion_in(self, was: Shape, split: Split) -> Bool {
     }
 }
 
-proof fn is_branch_after_insertion(was: Shape, now: Shape, split: Split) {
+proof fn is_branch_after_insertion(was: Frame, now: Frame, split: Split) {
   require was.is_valid(split), was.has_room(-1), now.is_insertion_in(was, split)
   claim every branch in 0..now.lows.size { now.is_branch(branch) } by {
     reads_parent(was, split.level, split.lower, split)
   }
 }
 
-proof fn after_insertion(was: Shape, now: Shape, split: Split) {
+proof fn after_insertion(was: Frame, now: Frame, split: Split) {
   spec link = was.link(split.level, split.lower)
   spec index = link / lanes
 
@@ -497,13 +497,13 @@ proof fn after_insertion(was: Shape, now: Shape, split: Split) {
   }
 }
 
-spec fn Shape.links_back(self, branch: Int, level: Int) -> Bool {
+spec fn Frame.links_back(self, branch: Int, level: Int) -> Bool {
   every lane in 0..lanes {
     not @is_used(branch, lane) or @link(level, @child_at(branch, lane)) == branch * lanes + lane
   }
 }
 
-spec fn Shape.relinks_only(self, was: Shape, branch: Int, child_level: Int) -> Bool {
+spec fn Frame.relinks_only(self, was: Frame, branch: Int, child_level: Int) -> Bool {
   every level: Size {
     every node: u32 {
       not was.has_node(level, node)
@@ -514,7 +514,7 @@ spec fn Shape.relinks_only(self, was: Shape, branch: Int, child_level: Int) -> B
 }
 
 // The node is a child of this branch, whose children are of this level, and links to it.
-spec fn Shape.is_in(self, branch: Int, child_level: Int, level: Int, node: Int) -> Bool {
+spec fn Frame.is_in(self, branch: Int, child_level: Int, level: Int, node: Int) -> Bool {
   link = @link(level, node)
   level == child_level
     and link / lanes == branch
@@ -522,7 +522,7 @@ spec fn Shape.is_in(self, branch: Int, child_level: Int, level: Int, node: Int) 
     and @child_at(branch, link % lanes) == node
 }
 
-spec fn Shape.has_distinct(self, branch: Int) -> Bool {
+spec fn Frame.has_distinct(self, branch: Int) -> Bool {
   every j in 0..lanes {
     every i in 0..j {
       not @is_used(branch, j)
@@ -531,23 +531,23 @@ spec fn Shape.has_distinct(self, branch: Int) -> Bool {
   }
 }
 
-proof fn has_distinct_children(shape: Shape, branch: Int, split: Split?) {
-  require shape.is_valid(split), 0 <= branch < shape.lows.size
-  claim shape.has_distinct(branch)
+proof fn has_distinct_children(frame: Frame, branch: Int, split: Split?) {
+  require frame.is_valid(split), 0 <= branch < frame.lows.size
+  claim frame.has_distinct(branch)
   claim every lane in 0..lanes {
-    not shape.is_used(branch, lane)
-      or shape.has_node(shape.level(branch) - 1, shape.child_at(branch, lane))
+    not frame.is_used(branch, lane)
+      or frame.has_node(frame.level(branch) - 1, frame.child_at(branch, lane))
   }
 }
 
-fn Shape.link_children(edit self, index: u32, child_level: Size) {
+fn Frame.link_children(edit self, index: u32, child_level: Size) {
   spec was = old self
   proved require @has_distinct(index)
   proved require every lane in 0..lanes {
     not @is_used(index, lane) or @has_node(child_level, @child_at(index, lane))
   }
 
-  claim identical(self, Shape { ..was, bounds: @bounds, links: @links })
+  claim identical(self, Frame { ..was, bounds: @bounds, links: @links })
   claim @has_ranges_of(was) and @links.size == was.links.size and @links_back(index, child_level)
   claim @relinks_only(was, index, child_level)
 
