@@ -31,17 +31,14 @@ pub proof fn by_dropping(events: [Event], start: Int, keeps: fn(Int) -> Bool) {
   require 0 <= start <= events.size
   claim is_cut_from(events[..start] + events[start..].filter(event => keeps(event.block)), events)
 
-  if start == events.size {} else {
-    earlier = events[..events.size - 1]
-    by_dropping(earlier, start, keeps)
-  }
+  if start < events.size { by_dropping(events[..events.size - 1], start, keeps) }
 }
 
 pub proof fn by_ending_early(events: [Event], count: Int) {
   require 0 <= count <= events.size
   claim is_cut_from(events[..count], events)
 
-  if count == events.size {} else { by_ending_early(events[..events.size - 1], count) }
+  if count < events.size { by_ending_early(events[..events.size - 1], count) }
 }
 
 pub proof fn in_turn(part: [Event], middle: [Event], whole: [Event]) {

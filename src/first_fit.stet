@@ -158,7 +158,7 @@ proof fn starts_in_run(runs: FreeRuns, ledger: Ledger, need: Units, run: FreeRun
 
   has_every_hole(runs, ledger)
 
-  if run.end == endless {} else {
+  if run.end != endless {
     layouts.starts_in_hole(ledger.blocks, :first, need, hole_of(run))
   }
 }

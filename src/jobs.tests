@@ -4,8 +4,8 @@ import system { FakeDisk }
 import ./failures { Failure }
 import ./holes { Span }
 import ./model {
-  SlowHeap, expect_minimal, fails_as_stated, has_either_shape, policy_from, random_batch_failure,
-  random_events, random_failure, random_smallest_failure,
+  SlowHeap, expect_minimal, fails_as_stated, has_either_shape, is_larger, policy_from,
+  random_batch_failure, random_events, random_failure, random_smallest_failure,
 }
 import ./recording { lines_of, lines_with_reallocs }
 import ./shrink { budget_alone }
@@ -47,13 +47,13 @@ test "both paths take the same shortcut, wherever the allowance runs out" (seed:
   expect job.answer_quickly(:memory(copy text.bytes), tuning) == job.answer_plainly(text)
 }
 
-test "batches come down to a few events, unless the request takes the smallest block" (seed: u64) {
+test "batches come down to a few events, for a larger request or a shape" (seed: u64) {
   var rng = random.new(seed)
   given = random_batch_failure(edit rng, blocks_each: 4 + rng.below(30))
   job = Job { policy: given.policy, region: given.region, budget: 1_000_000_000 }
   :report(report, _) = job.answer_plainly(lines_of(given.events).join("\n")) else panic("it fails")
   expect report.short_trace.contains("# Without any one of these lifetimes")
-  if given.need() > (1 + given.policy.header).round_up(given.policy.alignment) {
+  if is_larger(given.request(), given.policy) or has_either_shape(given) {
     expect traces.parse(report.short_trace).events.size <= 10
   }
 }

@@ -35,11 +35,6 @@ pub proof fn dropping_is_safe(events: [Event], start: Int, keeps: fn(Int) -> Boo
   }
 }
 
-pub proof fn prefix_is_safe(events: [Event], count: Int) {
-  require frees_only_allocated(events), 0 <= count <= events.size
-  claim frees_only_allocated(events[..count])
-}
-
 // A request's block is new, and a free's has had just its request.
 pub proof fn comes_in_turn(events: [Event], at: Int) {
   require frees_only_allocated(events), 0 <= at < events.size

@@ -66,11 +66,6 @@ pub spec fn is_scaled(bytes: Span, units: Span, alignment: Size) -> Bool {
     and (bytes.start > 0) == (units.start > 0)
 }
 
-pub proof fn scales_span(span: Span, alignment: Size, limit: Int) {
-  require alignment > 0, end_of(span) <= limit, times(limit, alignment) <= 1 << 56
-  claim is_scaled(scaled(span, alignment), span, alignment)
-}
-
 pub proof fn scales(blocks: [Span], alignment: Size) {
   spec bytes = in_bytes(blocks, alignment)
 

@@ -105,8 +105,3 @@ pub fn Selection.interval_from(self, block: Size) -> Interval? {
 
   try @intervals.get(@intervals.partition_point(interval => interval.end <= block))
 }
-
-pub proof fn has_a_rank(selection: Selection, block: Int) {
-  claim selection.rank(block) >= 0
-    and (not selection.has(block) or selection.rank(block) < selection.count)
-}
