@@ -1,8 +1,7 @@
 import random
+import ./helpers { bytewise }
 import ./model { fails_as_stated, first_scattered, policy_from, random_events }
 import ./traces
-
-const bytewise = Policy { fit: :first, alignment: 1, header: 0 }
 
 test "stops at the first scattered request" {
   trace = traces.parse("alloc a 4\nalloc b 4\nfree a\nalloc c 5\nalloc d 6\nfree b")

@@ -1,7 +1,6 @@
 import random
+import ./helpers { bytewise }
 import ./model { SlowHeap, policy_from }
-
-const bytewise = Policy { fit: :first, alignment: 1, header: 0 }
 
 fn FreeList.must_allocate(edit self, size: u64) -> Span {
   :served(block) = @allocate(size, 100) else panic("a request for {size} bytes was refused")

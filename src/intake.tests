@@ -1,10 +1,9 @@
 import random
 import sim
 import ./failures { Failure }
+import ./helpers { bytewise }
 import ./model { policy_from, random_events, random_failure }
 import ./recording { lines_of, lines_with_reallocs }
-
-const bytewise = Policy { fit: :first, alignment: 1, header: 0 }
 
 test "finds what the plain parser and scan find, and the same bad line" (seed: u64) {
   var rng = random.new(seed)

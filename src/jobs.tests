@@ -2,6 +2,7 @@ import io
 import random
 import system { FakeDisk }
 import ./failures { Failure }
+import ./helpers { aligned, padded, printed_region, printed_work }
 import ./holes { Span }
 import ./model {
   SlowHeap, expect_minimal, fails_as_stated, has_either_shape, is_larger, policy_from,
@@ -12,6 +13,19 @@ import ./shrink { budget_alone }
 import ./traces { Event }
 
 with Fs, Disk, FileInfo, FileControl = FakeDisk.new()
+
+fn random_tuning(edit rng: random.Rng) -> Tuning {
+  Tuning { chunk_size: 1 + rng.below(500), few_blocks: rng.below(20) }
+}
+
+fn expect_paths_agree(job: Job, text: Str, edit rng: random.Rng) {
+  tuning = random_tuning(edit rng)
+  expect job.answer_quickly(:memory(copy text.bytes), tuning) == job.answer_plainly(text)
+}
+
+fn on_either_path(job: Job, text: Str, edit rng: random.Rng) -> Answer {
+  job.answer(:memory(copy text.bytes), Tuning { chunk_size: [99, text.size][rng.below(2)] })
+}
 
 test "the quick path's answer is the plain path's" (seed: u64) {
   var rng = random.new(seed)
@@ -27,8 +41,7 @@ test "the quick path's answer is the plain path's" (seed: u64) {
   text = lines.join("\n")
   budget = [rng.below(3000), 1_000_000][rng.below(2)]
   job = Job { policy: policy_from(edit rng), region: rng.below(50 * (max_size + 16)), budget }
-  tuning = Tuning { chunk_size: 1 + rng.below(500), few_blocks: rng.below(20) }
-  expect job.answer_quickly(:memory(copy text.bytes), tuning) == job.answer_plainly(text)
+  expect_paths_agree(job, text, edit rng)
 }
 
 test "both paths take the same shortcut, wherever the allowance runs out" (seed: u64) {
@@ -43,8 +56,7 @@ test "both paths take the same shortcut, wherever the allowance runs out" (seed:
 
   base_allowance = [0, rng.below(50_000)][rng.below(2)]
   job = Job { policy: given.policy, region: given.region, budget: 100_000, base_allowance }
-  tuning = Tuning { chunk_size: 1 + rng.below(500), few_blocks: rng.below(20) }
-  expect job.answer_quickly(:memory(copy text.bytes), tuning) == job.answer_plainly(text)
+  expect_paths_agree(job, text, edit rng)
 }
 
 test "batches come down to a few events, for a larger request or a shape" (seed: u64) {
@@ -84,7 +96,7 @@ test "a shape changes only a search that's stuck, and does so alike on both path
   base_allowance =
     max([0, rng.below(needed), needed - 1, needed][rng.below(4)] - least_allowance, 0)
   allowance = base_allowance + least_allowance
-  tuning = Tuning { chunk_size: 1 + rng.below(500), few_blocks: rng.below(20) }
+  tuning = random_tuning(edit rng)
   for budget in [rng.below(allowance), allowance, allowance + 1, 2 * allowance, 1_000_000_000] {
     job = Job { policy: given.policy, region: given.region, budget, base_allowance }
     printed = written(job.answer_plainly(text))
@@ -106,8 +118,7 @@ test "a shape changes only a search that's stuck, and does so alike on both path
 // Only one block is held when the pin comes, and it isn't larger.
 test "with neither shape, delta debugging goes on past the allowance" {
   text = "alloc a 1\nalloc b 1\nfree a\nalloc pin 99\nfree b\nalloc filler 16\nalloc last 8"
-  policy = Policy { fit: :first, alignment: 8, header: 8 }
-  job = Job { policy, region: 152, base_allowance: 0 }
+  job = Job { policy: padded, region: 152, base_allowance: 0 }
   printed = written(job.answer(:memory(copy text.bytes), Tuning { chunk_size: each(9, 999) }))
   expect printed_work(printed) > 2 * 70 and printed.contains("# Without any one")
 }
@@ -129,8 +140,7 @@ test "both paths agree on reallocs, whichever of their events are kept" (seed: u
   budget = [0, rng.below(3000), 100_000][rng.below(3)]
   base_allowance = [0, 50_000][rng.below(2)]
   job = Job { policy: given.policy, region: given.region, budget, base_allowance }
-  tuning = Tuning { chunk_size: 1 + rng.below(500), few_blocks: rng.below(20) }
-  expect job.answer_quickly(:memory(copy text.bytes), tuning) == job.answer_plainly(text)
+  expect_paths_agree(job, text, edit rng)
 }
 
 // Names are used again, and some are too long for a token.
@@ -191,7 +201,7 @@ test "both paths list the same places, whatever the budget, and change nothing e
   expected = written(:report(report, listing))
   expect written(job.answer_plainly(text)) == expected
 
-  tuning = Tuning { chunk_size: 1 + rng.below(500), few_blocks: rng.below(20) }
+  tuning = random_tuning(edit rng)
   expect written(job.answer_quickly(:memory(copy text.bytes), tuning)) == expected
 }
 
@@ -201,8 +211,7 @@ test "every report warns once, just before its settings, that its blocks may be 
   var rng = random.new(seed)
   (text, drawn) = random_case(edit rng)
   job = Job { ..drawn, place_count: rng.below(2) }
-  tuning = Tuning { chunk_size: [99, text.size][rng.below(2)] }
-  printed = written(job.answer(:memory(copy text.bytes), tuning))
+  printed = written(on_either_path(job, text, edit rng))
   warning =
     "# These blocks show the pattern, but may not be the ones in your heap's way. See --blockers."
   expect printed.count(warning) == 1 and printed.contains("\n{warning}\n# Settings: ")
@@ -272,8 +281,7 @@ fn at_failure(lines: [Str], job: Job) -> (SlowHeap, Map<Text, Allocated>, Size) 
 test "each listed block is held, with its own lines, and freeing a place is enough" (seed: u64) {
   var rng = random.new(seed)
   (text, job) = random_case(edit rng)
-  answer =
-    job.answer(:memory(copy text.bytes), Tuning { chunk_size: [99, text.size][rng.below(2)] })
+  answer = on_either_path(job, text, edit rng)
   :report(report, listing) = answer else panic("it fails")
   expect traces.parse(written(answer)).events == traces.parse(report.short_trace).events
   expect not listing.places.is_empty()
@@ -302,8 +310,7 @@ test "each listed block is held, with its own lines, and freeing a place is enou
 test "the short trace replays as the given lines' events, whatever names they share" (seed: u64) {
   var rng = random.new(seed)
   (text, job) = random_case(edit rng)
-  answer =
-    job.answer(:memory(copy text.bytes), Tuning { chunk_size: [99, text.size][rng.below(2)] })
+  answer = on_either_path(job, text, edit rng)
   :report(report, _) = answer else panic("it fails")
   short = traces.parse(report.short_trace)
   region = printed_region(report.short_trace)
@@ -319,21 +326,12 @@ test "the short trace replays as the given lines' events, whatever names they sh
   }
 }
 
-fn printed_region(printed: Str) -> Size {
-  Size(printed.cut_text("--region ").1?.cut(' ').0.to_int() else panic("no region"))
-}
-
-fn printed_work(printed: Str) -> Size {
-  digits = printed.cut_text("# Cut from ").1?.cut_text(" of ").1?.cut(' ').0 else panic("no work")
-  Size(digits.replace(",", "").to_int() else panic("it's a number"))
-}
-
 fn cited_line(printed: Str) -> Size {
   Size(printed.cut_text(" line ").1?.cut(',').0.to_int() else panic("an event has its line"))
 }
 
 test "the default budget grows with the trace, and one that's given doesn't" {
-  job = Job { policy: Policy { fit: :first, alignment: 8, header: 0 }, region: 1000 }
+  job = Job { policy: aligned, region: 1000 }
   shortcut: Shortcut? = each(none, some(Shortcut.larger))
   expect job.limits(4, shortcut).budget == 500_000_000
   expect job.limits(24_000_000, shortcut).budget == 500_000_000
@@ -347,12 +345,7 @@ test "the default budget grows with the trace, and one that's given doesn't" {
 test "a heap that's too large for the quick path takes the plain one" {
   text = "alloc a {1 << 40}\nalloc b 1\nfree a\nalloc c {1 << 41}"
   source: Source = :memory(copy text.bytes)
-  job = Job {
-    policy: Policy { fit: :first, alignment: 8, header: 0 },
-    region: 5 << 39,
-    budget: 999,
-  }
-
+  job = Job { policy: aligned, region: 5 << 39, budget: 999 }
   tuning = Tuning { chunk_size: 9 }
   expect job.answer_quickly(source, tuning) fails TooLarge {}
   expect job.answer(source, tuning) is :report(report, _)
@@ -365,8 +358,7 @@ test "a line that's added while a large heap's trace is being shrunk isn't read"
   source = sources.open("trace")
   io.open_to_write("trace").add("alloc half_writ")
 
-  policy = Policy { fit: :first, alignment: 8, header: 0 }
-  job = Job { policy, region: 5 << 39, budget: 999 }
+  job = Job { policy: aligned, region: 5 << 39, budget: 999 }
   expect job.answer(source, Tuning { chunk_size: 9 }) == job.answer_plainly(text)
 }
 

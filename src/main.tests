@@ -1,6 +1,7 @@
 // These tests run the real main on a simulated machine.
 import random
 import server/scenarios { CommandResult, run_command }
+import ./helpers { printed_region, printed_work }
 import ./model { first_scattered, random_failure }
 import ./recording { lines_of, lines_with_reallocs }
 
@@ -44,21 +45,17 @@ test "the printed trace fails under the printed settings, and needs each lifetim
     with scenarios {
   var rng = random.new(seed)
   given = random_failure(edit rng, count: 100, max_size: 60)
-  lines = given.events.map(event => match event.action {
-    :alloc(size) => "alloc b{event.block} {size}"
-    :free => "free b{event.block}"
-  })
-
+  input = lines_of(given.events).join("\n")
   policy = given.policy
   options = "--fit {policy.fit.name} --align {policy.alignment} --header {policy.header}"
 
   with_tool(() => {
     budget = [0, 300, 1_000_000][Int(seed % 3)]
     arguments = "--region {given.region} {options} --budget {budget}"
-    printed = run_command(arguments, input: lines.join("\n")).stdout
-    region = printed_region(printed) else panic("no region in {printed}")
+    printed = run_command(arguments, input: input).stdout
+    region = printed_region(printed)
     expect printed.contains("# Settings: --region {region} {options}\n")
-    expect region <= given.region and printed_work(printed) is some(work) and work <= budget
+    expect region <= given.region and printed_work(printed) <= budget
 
     events = traces.parse(printed).events
     expect first_scattered(events, policy, region) == events.size - 1
@@ -68,17 +65,6 @@ test "the printed trace fails under the printed settings, and needs each lifetim
       expect first_scattered(others, policy, region) is none
     }
   })
-}
-
-fn printed_region(printed: Str) -> Size? {
-  after = try printed.cut_text("--region ").1
-  Size.of(try after.cut(' ').0.to_int())
-}
-
-fn printed_work(printed: Str) -> Int? {
-  summary = try printed.cut_text("# Cut from ").1
-  work = try summary.cut_text(" of ").1
-  work.cut(' ').0.replace(",", "").to_int()
 }
 
 test "a long trace is read in chunks, from a file or a pipe" with scenarios {

@@ -1,8 +1,6 @@
 import random
-import ./free_list { Policy }
+import ./helpers { bytewise }
 import ./traces { Block }
-
-const bytewise = Policy { fit: :first, alignment: 1, header: 0 }
 
 test "a name can be freed only while it's allocated" {
   name = each("a", "a_name_of_more_than_16_bytes")

@@ -1,6 +1,6 @@
 import random
 import ./candidates { portions, without }
-import ./free_list { Policy }
+import ./helpers { bytewise }
 import ./model { fails_as_stated, random_failure, refusals }
 import ./traces
 
@@ -33,8 +33,7 @@ test "checkpoints make a late change cheap" {
   var text = ""
   for _ in 0..5000 { text.add("alloc brief 1\nfree brief\n") }
   trace = traces.parse("{text}alloc a 4\nalloc b 4\nalloc extra 1\nfree a\nalloc c 5")
-  policy = Policy { fit: :first, alignment: 1, header: 0 }
-  var replayer = Replayer(Failure { policy, region: 10, events: trace.events })
+  var replayer = Replayer(Failure { policy: bytewise, region: 10, events: trace.events })
   candidate = without(trace.events, portions(trace.events, 1)[5002])
 
   expect replayer.cost(candidate) == 10_004

@@ -1,14 +1,10 @@
 import random
+import ./helpers { events_of, padded }
 import ./model {
   expect_minimal, expect_part_of, has_either_shape, random_batch_failure, random_events,
   random_failure, random_smallest_failure,
 }
 import ./recording { found_in, is_selected, random_selection }
-import ./traces
-
-const padded = Policy { fit: :first, alignment: 8, header: 8 }
-
-fn events_of(text: Str) -> List<Event> { traces.parse(text.replace(", ", "\n")).events }
 
 fn taken(failure: Failure) -> Failure? { find(failure)?.taken_from(failure) }
 

@@ -1,11 +1,11 @@
 import random
 import ./free_list { Policy }
+import ./helpers { bytewise }
 import ./model {
   expect_minimal, expect_part_of, fails_as_stated, is_larger, random_batch_failure, random_failure,
 }
 import ./traces
 
-const bytewise = Policy { fit: :first, alignment: 1, header: 0 }
 const ample = budget_alone(1_000_000_000)
 
 // With no shortcut, the allowance has no say.

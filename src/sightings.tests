@@ -1,11 +1,10 @@
 import ./contents { Changed }
-import ./free_list { Policy }
+import ./helpers { bytewise }
 import ./intake
 
 test "a change to a blocker's alloc or free is noticed" {
   text = "alloc a 4\nalloc b 4\nfree a\nalloc c 5\nalloc d 1\nfree b\n"
-  policy = Policy { fit: :first, alignment: 1, header: 0 }
-  taken = intake.read(:memory(copy text.bytes), 10, policy, 10, wants_sequel: true)
+  taken = intake.read(:memory(copy text.bytes), 10, bytewise, 10, wants_sequel: true)
   (some(found), some(sequel)) = (taken.found, taken.sequel) else panic("it fails")
   sightings = Sightings(found, sequel, alignment: 1, region: 10, place_count: 1)
   listing = sightings.look_up(taken.contents, :memory(copy text.bytes))

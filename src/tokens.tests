@@ -1,8 +1,7 @@
 import random
 import sim
+import ./helpers { bytewise }
 import ./model { policy_from }
-
-const bytewise = Policy { fit: :first, alignment: 1, header: 0 }
 
 // Lets `add_usual_lines` take the lines before it, since that stops short of a text's end.
 const margin = "\n#{" ".repeat(64)}"
