@@ -2,12 +2,7 @@
 # Gives the built program, $PROGRAM, long traces that allocate in batches, from which delta
 # debugging can drop hardly anything.
 set -eu
-
-fail() {
-  echo "$1"
-  head -n 20 out
-  exit 1
-}
+. "$(dirname "$0")/helpers.sh"
 
 # Each batch allocates its blocks in order, and then frees all but every Kth.
 batches() {
@@ -28,8 +23,7 @@ check() {
   [ "$(grep -vc '^#' out)" -le 10 ] || fail "$*: more than 10 events are left"
   [ "$(work)" -le $((2 * allowance)) ] || fail "$*: it replayed more than twice its allowance"
 
-  settings=$(sed -n 's/^# Settings: //p' out)
-  "$PROGRAM" out $settings > /dev/null || fail "$*: the result doesn't fail"
+  "$PROGRAM" out $(printed_settings) > /dev/null || fail "$*: the result doesn't fail"
 }
 
 batches 25 10000 100
@@ -56,5 +50,5 @@ check --region 2667695 --fit best --header 8
 # Ten million events, in a region that's one byte less than the heap reaches.
 batches 50 100000 100
 "$PROGRAM" trace --region 1G 2> out || true
-peak=$(sed 's/.*reaches \([0-9,]*\) bytes/\1/; s/,//g' out)
+peak=$(read_peak < out)
 check --region $((peak - 1))

@@ -2,9 +2,10 @@
 # Shrinks ten-million-event traces with the built program, $PROGRAM, on real cores. The sums are of
 # the reports that the plain path gives, so any change in the quick path's answer shows.
 set -eu
+. "$(dirname "$0")/helpers.sh"
 
 # A long-running server: most blocks are small and brief, and their addresses are used again.
-awk 'function below(n) { seed = seed * 16807 % 2147483647; return seed % n }
+awk "$below"'
   BEGIN {
     seed = 1
     for (event = 0; event < 10000000; event++) {
@@ -28,7 +29,7 @@ awk 'function below(n) { seed = seed * 16807 % 2147483647; return seed % n }
   }' > server &
 
 # A cache in a steady state: each block replaces a random one of 50,000.
-awk 'function below(n) { seed = seed * 16807 % 2147483647; return seed % n }
+awk "$below"'
   BEGIN {
     seed = 2
     for (block = 1; events < 10000000; block++) {
@@ -42,10 +43,7 @@ wait $!
 
 check() {
   "$PROGRAM" "$1" --fit "$2" --region "$3" --header 8 --align 16 > out
-  [ "$(cksum < out)" = "$4" ] && return
-  echo "$1, $2 fit, region $3: the report has changed"
-  cat out
-  exit 1
+  [ "$(cksum < out)" = "$4" ] || fail "$1, $2 fit, region $3: the report has changed"
 }
 
 check server first 126034335 '2288585178 1251'

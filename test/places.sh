@@ -2,12 +2,7 @@
 # Asks the built program, $PROGRAM, for the places in ten-million-event traces, and checks them
 # against the traces' own text.
 set -eu
-
-fail() {
-  echo "$1"
-  head -n 30 out
-  exit 1
-}
+. "$(dirname "$0")/helpers.sh"
 
 # Each listed block has to be allocated at its line, and be held at the request. Its name's next
 # line has to be the free that's listed.
@@ -52,7 +47,7 @@ check() {
 }
 
 # A cache in a steady state, whose names are used again, with a large request halfway through.
-awk 'function below(n) { seed = seed * 16807 % 2147483647; return seed % n }
+awk "$below"'
   BEGIN {
     seed = 3
     while (events < 10000000) {

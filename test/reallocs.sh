@@ -2,16 +2,11 @@
 # Gives the built program, $PROGRAM, ten million events in which one line in twenty is a realloc,
 # and compares its reports with those for an alloc line and a free line in place of each.
 set -eu
-
-fail() {
-  echo "$1"
-  cat out
-  exit 1
-}
+. "$(dirname "$0")/helpers.sh"
 
 # Half of the reallocs keep their name, and so does the large one at the end. In the split trace,
 # such a name gains or loses a ~ each time, and each realloc's free is marked.
-awk 'function below(n) { seed = seed * 16807 % 2147483647; return seed % n }
+awk "$below"'
   function both(line, split_line) { print line > "trace"; print split_line > "split"; events++ }
   function realloc(slot, name, size, other) {
     other = name == held[slot] && name == alias[slot] ? name "~" : name
@@ -65,8 +60,7 @@ check() {
   "$PROGRAM" split "$@" | essence marked > expected
   essence /dev/null < out | diff expected - || fail "$*: the split trace has another report"
 
-  settings=$(sed -n 's/^# Settings: //p' out)
-  "$PROGRAM" out $settings > /dev/null || fail "$*: the result doesn't fail"
+  "$PROGRAM" out $(printed_settings) > /dev/null || fail "$*: the result doesn't fail"
   cat trace | "$PROGRAM" "$@" | cmp -s - out || fail "$*: a pipe gives another report"
   if taskset -c 0 true 2> /dev/null; then
     taskset -c 0 "$PROGRAM" trace "$@" | cmp -s - out || fail "$*: one core gives another report"
@@ -75,7 +69,7 @@ check() {
 
 for fit in first best worst; do
   "$PROGRAM" trace --fit $fit --region 1G 2> out || true
-  peak=$(sed 's/.*reaches \([0-9,]*\) bytes/\1/; s/,//g' out)
+  peak=$(read_peak < out)
   "$PROGRAM" split --fit $fit --region 1G 2>&1 | cmp -s - out || fail "$fit fit: the peaks differ"
   check --fit $fit --region $((peak - 1)) --blockers 2
 done

@@ -1,15 +1,10 @@
 #!/bin/sh
 # Shrinks million-event traces with the built program, $PROGRAM, and replays each result.
 set -eu
-
-fail() {
-  echo "$1"
-  cat out
-  exit 1
-}
+. "$(dirname "$0")/helpers.sh"
 
 # A busy heap in a steady state: each block replaces a random one of 50,000.
-awk 'function below(n) { seed = seed * 16807 % 2147483647; return seed % n }
+awk "$below"'
   BEGIN {
     seed = 1
     for (block = 1; events < 1000000; block++) {
@@ -33,13 +28,13 @@ for trace in steady checkerboard; do
     code=0
     "$PROGRAM" $trace --fit $fit --region 1G 2> out || code=$?
     [ $code = 1 ] || fail "$trace, $fit fit: expected no failure, but exited with $code"
-    peak=$(sed 's/.*reaches \([0-9,]*\) bytes/\1/; s/,//g' out)
+    peak=$(read_peak < out)
     "$PROGRAM" $trace --fit $fit --region $((peak - 1)) > out
 
     [ "$(grep -vc '^#' out)" -le 6 ] || fail "$trace, $fit fit: more than a few events are left"
     grep -q '^# Without any one' out || fail "$trace, $fit fit: the budget ran out"
 
-    settings=$(sed -n 's/^# Settings: //p' out)
+    settings=$(printed_settings)
     "$PROGRAM" out $settings > /dev/null || fail "$trace, $fit fit: the result doesn't fail"
     for name in $(awk '$1 == "alloc" { print $2 }' out); do
       code=0

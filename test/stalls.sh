@@ -2,19 +2,19 @@
 # Gives the built program, $PROGRAM, ten-million-event traces on which a careless search would take
 # far longer than its work accounts for. Each run has a limit, in seconds of processor time.
 set -eu
+. "$(dirname "$0")/helpers.sh"
 
 run_within() {
   seconds=$1
   shift
-  (ulimit -t "$seconds" && exec "$PROGRAM" "$@") > out && return
-  echo "$1: failed, or took more than $seconds s"
-  exit 1
+  (ulimit -t "$seconds" && exec "$PROGRAM" "$@") > out ||
+    fail "$1: failed, or took more than $seconds s"
 }
 
 # Batches of tiny blocks, most of which are then freed, take thousands of replays to shrink. After
 # each event, the program keeps asking for a block that's larger than the region.
 batches() {
-  awk -v retries="$1" 'function below(n) { seed = seed * 16807 % 2147483647; return seed % n }
+  awk -v retries="$1" "$below"'
     function emit(line) {
       print line
       for (retry = 0; retry < retries; retry++) print "alloc huge 4096\nfree huge"
@@ -40,11 +40,8 @@ batches() {
 for retries in 0 850; do
   batches $retries > retrying
   run_within 10 retrying --region 1676 --align 1
-  grep 'events to 4, by 7,314 replays of 7,223,717 events in all' out > /dev/null || {
-    echo "with $retries retries, the search has changed"
-    cat out
-    exit 1
-  }
+  grep 'events to 4, by 7,314 replays of 7,223,717 events in all' out > /dev/null ||
+    fail "with $retries retries, the search has changed"
 done
 
 # Over three million holes, in a heap that's too large for the quick path.
