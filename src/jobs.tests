@@ -1,3 +1,5 @@
+// Whole jobs on generated traces. After the helpers come the two paths, the budget and the
+// shortcut, the short trace, the places, and a file that changes.
 import io
 import random
 import system { FakeDisk }
@@ -12,6 +14,8 @@ import ./recording { lines_of, lines_with_reallocs }
 import ./shrink { budget_alone }
 import ./traces { Event }
 
+// ---- Helpers for every subject
+
 with Fs, Disk, FileInfo, FileControl = FakeDisk.new()
 
 fn random_tuning(edit rng: random.Rng) -> Tuning {
@@ -25,122 +29,6 @@ fn expect_paths_agree(job: Job, text: Str, edit rng: random.Rng) {
 
 fn on_either_path(job: Job, text: Str, edit rng: random.Rng) -> Answer {
   job.answer(:memory(copy text.bytes), Tuning { chunk_size: [99, text.size][rng.below(2)] })
-}
-
-test "the quick path's answer is the plain path's" (seed: u64) {
-  var rng = random.new(seed)
-  max_size = [4, 60, 9000][rng.below(3)]
-  var lines = lines_of(random_events(edit rng, count: 400, max_size))
-  for extra in ["", "# note", "alloc huge {1 << 60}", "alloc a_name_of_more_than_16_bytes 5"] {
-    lines.insert(rng.below(lines.size), extra)
-  }
-
-  // Enough refused requests can make it copy the log before its first replay.
-  lines.insert(rng.below(lines.size), "alloc no {1 << 60}\nfree no\n".repeat(1500 * rng.below(2)))
-
-  text = lines.join("\n")
-  budget = [rng.below(3000), 1_000_000][rng.below(2)]
-  job = Job { policy: policy_from(edit rng), region: rng.below(50 * (max_size + 16)), budget }
-  expect_paths_agree(job, text, edit rng)
-}
-
-test "both paths take the same shortcut, wherever the allowance runs out" (seed: u64) {
-  var rng = random.new(seed)
-  given = random_batch_failure(edit rng, blocks_each: 4 + rng.below(60))
-  var lines = lines_of(given.events)
-  for _ in 0..rng.below(8) {
-    lines.insert(rng.below(lines.size), "alloc no {1 << 60}\nfree no")
-  }
-
-  text = lines.join("\n") + "\nalloc later 1\nfree later".repeat(rng.below(50))
-
-  base_allowance = [0, rng.below(50_000)][rng.below(2)]
-  job = Job { policy: given.policy, region: given.region, budget: 100_000, base_allowance }
-  expect_paths_agree(job, text, edit rng)
-}
-
-test "batches come down to a few events, for a larger request or a shape" (seed: u64) {
-  var rng = random.new(seed)
-  given = random_batch_failure(edit rng, blocks_each: 4 + rng.below(30))
-  job = Job { policy: given.policy, region: given.region, budget: 1_000_000_000 }
-  :report(report, _) = job.answer_plainly(lines_of(given.events).join("\n")) else panic("it fails")
-  expect report.short_trace.contains("# Without any one of these lifetimes")
-  if is_larger(given.request(), given.policy) or has_either_shape(given) {
-    expect traces.parse(report.short_trace).events.size <= 10
-  }
-}
-
-test "the smallest block gets a few events if the trace has either shape" (seed: u64) {
-  var rng = random.new(seed)
-  given = random_smallest_failure(edit rng, blocks_each: 3 + rng.below(30))
-  if not has_either_shape(given) { return }
-  base_allowance = [0, rng.below(5000), 10_000_000][rng.below(3)]
-  job = Job { policy: given.policy, region: given.region, base_allowance }
-  text = lines_with_reallocs(given.events, edit rng).join("\n")
-  tuning = Tuning { chunk_size: [50, text.size][rng.below(2)], few_blocks: rng.below(20) }
-  printed = written(job.answer(:memory(copy text.bytes), tuning))
-  events = traces.parse(printed).events
-  expect events.size <= 10 and printed.contains("# Without any one of these lifetimes")
-  expect_minimal(Failure { policy: job.policy, region: printed_region(printed), events })
-}
-
-// The allowance and the budget are drawn near the work that delta debugging needs.
-test "a shape changes only a search that's stuck, and does so alike on both paths" (seed: u64) {
-  var rng = random.new(seed)
-  given = random_smallest_failure(edit rng, blocks_each: 3 + rng.below(20))
-  var lines = lines_with_reallocs(given.events, edit rng)
-  lines.insert(rng.below(lines.size), "alloc no {1 << 60}")
-  text = lines.join("\n")
-  least_allowance = 10 * (given.events.size + 1)
-  needed = shrink(given, budget_alone(1_000_000_000)).work.spent
-  base_allowance =
-    max([0, rng.below(needed), needed - 1, needed][rng.below(4)] - least_allowance, 0)
-  allowance = base_allowance + least_allowance
-  tuning = random_tuning(edit rng)
-  for budget in [rng.below(allowance), allowance, allowance + 1, 2 * allowance, 1_000_000_000] {
-    job = Job { policy: given.policy, region: given.region, budget, base_allowance }
-    printed = written(job.answer_plainly(text))
-    expect written(job.answer_quickly(:memory(copy text.bytes), tuning)) == printed
-
-    alone = shrink(given, budget_alone(budget))
-    (count, work) = (traces.parse(printed).events.size, printed_work(printed))
-    is_soon_short = alone.work.spent <= allowance and alone.failure.events.size <= 10
-    is_stuck = if alone.is_minimal { not is_soon_short } else { budget > allowance }
-    if is_stuck and shortcuts.find(given) is not none {
-      expect count <= 10 and work <= min(budget, 2 * allowance)
-      expect budget < allowance + 29 or not printed.contains("# The budget ran out")
-    } else {
-      expect (count, work) == (alone.failure.events.size, alone.work.spent)
-    }
-  }
-}
-
-// Only one block is held when the pin comes, and it isn't larger.
-test "with neither shape, delta debugging goes on past the allowance" {
-  text = "alloc a 1\nalloc b 1\nfree a\nalloc pin 99\nfree b\nalloc filler 16\nalloc last 8"
-  job = Job { policy: padded, region: 152, base_allowance: 0 }
-  printed = written(job.answer(:memory(copy text.bytes), Tuning { chunk_size: each(9, 999) }))
-  expect printed_work(printed) > 2 * 70 and printed.contains("# Without any one")
-}
-
-test "both paths agree on reallocs, whichever of their events are kept" (seed: u64) {
-  var rng = random.new(seed)
-  given = if rng.below(2) == 0 {
-    random_failure(edit rng, count: 200, max_size: 60)
-  } else {
-    random_batch_failure(edit rng, blocks_each: 4 + rng.below(30))
-  }
-
-  // With this free, the refused request can be a realloc too.
-  blocks = given.events.map(event => event.block)
-  held = blocks.filter(block => blocks.count(other => other == block) == 1)
-  events = given.events + [Event { block: held[rng.below(held.size)], action: :free }]
-
-  text = lines_with_reallocs(events, edit rng).join("\n")
-  budget = [0, rng.below(3000), 100_000][rng.below(3)]
-  base_allowance = [0, 50_000][rng.below(2)]
-  job = Job { policy: given.policy, region: given.region, budget, base_allowance }
-  expect_paths_agree(job, text, edit rng)
 }
 
 // Names are used again, and some are too long for a token.
@@ -193,17 +81,149 @@ fn written(answer: Answer) -> Text {
   text
 }
 
-test "both paths list the same places, whatever the budget, and change nothing else" (seed: u64) {
-  var rng = random.new(seed)
-  (text, job) = random_case(edit rng)
-  :report(report, _) = Job { ..job, place_count: 0 }.answer_plainly(text) else panic("it fails")
-  :report(_, listing) = Job { ..job, budget: 0 }.answer_plainly(text) else panic("it fails")
-  expected = written(:report(report, listing))
-  expect written(job.answer_plainly(text)) == expected
+// ---- The two paths give one answer
 
-  tuning = random_tuning(edit rng)
-  expect written(job.answer_quickly(:memory(copy text.bytes), tuning)) == expected
+test "the quick path's answer is the plain path's" (seed: u64) {
+  var rng = random.new(seed)
+  max_size = [4, 60, 9000][rng.below(3)]
+  var lines = lines_of(random_events(edit rng, count: 400, max_size))
+  for extra in ["", "# note", "alloc huge {1 << 60}", "alloc a_name_of_more_than_16_bytes 5"] {
+    lines.insert(rng.below(lines.size), extra)
+  }
+
+  // Enough refused requests can make it copy the log before its first replay.
+  lines.insert(rng.below(lines.size), "alloc no {1 << 60}\nfree no\n".repeat(1500 * rng.below(2)))
+
+  text = lines.join("\n")
+  budget = [rng.below(3000), 1_000_000][rng.below(2)]
+  job = Job { policy: policy_from(edit rng), region: rng.below(50 * (max_size + 16)), budget }
+  expect_paths_agree(job, text, edit rng)
 }
+
+test "both paths agree on reallocs, whichever of their events are kept" (seed: u64) {
+  var rng = random.new(seed)
+  given = if rng.below(2) == 0 {
+    random_failure(edit rng, count: 200, max_size: 60)
+  } else {
+    random_batch_failure(edit rng, blocks_each: 4 + rng.below(30))
+  }
+
+  // With this free, the refused request can be a realloc too.
+  blocks = given.events.map(event => event.block)
+  held = blocks.filter(block => blocks.count(other => other == block) == 1)
+  events = given.events + [Event { block: held[rng.below(held.size)], action: :free }]
+
+  text = lines_with_reallocs(events, edit rng).join("\n")
+  budget = [0, rng.below(3000), 100_000][rng.below(3)]
+  base_allowance = [0, 50_000][rng.below(2)]
+  job = Job { policy: given.policy, region: given.region, budget, base_allowance }
+  expect_paths_agree(job, text, edit rng)
+}
+
+test "a heap that's too large for the quick path takes the plain one" {
+  text = "alloc a {1 << 40}\nalloc b 1\nfree a\nalloc c {1 << 41}"
+  source: Source = :memory(copy text.bytes)
+  job = Job { policy: aligned, region: 5 << 39, budget: 999 }
+  tuning = Tuning { chunk_size: 9 }
+  expect job.answer_quickly(source, tuning) fails TooLarge {}
+  expect job.answer(source, tuning) is :report(report, _)
+    and report.short_trace.contains("--region 24 ")
+}
+
+// ---- The budget and the shortcut
+
+test "the default budget grows with the trace, and one that's given doesn't" {
+  job = Job { policy: aligned, region: 1000 }
+  shortcut: Shortcut? = each(none, some(Shortcut.larger))
+  expect job.limits(4, shortcut).budget == 500_000_000
+  expect job.limits(24_000_000, shortcut).budget == 500_000_000
+  expect job.limits(24_000_001, shortcut).budget == 500_000_020
+  expect job.limits(52_000_000, shortcut).budget == 1_060_000_000
+
+  budget = each(0, 500_000_000, 2_000_000_000)
+  expect Job { ..job, budget }.limits(52_000_000, shortcut).budget == budget
+}
+
+test "batches come down to a few events, for a larger request or a shape" (seed: u64) {
+  var rng = random.new(seed)
+  given = random_batch_failure(edit rng, blocks_each: 4 + rng.below(30))
+  job = Job { policy: given.policy, region: given.region, budget: 1_000_000_000 }
+  :report(report, _) = job.answer_plainly(lines_of(given.events).join("\n")) else panic("it fails")
+  expect report.short_trace.contains("# Without any one of these lifetimes")
+  if is_larger(given.request(), given.policy) or has_either_shape(given) {
+    expect traces.parse(report.short_trace).events.size <= 10
+  }
+}
+
+test "the smallest block gets a few events if the trace has either shape" (seed: u64) {
+  var rng = random.new(seed)
+  given = random_smallest_failure(edit rng, blocks_each: 3 + rng.below(30))
+  if not has_either_shape(given) { return }
+  base_allowance = [0, rng.below(5000), 10_000_000][rng.below(3)]
+  job = Job { policy: given.policy, region: given.region, base_allowance }
+  text = lines_with_reallocs(given.events, edit rng).join("\n")
+  tuning = Tuning { chunk_size: [50, text.size][rng.below(2)], few_blocks: rng.below(20) }
+  printed = written(job.answer(:memory(copy text.bytes), tuning))
+  events = traces.parse(printed).events
+  expect events.size <= 10 and printed.contains("# Without any one of these lifetimes")
+  expect_minimal(Failure { policy: job.policy, region: printed_region(printed), events })
+}
+
+test "both paths take the same shortcut, wherever the allowance runs out" (seed: u64) {
+  var rng = random.new(seed)
+  given = random_batch_failure(edit rng, blocks_each: 4 + rng.below(60))
+  var lines = lines_of(given.events)
+  for _ in 0..rng.below(8) {
+    lines.insert(rng.below(lines.size), "alloc no {1 << 60}\nfree no")
+  }
+
+  text = lines.join("\n") + "\nalloc later 1\nfree later".repeat(rng.below(50))
+
+  base_allowance = [0, rng.below(50_000)][rng.below(2)]
+  job = Job { policy: given.policy, region: given.region, budget: 100_000, base_allowance }
+  expect_paths_agree(job, text, edit rng)
+}
+
+// The allowance and the budget are drawn near the work that delta debugging needs.
+test "a shape changes only a search that's stuck, and does so alike on both paths" (seed: u64) {
+  var rng = random.new(seed)
+  given = random_smallest_failure(edit rng, blocks_each: 3 + rng.below(20))
+  var lines = lines_with_reallocs(given.events, edit rng)
+  lines.insert(rng.below(lines.size), "alloc no {1 << 60}")
+  text = lines.join("\n")
+  least_allowance = 10 * (given.events.size + 1)
+  needed = shrink(given, budget_alone(1_000_000_000)).work.spent
+  base_allowance =
+    max([0, rng.below(needed), needed - 1, needed][rng.below(4)] - least_allowance, 0)
+  allowance = base_allowance + least_allowance
+  tuning = random_tuning(edit rng)
+  for budget in [rng.below(allowance), allowance, allowance + 1, 2 * allowance, 1_000_000_000] {
+    job = Job { policy: given.policy, region: given.region, budget, base_allowance }
+    printed = written(job.answer_plainly(text))
+    expect written(job.answer_quickly(:memory(copy text.bytes), tuning)) == printed
+
+    alone = shrink(given, budget_alone(budget))
+    (count, work) = (traces.parse(printed).events.size, printed_work(printed))
+    is_soon_short = alone.work.spent <= allowance and alone.failure.events.size <= 10
+    is_stuck = if alone.is_minimal { not is_soon_short } else { budget > allowance }
+    if is_stuck and shortcuts.find(given) is not none {
+      expect count <= 10 and work <= min(budget, 2 * allowance)
+      expect budget < allowance + 29 or not printed.contains("# The budget ran out")
+    } else {
+      expect (count, work) == (alone.failure.events.size, alone.work.spent)
+    }
+  }
+}
+
+// Only one block is held when the pin comes, and it isn't larger.
+test "with neither shape, delta debugging goes on past the allowance" {
+  text = "alloc a 1\nalloc b 1\nfree a\nalloc pin 99\nfree b\nalloc filler 16\nalloc last 8"
+  job = Job { policy: padded, region: 152, base_allowance: 0 }
+  printed = written(job.answer(:memory(copy text.bytes), Tuning { chunk_size: each(9, 999) }))
+  expect printed_work(printed) > 2 * 70 and printed.contains("# Without any one")
+}
+
+// ---- The short trace and its diagram
 
 test "every report warns once, just before its settings, that its blocks may be innocent" (
   seed: u64,
@@ -215,6 +235,29 @@ test "every report warns once, just before its settings, that its blocks may be 
   warning =
     "# These blocks show the pattern, but may not be the ones in your heap's way. See --blockers."
   expect printed.count(warning) == 1 and printed.contains("\n{warning}\n# Settings: ")
+}
+
+test "the short trace replays as the given lines' events, whatever names they share" (seed: u64) {
+  var rng = random.new(seed)
+  (text, job) = random_case(edit rng)
+  answer = on_either_path(job, text, edit rng)
+  :report(report, _) = answer else panic("it fails")
+  short = traces.parse(report.short_trace)
+  region = printed_region(report.short_trace)
+  expect fails_as_stated(Failure { policy: job.policy, region, events: short.events })
+
+  // Each block's lines are one lifetime's, and it keeps its name or says where it's from.
+  (given, printed) = (traces.parse(text).origins, report.short_trace.lines())
+  for shown in short.origins {
+    line = cited_line(printed[shown.alloc_line - 1])
+    origin = given.first_where(each => each.alloc_line == line) else panic("no alloc at {line}")
+    expect shown.name == origin.name or shown.name == "{origin.name}@{line}"
+    if shown.free_line is some(at) { expect origin.free_line == cited_line(printed[at - 1]) }
+  }
+}
+
+fn cited_line(printed: Str) -> Size {
+  Size(printed.cut_text(" line ").1?.cut(',').0.to_int() else panic("an event has its line"))
 }
 
 test "the refused block is to scale, unless it then looks as if it fits" (seed: u64) {
@@ -236,6 +279,20 @@ test "the refused block is to scale, unless it then looks as if it fits" (seed: 
   drawn = refused.trim_prefix("#").trim_suffix("fits nowhere").trim().size
   expect drawn > widest
   expect drawn == if to_scale > widest { to_scale } else { widest + 1 }
+}
+
+// ---- The places
+
+test "both paths list the same places, whatever the budget, and change nothing else" (seed: u64) {
+  var rng = random.new(seed)
+  (text, job) = random_case(edit rng)
+  :report(report, _) = Job { ..job, place_count: 0 }.answer_plainly(text) else panic("it fails")
+  :report(_, listing) = Job { ..job, budget: 0 }.answer_plainly(text) else panic("it fails")
+  expected = written(:report(report, listing))
+  expect written(job.answer_plainly(text)) == expected
+
+  tuning = random_tuning(edit rng)
+  expect written(job.answer_quickly(:memory(copy text.bytes), tuning)) == expected
 }
 
 // A block in the slow heap, and the line of its alloc.
@@ -307,50 +364,7 @@ test "each listed block is held, with its own lines, and freeing a place is enou
   }
 }
 
-test "the short trace replays as the given lines' events, whatever names they share" (seed: u64) {
-  var rng = random.new(seed)
-  (text, job) = random_case(edit rng)
-  answer = on_either_path(job, text, edit rng)
-  :report(report, _) = answer else panic("it fails")
-  short = traces.parse(report.short_trace)
-  region = printed_region(report.short_trace)
-  expect fails_as_stated(Failure { policy: job.policy, region, events: short.events })
-
-  // Each block's lines are one lifetime's, and it keeps its name or says where it's from.
-  (given, printed) = (traces.parse(text).origins, report.short_trace.lines())
-  for shown in short.origins {
-    line = cited_line(printed[shown.alloc_line - 1])
-    origin = given.first_where(each => each.alloc_line == line) else panic("no alloc at {line}")
-    expect shown.name == origin.name or shown.name == "{origin.name}@{line}"
-    if shown.free_line is some(at) { expect origin.free_line == cited_line(printed[at - 1]) }
-  }
-}
-
-fn cited_line(printed: Str) -> Size {
-  Size(printed.cut_text(" line ").1?.cut(',').0.to_int() else panic("an event has its line"))
-}
-
-test "the default budget grows with the trace, and one that's given doesn't" {
-  job = Job { policy: aligned, region: 1000 }
-  shortcut: Shortcut? = each(none, some(Shortcut.larger))
-  expect job.limits(4, shortcut).budget == 500_000_000
-  expect job.limits(24_000_000, shortcut).budget == 500_000_000
-  expect job.limits(24_000_001, shortcut).budget == 500_000_020
-  expect job.limits(52_000_000, shortcut).budget == 1_060_000_000
-
-  budget = each(0, 500_000_000, 2_000_000_000)
-  expect Job { ..job, budget }.limits(52_000_000, shortcut).budget == budget
-}
-
-test "a heap that's too large for the quick path takes the plain one" {
-  text = "alloc a {1 << 40}\nalloc b 1\nfree a\nalloc c {1 << 41}"
-  source: Source = :memory(copy text.bytes)
-  job = Job { policy: aligned, region: 5 << 39, budget: 999 }
-  tuning = Tuning { chunk_size: 9 }
-  expect job.answer_quickly(source, tuning) fails TooLarge {}
-  expect job.answer(source, tuning) is :report(report, _)
-    and report.short_trace.contains("--region 24 ")
-}
+// ---- A file that changes
 
 test "a line that's added while a large heap's trace is being shrunk isn't read" {
   text = "alloc a {1 << 40}\nalloc b 1\nfree a\nalloc c {1 << 41}\n"
