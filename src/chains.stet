@@ -84,10 +84,6 @@ pub proof fn has_every_hole(chain: Chain) {
       any gap: Gap { chain.has_hole(gap) and gap.span() == hole }
     }
   } by {
-    prove any owner: Slot {
-      is_in_ring(chain.links, owner) and chain.links[owner].end == hole.start
-    }
-
     prove every owner: Slot {
       if is_in_ring(chain.links, owner) and chain.links[owner].end == hole.start {
         chain.has_hole(Gap { owner, start: chain.links[owner].end, size: chain.links[owner].gap })

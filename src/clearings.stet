@@ -109,9 +109,7 @@ pub proof fn some_run_is_enough(blocks: [Span], freed: [Span], fit: Fit, need: S
   layouts.placing(kept, fit, served)
 
   // Each of the run's blocks overlaps the request's, so it can't have been kept.
-  prove every at in first..end { freed.has(blocks[at]) } by {
-    prove not are_apart(blocks[at], served)
-  }
+  prove every at in first..end { freed.has(blocks[at]) }
 
   are_all_freed(blocks, freed, first, end)
 }

@@ -283,8 +283,6 @@ pub fn Frame.grow(edit self) {
 
     prove every branch: u32 {
       every lane: u32 { @is_lane(branch, lane, none) }
-    } by {
-      reads_lane(was, branch, lane, none)
     }
   }
 }
@@ -356,7 +354,6 @@ proof fn after_halving(was: Frame, now: Frame, split: Split) {
 
   claim now.is_valid(split)
 
-  unfold was.is_branch(index)
   prove every branch in 0..now.lows.size { now.is_branch(branch) }
 
   prove every branch: u32 {

@@ -265,8 +265,6 @@ proof fn changes_one_page(before: [List<Span>], after: [List<Span>], at: Int) {
   require every other in 0..before.size { other == at or before[other] == after[other] }
   claim joined(before) == joined(before[..at]) + before[at] + joined(before[at + 1..])
   claim joined(after) == joined(before[..at]) + after[at] + joined(before[at + 1..])
-
-  splits_at(after, at)
 }
 
 proof fn all_are_below(pages: [List<Span>], limit: Int) {

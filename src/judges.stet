@@ -97,7 +97,6 @@ fn Judge.take_turns(edit self, log: Log, take chosen: List<Turn>) {
 
   turns.parallel_each((_, edit turn) => @run(log, edit turn))
 
-  proof replay_no_more(turns, given)
   @finish_all(proof_only(log), turns)
 }
 
@@ -106,19 +105,7 @@ fn Judge.finish_all(edit self, log: ProofOnly<Log>, take turns: List<Turn>) {
     every turn in turns { @question.is_tried_by(turn.trial, log, turn.course) }
   claim @follows(log) and @replayed == old @replayed + turns.sum(turn => turn.replayed)
 
-  spec given = turns
-  for at, turn in take turns {
-    invariant @follows(log) and @question == old @question
-    invariant @replayed == old @replayed + given[..at].sum(done => done.replayed)
-
-    @finish(log, turn)
-  }
-}
-
-proof fn replay_no_more(done: [Turn], chosen: [Turn]) {
-  require done.size == chosen.size,
-    every at, turn in done { turn.replayed <= chosen[at].most_events }
-  claim done.sum(turn => turn.replayed) <= most_replayed(chosen)
+  for turn in take turns { @finish(log, turn) }
 }
 
 spec fn most_replayed(turns: [Turn]) -> Int { turns.sum(turn => turn.most_events) }

@@ -104,11 +104,6 @@ pub proof fn are_listed(blocks: [Span]) {
 proof fn is_listed(blocks: [Span], hole: Span) {
   require is_sound(blocks), is_hole(blocks, hole)
   claim blocks.map(block => gap_below(blocks, block)).has(hole)
-
-  if blocks.find_where(block => block.start == end_of(hole)) is some(at) {
-    lower = blocks.filter(other => end_of(other) <= blocks[at].start)
-    prove every block in lower { end_of(block) <= hole.start }
-  }
 }
 
 pub proof fn starts_in_hole(blocks: [Span], fit: Fit, need: Int, hole: Span) {
@@ -299,7 +294,7 @@ pub spec fn have_same_blocks(a: [Span], b: [Span]) -> Bool {
 pub proof fn in_any_order(a: [Span], b: [Span]) {
   require have_same_blocks(a, b)
   claim top(a) == top(b) and total(a) == total(b)
-  claim every hole: Span { is_hole(a, hole) == is_hole(b, hole) } by { unfold is_hole(a, hole) }
+  claim every hole: Span { is_hole(a, hole) == is_hole(b, hole) }
 
   prove every block in a { b.has(block) }
   prove every block in b { a.has(block) }

@@ -67,8 +67,6 @@ pub fn Maxima.first_at_least(self, least: Size) -> Size? {
     invariant @nodes[node] >= least
     invariant every earlier in level..node { @nodes[earlier] < least }
 
-    prove every child in 2 * level..2 * node { @nodes[child] < least }
-
     node = 2 * node + Int(@nodes[2 * node] < least)
     spec level *= 2
   }

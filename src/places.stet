@@ -86,7 +86,6 @@ fn shortest_runs(blocks: [Span], need: Size, region: Size) -> List<Run> {
   proof if is_real { clearings.has_no_room(blocks, need, region) }
   var runs = List<Run>(), end = 0, bytes = 0
   for first, block in blocks {
-    invariant runs.size == first and every at, run in runs { run.first == at }
     invariant if is_real {
       every run in runs { is_shortest(run, blocks, need, region) }
     }

@@ -282,7 +282,6 @@ proof fn larger_is_first(a: Gap, b: Gap) {
   (high, low) = ((a.size | 1).bit_width() - 1, (b.size | 1).bit_width() - 1)
   prove order_of(a.size, a.start, high) < (32 - high) << 31
   prove order_of(b.size, b.start, low) >= (31 - low) << 31
-  prove high > low or order_of(a.size, a.start, high) < order_of(b.size, b.start, high)
 }
 
 proof fn lower_is_first(a: Gap, b: Gap) {

@@ -38,7 +38,7 @@ fn cut_for_larger(picked: Failure) -> Failure {
   ]
 
   proof {
-    cuts.by_resizing(events, picked.events)
+    cuts.by_resizing(events, picked.events)  // Only their sizes have changed.
     lifetimes.comes_in_turn(picked.events, 1)
     lifetimes.comes_in_turn(picked.events, 3)
     leaves_a_hole(events, freed_size, pin_size, size, policy, region)
@@ -165,11 +165,11 @@ proof fn leaves_a_hole(
   low = Span { start: 0, size: Size(policy.need(freed)) }
   high = Span { start: low.size, size: Size(policy.need(pin)) }
   outcomes.takes_a_step(events, 0, policy, region)
-  prove outcomes.outcome(events[..1], policy, region).blocks == [low]
+  prove outcome(events[..1], policy, region).blocks == [low]
   outcomes.takes_a_step(events, 1, policy, region)
   layouts.starts_on_top([low], policy.fit, high.size)
-  prove outcomes.outcome(events[..2], policy, region).blocks == [low, high]
-  prove outcomes.outcome(events[..3], policy, region).blocks == [high]
+  prove outcome(events[..2], policy, region).blocks == [low, high]  // The pin goes on top.
+  prove outcome(events[..3], policy, region).blocks == [high]
   layouts.starts_on_top([high], policy.fit, policy.need(request))
 }
 
@@ -191,7 +191,7 @@ proof fn one_leaves_a_sliver(events: [Event], policy: Policy, larger: u64, regio
   prove outcome(events[..1], policy, region).blocks == [freed]
   layouts.starts_on_top([freed], policy.fit, small)
   prove outcome(events[..2], policy, region).blocks == [freed, pin]  // The pin goes on top.
-  prove outcome(events[..3], policy, region).blocks == [pin]
+  prove outcome(events[..3], policy, region).blocks == [pin]         // The free leaves the hole.
   nearly_fills(events, pin, policy, region)
 }
 
