@@ -107,9 +107,10 @@ directly. There are two kinds:
   - A block that stays is allocated while two others are held. Both are freed, and then a larger
     block that stays is allocated.
 
-With a shortcut, you get at most 10 events, for at most twice the allowance. With none, delta
-debugging has the whole budget, and **the result may be long.** That can also happen if the request,
-or a block of the only shape, asks for 0 bytes.
+With a shortcut, you get at most 10 events, and the search replays at most twice its allowance,
+unless a smaller budget runs out first. With none, delta debugging has the whole budget, and **the
+result may be long.** That can also happen if the request, or a block of the only shape, asks for 0
+bytes.
 
 If the budget runs out, the report says so, and has the shortest trace so far. Running out of a
 budget that's no larger than the allowance doesn't lead to the shortcut.
